@@ -4,7 +4,7 @@ import server/two_worlds
 import ./account { as_director }
 import ./hotels { add_hotel }
 import ./main { play }
-import ./people { invited }
+import ./people { Invitation, Job, invited }
 
 // This fails if a manager can see or change what's a rival's, or use what's only for directors. It
 // finds each export by itself.
@@ -19,22 +19,31 @@ test "only a director can tell what a member's email address is" with scenarios 
   set_time_limit(5m)
   two_worlds.run(play, worlds => {
     (director, (bo, _)) = (as_director(), invited("bo"))
+    ann = Invitation { name: "Ann", email: "ann@example.com", job: Job {} }
     _ = worlds.secretly_either(
       owner: director,
       outsiders: [bo, anonymous()],
-      () => director.post_call(Server.people.invite("Ann", "ann@example.com", :manager)),
-      () => director.post_call(Server.people.invite("Ann", "amy@example.com", :manager)),
+      () => director.post_call(Server.people.invite(ann)),
+      () => director.post_call(Server.people.invite(Invitation {
+        ..ann,
+        email: "amy@example.com",
+      })),
     )
+    for person in director.send(Server.people.list()) {
+      for outsider in [copy bo, anonymous()] {
+        _ = outsider.post_call(Server.people.invite_again(person.id))
+      }
+    }
   })
 }
 
 // This is called for each of two managers, on one server.
 fn set_up_users(name: Str) -> Customer {
   director = as_director()
-  _ = add_hotel(director, name)
-  ((manager, _), (signed_out, _)) = (invited(name), invited("old-{name}"))
+  job = Job { hotel_id: add_hotel(director, name) }
+  ((manager, _), (signed_out, _)) = (invited(name, job: job), invited("old-{name}"))
   expect signed_out.post("/_calls/sign_out", "").status() == 204
-  (leaver, leaver_id) = invited("left-{name}", :director)
+  (leaver, leaver_id) = invited("left-{name}", job: Job { role: :director })
   Customer {
     people: [manager],
     staff: [copy director],

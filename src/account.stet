@@ -3,12 +3,16 @@ import server/backend { Password, Session, User }
 import ./roles { Role }
 import ./state { database, State }
 
-pub data Me { name: Text, role: Role }
+pub data Me { name: Text, role: Role, hotel_id: Text? }
 
 pub fn name_of(db: State, user_id: Str) -> Text { db.names.get(user_id) else "" }
 
 export query me(user: User, db: State) -> Me {
-  Me { name: name_of(db, user.id), role: roles.with_rank(user.role) }
+  Me {
+    name: name_of(db, user.id),
+    role: roles.with_rank(user.role),
+    hotel_id: db.hotel_of(user.id),
+  }
 }
 
 export mutation sign_in(edit session: Session, email: Text, password: Password) by anyone {

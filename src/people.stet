@@ -3,13 +3,15 @@
 //
 // Nothing here sets a password or an address, since whoever can do that can sign in as anyone, and
 // read what's private to them. People choose their own passwords, by a link that's mailed to them.
+import calls { Edit }
+import fields
 import server/backend { After, Staff, Tx }
 import server/members
 import server/password_reset
-import ./account
 import ../share/names { Name }
+import ./access
+import ./account
 import ./account_mail
-import ./roles
 import ./roles { Role }
 import ./state { database, State }
 
@@ -25,43 +27,87 @@ pub fn add_first_director() {
   )
 }
 
+// Only a manager has a hotel.
+pub data Job { role: Role = :manager, hotel_id: Text? = none }
+
+pub table Access | label: Str {
+  active         | "Active"
+  invited        | "Invited"
+  disabled       | "Disabled"
+}
+
 pub data Person {
   key id: Text,
   name: Text,
   email: Text,
-  role: Role,
-  is_invited: Bool,
-  is_disabled: Bool,
+  job: Job,
+  job_title: Text,
+  access: Access,
   may_change: Bool,
 }
 
+pub Job is fields.Fields
+pub Person is fields.Fields
+
 export query list(director: Staff) -> List<Person> {
-  database.members().list().items.map(member => Person {
+  database.members().list().items.map(member => describe(database.state(), director, member))
+}
+
+fn describe(db: State, director: Staff, member: members.Member) -> Person {
+  job = job_of(db, member)
+  Person {
     id: member.id,
-    name: account.name_of(database.state(), member.id),
+    name: account.name_of(db, member.id),
     email: member.name,
-    role: roles.with_rank(member.role),
-    is_invited: member.invited,
-    is_disabled: member.disabled,
+    job_title: title_of(db, job),
+    job,
+    access: if member.disabled { :disabled } else if member.invited { :invited } else { :active },
     may_change: member.id != director.id,
-  })
+  }
 }
 
-// Adds a member, and mails them a link. Until they've used it, inviting them again sends a new one.
-// Checking the mail settings needs a port, which a transaction can't use. So this returns `After`,
-// and Invitation's `save` is the transaction.
-export mutation invite(_: Staff, name: Name, email: Text, role: Role) -> After<Invitation, ()> {
+fn job_of(db: State, member: members.Member) -> Job {
+  Job { role: roles.with_rank(member.role), hotel_id: db.postings.get(member.id) }
+}
+
+fn title_of(db: State, job: Job) -> Text {
+  if job.role is :director { return job.role.title }
+  if job.hotel_id is some(id) and db.hotels.get(id) is some(hotel) {
+    "Manager of {hotel.name}"
+  } else {
+    "Manager with no hotel"
+  }
+}
+
+pub data Invitation { name: Name, email: Text, job: Job }
+
+// Adds a member, and mails them a link. Checking the mail settings needs a port, which a
+// transaction can't use. So this returns `After`, and Invitation's `save` is the transaction.
+export mutation invite(_: Staff, invitation: Invitation) -> After<Invitation, ()> {
   account_mail.check_can_send()
-  After(Invitation { name, email, role })
+  After(invitation)
 }
-
-data Invitation { name: Name, email: Text, role: Role }
 
 Invitation is backend.Change {
   fn save(self, director: Staff, edit db: State, edit tx: Tx) {
     member = password_reset.invite(edit tx, @email, members.as_staff(director), database)
-    members.set_role(edit tx, member.id, @role.rank, members.as_staff(director), database)
     db.names.put(member.id, @name)
+    _ = give_job(director, edit db, edit tx, member.id, @job)
+  }
+}
+
+data Reminder { id: Text }
+
+// Mails a new link to someone who hasn't used theirs.
+export mutation invite_again(_: Staff, id: Text) -> After<Reminder, ()> {
+  account_mail.check_can_send()
+  After(Reminder { id })
+}
+
+Reminder is backend.Change {
+  fn save(self, director: Staff, edit _db: State, edit tx: Tx) {
+    email = member_with(tx, @id).name
+    _ = password_reset.invite(edit tx, email, members.as_staff(director), database)
   }
 }
 
@@ -69,10 +115,35 @@ Invitation is backend.Change {
 export mutation withdraw(director: Staff, edit db: State, edit tx: Tx, id: Text) {
   members.withdraw_invitation(edit tx, id, members.as_staff(director), database)
   db.names.remove(id)
+  db.postings.remove(id)
 }
 
-export mutation set_role(director: Staff, edit _db: State, edit tx: Tx, id: Text, role: Role) {
-  members.set_role(edit tx, id, role.rank, members.as_staff(director), database)
+export mutation set_job(
+  director: Staff,
+  edit db: State,
+  edit tx: Tx,
+  id: Text,
+  change: Edit<Job>,
+) -> Job {
+  job = change.over(job_of(db, member_with(tx, id)))
+  give_job(director, edit db, edit tx, id, job)
+}
+
+fn member_with(tx: Tx, id: Str) -> members.Member {
+  tx.members.get(id) else fail calls.not_found("That person no longer has an account.")
+}
+
+// Returns the job as it was saved.
+fn give_job(director: Staff, edit db: State, edit tx: Tx, id: Str, job: Job) -> Job {
+  members.set_role(edit tx, id, job.role.rank, members.as_staff(director), database)
+  if job.role is :manager and job.hotel_id is some(hotel_id) {
+    _ = access.hotel(db, director, hotel_id)
+    db.postings.put(id, hotel_id)
+    job
+  } else {
+    db.postings.remove(id)
+    Job { role: job.role }
+  }
 }
 
 // For someone who has left. They're signed out and can't sign in, and their rows stay.

@@ -10,11 +10,23 @@ import ./roles { Role }
 pub data Hotel { name: Name, town: Name, is_retired: Bool = false }
 
 pub type State {
-  pub names: store.Table<Text, Name> = store.Table(),    // by user id
-  pub hotels: store.Table<Text, Hotel> = store.Table(),  // by id
+  pub names: store.Table<Text, Name> = store.Table(),     // by user id
+  pub hotels: store.Table<Text, Hotel> = store.Table(),   // by id
+  pub postings: store.Table<Text, Text> = store.Table(),  // each manager's hotel, by user id
 }
 
 pub State is store.Tables
+
+// Returns the id of the hotel that this person manages, if it's still in the league.
+pub fn State.hotel_of(self, user_id: Str) -> Text? {
+  // The rules and the code both call this, so only this claim would notice a mistake in it.
+  claim if result is some(id) {
+    @postings.row(user_id) == id and @hotels.row(id)?.is_retired == false
+  }
+
+  id = try @postings.get(user_id)
+  if @hotels.get(id)?.is_retired == false { id } else { none }
+}
 
 pub const database = saved_state.Database<State>.new()
 
@@ -37,7 +49,7 @@ pub State is saved_state.Stored {
   // saved.
   fn rules(before: State, after: State, edit tx: saved_state.Tx) {
     // A new table won't compile until it's listed here.
-    State { names, hotels } = after
+    State { names, hotels, postings } = after
     is_director = tx.role >= Role.director.rank
 
     // The first director's name is saved as their account is made, before they have a role.
@@ -45,6 +57,7 @@ pub State is saved_state.Stored {
     tx.guard_rule("only a director sets someone else's name", only_own_name or is_director)
 
     has_same_setup = hotels.all_changes(before.hotels, (_, _, _) => false)
+      and postings.all_changes(before.postings, (_, _, _) => false)
     kept_setup = tx.keeps_rule("only a director sets up the league", is_director or has_same_setup)
     proved require kept_setup
   }

@@ -1,73 +1,89 @@
-// The director's list of accounts. For anyone else the query is refused, and they get the error
-// page.
-import ../../src/account
+// The director's list of accounts. For anyone else the query is refused.
+import icons { Icon }
+import extra/data_table
+import widgets/menus
+import widgets/toasts
+import ../../src/hotels
 import ../../src/people { Person }
-import ../../src/roles { Role }
-import ./layout { Field, Shell }
+import ./job_forms { InvitationForm, JobForm }
+import ./layout { Shell }
 
 view PeopleScreen() at "/people" in Shell {
   live everyone = await Server.people.list()
+  live all_hotels = await Server.hotels.list()
+  live columns = [
+    data_table.column("name", "Name"),
+    data_table.column("email", "Email"),
+    data_table.column("job_title", "Job"),
+    data_table.column("access", "Account"),
+    data_table.actions_column("Actions"),
+  ]
+  live table = data_table.table(
+    @everyone,
+    person => person.id,
+    @columns,
+    default_sort: "name",
+    is_paged: false,
+  )
+  var is_inviting = false
+  var editing_id: Text? = none
 
   <title>"People"</title>
-  <h1>"People"</h1>
-  <ul class="list">
-    for person in @everyone { <PersonRow person={person}/> }
-  </ul>
-  <h2>"Invite someone"</h2>
-  <form
-    class="card"
-    on.submit={
-      await Server.people.invite(form)
-      form.reset()
-    }
-  >
-    <Field label="Their name" name="name" required autocomplete="off"/>
-    <Field label="Their email" name="email" type="email" required autocomplete="off"/>
-    <label>
-      "Their role"
-      <select name="role">
-        for role in Role.all key role {
-          <option value={role}>{role.name}</option>
+  <header>
+    <hgroup><h1>"People"</h1><p>"Each general manager reports for one hotel."</p></hgroup>
+    <button class="primary" on.click={@is_inviting = true}>
+      <Icon name={icons.user_plus}/>"Invite someone"
+    </button>
+  </header>
+  <data_table.Table table={@table} label="People">
+    view cell(person, field) {
+      match field {
+        "access" => <span
+          class="status"
+          class.success={person.access is :active}
+          class.warning={person.access is :invited}
+        >
+          {person.access.label}
+        </span>
+        "actions" => if person.may_change {
+          <PersonMenu person={person} on.open={@editing_id = person.id}/>
         }
-      </select>
-    </label>
-    <button class="primary">"Invite"</button>
-  </form>
+        else => "{@table.cell_text(person, field)}"
+      }
+    }
+  </data_table.Table>
+  if @is_inviting {
+    <InvitationForm all_hotels={@all_hotels} on.close={@is_inviting = false}/>
+  }
+  if @everyone.first_where(it => it.id == @editing_id) is some(person) {
+    <JobForm person={person} all_hotels={@all_hotels} on.close={@editing_id = none}/>
+  }
 }
 
-view PersonRow(person: Person) {
-  <li tabindex="-1">
-    <div>
-      "{person.name} ({person.email})"
-      <small>
-        {person.role.name}
-        if person.is_invited { ", invited" }
-      </small>
-    </div>
-    if person.may_change {
-      for role in Role.all.filter(it => it != person.role) key role {
-        <button
-          aria-label="Make {person.email} {role.name}"
-          on.click={await Server.people.set_role(person.id, role)}
-        >
-          "Make {role.name}"
-        </button>
+view PersonMenu(person: Person, on.open) {
+  action resend() {
+    skip if running
+
+    await Server.people.invite_again(person.id)
+    toasts.show("A new link is on its way to {person.email}.", kind: :success)
+  }
+
+  <menus.Menu class="ghost icon" aria-label="Options for {person.name}">
+    view label() { <Icon name={icons.ellipsis}/> }
+    <menus.MenuItem on.click={on.open()}>"Change job"</menus.MenuItem>
+    match person.access {
+      :invited => {
+        <menus.MenuItem on.click={resend()}>"Send a new link"</menus.MenuItem>
+        <menus.MenuItem on.click={Server.people.withdraw(person.id)}>
+          "Withdraw invitation"
+        </menus.MenuItem>
       }
-      verb = if person.is_disabled { "Enable" } else { "Disable" }
-      <button
-        aria-label="{verb} {person.email}"
-        on.click={await Server.people.set_disabled(person.id, not person.is_disabled)}
-      >
-        {verb}
-      </button>
-      if person.is_invited {
-        <button
-          aria-label="Delete {person.email}"
-          on.click={await Server.people.withdraw(person.id)}
-        >
-          "Delete"
-        </button>
-      }
+      :active => <menus.MenuItem on.click={Server.people.set_disabled(person.id, true)}>
+        "Disable account"
+      </menus.MenuItem>
+      :disabled => <menus.MenuItem on.click={Server.people.set_disabled(person.id, false)}>
+        "Enable account"
+      </menus.MenuItem>
     }
-  </li>
+  </menus.Menu>
 }
