@@ -10,6 +10,7 @@
 
 .brand svg { color: light-dark(#b07d0c, var(--brass)) }
 .row-buttons { display: flex; justify-content: end; gap: 0.25rem }
+.field-pair { display: grid; grid-template-columns: 1fr 1fr; gap: 1rem }
 
 /* Signing in */
 .welcome { display: grid; align-items: center; gap: 2rem; padding-bottom: 2rem }

@@ -1,10 +1,12 @@
 import server/access_test { Customer }
 import server/scenarios { anonymous }
 import server/two_worlds
+import ../share/measure { Definition }
 import ./account { as_director }
 import ./hotels { add_hotel }
 import ./main { play }
 import ./people { Invitation, Job, invited }
+import ./measures
 
 // This fails if a manager can see or change what's a rival's, or use what's only for directors. It
 // finds each export by itself.
@@ -44,10 +46,15 @@ fn set_up_users(name: Str) -> Customer {
   ((manager, _), (signed_out, _)) = (invited(name, job: job), invited("old-{name}"))
   expect signed_out.post("/_calls/sign_out", "").status() == 204
   (leaver, leaver_id) = invited("left-{name}", job: Job { role: :director })
+  ids = ["first", "second"].map(it => director.send(Server.measures.add(Definition {
+    name: "{it} {name}",
+  })))
+
+  director.send(Server.measures.move(ids[1], ids[0]))
   Customer {
     people: [manager],
     staff: [copy director],
-    staff_only: ["/_calls/people/*", "/_calls/hotels/*"],
+    staff_only: ["/_calls/people/*", "/_calls/hotels/*", "/_calls/measures/*"],
     refused: [(signed_out, "/_calls/account/me")],
     leavers: [(leaver, director.new_call(Server.people.set_disabled(leaver_id, true)))],
   }

@@ -3,6 +3,7 @@
 import server/members
 import server/saved_state
 import server/store
+import ../share/measure { Measure }
 import ../share/names { Name }
 import ./roles { Role }
 
@@ -13,6 +14,7 @@ pub type State {
   pub names: store.Table<Text, Name> = store.Table(),     // by user id
   pub hotels: store.Table<Text, Hotel> = store.Table(),   // by id
   pub postings: store.Table<Text, Text> = store.Table(),  // each manager's hotel, by user id
+  pub measures: List<Measure> = [],                       // in the order that they're shown
 }
 
 pub State is store.Tables
@@ -49,7 +51,7 @@ pub State is saved_state.Stored {
   // saved.
   fn rules(before: State, after: State, edit tx: saved_state.Tx) {
     // A new table won't compile until it's listed here.
-    State { names, hotels, postings } = after
+    State { names, hotels, postings, measures } = after
     is_director = tx.role >= Role.director.rank
 
     // The first director's name is saved as their account is made, before they have a role.
@@ -58,6 +60,7 @@ pub State is saved_state.Stored {
 
     has_same_setup = hotels.all_changes(before.hotels, (_, _, _) => false)
       and postings.all_changes(before.postings, (_, _, _) => false)
+      and measures == before.measures
     kept_setup = tx.keeps_rule("only a director sets up the league", is_director or has_same_setup)
     proved require kept_setup
   }

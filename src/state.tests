@@ -2,7 +2,7 @@
 // would notice if a rule were weakened or removed.
 
 fn sample_state() -> State {
-  var sample = State {}
+  var sample = State { measures: [Measure { id: "full", definition: measure.occupancy }] }
   for id in ["abbey", "bridge"] { sample.hotels.insert(id, Hotel { name: id, town: "Leeds" }) }
   sample
 }
@@ -23,6 +23,7 @@ fn is_only_for_directors(make_edit: fn(edit State)) -> Bool {
 
 test "only a director sets up the league" {
   expect is_only_for_directors(db => db.names.put("bo", "Bo"))
+  expect is_only_for_directors(db => db.measures.clear())
   expect is_only_for_directors(db => db.postings.put("ann", "bridge"))
   expect is_only_for_directors(db => db.hotels.put("abbey", Hotel { name: "Ritz", town: "York" }))
 }

@@ -1,0 +1,92 @@
+// What hotels are ranked on, and the figures that they report for it.
+import json { Json }
+import ./names { Name }
+
+pub type Amount = Decimal(2)
+
+pub type Figure = Amount
+  where -1_000_000_000 <= it <= 1_000_000_000, "Enter a number of up to a billion."
+
+pub type Unit = Text where it.char_count() <= 12, "Keep the unit to 12 characters."
+
+pub table Direction | label: Str {
+  higher            | "Higher is better"
+  lower             | "Lower is better"
+}
+
+// `step` is the smallest difference between two figures, in hundredths.
+pub table Precision | step: Int | places: Size | label: Str {
+  whole             | 100       | 0            | "whole numbers"
+  tenths            | 10        | 1            | "one decimal place"
+  hundredths        | 1         | 2            | "two decimal places"
+}
+
+pub data Definition {
+  name: Name,
+  unit: Unit = "",
+  better: Direction = :higher,
+  precision: Precision = :tenths,
+  lowest: Figure = 0,
+  highest: Figure = 100,
+}
+  where lowest < highest, "The highest possible figure has to be above the lowest.",
+    lowest.units % precision.step == 0 and highest.units % precision.step == 0,
+    "The lowest and highest figures have too many decimal places."
+
+pub data Measure { key id: Text, definition: Definition }
+
+// Everyone in the league may see all of a measure.
+pub Measure is Json
+pub Definition is Json
+
+// A hotel's figures for a month, by the id of their measure. One that's missing has no entry.
+pub type Figures = Map<Text, Figure>
+
+pub fn Definition.accepts(self, figure: Figure) -> Bool {
+  @lowest <= figure <= @highest and figure.units % @precision.step == 0
+}
+
+// Says what `accepts` does, as in "0 to 100, one decimal place".
+pub fn Definition.limits(self) -> Text {
+  "{shortest(@lowest)} to {shortest(@highest)}, {@precision.label}"
+}
+
+fn shortest(amount: Amount) -> Text { amount.text().without_trailing_zeros().with_commas() }
+
+// Writes an amount to this measure's precision, with no unit.
+pub fn Definition.number(self, amount: Amount) -> Text {
+  full = amount.text().with_commas()
+  unwanted = if @precision is :whole { ".00".size } else { 2 - @precision.places }
+  full[..full.size - unwanted]
+}
+
+// Writes a figure with its unit, as in "78.5%", "£52.40" or "26 min".
+pub fn Definition.show(self, figure: Amount) -> Text {
+  (number, unit) = (@number(figure), @unit.trim())
+  match unit {
+    "£" | "$" | "€" | "¥" | "₹" if figure < 0 => "-{unit}{@number(figure.abs())}"
+    "£" | "$" | "€" | "¥" | "₹" => "{unit}{number}"
+    "" | "%" => "{number}{unit}"
+    else => "{number} {unit}"
+  }
+}
+
+pub const occupancy = Definition { name: "Occupancy", unit: "%" }
+pub const guest_rating = Definition { name: "Guest rating", lowest: 1, highest: 10 }
+pub const complaints = Definition { name: "Complaints per 100 stays", better: :lower }
+
+// A director can add any of these with one press.
+pub const suggestions: List<Definition> = [
+  occupancy,
+  guest_rating,
+  complaints,
+  Definition { name: "Direct bookings", unit: "%", precision: :whole },
+  Definition {
+    name: "Room turnaround",
+    unit: "min",
+    better: :lower,
+    precision: :whole,
+    lowest: 1,
+    highest: 240,
+  },
+]

@@ -1,0 +1,17 @@
+expect occupancy.accepts(0) and occupancy.accepts(78.5) and occupancy.accepts(100)
+expect not occupancy.accepts(-0.1) and not occupancy.accepts(100.1) and not occupancy.accepts(78.55)
+
+test "a figure is written to its measure's precision, with its unit" {
+  expect occupancy.show(78) == "78.0%" and complaints.show(0.4) == "0.4"
+  profit = Definition {
+    name: "Profit",
+    unit: "£",
+    precision: :hundredths,
+    lowest: -5000,
+    highest: 5000,
+  }
+
+  expect profit.show(1234.5) == "£1,234.50" and profit.show(-3) == "-£3.00"
+  expect profit.limits() == "-5,000 to 5,000, two decimal places"
+  expect Definition { name: "Wait", unit: "min", precision: :whole }.show(30) == "30 min"
+}

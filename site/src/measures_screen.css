@@ -1,0 +1,2 @@
+.measure-row { flex: 1; padding-block: 0.25rem }
+.measure-row small { display: block }
