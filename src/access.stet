@@ -9,3 +9,9 @@ pub fn hotels(db: State, _director: Staff) -> Map<Text, Hotel> { db.hotels.all()
 pub fn hotel(db: State, _director: Staff, id: Str) -> Hotel {
   db.hotels.get(id) else fail calls.not_found("There's no such hotel.")
 }
+
+pub fn competing_hotels(db: State, director: Staff) -> Map<Text, Hotel> {
+  var competing = hotels(db, director)
+  competing.retain((_, it) => not it.is_retired)
+  competing
+}

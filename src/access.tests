@@ -54,7 +54,10 @@ fn set_up_users(name: Str) -> Customer {
   Customer {
     people: [manager],
     staff: [copy director],
-    staff_only: ["/_calls/people/*", "/_calls/hotels/*", "/_calls/measures/*"],
+    staff_only: [
+      "/_calls/people/*", "/_calls/hotels/*", "/_calls/months/*", "/_calls/review/*",
+      "/_calls/measures/*",
+    ],
     refused: [(signed_out, "/_calls/account/me")],
     leavers: [(leaver, director.new_call(Server.people.set_disabled(leaver_id, true)))],
   }

@@ -5,8 +5,10 @@ import ./account
 import ./account_mail
 import ./hotels
 import ./measures
+import ./months
 import ./people
 import ./reset
+import ./review
 import ./state { database }
 
 // To keep one user from filling the server, add `calls_per_tenant` (`stet doc OVERLOAD`).
@@ -21,8 +23,10 @@ pub fn add(edit router: backend.Router) {
   account.add_routes(edit router)
   hotels.add_routes(edit router)
   measures.add_routes(edit router)
+  months.add_routes(edit router)
   people.add_routes(edit router)
   reset.add_routes(edit router)
+  review.add_routes(edit router)
   backend.add_sign_out(edit router, database)
   router.background(() => account_mail.send_links(database))
 }

@@ -1,5 +1,6 @@
 // What the server saves, and the rules that it follows. Rows are held in memory, and each change is
 // synced to a log on disk before the reply is sent.
+import time { Date, YearMonth }
 import server/members
 import server/saved_state
 import server/store
@@ -10,11 +11,15 @@ import ./roles { Role }
 // A retired hotel stays in the months that have closed, and takes no part in any other.
 pub data Hotel { name: Name, town: Name, is_retired: Bool = false }
 
+// The month that managers are sending figures for.
+pub data OpenMonth { month: YearMonth, due: Date }
+
 pub type State {
   pub names: store.Table<Text, Name> = store.Table(),     // by user id
   pub hotels: store.Table<Text, Hotel> = store.Table(),   // by id
   pub postings: store.Table<Text, Text> = store.Table(),  // each manager's hotel, by user id
   pub measures: List<Measure> = [],                       // in the order that they're shown
+  pub open: OpenMonth? = none,
 }
 
 pub State is store.Tables
@@ -51,7 +56,7 @@ pub State is saved_state.Stored {
   // saved.
   fn rules(before: State, after: State, edit tx: saved_state.Tx) {
     // A new table won't compile until it's listed here.
-    State { names, hotels, postings, measures } = after
+    State { names, hotels, postings, measures, open } = after
     is_director = tx.role >= Role.director.rank
 
     // The first director's name is saved as their account is made, before they have a role.
@@ -63,5 +68,9 @@ pub State is saved_state.Stored {
       and measures == before.measures
     kept_setup = tx.keeps_rule("only a director sets up the league", is_director or has_same_setup)
     proved require kept_setup
+
+    kept_calendar =
+      tx.keeps_rule("only a director opens or closes a month", is_director or open == before.open)
+    proved require kept_calendar
   }
 }

@@ -1,9 +1,11 @@
 // These tests break each rule in `State.rules` on purpose. The mutations never do, so nothing else
 // would notice if a rule were weakened or removed.
+import ./scenes { due, february }
 
 fn sample_state() -> State {
   var sample = State { measures: [Measure { id: "full", definition: measure.occupancy }] }
   for id in ["abbey", "bridge"] { sample.hotels.insert(id, Hotel { name: id, town: "Leeds" }) }
+  sample.open = OpenMonth { month: february, due }
   sample
 }
 
@@ -26,4 +28,10 @@ test "only a director sets up the league" {
   expect is_only_for_directors(db => db.measures.clear())
   expect is_only_for_directors(db => db.postings.put("ann", "bridge"))
   expect is_only_for_directors(db => db.hotels.put("abbey", Hotel { name: "Ritz", town: "York" }))
+}
+
+test "only a director opens or closes a month" {
+  expect is_only_for_directors(db => {
+    db.open = OpenMonth { month: february, due: february.last_day() }
+  })
 }

@@ -9,6 +9,7 @@ import ./hotels_screen
 import ./measures_screen
 import ./people_screen
 import ./reset_screens
+import ./review_screen
 import ./sign_in { Welcome }
 
 // The page's settings, which an ordinary app leaves as they are.

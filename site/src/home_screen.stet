@@ -10,7 +10,7 @@ view HomeScreen() at "/" in Shell {
   task go_on {
     restart on @me
 
-    if @me.role is :director { router.replace("/hotels") }
+    if @me.role is :director { router.replace("/review") }
   }
 
   if @me.role is :manager {

@@ -38,6 +38,7 @@ pub view Shell(children: view()) in Layout {
       <a class="brand" href="/"><Icon name={icons.trophy}/>"Category League"</a>
       <nav>
         if @me.role is :director {
+          <NavLink path="review"><Icon name={icons.clipboard_check}/>"Review"</NavLink>
           <NavLink path="measures"><Icon name={icons.ruler}/>"Measures"</NavLink>
           <NavLink path="hotels"><Icon name={icons.hotel}/>"Hotels"</NavLink>
           <NavLink path="people"><Icon name={icons.users}/>"People"</NavLink>

@@ -1,0 +1,48 @@
+// The small league that most scenes start from. A scene begins on March 1, 2027.
+import time { Date, YearMonth }
+import server/scenarios { TestClient }
+import ../share/measure { complaints, guest_rating, occupancy }
+import ./account { as_director }
+import ./hotels { add_hotel }
+import ./measures
+import ./months
+import ./people { Job, invited }
+
+pub const january = YearMonth { year: 2027, month: 1 }
+pub const february = YearMonth { year: 2027, month: 2 }
+pub const march = YearMonth { year: 2027, month: 3 }
+pub const due = Date { year: 2027, month: 3, day: 8 }
+
+pub data Manager { client: TestClient, id: Text, hotel_id: Text }
+
+// Ann manages Abbey, Bo manages Bridge, and Cy manages Castle. The measures are occupancy, guest
+// rating and complaints.
+pub data League { director: TestClient, ann: Manager, bo: Manager, cy: Manager }
+
+pub fn new_league() -> League {
+  director = as_director()
+  for definition in [occupancy, guest_rating, complaints] {
+    _ = director.send(Server.measures.add(definition))
+  }
+
+  League {
+    ann: new_manager(director, "ann", "Abbey"),
+    bo: new_manager(director, "bo", "Bridge"),
+    cy: new_manager(director, "cy", "Castle"),
+    director,
+  }
+}
+
+pub fn new_manager(director: TestClient, name: Str, hotel: Str) -> Manager {
+  hotel_id = add_hotel(director, hotel)
+  (client, id) = invited(name, job: Job { hotel_id })
+  Manager { client, id, hotel_id }
+}
+
+pub fn league_in(month: YearMonth) -> League {
+  league = new_league()
+  league.open(month)
+  league
+}
+
+pub fn League.open(self, month: YearMonth) { @director.send(Server.months.open(month, due)) }
