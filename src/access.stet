@@ -1,8 +1,10 @@
 // Who may see and do what. Queries and mutations get their rows from these functions, and don't
 // test the user themselves.
 import calls
-import server/backend { Staff }
-import ./state { Hotel, State }
+import server/backend { Staff, Tx, User }
+import server/private_rows
+import ./roles { Role }
+import ./state { Hotel, Report, State }
 
 pub fn hotels(db: State, _director: Staff) -> Map<Text, Hotel> { db.hotels.all().to_map() }
 
@@ -14,4 +16,25 @@ pub fn competing_hotels(db: State, director: Staff) -> Map<Text, Hotel> {
   var competing = hotels(db, director)
   competing.retain((_, it) => not it.is_retired)
   competing
+}
+
+pub fn own_hotel(db: State, user: User) -> Text {
+  db.hotel_of(user.id) else fail calls.forbidden("You don't manage a hotel in this league.")
+}
+
+pub fn check_manages(db: State, tx: Tx, hotel_id: Str) {
+  if tx.role >= Role.director.rank or db.hotel_of(tx.user_id) != hotel_id {
+    fail calls.forbidden("Only that hotel's own manager can enter its figures.")
+  }
+}
+
+// Returns none if the hotel has sent nothing for the open month, or if it's a rival of the user's.
+pub fn report(db: State, user: User, hotel_id: Str) -> Report? {
+  claim if result is not none {
+    user.role >= Role.director.rank or db.postings.row(user.id) == hotel_id
+  }
+
+  if user.role < Role.director.rank and db.hotel_of(user.id) != hotel_id { return none }
+  stored = try db.reports.get(hotel_id)
+  stored.read(private_rows.read_as(hotel_id))
 }

@@ -1,64 +1,95 @@
+import calls { Edit }
 import server/access_test { Customer }
-import server/scenarios { anonymous }
+import server/scenarios { TestClient, anonymous }
 import server/two_worlds
-import ../share/measure { Definition }
 import ./account { as_director }
-import ./hotels { add_hotel }
 import ./main { play }
-import ./people { Invitation, Job, invited }
 import ./measures
+import ./months
+import ./people { Invitation, Job, invited }
+import ./scenes { League, due, february, league_in, new_manager }
+import ./reports
 
 // This fails if a manager can see or change what's a rival's, or use what's only for directors. It
 // finds each export by itself.
 test "each route keeps users apart" with scenarios {
   set_time_limit(5m)
-  access_test.run(play, set_up_users, [:shared("/_calls/reset/*")])
+  access_test.run(play_in_february, set_up_users, [:shared("/_calls/reset/*")])
 }
 
-// The test above lets a `:shared` route send anything. This one plays a scene twice, changing only
-// a secret, and fails if any route then sends an outsider something different.
+// Each of the next tests plays a scene twice, changing only a secret, and fails if any route then
+// sends an outsider something different.
+test "a rival can't tell that a hotel has sent figures, or what they are" with scenarios {
+  set_time_limit(5m)
+  two_worlds.run(play, worlds => {
+    league = league_in(february)
+    call = league.ann.sending([80, 8, 2], note: "The lift broke")
+    outsiders = [copy league.bo.client, anonymous()]
+    _ = worlds.secretly(
+      owner: league.ann.client,
+      outsiders: outsiders,
+      () => league.ann.client.post_call(call),
+    )
+    for outsider in outsiders { pry(league, outsider) }
+  })
+}
+
 test "only a director can tell what a member's email address is" with scenarios {
   set_time_limit(5m)
   two_worlds.run(play, worlds => {
-    (director, (bo, _)) = (as_director(), invited("bo"))
-    ann = Invitation { name: "Ann", email: "ann@example.com", job: Job {} }
+    league = league_in(february)
+    di = Invitation { name: "Di", email: "di@example.com", job: Job {} }
+    outsiders = [copy league.bo.client, anonymous()]
     _ = worlds.secretly_either(
-      owner: director,
-      outsiders: [bo, anonymous()],
-      () => director.post_call(Server.people.invite(ann)),
-      () => director.post_call(Server.people.invite(Invitation {
-        ..ann,
-        email: "amy@example.com",
+      owner: league.director,
+      outsiders: outsiders,
+      () => league.director.post_call(Server.people.invite(di)),
+      () => league.director.post_call(Server.people.invite(Invitation {
+        ..di,
+        email: "dy@example.com",
       })),
     )
-    for person in director.send(Server.people.list()) {
-      for outsider in [copy bo, anonymous()] {
-        _ = outsider.post_call(Server.people.invite_again(person.id))
-      }
-    }
+    for outsider in outsiders { pry(league, outsider) }
   })
+}
+
+// Makes the calls whose arguments two_worlds can't make up.
+fn pry(league: League, outsider: TestClient) {
+  for person in league.director.send(Server.people.list()) {
+    _ = outsider.post_call(Server.people.invite_again(person.id))
+  }
+
+  _ = outsider.post_call(Server.months.open(february, due))
+  _ = outsider.post_call(Server.months.set_due(february, Edit.of(due, due)))
+  blank = league.cy.report().sheet
+  _ = outsider.post_call(Server.reports.send(league.ann.hotel_id, february, Edit.of(blank, blank)))
+  _ = outsider.post_call(league.bo.sending([70, 7, 3]))
 }
 
 // This is called for each of two managers, on one server.
 fn set_up_users(name: Str) -> Customer {
   director = as_director()
-  job = Job { hotel_id: add_hotel(director, name) }
-  ((manager, _), (signed_out, _)) = (invited(name, job: job), invited("old-{name}"))
+  (manager, signed_out) =
+    (new_manager(director, name, name), new_manager(director, "old-{name}", "Old {name}").client)
+  chosen = director.send(Server.measures.list())
+  director.send(Server.measures.move(chosen[0].id, chosen[1].id))
+  _ = manager.client.send(manager.sending([80], note: "From {name}"))
   expect signed_out.post("/_calls/sign_out", "").status() == 204
   (leaver, leaver_id) = invited("left-{name}", job: Job { role: :director })
-  ids = ["first", "second"].map(it => director.send(Server.measures.add(Definition {
-    name: "{it} {name}",
-  })))
-
-  director.send(Server.measures.move(ids[1], ids[0]))
   Customer {
-    people: [manager],
+    people: [manager.client],
     staff: [copy director],
-    staff_only: [
-      "/_calls/people/*", "/_calls/hotels/*", "/_calls/months/*", "/_calls/review/*",
-      "/_calls/measures/*",
-    ],
+    staff_only: ["people", "hotels", "measures", "months", "review"].map(
+      file => "/_calls/{file}/*"
+    ),
     refused: [(signed_out, "/_calls/account/me")],
     leavers: [(leaver, director.new_call(Server.people.set_disabled(leaver_id, true)))],
   }
+}
+
+fn play_in_february(scene: fn()) {
+  play(() => {
+    _ = league_in(february)
+    scene()
+  })
 }

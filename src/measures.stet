@@ -1,8 +1,9 @@
 // The measures that a director has chosen. A change applies to the open month and later ones.
 import calls { Edit, Seen }
 import unicode
-import server/backend { Staff, Tx }
+import server/backend { Staff, Tx, User }
 import ../share/measure { Definition, Measure }
+import ./access
 import ./state { State }
 
 export query list(_director: Staff, db: State) -> List<Measure> { db.measures }
@@ -15,7 +16,7 @@ export mutation add(_director: Staff, edit db: State, edit tx: Tx, definition: D
 }
 
 export mutation update(
-  _director: Staff,
+  director: Staff,
   edit db: State,
   id: Text,
   change: Edit<Definition>,
@@ -23,6 +24,7 @@ export mutation update(
   at = position_of(db, id)
   definition = change.over(db.measures[at].definition)
   check_name_is_free(db, id, definition.name)
+  check_sent_figures_fit(db, director, id, definition)
   db.measures[at].definition = definition
   definition
 }
@@ -49,6 +51,20 @@ fn check_name_is_free(db: State, id: Str, name: Str) {
   for other in db.measures {
     if other.id != id and unicode.name_key(other.definition.name) == unicode.name_key(name) {
       fail calls.invalid("Another measure already has that name.", field: "name")
+    }
+  }
+}
+
+// This looks at retired hotels too, since one that's brought back has its figures again.
+fn check_sent_figures_fit(db: State, director: Staff, id: Str, definition: Definition) {
+  for hotel_id, hotel in access.hotels(db, director) {
+    report = access.report(db, User.of_staff(director), hotel_id) else continue
+    figure = report.figures.get(id) else continue
+    if not definition.accepts(figure) {
+      sent = db.measures[position_of(db, id)].definition.show(figure)
+      fail calls.invalid(
+        "{hotel.name} has already sent {sent}, which wouldn't fit. Make this change once the month is closed."
+      )
     }
   }
 }

@@ -7,6 +7,7 @@ import ./hotels
 import ./measures
 import ./months
 import ./people
+import ./reports
 import ./reset
 import ./review
 import ./state { database }
@@ -25,6 +26,7 @@ pub fn add(edit router: backend.Router) {
   measures.add_routes(edit router)
   months.add_routes(edit router)
   people.add_routes(edit router)
+  reports.add_routes(edit router)
   reset.add_routes(edit router)
   review.add_routes(edit router)
   backend.add_sign_out(edit router, database)

@@ -1,12 +1,14 @@
 // The small league that most scenes start from. A scene begins on March 1, 2027.
+import calls { Edit, ExportCall }
 import time { Date, YearMonth }
 import server/scenarios { TestClient }
-import ../share/measure { complaints, guest_rating, occupancy }
+import ../share/measure { Figure, complaints, guest_rating, occupancy }
 import ./account { as_director }
 import ./hotels { add_hotel }
 import ./measures
 import ./months
 import ./people { Job, invited }
+import ./reports { OwnReport, Sheet }
 
 pub const january = YearMonth { year: 2027, month: 1 }
 pub const february = YearMonth { year: 2027, month: 2 }
@@ -46,3 +48,17 @@ pub fn league_in(month: YearMonth) -> League {
 }
 
 pub fn League.open(self, month: YearMonth) { @director.send(Server.months.open(month, due)) }
+
+pub fn Manager.report(self) -> OwnReport {
+  @client.send(Server.reports.mine()) else panic("no month is open")
+}
+
+// Returns the call that their form would make now, to be sent later.
+pub fn Manager.sending(self, figures: [Figure?], note: Str = "") -> ExportCall<Sheet> {
+  report = @report()
+  var sheet = Sheet { entries: report.sheet.entries, note }
+  for i, figure in figures { sheet.entries[i].figure = figure }
+  Server.reports.send(report.hotel_id, report.month, Edit.of(report.sheet, sheet))
+}
+
+pub fn Manager.send(self, figures: [Figure?]) { _ = @client.send(@sending(figures)) }

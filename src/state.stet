@@ -2,9 +2,10 @@
 // synced to a log on disk before the reply is sent.
 import time { Date, YearMonth }
 import server/members
+import server/private_rows { Private }
 import server/saved_state
 import server/store
-import ../share/measure { Measure }
+import ../share/measure { Figures, Measure }
 import ../share/names { Name }
 import ./roles { Role }
 
@@ -14,12 +15,26 @@ pub data Hotel { name: Name, town: Name, is_retired: Bool = false }
 // The month that managers are sending figures for.
 pub data OpenMonth { month: YearMonth, due: Date }
 
+pub type Note = Text where it.char_count() <= 500, "Keep the note to 500 characters."
+pub type Status = waiting | approved | sent_back
+
+// A hotel's figures for the open month. `reply` is why the director sent them back.
+pub data Report {
+  figures: Figures,
+  note: Note,
+  sent_by: Text,
+  sent_at: Moment,
+  status: Status = :waiting,
+  reply: Note = "",
+}
+
 pub type State {
   pub names: store.Table<Text, Name> = store.Table(),     // by user id
   pub hotels: store.Table<Text, Hotel> = store.Table(),   // by id
   pub postings: store.Table<Text, Text> = store.Table(),  // each manager's hotel, by user id
   pub measures: List<Measure> = [],                       // in the order that they're shown
   pub open: OpenMonth? = none,
+  pub reports: store.Table<Text, Private<Report>> = store.Table(),  // by hotel id
 }
 
 pub State is store.Tables
@@ -56,7 +71,7 @@ pub State is saved_state.Stored {
   // saved.
   fn rules(before: State, after: State, edit tx: saved_state.Tx) {
     // A new table won't compile until it's listed here.
-    State { names, hotels, postings, measures, open } = after
+    State { names, hotels, postings, measures, open, reports } = after
     is_director = tx.role >= Role.director.rank
 
     // The first director's name is saved as their account is made, before they have a role.
@@ -72,5 +87,37 @@ pub State is saved_state.Stored {
     kept_calendar =
       tx.keeps_rule("only a director opens or closes a month", is_director or open == before.open)
     proved require kept_calendar
+
+    only_own_figures = reports.all_changes(before.reports, (hotel_id, old_row, new_row) => {
+      report = unsealed(new_row) else return true
+      is_manager = not is_director and before.hotel_of(tx.user_id) == hotel_id
+      is_as_sent(report, unsealed(old_row)) or (is_manager and report.sent_by == tx.user_id)
+    })
+
+    kept_figures = tx.keeps_rule("only a hotel's own manager enters its figures", only_own_figures)
+    proved require kept_figures
+
+    // Reports are kept by hotel alone, so none may outlast its month.
+    stays_open = open is not none and open?.month == before.open?.month
+    within_month = if stays_open {
+      reports.all_changes(before.reports, (_, _, row) => row is not none)
+    } else if before.open is none {
+      reports.all_changes(before.reports, (_, _, _) => false)
+    } else {
+      reports.size() == 0
+    }
+
+    kept_month = tx.keeps_rule("a report lasts just as long as its month is open", within_month)
+    proved require kept_month
   }
+}
+
+// Only the rules use this. Everything else reads a report through access.stet.
+fn unsealed(row: Private<Report>?) -> Report? {
+  stored = try row
+  stored.read(private_rows.read_as(stored.owner))
+}
+
+fn is_as_sent(report: Report, earlier: Report?) -> Bool {
+  earlier is some(sent) and report.figures == sent.figures and report.sent_by == sent.sent_by
 }

@@ -1,17 +1,30 @@
 // These tests break each rule in `State.rules` on purpose. The mutations never do, so nothing else
 // would notice if a rule were weakened or removed.
-import ./scenes { due, february }
+import ./scenes { due, february, march }
 
+// February is open. Ann manages Abbey and has sent its figures, and Bo manages Bridge.
 fn sample_state() -> State {
   var sample = State { measures: [Measure { id: "full", definition: measure.occupancy }] }
   for id in ["abbey", "bridge"] { sample.hotels.insert(id, Hotel { name: id, town: "Leeds" }) }
   sample.open = OpenMonth { month: february, due }
+  sample.postings.insert("ann", "abbey")
+  sample.postings.insert("bo", "bridge")
+  put_report(edit sample, 80, "ann")
   sample
+}
+
+fn put_report(edit db: State, figure: measure.Figure, sent_by: Str, status: Status = :waiting) {
+  var report = Report { figures: Map(), note: "", sent_by, sent_at: Moment.epoch(), status }
+  report.figures["full"] = figure
+  db.reports.put("abbey", Private("abbey", report))
 }
 
 // Returns whether the rules let this person make the edit. Dee is the only director.
 fn is_allowed(user_id: Str, make_edit: fn(edit State)) -> Bool {
-  before = sample_state()
+  is_allowed_from(sample_state(), user_id, make_edit)
+}
+
+fn is_allowed_from(before: State, user_id: Str, make_edit: fn(edit State)) -> Bool {
   role = if user_id == "dee" { Role.director } else { Role.manager }
   var after = copy before, tx = saved_state.fake_tx(user_id, Moment.epoch(), role.rank)
   make_edit(edit after)
@@ -34,4 +47,28 @@ test "only a director opens or closes a month" {
   expect is_only_for_directors(db => {
     db.open = OpenMonth { month: february, due: february.last_day() }
   })
+}
+
+test "only a hotel's own manager enters its figures" {
+  expect is_allowed("ann", db => put_report(edit db, 90, "ann"))
+  expect not is_allowed("ann", db => put_report(edit db, 90, "bo"))
+  other = each("bo", "dee")
+  expect not is_allowed(other, db => put_report(edit db, 90, other))
+  expect not is_allowed(other, db => put_report(edit db, 90, "ann"))
+}
+
+test "a report lasts just as long as its month is open" {
+  expect not is_allowed(each("bo", "dee"), db => db.reports.remove("abbey"))
+  expect not is_allowed("dee", db => { db.open = none })
+  expect not is_allowed("dee", db => { db.open = OpenMonth { month: march, due } })
+  expect is_only_for_directors(end_month)
+
+  var between_months = sample_state()
+  end_month(edit between_months)
+  expect not is_allowed_from(between_months, "ann", db => put_report(edit db, 90, "ann"))
+}
+
+fn end_month(edit db: State) {
+  db.open = none
+  db.reports.remove("abbey")
 }

@@ -4,6 +4,7 @@ import calls { CallError }
 import site
 import ./layout { Layout }
 import ./account_screen
+import ./figures_screen
 import ./home_screen
 import ./hotels_screen
 import ./measures_screen

@@ -10,10 +10,14 @@ view HomeScreen() at "/" in Shell {
   task go_on {
     restart on @me
 
-    if @me.role is :director { router.replace("/review") }
+    if @me.role is :director {
+      router.replace("/review")
+    } else if @me.hotel_id is not none {
+      router.replace("/figures")
+    }
   }
 
-  if @me.role is :manager {
+  if @me.role is :manager and @me.hotel_id is none {
     <div class="empty">
       <Icon name={icons.concierge_bell}/>
       <h1>"Welcome, {@me.name}"</h1>

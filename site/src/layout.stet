@@ -37,6 +37,9 @@ pub view Shell(children: view()) in Layout {
     <header>
       <a class="brand" href="/"><Icon name={icons.trophy}/>"Category League"</a>
       <nav>
+        if @me.hotel_id is not none {
+          <NavLink path="figures"><Icon name={icons.clipboard_pen}/>"Figures"</NavLink>
+        }
         if @me.role is :director {
           <NavLink path="review"><Icon name={icons.clipboard_check}/>"Review"</NavLink>
           <NavLink path="measures"><Icon name={icons.ruler}/>"Measures"</NavLink>

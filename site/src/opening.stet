@@ -58,6 +58,7 @@ view OpeningForm() {
     .filter_map(it => it)
   live usual = @day.year_month().plus_months(-1) else @day.year_month()
 
+  // allow(unchecked-edit): The month and the date are only suggestions.
   <form class="card" on.submit={await Server.months.open(form)}>
     <h2>"Open a month"</h2>
     <div>

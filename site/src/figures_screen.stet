@@ -1,0 +1,97 @@
+// Where a manager enters their hotel's figures for the open month.
+import editing { Draft }
+import icons { Icon }
+import widgets/toasts
+import ../../share/measure { Definition, Figure }
+import ../../share/month_names { month_title }
+import ../../src/reports { OwnReport }
+import ./due_date { DueDate }
+import ./layout { Shell }
+import ./report_status { StatusBadge }
+
+view FiguresScreen() at "/figures" in Shell {
+  live report = await Server.reports.mine()
+
+  <title>"Your figures"</title>
+  if @report is some(report) {
+    <div class="stack report">
+      <header class="row">
+        <hgroup>
+          <h1>"{report.hotel_name}, {month_title(report.month)}"</h1>
+          <p><DueDate due={report.due}/></p>
+        </hgroup>
+        <span class="end"><StatusBadge status={report.status}/></span>
+      </header>
+      <Progress report={report}/>
+      <FiguresForm report={report}/>
+    </div>
+  } else {
+    <div class="empty">
+      <Icon name={icons.calendar_clock}/>
+      <h1>"No month is open"</h1>
+      <p>"You can enter figures once your director opens the next one."</p>
+    </div>
+  }
+}
+
+view Progress(report: OwnReport) {
+  match report.status {
+    none => {}
+    some(:waiting) => <p class="alert">
+      "Your director has these figures. You can still correct them."
+    </p>
+    some(:approved) => <p class="alert success">
+      "These figures will count. If you change anything, they'll need approving again."
+    </p>
+    some(:sent_back) => <p class="alert danger">
+      "Your director sent these back: “{report.reply}”"
+    </p>
+  }
+}
+
+view FiguresForm(report: OwnReport) {
+  var draft = Draft.of(report.sheet)
+
+  <form
+    class="card"
+    edits={edit @draft}
+    key="{report.hotel_id} {report.month}"
+    on.submit={
+      await Server.reports.send(report.hotel_id, report.month, form)
+      toasts.show("Your figures have been sent.", kind: :success)
+    }
+  >
+    for i, entry in @draft.entries {
+      chosen = report.measures.first_where(it => it.id == entry.measure_id.value()) else continue
+      <FigureField definition={chosen.definition} figure={edit @draft.entries[i].figure}/>
+    }
+    <div>
+      <label>
+        "Note to your director (optional)" <textarea value={edit @draft.note}></textarea>
+      </label>
+    </div>
+    <p class="muted">
+      "A figure that's left blank ranks last. Rivals see none of these until the month is closed."
+    </p>
+    <footer><button class="primary"><Icon name={icons.send}/>"Send for approval"</button></footer>
+  </form>
+}
+
+view FigureField(definition: Definition, edit figure: Draft<Figure?>) {
+  <div class="figure-field">
+    <label>
+      <span>
+        {definition.name}<small>"{definition.better.label} · {definition.limits()}"</small>
+      </span>
+      <span class="input">
+        <input
+          aria-label={definition.name}
+          inputmode={if definition.lowest >= 0 { "decimal" }}
+          autocomplete="off"
+          value={edit @figure}
+        />
+        <span class="muted">{definition.unit}</span>
+      </span>
+    </label>
+  </div>
+}

@@ -1,0 +1,100 @@
+// A manager's own figures for the open month.
+import calls { Edit }
+import time { Date, YearMonth }
+import server/backend { Tx, User }
+import server/private_rows { Private }
+import ../share/measure { Figure, Figures, Measure }
+import ./access
+import ./months
+import ./state { Report, State }
+
+pub type Note = state.Note
+pub type Status = state.Status
+
+pub data Entry { key measure_id: Text, figure: Figure? }
+
+// What a manager fills in, with an entry for each measure.
+pub data Sheet { entries: List<Entry>, note: Note }
+
+// `status` is none until figures have been sent.
+pub data OwnReport {
+  hotel_id: Text,
+  hotel_name: Text,
+  month: YearMonth,
+  due: Date,
+  measures: List<Measure>,
+  sheet: Sheet,
+  status: Status?,
+  reply: Text,
+}
+
+// Returns none if no month is open.
+export query mine(user: User, db: State) -> OwnReport? {
+  hotel_id = access.own_hotel(db, user)
+  open = try db.open
+  report = access.report(db, user, hotel_id)
+  OwnReport {
+    hotel_name: db.hotels.get(hotel_id)?.name else panic("own_hotel has just found it"),
+    hotel_id,
+    month: open.month,
+    due: open.due,
+    measures: db.measures,
+    sheet: sheet_of(db.measures, report),
+    status: report?.status,
+    reply: report?.reply else "",
+  }
+}
+
+fn sheet_of(measures: [Measure], report: Report?) -> Sheet {
+  Sheet {
+    entries: measures.map(it => Entry { measure_id: it.id, figure: report?.figures.get(it.id) }),
+    note: report?.note else "",
+  }
+}
+
+// `hotel_id` is the hotel that the form showed, in case its manager has been moved since.
+export mutation send(
+  user: User,
+  edit db: State,
+  edit tx: Tx,
+  hotel_id: Text,
+  month: YearMonth,
+  change: Edit<Sheet>,
+) -> Sheet {
+  access.check_manages(db, tx, hotel_id)
+  _ = months.open_month(db, month)
+  saved = access.report(db, user, hotel_id)
+  saved_sheet = sheet_of(db.measures, saved)
+  sheet = change.over(saved_sheet)
+  figures = checked_figures(db.measures, sheet)
+
+  // Sending the same figures again mustn't cost a hotel its approval.
+  if sheet == saved_sheet and saved?.status == :approved { return sheet }
+
+  report = Report { figures, note: sheet.note, sent_by: tx.user_id, sent_at: tx.now }
+  db.reports.put(hotel_id, Private(hotel_id, report))
+  sheet
+}
+
+fn checked_figures(measures: [Measure], sheet: Sheet) -> Figures {
+  if sheet.entries.map(it => it.measure_id) != measures.map(it => it.id) {
+    fail calls.invalid("The measures have changed. Check your figures, and send them again.")
+  }
+
+  var figures: Figures = Map()
+  for i, entry in sheet.entries {
+    figure = entry.figure else continue
+    definition = measures[i].definition
+    if not definition.accepts(figure) {
+      fail calls.invalid(
+        "{definition.name} takes {definition.limits()}.",
+        field: "entries[{i}].figure",
+      )
+    }
+
+    figures[entry.measure_id] = figure
+  }
+
+  if figures.is_empty() { fail calls.invalid("Enter at least one figure.") }
+  figures
+}

@@ -1,0 +1,85 @@
+import test_tabs { css }
+import server/scenarios
+import ../share/measure { Definition, occupancy }
+import ./main { play }
+import ./measures
+import ./people { Job, invited }
+import ./scenes { february, january, league_in, new_league }
+import ./hotels
+
+test "a manager sends figures, with one left blank, and corrects them" with scenarios, test_tabs {
+  play(() => {
+    ann = league_in(february).ann
+    tab = ann.client.open_tab("/figures")
+    expect tab.is_visible("Abbey, February 2027") and tab.is_visible("Not sent")
+    tab.type("Occupancy", "78.5")
+    tab.type("Complaints per 100 stays", "0")
+    tab.click("Send for approval")
+    expect tab.is_visible("Awaiting approval")
+    expect ann.report().sheet.entries.map(it => it.figure) == [78.5, none, 0]
+
+    tab.type("Occupancy", "")
+    tab.type("Guest rating", "8")
+    tab.click("Send for approval")
+    expect ann.report().sheet.entries.map(it => it.figure) == [none, 8, 0]
+  })
+}
+
+test "a figure that can't be right is refused, and what was typed stays" with scenarios, test_tabs {
+  play(() => {
+    tab = league_in(february).ann.client.open_tab("/figures")
+    tab.click("Send for approval")
+    expect tab.is_visible("Enter at least one figure.")
+    for typed in ["85", "0.9", "8.25"] {
+      tab.type("Guest rating", typed)
+      tab.click("Send for approval")
+      expect tab.texts(css(".figure-field .field-error"))
+        == ["Guest rating takes 1 to 10, one decimal place."]
+      expect tab.value("Guest rating") == typed and tab.is_visible("Not sent")
+    }
+  })
+}
+
+test "there's nothing to fill in until a month is open" with scenarios, test_tabs {
+  play(() => {
+    expect new_league().ann.client.open_tab("/figures").is_visible("No month is open")
+  })
+}
+
+test "nobody but its own manager can send a hotel's figures" with scenarios {
+  play(() => {
+    league = league_in(february)
+    call = league.ann.sending([80, 8, 2])
+    for other in [copy league.bo.client, copy league.director, invited("di").0] {
+      expect other.send(call) fails e
+        and e.message == "Only that hotel's own manager can enter its figures."
+    }
+
+    league.director.send(Server.hotels.set_retired(league.ann.hotel_id, true))
+    expect league.ann.client.send(call) fails e and e.kind is :forbidden
+  })
+}
+
+test "a manager who has been moved can't send the old hotel's figures for the new one"
+    with scenarios {
+  play(() => {
+    league = league_in(february)
+    call = league.ann.sending([80, 8, 2])
+    move = Edit.of(Job { hotel_id: league.ann.hotel_id }, Job { hotel_id: league.bo.hotel_id })
+    _ = league.director.send(Server.people.set_job(league.ann.id, move))
+    expect league.ann.client.send(call) fails e and e.kind is :forbidden
+    expect league.bo.report().status is none
+  })
+}
+
+test "a measure can't be narrowed past a figure that has been sent" with scenarios {
+  play(() => {
+    league = league_in(february)
+    league.ann.send([80.5, 8, 2])
+    id = league.ann.report().measures[0].id
+    narrower =
+      each(Definition { ..occupancy, highest: 80 }, Definition { ..occupancy, precision: :whole })
+    expect league.director.send(Server.measures.update(id, Edit.of(occupancy, narrower))) fails e
+      and e.message.starts_with("Abbey has already sent 80.5%")
+  })
+}
