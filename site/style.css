@@ -11,6 +11,9 @@
 .brand svg { color: light-dark(#b07d0c, var(--brass)) }
 .row-buttons { display: flex; justify-content: end; gap: 0.25rem }
 .field-pair { display: grid; grid-template-columns: 1fr 1fr; gap: 1rem }
+.stacked { display: grid; gap: 0.125rem; padding-block: 0.25rem }
+.stacked small { color: var(--muted-foreground); font-weight: normal }
+dialog.from-cell { text-align: start; white-space: normal }
 
 /* Signing in */
 .welcome { display: grid; align-items: center; gap: 2rem; padding-bottom: 2rem }

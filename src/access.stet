@@ -28,6 +28,15 @@ pub fn check_manages(db: State, tx: Tx, hotel_id: Str) {
   }
 }
 
+// A manager may have been promoted since they sent their figures.
+pub fn check_may_approve(tx: Tx, sent: Report) {
+  if sent.sent_by == tx.user_id {
+    fail calls.forbidden(
+      "You sent these figures yourself, so another director has to approve them."
+    )
+  }
+}
+
 // Returns none if the hotel has sent nothing for the open month, or if it's a rival of the user's.
 pub fn report(db: State, user: User, hotel_id: Str) -> Report? {
   claim if result is not none {

@@ -9,6 +9,7 @@ import ./months
 import ./people { Invitation, Job, invited }
 import ./scenes { League, due, february, league_in, new_manager }
 import ./reports
+import ./review
 
 // This fails if a manager can see or change what's a rival's, or use what's only for directors. It
 // finds each export by itself.
@@ -64,6 +65,8 @@ fn pry(league: League, outsider: TestClient) {
   blank = league.cy.report().sheet
   _ = outsider.post_call(Server.reports.send(league.ann.hotel_id, february, Edit.of(blank, blank)))
   _ = outsider.post_call(league.bo.sending([70, 7, 3]))
+  _ = outsider.post_call(league.approving(league.bo))
+  _ = outsider.post_call(Server.review.send_back(league.submission(league.bo), "No"))
 }
 
 // This is called for each of two managers, on one server.
@@ -73,9 +76,9 @@ fn set_up_users(name: Str) -> Customer {
     (new_manager(director, name, name), new_manager(director, "old-{name}", "Old {name}").client)
   chosen = director.send(Server.measures.list())
   director.send(Server.measures.move(chosen[0].id, chosen[1].id))
-  _ = manager.client.send(manager.sending([80], note: "From {name}"))
   expect signed_out.post("/_calls/sign_out", "").status() == 204
   (leaver, leaver_id) = invited("left-{name}", job: Job { role: :director })
+  _ = manager.client.send(manager.sending([80], note: "From {name}"))
   Customer {
     people: [manager.client],
     staff: [copy director],

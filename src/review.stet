@@ -1,12 +1,82 @@
 // The director's review of the open month.
+import calls { Seen }
 import time { Date, YearMonth }
-import server/backend { Staff }
-import ./state { State }
+import server/backend { Staff, Tx, User }
+import server/private_rows { Private }
+import ../share/measure { Figures, Measure }
+import ./access
+import ./account
+import ./months
+import ./reports { Status }
+import ./state { Report, State }
 
-pub data Review { month: YearMonth, due: Date }
+pub type Reason = Text
+  where not it.is_blank() and it.char_count() <= 500,
+    "Say what needs fixing, in up to 500 characters."
+
+// All that a decision on a hotel's figures depends on.
+pub data Submission {
+  hotel_id: Text,
+  month: YearMonth,
+  figures: Figures,
+  note: Text,
+  sent_at: Moment,
+  status: Status,
+  reply: Text,
+}
+
+pub data HotelInReview { key id: Text, name: Text, sender: Text?, submission: Submission? }
+
+pub data Review {
+  month: YearMonth,
+  due: Date,
+  measures: List<Measure>,
+  hotels: List<HotelInReview>,
+}
 
 // Returns none if no month is open.
-export query current(_director: Staff, db: State) -> Review? {
+export query current(director: Staff, db: State) -> Review? {
   open = try db.open
-  Review { month: open.month, due: open.due }
+  hotels = access.competing_hotels(db, director).map((id, hotel) => {
+    report = access.report(db, User.of_staff(director), id)
+    HotelInReview {
+      id,
+      name: hotel.name,
+      sender: report.map(it => account.name_of(db, it.sent_by)),
+      submission: report.map(it => submission_of(it, id, open.month)),
+    }
+  })
+
+  Review { month: open.month, due: open.due, measures: db.measures, hotels }
+}
+
+fn submission_of(report: Report, hotel_id: Str, month: YearMonth) -> Submission {
+  Report { figures, note, sent_at, status, reply, .. } = report
+  Submission { hotel_id, month, figures, note, sent_at, status, reply }
+}
+
+export mutation approve(director: Staff, edit db: State, edit tx: Tx, seen: Seen<Submission>) {
+  report = report_as_seen(db, director, seen)
+  access.check_may_approve(tx, report)
+  hotel_id = seen.value.hotel_id
+  db.reports.put(hotel_id, Private(hotel_id, Report { ..report, status: :approved, reply: "" }))
+}
+
+export mutation send_back(director: Staff, edit db: State, seen: Seen<Submission>, reason: Reason) {
+  report = report_as_seen(db, director, seen)
+  hotel_id = seen.value.hotel_id
+  db.reports.put(hotel_id, Private(hotel_id, Report {
+    ..report,
+    status: :sent_back,
+    reply: reason,
+  }))
+}
+
+fn report_as_seen(db: State, director: Staff, seen: Seen<Submission>) -> Report {
+  Submission { hotel_id, month, .. } = seen.value
+  _ = months.open_month(db, month)
+  report = access.report(db, User.of_staff(director), hotel_id)
+    else fail calls.not_found("That hotel hasn't sent any figures.")
+  seen.check_unchanged(submission_of(report, hotel_id, month))
+  report
 }

@@ -1,5 +1,5 @@
 // The small league that most scenes start from. A scene begins on March 1, 2027.
-import calls { Edit, ExportCall }
+import calls { Edit, ExportCall, Seen }
 import time { Date, YearMonth }
 import server/scenarios { TestClient }
 import ../share/measure { Figure, complaints, guest_rating, occupancy }
@@ -9,6 +9,7 @@ import ./measures
 import ./months
 import ./people { Job, invited }
 import ./reports { OwnReport, Sheet }
+import ./review { Review, Submission }
 
 pub const january = YearMonth { year: 2027, month: 1 }
 pub const february = YearMonth { year: 2027, month: 2 }
@@ -62,3 +63,24 @@ pub fn Manager.sending(self, figures: [Figure?], note: Str = "") -> ExportCall<S
 }
 
 pub fn Manager.send(self, figures: [Figure?]) { _ = @client.send(@sending(figures)) }
+
+pub fn League.desk(self) -> Review {
+  @director.send(Server.review.current()) else panic("no month is open")
+}
+
+pub fn League.submission(self, manager: Manager) -> Seen<Submission> {
+  hotels = @desk().hotels
+  Seen.of(
+    hotels.first_where(it => it.id == manager.hotel_id)?.submission else panic("nothing was sent")
+  )
+}
+
+pub fn League.approving(self, manager: Manager) -> ExportCall<()> {
+  Server.review.approve(@submission(manager))
+}
+
+// Has a manager send figures, and the director approve them.
+pub fn League.enter(self, manager: Manager, figures: [Figure?]) {
+  manager.send(figures)
+  @director.send(@approving(manager))
+}

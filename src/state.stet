@@ -97,6 +97,18 @@ pub State is saved_state.Stored {
     kept_figures = tx.keeps_rule("only a hotel's own manager enters its figures", only_own_figures)
     proved require kept_figures
 
+    only_fair_approvals = reports.all_changes(before.reports, (_, old_row, new_row) => {
+      report = unsealed(new_row) else return true
+      report.status is not :approved
+        or (is_director and report.sent_by != tx.user_id and is_as_sent(report, unsealed(old_row)))
+    })
+
+    kept_approvals = tx.keeps_rule(
+      "figures are approved as they were sent, by a director who didn't send them",
+      only_fair_approvals,
+    )
+    proved require kept_approvals
+
     // Reports are kept by hotel alone, so none may outlast its month.
     stays_open = open is not none and open?.month == before.open?.month
     within_month = if stays_open {

@@ -57,6 +57,16 @@ test "only a hotel's own manager enters its figures" {
   expect not is_allowed(other, db => put_report(edit db, 90, "ann"))
 }
 
+test "figures are approved as they were sent, by a director who didn't send them" {
+  expect is_only_for_directors(db => put_report(edit db, 80, "ann", status: :approved))
+
+  var before = sample_state()
+  put_report(edit before, 80, "ann", status: :approved)
+  expect not is_allowed_from(before, "ann", db => put_report(edit db, 90, "ann", status: :approved))
+  put_report(edit before, 80, "dee")
+  expect not is_allowed_from(before, "dee", db => put_report(edit db, 80, "dee", status: :approved))
+}
+
 test "a report lasts just as long as its month is open" {
   expect not is_allowed(each("bo", "dee"), db => db.reports.remove("abbey"))
   expect not is_allowed("dee", db => { db.open = none })

@@ -1,0 +1,122 @@
+// The table in which a director reads each hotel's figures, and decides on them.
+import calls
+import fields
+import extra/data_table
+import widgets/dialog
+import ../../share/measure { Measure }
+import ../../src/reports { Status }
+import ../../src/review { HotelInReview, Review, Submission }
+import ./report_status { StatusBadge }
+
+// A table's rows can't hold a Map of figures, so each says where its hotel is in the review.
+data Line { id: Text, name: Text, urgency: Int, position: Size }
+
+Line is fields.Fields
+
+table urgency_of(status: Status?) -> Int {
+  some(:waiting)   => 0
+  some(:sent_back) => 1
+  none             => 2
+  some(:approved)  => 3
+}
+
+pub view Submissions(current: Review) {
+  live lines = List.filled_by(current.hotels.size, position => {
+    hotel = current.hotels[position]
+    Line { id: hotel.id, name: hotel.name, urgency: urgency_of(hotel.submission?.status), position }
+  })
+
+  live columns = columns_for(current.measures)
+  live table =
+    data_table.table(@lines, line => line.id, @columns, default_sort: "name", is_paged: false)
+
+  <data_table.Table table={@table} label="Figures from each hotel">
+    view cell(line, field) {
+      hotel = current.hotels.get(line.position) else return
+      match field {
+        "name" => <HotelCell hotel={hotel}/>
+        "urgency" => <StatusBadge status={hotel.submission?.status}/>
+        "actions" => if hotel.submission is some(sent) { <Decision name={hotel.name} sent={sent}/> }
+        else => for chosen in current.measures if chosen.id == field {
+          <FigureCell hotel={hotel} chosen={chosen}/>
+        }
+      }
+    }
+  </data_table.Table>
+}
+
+fn columns_for(measures: [Measure]) -> List<data_table.Column> {
+  var columns: List<data_table.Column> = [data_table.column("name", "Hotel", cell_class: "wrap")]
+  for it in measures {
+    columns.push(data_table.column(it.id, it.definition.name, numeric: true, has_data: false))
+  }
+
+  columns.push(data_table.column("urgency", "Status"))
+  columns.push(data_table.actions_column("Decision", width: 190))
+  columns
+}
+
+view HotelCell(hotel: HotelInReview) {
+  <div class="stacked">
+    <strong>{hotel.name}</strong>
+    if hotel.sender is some(sender) and hotel.submission is some(sent) {
+      <small>
+        if sent.note.is_blank() { "From {sender}" } else { "{sender}: “{sent.note}”" }
+      </small>
+      if sent.status is :sent_back { <small>"Sent back: “{sent.reply}”"</small> }
+    }
+  </div>
+}
+
+view FigureCell(hotel: HotelInReview, chosen: Measure) {
+  if hotel.submission?.figures.get(chosen.id) is some(figure) {
+    <div class="stacked"><span class="figure">{chosen.definition.show(figure)}</span></div>
+  } else {
+    <span class="figure muted">"—"</span>
+  }
+}
+
+view Decision(name: Str, sent: Submission) {
+  live decision = calls.deciding_on(sent)
+  var is_explaining = false
+
+  <div class="row-buttons">
+    if sent.status is not :approved {
+      <button
+        class="small"
+        aria-label="Approve {name}"
+        on.click={await Server.review.approve(@decision.seen)}
+      >
+        "Approve"
+      </button>
+    }
+    if sent.status is not :sent_back {
+      <button class="ghost small" aria-label="Send back {name}" on.click={@is_explaining = true}>
+        "Send back"
+      </button>
+    }
+  </div>
+  if @is_explaining {
+    <dialog.Dialog
+      class="from-cell"
+      aria-label="Send figures back"
+      on.close={@is_explaining = false}
+    >
+      <form
+        on.submit={
+          await Server.review.send_back(@decision.seen, form)
+          @is_explaining = false
+        }
+      >
+        <h2>"Send {name}'s figures back"</h2>
+        <div>
+          <label>"What needs fixing?" <textarea name="reason" required autofocus></textarea></label>
+        </div>
+        <footer>
+          <button type="button" on.click={@is_explaining = false}>"Cancel"</button>
+          <button class="primary">"Send them back"</button>
+        </footer>
+      </form>
+    </dialog.Dialog>
+  }
+}

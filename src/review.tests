@@ -1,0 +1,72 @@
+import calls { Edit }
+import test_tabs { css }
+import server/scenarios { becomes_true, wait }
+import ./main { play }
+import ./people { Job }
+import ./scenes { february, league_in }
+
+test "a director reads figures, sends them back, and approves the correction"
+    with scenarios, test_tabs {
+  play(() => {
+    league = league_in(february)
+    _ = league.ann.client.send(league.ann.sending([8.1, none, 2], note: "The lift broke"))
+    league.cy.send([70, 9, 0])
+    (desk, ann) = (league.director.open_tab("/"), league.ann.client.open_tab("/figures"))
+    expect desk.texts(css(".figure")) == ["8.1%", "—", "2.0", "—", "—", "—", "70.0%", "9.0", "0.0"]
+    expect desk.is_visible("ann: “The lift broke”")
+
+    desk.click("Send back Abbey")
+    desk.type("What needs fixing?", "Is that 81?")
+    desk.click("Send them back")
+    expect desk.texts(css("td .badge")) == ["Sent back", "Not sent", "Awaiting approval"]
+    expect desk.texts(css(".stats dd")) == ["0 of 3", "1", "1", "1"]
+    expect becomes_true(15s, () => ann.is_visible("Your director sent these back: “Is that 81?”"))
+    ann.type("Occupancy", "81")
+    ann.click("Send for approval")
+
+    expect becomes_true(15s, () => desk.is_visible("81.0%"))
+    expect desk.texts(css(".stats dd")) == ["0 of 3", "2", "0", "1"]
+    desk.reload()
+    desk.click("Approve Abbey")
+    expect desk.texts(css(".stats dd")) == ["1 of 3", "1", "0", "1"]
+    expect becomes_true(15s, () => ann.is_visible("Approved"))
+  })
+}
+
+test "figures that change while an approval is on its way aren't approved"
+    with scenarios, test_tabs {
+  play(() => {
+    league = league_in(february)
+    league.ann.send([80, 8, 2])
+    desk = league.director.open_tab("/review")
+    desk.set_network(:late_request(2s))
+    desk.click("Approve Abbey")
+    league.ann.send([99, 8, 2])
+    wait(10s)
+    expect desk.has_text(css("body"), "changed since") and league.ann.report().status == :waiting
+  })
+}
+
+test "changing a figure takes away its approval, but sending the same ones doesn't" with scenarios {
+  play(() => {
+    league = league_in(february)
+    league.enter(league.ann, [80, 8, 2])
+    league.ann.send([80, 8, 2])
+    expect league.ann.report().status == :approved
+    league.ann.send([80.1, 8, 2])
+    expect league.ann.report().status == :waiting
+  })
+}
+
+test "nobody approves their own figures, even after a promotion" with scenarios {
+  play(() => {
+    league = league_in(february)
+    league.ann.send([80, 8, 2])
+    approval = league.approving(league.ann)
+    expect league.ann.client.send(approval) fails e and e.kind is :forbidden
+    promotion = Edit.of(Job { hotel_id: league.ann.hotel_id }, Job { role: :director })
+    _ = league.director.send(Server.people.set_job(league.ann.id, promotion))
+    expect league.ann.client.send(approval) fails e
+      and e.message.starts_with("You sent these figures")
+  })
+}
