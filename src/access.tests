@@ -1,4 +1,4 @@
-import calls { Edit }
+import calls { Edit, Seen }
 import server/access_test { Customer }
 import server/scenarios { TestClient, anonymous }
 import server/two_worlds
@@ -10,6 +10,7 @@ import ./people { Invitation, Job, invited }
 import ./scenes { League, due, february, league_in, new_manager }
 import ./reports
 import ./review
+import ./closing
 
 // This fails if a manager can see or change what's a rival's, or use what's only for directors. It
 // finds each export by itself.
@@ -67,6 +68,8 @@ fn pry(league: League, outsider: TestClient) {
   _ = outsider.post_call(league.bo.sending([70, 7, 3]))
   _ = outsider.post_call(league.approving(league.bo))
   _ = outsider.post_call(Server.review.send_back(league.submission(league.bo), "No"))
+  _ = outsider.post_call(Server.closing.close(Seen.of(league.desk())))
+  _ = outsider.post_call(Server.closing.cancel(Seen.of(league.desk())))
 }
 
 // This is called for each of two managers, on one server.
@@ -82,7 +85,7 @@ fn set_up_users(name: Str) -> Customer {
   Customer {
     people: [manager.client],
     staff: [copy director],
-    staff_only: ["people", "hotels", "measures", "months", "review"].map(
+    staff_only: ["people", "hotels", "measures", "months", "review", "closing"].map(
       file => "/_calls/{file}/*"
     ),
     refused: [(signed_out, "/_calls/account/me")],

@@ -1,4 +1,4 @@
-// Opening a month for figures, and ending it.
+// Opening a month for figures.
 import calls { Edit, Seen }
 import time { Date, YearMonth }
 import server/backend { Staff, Tx }
@@ -7,7 +7,7 @@ import ./access
 import ./state { OpenMonth, State }
 
 // How far a director has got with setting up the league.
-pub data Setup { measures: Int, hotels: Int, hotels_with_managers: Int }
+pub data Setup { measures: Int, hotels: Int, hotels_with_managers: Int, closed: List<YearMonth> }
 
 export query setup(director: Staff, db: State) -> Setup {
   (competing, posted) = (access.competing_hotels(db, director), db.postings.all().values())
@@ -15,6 +15,7 @@ export query setup(director: Staff, db: State) -> Setup {
     measures: db.measures.size,
     hotels: competing.size,
     hotels_with_managers: competing.count((id, _) => posted.has(id)),
+    closed: db.closed.all().keys().map(day => day.year_month()),
   }
 }
 
@@ -25,6 +26,10 @@ export mutation open(director: Staff, edit db: State, edit tx: Tx, month: YearMo
 
   if db.measures.is_empty() or access.competing_hotels(db, director).size < 2 {
     fail calls.invalid("A league needs at least one measure and two hotels.")
+  }
+
+  if db.closed.has(month.first_day()) {
+    fail calls.invalid("{month_title(month)} is closed, and its table is final.", field: "month")
   }
 
   if month.first_day() > time.date(tx.now) {

@@ -4,11 +4,12 @@ import time { Date, YearMonth }
 import server/backend { Staff, Tx, User }
 import server/private_rows { Private }
 import ../share/measure { Figures, Measure }
+import ../share/standings { Contest, Entrant }
 import ./access
 import ./account
 import ./months
 import ./reports { Status }
-import ./state { Report, State }
+import ./state { OpenMonth, Report, State }
 
 pub type Reason = Text
   where not it.is_blank() and it.char_count() <= 500,
@@ -35,8 +36,9 @@ pub data Review {
 }
 
 // Returns none if no month is open.
-export query current(director: Staff, db: State) -> Review? {
-  open = try db.open
+export query current(director: Staff, db: State) -> Review? { review_of(db, director, try db.open) }
+
+pub fn review_of(db: State, director: Staff, open: OpenMonth) -> Review {
   hotels = access.competing_hotels(db, director).map((id, hotel) => {
     report = access.report(db, User.of_staff(director), id)
     HotelInReview {
@@ -53,6 +55,23 @@ export query current(director: Staff, db: State) -> Review? {
 fn submission_of(report: Report, hotel_id: Str, month: YearMonth) -> Submission {
   Report { figures, note, sent_at, status, reply, .. } = report
   Submission { hotel_id, month, figures, note, sent_at, status, reply }
+}
+
+// The open month as it would be published now.
+pub fn approved_contest(db: State, director: Staff) -> Contest {
+  entrants = access.competing_hotels(db, director).map((id, hotel) => {
+    var figures: Figures = Map()
+    if access.report(db, User.of_staff(director), id) is some(report)
+        and report.status is :approved {
+      for chosen in db.measures {
+        figures[chosen.id] = report.figures.get(chosen.id) else continue
+      }
+    }
+
+    Entrant { id, name: hotel.name, town: hotel.town, figures }
+  })
+
+  Contest { measures: db.measures, entrants }
 }
 
 export mutation approve(director: Staff, edit db: State, edit tx: Tx, seen: Seen<Submission>) {

@@ -3,6 +3,7 @@ import server/backend
 import server/http
 import ./account
 import ./account_mail
+import ./closing
 import ./hotels
 import ./measures
 import ./months
@@ -22,6 +23,7 @@ pub fn config() -> http.Config {
 // A file's add_routes serves its queries and mutations.
 pub fn add(edit router: backend.Router) {
   account.add_routes(edit router)
+  closing.add_routes(edit router)
   hotels.add_routes(edit router)
   measures.add_routes(edit router)
   months.add_routes(edit router)

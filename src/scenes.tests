@@ -4,6 +4,7 @@ import time { Date, YearMonth }
 import server/scenarios { TestClient }
 import ../share/measure { Figure, complaints, guest_rating, occupancy }
 import ./account { as_director }
+import ./closing
 import ./hotels { add_hotel }
 import ./measures
 import ./months
@@ -84,3 +85,5 @@ pub fn League.enter(self, manager: Manager, figures: [Figure?]) {
   manager.send(figures)
   @director.send(@approving(manager))
 }
+
+pub fn League.close(self) { @director.send(Server.closing.close(Seen.of(@desk()))) }

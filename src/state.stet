@@ -7,6 +7,7 @@ import server/saved_state
 import server/store
 import ../share/measure { Figures, Measure }
 import ../share/names { Name }
+import ../share/standings { Contest }
 import ./roles { Role }
 
 // A retired hotel stays in the months that have closed, and takes no part in any other.
@@ -28,6 +29,9 @@ pub data Report {
   reply: Note = "",
 }
 
+// This has its own copy of the measures and the hotels' names, so later edits leave it alone.
+pub data ClosedMonth { contest: Contest, closed_at: Moment }
+
 pub type State {
   pub names: store.Table<Text, Name> = store.Table(),     // by user id
   pub hotels: store.Table<Text, Hotel> = store.Table(),   // by id
@@ -35,6 +39,7 @@ pub type State {
   pub measures: List<Measure> = [],                       // in the order that they're shown
   pub open: OpenMonth? = none,
   pub reports: store.Table<Text, Private<Report>> = store.Table(),  // by hotel id
+  pub closed: store.Table<Date, ClosedMonth> = store.Table(),       // by the month's first day
 }
 
 pub State is store.Tables
@@ -71,7 +76,7 @@ pub State is saved_state.Stored {
   // saved.
   fn rules(before: State, after: State, edit tx: saved_state.Tx) {
     // A new table won't compile until it's listed here.
-    State { names, hotels, postings, measures, open, reports } = after
+    State { names, hotels, postings, measures, open, reports, closed } = after
     is_director = tx.role >= Role.director.rank
 
     // The first director's name is saved as their account is made, before they have a role.
@@ -121,6 +126,26 @@ pub State is saved_state.Stored {
 
     kept_month = tx.keeps_rule("a report lasts just as long as its month is open", within_month)
     proved require kept_month
+
+    kept_history =
+      tx.keeps_rule("a closed month never changes", closed.all_old_rows(before.closed, _ => false))
+    proved require kept_history
+
+    only_by_closing = closed.all_changes(before.closed, (day, _, _) => {
+      is_director and open is none and before.open is some(ended) and ended.month.first_day() == day
+    })
+
+    kept_publishing =
+      tx.keeps_rule("a month is published only when a director closes it", only_by_closing)
+    proved require kept_publishing
+
+    tx.guard_rule(
+      "a month closes with exactly the figures that were approved",
+      closed.all_changes(
+        before.closed,
+        (_, _, row) => row is some(month) and before.has_approved(month.contest),
+      ),
+    )
   }
 }
 
@@ -132,4 +157,18 @@ fn unsealed(row: Private<Report>?) -> Report? {
 
 fn is_as_sent(report: Report, earlier: Report?) -> Bool {
   earlier is some(sent) and report.figures == sent.figures and report.sent_by == sent.sent_by
+}
+
+fn State.has_approved(self, contest: Contest) -> Bool {
+  competing = @hotels.all().keys().filter(id => @hotels.get(id)?.is_retired == false)
+  contest.measures == @measures
+    and contest.entrants.map(it => it.id) == competing
+    and contest.entrants.all(entrant => entrant.figures == @approved_figures(entrant.id))
+}
+
+fn State.approved_figures(self, hotel_id: Str) -> Figures {
+  var report = unsealed(@reports.get(hotel_id)) else return Map()
+  is_approved = report.status is :approved
+  report.figures.retain((id, _) => is_approved and @measures.any(it => it.id == id))
+  report.figures
 }

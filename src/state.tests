@@ -82,3 +82,39 @@ fn end_month(edit db: State) {
   db.open = none
   db.reports.remove("abbey")
 }
+
+fn publish(edit db: State, month: YearMonth, abbeys_figure: measure.Figure?) {
+  var entrants =
+    ["abbey", "bridge"].map(id => standings.Entrant { id, name: id, town: "Leeds", figures: Map() })
+  if abbeys_figure is some(figure) { entrants[0].figures["full"] = figure }
+  contest = Contest { measures: db.measures, entrants }
+  db.closed.put(month.first_day(), ClosedMonth { contest, closed_at: Moment.epoch() })
+}
+
+fn close(edit db: State, month: YearMonth, abbeys_figure: measure.Figure?) {
+  publish(edit db, month, abbeys_figure)
+  end_month(edit db)
+}
+
+test "a closed month never changes" {
+  var before = sample_state()
+  publish(edit before, february, 50)
+  expect not is_allowed_from(before, "dee", db => close(edit db, february, none))
+  expect not is_allowed_from(before, "dee", db => db.closed.remove(february.first_day()))
+}
+
+test "a month is published only when a director closes it" {
+  expect is_only_for_directors(db => close(edit db, february, none))
+  expect not is_allowed("dee", db => publish(edit db, february, none))
+  expect not is_allowed("dee", db => close(edit db, march, none))
+}
+
+test "a month closes with exactly the figures that were approved" {
+  expect not is_allowed("dee", db => close(edit db, february, 80))
+
+  var before = sample_state()
+  put_report(edit before, 80, "ann", status: :approved)
+  expect is_allowed_from(before, "dee", db => close(edit db, february, 80))
+  expect not is_allowed_from(before, "dee", db => close(edit db, february, 81))
+  expect not is_allowed_from(before, "dee", db => close(edit db, february, none))
+}

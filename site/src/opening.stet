@@ -1,5 +1,6 @@
 // What a director sees while no month is open.
 import icons { Icon }
+import time { YearMonth }
 import ../../share/month_names { month_title }
 import ../../src/months { Setup }
 import ./due_date { today }
@@ -35,7 +36,7 @@ pub view Opening(setup: Setup) {
         />
       </ol>
     </div>
-    <OpeningForm/>
+    <OpeningForm closed={setup.closed}/>
   </div>
 }
 
@@ -51,12 +52,17 @@ view Step(is_done: Bool, path: Str, title: Str, progress: Str) {
 // How many months a director can go back, to fill in the league's history.
 const months_offered = 24
 
-view OpeningForm() {
+view OpeningForm(closed: [YearMonth]) {
   var day = today()
   live choices = List
     .filled_by(months_offered, back => @day.year_month().plus_months(-back))
     .filter_map(it => it)
-  live usual = @day.year_month().plus_months(-1) else @day.year_month()
+    .filter(it => not closed.has(it))
+
+  // Figures are usually collected for the month that has just ended.
+  live usual = @choices.first_where(it => it.months_until(@day.year_month()) == 1)
+    else @choices.first()
+    else @day.year_month()
 
   // allow(unchecked-edit): The month and the date are only suggestions.
   <form class="card" on.submit={await Server.months.open(form)}>

@@ -1,11 +1,10 @@
 // The director's desk for the open month.
-import icons { Icon }
-import widgets/menus
 import ../../share/month_names { month_title }
 import ../../src/months
 import ../../src/review { Review }
-import ./due_date { DueDate, DueDateEditor }
+import ./due_date { DueDate }
 import ./layout { Shell }
+import ./month_buttons { MonthButtons, obstacle_to_closing }
 import ./opening { Opening }
 import ./submissions { Submissions }
 
@@ -18,20 +17,15 @@ view ReviewScreen() at "/review" in Shell {
 }
 
 view Desk(current: Review) {
-  var is_changing_due = false
-
   <header>
-    <hgroup><h1>{month_title(current.month)}</h1><p><DueDate due={current.due}/></p></hgroup>
-    <menus.Menu class="icon" aria-label="Month options">
-      view label() { <Icon name={icons.ellipsis}/> }
-      <menus.MenuItem on.click={@is_changing_due = true}>"Change the due date"</menus.MenuItem>
-    </menus.Menu>
+    <hgroup>
+      <h1>{month_title(current.month)}</h1>
+      <p><DueDate due={current.due}/> " {obstacle_to_closing(current) else ""}"</p>
+    </hgroup>
+    <MonthButtons current={current}/>
   </header>
   <Tally current={current}/>
   <Submissions current={current}/>
-  if @is_changing_due {
-    <DueDateEditor month={current.month} due={current.due} on.close={@is_changing_due = false}/>
-  }
 }
 
 view Tally(current: Review) {

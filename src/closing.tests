@@ -1,0 +1,79 @@
+import calls { Edit }
+import tasks
+import test_tabs { css }
+import server/scenarios
+import ./main { play }
+import ./scenes { february, league_in, march }
+
+test "a month closes once something is approved and nothing is waiting" with scenarios, test_tabs {
+  play(() => {
+    league = league_in(february)
+    expect league.close() fails e and e.message.starts_with("No figures have been approved")
+    league.enter(league.ann, [80, none, 2])
+    league.bo.send([70, 7, 1])
+    expect league.close() fails e and e.message.starts_with("Bridge's figures are waiting")
+    desk = league.director.open_tab("/review")
+    expect desk.is_disabled("Close February")
+
+    desk.click("Approve Bridge")
+    desk.click("Close February")
+    expect desk.has_text(
+      css("dialog"),
+      "Abbey and Castle will rank last where a figure is missing.",
+    )
+    expect not desk.has_text(css("dialog"), "isn't over")
+    desk.click("Close and publish")
+    expect league.director.send(Server.review.current()) is none
+    expect league.open(february) fails e
+      and e.message == "February 2027 is closed, and its table is final."
+  })
+}
+
+test "a director is warned before closing a month that isn't over" with scenarios, test_tabs {
+  play(() => {
+    league = league_in(march)
+    league.enter(league.ann, [80, 8, 2])
+    desk = league.director.open_tab("/review")
+    desk.click("Close March")
+    expect desk.has_text(css("dialog"), "March isn't over yet.")
+  })
+}
+
+test "a month isn't closed from a screen that's out of date" with scenarios {
+  play(() => {
+    league = league_in(february)
+    league.enter(league.ann, [80, 8, 2])
+    seen = Seen.of(league.desk())
+    league.enter(league.ann, [90, 8, 2])
+    expect league.director.send(
+      each(Server.closing.close(seen), Server.closing.cancel(seen))
+    ) fails e and e.code == "changed_elsewhere"
+  })
+}
+
+test "late calls for a closed month don't land in the next" with scenarios {
+  play(() => {
+    league = league_in(february)
+    league.enter(league.ann, [80, 8, 2])
+    (sending, approving) = (league.bo.sending([70, 7, 1]), league.approving(league.ann))
+    league.close()
+    league.open(march)
+    refusal = "February 2027 isn't open any more, so nothing was saved."
+    expect league.bo.client.send(sending) fails e and e.message == refusal
+    expect league.director.send(approving) fails e and e.message == refusal
+    expect league.desk().hotels.all(it => it.submission is none)
+  })
+}
+
+test "a canceled month loses its figures, and can be opened again" with scenarios, test_tabs {
+  play(() => {
+    league = league_in(february)
+    league.ann.send([80, 8, 2])
+    desk = league.director.open_tab("/review")
+    desk.click("Month options")
+    desk.click("Cancel this month")
+    desk.click("Throw it away")
+    desk.click("Open the month")
+    expect league.ann.report().month == february and league.ann.report().status is none
+  })
+}
