@@ -1,4 +1,5 @@
 // A month's table, which adds up the points from every measure.
+import fields
 import json { Json }
 import ./measure { Figure, Figures, Measure }
 import ./points
@@ -25,6 +26,10 @@ pub data Standing {
   half_points: Int,
   scores: List<Score>,
 }
+
+pub Place is fields.Fields
+pub Score is fields.Fields
+pub Standing is fields.Fields
 
 // Returns the table, from the top down. Hotels that tie are in the order of their names.
 pub fn Contest.standings(self) -> List<Standing> {

@@ -30,3 +30,20 @@ dialog.from-cell { text-align: start; white-space: normal }
 .sign-in-again[open] { display: grid; gap: 1rem }
 .sign-in-again > .row { order: -1 }
 .sign-in-again::backdrop { background: var(--background) }
+
+/* Places and points */
+.medal-1 { --medal: #f0c65a }
+.medal-2 { --medal: #c9d0dc }
+.medal-3 { --medal: #e2ad82 }
+.place { display: inline-grid; flex: none; place-items: center; min-width: 2rem; height: 2rem; border-radius: 1rem; background: var(--medal, var(--muted)); font-weight: 650; font-variant-numeric: tabular-nums }
+.place:is(.medal-1, .medal-2, .medal-3) { color: var(--night) }
+.entrant { display: flex; align-items: center; gap: 0.75rem }
+.hotel-name { font-weight: 600; text-decoration: none }
+a.hotel-name:hover { text-decoration: underline }
+tr:has(.own-hotel) { --row-background: color-mix(in srgb, var(--primary) 9%, var(--background)) }
+.movement { font-size: 0.75rem; font-weight: 600 }
+.total { font-size: 1.125rem }
+.score { display: inline-flex; align-items: center; gap: 0.625rem }
+.points { display: inline-block; min-width: 2.25rem; padding: 0.125rem 0.25rem; border-radius: 0.375rem; background: color-mix(in srgb, var(--primary) calc(var(--share) * 0.35), transparent); text-align: center; font-weight: 650 }
+.points.winner { background: #f0c65a; color: var(--night) }
+select.period { width: auto }

@@ -1,10 +1,15 @@
 // Who may see and do what. Queries and mutations get their rows from these functions, and don't
 // test the user themselves.
 import calls
+import time { YearMonth }
 import server/backend { Staff, Tx, User }
 import server/private_rows
+import ../share/month_names { month_title }
+import ../share/standings { Contest }
 import ./roles { Role }
 import ./state { Hotel, Report, State }
+
+// ## Hotels
 
 pub fn hotels(db: State, _director: Staff) -> Map<Text, Hotel> { db.hotels.all().to_map() }
 
@@ -17,6 +22,8 @@ pub fn competing_hotels(db: State, director: Staff) -> Map<Text, Hotel> {
   competing.retain((_, it) => not it.is_retired)
   competing
 }
+
+// ## The open month
 
 pub fn own_hotel(db: State, user: User) -> Text {
   db.hotel_of(user.id) else fail calls.forbidden("You don't manage a hotel in this league.")
@@ -46,4 +53,24 @@ pub fn report(db: State, user: User, hotel_id: Str) -> Report? {
   if user.role < Role.director.rank and db.hotel_of(user.id) != hotel_id { return none }
   stored = try db.reports.get(hotel_id)
   stored.read(private_rows.read_as(hotel_id))
+}
+
+// ## Closed months
+
+// A director, or the manager of a hotel in the league. Only this module can make one.
+pub check Insider {}
+
+pub fn insider(db: State, user: User) -> Insider {
+  if user.role < Role.director.rank { _ = own_hotel(db, user) }
+  Insider {}
+}
+
+// Oldest first.
+pub fn closed_months(db: State, _insider: Insider) -> List<YearMonth> {
+  db.closed.all().keys().map(day => day.year_month())
+}
+
+pub fn closed_contest(db: State, _insider: Insider, month: YearMonth) -> Contest {
+  db.closed.get(month.first_day())?.contest
+    else fail calls.not_found("{month_title(month)} hasn't been closed, so it has no results.")
 }

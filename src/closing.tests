@@ -23,6 +23,7 @@ test "a month closes once something is approved and nothing is waiting" with sce
     )
     expect not desk.has_text(css("dialog"), "isn't over")
     desk.click("Close and publish")
+    expect desk.is_visible("Final standings for February 2027")
     expect league.director.send(Server.review.current()) is none
     expect league.open(february) fails e
       and e.message == "February 2027 is closed, and its table is final."

@@ -87,3 +87,18 @@ pub fn League.enter(self, manager: Manager, figures: [Figure?]) {
 }
 
 pub fn League.close(self) { @director.send(Server.closing.close(Seen.of(@desk()))) }
+
+// January ends Abbey 9, Bridge 4½ and Castle 4½. February ends Bridge 7½, Abbey 5½ and Castle 5.
+pub fn league_with_history() -> League {
+  league = league_in(january)
+  league.enter(league.ann, [75, 9, 1])
+  league.enter(league.bo, [70, 7, 3])
+  league.enter(league.cy, [60, 8, 3])
+  league.close()
+  league.open(february)
+  league.enter(league.ann, [80, 8, 2])
+  league.enter(league.bo, [80.4, 8.5, 2])
+  league.enter(league.cy, [99, 7.9, none])
+  league.close()
+  league
+}

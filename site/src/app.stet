@@ -12,6 +12,7 @@ import ./people_screen
 import ./reset_screens
 import ./review_screen
 import ./sign_in { Welcome }
+import ./table_screen
 
 // The page's settings, which an ordinary app leaves as they are.
 const config = site.Config {}

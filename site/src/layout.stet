@@ -40,6 +40,9 @@ pub view Shell(children: view()) in Layout {
         if @me.hotel_id is not none {
           <NavLink path="figures"><Icon name={icons.clipboard_pen}/>"Figures"</NavLink>
         }
+        if @me.role is :director or @me.hotel_id is not none {
+          <NavLink path="table"><Icon name={icons.list_ordered}/>"Table"</NavLink>
+        }
         if @me.role is :director {
           <NavLink path="review"><Icon name={icons.clipboard_check}/>"Review"</NavLink>
           <NavLink path="measures"><Icon name={icons.ruler}/>"Measures"</NavLink>

@@ -2,6 +2,7 @@
 import calls
 import icons { Icon }
 import locale
+import router
 import time { Date }
 import widgets/dialog
 import widgets/menus
@@ -18,7 +19,9 @@ pub view MonthButtons(current: Review) {
   fn close() {
     detail = closing_warning(current, today())
     if await dialog.confirm("Close {@title}?", detail: detail, accept: "Close and publish") {
+      month = current.month
       await Server.closing.close(@decision.seen)
+      router.push("/table?month={month}")
     }
   }
 

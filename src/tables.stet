@@ -1,0 +1,49 @@
+// The tables of the months that have closed.
+import calls
+import time { YearMonth }
+import server/backend { User }
+import ../share/measure { Measure }
+import ../share/standings { Standing }
+import ./access
+import ./access { Insider }
+import ./state { State }
+
+pub data MonthTable {
+  month: YearMonth,
+  closed_months: List<YearMonth>,
+  measures: List<Measure>,
+  standings: List<Standing>,
+  places_gained: Map<Text, Int>,  // since the closed month before, by the id of a hotel in both
+}
+
+// Gives the latest month's table unless another is asked for, or none if no month has closed.
+export query of_month(user: User, db: State, asked: YearMonth?) -> MonthTable? {
+  insider = access.insider(db, user)
+  closed_months = access.closed_months(db, insider)
+  month = try (asked else closed_months.last())
+  contest = access.closed_contest(db, insider, month)
+  standings = contest.standings()
+  MonthTable {
+    month,
+    closed_months,
+    measures: contest.measures,
+    places_gained: places_gained(db, insider, month, standings),
+    standings,
+  }
+}
+
+pub fn places_gained(
+  db: State,
+  insider: Insider,
+  month: YearMonth,
+  standings: [Standing],
+) -> Map<Text, Int> {
+  var gained = Map<Text, Int>()
+  previous = access.closed_months(db, insider).last_where(it => it < month) else return gained
+  for then in access.closed_contest(db, insider, previous).standings() {
+    now = standings.first_where(it => it.id == then.id) else continue
+    gained[now.id] = then.place.number - now.place.number
+  }
+
+  gained
+}

@@ -1,0 +1,85 @@
+import calls { Edit, Seen }
+import test_tabs { css }
+import server/scenarios { anonymous, becomes_true }
+import ../share/measure { Definition, complaints, occupancy }
+import ./hotels { Details }
+import ./main { play }
+import ./measures
+import ./people { invited }
+import ./review
+import ./scenes { february, league_in, league_with_history }
+
+test "the table shows each figure, its points, and the totals" with scenarios, test_tabs {
+  play(() => {
+    tab = league_with_history().ann.client.open_tab("/table")
+    expect tab.texts(css(".hotel-name")) == ["Bridge", "Abbey", "Castle"]
+    expect tab.texts(css(".figure")).join(" ") == "80.4% 8.5 2.0 80.0% 8.0 2.0 99.0% 7.9 Missing"
+    expect tab.texts(css(".points")).join(" ") == "2 3 2½ 1 2 2½ 3 1 1"
+    expect tab.texts(css(".total")) == ["7½", "5½", "5"]
+    expect tab.texts(css(".movement")) == ["▲1", "▼1", "▼1"]
+    expect tab.texts(css(".own-hotel .hotel-name")) == ["Abbey"]
+    expect tab.has_text(css(".scoring-note"), "hands out 6 points, from 3 for first place")
+
+    tab.click("Occupancy")
+    expect tab.texts(css(".hotel-name")) == ["Castle", "Bridge", "Abbey"]
+
+    tab.click("Hotel")
+    tab.type("Month", "January 2027")
+    expect tab.texts(css(".place")) == ["1", "=2", "=2"] and tab.count(css(".movement")) == 0
+    expect tab.texts(css(".podium strong")) == ["Abbey", "Bridge and Castle"]
+    expect tab.texts(css(".podium small")) == ["1st · 9 points", "joint 2nd · 4½ points"]
+  })
+}
+
+test "the table appears when the month closes, without figures that were sent back"
+    with scenarios, test_tabs {
+  play(() => {
+    league = league_in(february)
+    league.enter(league.bo, [71.3, 7, 1])
+    league.cy.send([93.7, 9, 0])
+    league.director.send(Server.review.send_back(league.submission(league.cy), "Too good"))
+    tab = league.ann.client.open_tab("/table")
+    expect tab.is_visible("No results yet")
+    expect league.ann.client.send(Server.tables.of_month(february)) fails e
+      and e.message == "February 2027 hasn't been closed, so it has no results."
+
+    league.close()
+    expect becomes_true(15s, () => tab.is_visible("71.3%"))
+    expect tab.texts(css(".total")) == ["9", "4½", "4½"] and not tab.is_visible("93.7%")
+  })
+}
+
+test "a closed month outlasts changes to the measures and the hotels" with scenarios {
+  play(() => {
+    league = league_with_history()
+    director = league.director
+    before = director.send(Server.tables.of_month(february))
+    ids = director.send(Server.measures.list()).map(it => it.id)
+    _ = director.send(Server.measures.update(ids[0], Edit.of(occupancy, Definition {
+      ..occupancy,
+      better: :lower,
+    })))
+
+    director.send(Server.measures.remove(ids[2], Seen.of(complaints)))
+    abbey = Details { name: "Abbey", town: "Leeds" }
+    _ = director.send(Server.hotels.update(league.ann.hotel_id, Edit.of(abbey, Details {
+      ..abbey,
+      name: "Priory",
+    })))
+
+    director.send(Server.hotels.set_retired(league.bo.hotel_id, true))
+    expect director.send(Server.tables.of_month(february)) == before
+  })
+}
+
+test "only people in the league see its tables" with scenarios {
+  play(() => {
+    league = league_with_history()
+    league.director.send(Server.hotels.set_retired(league.bo.hotel_id, true))
+    for outsider in [copy league.bo.client, invited("di").0] {
+      expect outsider.send(Server.tables.of_month(none)) fails e and e.kind is :forbidden
+    }
+
+    expect anonymous().send(Server.tables.of_month(none)) fails e and e.kind is :signed_out
+  })
+}
