@@ -1,0 +1,93 @@
+// How far a hotel is from gaining or losing points on one measure.
+import ./measure { Amount, Definition, Figure }
+import ./points { beats, half_points }
+
+pub fn best_figure(definition: Definition) -> Figure {
+  if definition.better is :higher { definition.highest } else { definition.lowest }
+}
+
+pub fn worst_figure(definition: Definition) -> Figure {
+  if definition.better is :higher { definition.lowest } else { definition.highest }
+}
+
+// Returns the least that beats this figure, or none if nothing can.
+pub fn just_better(definition: Definition, figure: Figure?) -> Figure? {
+  reported = figure else return worst_figure(definition)
+  step = if definition.better is :higher {
+    definition.precision.step
+  } else {
+    -definition.precision.step
+  }
+
+  next = try Figure.of(Amount.units(reported.units + step))
+  if definition.accepts(next) { next } else { none }
+}
+
+fn all_fit(definition: Definition, figures: [Figure?]) -> Bool {
+  figures.all(it => if it is some(figure) { definition.accepts(figure) } else { true })
+}
+
+spec fn passes_a_rival(
+  definition: Definition,
+  figure: Figure,
+  own: Figure?,
+  rivals: [Figure?],
+) -> Bool {
+  any rival in rivals {
+    beats(definition.better, figure, rival) and not beats(definition.better, own, rival)
+  }
+}
+
+// Returns the figure that's the smallest improvement to pass a rival. If the next rival is at the
+// measure's limit, that's the figure which draws level. It's none if no figure would gain points.
+pub fn target(definition: Definition, own: Figure?, rivals: [Figure?]) -> Figure? {
+  require all_fit(definition, rivals)
+  spec earned = half_points(definition.better, own, rivals)
+
+  // A manager is never sent after a figure that can't be reported, or that would gain nothing.
+  claim if result is some(figure) {
+    definition.accepts(figure) and half_points(definition.better, figure, rivals) > earned
+  }
+
+  // If any figure would pass a rival then the target does, and it asks for no more.
+  claim every other: Figure {
+    if definition.accepts(other) and passes_a_rival(definition, other, own, rivals) {
+      result is some(figure)
+        and passes_a_rival(definition, figure, own, rivals)
+        and not beats(definition.better, figure, other)
+    }
+  }
+
+  unbeaten = rivals.filter(it => not beats(definition.better, own, it))
+  next = try unbeaten.min_by(it => strength(definition, it))
+  figure = just_better(definition, next) else best_figure(definition)
+  proof points.higher_earns_more(definition.better, figure, own, rivals)
+  if figure == own { none } else { figure }
+}
+
+// A rival that's level can still pull ahead, unless they're both at the measure's limit.
+fn could_take_points(definition: Definition, own: Figure, rival: Figure) -> Bool {
+  beats(definition.better, own, rival) or (rival == own and own != best_figure(definition))
+}
+
+// Returns the figure of the rival that's closest to taking points. One that reported nothing is at
+// no known distance, so it's left out.
+pub fn nearest_chaser(definition: Definition, own: Figure, rivals: [Figure]) -> Figure? {
+  claim if result is some(figure) {
+    rivals.has(figure) and not beats(definition.better, figure, own)
+  }
+
+  claim every rival in rivals {
+    if beats(definition.better, own, rival) {
+      result is some(figure) and not beats(definition.better, rival, figure)
+    }
+  }
+
+  rivals.filter(it => could_take_points(definition, own, it)).max_by(it => strength(definition, it))
+}
+
+// Orders figures from worst to best.
+fn strength(definition: Definition, figure: Figure?) -> Int {
+  reported = figure else return Int.min_value()
+  if definition.better is :higher { reported.units } else { -reported.units }
+}
