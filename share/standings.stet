@@ -52,6 +52,19 @@ pub fn Contest.standings(self) -> List<Standing> {
   table.sorted_by(it => (it.place.number, it.name[..]))
 }
 
+pub fn Contest.standing_of(self, hotel_id: Str) -> Standing {
+  @standings().first_where(it => it.id == hotel_id) else panic("that hotel isn't in this month")
+}
+
+// Returns the contest as it would have been with one figure different.
+pub fn Contest.with_figure(take self, hotel_id: Str, measure_id: Str, figure: Figure) -> Contest {
+  for edit hotel in @entrants {
+    if hotel.id == hotel_id { hotel.figures[measure_id] = figure }
+  }
+
+  self
+}
+
 fn Contest.scores_on(self, chosen: Measure) -> List<Score> {
   figures = @entrants.map(it => it.figure(chosen))
   awarded = points.award(chosen.definition.better, figures)
