@@ -52,6 +52,10 @@ pub fn Contest.standings(self) -> List<Standing> {
   table.sorted_by(it => (it.place.number, it.name[..]))
 }
 
+pub fn Contest.entrant(self, hotel_id: Str) -> Entrant? {
+  @entrants.first_where(it => it.id == hotel_id)
+}
+
 pub fn Contest.standing_of(self, hotel_id: Str) -> Standing {
   @standings().first_where(it => it.id == hotel_id) else panic("that hotel isn't in this month")
 }

@@ -7,16 +7,24 @@ import ./main { play }
 import ./measures
 import ./months
 import ./people { Invitation, Job, invited }
-import ./scenes { League, due, february, league_in, new_manager }
+import ./scenes { League, due, february, league_with_history, march, new_manager }
 import ./reports
 import ./review
 import ./closing
+import ./tables
+import ./scorecards
+import ./hotels
 
 // This fails if a manager can see or change what's a rival's, or use what's only for directors. It
 // finds each export by itself.
 test "each route keeps users apart" with scenarios {
   set_time_limit(5m)
-  access_test.run(play_in_february, set_up_users, [:shared("/_calls/reset/*")])
+  access_test.run(play_in_march, set_up_users, [
+    :shared("/_calls/reset/*"),
+
+    // The whole league sees a month once it's closed.
+    :shared("/_calls/tables/* /_calls/scorecards/*"),
+  ])
 }
 
 // Each of the next tests plays a scene twice, changing only a secret, and fails if any route then
@@ -24,7 +32,7 @@ test "each route keeps users apart" with scenarios {
 test "a rival can't tell that a hotel has sent figures, or what they are" with scenarios {
   set_time_limit(5m)
   two_worlds.run(play, worlds => {
-    league = league_in(february)
+    league = league_in_march()
     call = league.ann.sending([80, 8, 2], note: "The lift broke")
     outsiders = [copy league.bo.client, anonymous()]
     _ = worlds.secretly(
@@ -39,7 +47,7 @@ test "a rival can't tell that a hotel has sent figures, or what they are" with s
 test "only a director can tell what a member's email address is" with scenarios {
   set_time_limit(5m)
   two_worlds.run(play, worlds => {
-    league = league_in(february)
+    league = league_in_march()
     di = Invitation { name: "Di", email: "di@example.com", job: Job {} }
     outsiders = [copy league.bo.client, anonymous()]
     _ = worlds.secretly_either(
@@ -61,10 +69,10 @@ fn pry(league: League, outsider: TestClient) {
     _ = outsider.post_call(Server.people.invite_again(person.id))
   }
 
-  _ = outsider.post_call(Server.months.open(february, due))
-  _ = outsider.post_call(Server.months.set_due(february, Edit.of(due, due)))
+  _ = outsider.post_call(Server.months.open(march, due))
+  _ = outsider.post_call(Server.months.set_due(march, Edit.of(due, due)))
   blank = league.cy.report().sheet
-  _ = outsider.post_call(Server.reports.send(league.ann.hotel_id, february, Edit.of(blank, blank)))
+  _ = outsider.post_call(Server.reports.send(league.ann.hotel_id, march, Edit.of(blank, blank)))
   _ = outsider.post_call(league.bo.sending([70, 7, 3]))
   _ = outsider.post_call(league.approving(league.bo))
   _ = outsider.post_call(Server.review.send_back(league.submission(league.bo), "No"))
@@ -81,6 +89,10 @@ fn set_up_users(name: Str) -> Customer {
   director.send(Server.measures.move(chosen[0].id, chosen[1].id))
   expect signed_out.post("/_calls/sign_out", "").status() == 204
   (leaver, leaver_id) = invited("left-{name}", job: Job { role: :director })
+  _ = manager.client.send(Server.tables.of_month(february))
+  _ = manager.client.send(
+    Server.scorecards.of_hotel(director.send(Server.hotels.list())[0].id, february)
+  )
   _ = manager.client.send(manager.sending([80], note: "From {name}"))
   Customer {
     people: [manager.client],
@@ -93,9 +105,15 @@ fn set_up_users(name: Str) -> Customer {
   }
 }
 
-fn play_in_february(scene: fn()) {
+fn play_in_march(scene: fn()) {
   play(() => {
-    _ = league_in(february)
+    _ = league_in_march()
     scene()
   })
+}
+
+fn league_in_march() -> League {
+  league = league_with_history()
+  league.open(march)
+  league
 }

@@ -11,6 +11,7 @@ import ./people
 import ./reports
 import ./reset
 import ./review
+import ./scorecards
 import ./state { database }
 import ./tables
 
@@ -32,6 +33,7 @@ pub fn add(edit router: backend.Router) {
   reports.add_routes(edit router)
   reset.add_routes(edit router)
   review.add_routes(edit router)
+  scorecards.add_routes(edit router)
   tables.add_routes(edit router)
   backend.add_sign_out(edit router, database)
   router.background(() => account_mail.send_links(database))

@@ -11,6 +11,7 @@ import ./measures_screen
 import ./people_screen
 import ./reset_screens
 import ./review_screen
+import ./scorecard_screen
 import ./sign_in { Welcome }
 import ./table_screen
 

@@ -12,8 +12,8 @@ view HomeScreen() at "/" in Shell {
 
     if @me.role is :director {
       router.replace("/review")
-    } else if @me.hotel_id is not none {
-      router.replace("/figures")
+    } else if @me.hotel_id is some(id) {
+      router.replace("/hotel/{id}")
     }
   }
 

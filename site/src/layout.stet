@@ -5,6 +5,7 @@ import router
 import widgets/dialog
 import widgets/menus
 import widgets/toasts
+import widgets/tooltips
 import ../../src/account { Me }
 import ./sign_in { SignInAgain }
 
@@ -18,6 +19,7 @@ pub view Layout(children: view()) {
     children()
     <dialog.ConfirmDialog/>
     <toasts.ToastList/>
+    <tooltips.Tooltips/>
   </div>
 
   // The last title wins, and the screen's may be private.
@@ -37,7 +39,10 @@ pub view Shell(children: view()) in Layout {
     <header>
       <a class="brand" href="/"><Icon name={icons.trophy}/>"Category League"</a>
       <nav>
-        if @me.hotel_id is not none {
+        if @me.hotel_id is some(id) {
+          <a href="/hotel/{id}" aria-current={if router.segments().get(1) == id { "page" }}>
+            <Icon name={icons.target}/>"My hotel"
+          </a>
           <NavLink path="figures"><Icon name={icons.clipboard_pen}/>"Figures"</NavLink>
         }
         if @me.role is :director or @me.hotel_id is not none {

@@ -1,0 +1,27 @@
+// A chance or a threat, in words.
+import locale
+import ../../share/advice { Chance, Threat, gap }
+
+// As in "0.5 more passes Bridge".
+pub fn describe_chance(chance: Chance) -> Text {
+  var outcomes = List<Text>()
+  if not chance.passed.is_empty() { outcomes.push("passes {locale.list(chance.passed)}") }
+  if not chance.drawn_level_with.is_empty() {
+    outcomes.push("draws level with {locale.list(chance.drawn_level_with)}")
+  }
+
+  "{effort(chance)} {outcomes.join(", and ")}"
+}
+
+fn effort(chance: Chance) -> Text {
+  definition = chance.measure.definition
+  own = chance.own else return "Reporting {definition.show(chance.target)} or better"
+  "{definition.number(gap(own, chance.target))} {if definition.better is :higher { "more" } else { "less" }}"
+}
+
+// As in "Castle is 0.1 behind".
+pub fn describe_threat(threat: Threat) -> Text {
+  distance = threat.measure.definition.number(gap(threat.own, threat.chasing))
+  position = if threat.chasing == threat.own { "already level" } else { "{distance} behind" }
+  "{locale.list(threat.rivals)} {if threat.rivals.size == 1 { "is" } else { "are" }} {position}"
+}
