@@ -54,7 +54,7 @@ pub fn Definition.limits(self) -> Text {
 fn shortest(amount: Amount) -> Text { amount.text().without_trailing_zeros().with_commas() }
 
 // Writes an amount to this measure's precision, with no unit.
-pub fn Definition.number(self, amount: Amount) -> Text {
+fn Definition.number(self, amount: Amount) -> Text {
   full = amount.text().with_commas()
   unwanted = if @precision is :whole { ".00".size } else { 2 - @precision.places }
   full[..full.size - unwanted]
@@ -69,6 +69,11 @@ pub fn Definition.show(self, figure: Amount) -> Text {
     "" | "%" => "{number}{unit}"
     else => "{number} {unit}"
   }
+}
+
+// Writes the difference between two figures. "2% more" could be misread, so that unit is left out.
+pub fn Definition.show_gap(self, gap: Amount) -> Text {
+  if @unit.trim() == "%" { @number(gap) } else { @show(gap) }
 }
 
 pub const occupancy = Definition { name: "Occupancy", unit: "%" }

@@ -12,6 +12,7 @@ test "a figure is written to its measure's precision, with its unit" {
   }
 
   expect profit.show(1234.5) == "£1,234.50" and profit.show(-3) == "-£3.00"
+  expect profit.show_gap(2) == "£2.00" and occupancy.show_gap(2) == "2.0"
   expect profit.limits() == "-5,000 to 5,000, two decimal places"
   expect Definition { name: "Wait", unit: "min", precision: :whole }.show(30) == "30 min"
 }

@@ -8,7 +8,10 @@
   --brass: #e9b949;
 }
 
-.brand svg { color: light-dark(#b07d0c, var(--brass)) }
+.brand svg { color: var(--brass); background: var(--night) }
+.stats { margin-bottom: 1rem }
+p.alert { max-width: none }
+th, th button { white-space: normal }
 .row-buttons { display: flex; justify-content: end; gap: 0.25rem }
 .field-pair { display: grid; grid-template-columns: 1fr 1fr; gap: 1rem }
 .stacked { display: grid; gap: 0.125rem; padding-block: 0.25rem }
@@ -19,8 +22,8 @@ dialog.from-cell { text-align: start; white-space: normal }
 .welcome { display: grid; align-items: center; gap: 2rem; padding-bottom: 2rem }
 .pitch { display: grid; align-content: center; align-self: stretch; gap: 1rem; padding: clamp(1.5rem, 6vw, 5rem); background: var(--night); color: white }
 .pitch svg { width: 3.5rem; height: 3.5rem; color: var(--brass) }
-.pitch h1 { font-size: clamp(1.75rem, 4vw, 3rem); line-height: 1.1 }
-.pitch p { max-width: 28rem; font-size: 1.125rem; color: #cdd7f0 }
+.pitch h1 { margin: 0; font-size: clamp(1.75rem, 4vw, 3rem); line-height: 1.1 }
+.pitch p { margin: 0; max-width: 28rem; font-size: 1.125rem; color: #cdd7f0 }
 @media (min-width: 52rem) {
   .welcome { grid-template-columns: 1fr 1fr; min-height: 100dvh; gap: 0; padding: 0 }
 }
@@ -41,10 +44,11 @@ dialog.from-cell { text-align: start; white-space: normal }
 .hotel-name { font-weight: 600; text-decoration: none }
 a.hotel-name:hover { text-decoration: underline }
 tr:has(.own-hotel) { --row-background: color-mix(in srgb, var(--primary) 9%, var(--background)) }
-.movement { font-size: 0.75rem; font-weight: 600 }
+.movement { margin-inline-start: auto; font-size: 0.75rem; font-weight: 600 }
 .total { font-size: 1.125rem }
 .score { display: inline-flex; align-items: center; gap: 0.625rem }
 .points { display: inline-block; min-width: 2.25rem; padding: 0.125rem 0.25rem; border-radius: 0.375rem; background: color-mix(in srgb, var(--primary) calc(var(--share) * 0.35), transparent); text-align: center; font-weight: 650 }
 .points.winner { background: #f0c65a; color: var(--night) }
 select.period { width: auto }
 .reminder { padding: 0.75rem 1rem; border-radius: var(--radius); background: var(--muted) }
+form.account { max-width: 28rem }

@@ -15,7 +15,7 @@ test "a manager sends figures, with one left blank, and corrects them" with scen
     tab.type("Occupancy", "78.5")
     tab.type("Complaints per 100 stays", "0")
     tab.click("Send for approval")
-    expect tab.is_visible("Awaiting approval")
+    expect tab.is_visible("In review")
     expect ann.report().sheet.entries.map(it => it.figure) == [78.5, none, 0]
 
     tab.type("Occupancy", "")

@@ -18,7 +18,7 @@ test "a director reads figures, sends them back, and approves the correction"
     desk.click("Send back Abbey")
     desk.type("What needs fixing?", "Is that 81?")
     desk.click("Send them back")
-    expect desk.texts(css("td .badge")) == ["Sent back", "Not sent", "Awaiting approval"]
+    expect desk.texts(css("td .badge")) == ["Sent back", "Not sent", "In review"]
     expect desk.texts(css(".stats dd")) == ["0 of 3", "1", "1", "1"]
     expect becomes_true(15s, () => ann.is_visible("Your director sent these back: “Is that 81?”"))
     ann.type("Occupancy", "81")

@@ -48,8 +48,22 @@ test "a hotel with a missing figure is told what to report" with scenarios, test
   play(() => {
     tab = league_with_history().director.open_tab("/table")
     tab.click("Castle")
-    expect tab.texts(css(".margins p")).last()
-      == "+2 Reporting 1.9 or better passes Abbey and Bridge"
+    expect tab.texts(css(".margins p")).last() == "+2 Reporting 1.9 passes Abbey and Bridge"
+  })
+}
+
+test "any figure passes a rival that sent none either" with scenarios, test_tabs {
+  play(() => {
+    league = league_in(february)
+    league.enter(league.bo, [70, 7, 3])
+    league.close()
+    tab = league.ann.client.open_tab("/")
+    expect tab.texts(css(".chance p")) == [
+      "Missing → any figure",
+      "Reporting any figure passes Castle.",
+      "Worth ½ point, and 2nd place overall",
+    ]
+    expect tab.is_visible("No lead to defend")
   })
 }
 

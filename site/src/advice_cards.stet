@@ -2,7 +2,7 @@
 import icons { Icon }
 import ../../share/advice { Chance, Threat }
 import ../../share/standings { Place, points_in_words }
-import ./advice_words { describe_chance, describe_threat }
+import ./advice_words { describe_chance, describe_target, describe_threat }
 
 pub view NearestChance(nearest: Chance?, place: Place) {
   <article class="advice chance">
@@ -12,7 +12,7 @@ pub view NearestChance(nearest: Chance?, place: Place) {
       <h3>{definition.name}</h3>
       <p class="figures">
         "{chance.own.map(it => definition.show(it)) else "Missing"} → "
-        <b>{definition.show(chance.target)}</b>
+        <b>{describe_target(chance)}</b>
       </p>
       <p>"{describe_chance(chance)}."</p>
       <p class="stake">

@@ -1,6 +1,7 @@
 // A chance or a threat, in words.
 import locale
 import ../../share/advice { Chance, Threat, gap }
+import ../../share/margins
 
 // As in "0.5 more passes Bridge".
 pub fn describe_chance(chance: Chance) -> Text {
@@ -13,15 +14,25 @@ pub fn describe_chance(chance: Chance) -> Text {
   "{effort(chance)} {outcomes.join(", and ")}"
 }
 
+// Even the worst figure passes a rival that has none.
+pub fn describe_target(chance: Chance) -> Text {
+  definition = chance.measure.definition
+  if chance.target == margins.worst_figure(definition) {
+    "any figure"
+  } else {
+    definition.show(chance.target)
+  }
+}
+
 fn effort(chance: Chance) -> Text {
   definition = chance.measure.definition
-  own = chance.own else return "Reporting {definition.show(chance.target)} or better"
-  "{definition.number(gap(own, chance.target))} {if definition.better is :higher { "more" } else { "less" }}"
+  own = chance.own else return "Reporting {describe_target(chance)}"
+  "{definition.show_gap(gap(own, chance.target))} {if definition.better is :higher { "more" } else { "less" }}"
 }
 
 // As in "Castle is 0.1 behind".
 pub fn describe_threat(threat: Threat) -> Text {
-  distance = threat.measure.definition.number(gap(threat.own, threat.chasing))
+  distance = threat.measure.definition.show_gap(gap(threat.own, threat.chasing))
   position = if threat.chasing == threat.own { "already level" } else { "{distance} behind" }
   "{locale.list(threat.rivals)} {if threat.rivals.size == 1 { "is" } else { "are" }} {position}"
 }

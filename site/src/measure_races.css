@@ -1,3 +1,4 @@
+h3, p { margin: 0 }
 .races { padding: 0; list-style: none }
 .races li { display: grid; align-items: center; gap: 0.75rem 2.5rem; padding-block: 1rem }
 .races li + li { border-top: 1px solid var(--border) }

@@ -46,13 +46,15 @@ pub view Submissions(current: Review) {
 }
 
 fn columns_for(measures: [Measure]) -> List<data_table.Column> {
-  var columns: List<data_table.Column> = [data_table.column("name", "Hotel", cell_class: "wrap")]
+  var columns: List<data_table.Column> = [
+    data_table.column("name", "Hotel", width: 210, cell_class: "wrap"),
+  ]
   for it in measures {
     columns.push(data_table.column(it.id, it.definition.name, numeric: true, has_data: false))
   }
 
-  columns.push(data_table.column("urgency", "Status"))
-  columns.push(data_table.actions_column("Decision", width: 190))
+  columns.push(data_table.column("urgency", "Status", width: 110))
+  columns.push(data_table.actions_column("Decision", width: 180))
   columns
 }
 

@@ -1,0 +1,83 @@
+// Every screen, with a league of a realistic size.
+import random
+import test_tabs { css }
+import time { YearMonth }
+import server/scenarios
+import ../share/measure { Amount, Figure, suggestions }
+import ./account { as_director }
+import ./hotels { add_hotel }
+import ./main { play }
+import ./measures
+import ./people { Job, invited }
+import ./review
+import ./scenes { League, Manager, february, january }
+
+const region: [(Str, Str, Str)] = [
+  ("Priya", "Quayside Lodge", "Newcastle"),
+  ("Tom", "Airport Express", "Manchester"),
+  ("Marta", "Minster Gate", "York"),
+  ("Olu", "Station Inn", "Leeds"),
+  ("Grace", "Harbour View", "Hull"),
+  ("Dan", "Ring Road Rooms", "Sheffield"),
+  ("Aisha", "Albert Dock Budget", "Liverpool"),
+  ("Ewan", "Castle Street", "Carlisle"),
+]
+
+// Eight hotels and five measures. Six months have closed, and February has reports in every state.
+pub fn busy_league() -> League {
+  director = as_director()
+  for definition in suggestions { _ = director.send(Server.measures.add(definition)) }
+  managers = region.map(((name, hotel, town)) => {
+    hotel_id = add_hotel(director, hotel, town: town)
+    (client, id) = invited(name, job: Job { hotel_id })
+    Manager { client, id, hotel_id }
+  })
+
+  league = League { director, ann: managers[0], bo: managers[1], cy: managers[2] }
+
+  var rng = random.new(7)
+  for month in (YearMonth { year: 2026, month: 8 }).through(january) {
+    league.open(month)
+    for manager in managers { league.enter(manager, likely_figures(edit rng)) }
+    league.close()
+  }
+
+  league.open(february)
+  for manager in managers[..3] { manager.send(likely_figures(edit rng)) }
+  for manager in managers[3..7] { league.enter(manager, likely_figures(edit rng)) }
+  reason = "Please count the complaints that came by phone too."
+  league.director.send(Server.review.send_back(league.submission(league.ann), reason))
+  league
+}
+
+fn likely_figures(edit rng: random.Rng) -> List<Figure?> {
+  hundredths = [
+    6800 + 10 * rng.below(200),
+    740 + 10 * rng.below(15),
+    80 + 10 * rng.below(30),
+    2000 + 100 * rng.below(25),
+    2000 + 100 * rng.below(14),
+  ]
+  hundredths.map(units => if rng.below(25) == 0 { none } else { Figure.of(Amount.units(units)) })
+}
+
+test "no screen is wider than a phone" with scenarios, test_tabs {
+  set_time_limit(3m)
+  play(() => {
+    league = busy_league()
+    tab = league.director.open_tab("/")
+    tab.resize(390, 800)
+    for path in [
+      "review",
+      "table",
+      "hotel/{league.ann.hotel_id}",
+      "measures",
+      "hotels",
+      "people",
+      "account",
+    ] {
+      tab.visit("/{path}")
+      expect not tab.overflows_horizontally(css("html"))
+    }
+  })
+}
