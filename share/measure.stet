@@ -46,12 +46,21 @@ pub fn Definition.accepts(self, figure: Figure) -> Bool {
   @lowest <= figure <= @highest and figure.units % @precision.step == 0
 }
 
+// Reads what someone typed, with or without the unit. It's none unless that's a figure which fits.
+pub fn Definition.read(self, typed: Str) -> Figure? {
+  (text, unit) = (typed.trim(), @unit.trim())
+  number = text.strip_suffix(unit) else text.strip_prefix(unit) else text
+  figure = try Figure.of(try Amount.read(number.trim()))
+  if @accepts(figure) { figure } else { none }
+}
+
 // Says what `accepts` does, as in "0 to 100, one decimal place".
 pub fn Definition.limits(self) -> Text {
   "{shortest(@lowest)} to {shortest(@highest)}, {@precision.label}"
 }
 
-fn shortest(amount: Amount) -> Text { amount.text().without_trailing_zeros().with_commas() }
+// Writes an amount as someone would type it.
+pub fn shortest(amount: Amount) -> Text { amount.text().without_trailing_zeros() }
 
 // Writes an amount to this measure's precision, with no unit.
 fn Definition.number(self, amount: Amount) -> Text {

@@ -1,5 +1,7 @@
 expect occupancy.accepts(0) and occupancy.accepts(78.5) and occupancy.accepts(100)
 expect not occupancy.accepts(-0.1) and not occupancy.accepts(100.1) and not occupancy.accepts(78.55)
+expect occupancy.read(" 78.5 % ") == 78.5 and complaints.read("2") == 2
+expect ["%", "full", "78,5", "101", "1e99"].all(typed => occupancy.read(typed) is none)
 
 test "a figure is written to its measure's precision, with its unit" {
   expect occupancy.show(78) == "78.0%" and complaints.show(0.4) == "0.4"
@@ -13,6 +15,6 @@ test "a figure is written to its measure's precision, with its unit" {
 
   expect profit.show(1234.5) == "£1,234.50" and profit.show(-3) == "-£3.00"
   expect profit.show_gap(2) == "£2.00" and occupancy.show_gap(2) == "2.0"
-  expect profit.limits() == "-5,000 to 5,000, two decimal places"
+  expect profit.limits() == "-5000 to 5000, two decimal places"
   expect Definition { name: "Wait", unit: "min", precision: :whole }.show(30) == "30 min"
 }

@@ -19,7 +19,7 @@ test "a director takes a suggestion, adds a measure, edits it and removes it"
     tab.type("Direction", "Lower is better")
     tab.click("Save")
     expect tab.texts(css(".measure-row small"))
-      == ["0 to 100, one decimal place", "0 to 2,000, whole numbers"]
+      == ["0 to 100, one decimal place", "0 to 2000, whole numbers"]
     expect tab.texts(css(".measure-row .badge")) == ["Higher is better", "Lower is better"]
 
     tab.click("Remove Energy")

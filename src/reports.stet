@@ -11,7 +11,8 @@ import ./state { Report, State }
 pub type Note = state.Note
 pub type Status = state.Status
 
-pub data Entry { key measure_id: Text, figure: Figure? }
+// A figure is kept as text here, so that its field shows "38" and not "38.00". Blank means missing.
+pub data Entry { key measure_id: Text, typed: Text }
 
 // What a manager fills in, with an entry for each measure.
 pub data Sheet { entries: List<Entry>, note: Note }
@@ -47,10 +48,15 @@ export query mine(user: User, db: State) -> OwnReport? {
 
 fn sheet_of(measures: [Measure], report: Report?) -> Sheet {
   Sheet {
-    entries: measures.map(it => Entry { measure_id: it.id, figure: report?.figures.get(it.id) }),
+    entries: measures.map(it => Entry {
+      measure_id: it.id,
+      typed: as_typed(report?.figures.get(it.id)),
+    }),
     note: report?.note else "",
   }
 }
+
+pub fn as_typed(figure: Figure?) -> Text { figure.map(it => measure.shortest(it)) else "" }
 
 // `hotel_id` is the hotel that the form showed, in case its manager has been moved since.
 export mutation send(
@@ -67,13 +73,15 @@ export mutation send(
   saved_sheet = sheet_of(db.measures, saved)
   sheet = change.over(saved_sheet)
   figures = checked_figures(db.measures, sheet)
+  report = Report { figures, note: sheet.note, sent_by: tx.user_id, sent_at: tx.now }
+  tidied = sheet_of(db.measures, report)
 
   // Sending the same figures again mustn't cost a hotel its approval.
-  if sheet == saved_sheet and saved?.status == :approved { return sheet }
+  if tidied != saved_sheet or saved?.status != :approved {
+    db.reports.put(hotel_id, Private(hotel_id, report))
+  }
 
-  report = Report { figures, note: sheet.note, sent_by: tx.user_id, sent_at: tx.now }
-  db.reports.put(hotel_id, Private(hotel_id, report))
-  sheet
+  tidied
 }
 
 fn checked_figures(measures: [Measure], sheet: Sheet) -> Figures {
@@ -83,16 +91,12 @@ fn checked_figures(measures: [Measure], sheet: Sheet) -> Figures {
 
   var figures: Figures = Map()
   for i, entry in sheet.entries {
-    figure = entry.figure else continue
+    if entry.typed.is_blank() { continue }
     definition = measures[i].definition
-    if not definition.accepts(figure) {
-      fail calls.invalid(
-        "{definition.name} takes {definition.limits()}.",
-        field: "entries[{i}].figure",
-      )
-    }
-
-    figures[entry.measure_id] = figure
+    figures[entry.measure_id] = definition.read(entry.typed) else fail calls.invalid(
+      "{definition.name} takes {definition.limits()}.",
+      field: "entries[{i}].typed",
+    )
   }
 
   if figures.is_empty() { fail calls.invalid("Enter at least one figure.") }

@@ -12,16 +12,16 @@ test "a manager sends figures, with one left blank, and corrects them" with scen
     ann = league_in(february).ann
     tab = ann.client.open_tab("/figures")
     expect tab.is_visible("Abbey, February 2027") and tab.is_visible("Not sent")
-    tab.type("Occupancy", "78.5")
+    tab.type("Occupancy", "78.50%")
     tab.type("Complaints per 100 stays", "0")
     tab.click("Send for approval")
     expect tab.is_visible("In review")
-    expect ann.report().sheet.entries.map(it => it.figure) == [78.5, none, 0]
+    expect ann.report().sheet.entries.map(it => it.typed) == ["78.5", "", "0"]
 
     tab.type("Occupancy", "")
     tab.type("Guest rating", "8")
     tab.click("Send for approval")
-    expect ann.report().sheet.entries.map(it => it.figure) == [none, 8, 0]
+    expect ann.report().sheet.entries.map(it => it.typed) == ["", "8", "0"]
   })
 }
 
@@ -30,7 +30,7 @@ test "a figure that can't be right is refused, and what was typed stays" with sc
     tab = league_in(february).ann.client.open_tab("/figures")
     tab.click("Send for approval")
     expect tab.is_visible("Enter at least one figure.")
-    for typed in ["85", "0.9", "8.25"] {
+    for typed in ["85", "0.9", "8.25", "good"] {
       tab.type("Guest rating", typed)
       tab.click("Send for approval")
       expect tab.texts(css(".figure-field .field-error"))

@@ -59,7 +59,7 @@ pub fn Manager.report(self) -> OwnReport {
 pub fn Manager.sending(self, figures: [Figure?], note: Str = "") -> ExportCall<Sheet> {
   report = @report()
   var sheet = Sheet { entries: report.sheet.entries, note }
-  for i, figure in figures { sheet.entries[i].figure = figure }
+  for i, figure in figures { sheet.entries[i].typed = reports.as_typed(figure) }
   Server.reports.send(report.hotel_id, report.month, Edit.of(report.sheet, sheet))
 }
 

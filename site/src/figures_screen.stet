@@ -63,7 +63,7 @@ view FiguresForm(report: OwnReport) {
   >
     for i, entry in @draft.entries {
       chosen = report.measures.first_where(it => it.id == entry.measure_id.value()) else continue
-      <FigureField definition={chosen.definition} figure={edit @draft.entries[i].figure}/>
+      <FigureField definition={chosen.definition} typed={edit @draft.entries[i].typed}/>
     }
     <div>
       <label>
@@ -77,7 +77,7 @@ view FiguresForm(report: OwnReport) {
   </form>
 }
 
-view FigureField(definition: Definition, edit figure: Draft<Figure?>) {
+view FigureField(definition: Definition, edit typed: Draft<Text>) {
   <div class="figure-field">
     <label>
       <span>
@@ -88,7 +88,7 @@ view FigureField(definition: Definition, edit figure: Draft<Figure?>) {
           aria-label={definition.name}
           inputmode={if definition.lowest >= 0 { "decimal" }}
           autocomplete="off"
-          value={edit @figure}
+          value={edit @typed}
         />
         <span class="muted">{definition.unit}</span>
       </span>
