@@ -60,6 +60,14 @@ pub fn Contest.standing_of(self, hotel_id: Str) -> Standing {
   @standings().first_where(it => it.id == hotel_id) else panic("that hotel isn't in this month")
 }
 
+// A hotel's figures as this month's table writes them, by the id of their measure.
+pub fn Contest.shown_figures(self, hotel_id: Str) -> Map<Text, Text> {
+  var shown = Map<Text, Text>()
+  hotel = @entrant(hotel_id) else return shown
+  for chosen in @measures { shown[chosen.id] = chosen.definition.show(hotel.figure(chosen) else continue) }
+  shown
+}
+
 // Returns the contest as it would have been with one figure different.
 pub fn Contest.with_figure(take self, hotel_id: Str, measure_id: Str, figure: Figure) -> Contest {
   for edit hotel in @entrants {

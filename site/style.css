@@ -52,3 +52,4 @@ tr:has(.own-hotel) { --row-background: color-mix(in srgb, var(--primary) 9%, var
 select.period { width: auto }
 .reminder { padding: 0.75rem 1rem; border-radius: var(--radius); background: var(--muted) }
 form.account { max-width: 28rem }
+.scoring-note { margin-top: 1rem }

@@ -74,3 +74,8 @@ pub fn closed_contest(db: State, _insider: Insider, month: YearMonth) -> Contest
   db.closed.get(month.first_day())?.contest
     else fail calls.not_found("{month_title(month)} hasn't been closed, so it has no results.")
 }
+
+// The latest that closed before this month.
+pub fn contest_before(db: State, _insider: Insider, month: YearMonth) -> Contest? {
+  db.closed.all().before(month.first_day()).reversed().limit(1).values().first()?.contest
+}

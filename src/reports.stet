@@ -27,6 +27,7 @@ pub data OwnReport {
   sheet: Sheet,
   status: Status?,
   reply: Text,
+  previous: Map<Text, Text>,  // its figures from the month before
 }
 
 // Returns none if no month is open.
@@ -34,6 +35,7 @@ export query mine(user: User, db: State) -> OwnReport? {
   hotel_id = access.own_hotel(db, user)
   open = try db.open
   report = access.report(db, user, hotel_id)
+  earlier = access.contest_before(db, access.insider(db, user), open.month)
   OwnReport {
     hotel_name: db.hotels.get(hotel_id)?.name else panic("own_hotel has just found it"),
     hotel_id,
@@ -43,6 +45,7 @@ export query mine(user: User, db: State) -> OwnReport? {
     sheet: sheet_of(db.measures, report),
     status: report?.status,
     reply: report?.reply else "",
+    previous: earlier?.shown_figures(hotel_id) else Map(),
   }
 }
 

@@ -4,7 +4,7 @@ import time { Date, YearMonth }
 import server/backend { Staff, Tx, User }
 import server/private_rows { Private }
 import ../share/measure { Figures, Measure }
-import ../share/standings { Contest, Entrant }
+import ../share/standings { Contest, Entrant, Standing }
 import ./access
 import ./account
 import ./months
@@ -26,7 +26,14 @@ pub data Submission {
   reply: Text,
 }
 
-pub data HotelInReview { key id: Text, name: Text, sender: Text?, submission: Submission? }
+// `previous` has its figures from the month before, which make a slip easier to spot.
+pub data HotelInReview {
+  key id: Text,
+  name: Text,
+  sender: Text?,
+  submission: Submission?,
+  previous: Map<Text, Text>,
+}
 
 pub data Review {
   month: YearMonth,
@@ -39,6 +46,7 @@ pub data Review {
 export query current(director: Staff, db: State) -> Review? { review_of(db, director, try db.open) }
 
 pub fn review_of(db: State, director: Staff, open: OpenMonth) -> Review {
+  earlier = access.contest_before(db, access.insider(db, User.of_staff(director)), open.month)
   hotels = access.competing_hotels(db, director).map((id, hotel) => {
     report = access.report(db, User.of_staff(director), id)
     HotelInReview {
@@ -46,6 +54,7 @@ pub fn review_of(db: State, director: Staff, open: OpenMonth) -> Review {
       name: hotel.name,
       sender: report.map(it => account.name_of(db, it.sent_by)),
       submission: report.map(it => submission_of(it, id, open.month)),
+      previous: earlier?.shown_figures(id) else Map(),
     }
   })
 
@@ -72,6 +81,10 @@ pub fn approved_contest(db: State, director: Staff) -> Contest {
   })
 
   Contest { measures: db.measures, entrants }
+}
+
+export query provisional_table(director: Staff, db: State) -> List<Standing> {
+  approved_contest(db, director).standings()
 }
 
 export mutation approve(director: Staff, edit db: State, edit tx: Tx, seen: Seen<Submission>) {

@@ -3,7 +3,7 @@ import test_tabs { css }
 import server/scenarios { becomes_true, wait }
 import ./main { play }
 import ./people { Job }
-import ./scenes { february, league_in }
+import ./scenes { february, league_in, league_with_history, march }
 
 test "a director reads figures, sends them back, and approves the correction"
     with scenarios, test_tabs {
@@ -68,5 +68,23 @@ test "nobody approves their own figures, even after a promotion" with scenarios 
     _ = league.director.send(Server.people.set_job(league.ann.id, promotion))
     expect league.ann.client.send(approval) fails e
       and e.message.starts_with("You sent these figures")
+  })
+}
+
+test "both sides see last month's figures, and the director sees the table so far"
+    with scenarios, test_tabs {
+  play(() => {
+    league = league_with_history()
+    league.open(march)
+    league.enter(league.cy, [60, 6, 6])
+    league.ann.send([90, 9, 1])
+    expect league.cy.client.open_tab("/figures").texts(css(".previous"))
+      == ["Last time: 99.0%", "Last time: 7.9"]
+
+    desk = league.director.open_tab("/review")
+    expect desk.texts(css(".previous"))[..4] == ["was 80.0%", "was 8.0", "was 2.0", "was 80.4%"]
+    desk.click("Provisional table")
+    expect desk.texts(css(".hotel-name")) == ["Castle", "Abbey", "Bridge"]
+    expect desk.texts(css(".total")) == ["9", "4½", "4½"]
   })
 }

@@ -39,8 +39,8 @@ pub fn places_gained(
   standings: [Standing],
 ) -> Map<Text, Int> {
   var gained = Map<Text, Int>()
-  previous = access.closed_months(db, insider).last_where(it => it < month) else return gained
-  for then in access.closed_contest(db, insider, previous).standings() {
+  previous = access.contest_before(db, insider, month) else return gained
+  for then in previous.standings() {
     now = standings.first_where(it => it.id == then.id) else continue
     gained[now.id] = then.place.number - now.place.number
   }

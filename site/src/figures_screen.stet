@@ -63,7 +63,7 @@ view FiguresForm(report: OwnReport) {
   >
     for i, entry in @draft.entries {
       chosen = report.measures.first_where(it => it.id == entry.measure_id.value()) else continue
-      <FigureField definition={chosen.definition} typed={edit @draft.entries[i].typed}/>
+      <FigureField definition={chosen.definition} previous={report.previous.get(chosen.id)} typed={edit @draft.entries[i].typed}/>
     }
     <div>
       <label>
@@ -77,11 +77,12 @@ view FiguresForm(report: OwnReport) {
   </form>
 }
 
-view FigureField(definition: Definition, edit typed: Draft<Text>) {
+view FigureField(definition: Definition, previous: Text?, edit typed: Draft<Text>) {
   <div class="figure-field">
     <label>
       <span>
         {definition.name}<small>"{definition.better.label} · {definition.limits()}"</small>
+        if previous is some(figure) { <small class="previous">"Last time: {figure}"</small> }
       </span>
       <span class="input">
         <input

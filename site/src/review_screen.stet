@@ -1,4 +1,5 @@
 // The director's desk for the open month.
+import widgets/tabs
 import ../../share/month_names { month_title }
 import ../../src/months
 import ../../src/review { Review }
@@ -6,6 +7,7 @@ import ./due_date { DueDate }
 import ./layout { Shell }
 import ./month_buttons { MonthButtons, obstacle_to_closing }
 import ./opening { Opening }
+import ./standings_table { StandingsTable }
 import ./submissions { Submissions }
 
 view ReviewScreen() at "/review" in Shell {
@@ -16,7 +18,14 @@ view ReviewScreen() at "/review" in Shell {
   if @current is some(current) { <Desk current={current}/> } else { <Opening setup={@setup}/> }
 }
 
+table Part | label: Str {
+  figures | "Figures"
+  provisional | "Provisional table"
+}
+
 view Desk(current: Review) {
+  var part = Part.figures
+
   <header>
     <hgroup>
       <h1>{month_title(current.month)}</h1>
@@ -25,7 +34,22 @@ view Desk(current: Review) {
     <MonthButtons current={current}/>
   </header>
   <Tally current={current}/>
-  <Submissions current={current}/>
+  <tabs.Tabs id="desk" aria-label="Review" items={Part.all} selected={@part} on.select={@part = value}>
+    view label(choice) { {choice.label} }
+  </tabs.Tabs>
+  <tabs.Panel id="desk">
+    match @part {
+      :figures => <Submissions current={current}/>
+      :provisional => <ProvisionalTable current={current}/>
+    }
+  </tabs.Panel>
+}
+
+view ProvisionalTable(current: Review) {
+  live standings = Server.review.provisional_table()
+
+  <p class="muted">"This counts the figures that are approved so far. Managers can't see it."</p>
+  if @standings is some(standings) { <StandingsTable measures={current.measures} standings={standings}/> }
 }
 
 view Tally(current: Review) {

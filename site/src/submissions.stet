@@ -71,11 +71,12 @@ view HotelCell(hotel: HotelInReview) {
 }
 
 view FigureCell(hotel: HotelInReview, chosen: Measure) {
-  if hotel.submission?.figures.get(chosen.id) is some(figure) {
-    <div class="stacked"><span class="figure">{chosen.definition.show(figure)}</span></div>
-  } else {
-    <span class="figure muted">"—"</span>
-  }
+  live figure = hotel.submission?.figures.get(chosen.id)
+
+  <div class="stacked">
+    <span class="figure">{@figure.map(it => chosen.definition.show(it)) else "—"}</span>
+    if hotel.previous.get(chosen.id) is some(previous) { <small class="previous">"was {previous}"</small> }
+  </div>
 }
 
 view Decision(name: Str, sent: Submission) {
