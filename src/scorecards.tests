@@ -81,3 +81,21 @@ test "a hotel that has just joined has no results, and is asked for its figures"
     expect tab.is_visible("Dale, March 2027")
   })
 }
+
+test "the sliders replay the month with several changes together" with scenarios, test_tabs {
+  play(() => {
+    tab = league_with_history().ann.client.open_tab("/")
+    outcome = css(".outcome > *")
+    tab.type("Occupancy", "8050")
+    expect tab.texts(outcome) == ["joint 1st", "6½ points", "1 more"]
+    tab.type("Complaints per 100 stays", "190")
+    expect tab.texts(outcome) == ["1st", "7 points", "1½ more"]
+    expect tab.texts(css(".slider strong")) == ["80.5%", "8.0", "1.9"]
+
+    tab.click("Reset")
+    tab.type("Guest rating", "780")
+    expect tab.texts(outcome) == ["3rd", "4½ points", "1 fewer"]
+    tab.type("Month", "January 2027")
+    expect tab.texts(outcome) == ["1st", "9 points", "Just as it scored"]
+  })
+}

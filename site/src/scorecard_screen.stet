@@ -12,6 +12,7 @@ import ./layout { Shell }
 import ./measure_races { MeasureRaces }
 import ./month_picker { MonthPicker, NothingClosed }
 import ./report_status { StatusBadge }
+import ./what_if { WhatIf }
 
 view ScorecardScreen(id: Text, month: YearMonth? = none) at "/hotel/{id}" in Shell {
   live me = await Server.account.me()
@@ -34,6 +35,7 @@ view ScorecardScreen(id: Text, month: YearMonth? = none) at "/hotel/{id}" in She
       <NearestThreat nearest={card.threats.first()}/>
     </div>
     <MeasureRaces card={card}/>
+    <WhatIf key="{card.month}" contest={card.contest} actual={card.standing}/>
   } else {
     <NothingClosed/>
   }

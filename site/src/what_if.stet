@@ -1,0 +1,69 @@
+// Sliders that replay a closed month with other figures for one hotel. Nothing here is saved.
+import ../../share/margins
+import ../../share/measure { Amount, Figure, Figures, Measure }
+import ../../share/standings { Contest, Standing, points_in_words, show_points }
+
+pub view WhatIf(contest: Contest, actual: Standing) {
+  var tried: Figures = Map()
+  live imagined = replay(contest, actual.id, @tried)
+
+  <section>
+    <header>
+      <hgroup><h2>"What if?"</h2><p>"Try several changes together, against the same rivals."</p></hgroup>
+      <button class="ghost" disabled={@tried.is_empty()} on.click={@tried = Map()}>"Reset"</button>
+    </header>
+    <div class="what-if">
+      <div class="sliders">
+        for i, chosen in contest.measures {
+          score = @imagined.scores.get(i) else continue
+          <Slider contest={contest} chosen={chosen} figure={score.figure} on.slide={@tried[chosen.id] = value}/>
+        }
+      </div>
+      <Outcome imagined={@imagined} gained={@imagined.half_points - actual.half_points}/>
+    </div>
+  </section>
+}
+
+fn replay(take contest: Contest, hotel_id: Str, tried: Figures) -> Standing {
+  for measure_id, figure in tried { contest = contest.with_figure(hotel_id, measure_id, figure) }
+  contest.standing_of(hotel_id)
+}
+
+view Slider(contest: Contest, chosen: Measure, figure: Figure?, on.slide: Figure) {
+  live definition = chosen.definition
+  live ends = slider_ends(contest, chosen)
+  live shown = figure.map(it => @definition.show(it)) else "Missing"
+  live hundredths = (figure else margins.worst_figure(@definition)).units.clamp(@ends.0, @ends.1)
+
+  <div class="slider">
+    <span>{@definition.name}</span>
+    <input type="range" aria-label={@definition.name} aria-valuetext={@shown} min={@ends.0} max={@ends.1} step={@definition.precision.step}
+      value={@hundredths} on.input={if Figure.of(Amount.units(value)) is some(slid) { on.slide(slid) }}/>
+    <strong>{@shown}</strong>
+  </div>
+}
+
+// A slider reaches a little beyond the month's figures, and not over the measure's whole range,
+// which could be too long to steer. Its ends are in hundredths.
+fn slider_ends(contest: Contest, chosen: Measure) -> (Int, Int) {
+  definition = chosen.definition
+  (lowest, highest, step) = (definition.lowest.units, definition.highest.units, definition.precision.step)
+  reported = contest.entrants.filter_map(it => it.figure(chosen)?.units)
+  (low, high) = (reported.min() else lowest, reported.max() else highest)
+  margin = step * (5 + (high - low) / step / 10)
+  (max(lowest, low - margin), min(highest, high + margin))
+}
+
+view Outcome(imagined: Standing, gained: Int) {
+  <div class="outcome" role="status">
+    <strong>{imagined.place.words()}</strong>
+    <span>{points_in_words(imagined.half_points)}</span>
+    if gained > 0 {
+      <span class="success">"{show_points(gained)} more"</span>
+    } else if gained < 0 {
+      <span class="danger">"{show_points(-gained)} fewer"</span>
+    } else {
+      <span class="muted">"Just as it scored"</span>
+    }
+  </div>
+}
