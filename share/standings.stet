@@ -64,7 +64,10 @@ pub fn Contest.standing_of(self, hotel_id: Str) -> Standing {
 pub fn Contest.shown_figures(self, hotel_id: Str) -> Map<Text, Text> {
   var shown = Map<Text, Text>()
   hotel = @entrant(hotel_id) else return shown
-  for chosen in @measures { shown[chosen.id] = chosen.definition.show(hotel.figure(chosen) else continue) }
+  for chosen in @measures {
+    shown[chosen.id] = chosen.definition.show(hotel.figure(chosen) else continue)
+  }
+
   shown
 }
 

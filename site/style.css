@@ -47,7 +47,7 @@ tr:has(.own-hotel) { --row-background: color-mix(in srgb, var(--primary) 9%, var
 .movement { margin-inline-start: auto; font-size: 0.75rem; font-weight: 600 }
 .total { font-size: 1.125rem }
 .score { display: inline-flex; align-items: center; gap: 0.625rem }
-.points { display: inline-block; min-width: 2.25rem; padding: 0.125rem 0.25rem; border-radius: 0.375rem; background: color-mix(in srgb, var(--primary) calc(var(--share) * 0.35), transparent); text-align: center; font-weight: 650 }
+.points { display: inline-block; min-width: 2.25rem; padding: 0.125rem 0.25rem; border-radius: 0.375rem; background: color-mix(in srgb, var(--primary) calc(var(--share, 20%) * 0.35), transparent); text-align: center; font-weight: 650 }
 .points.winner { background: #f0c65a; color: var(--night) }
 select.period { width: auto }
 .reminder { padding: 0.75rem 1rem; border-radius: var(--radius); background: var(--muted) }

@@ -7,13 +7,14 @@ import ./main { play }
 import ./measures
 import ./months
 import ./people { Invitation, Job, invited }
-import ./scenes { League, due, february, league_with_history, march, new_manager }
+import ./scenes { League, due, february, league_in, march, new_manager }
 import ./reports
 import ./review
 import ./closing
 import ./tables
 import ./scorecards
 import ./hotels
+import ./seasons
 
 // This fails if a manager can see or change what's a rival's, or use what's only for directors. It
 // finds each export by itself.
@@ -23,7 +24,7 @@ test "each route keeps users apart" with scenarios {
     :shared("/_calls/reset/*"),
 
     // The whole league sees a month once it's closed.
-    :shared("/_calls/tables/* /_calls/scorecards/*"),
+    :shared("/_calls/tables/* /_calls/scorecards/* /_calls/seasons/*"),
   ])
 }
 
@@ -89,6 +90,7 @@ fn set_up_users(name: Str) -> Customer {
   director.send(Server.measures.move(chosen[0].id, chosen[1].id))
   expect signed_out.post("/_calls/sign_out", "").status() == 204
   (leaver, leaver_id) = invited("left-{name}", job: Job { role: :director })
+  _ = manager.client.send(Server.seasons.of_year(2027))
   _ = manager.client.send(Server.tables.of_month(february))
   _ = manager.client.send(
     Server.scorecards.of_hotel(director.send(Server.hotels.list())[0].id, february)
@@ -112,8 +114,11 @@ fn play_in_march(scene: fn()) {
   })
 }
 
+// These tests try each id and word of a scene in each route, so its history is kept short.
 fn league_in_march() -> League {
-  league = league_with_history()
+  league = league_in(february)
+  league.enter(league.ann, [80])
+  league.close()
   league.open(march)
   league
 }

@@ -12,6 +12,7 @@ import ./reports
 import ./reset
 import ./review
 import ./scorecards
+import ./seasons
 import ./state { database }
 import ./tables
 
@@ -34,6 +35,7 @@ pub fn add(edit router: backend.Router) {
   reset.add_routes(edit router)
   review.add_routes(edit router)
   scorecards.add_routes(edit router)
+  seasons.add_routes(edit router)
   tables.add_routes(edit router)
   backend.add_sign_out(edit router, database)
   router.background(() => account_mail.send_links(database))

@@ -8,6 +8,8 @@ import ./measures
 import ./people { invited }
 import ./review
 import ./scenes { february, league_in, league_with_history }
+import ./seasons
+import ./scorecards
 
 test "the table shows each figure, its points, and the totals" with scenarios, test_tabs {
   play(() => {
@@ -77,6 +79,9 @@ test "only people in the league see its tables" with scenarios {
     league = league_with_history()
     league.director.send(Server.hotels.set_retired(league.bo.hotel_id, true))
     for outsider in [copy league.bo.client, invited("di").0] {
+      expect outsider.send(Server.seasons.of_year(none)) fails e and e.kind is :forbidden
+      expect outsider.send(Server.scorecards.of_hotel(league.ann.hotel_id, none)) fails e
+        and e.kind is :forbidden
       expect outsider.send(Server.tables.of_month(none)) fails e and e.kind is :forbidden
     }
 

@@ -12,6 +12,7 @@ import ./people_screen
 import ./reset_screens
 import ./review_screen
 import ./scorecard_screen
+import ./season_screen
 import ./sign_in { Welcome }
 import ./table_screen
 

@@ -63,7 +63,11 @@ view FiguresForm(report: OwnReport) {
   >
     for i, entry in @draft.entries {
       chosen = report.measures.first_where(it => it.id == entry.measure_id.value()) else continue
-      <FigureField definition={chosen.definition} previous={report.previous.get(chosen.id)} typed={edit @draft.entries[i].typed}/>
+      <FigureField
+        definition={chosen.definition}
+        previous={report.previous.get(chosen.id)}
+        typed={edit @draft.entries[i].typed}
+      />
     }
     <div>
       <label>

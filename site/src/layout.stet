@@ -47,6 +47,7 @@ pub view Shell(children: view()) in Layout {
         }
         if @me.role is :director or @me.hotel_id is not none {
           <NavLink path="table"><Icon name={icons.list_ordered}/>"Table"</NavLink>
+          <NavLink path="season"><Icon name={icons.calendar_range}/>"Season"</NavLink>
         }
         if @me.role is :director {
           <NavLink path="review"><Icon name={icons.clipboard_check}/>"Review"</NavLink>

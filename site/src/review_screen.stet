@@ -18,8 +18,8 @@ view ReviewScreen() at "/review" in Shell {
   if @current is some(current) { <Desk current={current}/> } else { <Opening setup={@setup}/> }
 }
 
-table Part | label: Str {
-  figures | "Figures"
+table Part    | label: Str {
+  figures     | "Figures"
   provisional | "Provisional table"
 }
 
@@ -34,7 +34,13 @@ view Desk(current: Review) {
     <MonthButtons current={current}/>
   </header>
   <Tally current={current}/>
-  <tabs.Tabs id="desk" aria-label="Review" items={Part.all} selected={@part} on.select={@part = value}>
+  <tabs.Tabs
+    id="desk"
+    aria-label="Review"
+    items={Part.all}
+    selected={@part}
+    on.select={@part = value}
+  >
     view label(choice) { {choice.label} }
   </tabs.Tabs>
   <tabs.Panel id="desk">
@@ -49,7 +55,9 @@ view ProvisionalTable(current: Review) {
   live standings = Server.review.provisional_table()
 
   <p class="muted">"This counts the figures that are approved so far. Managers can't see it."</p>
-  if @standings is some(standings) { <StandingsTable measures={current.measures} standings={standings}/> }
+  if @standings is some(standings) {
+    <StandingsTable measures={current.measures} standings={standings}/>
+  }
 }
 
 view Tally(current: Review) {

@@ -71,7 +71,12 @@ fn columns_for(measures: [Measure]) -> List<Column> {
 fn in_order(standings: [Standing], measures: [Measure], sort: Sort) -> List<Standing> {
   position = measures.find_where(it => it.id == sort.field)
   standings.sorted_by(row => {
-    place = if position is some(i) and row.scores.get(i) is some(score) { score.place } else { row.place }
+    place = if position is some(i) and row.scores.get(i) is some(score) {
+      score.place
+    } else {
+      row.place
+    }
+
     if sort.is_descending { -place.number } else { place.number }
   })
 }

@@ -9,14 +9,21 @@ pub view WhatIf(contest: Contest, actual: Standing) {
 
   <section>
     <header>
-      <hgroup><h2>"What if?"</h2><p>"Try several changes together, against the same rivals."</p></hgroup>
+      <hgroup>
+        <h2>"What if?"</h2><p>"Try several changes together, against the same rivals."</p>
+      </hgroup>
       <button class="ghost" disabled={@tried.is_empty()} on.click={@tried = Map()}>"Reset"</button>
     </header>
     <div class="what-if">
       <div class="sliders">
         for i, chosen in contest.measures {
           score = @imagined.scores.get(i) else continue
-          <Slider contest={contest} chosen={chosen} figure={score.figure} on.slide={@tried[chosen.id] = value}/>
+          <Slider
+            contest={contest}
+            chosen={chosen}
+            figure={score.figure}
+            on.slide={@tried[chosen.id] = value}
+          />
         }
       </div>
       <Outcome imagined={@imagined} gained={@imagined.half_points - actual.half_points}/>
@@ -37,8 +44,16 @@ view Slider(contest: Contest, chosen: Measure, figure: Figure?, on.slide: Figure
 
   <div class="slider">
     <span>{@definition.name}</span>
-    <input type="range" aria-label={@definition.name} aria-valuetext={@shown} min={@ends.0} max={@ends.1} step={@definition.precision.step}
-      value={@hundredths} on.input={if Figure.of(Amount.units(value)) is some(slid) { on.slide(slid) }}/>
+    <input
+      type="range"
+      aria-label={@definition.name}
+      aria-valuetext={@shown}
+      min={@ends.0}
+      max={@ends.1}
+      step={@definition.precision.step}
+      value={@hundredths}
+      on.input={if Figure.of(Amount.units(value)) is some(slid) { on.slide(slid) }}
+    />
     <strong>{@shown}</strong>
   </div>
 }
@@ -47,7 +62,8 @@ view Slider(contest: Contest, chosen: Measure, figure: Figure?, on.slide: Figure
 // which could be too long to steer. Its ends are in hundredths.
 fn slider_ends(contest: Contest, chosen: Measure) -> (Int, Int) {
   definition = chosen.definition
-  (lowest, highest, step) = (definition.lowest.units, definition.highest.units, definition.precision.step)
+  (lowest, highest, step) =
+    (definition.lowest.units, definition.highest.units, definition.precision.step)
   reported = contest.entrants.filter_map(it => it.figure(chosen)?.units)
   (low, high) = (reported.min() else lowest, reported.max() else highest)
   margin = step * (5 + (high - low) / step / 10)
