@@ -118,3 +118,9 @@ test "a month closes with exactly the figures that were approved" {
   expect not is_allowed_from(before, "dee", db => close(edit db, february, 81))
   expect not is_allowed_from(before, "dee", db => close(edit db, february, none))
 }
+
+test "a closed month's figures fit their measures" {
+  var before = sample_state()
+  put_report(edit before, 101, "ann", status: :approved)
+  expect not is_allowed_from(before, "dee", db => close(edit db, february, 101))
+}

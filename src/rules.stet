@@ -1,0 +1,140 @@
+// The rules that every change has to follow, whichever mutation makes it. If one is broken, nothing
+// is saved. Each `proved require` also shows that no mutation ever breaks that rule.
+part of state
+
+pub State is saved_state.Stored {
+  keeps_members = true
+  keeps_jobs = true
+  staff_role = Role.director.rank  // The lowest rank for an export that takes `Staff`.
+
+  fn rules(before: State, after: State, edit tx: saved_state.Tx) {
+    // A new table won't compile until it's listed here.
+    State { names, hotels: _, postings: _, measures: _, open, reports: _, closed } = after
+
+    only_own_name = names.all_changes(before.names, (user_id, _, _) => user_id == tx.user_id)
+    tx.guard_rule("only a director sets someone else's name", only_own_name or is_director(tx))
+
+    may_set_up = is_director(tx) or has_same_setup(before, after)
+    kept_setup = tx.keeps_rule("only a director sets up the league", may_set_up)
+    proved require kept_setup
+
+    may_open = is_director(tx) or open == before.open
+    kept_calendar = tx.keeps_rule("only a director opens or closes a month", may_open)
+    proved require kept_calendar
+
+    kept_figures = tx.keeps_rule(
+      "only a hotel's own manager enters its figures",
+      only_own_figures(before, after, tx),
+    )
+    proved require kept_figures
+
+    kept_approvals = tx.keeps_rule(
+      "figures are approved as they were sent, by a director who didn't send them",
+      only_fair_approvals(before, after, tx),
+    )
+    proved require kept_approvals
+
+    kept_month = tx.keeps_rule(
+      "a report lasts just as long as its month is open",
+      reports_stay_in_month(before, after),
+    )
+    proved require kept_month
+
+    is_untouched = closed.all_old_rows(before.closed, _ => false)
+    kept_history = tx.keeps_rule("a closed month never changes", is_untouched)
+    proved require kept_history
+
+    kept_publishing = tx.keeps_rule(
+      "a month is published only when a director closes it",
+      only_published_by_closing(before, after, tx),
+    )
+    proved require kept_publishing
+
+    is_as_approved = closed.all_changes(before.closed, (_, _, row) => {
+      row is some(month) and before.has_approved(month.contest)
+    })
+
+    tx.guard_rule("a month closes with exactly the figures that were approved", is_as_approved)
+
+    // The advice relies on this, and a closed month couldn't be mended.
+    all_fit = closed.all_changes(before.closed, (_, _, row) => {
+      row is some(month) and figures_fit(month.contest)
+    })
+
+    tx.guard_rule("a closed month's figures fit their measures", all_fit)
+  }
+}
+
+fn is_director(tx: saved_state.Tx) -> Bool { tx.role >= Role.director.rank }
+
+fn has_same_setup(before: State, after: State) -> Bool {
+  after.hotels.all_changes(before.hotels, (_, _, _) => false)
+    and after.postings.all_changes(before.postings, (_, _, _) => false)
+    and after.measures == before.measures
+}
+
+fn only_own_figures(before: State, after: State, tx: saved_state.Tx) -> Bool {
+  after.reports.all_changes(before.reports, (hotel_id, old_row, new_row) => {
+    report = unsealed(new_row) else return true
+    is_manager = not is_director(tx) and before.hotel_of(tx.user_id) == hotel_id
+    is_as_sent(report, unsealed(old_row)) or (is_manager and report.sent_by == tx.user_id)
+  })
+}
+
+fn only_fair_approvals(before: State, after: State, tx: saved_state.Tx) -> Bool {
+  after.reports.all_changes(before.reports, (_, old_row, new_row) => {
+    report = unsealed(new_row) else return true
+    if report.status is not :approved { return true }
+    is_director(tx) and report.sent_by != tx.user_id and is_as_sent(report, unsealed(old_row))
+  })
+}
+
+// Reports are kept by hotel alone, so none may outlast its month.
+fn reports_stay_in_month(before: State, after: State) -> Bool {
+  if before.open is none {
+    after.reports.all_changes(before.reports, (_, _, _) => false)
+  } else if after.open?.month == before.open?.month {
+    after.reports.all_changes(before.reports, (_, _, row) => row is not none)
+  } else {
+    after.reports.size() == 0
+  }
+}
+
+fn only_published_by_closing(before: State, after: State, tx: saved_state.Tx) -> Bool {
+  after.closed.all_changes(before.closed, (day, _, _) => {
+    ended = before.open else return false
+    is_director(tx) and after.open is none and ended.month.first_day() == day
+  })
+}
+
+fn figures_fit(contest: Contest) -> Bool {
+  contest.measures.all(
+    chosen => contest.entrants
+      .filter_map(it => it.figure(chosen))
+      .all(it => chosen.definition.accepts(it))
+  )
+}
+
+// Only the rules use this. Everything else reads a report through access.stet.
+fn unsealed(row: Private<Report>?) -> Report? {
+  stored = try row
+  stored.read(private_rows.read_as(stored.owner))
+}
+
+fn is_as_sent(report: Report, earlier: Report?) -> Bool {
+  earlier is some(sent) and report.figures == sent.figures and report.sent_by == sent.sent_by
+}
+
+fn State.has_approved(self, contest: Contest) -> Bool {
+  competing = @hotels.all().keys().filter(id => @hotels.get(id)?.is_retired == false)
+  contest.measures == @measures
+    and contest.entrants.map(it => it.id) == competing
+    and contest.entrants.all(entrant => entrant.figures == @approved_figures(entrant.id))
+}
+
+fn State.approved_figures(self, hotel_id: Str) -> Figures {
+  var report = unsealed(@reports.get(hotel_id)) else return Map()
+  is_approved = report.status is :approved
+  report.figures.retain((id, _) => is_approved and @measures.any(it => it.id == id))
+  report.figures
+}
