@@ -4,13 +4,19 @@ import time { Date, YearMonth }
 import server/backend { Staff, Tx }
 import ../share/month_names { month_title }
 import ./access
-import ./state { OpenMonth, State }
+import ./state { database, OpenMonth, State }
 
 // How far a director has got with setting up the league.
 pub data Setup { measures: Int, hotels: Int, hotels_with_managers: Int, closed: List<YearMonth> }
 
-export query setup(director: Staff, db: State) -> Setup {
-  (competing, posted) = (access.competing_hotels(db, director), db.postings.all().values())
+export query setup(director: Staff) -> Setup {
+  enabled = database.members().list().items.filter(it => not it.disabled).map(it => it.id)
+  setup_of(database.state(), director, enabled)
+}
+
+fn setup_of(db: State, director: Staff, user_ids: [Text]) -> Setup {
+  (competing, posted) =
+    (access.competing_hotels(db, director), user_ids.filter_map(id => db.hotel_of(id)))
   Setup {
     measures: db.measures.size,
     hotels: competing.size,

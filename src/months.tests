@@ -3,6 +3,7 @@ import server/scenarios { wait }
 import ./account { as_director }
 import ./main { play }
 import ./scenes { february, january, league_in, march, new_league }
+import ./people
 
 test "a director opens last month, sees its due date pass, and moves it" with scenarios, test_tabs {
   play(() => {
@@ -24,6 +25,14 @@ test "a director opens last month, sees its due date pass, and moves it" with sc
     tab.type("Figures due by", "2027-03-05")
     tab.click("Save")
     expect tab.is_visible("Figures are due by Mar 5, 2027.")
+  })
+}
+
+test "a hotel whose manager has been disabled doesn't count as covered" with scenarios {
+  play(() => {
+    league = new_league()
+    league.director.send(Server.people.set_disabled(league.ann.id, true))
+    expect league.director.send(Server.months.setup()).hotels_with_managers == 2
   })
 }
 
