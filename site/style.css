@@ -51,5 +51,5 @@ tr:has(.own-hotel) { --row-background: color-mix(in srgb, var(--primary) 9%, var
 .points.winner { background: #f0c65a; color: var(--night) }
 select.period { width: auto }
 .reminder { padding: 0.75rem 1rem; border-radius: var(--radius); background: var(--muted) }
-form.account { max-width: 28rem }
+.account { align-items: start }
 .scoring-note { margin-top: 1rem }

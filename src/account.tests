@@ -39,3 +39,12 @@ test "signing in takes the right password, which its owner can change" with scen
     expect tab.is_visible("Your password has been changed.")
   })
 }
+
+test "the first director can put their own name on their account" with scenarios, test_tabs {
+  play(() => {
+    tab = as_director().open_tab("/account")
+    tab.type("Your name", "Dee Shaw")
+    tab.click("Change name")
+    expect as_director().send(Server.account.me()).name == "Dee Shaw"
+  })
+}

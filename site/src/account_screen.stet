@@ -1,14 +1,40 @@
 // A user's own account.
+import editing { Draft }
+import widgets/toasts
+import ../../share/names { Name }
 import ../../src/account
 import ./layout { Field, Shell }
 
 view AccountScreen() at "/account" in Shell {
-  var is_changed = false
+  live me = await Server.account.me()
 
   <title>"Your account"</title>
-  <h1>"Your account"</h1>
+  <header><hgroup><h1>"Your account"</h1><p>{@me.role.title}</p></hgroup></header>
+  <div class="columns account"><NameForm name={@me.name}/><PasswordForm/></div>
+}
+
+view NameForm(name: Name) {
+  var draft = Draft.of(name)
+
   <form
-    class="card account"
+    class="card"
+    edits={edit @draft}
+    key={1}
+    on.submit={
+      await Server.account.rename(form)
+      toasts.show("Your name has been changed.", kind: :success)
+    }
+  >
+    <Field label="Your name" value={edit @draft} required autocomplete="name"/>
+    <button>"Change name"</button>
+  </form>
+}
+
+view PasswordForm() {
+  var is_changed = false
+
+  <form
+    class="card"
     on.submit={
       @is_changed = false
       await Server.account.change_password(form)
