@@ -41,7 +41,7 @@ dialog.from-cell { text-align: start; white-space: normal }
 .place { display: inline-grid; flex: none; place-items: center; min-width: 2rem; height: 2rem; border-radius: 1rem; background: var(--medal, var(--muted)); font-weight: 650; font-variant-numeric: tabular-nums }
 .place:is(.medal-1, .medal-2, .medal-3) { color: var(--night) }
 .entrant { display: flex; align-items: center; gap: 0.75rem }
-.hotel-name { font-weight: 600; text-decoration: none }
+.hotel-name { width: max-content; max-width: min(18rem, 30vw); white-space: normal; overflow-wrap: anywhere; font-weight: 600; text-decoration: none }
 a.hotel-name:hover { text-decoration: underline }
 tr:has(.own-hotel) { --row-background: color-mix(in srgb, var(--primary) 9%, var(--background)) }
 .movement { margin-inline-start: auto; font-size: 0.75rem; font-weight: 600 }

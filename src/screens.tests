@@ -61,15 +61,24 @@ fn likely_figures(edit rng: random.Rng) -> List<Figure?> {
   hundredths.map(units => if rng.below(25) == 0 { none } else { Figure.of(Amount.units(units)) })
 }
 
-test "no screen is wider than a phone" with scenarios, test_tabs {
+test "no table cuts off a cell, and no screen is wider than a phone" with scenarios, test_tabs {
   set_time_limit(3m)
   play(() => {
     league = busy_league()
     tab = league.director.open_tab("/")
+    tab.resize(1280, 800)
+    for address in ["/review", "/table", "/season?year=2026"] {
+      tab.visit(address)
+      for column in 1..=7 {
+        expect not tab.overflows_horizontally(css("tbody tr:nth-of-type(2) td:nth-child({column})"))
+      }
+    }
+
     tab.resize(390, 800)
     for path in [
       "review",
       "table",
+      "season",
       "hotel/{league.ann.hotel_id}",
       "measures",
       "hotels",

@@ -15,12 +15,11 @@ view FiguresScreen() at "/figures" in Shell {
   <title>"Your figures"</title>
   if @report is some(report) {
     <div class="stack report">
-      <header class="row">
+      <header>
         <hgroup>
           <h1>"{report.hotel_name}, {month_title(report.month)}"</h1>
-          <p><DueDate due={report.due}/></p>
+          <p class="row"><StatusBadge status={report.status}/><DueDate due={report.due}/></p>
         </hgroup>
-        <span class="end"><StatusBadge status={report.status}/></span>
       </header>
       <Progress report={report}/>
       <FiguresForm report={report}/>

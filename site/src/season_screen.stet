@@ -38,8 +38,11 @@ view SeasonScreen(year: Int? = none) at "/season" in Shell {
 }
 
 view SeasonTable(season: Season, own_hotel_id: Text?) {
+  // One long page lets each column be as wide as its cells, which an unpaged table doesn't.
+  var query = data_table.Query { page_size: data_table.max_server_page_size }
   live columns = columns_for(season)
-  live table = data_table.table(season.rows, row => row.id, @columns, is_paged: false)
+  live table =
+    data_table.table(season.rows, row => row.id, @columns, query: @query, on.query: @query = value)
   live most = season.rows.first()?.half_points else 1
 
   <data_table.Table table={@table} label="Season table" class="pin-first" cards={false}>

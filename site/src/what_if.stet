@@ -10,7 +10,8 @@ pub view WhatIf(contest: Contest, actual: Standing) {
   <section>
     <header>
       <hgroup>
-        <h2>"What if?"</h2><p>"Try several changes together, against the same rivals."</p>
+        <h2>"What if?"</h2>
+        <p>"Slide to the right to improve a figure, and see how the month would have ended."</p>
       </hgroup>
       <button class="ghost" disabled={@tried.is_empty()} on.click={@tried = Map()}>"Reset"</button>
     </header>
@@ -46,6 +47,7 @@ view Slider(contest: Contest, chosen: Measure, figure: Figure?, on.slide: Figure
     <span>{@definition.name}</span>
     <input
       type="range"
+      class.reversed={@definition.better is :lower}
       aria-label={@definition.name}
       aria-valuetext={@shown}
       min={@ends.0}
