@@ -8,6 +8,7 @@
   --brass: #e9b949;
 }
 
+.brand { line-height: 1.1 }
 .brand svg { color: var(--brass); background: var(--night) }
 .stats { margin-bottom: 1rem }
 p.alert { max-width: none }

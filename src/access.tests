@@ -77,7 +77,7 @@ fn pry(league: League, outsider: TestClient) {
   _ = outsider.post_call(league.bo.sending([70, 7, 3]))
   _ = outsider.post_call(league.approving(league.bo))
   _ = outsider.post_call(Server.review.send_back(league.submission(league.bo), "No"))
-  _ = outsider.post_call(Server.closing.close(Seen.of(league.desk())))
+  _ = outsider.post_call(league.closing())
   _ = outsider.post_call(Server.closing.cancel(Seen.of(league.desk())))
 }
 

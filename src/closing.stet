@@ -1,37 +1,41 @@
 // Ending the open month, by publishing its table or by canceling it.
 import calls { Seen }
+import time { YearMonth }
 import server/backend { Staff, Tx }
+import ../share/standings { Contest }
 import ./months
 import ./review { Review }
 import ./state { ClosedMonth, State }
 
-// allow(mass-assignment): The measures in a Review are only compared with the saved ones.
-export mutation close(director: Staff, edit db: State, edit tx: Tx, seen: Seen<Review>) {
-  current = review_as_seen(db, director, seen)
+// All that closing a month makes public.
+pub data Publication { month: YearMonth, contest: Contest }
+
+// allow(mass-assignment): The contest that's sent is only compared with the real one.
+export mutation close(director: Staff, edit db: State, edit tx: Tx, seen: Seen<Publication>) {
+  current = review_for(db, director, seen.value.month)
+  Review { month, contest, .. } = current
+  seen.check_unchanged(Publication { month, contest })
   if current.hotels.first_where(it => it.submission?.status == :waiting) is some(hotel) {
     fail calls.invalid("{hotel.name}'s figures are waiting. Approve them or send them back first.")
   }
 
-  contest = review.approved_contest(db, director)
   if contest.entrants.all(it => it.figures.is_empty()) {
     fail calls.invalid("No figures have been approved, so there's nothing to rank.")
   }
 
-  db.closed.insert(current.month.first_day(), ClosedMonth { contest, closed_at: tx.now })
+  db.closed.insert(month.first_day(), ClosedMonth { contest, closed_at: tx.now })
   end_month(edit db)
 }
 
 // For a month that was opened by mistake. Its figures are thrown away, and no rival sees them.
 // allow(mass-assignment): The measures in a Review are only compared with the saved ones.
 export mutation cancel(director: Staff, edit db: State, seen: Seen<Review>) {
-  _ = review_as_seen(db, director, seen)
+  seen.check_unchanged(review_for(db, director, seen.value.month))
   end_month(edit db)
 }
 
-fn review_as_seen(db: State, director: Staff, seen: Seen<Review>) -> Review {
-  current = review.review_of(db, director, months.open_month(db, seen.value.month))
-  seen.check_unchanged(current)
-  current
+fn review_for(db: State, director: Staff, month: YearMonth) -> Review {
+  review.review_of(db, director, months.open_month(db, month))
 }
 
 fn end_month(edit db: State) {

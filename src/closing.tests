@@ -44,11 +44,9 @@ test "a month isn't closed from a screen that's out of date" with scenarios {
   play(() => {
     league = league_in(february)
     league.enter(league.ann, [80, 8, 2])
-    seen = Seen.of(league.desk())
+    late_call = each(league.closing(), Server.closing.cancel(Seen.of(league.desk())))
     league.enter(league.ann, [90, 8, 2])
-    expect league.director.send(
-      each(Server.closing.close(seen), Server.closing.cancel(seen))
-    ) fails e and e.code == "changed_elsewhere"
+    expect league.director.send(late_call) fails e and e.code == "changed_elsewhere"
   })
 }
 
@@ -76,5 +74,19 @@ test "a canceled month loses its figures, and can be opened again" with scenario
     desk.click("Throw it away")
     desk.click("Open the month")
     expect league.ann.report().month == february and league.ann.report().status is none
+  })
+}
+
+test "figures that arrive as the director watches can be approved and closed with no detour"
+    with scenarios, test_tabs {
+  play(() => {
+    league = league_in(february)
+    desk = league.director.open_tab("/review")
+    league.ann.send([80, 8, 2])
+    expect scenarios.becomes_true(15s, () => desk.is_visible("80.0%"))
+    desk.click("Approve Abbey")
+    desk.click("Close February")
+    desk.click("Close and publish")
+    expect desk.is_visible("Final standings for February 2027")
   })
 }

@@ -4,7 +4,6 @@ import tasks
 import test_tabs { css }
 import server/scenarios { becomes_true, kill, start, wait }
 import ../share/measure { Definition, guest_rating }
-import ./closing
 import ./main { play }
 import ./measures
 import ./people { Job, invited }
@@ -18,8 +17,7 @@ test "of a correction and a close at the same moment, exactly one succeeds" {
   play(() => {
     league = league_in(february)
     league.enter(league.ann, [80, 8, 2])
-    (correction, close) =
-      (league.ann.sending([99, 8, 2]), Server.closing.close(Seen.of(league.desk())))
+    (correction, close) = (league.ann.sending([99, 8, 2]), league.closing())
     replies = simulate(only: [], () => tasks.map_index(2, i => {
       if i == 0 {
         league.ann.client.post_call(correction)
@@ -63,7 +61,7 @@ test "a month closes once, even if the server crashes or its disk fails" {
   play(() => {
     league = league_in(february)
     league.enter(league.ann, [80, 8, 2])
-    close = Server.closing.close(Seen.of(league.desk()))
+    close = league.closing()
     same_call = league.director.with_header("idempotency-key", "close-february")
     _ = simulate(() => same_call.post_call(close))
     same_call.send(close)

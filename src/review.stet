@@ -4,7 +4,7 @@ import time { Date, YearMonth }
 import server/backend { Staff, Tx, User }
 import server/private_rows { Private }
 import ../share/measure { Figures, Measure }
-import ../share/standings { Contest, Entrant, Standing }
+import ../share/standings { Contest, Entrant }
 import ./access
 import ./account
 import ./months
@@ -40,6 +40,7 @@ pub data Review {
   due: Date,
   measures: List<Measure>,
   hotels: List<HotelInReview>,
+  contest: Contest,  // as it would be published now
 }
 
 // Returns none if no month is open.
@@ -58,7 +59,13 @@ pub fn review_of(db: State, director: Staff, open: OpenMonth) -> Review {
     }
   })
 
-  Review { month: open.month, due: open.due, measures: db.measures, hotels }
+  Review {
+    month: open.month,
+    due: open.due,
+    measures: db.measures,
+    hotels,
+    contest: approved_contest(db, director),
+  }
 }
 
 fn submission_of(report: Report, hotel_id: Str, month: YearMonth) -> Submission {
@@ -66,8 +73,7 @@ fn submission_of(report: Report, hotel_id: Str, month: YearMonth) -> Submission 
   Submission { hotel_id, month, figures, note, sent_at, status, reply }
 }
 
-// The open month as it would be published now.
-pub fn approved_contest(db: State, director: Staff) -> Contest {
+fn approved_contest(db: State, director: Staff) -> Contest {
   entrants = access.competing_hotels(db, director).map((id, hotel) => {
     var figures: Figures = Map()
     if access.report(db, User.of_staff(director), id) is some(report)
@@ -81,10 +87,6 @@ pub fn approved_contest(db: State, director: Staff) -> Contest {
   })
 
   Contest { measures: db.measures, entrants }
-}
-
-export query provisional_table(director: Staff, db: State) -> List<Standing> {
-  approved_contest(db, director).standings()
 }
 
 export mutation approve(director: Staff, edit db: State, edit tx: Tx, seen: Seen<Submission>) {

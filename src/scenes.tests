@@ -86,7 +86,12 @@ pub fn League.enter(self, manager: Manager, figures: [Figure?]) {
   @director.send(@approving(manager))
 }
 
-pub fn League.close(self) { @director.send(Server.closing.close(Seen.of(@desk()))) }
+pub fn League.closing(self) -> ExportCall<()> {
+  Review { month, contest, .. } = @desk()
+  Server.closing.close(Seen.of(closing.Publication { month, contest }))
+}
+
+pub fn League.close(self) { @director.send(@closing()) }
 
 // January ends Abbey 9, Bridge 4½ and Castle 4½. February ends Bridge 7½, Abbey 5½ and Castle 5.
 pub fn league_with_history() -> League {

@@ -7,12 +7,14 @@ import time { Date }
 import widgets/dialog
 import widgets/menus
 import ../../share/month_names { month_name, month_title }
-import ../../src/closing
+import ../../src/closing { Publication }
 import ../../src/review { HotelInReview, Review }
 import ./due_date { DueDateEditor, today }
 
 pub view MonthButtons(current: Review) {
-  live decision = calls.deciding_on(current)
+  live publishing =
+    calls.deciding_on(Publication { month: current.month, contest: current.contest })
+  live canceling = calls.deciding_on(current)
   live title = month_title(current.month)
   var is_changing_due = false
 
@@ -20,7 +22,7 @@ pub view MonthButtons(current: Review) {
     detail = closing_warning(current, today())
     if await dialog.confirm("Close {@title}?", detail: detail, accept: "Close and publish") {
       month = current.month
-      await Server.closing.close(@decision.seen)
+      await Server.closing.close(@publishing.seen)
       router.push("/table?month={month}")
     }
   }
@@ -36,7 +38,7 @@ pub view MonthButtons(current: Review) {
       decline: "Keep it",
       is_destructive: true,
     ) {
-      await Server.closing.cancel(@decision.seen)
+      await Server.closing.cancel(@canceling.seen)
     }
   }
 

@@ -52,12 +52,8 @@ view Desk(current: Review) {
 }
 
 view ProvisionalTable(current: Review) {
-  live standings = Server.review.provisional_table()
-
   <p class="muted">"This counts the figures that are approved so far. Managers can't see it."</p>
-  if @standings is some(standings) {
-    <StandingsTable measures={current.measures} standings={standings}/>
-  }
+  <StandingsTable measures={current.measures} standings={current.contest.standings()}/>
 }
 
 view Tally(current: Review) {
