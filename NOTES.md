@@ -16,7 +16,7 @@ Who may see and do what:
 - A manager who has no hotel in the league sees nothing of it.
 
 Figures and months:
-- Figures that change have to be approved again.
+- Figures that change have to be approved again. So do those whose note changes.
 - A director never approves figures, or closes a month, on the strength of a screen that's out of date.
 - Figures can only be entered or decided on while their month is open.
 - A month closes with exactly the figures that were approved.
@@ -31,3 +31,16 @@ Points:
 
 ## Other rules
 - One server holds one league, and one month is open at a time.
+- A director can open any month that has begun (in UTC) and hasn't been closed, once there's a measure and two hotels. The page offers the last two years.
+- The due date is only a reminder. Late figures are accepted until the month is closed.
+- A month can't be closed while figures are in review, or if none are approved. Figures that were sent back and not corrected count as missing. It can be closed before its last day, after a warning.
+- Closing a month deletes its notes and its unapproved figures. Canceling one deletes all that was sent, and it can be opened again.
+- Each measure has a range and up to two decimal places. A figure that doesn't fit is refused, and never rounded. A report needs at least one figure.
+- A change to the measures or the hotels applies to the open month at once. Approved figures stay approved, and are missing for a measure that's added. A measure can't be narrowed past a figure that has been sent.
+- Hotels that are missing the same figure tie for last place. Hotels with the same total share a place, with no tie-break.
+- If a rival is at a measure's limit, the advice is to draw level. Such advice comes after any that passes a rival, and advice about a missing figure comes last.
+- A rival that's level is the nearest threat. One that reported nothing isn't counted as a threat.
+- Everyone in the league can open any hotel's advice, since it all follows from the table.
+- A hotel may have several managers, who share its report.
+- A hotel is retired, and never deleted. It keeps its closed months, and its managers lose sight of the league.
+- In a season, a hotel earns nothing for a month that it didn't compete in.
