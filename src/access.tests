@@ -70,6 +70,7 @@ fn pry(league: League, outsider: TestClient) {
     _ = outsider.post_call(Server.people.invite_again(person.id))
   }
 
+  _ = outsider.post_call(Server.account.rename(Edit.of("bo", "Bo")))
   _ = outsider.post_call(Server.months.open(march, due))
   _ = outsider.post_call(Server.months.set_due(march, Edit.of(due, due)))
   blank = league.cy.report().sheet

@@ -56,3 +56,18 @@ test "a director puts the measures in order" with scenarios {
     expect director.send(Server.measures.list()).map(it => it.id) == [ids[0], ids[2], ids[1]]
   })
 }
+
+test "a measure that's moved on the page stays there while it's being saved"
+    with scenarios, test_tabs {
+  play(() => {
+    director = as_director()
+    for it in [occupancy, guest_rating] { _ = director.send(Server.measures.add(it)) }
+    tab = director.open_tab("/measures")
+    tab.set_network(:late_request(5s))
+    tab.focus(css("li:first-of-type > button"))
+    for key in ["enter", "arrowdown", "enter"] { tab.press(key) }
+    expect tab.texts(css(".measure-row strong")) == ["Guest rating", "Occupancy"]
+    scenarios.wait(10s)
+    expect director.send(Server.measures.list())[0].definition == guest_rating
+  })
+}

@@ -21,6 +21,8 @@ test "a season adds up its own year's months, and keeps a retired hotel's points
     expect tab.texts(css(".total")) == ["18", "17½", "9½"]
     expect tab.texts(css(".points")).join(" ") == "4½ 7½ 6 9 5½ 3 4½ 5 —"
     expect tab.texts(css(".winner")) == ["7½", "6", "9"]
+    bar = tab.attribute(css("tr:has(.own-hotel) .lead span"), "style") else ""
+    expect bar.contains("97%")
 
     tab.type("Year", "2026")
     expect tab.texts(css(".total")) == ["6", "3"]
