@@ -12,6 +12,8 @@ test "a month closes once something is approved and nothing is waiting" with sce
     league.enter(league.ann, [80, none, 2])
     league.bo.send([70, 7, 1])
     expect league.close() fails e and e.message.starts_with("Bridge's figures are waiting")
+    league.cy.send([90, 9, 0])
+    league.director.send(Server.review.send_back(league.submission(league.cy), "Too good"))
     desk = league.director.open_tab("/review")
     expect desk.is_disabled("Close February")
 

@@ -48,6 +48,7 @@ test "a hotel with a missing figure is told what to report" with scenarios, test
   play(() => {
     tab = league_with_history().director.open_tab("/table")
     tab.click("Castle")
+    expect tab.texts(css(".position dd"))[4..] == ["½", "Abbey is 2nd"]
     expect tab.texts(css(".margins p")).last() == "+2 Reporting 1.9 passes Abbey and Bridge"
   })
 }
