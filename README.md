@@ -2,9 +2,10 @@
 
 A league for a region's budget hotels. The director chooses the measures, managers send monthly figures, and the director approves them and closes the month. Hotels earn points for their rank on each measure. Each manager then sees the table, the smallest improvement that would pass a rival, and where they're closest to being caught. Sliders replay the month with other figures, and a season's table adds up the year.
 
-    ADMIN_EMAIL=you@example.com ADMIN_PASSWORD=a-long-password stet run --watch
+    stet build
+    ADMIN_EMAIL=you@example.com ADMIN_PASSWORD=a-long-password tmp/main
 
-Open http://127.0.0.1:8081 and sign in as that director. The first screen leads you through choosing measures, adding hotels and inviting their managers. With no mail settings, each invitation's link is printed in the terminal. Directors can demote or disable each other. `stet test` runs the tests, which need Node 22.15 or later and Chromium.
+Open http://127.0.0.1:8080 and sign in as that director. The first screen leads you through choosing measures, adding hotels and inviting their managers. With no mail settings, each invitation's link is printed in the terminal. Directors can demote or disable each other. `stet test` runs the tests, which need Node 22.15 or later and Chromium.
 
 NOTES.md has the league's rules. share/ has the scoring and the advice, src/ is the server, and site/ is the page. Start reading at share/points.stet, src/rules.stet and src/access.stet.
 
