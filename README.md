@@ -9,6 +9,11 @@ Open http://127.0.0.1:8080 and sign in as that director. The first screen leads 
 
 NOTES.md has the league's rules. share/ has the scoring and the advice, src/ is the server, and site/ is the page. Start reading at share/points.stet, src/rules.stet and src/access.stet.
 
+## Which point is nearest
+Measures have different units, so improvements and threats on different measures are compared as a percentage of the hotel's own figure. Raising occupancy from 80.0% to 80.8% is a change of 1%, so it's nearer than cutting complaints from 2.0 to 1.9, which is 5%.
+
+That rule has a limit. A measure with small figures, such as complaints, is seldom named as the nearest point, since even its smallest step is a large share of the figure. The advice for each measure is still shown beside that measure's result.
+
 ## What's proved and what's tested
 Proved, for one measure and any figures:
 - It hands out the same total, tied hotels split their places' points equally, a better figure earns more, and a missing one ranks last.

@@ -36,6 +36,13 @@ test "a rival that's level is the nearest threat" {
     == ["moans Bridge 1", "rating Bridge 2", "full Bridge+Castle 4"]
 }
 
+test "the nearest threat is the smallest share of a hotel's own figure, not the smallest number" {
+  // Bridge is behind by 10% of Abbey's occupancy, 11.25% of its rating and 12% of its complaints.
+  contest = contest_of([entrant("Abbey", 80, 8, 2.5), entrant("Bridge", 72, 7.1, 2.8)])
+  expect threats(contest, contest.entrants[0]).map(it => it.measure.id)
+    == ["full", "rating", "moans"]
+}
+
 test "the table moves by just what the advice says" (rows: [(Mark?, Mark?, Mark?); 5]) {
   contest = generated_contest(rows)
   hotel = contest.entrants[0]
