@@ -53,7 +53,8 @@ class Browser {
     });
     const body = await reply.json();
     if (!reply.ok) throw new Error(`${name} was refused: ${body.message ?? body.error}`);
-    this.cookie = reply.headers.getSetCookie().map(it => it.split(";")[0]).join("; ") || this.cookie;
+    const cookies = reply.headers.getSetCookie().map(it => it.split(";")[0]);
+    if (cookies.length > 0) this.cookie = cookies.join("; ");
     return body;
   }
 }
@@ -73,19 +74,86 @@ async function linkPrintedBy(step) {
   return printedLinks()[earlier];
 }
 
+// Opens a link just as it was printed, and then does what the form there does.
+async function choosePassword(link, password) {
+  const [page, code] = link.split("#");
+  assert.equal(page, `${address}/reset`);
+  const reply = await fetch(link);
+  assert.ok(reply.ok && (await reply.text()).includes("Hotel Category League"), "it opens the app");
+  await new Browser().call("reset/set_password", { code, password });
+}
+
 await until("the server to start", () => /^ready /m.test(terminal));
 const director =
   await signedIn(start.match(/ADMIN_EMAIL=(\S+)/)[1], start.match(/ADMIN_PASSWORD=(\S+)/)[1]);
 
 const addHotel = name => director.call("hotels/add", { details: { name, town: "Leeds" } });
-const invite = (name, email, hotel_id) =>
-  director.call("people/invite", { invitation: { name, email, job: { role: "manager", hotel_id } } });
+const invite = (name, email, hotel_id) => director.call("people/invite", {
+  invitation: { name, email, job: { role: "manager", hotel_id } },
+});
 const listed = async email => (await director.call("people/list")).find(it => it.email === email);
 
 // An invitation prints a link.
 const abbey = await addHotel("Abbey");
-await linkPrintedBy(() => invite("Ann", "ann@example.com", abbey));
+const invitation = await linkPrintedBy(() => invite("Ann", "ann@example.com", abbey));
 assert.equal((await listed("ann@example.com")).access, "invited");
 
-assert.equal(printedLinks().length, 1);
+// The link opens the running app, and works once.
+await choosePassword(invitation, "her-first-password");
+await assert.rejects(choosePassword(invitation, "another-password"), /This link has been used/);
+let ann = await signedIn("ann@example.com", "her-first-password");
+assert.equal((await ann.call("account/me")).hotel_id, abbey);
+
+// A password reset prints a link too.
+const reset =
+  await linkPrintedBy(() => new Browser().call("reset/send_link", { email: "ann@example.com" }));
+await choosePassword(reset, "her-second-password");
+ann = await signedIn("ann@example.com", "her-second-password");
+
+// So does an invitation that's sent again.
+const bridge = await addHotel("Bridge");
+await linkPrintedBy(() => invite("Bo", "bo@example.com", bridge));
+const { id } = await listed("bo@example.com");
+const reminder = await linkPrintedBy(() => director.call("people/invite_again", { id }));
+await choosePassword(reminder, "his-first-password");
+const bo = await signedIn("bo@example.com", "his-first-password");
+
+// The league goes on to close last month.
+for (const [name, unit, better] of [
+  ["Occupancy", "%", "higher"],
+  ["Complaints per 100 stays", "", "lower"],
+]) {
+  const definition = { name, unit, better, precision: "tenths", lowest: 0, highest: 100 };
+  await director.call("measures/add", { definition });
+}
+
+const due = new Date().toISOString().slice(0, 10);
+const month = new Date(new Date().setUTCDate(0)).toISOString().slice(0, 7);
+await director.call("months/open", { month, due });
+
+for (const [manager, figures] of [[ann, ["80", "2"]], [bo, ["80.7", "2"]]]) {
+  const { hotel_id, sheet } = await manager.call("reports/mine");
+  const entries = sheet.entries.map((entry, i) => ({ ...entry, typed: figures[i] }));
+  const change = { was: sheet, now: { ...sheet, entries } };
+  await manager.call("reports/send", { hotel_id, month, change });
+}
+
+for (const { submission } of (await director.call("review/current")).hotels) {
+  await director.call("review/approve", { seen: submission });
+}
+
+const { contest } = await director.call("review/current");
+await director.call("closing/close", { seen: { month, contest } });
+
+const { standings, chances: [nearest] } = await ann.call("scorecards/of_hotel", { id: abbey });
+assert.deepEqual(
+  standings.map(it => [it.name, it.half_points / 2]),
+  [["Bridge", 3.5], ["Abbey", 2.5]],
+);
+assert.deepEqual(
+  [nearest.measure.definition.name, nearest.own, nearest.target, nearest.half_points_gained / 2],
+  ["Occupancy", 80, 80.8, 1],
+);
+
+assert.equal(printedLinks().length, 4, "each of the four mails is printed once");
 process.exit(0);
