@@ -12,6 +12,7 @@ Who may see and do what:
 - A manager sees a rival's figures only after the director closes the month, and then only approved ones. Notes between a manager and the director are never shown to a rival.
 - A person manages one hotel at a time.
 - A manager who has no hotel in the league sees nothing of it.
+- A server that's put online as the README describes never prints a link that sets someone's password.
 
 Figures and months:
 - Figures that change have to be approved again. So do those whose note changes.
