@@ -30,6 +30,9 @@ Points:
 - Improvements and threats on different measures are compared as a percentage of the hotel's own figure.
 - Advice comes from one month's table, and never from the season's.
 
+Trying it out:
+- The README's opening steps work exactly as written. On one machine with no mail relay, they lead from nothing to a closed month.
+
 ## Other rules
 - One server holds one league, and one month is open at a time.
 - A director can open any month that has begun (in UTC) and hasn't been closed, once there's a measure and two hotels. The page offers the last two years.

@@ -23,6 +23,16 @@ fn expect_links_refused() {
   expect since.places_reached("/reset#").is_empty()
 }
 
+test "on one machine, SMTP=log prints a link instead of mailing it" with scenarios {
+  settings: List<Text> = ["SMTP=log"]
+  play_with(settings, () => {
+    since = checkpoint()
+    if each(true, false) { invite_ann() } else { ask_for_reset() }
+    wait(1m)
+    expect since.places_reached("/reset#") == [:log]
+  })
+}
+
 test "with a relay but no sender's address, nobody is invited and no link is printed"
     with scenarios {
   var given: List<Text> = ["SMTP={mail_relay_address("smtp")}"]
