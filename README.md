@@ -7,7 +7,7 @@ A league for a region's budget hotels. The director chooses the measures, manage
 
 Open http://127.0.0.1:8080 and sign in as that director. The first screen leads you through choosing measures, adding hotels and inviting their managers. Directors can demote or disable each other.
 
-SMTP=log prints each mail in the terminal instead of sending it, so you need no mail relay. For an invitation or a password reset, open the link that's printed between quotes, on a line marked `mail:`. Use a private window for a manager, and you'll stay signed in as the director. A person gets at most one reset link every ten minutes.
+SMTP=log prints each mail in the terminal instead of sending it, so you need no mail relay. For an invitation or a password reset, open the link that's printed between quotes, on a line marked `mail:`. Use a private window for a manager, and you'll stay signed in as the director. If you haven't used a reset link, asking again within ten minutes doesn't print another.
 
 `stet test` runs the tests, which need Node 22.15 or later and Chromium. `stet test --thorough --scripts` also follows the steps above on the built server, as far as a closed month.
 
