@@ -9,16 +9,20 @@ import ./access
 import ./account
 import ./months
 import ./reports { Status }
-import ./state { OpenMonth, Report, State }
+import ./state { Hotel, OpenMonth, Report, State }
 
 pub type Reason = Text
   where not it.is_blank() and it.char_count() <= 500,
     "Say what needs fixing, in up to 500 characters."
 
-// All that a decision on a hotel's figures depends on.
+// All that a decision on a hotel's figures depends on. That includes whose they are and what they
+// measure, since 80 stops being a good figure if Occupancy becomes Empty rooms.
 pub data Submission {
   hotel_id: Text,
+  hotel_name: Text,
+  is_retired: Bool,
   month: YearMonth,
+  measures: List<Measure>,
   figures: Figures,
   note: Text,
   sent_at: Moment,
@@ -54,7 +58,7 @@ pub fn review_of(db: State, director: Staff, open: OpenMonth) -> Review {
       id,
       name: hotel.name,
       sender: report.map(it => account.name_of(db, it.sent_by)),
-      submission: report.map(it => submission_of(it, id, open.month)),
+      submission: report.map(it => submission_of(it, id, hotel, open.month, db.measures)),
       previous: earlier?.shown_figures(id) else Map(),
     }
   })
@@ -68,9 +72,26 @@ pub fn review_of(db: State, director: Staff, open: OpenMonth) -> Review {
   }
 }
 
-fn submission_of(report: Report, hotel_id: Str, month: YearMonth) -> Submission {
+fn submission_of(
+  report: Report,
+  hotel_id: Str,
+  hotel: Hotel,
+  month: YearMonth,
+  measures: [Measure],
+) -> Submission {
   Report { figures, note, sent_at, status, reply, .. } = report
-  Submission { hotel_id, month, figures, note, sent_at, status, reply }
+  Submission {
+    hotel_id,
+    hotel_name: hotel.name,
+    is_retired: hotel.is_retired,
+    month,
+    measures,
+    figures,
+    note,
+    sent_at,
+    status,
+    reply,
+  }
 }
 
 fn approved_contest(db: State, director: Staff) -> Contest {
@@ -89,6 +110,7 @@ fn approved_contest(db: State, director: Staff) -> Contest {
   Contest { measures: db.measures, entrants }
 }
 
+// allow(mass-assignment): The measures in a Submission are only compared with the saved ones.
 export mutation approve(director: Staff, edit db: State, edit tx: Tx, seen: Seen<Submission>) {
   report = report_as_seen(db, director, seen)
   access.check_may_approve(tx, report)
@@ -96,6 +118,7 @@ export mutation approve(director: Staff, edit db: State, edit tx: Tx, seen: Seen
   db.reports.put(hotel_id, Private(hotel_id, Report { ..report, status: :approved, reply: "" }))
 }
 
+// allow(mass-assignment): The measures in a Submission are only compared with the saved ones.
 export mutation send_back(director: Staff, edit db: State, seen: Seen<Submission>, reason: Reason) {
   report = report_as_seen(db, director, seen)
   hotel_id = seen.value.hotel_id
@@ -111,6 +134,7 @@ fn report_as_seen(db: State, director: Staff, seen: Seen<Submission>) -> Report 
   _ = months.open_month(db, month)
   report = access.report(db, User.of_staff(director), hotel_id)
     else fail calls.not_found("That hotel hasn't sent any figures.")
-  seen.check_unchanged(submission_of(report, hotel_id, month))
+  hotel = access.hotel(db, director, hotel_id)
+  seen.check_unchanged(submission_of(report, hotel_id, hotel, month, db.measures))
   report
 }

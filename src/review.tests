@@ -1,7 +1,10 @@
 import calls { Edit }
 import test_tabs { css }
 import server/scenarios { becomes_true, wait }
+import ../share/measure { Definition, occupancy }
+import ./hotels { Details }
 import ./main { play }
+import ./measures
 import ./people { Job }
 import ./scenes { february, league_in, league_with_history, march }
 
@@ -44,6 +47,65 @@ test "figures that change while an approval is on its way aren't approved"
     league.ann.send([99, 8, 2])
     wait(10s)
     expect desk.has_text(css("body"), "changed since") and league.ann.report().status == :waiting
+  })
+}
+
+const empty_rooms = Definition { ..occupancy, name: "Empty rooms", better: :lower }
+
+test "figures aren't decided on from a screen that was drawn before the league changed"
+    with scenarios {
+  play(() => {
+    league = league_in(february)
+    league.ann.send([80, 8, 2])
+    (director, hotel_id, id) = (league.director, league.ann.hotel_id, league.desk().measures[0].id)
+    seen = league.submission(league.ann)
+    match each(0..5) {
+      0 => {
+        changed = each(
+          empty_rooms,
+          Definition { ..occupancy, name: "Empty rooms" },
+          Definition { ..occupancy, better: :lower },
+          Definition { ..occupancy, unit: "rooms" },
+        )
+        _ = director.send(Server.measures.update(id, Edit.of(occupancy, changed)))
+      }
+      1 => _ = director.send(Server.measures.add(empty_rooms))
+      2 => director.send(Server.measures.remove(id, Seen.of(occupancy)))
+      3 => {
+        abbey = Details { name: "Abbey", town: "Leeds" }
+        renaming = Edit.of(abbey, Details { ..abbey, name: "Priory" })
+        _ = director.send(Server.hotels.update(hotel_id, renaming))
+      }
+      else => director.send(Server.hotels.set_retired(hotel_id, true))
+    }
+
+    for late_call in [Server.review.approve(seen), Server.review.send_back(seen, "No")] {
+      expect director.send(late_call) fails e and e.code == "changed_elsewhere"
+    }
+
+    director.send(Server.hotels.set_retired(hotel_id, false))
+    expect league.ann.report().status == :waiting
+    director.send(league.approving(league.ann))
+    expect league.ann.report().status == :approved
+  })
+}
+
+test "if a measure changes while an approval is on its way, the director looks again"
+    with scenarios, test_tabs {
+  play(() => {
+    league = league_in(february)
+    league.ann.send([80, 8, 2])
+    (desk, id) = (league.director.open_tab("/review"), league.desk().measures[0].id)
+    desk.set_network(:late_request(2s))
+    desk.click("Approve Abbey")
+    _ = league.director.send(Server.measures.update(id, Edit.of(occupancy, empty_rooms)))
+    desk.set_network(:ok)
+    wait(10s)
+    expect desk.has_text(css("body"), "changed since") and league.ann.report().status == :waiting
+
+    expect desk.has_text(css("thead"), "Empty rooms")
+    desk.click("Approve Abbey")
+    expect league.ann.report().status == :approved
   })
 }
 
