@@ -120,6 +120,20 @@ test "changing a figure takes away its approval, but sending the same ones doesn
   })
 }
 
+test "changing only the note takes away an approval, and stops one that's on its way"
+    with scenarios {
+  play(() => {
+    league = league_in(february)
+    league.enter(league.ann, [80, 8, 2])
+    _ = league.ann.client.send(league.ann.sending([80, 8, 2], note: "The lift broke"))
+    expect league.ann.report().status == :waiting
+
+    approval = league.approving(league.ann)
+    _ = league.ann.client.send(league.ann.sending([80, 8, 2], note: "These are guesses"))
+    expect league.director.send(approval) fails e and e.code == "changed_elsewhere"
+  })
+}
+
 test "nobody approves their own figures, even after a promotion" with scenarios {
   play(() => {
     league = league_in(february)

@@ -29,10 +29,14 @@ pub State is saved_state.Stored {
     proved require kept_figures
 
     kept_approvals = tx.keeps_rule(
-      "figures are approved as they were sent, by a director who didn't send them",
+      "figures and their note are approved as they were sent, by a director who didn't send them",
       only_fair_approvals(before, after, tx),
     )
     proved require kept_approvals
+
+    kept_decisions =
+      tx.keeps_rule("only a director decides on figures", only_directors_decide(before, after, tx))
+    proved require kept_decisions
 
     kept_month = tx.keeps_rule(
       "a report lasts just as long as its month is open",
@@ -89,6 +93,14 @@ fn only_fair_approvals(before: State, after: State, tx: saved_state.Tx) -> Bool 
   })
 }
 
+// A manager's only effect on a decision is to put their own hotel's report back in review.
+fn only_directors_decide(before: State, after: State, tx: saved_state.Tx) -> Bool {
+  is_director(tx) or after.reports.all_changes(before.reports, (hotel_id, _, new_row) => {
+    report = unsealed(new_row) else return false
+    before.hotel_of(tx.user_id) == hotel_id and report.status is :waiting and report.reply == ""
+  })
+}
+
 // Reports are kept by hotel alone, so none may outlast its month.
 fn reports_stay_in_month(before: State, after: State) -> Bool {
   if before.open is none {
@@ -121,8 +133,9 @@ fn unsealed(row: Private<Report>?) -> Report? {
   stored.read(private_rows.read_as(stored.owner))
 }
 
+// Only the director's decision may differ, so this also covers any field that's added later.
 fn is_as_sent(report: Report, earlier: Report?) -> Bool {
-  earlier is some(sent) and report.figures == sent.figures and report.sent_by == sent.sent_by
+  earlier is some(sent) and report == Report { ..sent, status: report.status, reply: report.reply }
 }
 
 fn State.has_approved(self, contest: Contest) -> Bool {

@@ -19,6 +19,12 @@ fn put_report(edit db: State, figure: measure.Figure, sent_by: Str, status: Stat
   db.reports.put("abbey", Private("abbey", report))
 }
 
+fn edit_report(edit db: State, make_edit: fn(edit Report)) {
+  var report = unsealed(db.reports.get("abbey")) else panic("Abbey has sent nothing")
+  make_edit(edit report)
+  db.reports.put("abbey", Private("abbey", report))
+}
+
 // Returns whether the rules let this person make the edit. Dee is the only director.
 fn is_allowed(user_id: Str, make_edit: fn(edit State)) -> Bool {
   is_allowed_from(sample_state(), user_id, make_edit)
@@ -65,6 +71,29 @@ test "figures are approved as they were sent, by a director who didn't send them
   expect not is_allowed_from(before, "ann", db => put_report(edit db, 90, "ann", status: :approved))
   put_report(edit before, 80, "dee")
   expect not is_allowed_from(before, "dee", db => put_report(edit db, 80, "dee", status: :approved))
+}
+
+test "a note is approved as it was sent, and only its hotel's manager changes it" {
+  expect is_allowed("ann", db => edit_report(edit db, it => { it.note = "New" }))
+  expect not is_allowed(each("bo", "dee"), db => edit_report(edit db, it => { it.note = "New" }))
+  expect not is_allowed("dee", db => edit_report(edit db, it => {
+    (it.note, it.status) = ("New", :approved)
+  }))
+
+  var approved = sample_state()
+  put_report(edit approved, 80, "ann", status: :approved)
+  expect not is_allowed_from(approved, each("ann", "dee"), db => {
+    edit_report(edit db, it => { it.note = "New" })
+  })
+}
+
+test "only a director sends figures back, and a rival can't undo an approval" {
+  expect is_only_for_directors(db => put_report(edit db, 80, "ann", status: :sent_back))
+  expect is_only_for_directors(db => edit_report(edit db, it => { it.reply = "Too good" }))
+
+  var approved = sample_state()
+  put_report(edit approved, 80, "ann", status: :approved)
+  expect not is_allowed_from(approved, "bo", db => put_report(edit db, 80, "ann"))
 }
 
 test "a report lasts just as long as its month is open" {
