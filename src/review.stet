@@ -9,6 +9,7 @@ import ./access
 import ./account
 import ./months
 import ./reports { Status }
+import ./roles { Role }
 import ./state { Hotel, OpenMonth, Report, State }
 
 pub type Reason = Text
@@ -95,19 +96,52 @@ fn submission_of(
 }
 
 fn approved_contest(db: State, director: Staff) -> Contest {
-  entrants = access.competing_hotels(db, director).map((id, hotel) => {
-    var figures: Figures = Map()
-    if access.report(db, User.of_staff(director), id) is some(report)
-        and report.status is :approved {
-      for chosen in db.measures {
-        figures[chosen.id] = report.figures.get(chosen.id) else continue
-      }
-    }
+  claim if is_director(director) { db.has_approved(result) }
 
-    Entrant { id, name: hotel.name, town: hotel.town, figures }
+  hotels = access.competing_hotels(db, director)
+  entrants = hotels.map((id, hotel) => {
+    Entrant { id, name: hotel.name, town: hotel.town, figures: approved_figures(db, director, id) }
   })
 
+  prove every id, hotel in hotels { db.hotels.row(id) == hotel and not hotel.is_retired }
+  prove every id: Text {
+    if db.hotels.row(id)?.is_retired == false { hotels.has(id) }
+  }
+
+  prove entrants.map(it => it.id) == hotels.keys()
+  prove every i in 0..entrants.size {
+    every j in 0..i { entrants[i].id != entrants[j].id }
+  }
+
+  prove every id, _ in hotels { entrants.any(it => it.id == id) }
+  prove if is_director(director) {
+    every entrant in entrants { db.is_approved_entrant(entrant) }
+  }
+
   Contest { measures: db.measures, entrants }
+}
+
+spec fn is_director(director: Staff) -> Bool { User.of_staff(director).role >= Role.director.rank }
+
+// A figure for a measure that has been removed is left out.
+fn approved_figures(db: State, director: Staff, hotel_id: Str) -> Figures {
+  claim if is_director(director) {
+    every chosen in db.measures {
+      result.get(chosen.id) == db.approved_figure(hotel_id, chosen.id)
+    }
+  }
+
+  claim every id, _ in result { db.measures.any(it => it.id == id) }
+
+  var figures: Figures = Map()
+  if access.report(db, User.of_staff(director), hotel_id) is some(report)
+      and report.status is :approved {
+    for chosen in db.measures {
+      figures[chosen.id] = report.figures.get(chosen.id) else continue
+    }
+  }
+
+  figures
 }
 
 // allow(mass-assignment): The measures in a Submission are only compared with the saved ones.

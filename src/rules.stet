@@ -9,7 +9,7 @@ pub State is saved_state.Stored {
 
   fn rules(before: State, after: State, edit tx: saved_state.Tx) {
     // A new table won't compile until it's listed here.
-    State { names, hotels: _, postings: _, measures: _, open, reports: _, closed } = after
+    State { names, hotels: _, postings: _, measures: _, open, reports, closed } = after
 
     only_own_name = names.all_changes(before.names, (user_id, _, _) => user_id == tx.user_id)
     tx.guard_rule("only a director sets someone else's name", only_own_name or is_director(tx))
@@ -38,6 +38,13 @@ pub State is saved_state.Stored {
       tx.keeps_rule("only a director decides on figures", only_directors_decide(before, after, tx))
     proved require kept_decisions
 
+    is_filed = reports.all_changes(
+      before.reports,
+      (hotel_id, _, row) => row is none or row?.owner == hotel_id,
+    )
+    kept_filing = tx.keeps_rule("a report is filed under its own hotel", is_filed)
+    proved require kept_filing
+
     kept_month = tx.keeps_rule(
       "a report lasts just as long as its month is open",
       reports_stay_in_month(before, after),
@@ -58,7 +65,9 @@ pub State is saved_state.Stored {
       row is some(month) and before.has_approved(month.contest)
     })
 
-    tx.guard_rule("a month closes with exactly the figures that were approved", is_as_approved)
+    kept_results =
+      tx.keeps_rule("a month closes with exactly the figures that were approved", is_as_approved)
+    proved require kept_results
 
     // The advice relies on this, and a closed month couldn't be mended.
     all_fit = closed.all_changes(before.closed, (_, _, row) => {
@@ -138,16 +147,34 @@ fn is_as_sent(report: Report, earlier: Report?) -> Bool {
   earlier is some(sent) and report == Report { ..sent, status: report.status, reply: report.reply }
 }
 
-fn State.has_approved(self, contest: Contest) -> Bool {
-  competing = @hotels.all().keys().filter(id => @hotels.get(id)?.is_retired == false)
-  contest.measures == @measures
-    and contest.entrants.map(it => it.id) == competing
-    and contest.entrants.all(entrant => entrant.figures == @approved_figures(entrant.id))
+// Whether this has the league's measures, each competing hotel once, and just their approved
+// figures.
+pub fn State.has_approved(self, contest: Contest) -> Bool {
+  Contest { measures, entrants } = contest
+  measures == @measures
+    and entrants.all(entrant => @is_approved_entrant(entrant))
+    and @hotels.all()
+      .to_map()
+      .all((id, hotel) => hotel.is_retired or entrants.any(it => it.id == id))
+    and every i in 0..entrants.size {
+      every j in 0..i { entrants[i].id != entrants[j].id }
+    }
 }
 
-fn State.approved_figures(self, hotel_id: Str) -> Figures {
-  var report = unsealed(@reports.get(hotel_id)) else return Map()
-  is_approved = report.status is :approved
-  report.figures.retain((id, _) => is_approved and @measures.any(it => it.id == id))
-  report.figures
+pub fn State.is_approved_entrant(self, entrant: Entrant) -> Bool {
+  // A new field won't compile until it's listed here, since closing would publish it.
+  Entrant { id, name, town, figures } = entrant
+  hotel = @hotels.get(id) else return false
+  not hotel.is_retired
+    and name == hotel.name
+    and town == hotel.town
+    and @measures.all(it => figures.get(it.id) == @approved_figure(id, it.id))
+    and figures.all((measure_id, _) => @measures.any(it => it.id == measure_id))
+}
+
+// Other files' claims use this and the two above. Their code can't, by the claim in main.stet.
+pub fn State.approved_figure(self, hotel_id: Str, measure_id: Str) -> Figure? {
+  stored = try @reports.get(hotel_id)
+  report = try stored.read(private_rows.read_as(hotel_id))
+  if report.status is :approved { report.figures.get(measure_id) } else { none }
 }

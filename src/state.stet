@@ -7,9 +7,9 @@ import server/members
 import server/private_rows { Private }
 import server/saved_state
 import server/store
-import ../share/measure { Figures, Measure }
+import ../share/measure { Figure, Figures, Measure }
 import ../share/names { Name }
-import ../share/standings { Contest }
+import ../share/standings { Contest, Entrant }
 import ./roles { Role }
 
 // A retired hotel stays in the months that have closed, and takes no part in any other.

@@ -146,6 +146,39 @@ test "a month closes with exactly the figures that were approved" {
   expect is_allowed_from(before, "dee", db => close(edit db, february, 80))
   expect not is_allowed_from(before, "dee", db => close(edit db, february, 81))
   expect not is_allowed_from(before, "dee", db => close(edit db, february, none))
+
+  put_report(edit before, 80, "ann", status: :sent_back)
+  expect not is_allowed_from(before, "dee", db => close(edit db, february, 80))
+}
+
+// Returns whether Dee may close February with Abbey's 80, after this edit of what it publishes.
+fn may_close_with(before: State, make_edit: fn(edit Contest)) -> Bool {
+  is_allowed_from(before, "dee", db => {
+    close(edit db, february, 80)
+    _ = db.closed.update(february.first_day(), month => make_edit(edit month.contest))
+  })
+}
+
+test "closing publishes each competing hotel once, and nothing else" {
+  var before = sample_state()
+  put_report(edit before, 80, "ann", status: :approved)
+  expect may_close_with(before, _ => {})
+  expect not may_close_with(before, it => it.entrants.truncate(1))
+  expect not may_close_with(before, it => it.entrants.push(copy it.entrants[0]))
+  expect not may_close_with(before, it => { it.entrants[0].name = "The lift broke" })
+  expect not may_close_with(before, it => { it.entrants[0].town = "The lift broke" })
+  expect not may_close_with(before, it => { it.entrants[0].figures["removed"] = 80 })
+  expect not may_close_with(before, it => { it.entrants[1].figures["full"] = 80 })
+  expect not may_close_with(before, it => { it.measures[0].definition = measure.complaints })
+
+  before.hotels.put("bridge", Hotel { name: "bridge", town: "Leeds", is_retired: true })
+  expect not may_close_with(before, _ => {})
+  expect may_close_with(before, it => it.entrants.truncate(1))
+}
+
+test "a report is filed under its own hotel" {
+  report = unsealed(sample_state().reports.get("abbey")) else panic("Abbey has sent nothing")
+  expect not is_allowed("dee", db => db.reports.put("abbey", Private("bridge", report)))
 }
 
 test "a closed month's figures fit their measures" {
