@@ -12,6 +12,12 @@ pub data Publication { month: YearMonth, contest: Contest }
 
 // allow(mass-assignment): The contest that's sent is only compared with the real one.
 export mutation close(director: Staff, edit db: State, edit tx: Tx, seen: Seen<Publication>) {
+  // What's published is what the director's screen showed, for the month that it showed.
+  claim if succeeds {
+    (old db).open?.month == seen.value.month
+      and db.closed.row(seen.value.month.first_day())?.contest == seen.value.contest
+  }
+
   current = review_for(db, director, seen.value.month)
   Review { month, contest, .. } = current
   seen.check_unchanged(Publication { month, contest })

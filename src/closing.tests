@@ -2,7 +2,10 @@ import calls { Edit }
 import tasks
 import test_tabs { css }
 import server/scenarios
+import ../share/measure { Definition, occupancy }
+import ./hotels { add_hotel }
 import ./main { play }
+import ./measures
 import ./scenes { february, league_in, march }
 
 test "a month closes once something is approved and nothing is waiting" with scenarios, test_tabs {
@@ -49,6 +52,23 @@ test "a month isn't closed from a screen that's out of date" with scenarios {
     late_call = each(league.closing(), Server.closing.cancel(Seen.of(league.desk())))
     league.enter(league.ann, [90, 8, 2])
     expect league.director.send(late_call) fails e and e.code == "changed_elsewhere"
+  })
+}
+
+test "a month isn't closed from a screen that was drawn before the league changed" with scenarios {
+  play(() => {
+    league = league_in(february)
+    league.enter(league.ann, [80, 8, 2])
+    (director, late_call) = (league.director, league.closing())
+    reversal = Edit.of(occupancy, Definition { ..occupancy, better: :lower })
+    match each(0..3) {
+      0 => _ = director.send(Server.measures.update(league.desk().measures[0].id, reversal))
+      1 => _ = add_hotel(director, "Dale")
+      else => director.send(Server.hotels.set_retired(league.bo.hotel_id, true))
+    }
+
+    expect director.send(late_call) fails e and e.code == "changed_elsewhere"
+    expect league.close() succeeds
   })
 }
 

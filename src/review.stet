@@ -146,6 +146,11 @@ fn approved_figures(db: State, director: Staff, hotel_id: Str) -> Figures {
 
 // allow(mass-assignment): The measures in a Submission are only compared with the saved ones.
 export mutation approve(director: Staff, edit db: State, edit tx: Tx, seen: Seen<Submission>) {
+  // Nothing is approved but the report that the director saw, as they saw it.
+  claim if succeeds { is_current(seen.value, old db) }
+  claim db.reports.differs_only_at((old db).reports, seen.value.hotel_id)
+  claim if succeeds { saved_report(db, seen.value.hotel_id)?.status == :approved }
+
   report = report_as_seen(db, director, seen)
   access.check_may_approve(tx, report)
   hotel_id = seen.value.hotel_id
@@ -154,6 +159,10 @@ export mutation approve(director: Staff, edit db: State, edit tx: Tx, seen: Seen
 
 // allow(mass-assignment): The measures in a Submission are only compared with the saved ones.
 export mutation send_back(director: Staff, edit db: State, seen: Seen<Submission>, reason: Reason) {
+  claim if succeeds { is_current(seen.value, old db) }
+  claim db.reports.differs_only_at((old db).reports, seen.value.hotel_id)
+  claim if succeeds { saved_report(db, seen.value.hotel_id)?.status == :sent_back }
+
   report = report_as_seen(db, director, seen)
   hotel_id = seen.value.hotel_id
   db.reports.put(hotel_id, Private(hotel_id, Report {
@@ -171,4 +180,22 @@ fn report_as_seen(db: State, director: Staff, seen: Seen<Submission>) -> Report 
   hotel = access.hotel(db, director, hotel_id)
   seen.check_unchanged(submission_of(report, hotel_id, hotel, month, db.measures))
   report
+}
+
+// This doesn't call `submission_of`, or what that left out would be left out of the claims too.
+spec fn is_current(shown: Submission, db: State) -> Bool {
+  hotel = db.hotels.row(shown.hotel_id) else return false
+  report = saved_report(db, shown.hotel_id) else return false
+  db.open?.month == shown.month
+    and db.measures == shown.measures
+    and hotel.name == shown.hotel_name
+    and hotel.is_retired == shown.is_retired
+    and report.figures == shown.figures
+    and report.note == shown.note
+    and report.status == shown.status
+}
+
+pub spec fn saved_report(db: State, hotel_id: Str) -> Report? {
+  stored = try db.reports.row(hotel_id)
+  stored.read(private_rows.read_as(hotel_id))
 }
