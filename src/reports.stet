@@ -70,6 +70,8 @@ export mutation send(
   month: YearMonth,
   change: Edit<Sheet>,
 ) -> Sheet {
+  claim db.differs_only_in_report(old db, hotel_id)
+
   access.check_manages(db, tx, hotel_id)
   _ = months.open_month(db, month)
   saved = access.report(db, user, hotel_id)

@@ -148,7 +148,7 @@ fn approved_figures(db: State, director: Staff, hotel_id: Str) -> Figures {
 export mutation approve(director: Staff, edit db: State, edit tx: Tx, seen: Seen<Submission>) {
   // Nothing is approved but the report that the director saw, as they saw it.
   claim if succeeds { is_current(seen.value, old db) }
-  claim db.reports.differs_only_at((old db).reports, seen.value.hotel_id)
+  claim db.differs_only_in_report(old db, seen.value.hotel_id)
   claim if succeeds { saved_report(db, seen.value.hotel_id)?.status == :approved }
 
   report = report_as_seen(db, director, seen)
@@ -160,7 +160,7 @@ export mutation approve(director: Staff, edit db: State, edit tx: Tx, seen: Seen
 // allow(mass-assignment): The measures in a Submission are only compared with the saved ones.
 export mutation send_back(director: Staff, edit db: State, seen: Seen<Submission>, reason: Reason) {
   claim if succeeds { is_current(seen.value, old db) }
-  claim db.reports.differs_only_at((old db).reports, seen.value.hotel_id)
+  claim db.differs_only_in_report(old db, seen.value.hotel_id)
   claim if succeeds { saved_report(db, seen.value.hotel_id)?.status == :sent_back }
 
   report = report_as_seen(db, director, seen)

@@ -57,6 +57,12 @@ pub fn State.hotel_of(self, user_id: Str) -> Text? {
   if @hotels.get(id)?.is_retired == false { id } else { none }
 }
 
+// A change that keeps to this can't have copied a report to where a rival could see it.
+pub spec fn State.differs_only_in_report(self, before: State, hotel_id: Str) -> Bool {
+  identical(self, State { ..before, reports: @reports })
+    and @reports.differs_only_at(before.reports, hotel_id)
+}
+
 pub const database = saved_state.Database<State>.new()
 
 // Users sign in with an email address that they've shown is theirs. Their session is in a cookie.
