@@ -1,7 +1,8 @@
-import calls { Edit, Seen }
+import calls { Edit, ExportCall, Seen }
 import server/access_test { Customer }
 import server/scenarios { TestClient, anonymous }
 import server/two_worlds
+import ../share/measure { Figure }
 import ./account { as_director }
 import ./main { play }
 import ./measures
@@ -43,6 +44,58 @@ test "a rival can't tell that a hotel has sent figures, or what they are" with s
     )
     for outsider in outsiders { pry(league, outsider) }
   })
+}
+
+test "a rival can't tell that a hotel's figures have been approved" with scenarios {
+  set_time_limit(5m)
+  expect_decision_is_secret(seen => Server.review.approve(seen))
+}
+
+test "a rival can't tell that a hotel's figures have been sent back, or why" with scenarios {
+  set_time_limit(5m)
+  expect_decision_is_secret(seen => Server.review.send_back(seen, "Too good"))
+}
+
+fn expect_decision_is_secret(deciding: concurrent fn(Seen<review.Submission>) -> ExportCall<()>) {
+  two_worlds.run(play, worlds => {
+    league = league_in_march()
+    league.ann.send([80, 8, 2])
+    call = deciding(league.submission(league.ann))
+    outsiders = [copy league.bo.client, anonymous()]
+    _ = worlds.secretly(
+      owner: league.ann.client,
+      outsiders: outsiders,
+      () => league.director.post_call(call),
+    )
+    for outsider in outsiders { pry(league, outsider) }
+  })
+}
+
+test "closing a month tells a rival nothing of its notes, or of figures that were sent back"
+    with scenarios {
+  set_time_limit(5m)
+  two_worlds.run(play, worlds => {
+    league = league_in(february)
+    outsiders = [copy league.bo.client, anonymous()]
+    _ = worlds.secretly_either(
+      owner: league.ann.client,
+      outsiders: outsiders,
+      () => send_and_decide(league, "The lift broke", 90),
+      () => send_and_decide(league, "Flood", 40),
+    )
+    _ = league.ann.report()
+    league.close()
+    league.open(march)
+    for outsider in outsiders { pry(league, outsider) }
+  })
+}
+
+// Abbey's 80 is approved and Castle's figure is sent back, with these words in every note.
+fn send_and_decide(league: League, words: Str, castles_figure: Figure) -> scenarios.Reply {
+  _ = league.ann.client.send(league.ann.sending([80], note: words))
+  _ = league.cy.client.send(league.cy.sending([castles_figure], note: words))
+  league.director.send(league.approving(league.ann))
+  league.director.post_call(Server.review.send_back(league.submission(league.cy), words))
 }
 
 test "only a director can tell what a member's email address is" with scenarios {
