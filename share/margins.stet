@@ -58,6 +58,23 @@ pub fn target(definition: Definition, own: Figure?, rivals: [Figure?]) -> Figure
     }
   }
 
+  // There's a target whenever any figure would gain points, even if only by drawing level.
+  claim every other: Figure {
+    if definition.accepts(other) and half_points(definition.better, other, rivals) > earned {
+      result is not none
+    }
+  }
+
+  // A target that passes nobody draws level with a rival at the limit, and nothing less would gain.
+  claim if result is some(figure) and not passes_a_rival(definition, figure, own, rivals) {
+    rivals.has(figure) and every other: Figure {
+      if definition.accepts(other) and other != figure {
+        beats(definition.better, figure, other)
+          and half_points(definition.better, other, rivals) <= earned
+      }
+    }
+  }
+
   unbeaten = rivals.filter(it => not beats(definition.better, own, it))
   next = try unbeaten.min_by(it => strength(definition, it))
   figure = just_better(definition, next) else best_figure(definition)
@@ -82,6 +99,10 @@ pub fn nearest_chaser(definition: Definition, own: Figure, rivals: [Figure]) -> 
       result is some(figure) and not beats(definition.better, rival, figure)
     }
   }
+
+  // A rival that's level is the nearest of all, unless there's no better figure for it to reach.
+  spec limit = if definition.better is :higher { definition.highest } else { definition.lowest }
+  claim (result == own) == (rivals.has(own) and own != limit)
 
   rivals.filter(it => could_take_points(definition, own, it)).max_by(it => strength(definition, it))
 }
