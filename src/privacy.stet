@@ -34,14 +34,13 @@ fn Secret.save(self, edit db: State) {
 }
 
 // Makes a call with the secret and without it. A refusal is compared just as a reply is.
+// allow(lost-edit): Only the replies are wanted.
 fn is_unmoved<T, E>(
   db: State,
   secret: Secret,
   call: fn(edit State) -> T fails E,
 ) -> ProofOnly<Bool> {
   var one = copy db, other = copy db
-
-  // allow(lost-edit): Only the replies are wanted.
   secret.save(edit other)
   (first, second) = (outcome(() => call(edit one)), outcome(() => call(edit other)))
   proof_only(identical(first, second))
