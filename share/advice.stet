@@ -42,10 +42,17 @@ pub fn threats(contest: Contest, hotel: Entrant) -> List<Threat> {
 
 pub fn gap(from: Amount, to: Amount) -> Amount { (to - from).abs() }
 
-// Measures have different units, so gaps are compared in millionths of the hotel's own figure. A
-// figure of zero counts as the smallest that isn't.
-fn relative_gap(chosen: Measure, own: Figure, other: Figure) -> Int {
-  gap(own, other).units * 1_000_000 / max(own.units.abs(), chosen.definition.precision.step)
+// A figure has at most 10^11 hundredths, so two shares that differ do so by at least 1 in 10^22.
+const parts: i128 = 10_000_000_000_000_000_000_000
+
+// Measures have different units, so gaps are compared as shares of the hotel's own figure.
+fn relative_gap(chosen: Measure, own: Figure, other: Figure) -> i128 {
+  i128(gap(own, other).units) * parts / i128(magnitude(chosen, own))
+}
+
+// A figure of zero counts as the smallest that isn't.
+fn magnitude(chosen: Measure, own: Figure) -> Int {
+  max(own.units.abs(), chosen.definition.precision.step)
 }
 
 fn chance_on(contest: Contest, hotel: Entrant, chosen: Measure) -> Chance? {

@@ -1,3 +1,4 @@
+import ./measure { Definition, Direction, Precision }
 import ./standings { Mark, contest_of, entrant, generated_contest }
 
 fn chances_of_first(entrants: List<Entrant>) -> List<Text> {
@@ -64,4 +65,170 @@ test "the table moves by just what the advice says" (rows: [(Mark?, Mark?, Mark?
 test "a hotel at a measure's limit can only be caught, which costs half a point" {
   contest = contest_of([entrant("Abbey", none, none, 0), entrant("Bridge", 70, 8, 0.1)])
   expect threats(contest, contest.entrants[0]).map(it => it.half_points_at_risk) == [1]
+}
+
+// A hundredth is less than a millionth of these figures.
+fn takings(entrants: List<Entrant>) -> Contest {
+  definition = Definition { name: "Takings", precision: :hundredths, highest: 1_000_000 }
+  Contest { measures: ["full", "rating"].map(id => Measure { id, definition }), entrants }
+}
+
+test "a rival that's level is a nearer threat than one that's a penny behind a large figure" {
+  contest =
+    takings([entrant("Abbey", 50_000, 50_000, none), entrant("Bridge", 49_999.99, 50_000, none)])
+  expect threats(contest, contest.entrants[0]).map(it => it.measure.id) == ["rating", "full"]
+}
+
+test "two pence is a nearer chance than four, however large the figure" {
+  contest =
+    takings([entrant("Abbey", 50_000, 50_000, none), entrant("Bridge", 50_000.03, 50_000.01, none)])
+  expect chances(contest, contest.entrants[0]).map(it => it.measure.id) == ["rating", "full"]
+}
+
+// ## A model that tries every figure
+
+// Each drawn measure has just five figures, so hotels often tie, and often stand at its limits.
+type Rung = Int where 0 <= it <= 4
+type Span = from_zero | around_zero | ordinary | up_to_a_billion
+data Ladder { better: Direction, precision: Precision, span: Span, rungs: [Rung?; 4] }
+
+fn Ladder.figure(self, rung: Int) -> Figure {
+  lowest = match @span {
+    :from_zero => 0
+    :around_zero => -2
+    :ordinary => 7
+    :up_to_a_billion => 100_000_000_000 / @precision.step - 4
+  }
+
+  Figure.of(Amount.units((lowest + rung) * @precision.step)) else panic("that's over a billion")
+}
+
+fn contest_on(ladders: [Ladder]) -> Contest {
+  var contest = Contest {
+    measures: [],
+    entrants: ["Dale", "Bridge", "Abbey", "Castle"].map(name => Entrant {
+      id: name.lower_ascii(),
+      name,
+      town: "Leeds",
+      figures: Map(),
+    }),
+  }
+
+  for at, ladder in ladders {
+    Ladder { better, precision, .. } = ladder
+    (lowest, highest) = (ladder.figure(0), ladder.figure(4))
+    definition = Definition { name: "Drawn", better, precision, lowest, highest }
+    contest.measures.push(Measure { id: "{at}", definition })
+    for i, rung in ladder.rungs {
+      contest.entrants[i].figures["{at}"] = ladder.figure(rung else continue)
+    }
+  }
+
+  contest
+}
+
+// How good a rung is, from 0 for the worst to 4 for the best. It also turns a merit into its rung.
+fn Ladder.merit(self, rung: Int?) -> Int {
+  reported = rung else return -1
+  if @better is :higher { reported } else { 4 - reported }
+}
+
+fn Ladder.rivals(self, contest: Contest, own: Int, has_merit: fn(Int) -> Bool) -> List<Text> {
+  [0, 1, 2, 3]
+    .filter(i => i != own and has_merit(@merit(@rungs[i])))
+    .map(i => contest.entrants[i].name)
+    .sorted()
+}
+
+fn chance_by_trial(contest: Contest, own: Int, chosen: Measure, ladder: Ladder) -> Chance? {
+  (hotel, start) = (contest.entrants[own], ladder.merit(ladder.rungs[own]))
+  for merit in start + 1..=4 {
+    passed = ladder.rivals(contest, own, it => start <= it < merit)
+    drawn_level_with = ladder.rivals(contest, own, it => it == merit)
+    if passed.is_empty() and (merit < 4 or drawn_level_with.is_empty()) { continue }
+    target = ladder.figure(ladder.merit(merit))
+    improved = contest.with_figure(hotel.id, chosen.id, target).standing_of(hotel.id)
+    return Chance {
+      measure: chosen,
+      own: hotel.figures.get(chosen.id),
+      target,
+      passed,
+      drawn_level_with,
+      half_points_gained: improved.half_points - contest.standing_of(hotel.id).half_points,
+      new_place: improved.place,
+    }
+  }
+
+  none
+}
+
+// Gives the best figure to each group of rivals in turn, from the nearest, until that costs points.
+fn threat_by_trial(contest: Contest, own: Int, chosen: Measure, ladder: Ladder) -> Threat? {
+  (hotel, rung) = (contest.entrants[own], try ladder.rungs[own])
+  for merit in reverse 0..=ladder.merit(rung) {
+    rivals = ladder.rivals(contest, own, it => it == merit)
+    var caught = copy contest
+    for name in rivals {
+      caught = caught.with_figure(name.lower_ascii(), chosen.id, ladder.figure(ladder.merit(4)))
+    }
+
+    lost = contest.standing_of(hotel.id).half_points - caught.standing_of(hotel.id).half_points
+    if lost == 0 { continue }
+    chasing = ladder.figure(ladder.merit(merit))
+    return Threat {
+      measure: chosen,
+      own: ladder.figure(rung),
+      chasing,
+      rivals,
+      half_points_at_risk: lost,
+    }
+  }
+
+  none
+}
+
+// Compares two gaps as shares of their own figures, without dividing. It's negative if the first is
+// nearer.
+fn compare_shares(first: (Measure, Figure, Figure), second: (Measure, Figure, Figure)) -> i128 {
+  [(a, b), (c, d)] = [first, second].map(((chosen, own, other)) => {
+    (
+      i128((own.units - other.units).abs()),
+      i128(if own == 0 { chosen.definition.precision.step } else { own.units.abs() }),
+    )
+  }) else panic("there are two")
+
+  a * d - c * b
+}
+
+test "the chances are those found by trying every figure, nearest first" (ladders: [Ladder; 3]) {
+  contest = contest_on(ladders)
+  for own, hotel in contest.entrants {
+    found = chances(contest, hotel)
+    expect found.sorted_by(it => it.measure.id[..])
+      == [0, 1, 2].filter_map(i => chance_by_trial(contest, own, contest.measures[i], ladders[i]))
+    for i in 1..found.size {
+      (a, b) = (found[i - 1], found[i])
+      kind = (a.own is none, a.passed.is_empty())
+      next_kind = (b.own is none, b.passed.is_empty())
+      expect kind <= next_kind
+      if kind == next_kind and a.own is some(a_own) and b.own is some(b_own) {
+        order = compare_shares((a.measure, a_own, a.target), (b.measure, b_own, b.target))
+        expect order < 0 or (order == 0 and a.half_points_gained >= b.half_points_gained)
+      }
+    }
+  }
+}
+
+test "the threats are those found by trying every rival, nearest first" (ladders: [Ladder; 3]) {
+  contest = contest_on(ladders)
+  for own, hotel in contest.entrants {
+    found = threats(contest, hotel)
+    expect found.sorted_by(it => it.measure.id[..])
+      == [0, 1, 2].filter_map(i => threat_by_trial(contest, own, contest.measures[i], ladders[i]))
+    for i in 1..found.size {
+      (a, b) = (found[i - 1], found[i])
+      order = compare_shares((a.measure, a.own, a.chasing), (b.measure, b.own, b.chasing))
+      expect order < 0 or (order == 0 and a.half_points_at_risk >= b.half_points_at_risk)
+    }
+  }
 }
