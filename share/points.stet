@@ -21,6 +21,7 @@ fn halves_against(better: Direction, own: Figure?, rival: Figure?) -> Int {
 // Returns each hotel's half points, in the order of `figures`.
 pub fn award(better: Direction, figures: [Figure?]) -> List<Int> {
   claim result.size == figures.size
+  claim every i, own in figures { result[i] == place_worth(better, own, figures) }
 
   // Every measure hands out the same total, which is 1 + 2 + … points, up to the number of hotels.
   claim result.sum() == figures.size * (figures.size + 1)
@@ -38,6 +39,12 @@ pub fn award(better: Direction, figures: [Figure?]) -> List<Int> {
   }
 
   proof total_is_fixed(better, figures)
+  prove every own in figures {
+    half_points(better, own, figures) - 1 == place_worth(better, own, figures)
+  } by {
+    counts_wins_and_ties(better, own, figures)
+  }
+
   prove every a in figures {
     every b in figures {
       if beats(better, a, b) {
@@ -50,6 +57,11 @@ pub fn award(better: Direction, figures: [Figure?]) -> List<Int> {
 
   // A hotel is among `figures` itself, and mustn't earn a half for that tie.
   figures.map(own => half_points(better, own, figures) - 1)
+}
+
+// The average, in halves, of the places that are taken by the hotels which have this figure.
+pub spec fn place_worth(better: Direction, own: Figure?, figures: [Figure?]) -> Int {
+  2 * figures.count(it => beats(better, own, it)) + figures.count(it => it == own) + 1
 }
 
 // Last place is worth 1 point, the next 2, and so on. This adds up `count` places, in halves.
@@ -133,4 +145,15 @@ proof fn total_is_fixed(better: Direction, figures: [Figure?]) {
     own => figures.sum(it => halves_against(better, own, it)),
     own => figures.sum(it => halves_against(better, it, own)),
   )
+}
+
+pub proof fn places_total_is_fixed(better: Direction, figures: [Figure?]) {
+  claim figures.sum(own => place_worth(better, own, figures)) == figures.size * (figures.size + 1)
+
+  total_is_fixed(better, figures)
+  prove every own in figures {
+    half_points(better, own, figures) - 1 == place_worth(better, own, figures)
+  } by {
+    counts_wins_and_ties(better, own, figures)
+  }
 }

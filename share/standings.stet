@@ -33,23 +33,107 @@ pub Standing is fields.Fields
 
 // Returns the table, from the top down. Hotels that tie are in the order of their names.
 pub fn Contest.standings(self) -> List<Standing> {
+  // Each hotel has one row, with its own figures, their points, and the sum of those.
+  claim is_permutation(result.map(it => it.id), @entrants.map(it => it.id))
+  claim every row in result {
+    any hotel in @entrants { @is_row_of(hotel, row) }
+  }
+
+  // The table holds just the points that its measures hand out.
+  claim result.sum(it => it.half_points) == @measures.size * (@entrants.size * (@entrants.size + 1))
+
+  // No hotel is placed or listed below one with fewer points.
+  claim every a in result {
+    every b in result {
+      if a.half_points > b.half_points { a.place.number < b.place.number }
+    }
+  }
+
+  claim every i in 1..result.size { result[i - 1].half_points >= result[i].half_points }
+
+  var table = @rows()
+  spec rows = table
+  table.sort_by(it => (it.place.number, it.name[..]))
+  spec totals = @entrants.map(it => @total_of(it))
+  prove rows.map(it => it.id) == @entrants.map(it => it.id)
+  prove rows.map(it => it.half_points) == totals
+  proof permutation_map(table, rows, it => it.id)
+  proof permutation_map(table, rows, it => it.half_points)
+  prove every row in table { is_place(row.place, row.half_points, totals) }
+  prove every row in table { totals.has(row.half_points) }
+  prove every a in table {
+    every b in table {
+      if a.half_points > b.half_points { a.place.number < b.place.number }
+    }
+  } by {
+    more_points_place_higher(a.half_points, b.half_points, totals)
+  }
+
+  proof totals_add_up(self)
+  table
+}
+
+// Returns the table's rows in the order of the entrants.
+fn Contest.rows(self) -> List<Standing> {
+  claim result.size == @entrants.size
+  claim every i, hotel in @entrants { @is_row_of(hotel, result[i]) }
+
   columns = @measures.map(it => @scores_on(it))
   rows = List.filled_by(@entrants.size, i => columns.map(column => copy column[i]))
   totals = rows.map(scores => scores.sum(it => it.half_points))
-  var table = List<Standing>()
-  for i, entrant in @entrants {
-    Entrant { id, name, town, .. } = entrant
-    table.push(Standing {
+  prove every i, hotel in @entrants { @are_scores_of(hotel, rows[i]) }
+  prove every i, hotel in @entrants { totals[i] == @total_of(hotel) } by {
+    scores_add_up(self, hotel, rows[i])
+  }
+
+  prove totals == @entrants.map(it => @total_of(it))
+  List.filled_by(@entrants.size, i => {
+    Entrant { id, name, town, .. } = @entrants[i]
+    Standing {
       id,
       name,
       town,
       place: place_among(totals[i], totals),
       half_points: totals[i],
       scores: rows[i],
-    })
-  }
+    }
+  })
+}
 
-  table.sorted_by(it => (it.place.number, it.name[..]))
+pub spec fn Contest.earned_on(self, chosen: Measure, hotel: Entrant) -> Int {
+  points.place_worth(
+    chosen.definition.better,
+    hotel.figure(chosen),
+    @entrants.map(it => it.figure(chosen)),
+  )
+}
+
+pub spec fn Contest.total_of(self, hotel: Entrant) -> Int {
+  @measures.sum(it => @earned_on(it, hotel))
+}
+
+pub spec fn is_place(place: Place, own: Int, all: [Int]) -> Bool {
+  place.number == 1 + all.count(it => it > own)
+    and place.is_shared == (all.count(it => it == own) > 1)
+}
+
+pub spec fn Contest.is_score_of(self, chosen: Measure, hotel: Entrant, score: Score) -> Bool {
+  score.figure == hotel.figures.get(chosen.id)
+    and score.half_points == @earned_on(chosen, hotel)
+    and is_place(score.place, score.half_points, @entrants.map(it => @earned_on(chosen, it)))
+}
+
+pub spec fn Contest.is_row_of(self, hotel: Entrant, row: Standing) -> Bool {
+  row.id == hotel.id
+    and row.name == hotel.name
+    and row.half_points == @total_of(hotel)
+    and is_place(row.place, row.half_points, @entrants.map(it => @total_of(it)))
+    and @are_scores_of(hotel, row.scores)
+}
+
+pub spec fn Contest.are_scores_of(self, hotel: Entrant, scores: [Score]) -> Bool {
+  scores.size == @measures.size
+    and every i, chosen in @measures { @is_score_of(chosen, hotel, scores[i]) }
 }
 
 pub fn Contest.entrant(self, hotel_id: Str) -> Entrant? {
@@ -81,6 +165,9 @@ pub fn Contest.with_figure(take self, hotel_id: Str, measure_id: Str, figure: Fi
 }
 
 fn Contest.scores_on(self, chosen: Measure) -> List<Score> {
+  claim result.size == @entrants.size
+  claim every i, hotel in @entrants { @is_score_of(chosen, hotel, result[i]) }
+
   figures = @entrants.map(it => it.figure(chosen))
   awarded = points.award(chosen.definition.better, figures)
   List.filled_by(figures.size, i => Score {
@@ -118,4 +205,50 @@ pub fn show_points(halves: Int) -> Text {
 // The same, as in "½ point" or "2 points".
 pub fn points_in_words(halves: Int) -> Text {
   "{show_points(halves)} {if halves is 1 | 2 { "point" } else { "points" }}"
+}
+
+// ## Lemmas
+
+pub proof fn more_points_place_higher(high: Int, low: Int, all: [Int]) {
+  claim if high > low {
+    all.count(it => it > low) >= all.count(it => it > high) + all.count(it => it == high)
+  }
+
+  claim if high > low and all.has(high) { all.count(it => it > low) > all.count(it => it > high) }
+
+  if all.size > 0 { more_points_place_higher(high, low, all[..all.size - 1]) }
+}
+
+proof fn scores_add_up(contest: Contest, hotel: Entrant, scores: [Score]) {
+  require contest.are_scores_of(hotel, scores)
+  claim scores.sum(it => it.half_points) == contest.total_of(hotel)
+
+  prove scores.map(it => it.half_points) == contest.measures.map(it => contest.earned_on(it, hotel))
+}
+
+proof fn measure_adds_up(contest: Contest, chosen: Measure) {
+  spec hotels = contest.entrants
+  claim hotels.sum(it => contest.earned_on(chosen, it)) == hotels.size * (hotels.size + 1)
+
+  points.places_total_is_fixed(chosen.definition.better, hotels.map(it => it.figure(chosen)))
+}
+
+proof fn totals_add_up(contest: Contest) {
+  spec hotels = contest.entrants
+  claim hotels.sum(it => contest.total_of(it))
+    == contest.measures.size * (hotels.size * (hotels.size + 1))
+
+  prove every chosen in contest.measures {
+    hotels.sum(it => contest.earned_on(chosen, it)) == hotels.size * (hotels.size + 1)
+  } by {
+    measure_adds_up(contest, chosen)
+  }
+
+  sum_by_rows_or_columns(
+    hotels,
+    contest.measures,
+    (hotel, chosen) => contest.earned_on(chosen, hotel),
+    hotel => contest.total_of(hotel),
+    chosen => hotels.sum(it => contest.earned_on(chosen, it)),
+  )
 }
