@@ -35,6 +35,7 @@ pub Standing is fields.Fields
 pub fn Contest.standings(self) -> List<Standing> {
   // Each hotel has one row, with its own figures, their points, and the sum of those.
   claim is_permutation(result.map(it => it.id), @entrants.map(it => it.id))
+  claim every id: Text { earned_in(result, id) == @earned_by(id) }
   claim every row in result {
     any hotel in @entrants { @is_row_of(hotel, row) }
   }
@@ -67,6 +68,11 @@ pub fn Contest.standings(self) -> List<Standing> {
     }
   } by {
     more_points_place_higher(a.half_points, b.half_points, totals)
+  }
+
+  prove every id: Text { earned_in(table, id) == @earned_by(id) } by {
+    prove rows.map(it => if it.id == id { it.half_points } else { 0 })
+      == @entrants.map(it => if it.id == id { @total_of(it) } else { 0 })
   }
 
   proof totals_add_up(self)
@@ -110,6 +116,15 @@ pub spec fn Contest.earned_on(self, chosen: Measure, hotel: Entrant) -> Int {
 
 pub spec fn Contest.total_of(self, hotel: Entrant) -> Int {
   @measures.sum(it => @earned_on(it, hotel))
+}
+
+// A hotel that didn't compete earns nothing.
+pub spec fn Contest.earned_by(self, hotel_id: Str) -> Int {
+  @entrants.sum(it => if it.id == hotel_id { @total_of(it) } else { 0 })
+}
+
+pub spec fn earned_in(table: [Standing], hotel_id: Str) -> Int {
+  table.sum(it => if it.id == hotel_id { it.half_points } else { 0 })
 }
 
 pub spec fn is_place(place: Place, own: Int, all: [Int]) -> Bool {

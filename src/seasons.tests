@@ -2,7 +2,7 @@ import test_tabs { css }
 import server/scenarios
 import ./hotels
 import ./main { play }
-import ./scenes { league_with_history, march }
+import ./scenes { february, january, league_with_history, march }
 
 test "a season adds up its own year's months, and keeps a retired hotel's points"
     with scenarios, test_tabs {
@@ -29,4 +29,22 @@ test "a season adds up its own year's months, and keeps a retired hotel's points
     tab.visit("/season?year=2020")
     expect tab.is_visible("No month of 2020 has been closed.")
   })
+}
+
+fn row(id: Str, name: Str, half_points: Int) -> Standing {
+  place = Place { number: 1, is_shared: false }
+  Standing { id, name, town: "Leeds", place, half_points, scores: [] }
+}
+
+test "hotels that tie over a season share a place, under their latest names" {
+  rows = add_up([
+    (january, [row("a", "Abbey", 6), row("b", "Bridge", 4), row("c", "Castle", 2)]),
+    (february, [row("b", "Bridge", 6), row("a", "Priory", 4), row("d", "Abbey", 3)]),
+  ])
+  expect rows.map(it => "{it.place.words()} {it.name} {it.half_points} in {it.finishes.size}") == [
+    "joint 1st Bridge 10 in 2",
+    "joint 1st Priory 10 in 2",
+    "3rd Abbey 3 in 1",
+    "4th Castle 2 in 1",
+  ]
 }
