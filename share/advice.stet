@@ -27,17 +27,51 @@ pub data Threat {
 // Returns a chance for each measure that has one, nearest first. Those that only draw level follow
 // those that pass. A missing figure is at no known distance, so it comes last.
 pub fn chances(contest: Contest, hotel: Entrant) -> List<Chance> {
-  contest.measures.filter_map(it => chance_on(contest, hotel, it)).sorted_by(it => {
+  claim every i in 0..result.size {
+    every j in 0..i { result[j].may_precede(result[i]) }
+  }
+
+  found = contest.measures.filter_map(it => chance_on(contest, hotel, it)).sorted_by(it => {
     distance = if it.own is some(own) { relative_gap(it.measure, own, it.target) } else { 0 }
     (it.own is none, it.passed.is_empty(), distance, -it.half_points_gained)
   })
+
+  prove every i in 0..found.size {
+    every j in 0..i { found[j].may_precede(found[i]) }
+  } by {
+    if found[j].own is some(a) and found[i].own is some(b) {
+      shares_keep_their_order(
+        share(found[i].measure, b, found[i].target),
+        share(found[j].measure, a, found[j].target),
+      )
+    }
+  }
+
+  found
 }
 
 // Returns a threat for each measure that has one, nearest first.
 pub fn threats(contest: Contest, hotel: Entrant) -> List<Threat> {
-  contest.measures
+  claim every i in 0..result.size {
+    every j in 0..i { result[j].may_precede(result[i]) }
+  }
+
+  // A manager is never told to watch a rival that's behind while another is level.
+  claim if result.any(it => it.chasing == it.own) { result[0].chasing == result[0].own }
+
+  found = contest.measures
     .filter_map(it => threat_on(contest, hotel, it))
     .sorted_by(it => (relative_gap(it.measure, it.own, it.chasing), -it.half_points_at_risk))
+  prove every i in 0..found.size {
+    every j in 0..i { found[j].may_precede(found[i]) }
+  } by {
+    shares_keep_their_order(
+      share(found[i].measure, found[i].own, found[i].chasing),
+      share(found[j].measure, found[j].own, found[j].chasing),
+    )
+  }
+
+  found
 }
 
 pub fn gap(from: Amount, to: Amount) -> Amount { (to - from).abs() }
@@ -47,6 +81,8 @@ const parts: i128 = 10_000_000_000_000_000_000_000
 
 // Measures have different units, so gaps are compared as shares of the hotel's own figure.
 fn relative_gap(chosen: Measure, own: Figure, other: Figure) -> i128 {
+  claim result == share(chosen, own, other).in_parts()
+
   i128(gap(own, other).units) * parts / i128(magnitude(chosen, own))
 }
 
@@ -91,4 +127,50 @@ fn threat_on(contest: Contest, hotel: Entrant, chosen: Measure) -> Threat? {
 
 fn names_where(hotels: [Entrant], chosen: Measure, matches: fn(Figure?) -> Bool) -> List<Text> {
   hotels.filter(it => matches(it.figure(chosen))).map(it => it.name).sorted()
+}
+
+// ## What the claims mean
+
+// A gap as an exact fraction of the hotel's own figure.
+spec data Share { gap: Int, of: Int }
+
+spec fn share(chosen: Measure, own: Figure, other: Figure) -> Share {
+  Share {
+    gap: max(own.units - other.units, other.units - own.units),
+    of: max(max(own.units, -own.units), chosen.definition.precision.step),
+  }
+}
+
+spec fn Share.is_below(self, other: Share) -> Bool { @gap * other.of < other.gap * @of }
+
+spec fn Chance.may_precede(self, next: Chance) -> Bool {
+  if (@own is none) != (next.own is none) { return next.own is none }
+  if @passed.is_empty() != next.passed.is_empty() { return next.passed.is_empty() }
+  (some(own), some(next_own)) = (@own, next.own) else return true
+  not share(next.measure, next_own, next.target).is_below(share(@measure, own, @target))
+}
+
+spec fn Threat.may_precede(self, next: Threat) -> Bool {
+  not share(next.measure, next.own, next.chasing).is_below(share(@measure, @own, @chasing))
+}
+
+// ## Lemmas
+
+spec fn Share.in_parts(self) -> Int {
+  if @of > 0 { @gap * parts / @of } else { 0 }
+}
+
+proof fn shares_keep_their_order(a: Share, b: Share) {
+  require a.gap >= 0, b.gap >= 0, 0 < a.of <= 100_000_000_000, 0 < b.of <= 100_000_000_000
+  claim if a.is_below(b) { a.in_parts() < b.in_parts() }
+
+  if a.is_below(b) {
+    spec rounded = a.in_parts()
+    prove a.of * b.of <= parts
+    prove rounded * a.of <= a.gap * parts
+    scaling_keeps_order(rounded * a.of, a.gap * parts, b.of)
+    prove (rounded + 1) * b.of * a.of <= b.gap * parts * a.of
+    scaling_keeps_order((rounded + 1) * b.of, b.gap * parts, a.of)
+    prove (rounded + 1) * b.of <= b.gap * parts
+  }
 }
