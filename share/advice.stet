@@ -27,6 +27,20 @@ pub data Threat {
 // Returns a chance for each measure that has one, nearest first. Those that only draw level follow
 // those that pass. A missing figure is at no known distance, so it comes last.
 pub fn chances(contest: Contest, hotel: Entrant) -> List<Chance> {
+  claim every chance in result {
+    contest.measures.has(chance.measure) and chance.is_true_of(contest, hotel)
+  }
+
+  // With that figure, the table would have given the hotel just the points and the place promised.
+  claim if competes_in(contest, hotel) {
+    every chance in result { chance.pays_off(contest, hotel) }
+  }
+
+  // No measure is left out on which any figure would gain points.
+  claim every chosen in contest.measures {
+    if can_gain(contest, hotel, chosen) { result.any(it => it.measure == chosen) }
+  }
+
   claim every i in 0..result.size {
     every j in 0..i { result[j].may_precede(result[i]) }
   }
@@ -92,22 +106,45 @@ fn magnitude(chosen: Measure, own: Figure) -> Int {
 }
 
 fn chance_on(contest: Contest, hotel: Entrant, chosen: Measure) -> Chance? {
+  claim if result is some(chance) {
+    chance.measure == chosen and chance.is_true_of(contest, hotel)
+  }
+
+  claim if result is some(chance) and competes_in(contest, hotel) and contest.measures.has(chosen) {
+    chance.pays_off(contest, hotel)
+  }
+
+  claim if can_gain(contest, hotel, chosen) { result is not none }
+
   (better, own) = (chosen.definition.better, hotel.figure(chosen))
   rivals = contest.entrants.filter(it => it.id != hotel.id)
   figures = rivals.map(it => it.figure(chosen))
   target = try margins.target(chosen.definition, own, figures)
+  passed = rivals.filter(
+    it => beats(better, target, it.figure(chosen)) and not beats(better, own, it.figure(chosen))
+  )
+  prove identical(passed, rivals.filter(it => passes(hotel, chosen, target, it)))
+  improved = contest.with_figure(hotel.id, chosen.id, target)
+  prove figures == contest.rival_figures(chosen, hotel.id)
+  prove if competes_in(contest, hotel) and contest.measures.has(chosen) {
+    every now in improved.entrants {
+      if now.id == hotel.id {
+        improved.total_of(now) - contest.total_of(hotel)
+          == half_points(better, target, figures) - half_points(better, own, figures)
+      }
+    }
+  } by {
+    total_follows_own_figure(contest, improved, hotel, chosen, target)
+  }
+
   Chance {
     measure: chosen,
     own,
     target,
-    passed: names_where(
-      rivals,
-      chosen,
-      it => beats(better, target, it) and not beats(better, own, it),
-    ),
-    drawn_level_with: names_where(rivals, chosen, it => it == target),
+    passed: sorted_names(passed),
+    drawn_level_with: sorted_names(rivals.filter(it => it.figure(chosen) == target)),
     half_points_gained: half_points(better, target, figures) - half_points(better, own, figures),
-    new_place: contest.with_figure(hotel.id, chosen.id, target).standing_of(hotel.id).place,
+    new_place: improved.standing_of(hotel.id).place,
   }
 }
 
@@ -116,7 +153,7 @@ fn threat_on(contest: Contest, hotel: Entrant, chosen: Measure) -> Threat? {
   others = contest.entrants.filter(it => it.id != hotel.id)
   chasing =
     try margins.nearest_chaser(chosen.definition, own, others.filter_map(it => it.figure(chosen)))
-  rivals = names_where(others, chosen, it => it == chasing)
+  rivals = sorted_names(others.filter(it => it.figure(chosen) == chasing))
 
   // A rival that's level has already taken half its point, and one can't pass a figure at the
   // limit.
@@ -125,11 +162,64 @@ fn threat_on(contest: Contest, hotel: Entrant, chosen: Measure) -> Threat? {
   Threat { measure: chosen, own, chasing, rivals, half_points_at_risk }
 }
 
-fn names_where(hotels: [Entrant], chosen: Measure, matches: fn(Figure?) -> Bool) -> List<Text> {
-  hotels.filter(it => matches(it.figure(chosen))).map(it => it.name).sorted()
+fn sorted_names(hotels: [Entrant]) -> List<Text> {
+  claim is_permutation(result, hotels.map(it => it.name))
+
+  hotels.map(it => it.name).sorted()
 }
 
 // ## What the claims mean
+
+pub spec fn competes_in(contest: Contest, hotel: Entrant) -> Bool {
+  contest.has_distinct_ids() and any it in contest.entrants { identical(it, hotel) }
+}
+
+// The half points that another figure on one measure would gain.
+spec fn gain(contest: Contest, hotel: Entrant, chosen: Measure, figure: Figure) -> Int {
+  (better, rivals) = (chosen.definition.better, contest.rival_figures(chosen, hotel.id))
+  half_points(better, figure, rivals) - half_points(better, hotel.figure(chosen), rivals)
+}
+
+spec fn can_gain(contest: Contest, hotel: Entrant, chosen: Measure) -> Bool {
+  any figure: Figure {
+    chosen.definition.accepts(figure) and gain(contest, hotel, chosen, figure) > 0
+  }
+}
+
+spec fn passes(hotel: Entrant, chosen: Measure, figure: Figure, rival: Entrant) -> Bool {
+  (better, theirs) = (chosen.definition.better, rival.figure(chosen))
+  beats(better, figure, theirs) and not beats(better, hotel.figure(chosen), theirs)
+}
+
+spec fn Chance.is_true_of(self, contest: Contest, hotel: Entrant) -> Bool {
+  rivals = contest.entrants.filter(it => it.id != hotel.id)
+  definition = @measure.definition
+  is_smallest = every less: Figure {
+    if definition.accepts(less) and beats(definition.better, @target, less) {
+      every rival in rivals { not passes(hotel, @measure, less, rival) }
+    }
+  }
+
+  @own == hotel.figures.get(@measure.id)
+    and definition.accepts(@target)
+    and is_smallest
+    and @half_points_gained == gain(contest, hotel, @measure, @target)
+    and @half_points_gained > 0
+    and is_permutation(
+      @passed,
+      rivals.filter(it => passes(hotel, @measure, @target, it)).map(it => it.name),
+    )
+    and is_permutation(
+      @drawn_level_with,
+      rivals.filter(it => it.figure(@measure) == @target).map(it => it.name),
+    )
+}
+
+spec fn Chance.pays_off(self, contest: Contest, hotel: Entrant) -> Bool {
+  improved = contest.with_figure(hotel.id, @measure.id, @target).standing_of(hotel.id)
+  improved.half_points == contest.total_of(hotel) + @half_points_gained
+    and improved.place == @new_place
+}
 
 // A gap as an exact fraction of the hotel's own figure.
 spec data Share { gap: Int, of: Int }
@@ -172,5 +262,51 @@ proof fn shares_keep_their_order(a: Share, b: Share) {
     prove (rounded + 1) * b.of * a.of <= b.gap * parts * a.of
     scaling_keeps_order((rounded + 1) * b.of, b.gap * parts, a.of)
     prove (rounded + 1) * b.of <= b.gap * parts
+  }
+}
+
+proof fn total_follows_own_figure(
+  contest: Contest,
+  improved: Contest,
+  hotel: Entrant,
+  chosen: Measure,
+  figure: Figure,
+) {
+  require competes_in(contest, hotel), contest.measures.has(chosen)
+  require improved.differs_only_on(contest, chosen.id)
+  require every i, then in contest.entrants {
+    improved.entrants[i].figure(chosen)
+      == if then.id == hotel.id { some(figure) } else { then.figure(chosen) }
+  }
+
+  claim every now in improved.entrants {
+    if now.id == hotel.id {
+      improved.total_of(now) == contest.total_of(hotel) + gain(contest, hotel, chosen, figure)
+    }
+  }
+
+  rivals_keep_figures(contest.entrants, improved.entrants, chosen, hotel.id)
+  if contest.entrants.find_where(it => it.id == hotel.id) is some(at)
+      and contest.measures.find(chosen) is some(column) {
+    prove identical(contest.entrants[at], hotel)
+    standings.total_follows_one_measure(contest, improved, at, column)
+    prove every i, now in improved.entrants {
+      if now.id == hotel.id { i == at }
+    }
+  }
+}
+
+proof fn rivals_keep_figures(before: [Entrant], after: [Entrant], chosen: Measure, hotel_id: Str) {
+  require before.size == after.size
+  require every i, then in before {
+    after[i].id == then.id
+      and (then.id == hotel_id or after[i].figure(chosen) == then.figure(chosen))
+  }
+
+  claim after.filter(it => it.id != hotel_id).map(it => it.figure(chosen))
+    == before.filter(it => it.id != hotel_id).map(it => it.figure(chosen))
+
+  if before.size > 0 {
+    rivals_keep_figures(before[..before.size - 1], after[..after.size - 1], chosen, hotel_id)
   }
 }

@@ -92,7 +92,7 @@ proof fn places_add_up(below: Int, count: Int) {
   if count > 0 { places_add_up(below, count - 1) }
 }
 
-proof fn counts_wins_and_ties(better: Direction, own: Figure?, rivals: [Figure?]) {
+pub proof fn counts_wins_and_ties(better: Direction, own: Figure?, rivals: [Figure?]) {
   claim half_points(better, own, rivals)
     == 2 + 2 * rivals.count(it => beats(better, own, it)) + rivals.count(it => it == own)
 

@@ -151,11 +151,37 @@ pub spec fn Contest.are_scores_of(self, hotel: Entrant, scores: [Score]) -> Bool
     and every i, chosen in @measures { @is_score_of(chosen, hotel, scores[i]) }
 }
 
+// Whether no two measures share an id, and no two hotels do.
+pub fn Contest.has_distinct_ids(self) -> Bool {
+  (every i in 0..@measures.size {
+    every j in 0..i { @measures[i].id != @measures[j].id }
+  })
+    and every i in 0..@entrants.size {
+      every j in 0..i { @entrants[i].id != @entrants[j].id }
+    }
+}
+
+pub spec fn Contest.differs_only_on(self, other: Contest, measure_id: Str) -> Bool {
+  identical(@measures, other.measures)
+    and @entrants.size == other.entrants.size
+    and every i, hotel in @entrants {
+      hotel.id == other.entrants[i].id and every id: Text {
+        id == measure_id or hotel.figures.get(id) == other.entrants[i].figures.get(id)
+      }
+    }
+}
+
+pub spec fn Contest.rival_figures(self, chosen: Measure, hotel_id: Str) -> [Figure?] {
+  @entrants.filter(it => it.id != hotel_id).map(it => it.figure(chosen))
+}
+
 pub fn Contest.entrant(self, hotel_id: Str) -> Entrant? {
   @entrants.first_where(it => it.id == hotel_id)
 }
 
 pub fn Contest.standing_of(self, hotel_id: Str) -> Standing {
+  claim any hotel in @entrants { hotel.id == hotel_id and @is_row_of(hotel, result) }
+
   @standings().first_where(it => it.id == hotel_id) else panic("that hotel isn't in this month")
 }
 
@@ -172,6 +198,12 @@ pub fn Contest.shown_figures(self, hotel_id: Str) -> Map<Text, Text> {
 
 // Returns the contest as it would have been with one figure different.
 pub fn Contest.with_figure(take self, hotel_id: Str, measure_id: Str, figure: Figure) -> Contest {
+  claim result.differs_only_on(old self, measure_id)
+  claim every i, hotel in (old self).entrants {
+    result.entrants[i].figures.get(measure_id)
+      == if hotel.id == hotel_id { some(figure) } else { hotel.figures.get(measure_id) }
+  }
+
   for edit hotel in @entrants {
     if hotel.id == hotel_id { hotel.figures[measure_id] = figure }
   }
@@ -265,5 +297,61 @@ proof fn totals_add_up(contest: Contest) {
     (hotel, chosen) => contest.earned_on(chosen, hotel),
     hotel => contest.total_of(hotel),
     chosen => hotels.sum(it => contest.earned_on(chosen, it)),
+  )
+}
+
+// What a hotel earns from its place is what it earns against its rivals.
+proof fn earns_against_rivals(contest: Contest, chosen: Measure, at: Size) {
+  require contest.has_distinct_ids(), at < contest.entrants.size
+
+  spec hotel = contest.entrants[at]
+  spec better = chosen.definition.better
+  spec own = hotel.figure(chosen)
+  spec rivals = contest.rival_figures(chosen, hotel.id)
+  claim contest.earned_on(chosen, hotel) == points.half_points(better, own, rivals)
+
+  spec hotels = contest.entrants
+  points.counts_wins_and_ties(better, own, rivals)
+  count_differs_at(
+    hotels,
+    at,
+    it => it.figure(chosen) == own,
+    it => it.id != hotel.id and it.figure(chosen) == own,
+  )
+  count_differs_at(
+    hotels,
+    at,
+    it => points.beats(better, own, it.figure(chosen)),
+    it => it.id != hotel.id and points.beats(better, own, it.figure(chosen)),
+  )
+}
+
+// If figures change on one measure, a hotel's total moves by just what it gains or loses there.
+pub proof fn total_follows_one_measure(before: Contest, after: Contest, at: Size, column: Size) {
+  require before.has_distinct_ids(), at < before.entrants.size, column < before.measures.size
+  require after.differs_only_on(before, before.measures[column].id)
+
+  spec chosen = before.measures[column]
+  spec then = before.entrants[at]
+  spec now = after.entrants[at]
+  spec better = chosen.definition.better
+  claim after.total_of(now) - before.total_of(then)
+    == points.half_points(better, now.figure(chosen), after.rival_figures(chosen, now.id))
+      - points.half_points(better, then.figure(chosen), before.rival_figures(chosen, then.id))
+
+  earns_against_rivals(before, chosen, at)
+  earns_against_rivals(after, chosen, at)
+  prove every i, other in before.measures {
+    if i != column { after.earned_on(other, now) == before.earned_on(other, then) }
+  } by {
+    prove other.id != chosen.id
+    prove after.entrants.map(it => it.figure(other)) == before.entrants.map(it => it.figure(other))
+  }
+
+  sum_differs_at(
+    before.measures,
+    column,
+    it => after.earned_on(it, now),
+    it => before.earned_on(it, then),
   )
 }

@@ -69,12 +69,18 @@ pub State is saved_state.Stored {
       tx.keeps_rule("a month closes with exactly the figures that were approved", is_as_approved)
     proved require kept_results
 
-    // The advice relies on this, and a closed month couldn't be mended.
+    // The advice relies on these two, and a closed month couldn't be mended.
     all_fit = closed.all_changes(before.closed, (_, _, row) => {
       row is some(month) and figures_fit(month.contest)
     })
 
     tx.guard_rule("a closed month's figures fit their measures", all_fit)
+
+    are_distinct = closed.all_changes(before.closed, (_, _, row) => {
+      row is some(month) and month.contest.has_distinct_ids()
+    })
+
+    tx.guard_rule("a closed month lists no measure or hotel twice", are_distinct)
   }
 }
 

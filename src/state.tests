@@ -186,3 +186,9 @@ test "a closed month's figures fit their measures" {
   put_report(edit before, 101, "ann", status: :approved)
   expect not is_allowed_from(before, "dee", db => close(edit db, february, 101))
 }
+
+test "a closed month lists no measure twice" {
+  var before = sample_state()
+  before.measures.push(Measure { id: "full", definition: measure.complaints })
+  expect not is_allowed_from(before, "dee", db => close(edit db, february, none))
+}
