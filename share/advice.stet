@@ -1,6 +1,6 @@
 // Where a hotel's nearest points are, to gain and to lose, across all the measures.
 import ./margins
-import ./measure { Amount, Figure, Measure }
+import ./measure { Amount, Definition, Direction, Figure, Measure }
 import ./points { beats, half_points }
 import ./standings { Contest, Entrant, Place }
 
@@ -66,6 +66,15 @@ pub fn chances(contest: Contest, hotel: Entrant) -> List<Chance> {
 
 // Returns a threat for each measure that has one, nearest first.
 pub fn threats(contest: Contest, hotel: Entrant) -> List<Threat> {
+  claim every threat in result {
+    contest.measures.has(threat.measure) and threat.is_true_of(contest, hotel)
+  }
+
+  // No measure is left out on which a rival that reported could take points by improving.
+  claim every chosen in contest.measures {
+    if can_lose(contest, hotel, chosen) { result.any(it => it.measure == chosen) }
+  }
+
   claim every i in 0..result.size {
     every j in 0..i { result[j].may_precede(result[i]) }
   }
@@ -149,6 +158,12 @@ fn chance_on(contest: Contest, hotel: Entrant, chosen: Measure) -> Chance? {
 }
 
 fn threat_on(contest: Contest, hotel: Entrant, chosen: Measure) -> Threat? {
+  claim if result is some(threat) {
+    threat.measure == chosen and threat.is_true_of(contest, hotel)
+  }
+
+  claim if can_lose(contest, hotel, chosen) { result is not none }
+
   own = try hotel.figure(chosen)
   others = contest.entrants.filter(it => it.id != hotel.id)
   chasing =
@@ -159,6 +174,16 @@ fn threat_on(contest: Contest, hotel: Entrant, chosen: Measure) -> Threat? {
   // limit.
   is_only_half = chasing == own or own == margins.best_figure(chosen.definition)
   half_points_at_risk = rivals.size * (if is_only_half { 1 } else { 2 })
+  spec figures = contest.rival_figures(chosen, hotel.id)
+  prove rivals.size == figures.count(it => it == chasing)
+  prove figures.has(chasing)
+  prove every reached: Figure {
+    loss(chosen.definition.better, own, figures, chasing, reached)
+      == rivals.size * loss_to_one(chosen.definition.better, own, chasing, reached)
+  } by {
+    each_rival_costs_the_same(chosen.definition.better, own, figures, chasing, reached)
+  }
+
   Threat { measure: chosen, own, chasing, rivals, half_points_at_risk }
 }
 
@@ -219,6 +244,53 @@ spec fn Chance.pays_off(self, contest: Contest, hotel: Entrant) -> Bool {
   improved = contest.with_figure(hotel.id, @measure.id, @target).standing_of(hotel.id)
   improved.half_points == contest.total_of(hotel) + @half_points_gained
     and improved.place == @new_place
+}
+
+// The half points that are lost if the rivals which are at one figure reach another.
+spec fn loss(better: Direction, own: Figure, rivals: [Figure?], from: Figure, to: Figure) -> Int {
+  half_points(better, own, rivals)
+    - half_points(better, own, rivals.map(it => if it == from { some(to) } else { it }))
+}
+
+spec fn loss_to_one(better: Direction, own: Figure, from: Figure, to: Figure) -> Int {
+  points.halves_against(better, own, from) - points.halves_against(better, own, to)
+}
+
+spec fn could_cost(definition: Definition, own: Figure, rival: Figure?) -> Bool {
+  rival is some(from) and definition.accepts(own) and any to: Figure {
+    definition.accepts(to) and loss_to_one(definition.better, own, from, to) > 0
+  }
+}
+
+spec fn can_lose(contest: Contest, hotel: Entrant, chosen: Measure) -> Bool {
+  hotel.figure(chosen) is some(own) and any rival in contest.rival_figures(chosen, hotel.id) {
+    could_cost(chosen.definition, own, rival)
+  }
+}
+
+spec fn Threat.is_true_of(self, contest: Contest, hotel: Entrant) -> Bool {
+  (definition, figures) = (@measure.definition, contest.rival_figures(@measure, hotel.id))
+  chasers =
+    contest.entrants.filter(it => it.id != hotel.id).filter(it => it.figure(@measure) == @chasing)
+  is_nearest = every rival in figures {
+    if could_cost(definition, @own, rival) { not beats(definition.better, rival, @chasing) }
+  }
+
+  // That's what is lost if they pass by any amount, or get as far as the measure allows.
+  is_stake_right = every reached: Figure {
+    if definition.accepts(@own)
+        and definition.accepts(reached)
+        and (beats(definition.better, reached, @own)
+          or reached == margins.best_figure(definition)) {
+      @half_points_at_risk == loss(definition.better, @own, figures, @chasing, reached)
+    }
+  }
+
+  hotel.figures.get(@measure.id) == @own
+    and is_permutation(@rivals, chasers.map(it => it.name))
+    and is_nearest
+    and is_stake_right
+    and @half_points_at_risk > 0
 }
 
 // A gap as an exact fraction of the hotel's own figure.
@@ -308,5 +380,20 @@ proof fn rivals_keep_figures(before: [Entrant], after: [Entrant], chosen: Measur
 
   if before.size > 0 {
     rivals_keep_figures(before[..before.size - 1], after[..after.size - 1], chosen, hotel_id)
+  }
+}
+
+proof fn each_rival_costs_the_same(
+  better: Direction,
+  own: Figure,
+  rivals: [Figure?],
+  from: Figure,
+  to: Figure,
+) {
+  claim loss(better, own, rivals, from, to)
+    == rivals.count(it => it == from) * loss_to_one(better, own, from, to)
+
+  if rivals.size > 0 {
+    each_rival_costs_the_same(better, own, rivals[..rivals.size - 1], from, to)
   }
 }

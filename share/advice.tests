@@ -1,4 +1,4 @@
-import ./measure { Definition, Direction, Precision }
+import ./measure { Precision }
 import ./standings { Mark, contest_of, entrant, generated_contest }
 
 fn chances_of_first(entrants: List<Entrant>) -> List<Text> {

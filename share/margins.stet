@@ -3,6 +3,11 @@ import ./measure { Amount, Definition, Figure }
 import ./points { beats, half_points }
 
 pub fn best_figure(definition: Definition) -> Figure {
+  // Claims and code both call this, so only this claim would notice a mistake in it.
+  claim definition.accepts(result) and every other: Figure {
+    if definition.accepts(other) { not beats(definition.better, other, result) }
+  }
+
   if definition.better is :higher { definition.highest } else { definition.lowest }
 }
 

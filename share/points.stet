@@ -14,7 +14,7 @@ pub fn half_points(better: Direction, own: Figure?, rivals: [Figure?]) -> Int {
   2 + rivals.sum(rival => halves_against(better, own, rival))
 }
 
-fn halves_against(better: Direction, own: Figure?, rival: Figure?) -> Int {
+pub fn halves_against(better: Direction, own: Figure?, rival: Figure?) -> Int {
   if beats(better, own, rival) { 2 } else if own == rival { 1 } else { 0 }
 }
 
