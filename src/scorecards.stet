@@ -22,6 +22,21 @@ pub data Scorecard {
 
 // Gives the hotel's latest month unless another is asked for, or none if it has had none.
 export query of_hotel(user: User, db: State, id: Text, asked: YearMonth?) -> Scorecard? {
+  // The advice is for the hotel that was asked for, and comes from one closed month alone.
+  claim if succeeds and result is some(card) {
+    (asked is none or asked == card.month)
+      and db.closed.row(card.month.first_day())?.contest == card.contest
+      and any hotel in card.contest.entrants {
+        hotel.id == id
+          and card.chances == advice.chances(card.contest, hotel)
+          and card.threats == advice.threats(card.contest, hotel)
+      }
+  }
+
+  claim if succeeds and result is some(card) {
+    card.standings == card.contest.standings() and card.standing == card.contest.standing_of(id)
+  }
+
   insider = access.insider(db, user)
   if not db.hotels.has(id) { fail calls.not_found("There's no such hotel.") }
   months = access.closed_months(db, insider)

@@ -18,6 +18,14 @@ pub data MonthTable {
 
 // Gives the latest month's table unless another is asked for, or none if no month has closed.
 export query of_month(user: User, db: State, asked: YearMonth?) -> MonthTable? {
+  // The table comes from what was saved when that month closed, and not from today's league.
+  claim if succeeds and result is some(table) {
+    (asked is none or asked == table.month)
+      and db.closed.row(table.month.first_day()) is some(closed)
+      and table.measures == closed.contest.measures
+      and table.standings == closed.contest.standings()
+  }
+
   insider = access.insider(db, user)
   closed_months = access.closed_months(db, insider)
   month = try (asked else closed_months.last())
