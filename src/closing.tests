@@ -2,11 +2,12 @@ import calls { Edit }
 import tasks
 import test_tabs { css }
 import server/scenarios
-import ../share/measure { Definition, occupancy }
+import ../share/measure { Definition, guest_rating, occupancy }
 import ./hotels { add_hotel }
 import ./main { play }
 import ./measures
 import ./scenes { february, league_in, march }
+import ./tables
 
 test "a month closes once something is approved and nothing is waiting" with scenarios, test_tabs {
   play(() => {
@@ -110,5 +111,47 @@ test "figures that arrive as the director watches can be approved and closed wit
     desk.click("Close February")
     desk.click("Close and publish")
     expect desk.is_visible("Final standings for February 2027")
+  })
+}
+
+test "approved figures outlast changes to the league, and close under its latest measures"
+    with scenarios {
+  play(() => {
+    league = league_in(february)
+    league.enter(league.ann, [80, 8, 2])
+    league.enter(league.bo, [70, 9, 1])
+    league.cy.send([99, 10, 0])
+    (director, ids) = (league.director, league.desk().measures.map(it => it.id))
+    director.send(Server.measures.remove(ids[1], Seen.of(guest_rating)))
+    _ = director.send(Server.measures.add(guest_rating))
+    director.send(Server.hotels.set_retired(league.cy.hotel_id, true))
+    for is_retired in [true, false] {
+      director.send(Server.hotels.set_retired(league.bo.hotel_id, is_retired))
+    }
+
+    // Castle's figures are still waiting, but it has left. The new guest rating is another measure.
+    league.close()
+    table = league.bo.client.send(Server.tables.of_month(february)) else panic("it didn't close")
+    expect table.standings.map(it => it.name) == ["Abbey", "Bridge"]
+    expect table.standings[0].scores.map(it => it.figure) == [80, 2, none]
+    expect table.standings[1].scores.map(it => it.figure) == [70, 1, none]
+  })
+}
+
+test "figures that are sent back after they were approved aren't published" with scenarios {
+  play(() => {
+    league = league_in(february)
+    league.enter(league.ann, [80, 8, 2])
+    league.enter(league.bo, [90, 9, 1])
+    early_close = league.closing()
+    league.director.send(
+      Server.review.send_back(league.submission(league.bo), "On second thoughts")
+    )
+    expect league.director.send(early_close) fails e and e.code == "changed_elsewhere"
+
+    league.close()
+    table = league.ann.client.send(Server.tables.of_month(february)) else panic("it didn't close")
+    expect table.standings[1].name == "Bridge"
+      and table.standings[1].scores.all(it => it.figure is none)
   })
 }

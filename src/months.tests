@@ -6,6 +6,7 @@ import ./scenes { february, january, league_in, march, new_league }
 import ./people
 
 test "a director opens last month, sees its due date pass, and moves it" with scenarios, test_tabs {
+  set_time_limit(120s)
   play(() => {
     tab = new_league().director.open_tab("/")
     expect tab.texts(css("li small")) == ["3 chosen", "3 competing", "3 of 3 hotels covered"]

@@ -83,3 +83,41 @@ test "a measure can't be narrowed past a figure that has been sent" with scenari
       and e.message.starts_with("Abbey has already sent 80.5%")
   })
 }
+
+test "a retired hotel's figure stops a measure being narrowed too, but only past that figure"
+    with scenarios {
+  play(() => {
+    league = league_in(february)
+    league.enter(league.ann, [80.5, 8, 2])
+    (director, id) = (league.director, league.desk().measures[0].id)
+    director.send(Server.hotels.set_retired(league.ann.hotel_id, true))
+    too_far = Edit.of(occupancy, Definition { ..occupancy, highest: 80.4 })
+    expect director.send(Server.measures.update(id, too_far)) fails e
+      and e.message.starts_with("Abbey has already sent 80.5%")
+    just_enough = Edit.of(occupancy, Definition { ..occupancy, highest: 80.5 })
+    expect director.send(Server.measures.update(id, just_enough)).highest == 80.5
+  })
+}
+
+test "figures are accepted after their due date" with scenarios {
+  play(() => {
+    league = new_league()
+    league.director.send(Server.months.open(january, january.last_day()))
+    league.enter(league.ann, [80, 8, 2])
+    expect league.ann.report().status == :approved
+  })
+}
+
+test "a form from before the measures were reordered can't put a figure under the wrong one"
+    with scenarios {
+  play(() => {
+    league = league_in(february)
+    var typed = league.ann.report().sheet
+    typed.entries[0].typed = "9"
+    league.director.send(Server.measures.move(typed.entries[0].measure_id, none))
+    change = Edit.of(league.ann.report().sheet, typed)
+    expect league.ann.client.send(
+      Server.reports.send(league.ann.hotel_id, february, change)
+    ) fails e and e.message.starts_with("The measures have changed.")
+  })
+}
