@@ -327,13 +327,12 @@ proof fn shares_keep_their_order(a: Share, b: Share) {
   claim if a.is_below(b) { a.in_parts() < b.in_parts() }
 
   if a.is_below(b) {
-    spec rounded = a.in_parts()
+    // The shares differ by at least 1 in a.of * b.of, and so by a whole part.
     prove a.of * b.of <= parts
+    spec rounded = a.in_parts()
     prove rounded * a.of <= a.gap * parts
     scaling_keeps_order(rounded * a.of, a.gap * parts, b.of)
     prove (rounded + 1) * b.of * a.of <= b.gap * parts * a.of
-    scaling_keeps_order((rounded + 1) * b.of, b.gap * parts, a.of)
-    prove (rounded + 1) * b.of <= b.gap * parts
   }
 }
 

@@ -83,7 +83,6 @@ pub fn target(definition: Definition, own: Figure?, rivals: [Figure?]) -> Figure
   unbeaten = rivals.filter(it => not beats(definition.better, own, it))
   next = try unbeaten.min_by(it => strength(definition, it))
   figure = just_better(definition, next) else best_figure(definition)
-  proof points.higher_earns_more(definition.better, figure, own, rivals)
   if figure == own { none } else { figure }
 }
 

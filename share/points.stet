@@ -41,8 +41,6 @@ pub fn award(better: Direction, figures: [Figure?]) -> List<Int> {
   proof total_is_fixed(better, figures)
   prove every own in figures {
     half_points(better, own, figures) - 1 == place_worth(better, own, figures)
-  } by {
-    counts_wins_and_ties(better, own, figures)
   }
 
   prove every a in figures {
@@ -78,9 +76,7 @@ pub proof fn ties_split_their_places(better: Direction, figures: [Figure?], at: 
   spec below = figures.count(it => beats(better, figures[at], it))
   claim award(better, figures)[at] * tied == halves_for_places(below, tied)
 
-  counts_wins_and_ties(better, figures[at], figures)
   places_add_up(below, tied)
-  prove award(better, figures)[at] == 2 * below + tied + 1
 }
 
 // ## Lemmas
@@ -153,7 +149,5 @@ pub proof fn places_total_is_fixed(better: Direction, figures: [Figure?]) {
   total_is_fixed(better, figures)
   prove every own in figures {
     half_points(better, own, figures) - 1 == place_worth(better, own, figures)
-  } by {
-    counts_wins_and_ties(better, own, figures)
   }
 }

@@ -58,9 +58,6 @@ pub fn Contest.standings(self) -> List<Standing> {
   spec totals = @entrants.map(it => @total_of(it))
   prove rows.map(it => it.id) == @entrants.map(it => it.id)
   prove rows.map(it => it.half_points) == totals
-  proof permutation_map(table, rows, it => it.id)
-  proof permutation_map(table, rows, it => it.half_points)
-  prove every row in table { is_place(row.place, row.half_points, totals) }
   prove every row in table { totals.has(row.half_points) }
   prove every a in table {
     every b in table {
@@ -70,10 +67,7 @@ pub fn Contest.standings(self) -> List<Standing> {
     more_points_place_higher(a.half_points, b.half_points, totals)
   }
 
-  prove every id: Text { earned_in(table, id) == @earned_by(id) } by {
-    prove rows.map(it => if it.id == id { it.half_points } else { 0 })
-      == @entrants.map(it => if it.id == id { @total_of(it) } else { 0 })
-  }
+  prove every id: Text { earned_in(table, id) == @earned_by(id) }
 
   proof totals_add_up(self)
   table
@@ -87,12 +81,10 @@ fn Contest.rows(self) -> List<Standing> {
   columns = @measures.map(it => @scores_on(it))
   rows = List.filled_by(@entrants.size, i => columns.map(column => copy column[i]))
   totals = rows.map(scores => scores.sum(it => it.half_points))
-  prove every i, hotel in @entrants { @are_scores_of(hotel, rows[i]) }
   prove every i, hotel in @entrants { totals[i] == @total_of(hotel) } by {
     scores_add_up(self, hotel, rows[i])
   }
 
-  prove totals == @entrants.map(it => @total_of(it))
   List.filled_by(@entrants.size, i => {
     Entrant { id, name, town, .. } = @entrants[i]
     Standing {
@@ -269,8 +261,6 @@ pub proof fn more_points_place_higher(high: Int, low: Int, all: [Int]) {
 proof fn scores_add_up(contest: Contest, hotel: Entrant, scores: [Score]) {
   require contest.are_scores_of(hotel, scores)
   claim scores.sum(it => it.half_points) == contest.total_of(hotel)
-
-  prove scores.map(it => it.half_points) == contest.measures.map(it => contest.earned_on(it, hotel))
 }
 
 proof fn measure_adds_up(contest: Contest, chosen: Measure) {

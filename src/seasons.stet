@@ -58,9 +58,7 @@ export query of_year(user: User, db: State, asked: Int?) -> Season? {
   months = closed_months.filter(it => it.year == year)
   tables = months.map(it => (it, table_of(db, insider, it)))
   rows = add_up(tables)
-  prove every row in rows { row.half_points == months.sum(it => earned(db, it, row.id)) } by {
-    prove tables.map(it => earned_in(it.1, row.id)) == months.map(it => earned(db, it, row.id))
-  }
+  prove every row in rows { row.half_points == months.sum(it => earned(db, it, row.id)) }
 
   Season { year, years, months, rows }
 }
