@@ -225,9 +225,17 @@ spec fn Chance.is_true_of(self, contest: Contest, hotel: Entrant) -> Bool {
     }
   }
 
+  // It settles for drawing level only if no figure would pass anyone.
+  passes_if_possible = every other: Figure {
+    if definition.accepts(other) and rivals.any(it => passes(hotel, @measure, other, it)) {
+      rivals.any(it => passes(hotel, @measure, @target, it))
+    }
+  }
+
   @own == hotel.figures.get(@measure.id)
     and definition.accepts(@target)
     and is_smallest
+    and passes_if_possible
     and @half_points_gained == gain(contest, hotel, @measure, @target)
     and @half_points_gained > 0
     and is_permutation(
