@@ -1,7 +1,7 @@
 # Notes
 
 ## Open questions
-None.
+- Should renaming a measure, or changing its direction or unit, take away the approvals that were given before? Today it doesn't. An 80 that was approved as Occupancy stays approved as Empty rooms, though the director sees that before closing.
 
 ## Rules that always hold
 Who may see and do what:
@@ -44,7 +44,8 @@ Trying it out:
 - A change to the measures or the hotels applies to the open month at once. Approved figures stay approved, and are missing for a measure that's added. A measure can't be narrowed past a figure that has been sent.
 - Hotels that are missing the same figure tie for last place. Hotels with the same total share a place, with no tie-break.
 - If a rival is at a measure's limit, the advice is to draw level. Such advice comes after any that passes a rival, and advice about a missing figure comes last.
-- A rival that's level is the nearest threat. One that reported nothing isn't counted as a threat.
+- Percentages are compared exactly, and a figure of zero counts as the measure's smallest step. Of two that are equal, the one with more points at stake comes first.
+- A rival that's level is the nearest threat, unless both are at the measure's limit. One that reported nothing isn't counted as a threat.
 - Everyone in the league can open any hotel's advice, since it all follows from the table.
 - A hotel may have several managers, who share its report.
 - A director can move a manager, or demote another director, while a month is open, though that person remembers what they saw.

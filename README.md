@@ -19,20 +19,41 @@ Measures have different units, so improvements and threats on different measures
 That rule has a limit. A measure with small figures, such as complaints, is seldom named as the nearest point, since even its smallest step is a large share of the figure. The advice for each measure is still shown beside that measure's result.
 
 ## What's proved and what's tested
-Proved, for one measure and any figures:
-- It hands out the same total, tied hotels split their places' points equally, a better figure earns more, and a missing one ranks last.
-- The target that's suggested can be reported and gains points. If any figure would pass a rival then the target does, and no smaller improvement would.
-- No rival with a worse figure is closer behind than the one that's picked as the threat.
+The proofs are about calls that finish without a panic, and they end at the server's reply. They take Stet's store and sign-in on trust.
 
-Proved for every change that the server can make, taking Stet's store and sign-in on trust:
-- Only a director changes the measures, the hotels or who manages them, or opens or closes a month.
-- Only a hotel's own manager enters its figures, and only while a month is open.
-- Figures are approved as they were sent, by a director who didn't send them.
-- A month is published only when a director closes it, and never changes afterward.
+**Points and tables are proved,** for any figures:
+- Each measure hands out the same total, tied hotels split their places' points equally, a better figure earns more, and a missing one ranks last.
+- A month's table lists each hotel once, with its own figures, their points and the sum of those. More points place higher, and equal points share a place.
+- A season has just its year's closed months and the hotels that competed in them. A hotel's total is what it earned in those months, and places follow the totals.
+- A table or advice comes from what was saved when its month closed, and from no other month.
 
-It's also proved that the one function which gives out a saved report does so only to a director or that hotel's manager. That a month closes with exactly the approved figures is checked on every close, and isn't proved.
+**Advice is proved,** for a month whose figures fit their measures, and that lists nothing twice:
+- A target can be reported and gains points. If any figure would pass a rival then the target does, and no smaller improvement would. Each measure on which points can be gained has a target, even if that's only to draw level at its limit.
+- It names just the rivals that the target passes or draws level with. With that figure, the table would give just the points and the place that it promises.
+- Each measure on which a rival that reported could take points has a threat. That names the nearest such rivals, which may be level, and just the points that the measure would lose the hotel if they passed it, or caught it at the limit.
+- Threats are listed by their exact percentage, nearest first. So are improvements, except that those which only draw level come later, and missing figures last.
 
-Only tested: adding points up into tables and seasons, choosing the nearest of the measures, the points and rivals that the advice names, refusing calls from a screen that's out of date, keeping outsiders from closed months, that no reply gives a rival any hint of the open month's figures, crashes and lost replies, accounts, that a server which is online prints no link that sets a password, and everything that the page shows.
+**Proved for every change that the server can make:**
+- Only a director changes the measures, the hotels or who manages them, opens or closes a month, or approves figures or sends them back.
+- Only a hotel's own manager enters its figures or their note, and only while a month is open.
+- Figures and their note are approved as they were sent, by a director who didn't send them. If either changes, the approval ends.
+- A month is published only when a director closes it, and never changes afterward. It holds the measures, each competing hotel's name and town, and exactly their approved figures for those measures.
+
+**Proved for today's calls,** so a new call needs a claim of its own:
+- Approving or sending back is refused unless the month, the measures, the hotel's name, whether it's retired, and the figures, note and status are as the page says that it showed them. Closing publishes only what the page says that it showed.
+- No reply or refusal to a manager depends on a rival's open report: its figures, its notes, or whether it has been sent, approved or sent back. That covers the seven calls listed in src/privacy.stet, and not how long they take. Sending, approving and sending back change nothing in the league but that one report.
+- The one function which gives out a saved report does so only to a director or that hotel's manager.
+- A manager with no hotel in the league is refused tables, seasons, advice and reports.
+
+**Checked on every close, and not proved:** that the month's figures fit their measures, and that it lists no measure twice. That only a director sets someone else's name is checked on every change.
+
+**Only tested:**
+- That a valid request is accepted, and that visitors and managers are refused a director's calls.
+- That the remaining routes give a rival no hint of a report. Those tests compare every route's replies with and without a sending, an approval or a sending back, and after a close with other notes and unapproved figures.
+- Reading a typed figure and deciding whether it fits, and refusing to cancel a month or save a form from a screen that's out of date.
+- Which month or season is shown by default, the places gained since the month before, a season's names and monthly columns, and the order of rows or advice that tie.
+- Races, crashes and lost replies, accounts, and that a server which is online prints no link that sets a password.
+- Everything that the page shows, and that it tells the server truly what it showed.
 
 ## Stet's parts
 The page uses the starter's look, data_table, sortable, dialog, menus, tabs, toasts, tooltips, avatar and icons. It leaves out combobox, since a region's hotels and months fit a plain select, and data_table's grid, since a manager fills in just one row and a director mustn't edit any.
