@@ -18,3 +18,9 @@ test "a figure is written to its measure's precision, with its unit" {
   expect profit.limits() == "-5000 to 5000, two decimal places"
   expect Definition { name: "Wait", unit: "min", precision: :whole }.show(30) == "30 min"
 }
+
+test "a unit that looks like part of a number isn't taken out of one" {
+  growth = Definition { name: "Growth", unit: "-", lowest: -100 }
+  stars = Definition { name: "Stars out of", unit: "5", highest: 5 }
+  expect (growth.read("-5"), stars.read("4.5")) == (-5, 4.5)
+}
