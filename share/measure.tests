@@ -24,3 +24,25 @@ test "a unit that looks like part of a number isn't taken out of one" {
   stars = Definition { name: "Stars out of", unit: "5", highest: 5 }
   expect (growth.read("-5"), stars.read("4.5")) == (-5, 4.5)
 }
+
+// Whatever can be part of a number, and some things that can't.
+const unit_pieces: [Str] = ["", "-", "+", ".", "0", "5", "e", " ", "%", "£", "/"]
+
+test "a number is read as itself if it fits, and is otherwise refused, whatever the unit" (
+  thousandths: i16,
+  precision: Precision,
+  first: u8,
+  second: u8,
+) {
+  unit = unit_pieces[first % unit_pieces.size] + unit_pieces[second % unit_pieces.size]
+  definition = Definition { name: "Growth", unit, precision, lowest: -30, highest: 30 }
+  for coarseness in [1, 5, 50, 500, 5000] {
+    exact = Int(thousandths) / coarseness * coarseness
+    full =
+      "{if exact < 0 { "-" } else { "" }}{exact.abs() / 1000}.{(exact.abs() % 1000).zero_pad(3)}"
+    fits = exact.abs() <= 30_000 and exact % (10 * precision.step) == 0
+    for typed in [full, full.without_trailing_zeros()] {
+      expect definition.read(typed)?.units == if fits { some(exact / 10) } else { none }
+    }
+  }
+}
