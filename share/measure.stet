@@ -48,7 +48,10 @@ pub fn Definition.accepts(self, figure: Figure) -> Bool {
 
 // Reads what someone typed, with or without the unit. It's none unless that's a figure which fits.
 pub fn Definition.read(self, typed: Str) -> Figure? {
-  (text, unit) = (typed.trim(), @unit.trim())
+  text = typed.trim()
+
+  // A unit such as "-" or "5" mustn't be taken out of a bare number.
+  unit = if text.bytes.all(it => it is '0'..='9' | '+' | '-' | '.') { "" } else { @unit.trim() }
   number = text.strip_suffix(unit) else text.strip_prefix(unit) else text
   figure = try Figure.of(try Amount.read(number.trim()))
   if @accepts(figure) { figure } else { none }
