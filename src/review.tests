@@ -109,6 +109,19 @@ test "if a measure changes while an approval is on its way, the director looks a
   })
 }
 
+test "an 80 that was approved as Occupancy isn't published as Empty rooms" with scenarios {
+  play(() => {
+    league = league_in(february)
+    league.enter(league.ann, [80, 8, 2])
+    (director, id) = (league.director, league.desk().measures[0].id)
+    _ = director.send(Server.measures.update(id, Edit.of(occupancy, empty_rooms)))
+    expect league.close() fails e and e.message.starts_with("Abbey's figures are waiting")
+
+    director.send(league.approving(league.ann))
+    expect league.close() succeeds
+  })
+}
+
 test "changing a figure takes away its approval, but sending the same ones doesn't" with scenarios {
   play(() => {
     league = league_in(february)
