@@ -34,6 +34,12 @@ pub State is saved_state.Stored {
     )
     proved require kept_approvals
 
+    kept_meanings = tx.keeps_rule(
+      "a figure stays approved only while its measure means the same",
+      approvals_keep_their_meaning(before, after),
+    )
+    proved require kept_meanings
+
     kept_decisions =
       tx.keeps_rule("only a director decides on figures", only_directors_decide(before, after, tx))
     proved require kept_decisions
@@ -106,6 +112,21 @@ fn only_fair_approvals(before: State, after: State, tx: saved_state.Tx) -> Bool 
     if report.status is not :approved { return true }
     is_director(tx) and report.sent_by != tx.user_id and is_as_sent(report, unsealed(old_row))
   })
+}
+
+fn approvals_keep_their_meaning(before: State, after: State) -> Bool {
+  after.measures.all(now => before.measures.all(then => {
+    is_edit = now.id == then.id and not before.measures.has(now) and not after.measures.has(then)
+    not is_edit
+      or means_the_same(then.definition, now.definition)
+      or after.reports.all().keys().all(id => after.approved_figure(id, now.id) is none)
+  }))
+}
+
+fn means_the_same(then: Definition, now: Definition) -> Bool {
+  // A new field won't compile until it's listed here.
+  Definition { name, unit, better, precision: _, lowest: _, highest: _ } = then
+  now.name == name and now.unit == unit and now.better == better
 }
 
 // A manager's only effect on a decision is to put their own hotel's report back in review.

@@ -7,7 +7,7 @@ import server/members
 import server/private_rows { Private }
 import server/saved_state
 import server/store
-import ../share/measure { Figure, Figures, Measure }
+import ../share/measure { Definition, Figure, Figures, Measure }
 import ../share/names { Name }
 import ../share/standings { Contest, Entrant }
 import ./roles { Role }

@@ -1,10 +1,11 @@
 // These tests break each rule in `State.rules` on purpose. The mutations never do, so nothing else
 // would notice if a rule were weakened or removed.
+import ../share/measure { occupancy }
 import ./scenes { due, february, march }
 
 // February is open. Ann manages Abbey and has sent its figures, and Bo manages Bridge.
 fn sample_state() -> State {
-  var sample = State { measures: [Measure { id: "full", definition: measure.occupancy }] }
+  var sample = State { measures: [Measure { id: "full", definition: occupancy }] }
   for id in ["abbey", "bridge"] { sample.hotels.insert(id, Hotel { name: id, town: "Leeds" }) }
   sample.open = OpenMonth { month: february, due }
   sample.postings.insert("ann", "abbey")
@@ -85,6 +86,24 @@ test "a note is approved as it was sent, and only its hotel's manager changes it
   expect not is_allowed_from(approved, each("ann", "dee"), db => {
     edit_report(edit db, it => { it.note = "New" })
   })
+}
+
+test "a figure stays approved only while its measure means the same" {
+  var approved = sample_state()
+  put_report(edit approved, 80, "ann", status: :approved)
+  redefined = each(
+    Definition { ..occupancy, name: "Empty rooms" },
+    Definition { ..occupancy, unit: "rooms" },
+    Definition { ..occupancy, better: :lower },
+  )
+  expect not is_allowed_from(approved, "dee", db => { db.measures[0].definition = redefined })
+  expect is_allowed_from(approved, "dee", db => {
+    db.measures[0].definition = redefined
+    put_report(edit db, 80, "ann")
+  })
+
+  wider = Definition { ..occupancy, precision: :hundredths, lowest: -1, highest: 200 }
+  expect is_allowed_from(approved, "dee", db => { db.measures[0].definition = wider })
 }
 
 test "only a director sends figures back, and a rival can't undo an approval" {
