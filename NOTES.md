@@ -1,7 +1,7 @@
 # Notes
 
 ## Open questions
-- Should renaming a measure, or changing its direction or unit, take away the approvals that were given before? Today it doesn't. An 80 that was approved as Occupancy stays approved as Empty rooms, though the director sees that before closing.
+- When a measure gets a new name, direction or unit, is it enough that the director approves its figures again? Today that's all it takes, and even mending a typo asks for it. The alternative is that managers have to send them again.
 
 ## Rules that always hold
 Who may see and do what:
@@ -15,7 +15,7 @@ Who may see and do what:
 - A server that's put online as the README describes never prints a link that sets someone's password.
 
 Figures and months:
-- Figures that change have to be approved again. So do those whose note changes.
+- Figures that change have to be approved again. So do those whose note changes, or whose measure gets a new name, direction or unit.
 - A director never approves figures, or closes a month, on the strength of a screen that's out of date.
 - Figures can only be entered or decided on while their month is open.
 - A month closes with exactly the figures that were approved.
@@ -41,7 +41,7 @@ Trying it out:
 - A month can't be closed while figures are in review, or if none are approved. Figures that were sent back and not corrected count as missing. It can be closed before its last day, after a warning.
 - Closing a month deletes its notes and its unapproved figures. Canceling one deletes all that was sent, and it can be opened again.
 - Each measure has a range and up to two decimal places. A figure that doesn't fit is refused, and never rounded. A report needs at least one figure.
-- A change to the measures or the hotels applies to the open month at once. Approved figures stay approved, and are missing for a measure that's added. A measure can't be narrowed past a figure that has been sent.
+- A change to the measures or the hotels applies to the open month at once. Approved figures stay approved through a new range or precision, and when a measure is added, moved or removed. They're missing for one that's added. A measure can't be narrowed past a figure that has been sent.
 - Hotels that are missing the same figure tie for last place. Hotels with the same total share a place, with no tie-break.
 - If a rival is at a measure's limit, the advice is to draw level. Such advice comes after any that passes a rival, and advice about a missing figure comes last.
 - Percentages are compared exactly, and a figure of zero counts as the measure's smallest step. Of two that are equal, the one with more points at stake comes first.

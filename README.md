@@ -36,7 +36,7 @@ The proofs are about calls that finish without a panic, and they end at the serv
 **Proved for every change that the server can make:**
 - Only a director changes the measures, the hotels or who manages them, opens or closes a month, or approves figures or sends them back.
 - Only a hotel's own manager enters its figures or their note, and only while a month is open.
-- Figures and their note are approved as they were sent, by a director who didn't send them. If either changes, the approval ends.
+- Figures and their note are approved as they were sent, by a director who didn't send them. If either changes, the approval ends. So it does if a figure's measure gets a new name, direction or unit.
 - A month is published only when a director closes it, and never changes afterward. It holds the measures, each competing hotel's name and town, and exactly their approved figures for those measures.
 
 **Proved for today's calls,** so a new call needs a claim of its own:

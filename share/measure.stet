@@ -42,6 +42,11 @@ pub Definition is Json
 // A hotel's figures for a month, by the id of their measure. One that's missing has no entry.
 pub type Figures = Map<Text, Figure>
 
+// What a figure stands for. A measure's range and precision only say which figures can be entered.
+pub data Meaning { name: Text, unit: Text, better: Direction }
+
+pub fn Definition.meaning(self) -> Meaning { Meaning { name: @name, unit: @unit, better: @better } }
+
 pub fn Definition.accepts(self, figure: Figure) -> Bool {
   @lowest <= figure <= @highest and figure.units % @precision.step == 0
 }

@@ -62,13 +62,17 @@ test "a month isn't closed from a screen that was drawn before the league change
     league.enter(league.ann, [80, 8, 2])
     (director, late_call) = (league.director, league.closing())
     reversal = Edit.of(occupancy, Definition { ..occupancy, better: :lower })
-    match each(0..3) {
+    change = each(0..3)
+    match change {
       0 => _ = director.send(Server.measures.update(league.desk().measures[0].id, reversal))
       1 => _ = add_hotel(director, "Dale")
       else => director.send(Server.hotels.set_retired(league.bo.hotel_id, true))
     }
 
     expect director.send(late_call) fails e and e.code == "changed_elsewhere"
+
+    // The reversal has ended Abbey's approval.
+    if change == 0 { director.send(league.approving(league.ann)) }
     expect league.close() succeeds
   })
 }

@@ -4,6 +4,7 @@ import unicode
 import server/backend { Staff, Tx, User }
 import ../share/measure { Definition, Measure }
 import ./access
+import ./review
 import ./state { State }
 
 export query list(_director: Staff, db: State) -> List<Measure> { db.measures }
@@ -25,6 +26,10 @@ export mutation update(
   definition = change.over(db.measures[at].definition)
   check_name_is_free(db, id, definition.name)
   check_sent_figures_fit(db, director, id, definition)
+  if definition.meaning() != db.measures[at].definition.meaning() {
+    review.end_approvals_of(edit db, director, id)
+  }
+
   db.measures[at].definition = definition
   definition
 }

@@ -172,6 +172,40 @@ export mutation send_back(director: Staff, edit db: State, seen: Seen<Submission
   }))
 }
 
+// Puts each approved report that has a figure for this measure back in review. That includes a
+// retired hotel's, since one that's brought back has its figures again.
+pub fn end_approvals_of(edit db: State, director: Staff, measure_id: Str) {
+  claim if is_director(director) {
+    every id: Text { db.approved_figure(id, measure_id) is none }
+  }
+
+  claim only_reopens_reports(old db, db)
+
+  hotel_ids = db.reports.all().keys()
+  for done, hotel_id in hotel_ids {
+    invariant only_reopens_reports(old db, db)
+    invariant if is_director(director) {
+      every id in hotel_ids[..done] { db.approved_figure(id, measure_id) is none }
+    }
+
+    if db.open is none { panic("a report has outlasted its month") }
+    report = access.report(db, User.of_staff(director), hotel_id)
+      else panic("a director can read every report")
+    if report.status is :approved and report.figures.has(measure_id) {
+      db.reports.put(hotel_id, Private(hotel_id, Report { ..report, status: :waiting }))
+    }
+  }
+}
+
+spec fn only_reopens_reports(before: State, after: State) -> Bool {
+  identical(after, State { ..before, reports: after.reports }) and every id: Text {
+    identical(after.reports.row(id), before.reports.row(id))
+      or (before.open is not none
+        and saved_report(before, id) is some(report)
+        and identical(saved_report(after, id), some(Report { ..report, status: :waiting })))
+  }
+}
+
 fn report_as_seen(db: State, director: Staff, seen: Seen<Submission>) -> Report {
   Submission { hotel_id, month, .. } = seen.value
   _ = months.open_month(db, month)

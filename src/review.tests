@@ -122,6 +122,28 @@ test "an 80 that was approved as Occupancy isn't published as Empty rooms" with 
   })
 }
 
+test "a new meaning ends just the approvals that have a figure for it, and a new range ends none"
+    with scenarios {
+  play(() => {
+    league = league_in(february)
+    league.enter(league.ann, [80, 8, 2])
+    league.enter(league.bo, [none, 7, 1])
+    league.cy.send([90, 9, 0])
+    (director, id) = (league.director, league.desk().measures[0].id)
+    director.send(Server.review.send_back(league.submission(league.cy), "Too good"))
+    wider = Definition { ..occupancy, precision: :hundredths, highest: 110 }
+    _ = director.send(Server.measures.update(id, Edit.of(occupancy, wider)))
+    expect league.desk().hotels.map(it => it.submission?.status)
+      == [:approved, :approved, :sent_back]
+
+    director.send(Server.hotels.set_retired(league.ann.hotel_id, true))
+    _ = director.send(Server.measures.update(id, Edit.of(wider, empty_rooms)))
+    director.send(Server.hotels.set_retired(league.ann.hotel_id, false))
+    expect league.desk().hotels.map(it => it.submission?.status)
+      == [:waiting, :approved, :sent_back]
+  })
+}
+
 test "changing a figure takes away its approval, but sending the same ones doesn't" with scenarios {
   play(() => {
     league = league_in(february)

@@ -123,6 +123,7 @@ fn approvals_keep_their_meaning(before: State, after: State) -> Bool {
   }))
 }
 
+// This doesn't call `Definition.meaning`, or what that left out would be left out of the rule too.
 fn means_the_same(then: Definition, now: Definition) -> Bool {
   // A new field won't compile until it's listed here.
   Definition { name, unit, better, precision: _, lowest: _, highest: _ } = then

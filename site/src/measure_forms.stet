@@ -35,7 +35,12 @@ pub view MeasureEditor(chosen: Measure, on.close) {
         on.close()
       }
     >
-      <h2>"Edit measure"</h2>
+      <hgroup>
+        <h2>"Edit measure"</h2>
+        <p>
+          "With a new name, direction or unit, the open month's figures for it will need approving again."
+        </p>
+      </hgroup>
       <MeasureFields definition={edit @draft} on.cancel={on.close()}/>
     </form>
   </dialog.Dialog>
