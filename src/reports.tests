@@ -4,7 +4,7 @@ import ../share/measure { Definition, occupancy }
 import ./main { play }
 import ./measures
 import ./people { Job, invited }
-import ./scenes { february, january, league_in, new_league }
+import ./scenes { empty_rooms, february, january, league_in, new_league }
 import ./hotels
 
 test "a manager sends figures, with one left blank, and corrects them" with scenarios, test_tabs {
@@ -119,5 +119,26 @@ test "a form from before the measures were reordered can't put a figure under th
     expect league.ann.client.send(
       Server.reports.send(league.ann.hotel_id, february, change)
     ) fails e and e.message.starts_with("The measures have changed.")
+  })
+}
+
+test "an 80 that was typed for Occupancy isn't sent as Empty rooms until its manager has looked"
+    with scenarios, test_tabs {
+  play(() => {
+    league = league_in(february)
+    (tab, id) = (league.ann.client.open_tab("/figures"), league.desk().measures[0].id)
+    tab.type("Occupancy", "80")
+    _ = league.director.send(Server.measures.update(id, Edit.of(occupancy, empty_rooms)))
+    if each(false, true) {
+      expect scenarios.becomes_true(15s, () => tab.has_text(css("form"), "Empty rooms"))
+    }
+
+    tab.click("Send for approval")
+    expect league.ann.report().status is none
+    expect tab.has_text(css("form"), "changed") and tab.value("Empty rooms") == "80"
+
+    tab.type("Empty rooms", "20")
+    tab.click("Send for approval")
+    expect league.ann.report().sheet.entries[0].typed == "20"
   })
 }

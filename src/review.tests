@@ -6,7 +6,7 @@ import ./hotels { Details }
 import ./main { play }
 import ./measures
 import ./people { Job }
-import ./scenes { february, league_in, league_with_history, march }
+import ./scenes { empty_rooms, february, league_in, league_with_history, march }
 
 test "a director reads figures, sends them back, and approves the correction"
     with scenarios, test_tabs {
@@ -49,8 +49,6 @@ test "figures that change while an approval is on its way aren't approved"
     expect desk.has_text(css("body"), "changed since") and league.ann.report().status == :waiting
   })
 }
-
-const empty_rooms = Definition { ..occupancy, name: "Empty rooms", better: :lower }
 
 test "figures aren't decided on from a screen that was drawn before the league changed"
     with scenarios {

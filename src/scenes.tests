@@ -2,7 +2,7 @@
 import calls { Edit, ExportCall, Seen }
 import time { Date, YearMonth }
 import server/scenarios { TestClient }
-import ../share/measure { Figure, complaints, guest_rating, occupancy }
+import ../share/measure { Definition, Figure, complaints, guest_rating, occupancy }
 import ./account { as_director }
 import ./closing
 import ./hotels { add_hotel }
@@ -16,6 +16,7 @@ pub const january = YearMonth { year: 2027, month: 1 }
 pub const february = YearMonth { year: 2027, month: 2 }
 pub const march = YearMonth { year: 2027, month: 3 }
 pub const due = Date { year: 2027, month: 3, day: 8 }
+pub const empty_rooms = Definition { ..occupancy, name: "Empty rooms", better: :lower }
 
 pub data Manager { client: TestClient, id: Text, hotel_id: Text }
 
