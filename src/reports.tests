@@ -142,3 +142,27 @@ test "an 80 that was typed for Occupancy isn't sent as Empty rooms until its man
     expect league.ann.report().sheet.entries[0].typed == "20"
   })
 }
+
+test "a form is accepted just if each of its measures still means what it showed" with scenarios {
+  play(() => {
+    league = league_in(february)
+    if each(false, true) { league.ann.send([70, 7, 3]) }
+    (call, chosen) = (league.ann.sending([80, 8, 2]), league.desk().measures[each(0..3)])
+    shown = chosen.definition
+    (edited, means_the_same) = each(
+      (Definition { ..shown, name: "Energy" }, false),
+      (Definition { ..shown, unit: "kWh" }, false),
+      (
+        Definition { ..shown, better: if shown.better is :lower { :higher } else { :lower } },
+        false,
+      ),
+      (Definition { ..shown, precision: :hundredths, lowest: -1, highest: 200 }, true),
+    )
+    _ = league.director.send(Server.measures.update(chosen.id, Edit.of(shown, edited)))
+    if means_the_same {
+      expect league.ann.client.send(call).entries.map(it => it.typed) == ["80", "8", "2"]
+    } else {
+      expect league.ann.client.send(call) fails e and e.code == "changed_elsewhere"
+    }
+  })
+}
