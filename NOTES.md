@@ -38,6 +38,7 @@ Trying it out:
 - A director can open any month that has begun (in UTC) and hasn't been closed, once there's a measure and two hotels. The page offers the last two years.
 - The due date is only a reminder. Late figures are accepted until the month is closed.
 - A decision on a hotel's figures is refused if, since the director's screen was drawn, the report or the measures have changed, or the hotel has been renamed or retired.
+- A manager's figures are refused once if, since they began typing, a measure has been added, removed or moved, or has a new name, direction or unit. What they typed stays.
 - A month can't be closed while figures are in review, or if none are approved. Figures that were sent back and not corrected count as missing. It can be closed before its last day, after a warning.
 - Closing a month deletes its notes and its unapproved figures. Canceling one deletes all that was sent, and it can be opened again.
 - Each measure has a range and up to two decimal places. A figure that doesn't fit is refused, and never rounded. A report needs at least one figure.

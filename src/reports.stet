@@ -3,7 +3,7 @@ import calls { Edit }
 import time { Date, YearMonth }
 import server/backend { Tx, User }
 import server/private_rows { Private }
-import ../share/measure { Figure, Figures, Measure }
+import ../share/measure { Figure, Figures, Meaning, Measure }
 import ./access
 import ./months
 import ./state { Report, State }
@@ -12,7 +12,8 @@ pub type Note = state.Note
 pub type Status = state.Status
 
 // A figure is kept as text here, so that its field shows "38" and not "38.00". Blank means missing.
-pub data Entry { key measure_id: Text, typed: Text }
+// With its `meaning`, a form goes out of date if the measure turns into something else.
+pub data Entry { key measure_id: Text, meaning: Meaning, typed: Text }
 
 // What a manager fills in, with an entry for each measure.
 pub data Sheet { entries: List<Entry>, note: Note }
@@ -53,6 +54,7 @@ fn sheet_of(measures: [Measure], report: Report?) -> Sheet {
   Sheet {
     entries: measures.map(it => Entry {
       measure_id: it.id,
+      meaning: it.definition.meaning(),
       typed: as_typed(report?.figures.get(it.id)),
     }),
     note: report?.note else "",
@@ -90,7 +92,8 @@ export mutation send(
 }
 
 fn checked_figures(measures: [Measure], sheet: Sheet) -> Figures {
-  if sheet.entries.map(it => it.measure_id) != measures.map(it => it.id) {
+  if sheet.entries.map(it => (it.measure_id, it.meaning))
+      != measures.map(it => (it.id, it.definition.meaning())) {
     fail calls.invalid("The measures have changed. Check your figures, and send them again.")
   }
 
