@@ -197,3 +197,15 @@ test "both sides see last month's figures, and the director sees the table so fa
     expect desk.texts(css(".total")) == ["9", "4½", "4½"]
   })
 }
+
+test "last month's occupancy isn't shown as last month's empty rooms" with scenarios {
+  play(() => {
+    league = league_with_history()
+    league.open(march)
+    id = league.desk().measures[0].id
+    _ = league.director.send(Server.measures.update(id, Edit.of(occupancy, empty_rooms)))
+    for previous in [league.ann.report().previous, league.desk().hotels[0].previous] {
+      expect previous.values() == ["8.0", "2.0"]
+    }
+  })
+}
