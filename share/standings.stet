@@ -177,8 +177,19 @@ pub fn Contest.standing_of(self, hotel_id: Str) -> Standing {
   @standings().first_where(it => it.id == hotel_id) else panic("that hotel isn't in this month")
 }
 
-// A hotel's figures as this month's table writes them, by the id of their measure.
-pub fn Contest.shown_figures(self, hotel_id: Str) -> Map<Text, Text> {
+// A hotel's figures as this month's table writes them, by the id of their measure, to show beside
+// a later month's measures.
+pub fn Contest.shown_figures(self, hotel_id: Str, beside: [Measure]) -> Map<Text, Text> {
+  // A figure is never shown beside a measure that has since come to mean something else.
+  claim every id, _ in result {
+    any then in @measures {
+      then.id == id
+        and beside.any(
+          now => now.id == id and now.definition.meaning() == then.definition.meaning()
+        )
+    }
+  }
+
   var shown = Map<Text, Text>()
   hotel = @entrant(hotel_id) else return shown
   for chosen in @measures {

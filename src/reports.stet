@@ -46,7 +46,7 @@ export query mine(user: User, db: State) -> OwnReport? {
     sheet: sheet_of(db.measures, report),
     status: report?.status,
     reply: report?.reply else "",
-    previous: earlier?.shown_figures(hotel_id) else Map(),
+    previous: earlier?.shown_figures(hotel_id, db.measures) else Map(),
   }
 }
 

@@ -60,7 +60,7 @@ pub fn review_of(db: State, director: Staff, open: OpenMonth) -> Review {
       name: hotel.name,
       sender: report.map(it => account.name_of(db, it.sent_by)),
       submission: report.map(it => submission_of(it, id, hotel, open.month, db.measures)),
-      previous: earlier?.shown_figures(id) else Map(),
+      previous: earlier?.shown_figures(id, db.measures) else Map(),
     }
   })
 
