@@ -43,6 +43,7 @@ Trying it out:
 - Closing a month deletes its notes and its unapproved figures. Canceling one deletes all that was sent, and it can be opened again.
 - Each measure has a range and up to two decimal places. A figure that doesn't fit is refused, and never rounded. A report needs at least one figure.
 - A change to the measures or the hotels applies to the open month at once. Approved figures stay approved through a new range or precision, and when a measure is added, moved or removed. They're missing for one that's added. A measure can't be narrowed past a figure that has been sent.
+- The month before's figure is shown beside a measure, unless that has since had a new name, direction or unit.
 - Hotels that are missing the same figure tie for last place. Hotels with the same total share a place, with no tie-break.
 - If a rival is at a measure's limit, the advice is to draw level. Such advice comes after any that passes a rival, and advice about a missing figure comes last.
 - Percentages are compared exactly, and a figure of zero counts as the measure's smallest step. Of two that are equal, the one with more points at stake comes first.

@@ -193,6 +193,8 @@ pub fn Contest.shown_figures(self, hotel_id: Str, beside: [Measure]) -> Map<Text
   var shown = Map<Text, Text>()
   hotel = @entrant(hotel_id) else return shown
   for chosen in @measures {
+    now = beside.first_where(it => it.id == chosen.id) else continue
+    if now.definition.meaning() != chosen.definition.meaning() { continue }
     shown[chosen.id] = chosen.definition.show(hotel.figure(chosen) else continue)
   }
 
