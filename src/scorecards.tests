@@ -68,6 +68,16 @@ test "any figure passes a rival that sent none either" with scenarios, test_tabs
   })
 }
 
+test "only the worst figure draws level with a rival that has it" with scenarios, test_tabs {
+  play(() => {
+    league = league_in(february)
+    league.enter(league.bo, [0, 7, 3])
+    league.close()
+    expect league.ann.client.open_tab("/").texts(css(".chance p"))[..2]
+      == ["Missing → 0.0%", "Reporting 0.0% passes Castle, and draws level with Bridge."]
+  })
+}
+
 test "a hotel that has just joined has no results, and is asked for its figures"
     with scenarios, test_tabs {
   play(() => {
