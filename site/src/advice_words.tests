@@ -3,7 +3,7 @@ import ../../share/standings { Contest, Entrant }
 
 const possible: List<Figure> = [0, 1, 2]
 
-test "advice says \"any figure\" just when every figure earns what it promises" {
+test "advice says \"any figure\" just when every figure does what it promises" {
   definition = Definition {
     name: "Stars",
     better: each(Direction.higher, Direction.lower),
@@ -19,9 +19,16 @@ test "advice says \"any figure\" just when every figure earns what it promises" 
     }
   }
 
-  totals = possible.map(it => contest.with_figure("a", "stars", it).standing_of("a").half_points)
   for chance in advice.chances(contest, contest.entrants[0]) {
     promised = contest.standing_of("a").half_points + chance.half_points_gained
-    expect (describe_target(chance) == "any figure") == totals.all(it => it == promised)
+    holds_for_all = possible.all(figure => {
+      improved = contest.with_figure("a", "stars", figure)
+      earned = improved.standing_of("a").half_points
+      earned >= promised
+        and chance.passed.all(id => earned > improved.standing_of(id).half_points)
+        and chance.drawn_level_with.all(id => earned == improved.standing_of(id).half_points)
+    })
+
+    expect (describe_target(chance) == "any figure") == holds_for_all
   }
 }
