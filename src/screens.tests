@@ -3,14 +3,14 @@ import random
 import test_tabs { css }
 import time { YearMonth }
 import server/scenarios
-import ../share/measure { Amount, Figure, suggestions }
+import ../share/measure { Amount, Definition, Figure, suggestions }
 import ./account { as_director }
 import ./hotels { add_hotel }
 import ./main { play }
 import ./measures
 import ./people { Job, invited }
 import ./review
-import ./scenes { League, Manager, february, january }
+import ./scenes { League, Manager, february, january, league_in }
 
 const region: [(Str, Str, Str)] = [
   ("Priya", "Quayside Lodge", "Newcastle"),
@@ -88,5 +88,27 @@ test "no table cuts off a cell, and no screen is wider than a phone" with scenar
       tab.visit("/{path}")
       expect not tab.overflows_horizontally(css("html"))
     }
+  })
+}
+
+test "a director can read all of a long figure, and of a note with a link in it"
+    with scenarios, test_tabs {
+  play(() => {
+    league = league_in(february)
+    for name in ["Gas", "Electricity"] {
+      _ = league.director.send(Server.measures.add(Definition {
+        name,
+        unit: "kWh a month",
+        highest: 1_000_000,
+      }))
+    }
+
+    note = "See https://example.com/reports/2027/february/meter_readings.pdf first"
+    _ = league.ann.client.send(league.ann.sending([80, 8, 2, 123_456.7], note: note))
+    tab = league.director.open_tab("/review")
+    tab.resize(1280, 800)
+    expect [1, 5].filter(
+      column => tab.overflows_horizontally(css("tbody tr:has(button) td:nth-child({column})"))
+    ) == []
   })
 }
