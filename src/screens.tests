@@ -112,3 +112,45 @@ test "a director can read all of a long figure, and of a note with a link in it"
     ) == []
   })
 }
+
+test "no table cuts off the longest that it can be given" with scenarios, test_tabs {
+  set_time_limit(3m)
+  play(() => {
+    (director, words) = (as_director(), "W".repeat(500))
+    names = ["A", "B", "C"].map(it => it + "W".repeat(59))
+    for name in names {
+      _ = director.send(Server.measures.add(Definition {
+        name,
+        unit: "W".repeat(12),
+        precision: :hundredths,
+        lowest: -1_000_000_000,
+      }))
+    }
+
+    managers = names.map(name => {
+      hotel_id = add_hotel(director, name, town: name)
+      (client, id) = invited(name, job: Job { hotel_id })
+      Manager { client, id, hotel_id }
+    })
+
+    league = League { director, ann: managers[0], bo: managers[1], cy: managers[2] }
+    league.open(january)
+    league.enter(league.ann, [-1_000_000_000])
+    league.close()
+    league.open(february)
+    _ = league.ann.client.send(league.ann.sending([-1_000_000_000], note: words))
+    league.director.send(Server.review.send_back(league.submission(league.ann), words))
+
+    tab = league.director.open_tab("/")
+    var cut_off = List<Text>()
+    for width in [1280, 390] {
+      tab.resize(width, 800)
+      for path in ["review", "table", "season", "hotels", "people"] {
+        tab.visit("/{path}")
+        if tab.overflows_horizontally(css("tbody td")) { cut_off.push("{path} at {width}") }
+      }
+    }
+
+    expect cut_off == []
+  })
+}
