@@ -13,6 +13,7 @@
 .stats { margin-bottom: 1rem }
 p.alert { max-width: none }
 th, th button { white-space: normal }
+td.wrap { overflow-wrap: anywhere }
 .row-buttons { display: flex; justify-content: end; gap: 0.25rem }
 .field-pair { display: grid; grid-template-columns: 1fr 1fr; gap: 1rem }
 .stacked { display: grid; gap: 0.125rem; padding-block: 0.25rem }

@@ -142,12 +142,15 @@ test "no table cuts off the longest that it can be given" with scenarios, test_t
     league.director.send(Server.review.send_back(league.submission(league.ann), words))
 
     tab = league.director.open_tab("/")
+
+    // On a phone, an icon's button is meant to reach out of its cell into the margin.
+    cells = css("tbody td:not(:has(button.icon))")
     var cut_off = List<Text>()
     for width in [1280, 390] {
       tab.resize(width, 800)
       for path in ["review", "table", "season", "hotels", "people"] {
         tab.visit("/{path}")
-        if tab.overflows_horizontally(css("tbody td")) { cut_off.push("{path} at {width}") }
+        if tab.overflows_horizontally(cells) { cut_off.push("{path} at {width}") }
       }
     }
 

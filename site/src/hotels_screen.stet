@@ -9,8 +9,8 @@ import ./layout { Field, Shell }
 view HotelsScreen() at "/hotels" in Shell {
   live listed = await Server.hotels.list()
   live columns = [
-    data_table.column("details.name", "Hotel"),
-    data_table.column("details.town", "Town"),
+    data_table.column("details.name", "Hotel", cell_class: "wrap"),
+    data_table.column("details.town", "Town", cell_class: "wrap"),
     data_table.column("is_retired", "Status"),
     data_table.actions_column("Actions", width: 190),
   ]

@@ -12,9 +12,9 @@ view PeopleScreen() at "/people" in Shell {
   live everyone = await Server.people.list()
   live all_hotels = await Server.hotels.list()
   live columns = [
-    data_table.column("name", "Name"),
-    data_table.column("email", "Email"),
-    data_table.column("job_title", "Job"),
+    data_table.column("name", "Name", cell_class: "wrap"),
+    data_table.column("email", "Email", cell_class: "wrap"),
+    data_table.column("job_title", "Job", cell_class: "wrap"),
     data_table.column("access", "Account"),
     data_table.actions_column("Actions"),
   ]

@@ -50,7 +50,15 @@ fn columns_for(measures: [Measure]) -> List<data_table.Column> {
     data_table.column("name", "Hotel", width: 210, cell_class: "wrap"),
   ]
   for it in measures {
-    columns.push(data_table.column(it.id, it.definition.name, numeric: true, has_data: false))
+    columns.push(
+      data_table.column(
+        it.id,
+        it.definition.name,
+        numeric: true,
+        cell_class: "wrap",
+        has_data: false,
+      )
+    )
   }
 
   columns.push(data_table.column("urgency", "Status", width: 110))
