@@ -133,6 +133,7 @@ pub spec fn Contest.is_score_of(self, chosen: Measure, hotel: Entrant, score: Sc
 pub spec fn Contest.is_row_of(self, hotel: Entrant, row: Standing) -> Bool {
   row.id == hotel.id
     and row.name == hotel.name
+    and row.town == hotel.town
     and row.half_points == @total_of(hotel)
     and is_place(row.place, row.half_points, @entrants.map(it => @total_of(it)))
     and @are_scores_of(hotel, row.scores)
