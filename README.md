@@ -37,7 +37,7 @@ The proofs are about calls that finish without a panic, and they end at the serv
 - Only a director changes the measures, the hotels or who manages them, opens or closes a month, or approves figures or sends them back.
 - Only a hotel's own manager enters its figures or their note, and only while a month is open.
 - Figures and their note are approved as they were sent, by a director who didn't send them. If either changes, the approval ends. So it does if a figure's measure gets a new name, direction or unit.
-- A month is published only when a director closes it, and never changes afterward. It holds the measures, each competing hotel's name and town, and exactly their approved figures for those measures.
+- A month is published only when a director closes it, with no competing hotel's figures still in review, and never changes afterward. It holds the measures, each competing hotel's name and town, and exactly their approved figures for those measures.
 
 **Proved for today's calls,** so a new call needs a claim of its own:
 - Approving or sending back is refused unless the month, the measures, the hotel's name, whether it's retired, and the figures, note and status are as the page says that it showed them. Closing publishes only what the page says that it showed.

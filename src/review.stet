@@ -52,6 +52,16 @@ pub data Review {
 export query current(director: Staff, db: State) -> Review? { review_of(db, director, try db.open) }
 
 pub fn review_of(db: State, director: Staff, open: OpenMonth) -> Review {
+  // No competing hotel's report is left off the desk, or shown with another status.
+  claim if succeeds and is_director(director) {
+    every id, hotel in db.hotels.all().to_map() {
+      hotel.is_retired
+        or result.hotels.any(
+          it => it.id == id and it.submission?.status == saved_report(db, id)?.status
+        )
+    }
+  }
+
   earlier = access.contest_before(db, access.insider(db, User.of_staff(director)), open.month)
   hotels = access.competing_hotels(db, director).map((id, hotel) => {
     report = access.report(db, User.of_staff(director), id)

@@ -75,6 +75,12 @@ pub State is saved_state.Stored {
       tx.keeps_rule("a month closes with exactly the figures that were approved", is_as_approved)
     proved require kept_results
 
+    kept_review = tx.keeps_rule(
+      "a month isn't closed while a competing hotel's figures are in review",
+      nobody_is_left_waiting(before, after),
+    )
+    proved require kept_review
+
     // The advice relies on these two, and a closed month couldn't be mended.
     all_fit = closed.all_changes(before.closed, (_, _, row) => {
       row is some(month) and figures_fit(month.contest)
@@ -154,6 +160,18 @@ fn only_published_by_closing(before: State, after: State, tx: saved_state.Tx) ->
     ended = before.open else return false
     is_director(tx) and after.open is none and ended.month.first_day() == day
   })
+}
+
+// Or a hotel would rank last, for good, because nobody had looked at what it sent.
+fn nobody_is_left_waiting(before: State, after: State) -> Bool {
+  after.closed.all_changes(before.closed, (_, _, _) => {
+    before.hotels.all().to_map().all((id, hotel) => hotel.is_retired or not before.is_waiting(id))
+  })
+}
+
+fn State.is_waiting(self, hotel_id: Str) -> Bool {
+  stored = @reports.get(hotel_id) else return false
+  stored.read(private_rows.read_as(hotel_id))?.status == :waiting
 }
 
 fn figures_fit(contest: Contest) -> Bool {

@@ -144,17 +144,30 @@ fn close(edit db: State, month: YearMonth, abbeys_figure: measure.Figure?) {
   end_month(edit db)
 }
 
+// Abbey's figures have been sent back, so nothing is in review.
+fn ready_to_close() -> State {
+  var sample = sample_state()
+  put_report(edit sample, 80, "ann", status: :sent_back)
+  sample
+}
+
+test "a month isn't closed while a competing hotel's figures are in review" {
+  expect not is_allowed("dee", db => close(edit db, february, none))
+}
+
 test "a closed month never changes" {
-  var before = sample_state()
+  var before = ready_to_close()
   publish(edit before, february, 50)
   expect not is_allowed_from(before, "dee", db => close(edit db, february, none))
   expect not is_allowed_from(before, "dee", db => db.closed.remove(february.first_day()))
 }
 
 test "a month is published only when a director closes it" {
-  expect is_only_for_directors(db => close(edit db, february, none))
-  expect not is_allowed("dee", db => publish(edit db, february, none))
-  expect not is_allowed("dee", db => close(edit db, march, none))
+  before = ready_to_close()
+  expect is_allowed_from(before, "dee", db => close(edit db, february, none))
+  expect not is_allowed_from(before, "ann", db => close(edit db, february, none))
+  expect not is_allowed_from(before, "dee", db => publish(edit db, february, none))
+  expect not is_allowed_from(before, "dee", db => close(edit db, march, none))
 }
 
 test "a month closes with exactly the figures that were approved" {
@@ -207,7 +220,7 @@ test "a closed month's figures fit their measures" {
 }
 
 test "a closed month lists no measure twice" {
-  var before = sample_state()
+  var before = ready_to_close()
   before.measures.push(Measure { id: "full", definition: measure.complaints })
   expect not is_allowed_from(before, "dee", db => close(edit db, february, none))
 }
