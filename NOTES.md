@@ -2,6 +2,11 @@
 
 ## Open questions
 - When a measure gets a new name, direction or unit, is it enough that the director approves its figures again? Today that's all it takes, and even mending a typo asks for it. The alternative is that managers have to send them again.
+- Should disabling or demoting a director end the invitations that they sent? Today those still work, even one that makes a director, so whoever removes a director has to check the list of people.
+- Should everyone who had a hand in a report be barred from approving it? Today only the account that sent it last is. So once a colleague has sent it again, a promoted manager can approve their own figures.
+- Should inviting an address that's already invited be refused? Today the new name and job replace the old ones with no warning, which can leave a hotel with no manager.
+- Should a month need two hotels to close, as it does to open? Today, if all the others are retired, one hotel can win it alone.
+- Should a figure be accepted as the tables write it, as in 12,500 or -£3.00? Today those are refused, since a comma may be meant as a decimal point.
 
 ## Rules that always hold
 Who may see and do what:

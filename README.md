@@ -36,7 +36,7 @@ The proofs are about calls that finish without a panic, and they end at the serv
 **Proved for every change that the server can make:**
 - Only a director changes the measures, the hotels or who manages them, opens or closes a month, or approves figures or sends them back.
 - Only a hotel's own manager enters its figures or their note, and only while a month is open.
-- Figures and their note are approved as they were sent, by a director who didn't send them. If either changes, the approval ends. So it does if a figure's measure gets a new name, direction or unit.
+- Figures and their note are approved as they were sent, by a director who wasn't the last to send them. If either changes, the approval ends. So it does if a figure's measure gets a new name, direction or unit.
 - A month is published only when a director closes it, with no competing hotel's figures still in review, and never changes afterward. It holds the measures, each competing hotel's name and town, and exactly their approved figures for those measures.
 
 **Proved for today's calls,** so a new call needs a claim of its own:
@@ -50,8 +50,10 @@ The proofs are about calls that finish without a panic, and they end at the serv
 **Only tested:**
 - That a valid request is accepted, and that visitors and managers are refused a director's calls.
 - That the remaining routes give a rival no hint of a report. Those tests compare every route's replies with and without a sending, an approval or a sending back, and after a close with other notes and unapproved figures.
-- Reading a typed figure and deciding whether it fits, and refusing to cancel a month or save a form from a screen that's out of date.
-- Which month or season is shown by default, the places gained since the month before, a season's names and monthly columns, and the order of rows or advice that tie.
+- Reading a typed figure, deciding whether it fits, and saving it under its own measure.
+- Refusing to cancel a month or save a form from a screen that's out of date.
+- That a month can still be closed after its measures and hotels have changed, and that no approval ends needlessly.
+- Which month or season is shown by default, which month's figures are shown as last time's, the places gained since then, a season's names and monthly columns, and the order of rows or advice that tie.
 - Races, crashes and lost replies, accounts, and that a server which is online prints no link that sets a password.
 - Everything that the page shows, and that it tells the server truly what it showed.
 
