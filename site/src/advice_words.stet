@@ -14,8 +14,7 @@ pub fn describe_chance(chance: Chance) -> Text {
   "{effort(chance)} {outcomes.join(", and ")}"
 }
 
-// Even the worst figure passes a rival that has none. But no other draws level with one that has
-// it.
+// Any figure passes a rival that has none, but only one figure draws level with a rival.
 pub fn describe_target(chance: Chance) -> Text {
   definition = chance.measure.definition
   if chance.target == margins.worst_figure(definition) and chance.drawn_level_with.is_empty() {
