@@ -58,6 +58,8 @@ pub fn Contest.standings(self) -> List<Standing> {
   spec totals = @entrants.map(it => @total_of(it))
   prove rows.map(it => it.id) == @entrants.map(it => it.id)
   prove rows.map(it => it.half_points) == totals
+
+  // A place counts the totals above it, and each row's total is among those.
   prove every row in table { totals.has(row.half_points) }
   prove every a in table {
     every b in table {

@@ -113,6 +113,7 @@ fn approved_contest(db: State, director: Staff) -> Contest {
     Entrant { id, name: hotel.name, town: hotel.town, figures: approved_figures(db, director, id) }
   })
 
+  // The entrants are just the competing hotels, and a Map has no key twice.
   prove every id, hotel in hotels { db.hotels.row(id) == hotel and not hotel.is_retired }
   prove every id: Text {
     if db.hotels.row(id)?.is_retired == false { hotels.has(id) }
