@@ -14,7 +14,7 @@ pub fn invited(name: Str, job: Job = Job {}) -> (TestClient, Text) {
   (signed_in(name), id_of(director, name))
 }
 
-fn id_of(director: TestClient, name: Str) -> Text {
+pub fn id_of(director: TestClient, name: Str) -> Text {
   everyone = director.send(Server.people.list())
   copy (everyone.first_where(it => it.email == "{name}@example.com") else panic("not listed")).id
 }
