@@ -3,8 +3,9 @@ import calls { Edit, ExportCall }
 import server/scenarios { TestClient, anonymous, checkpoint, kill, start }
 import ./account { as_director, mailed_code, signed_in }
 import ./main { play }
-import ./people { Invitation, Job, id_of, invited }
+import ./people { Access, Invitation, Job, id_of, invited }
 import ./reset
+import ./roles { Role }
 
 with scenarios
 
@@ -82,5 +83,117 @@ test "an invitation belongs to whoever sent its latest link" {
     set_removed(dan_id, :disable, true)
     expect not gus_links.any(accepts) and accepts(eves_link)
     expect listed_names() == ["Director", "Dan", "Eve"]
+  })
+}
+
+// ## Drawn runs, against a plain model
+
+// The first director, who is never removed, can invite people too.
+table Deputy | called: Str {
+  first      | "director"
+  dan        | "dan"
+  di         | "di"
+}
+
+type Guest = eve | fay | gus
+
+type Step =
+  | invite(by: Deputy, guest: Guest, role: Role)
+  | send_new_link(by: Deputy, guest: Guest)
+  | accept(guest: Guest)
+  | change_job(guest: Guest)
+  | withdraw(guest: Guest)
+  | remove_or_restore(deputy: Deputy, how: Removal)
+
+// `pending` is who sent their latest link, and its code, until they accept it.
+data Account { role: Role, pending: (Deputy, Text)? = none, is_disabled: Bool = false }
+
+data Model { accounts: Map<Text, Account>, ended_links: List<Text> = [] }
+
+fn Model.is_serving(self, deputy: Deputy) -> Bool {
+  @accounts.get(deputy.called) == Account { role: :director }
+}
+
+fn Model.end_link(edit self, name: Str) {
+  if @accounts.get(name)?.pending is some((_, link)) { @ended_links.push(link) }
+}
+
+fn Model.withdraw(edit self, name: Str) {
+  @end_link(name)
+  _ = @accounts.swap_remove(name)
+}
+
+fn Model.take_step(edit self, step: Step) {
+  me = as_director()
+  match step {
+    :invite(by, guest, role) => {
+      if not @is_serving(by) or @accounts.has(guest.name) { return }
+      link = invite(signed_in(by.called), guest.name, job: Job { role })
+      @accounts[guest.name] = Account { role, pending: (by, link) }
+    }
+    :send_new_link(by, guest) => {
+      if not @is_serving(by) or @accounts.get(guest.name)?.pending is none { return }
+      @end_link(guest.name)
+      @accounts[guest.name].pending = (by, send_new_link(signed_in(by.called), guest.name))
+    }
+    :accept(guest) => {
+      (_, link) = @accounts.get(guest.name)?.pending else return
+      expect accepts(link)
+      @accounts[guest.name].pending = none
+    }
+    :change_job(guest) => {
+      was = @accounts.get(guest.name)?.role else return
+      role = if was is :director { Role.manager } else { Role.director }
+      change = Edit.of(Job { role: was }, Job { role })
+      _ = me.send(Server.people.set_job(id_of(me, guest.name), change))
+      @accounts[guest.name].role = role
+    }
+    :withdraw(guest) => {
+      if @accounts.get(guest.name)?.pending is none { return }
+      me.send(Server.people.withdraw(id_of(me, guest.name)))
+      @withdraw(guest.name)
+    }
+    :remove_or_restore(deputy, how) => {
+      if deputy is :first { return }
+      edit account = @accounts[deputy.called]
+      is_removed = if how is :disable { not account.is_disabled } else { account.role is :director }
+      set_removed(id_of(me, deputy.called), how, is_removed)
+      match how {
+        :disable => account.is_disabled = is_removed
+        :demote => account.role = if is_removed { :manager } else { :director }
+      }
+    }
+  }
+
+  for guest in Guest.all {
+    if @accounts.get(guest.name)?.pending is some((by, _)) and not @is_serving(by) {
+      @withdraw(guest.name)
+    }
+  }
+}
+
+fn Account.access(self) -> Access {
+  if @is_disabled { :disabled } else if @pending is none { :active } else { :invited }
+}
+
+test "a link works just as long as whoever sent it has been an enabled director ever since" (
+  steps: [Step; 24],
+) {
+  set_time_limit(5m)
+  play(() => {
+    for name in ["dan", "di"] { _ = invited(name, job: directing) }
+    var model = Model {
+      accounts: Map.of(Deputy.all, it => (Text(it.called), Account { role: :director })),
+    }
+
+    for step in steps {
+      model.take_step(step)
+      everyone = as_director().send(Server.people.list())
+      expect everyone.map(it => (it.name.lower_ascii(), it.job.role.name, it.access.name)).sorted()
+        == model.accounts.map((name, it) => (copy name, it.role.name, it.access().name)).sorted()
+    }
+
+    expect not model.ended_links.any(accepts)
+    for guest in Guest.all { model.take_step(:accept(guest)) }
   })
 }
