@@ -1,8 +1,7 @@
 # Notes
 
 ## Open questions
-- When a measure gets a new name, direction or unit, is it enough that the director approves its figures again? Today that's all it takes, and even mending a typo asks for it. The alternative is that managers have to send them again.
-- Should disabling or demoting a director end the invitations that they sent? Today those still work, even one that makes a director, so whoever removes a director has to check the list of people.
+- Was a director disabled or demoted in the week before senders were first kept? Their unused links still work until they expire or another director is removed, since nothing says whose they are. If so, withdraw any invitation on the People screen that you don't know.
 - Should everyone who had a hand in a report be barred from approving it? Today only the account that sent it last is. So once a colleague has sent it again, a promoted manager can approve their own figures.
 - Should inviting an address that's already invited be refused? Today the new name and job replace the old ones with no warning, which can leave a hotel with no manager.
 - Should a month need two hotels to close, as it does to open? Today, if all the others are retired, one hotel can win it alone.
@@ -11,6 +10,7 @@
 ## Rules that always hold
 Who may see and do what:
 - A visitor sees only the sign-in form. People join by a director's invitation.
+- An invitation can be accepted only if the director who sent its link has been an enabled director ever since.
 - Only a director chooses the measures, the hotels and their managers, and opens or closes a month.
 - Only a hotel's own manager enters its figures. A director can approve them or send them back, but can't change them.
 - Only a director approves figures, and nobody approves figures that they sent themselves.
@@ -20,7 +20,7 @@ Who may see and do what:
 - A server that's put online as the README describes never prints a link that sets someone's password.
 
 Figures and months:
-- Figures that change have to be approved again. So do those whose note changes, or whose measure gets a new name, direction or unit.
+- Figures that change have to be approved again. So do those whose note changes, or whose measure gets a new name, direction or unit. The director's new approval is enough, and the manager needn't send them again.
 - A director never approves figures, or closes a month, on the strength of a screen that's out of date.
 - Figures can only be entered or decided on while their month is open.
 - A month closes with exactly the figures that were approved.
@@ -56,5 +56,7 @@ Trying it out:
 - Everyone in the league can open any hotel's advice, since it all follows from the table.
 - A hotel may have several managers, who share its report.
 - A director can move a manager, or demote another director, while a month is open, though that person remembers what they saw.
+- Disabling or demoting a director withdraws each of their invitations that hasn't been accepted, and restoring them revives none. An invitation belongs to whoever sent its latest link.
+- An invitation that was saved before senders were kept is withdrawn when any director is disabled or demoted. Someone who is only invited as a director doesn't count as one.
 - A hotel is retired, and never deleted. It keeps its closed months, and its managers lose sight of the league.
 - In a season, a hotel earns nothing for a month that it didn't compete in.

@@ -1,8 +1,9 @@
 // Whose invitation is whose, and when its link stops working.
 import calls { Edit, ExportCall }
+import tasks
 import server/scenarios { TestClient, anonymous, checkpoint, kill, start }
 import ./account { as_director, mailed_code, signed_in }
-import ./main { play }
+import ./main { play, play_forgetting_inviters }
 import ./people { Access, Invitation, Job, id_of, invited }
 import ./reset
 import ./roles { Role }
@@ -83,6 +84,41 @@ test "an invitation belongs to whoever sent its latest link" {
     set_removed(dan_id, :disable, true)
     expect not gus_links.any(accepts) and accepts(eves_link)
     expect listed_names() == ["Director", "Dan", "Eve"]
+  })
+}
+
+test "an invitation whose sender isn't known goes when any director is removed, and only then" {
+  play_forgetting_inviters(() => {
+    (me, (_, dan_id), (_, ann_id)) = (as_director(), invited("Dan", job: directing), invited("Ann"))
+    eves_link = invite(me, "Eve")
+    for name in ["Fay", "Gus"] { _ = invite(me, name, job: directing) }
+    start([])
+    fays_link = send_new_link(me, "Fay")
+
+    // Ann is a manager, and Gus hasn't joined, so neither of them is a director.
+    how = each(Removal.disable, Removal.demote)
+    set_removed(ann_id, :disable, true)
+    set_removed(id_of(me, "Gus"), how, true)
+    expect listed_names() == ["Director", "Dan", "Ann", "Eve", "Fay", "Gus"]
+
+    set_removed(dan_id, how, true)
+    expect listed_names() == ["Director", "Dan", "Ann", "Fay"]
+    expect not accepts(eves_link) and accepts(fays_link)
+  })
+}
+
+test "an invitation that's sent just as its director is removed doesn't outlast them" {
+  play(() => {
+    (me, (dan, dan_id)) = (as_director(), invited("Dan", job: directing))
+    demoting = Server.people.set_job(dan_id, Edit.of(directing, Job {}))
+    how = each(Removal.disable, Removal.demote)
+    replies = simulate(only: [], () => tasks.map_index(2, i => match (i, how) {
+      (0, _) => dan.post_call(inviting("Spare", job: directing))
+      (_, :disable) => me.post_call(Server.people.set_disabled(dan_id, true))
+      (_, :demote) => me.post_call(demoting)
+    }))
+
+    expect replies[1].status() == 200 and listed_names() == ["Director", "Dan"]
   })
 }
 

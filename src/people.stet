@@ -90,7 +90,7 @@ export mutation invite(_: Staff, invitation: Invitation) -> After<Invitation, ()
 
 Invitation is backend.Change {
   fn save(self, director: Staff, edit db: State, edit tx: Tx) {
-    member = password_reset.invite(edit tx, @email, members.as_staff(director), database)
+    member = send_link(director, edit db, edit tx, @email)
     db.names.put(member.id, @name)
     _ = give_job(director, edit db, edit tx, member.id, @job)
   }
@@ -105,10 +105,17 @@ export mutation invite_again(_: Staff, id: Text) -> After<Reminder, ()> {
 }
 
 Reminder is backend.Change {
-  fn save(self, director: Staff, edit _db: State, edit tx: Tx) {
+  fn save(self, director: Staff, edit db: State, edit tx: Tx) {
     email = member_with(tx, @id).name
-    _ = password_reset.invite(edit tx, email, members.as_staff(director), database)
+    _ = send_link(director, edit db, edit tx, email)
   }
+}
+
+// This ends any earlier link, so the invitation is now this director's.
+fn send_link(director: Staff, edit db: State, edit tx: Tx, email: Str) -> members.Member {
+  member = password_reset.invite(edit tx, email, members.as_staff(director), database)
+  db.inviters.put(member.id, director.id)
+  member
 }
 
 // Removes someone who hasn't accepted, which ends their link and frees their address.
@@ -116,6 +123,18 @@ export mutation withdraw(director: Staff, edit db: State, edit tx: Tx, id: Text)
   members.withdraw_invitation(edit tx, id, members.as_staff(director), database)
   db.names.remove(id)
   db.postings.remove(id)
+  db.inviters.remove(id)
+}
+
+// For someone who is being disabled or made a manager, as they were before that. Otherwise a
+// director could come back by a link that they had sent to an address of their own.
+fn withdraw_invitations_of(director: Staff, edit db: State, edit tx: Tx, removed: members.Member) {
+  if removed.role < Role.director.rank or removed.invited { return }
+  for invitee in tx.members.list().items.filter(it => it.invited) {
+    // If the sender isn't known, it may have been them.
+    if db.inviters.get(invitee.id) is some(sender) and sender != removed.id { continue }
+    withdraw(director, edit db, edit tx, invitee.id)
+  }
 }
 
 export mutation set_job(
@@ -125,7 +144,9 @@ export mutation set_job(
   id: Text,
   change: Edit<Job>,
 ) -> Job {
-  job = change.over(job_of(db, member_with(tx, id)))
+  member = member_with(tx, id)
+  job = change.over(job_of(db, member))
+  if job.role is :manager { withdraw_invitations_of(director, edit db, edit tx, member) }
   give_job(director, edit db, edit tx, id, job)
 }
 
@@ -149,12 +170,13 @@ fn give_job(director: Staff, edit db: State, edit tx: Tx, id: Str, job: Job) -> 
 // For someone who has left. They're signed out and can't sign in, and their rows stay.
 export mutation set_disabled(
   director: Staff,
-  edit _db: State,
+  edit db: State,
   edit tx: Tx,
   id: Text,
   is_disabled: Bool,
 ) {
   if is_disabled {
+    withdraw_invitations_of(director, edit db, edit tx, member_with(tx, id))
     members.disable(edit tx, id, members.as_staff(director), database)
   } else {
     members.enable(edit tx, id, members.as_staff(director), database)

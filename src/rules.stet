@@ -9,10 +9,14 @@ pub State is saved_state.Stored {
 
   fn rules(before: State, after: State, edit tx: saved_state.Tx) {
     // A new table won't compile until it's listed here.
-    State { names, hotels: _, postings: _, measures: _, open, reports, closed } = after
+    State { names, hotels: _, postings: _, measures: _, open, reports, closed, inviters } = after
 
     only_own_name = names.all_changes(before.names, (user_id, _, _) => user_id == tx.user_id)
     tx.guard_rule("only a director sets someone else's name", only_own_name or is_director(tx))
+
+    // The rules can't see which accounts have changed, so this looks at every invitation.
+    are_backed = inviters.all().values().all(id => is_enabled_director(tx.members.get(id)))
+    tx.guard_rule("an invitation lasts only while its sender is an enabled director", are_backed)
 
     may_set_up = is_director(tx) or has_same_setup(before, after)
     kept_setup = tx.keeps_rule("only a director sets up the league", may_set_up)
@@ -97,6 +101,10 @@ pub State is saved_state.Stored {
 }
 
 fn is_director(tx: saved_state.Tx) -> Bool { tx.role >= Role.director.rank }
+
+fn is_enabled_director(account: members.Member?) -> Bool {
+  account is some(member) and member.role >= Role.director.rank and not member.disabled
+}
 
 fn has_same_setup(before: State, after: State) -> Bool {
   after.hotels.all_changes(before.hotels, (_, _, _) => false)

@@ -42,6 +42,10 @@ pub type State {
   pub open: OpenMonth? = none,
   pub reports: store.Table<Text, Private<Report>> = store.Table(),  // by hotel id
   pub closed: store.Table<Date, ClosedMonth> = store.Table(),       // by the month's first day
+
+  // The director who sent the latest link, by the id of someone who hasn't accepted yet. An
+  // invitation that's older than this table has no row.
+  pub inviters: store.Table<Text, Text> = store.Table(),
 }
 
 pub State is store.Tables

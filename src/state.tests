@@ -50,6 +50,15 @@ test "only a director sets up the league" {
   expect is_only_for_directors(db => db.hotels.put("abbey", Hotel { name: "Ritz", town: "York" }))
 }
 
+// A test's Tx has no accounts, so to this rule even Dee has left.
+test "an invitation lasts only while its sender is an enabled director" {
+  expect not is_allowed("dee", db => db.inviters.put("eve", "dee"))
+  dan = members.Member { id: "dan", name: "dan@example.com", role: Role.director.rank }
+  expect is_enabled_director(dan)
+  expect not is_enabled_director(members.Member { ..dan, disabled: true })
+  expect not is_enabled_director(members.Member { ..dan, role: Role.manager.rank })
+}
+
 test "only a director opens or closes a month" {
   expect is_only_for_directors(db => {
     db.open = OpenMonth { month: february, due: february.last_day() }
