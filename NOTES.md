@@ -57,6 +57,7 @@ Trying it out:
 - A hotel may have several managers, who share its report.
 - A director can move a manager, or demote another director, while a month is open, though that person remembers what they saw.
 - Disabling or demoting a director withdraws each of their invitations that hasn't been accepted, and restoring them revives none. An invitation belongs to whoever sent its latest link.
+- The People screen names those whose invitations went that way, to every director, until they're invited again or a director dismisses the notice.
 - An invitation that was saved before senders were kept is withdrawn when any director is disabled or demoted. Someone who is only invited as a director doesn't count as one.
 - A hotel is retired, and never deleted. It keeps its closed months, and its managers lose sight of the league.
 - In a season, a hotel earns nothing for a month that it didn't compete in.

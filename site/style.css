@@ -12,6 +12,7 @@
 .brand svg { color: var(--brass); background: var(--night) }
 .stats { margin-bottom: 1rem }
 p.alert { max-width: none }
+.withdrawn { overflow-wrap: anywhere }
 th, th button { white-space: normal }
 td.wrap { overflow-wrap: anywhere }
 .row-buttons { display: flex; justify-content: end; gap: 0.25rem }

@@ -1,12 +1,17 @@
 // Whose invitation is whose, and when its link stops working.
 import calls { Edit, ExportCall }
 import tasks
+import test_tabs { css }
+import server/rules
+import server/saved_state
 import server/scenarios { TestClient, anonymous, checkpoint, kill, start }
 import ./account { as_director, mailed_code, signed_in }
-import ./main { play, play_forgetting_inviters }
+import ./hotels { add_hotel }
+import ./main { mail_relay, play, with_director }
 import ./people { Access, Invitation, Job, id_of, invited }
 import ./reset
 import ./roles { Role }
+import ./state { database }
 
 with scenarios
 
@@ -75,6 +80,38 @@ test "removing a director withdraws their invitations for good, and nobody else'
   })
 }
 
+test "the screen names whose invitations were withdrawn, until they're invited again or dismissed"
+    with test_tabs {
+  play(() => {
+    (me, (dan, _)) = (as_director(), invited("Dan", job: directing))
+    _ = invite(dan, "Spare", job: directing)
+    _ = invite(dan, "Eve", job: Job { hotel_id: add_hotel(me, "Abbey") })
+    expect accepts(invite(dan, "Fay"))
+    _ = invite(me, "Gus")
+    tab = me.open_tab("/people")
+    expect tab.count(css(".withdrawn")) == 0
+    tab.click("Options for Dan")
+    if each(Removal.disable, Removal.demote) is :disable {
+      tab.click("Disable account")
+    } else {
+      tab.click("Change job")
+      tab.type("Their role", "General manager")
+      tab.click("Save")
+    }
+
+    spare = "Spare (Spare@example.com), Regional director"
+    expect tab.texts(css(".withdrawn li")) == ["Eve (Eve@example.com), Manager of Abbey", spare]
+    expect tab.is_focused(css(".withdrawn"))
+    expect tab.texts(css("tbody td:first-child")) == ["Dan", "Director", "Fay", "Gus"]
+
+    _ = invite(me, "EVE")
+    tab.reload()
+    expect tab.texts(css(".withdrawn li")) == [spare]
+    tab.click("Dismiss")
+    expect tab.count(css(".withdrawn")) == 0
+  })
+}
+
 test "an invitation belongs to whoever sent its latest link" {
   play(() => {
     (me, (dan, dan_id)) = (as_director(), invited("Dan", job: directing))
@@ -85,6 +122,23 @@ test "an invitation belongs to whoever sent its latest link" {
     expect not gus_links.any(accepts) and accepts(eves_link)
     expect listed_names() == ["Director", "Dan", "Eve"]
   })
+}
+
+// Like `play`, but a restart leaves the invitations as they were saved before senders were kept.
+fn play_forgetting_inviters(scene: fn()) {
+  settings = mail_relay()
+  scenarios.run(forget_inviters_and_serve, settings: with_director(settings), scene)
+}
+
+fn forget_inviters_and_serve() -> u8 {
+  forget_inviters() catch e { panic("the senders couldn't be forgotten: {e}") }
+  main.main()
+}
+
+fn forget_inviters() {
+  with saved_state.Store = database.open(state.store_options) {
+    database.change(rules.no_caller(), (db, _) => db.inviters.clear())
+  }
 }
 
 test "an invitation whose sender isn't known goes when any director is removed, and only then" {

@@ -1,5 +1,4 @@
 // Scenes run the real main on a simulated network, disk and clock.
-import server/rules
 import server/scenarios
 import ./account { as_director }  // so that stet eval has it
 import ./screens { busy_league }  // and this
@@ -7,7 +6,7 @@ import ./screens { busy_league }  // and this
 // Starts the server and runs a scene. Put any settings that the server needs here, as in "LIMIT=5".
 pub fn play(scene: fn()) { play_with(mail_relay(), scene) }
 
-fn mail_relay() -> List<Text> {
+pub fn mail_relay() -> List<Text> {
   [
     "SMTP={scenarios.mail_relay_address("smtp")}",
     "MAIL_FROM=app@example.com",
@@ -20,25 +19,8 @@ pub fn play_with(settings: [Text], scene: fn()) {
   scenarios.run(main, settings: with_director(settings), scene)
 }
 
-fn with_director(settings: [Text]) -> List<Str> {
+pub fn with_director(settings: [Text]) -> List<Str> {
   var all: List<Str> = ["ADMIN_EMAIL=director@example.com", "ADMIN_PASSWORD=a-password"]
   for setting in settings { all.push(setting) }
   all
-}
-
-// Like `play`, but a restart leaves the invitations as they were saved before senders were kept.
-pub fn play_forgetting_inviters(scene: fn()) {
-  settings = mail_relay()
-  scenarios.run(forget_inviters_and_serve, settings: with_director(settings), scene)
-}
-
-fn forget_inviters_and_serve() -> u8 {
-  forget_inviters() catch e { panic("the senders couldn't be forgotten: {e}") }
-  main()
-}
-
-fn forget_inviters() {
-  with saved_state.Store = database.open(state.store_options) {
-    database.change(rules.no_caller(), (db, _) => db.inviters.clear())
-  }
 }

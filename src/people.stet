@@ -5,6 +5,7 @@
 // read what's private to them. People choose their own passwords, by a link that's mailed to them.
 import calls { Edit }
 import fields
+import unicode
 import server/backend { After, Staff, Tx }
 import server/members
 import server/password_reset
@@ -92,6 +93,7 @@ Invitation is backend.Change {
   fn save(self, director: Staff, edit db: State, edit tx: Tx) {
     member = send_link(director, edit db, edit tx, @email)
     db.names.put(member.id, @name)
+    db.withdrawn.remove(unicode.lower(@email))
     _ = give_job(director, edit db, edit tx, member.id, @job)
   }
 }
@@ -133,8 +135,21 @@ fn withdraw_invitations_of(director: Staff, edit db: State, edit tx: Tx, removed
   for invitee in tx.members.list().items.filter(it => it.invited) {
     // If the sender isn't known, it may have been them.
     if db.inviters.get(invitee.id) is some(sender) and sender != removed.id { continue }
+    Person { name, email, job_title, .. } = describe(db, director, invitee)
+    db.withdrawn.put(unicode.lower(email), Withdrawn { name, email, job_title })
     withdraw(director, edit db, edit tx, invitee.id)
   }
+}
+
+pub type Withdrawn = state.Withdrawn
+
+export query list_withdrawn(_director: Staff, db: State) -> List<Withdrawn> {
+  db.withdrawn.all().values()
+}
+
+// This takes the addresses that the screen showed, so that nobody is dismissed unseen.
+export mutation dismiss_withdrawn(_director: Staff, edit db: State, emails: List<Text>) {
+  for email in emails { db.withdrawn.remove(unicode.lower(email)) }
 }
 
 export mutation set_job(

@@ -9,7 +9,17 @@ pub State is saved_state.Stored {
 
   fn rules(before: State, after: State, edit tx: saved_state.Tx) {
     // A new table won't compile until it's listed here.
-    State { names, hotels: _, postings: _, measures: _, open, reports, closed, inviters } = after
+    State {
+      names,
+      hotels: _,
+      postings: _,
+      measures: _,
+      open,
+      reports,
+      closed,
+      inviters,
+      withdrawn: _,
+    } = after
 
     only_own_name = names.all_changes(before.names, (user_id, _, _) => user_id == tx.user_id)
     tx.guard_rule("only a director sets someone else's name", only_own_name or is_director(tx))
@@ -109,6 +119,7 @@ fn is_enabled_director(account: members.Member?) -> Bool {
 fn has_same_setup(before: State, after: State) -> Bool {
   after.hotels.all_changes(before.hotels, (_, _, _) => false)
     and after.postings.all_changes(before.postings, (_, _, _) => false)
+    and after.withdrawn.all_changes(before.withdrawn, (_, _, _) => false)
     and after.measures == before.measures
 }
 

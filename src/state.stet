@@ -2,6 +2,7 @@
 // the reply is sent. rules.stet says how they may change, and access.stet who may see them.
 part rules
 
+import json { Json }
 import time { Date, YearMonth }
 import server/members
 import server/private_rows { Private }
@@ -34,6 +35,13 @@ pub data Report {
 // This has its own copy of the measures and the hotels' names, so later edits leave it alone.
 pub data ClosedMonth { contest: Contest, closed_at: Moment }
 
+// An invitation that ended when a director was removed. The directors are told of it until they
+// invite that address again, or dismiss it.
+pub data Withdrawn { name: Name, email: Text, job_title: Text }
+
+// A director may see all of one.
+pub Withdrawn is Json
+
 pub type State {
   pub names: store.Table<Text, Name> = store.Table(),     // by user id
   pub hotels: store.Table<Text, Hotel> = store.Table(),   // by id
@@ -46,6 +54,7 @@ pub type State {
   // The director who sent the latest link, by the id of someone who hasn't accepted yet. An
   // invitation that's older than this table has no row.
   pub inviters: store.Table<Text, Text> = store.Table(),
+  pub withdrawn: store.Table<Text, Withdrawn> = store.Table(),  // by address, in lower case
 }
 
 pub State is store.Tables

@@ -46,6 +46,8 @@ fn is_only_for_directors(make_edit: fn(edit State)) -> Bool {
 test "only a director sets up the league" {
   expect is_only_for_directors(db => db.names.put("bo", "Bo"))
   expect is_only_for_directors(db => db.measures.clear())
+  eve = Withdrawn { name: "Eve", email: "eve@example.com", job_title: "Regional director" }
+  expect is_only_for_directors(db => db.withdrawn.put(eve.email, eve))
   expect is_only_for_directors(db => db.postings.put("ann", "bridge"))
   expect is_only_for_directors(db => db.hotels.put("abbey", Hotel { name: "Ritz", town: "York" }))
 }

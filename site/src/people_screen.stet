@@ -4,12 +4,13 @@ import extra/data_table
 import widgets/menus
 import widgets/toasts
 import ../../src/hotels
-import ../../src/people { Person }
+import ../../src/people { Person, Withdrawn }
 import ./job_forms { InvitationForm, JobForm }
 import ./layout { Shell }
 
 view PeopleScreen() at "/people" in Shell {
   live everyone = await Server.people.list()
+  live withdrawn = await Server.people.list_withdrawn()
   live all_hotels = await Server.hotels.list()
   live columns = [
     data_table.column("name", "Name", cell_class: "wrap"),
@@ -35,6 +36,9 @@ view PeopleScreen() at "/people" in Shell {
       <Icon name={icons.user_plus}/>"Invite someone"
     </button>
   </header>
+  if not @withdrawn.is_empty() {
+    <WithdrawnNotice key={@withdrawn.size} withdrawn={@withdrawn}/>
+  }
   <data_table.Table table={@table} label="People">
     view cell(person, field) {
       match field {
@@ -58,6 +62,27 @@ view PeopleScreen() at "/people" in Shell {
   if @everyone.first_where(it => it.id == @editing_id) is some(person) {
     <JobForm person={person} all_hotels={@all_hotels} on.close={@editing_id = none}/>
   }
+}
+
+view WithdrawnNotice(withdrawn: [Withdrawn]) {
+  // The focus brings it into sight from far down a long list.
+  <div class="alert warning stack withdrawn" role="alert" tabindex="-1" autofocus>
+    <p>
+      "These invitations were withdrawn when a director was disabled or demoted. "
+      "Invite again anyone who should still join."
+    </p>
+    <ul>
+      for it in withdrawn key it.email { <li>"{it.name} ({it.email}), {it.job_title}"</li> }
+    </ul>
+    <div>
+      <button
+        class="small"
+        on.click={await Server.people.dismiss_withdrawn(withdrawn.map(it => it.email))}
+      >
+        "Dismiss"
+      </button>
+    </div>
+  </div>
 }
 
 view PersonMenu(person: Person, on.open) {
