@@ -5,8 +5,8 @@ import ../share/measure { Definition, occupancy }
 import ./hotels { Details }
 import ./main { play }
 import ./measures
-import ./people { Job }
-import ./scenes { empty_rooms, february, league_in, league_with_history, march }
+import ./people { Job, invited }
+import ./scenes { League, Manager, empty_rooms, february, league_in, league_with_history, march }
 
 test "a director reads figures, sends them back, and approves the correction"
     with scenarios, test_tabs {
@@ -173,10 +173,61 @@ test "nobody approves their own figures, even after a promotion" with scenarios 
     league.ann.send([80, 8, 2])
     approval = league.approving(league.ann)
     expect league.ann.client.send(approval) fails e and e.kind is :forbidden
-    promotion = Edit.of(Job { hotel_id: league.ann.hotel_id }, Job { role: :director })
-    _ = league.director.send(Server.people.set_job(league.ann.id, promotion))
+    promote(league, league.ann)
     expect league.ann.client.send(approval) fails e
       and e.message.starts_with("You sent these figures")
+  })
+}
+
+fn second_manager(first: Manager, name: Str) -> Manager {
+  (client, id) = invited(name, job: Job { hotel_id: first.hotel_id })
+  Manager { client, id, hotel_id: first.hotel_id }
+}
+
+fn promote(league: League, manager: Manager) {
+  promotion = Edit.of(Job { hotel_id: manager.hotel_id }, Job { role: :director })
+  _ = league.director.send(Server.people.set_job(manager.id, promotion))
+}
+
+test "whoever sent any version of a report can't approve it, until the next month" with scenarios {
+  play(() => {
+    league = league_in(february)
+    (ann, bob) = (league.ann, second_manager(league.ann, "bob"))
+    ann.send([80])
+    if each(false, true) {
+      bob.send([80])
+    } else {
+      league.director.send(Server.review.send_back(league.submission(ann), "Too low"))
+      bob.send([81])
+    }
+
+    league.cy.send([70])
+    promote(league, ann)
+    expect ann.client.send(league.approving(ann)) fails e
+      and e.message.ends_with("another director has to approve them.")
+    expect bob.report().status == :waiting
+    ann.client.send(league.approving(league.cy))
+    league.director.send(league.approving(ann))
+    league.close()
+
+    league.open(march)
+    bob.send([82])
+    ann.client.send(league.approving(ann))
+    expect bob.report().status == :approved
+  })
+}
+
+test "sending approved figures again bars that sender too, who can still send them back"
+    with scenarios {
+  play(() => {
+    league = league_in(february)
+    bob = second_manager(league.ann, "bob")
+    league.enter(league.ann, [80])
+    bob.send([80])
+    expect bob.report().status == :approved
+    promote(league, bob)
+    bob.client.send(Server.review.send_back(league.submission(bob), "Let me look"))
+    expect bob.client.send(league.approving(bob)) fails e and e.kind is :forbidden
   })
 }
 
