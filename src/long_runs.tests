@@ -2,9 +2,11 @@
 import calls { Edit, Seen }
 import server/scenarios
 import ../share/measure { Definition, Figure }
+import ./closing
 import ./hotels
 import ./main { play }
 import ./measures
+import ./people { Job }
 import ./reports { Status }
 import ./review
 import ./scenes { League, Manager, february, league_in }
@@ -158,5 +160,63 @@ test "whatever happens while a month is open, it closes with just the approved f
     table = league.director.send(Server.tables.of_month(february)) else panic("it didn't close")
     expect Map.of(table.standings, row => (copy row.id, row.scores.map(it => it.figure)))
       == expected
+  })
+}
+
+// ## Who may approve
+
+type Act = send_low | send_high | approve | send_back
+
+data Turn { person: Slot, is_abbey: Bool, act: Act }
+
+// Each person is given whichever job their turn needs.
+fn appointed(league: League, person: Slot, job: Job) -> Manager {
+  chosen = managers_of(league)[person]
+  listed = league.director.send(Server.people.list()).first_where(it => it.id == chosen.id)
+  was = listed?.job else panic("nobody leaves")
+  _ = league.director.send(Server.people.set_job(chosen.id, Edit.of(was, job)))
+  chosen
+}
+
+// `sent` has who has sent which hotel's report this month.
+fn take_turn(league: League, edit sent: Set<(Slot, Bool)>, turn: Turn) {
+  Turn { person, is_abbey, act } = turn
+  hotel = if is_abbey { league.ann } else { league.bo }
+  if act is :send_low | :send_high {
+    sender = appointed(league, person, Job { hotel_id: hotel.hotel_id })
+    sender.send([if act is :send_low { 80 } else { 81 }])
+    sent.add((person, is_abbey))
+    return
+  }
+
+  if not sent.any(it => it.1 == is_abbey) { return }
+  decider = appointed(league, person, Job { role: :director }).client
+  if act is :send_back {
+    decider.send(Server.review.send_back(league.submission(hotel), "No"))
+  } else if sent.has((person, is_abbey)) {
+    expect decider.send(league.approving(hotel)) fails e and e.kind is :forbidden
+  } else {
+    decider.send(league.approving(hotel))
+  }
+}
+
+test "an approval is refused just if that director has sent the hotel's report this month" (
+  months: [[Turn; 10]; 2],
+) with scenarios {
+  set_time_limit(5m)
+  play(() => {
+    league = league_in(february)
+    for turns in months {
+      var sent = Set<(Slot, Bool)>()
+      for turn in turns { take_turn(league, edit sent, turn) }
+      for person in 0..3 {
+        for is_abbey in [true, false] {
+          take_turn(league, edit sent, Turn { person, is_abbey, act: :approve })
+        }
+      }
+
+      league.director.send(Server.closing.cancel(Seen.of(league.desk())))
+      league.open(february)
+    }
   })
 }
