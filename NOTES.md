@@ -2,7 +2,6 @@
 
 ## Open questions
 - Was a director disabled or demoted in the week before senders were first kept? Their unused links still work until they expire or another director is removed, since nothing says whose they are. If so, withdraw any invitation on the People screen that you don't know.
-- Should everyone who had a hand in a report be barred from approving it? Today only the account that sent it last is. So once a colleague has sent it again, a promoted manager can approve their own figures.
 - Should inviting an address that's already invited be refused? Today the new name and job replace the old ones with no warning, which can leave a hotel with no manager.
 - Should a month need two hotels to close, as it does to open? Today, if all the others are retired, one hotel can win it alone.
 - Should a figure be accepted as the tables write it, as in 12,500 or -£3.00? Today those are refused, since a comma may be meant as a decimal point.
@@ -13,7 +12,7 @@ Who may see and do what:
 - An invitation can be accepted only if the director who sent its link has been an enabled director ever since.
 - Only a director chooses the measures, the hotels and their managers, and opens or closes a month.
 - Only a hotel's own manager enters its figures. A director can approve them or send them back, but can't change them.
-- Only a director approves figures, and nobody approves figures that they sent themselves.
+- Only a director approves figures, and nobody approves a report that they sent any version of in that month.
 - A manager sees a rival's figures only after the director closes the month, and then only approved ones. Notes between a manager and the director are never shown to a rival.
 - A person manages one hotel at a time.
 - A manager who has no hotel in the league sees nothing of it.
@@ -43,6 +42,7 @@ Trying it out:
 - A director can open any month that has begun (in UTC) and hasn't been closed, once there's a measure and two hotels. The page offers the last two years.
 - The due date is only a reminder. Late figures are accepted until the month is closed.
 - A decision on a hotel's figures is refused if, since the director's screen was drawn, the report or the measures have changed, or the hotel has been renamed or retired.
+- Sending a report bars you from approving it until the month is closed or canceled, even if you only repeated figures that stood approved. You can still send it back. Of those who sent a report before senders were kept, only the last is barred.
 - A manager's figures are refused once if, since they began typing, a measure has been added, removed or moved, or has a new name, direction or unit. What they typed stays.
 - A month can't be closed while figures are in review, or if none are approved. Figures that were sent back and not corrected count as missing. It can be closed before its last day, after a warning.
 - Closing a month deletes its notes and its unapproved figures. Canceling one deletes all that was sent, and it can be opened again.

@@ -37,9 +37,9 @@ pub fn check_manages(db: State, tx: Tx, hotel_id: Str) {
 
 // A manager may have been promoted since they sent their figures.
 pub fn check_may_approve(tx: Tx, sent: Report) {
-  if sent.sent_by == tx.user_id {
+  if sent.sent_by == tx.user_id or sent.senders.has(tx.user_id) {
     fail calls.forbidden(
-      "You sent these figures yourself, so another director has to approve them."
+      "You sent these figures or an earlier version of them, so another director has to approve them."
     )
   }
 }

@@ -6,6 +6,7 @@ import server/private_rows { Private }
 import ../share/measure { Figure, Figures, Meaning, Measure }
 import ./access
 import ./months
+import ./review
 import ./state { Report, State }
 
 pub type Note = state.Note
@@ -73,6 +74,9 @@ export mutation send(
   change: Edit<Sheet>,
 ) -> Sheet {
   claim db.differs_only_in_report(old db, hotel_id)
+  claim if succeeds {
+    review.saved_report(db, hotel_id)?.senders.has(tx.user_id) == true
+  }
 
   access.check_manages(db, tx, hotel_id)
   _ = months.open_month(db, month)
@@ -80,14 +84,17 @@ export mutation send(
   saved_sheet = sheet_of(db.measures, saved)
   sheet = change.over(saved_sheet)
   figures = checked_figures(db.measures, sheet)
-  report = Report { figures, note: sheet.note, sent_by: tx.user_id, sent_at: tx.now }
+  var report = Report { figures, note: sheet.note, sent_by: tx.user_id, sent_at: tx.now }
   tidied = sheet_of(db.measures, report)
-
-  // Sending the same figures again mustn't cost a hotel its approval.
-  if tidied != saved_sheet or saved?.status != :approved {
-    db.reports.put(hotel_id, Private(hotel_id, report))
+  if saved is some(earlier) {
+    // Sending the same figures again mustn't cost a hotel its approval.
+    if tidied == saved_sheet and earlier.status is :approved { report = earlier }
+    report.senders = earlier.senders
+    report.senders.add(earlier.sent_by)
   }
 
+  report.senders.add(tx.user_id)
+  db.reports.put(hotel_id, Private(hotel_id, report))
   tidied
 }
 

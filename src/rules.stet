@@ -42,6 +42,10 @@ pub State is saved_state.Stored {
     )
     proved require kept_figures
 
+    kept_senders =
+      tx.keeps_rule("a report remembers everyone who has sent it", senders_are_kept(before, after))
+    proved require kept_senders
+
     kept_approvals = tx.keeps_rule(
       "figures and their note are approved as they were sent, by a director who didn't send them",
       only_fair_approvals(before, after, tx),
@@ -127,15 +131,29 @@ fn only_own_figures(before: State, after: State, tx: saved_state.Tx) -> Bool {
   after.reports.all_changes(before.reports, (hotel_id, old_row, new_row) => {
     report = unsealed(new_row) else return true
     is_manager = not is_director(tx) and before.hotel_of(tx.user_id) == hotel_id
-    is_as_sent(report, unsealed(old_row)) or (is_manager and report.sent_by == tx.user_id)
+    is_as_sent(report, unsealed(old_row))
+      or (is_manager and (report.sent_by == tx.user_id or is_repeat(report, unsealed(old_row))))
   })
+}
+
+fn senders_are_kept(before: State, after: State) -> Bool {
+  after.reports.all_changes(before.reports, (hotel_id, old_row, new_row) => {
+    stored = old_row else return true
+    earlier = stored.read(private_rows.read_as(hotel_id)) else return true
+    report = unsealed(new_row) else return true
+    has_sent(earlier.sent_by, report) and earlier.senders.all(id => has_sent(id, report))
+  })
+}
+
+fn has_sent(user_id: Str, report: Report) -> Bool {
+  report.sent_by == user_id or report.senders.has(user_id)
 }
 
 fn only_fair_approvals(before: State, after: State, tx: saved_state.Tx) -> Bool {
   after.reports.all_changes(before.reports, (_, old_row, new_row) => {
     report = unsealed(new_row) else return true
-    if report.status is not :approved { return true }
-    is_director(tx) and report.sent_by != tx.user_id and is_as_sent(report, unsealed(old_row))
+    if report.status is not :approved or is_repeat(report, unsealed(old_row)) { return true }
+    is_director(tx) and not has_sent(tx.user_id, report) and is_as_sent(report, unsealed(old_row))
   })
 }
 
@@ -157,9 +175,11 @@ fn means_the_same(then: Definition, now: Definition) -> Bool {
 
 // A manager's only effect on a decision is to put their own hotel's report back in review.
 fn only_directors_decide(before: State, after: State, tx: saved_state.Tx) -> Bool {
-  is_director(tx) or after.reports.all_changes(before.reports, (hotel_id, _, new_row) => {
+  is_director(tx) or after.reports.all_changes(before.reports, (hotel_id, old_row, new_row) => {
     report = unsealed(new_row) else return false
-    before.hotel_of(tx.user_id) == hotel_id and report.status is :waiting and report.reply == ""
+    is_reopened = report.status is :waiting and report.reply == ""
+    before.hotel_of(tx.user_id) == hotel_id
+      and (is_reopened or is_repeat(report, unsealed(old_row)))
   })
 }
 
@@ -210,6 +230,11 @@ fn unsealed(row: Private<Report>?) -> Report? {
 // Only the director's decision may differ, so this also covers any field that's added later.
 fn is_as_sent(report: Report, earlier: Report?) -> Bool {
   earlier is some(sent) and report == Report { ..sent, status: report.status, reply: report.reply }
+}
+
+// Sending approved figures again leaves them and the decision alone, and only adds a sender.
+fn is_repeat(report: Report, earlier: Report?) -> Bool {
+  earlier is some(sent) and report == Report { ..sent, senders: report.senders }
 }
 
 // Whether this has the league's measures, each competing hotel once, and just their approved

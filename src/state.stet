@@ -30,6 +30,10 @@ pub data Report {
   sent_at: Moment,
   status: Status = :waiting,
   reply: Note = "",
+
+  // Everyone who has sent any version of it. A report that's older than this field has nobody
+  // here, so `sent_by` counts too.
+  senders: Set<Text> = Set(),
 }
 
 // This has its own copy of the measures and the hotels' names, so later edits leave it alone.

@@ -1,6 +1,10 @@
 // These tests break each rule in `State.rules` on purpose. The mutations never do, so nothing else
 // would notice if a rule were weakened or removed.
+import calls
+import server/backend
 import ../share/measure { occupancy }
+import ./access
+import ./reports
 import ./scenes { due, february, march }
 
 // February is open. Ann manages Abbey and has sent its figures, and Bo manages Bridge.
@@ -83,6 +87,52 @@ test "figures are approved as they were sent, by a director who didn't send them
   expect not is_allowed_from(before, "ann", db => put_report(edit db, 90, "ann", status: :approved))
   put_report(edit before, 80, "dee")
   expect not is_allowed_from(before, "dee", db => put_report(edit db, 80, "dee", status: :approved))
+}
+
+test "a report remembers everyone who has sent it, and none of them approves it" {
+  var before = sample_state()
+  edit_report(edit before, it => it.senders.add("dee"))
+  expect not is_allowed_from(before, "dee", db => edit_report(edit db, it => {
+    it.status = :approved
+  }))
+
+  expect is_allowed_from(before, "dee", db => edit_report(edit db, it => {
+    it.status = :sent_back
+  }))
+
+  expect not is_allowed_from(before, each("ann", "dee"), db => put_report(edit db, 80, "ann"))
+
+  var shared = sample_state()
+  shared.postings.put("bo", "abbey")
+  expect not is_allowed_from(shared, "bo", db => put_report(edit db, 81, "bo"))
+}
+
+test "only a hotel's own manager joins the senders of its approved figures, and changes no more" {
+  var before = sample_state()
+  before.postings.put("al", "abbey")
+  put_report(edit before, 80, "ann", status: :approved)
+  sender = each("al", "bo", "dee")
+  expect is_allowed_from(before, sender, db => edit_report(edit db, it => it.senders.add(sender)))
+    == (sender == "al")
+  expect not is_allowed_from(before, sender, db => edit_report(edit db, it => {
+    it.senders.add(sender)
+    it.figures["full"] = 81
+  }))
+}
+
+// The sample's report has no `senders`, like one that was saved before they were kept.
+test "an older report's last sender is barred, even once a colleague has sent it again" {
+  var db = sample_state(), tx = saved_state.fake_tx("bo", Moment.epoch())
+  db.postings.put("bo", "abbey")
+  if each(false, true) {
+    bo = backend.fake_user("bo")
+    shown = reports.mine(bo, db)?.sheet else panic("February is open")
+    _ = reports.send(bo, edit db, edit tx, "abbey", february, calls.Edit.of(shown, shown))
+  }
+
+  report = unsealed(db.reports.get("abbey")) else panic("Abbey has sent nothing")
+  as_ann = saved_state.fake_tx("ann", Moment.epoch(), Role.director.rank)
+  expect access.check_may_approve(as_ann, report) fails _
 }
 
 test "a note is approved as it was sent, and only its hotel's manager changes it" {
