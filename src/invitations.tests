@@ -4,7 +4,7 @@ import tasks
 import test_tabs { css }
 import server/rules
 import server/saved_state
-import server/scenarios { TestClient, anonymous, checkpoint, kill, start }
+import server/scenarios { TestClient, anonymous, checkpoint, kill, start, wait }
 import ./account { as_director, mailed_code, signed_in }
 import ./hotels { add_hotel }
 import ./main { mail_relay, play, with_director }
@@ -173,6 +173,43 @@ test "an invitation that's sent just as its director is removed doesn't outlast 
     }))
 
     expect replies[1].status() == 200 and listed_names() == ["Director", "Dan"]
+  })
+}
+
+test "an address that's already invited is refused, and its first link still works" with test_tabs {
+  play(() => {
+    me = as_director()
+    abbey = add_hotel(me, "Abbey")
+    link = invite(me, "Cat", job: Job { hotel_id: abbey })
+    (tab, since) = (me.open_tab("/people"), checkpoint())
+    tab.click("Invite someone")
+    tab.type("Their name", "Other")
+    tab.type("Their email", "CAT@example.com")
+    tab.type("Their role", "Regional director")
+    tab.click("Send invitation")
+    expect listed_names() == ["Director", "Cat"]
+    expect tab.texts(css("dialog .field-error")) == [already_invited]
+
+    wait(1m)
+    expect since.outgoing_calls("MAIL").is_empty() and accepts(link)
+    expect signed_in("Cat").send(Server.account.me())
+      == account.Me { name: "Cat", role: :manager, hotel_id: abbey }
+  })
+}
+
+const already_invited =
+  "That address is already invited. Use “Send a new link” or “Change job” in their row of the list."
+
+test "an expired invitation still holds its address, and a withdrawn one doesn't" {
+  play(() => {
+    (name, respelled) = each(("cat", "CAT"), ("éva", "ÉVA"))
+    as_director().send(inviting(name))
+    wait(200h)
+    me = as_director()
+    expect me.send(inviting(respelled, job: directing)) fails e and e.message == already_invited
+    me.send(Server.people.withdraw(id_of(me, name)))
+    me.send(inviting(respelled, job: directing))
+    expect listed_names() == ["Director", respelled]
   })
 }
 
