@@ -254,7 +254,13 @@ fn Model.take_step(edit self, step: Step) {
   me = as_director()
   match step {
     :invite(by, guest, role) => {
-      if not @is_serving(by) or @accounts.has(guest.name) { return }
+      if not @is_serving(by) { return }
+      if @accounts.has(guest.name) {
+        again = inviting(guest.name.upper_ascii(), job: Job { role })
+        expect signed_in(by.called).send(again) fails e and e.kind is :invalid
+        return
+      }
+
       link = invite(signed_in(by.called), guest.name, job: Job { role })
       @accounts[guest.name] = Account { role, pending: (by, link) }
     }

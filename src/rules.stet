@@ -24,6 +24,12 @@ pub State is saved_state.Stored {
     only_own_name = names.all_changes(before.names, (user_id, _, _) => user_id == tx.user_id)
     tx.guard_rule("only a director sets someone else's name", only_own_name or is_director(tx))
 
+    nobody_is_replaced = names.all_changes(before.names, (user_id, old_name, new_name) => {
+      user_id == tx.user_id or old_name is none or new_name is none
+    })
+
+    tx.guard_rule("once someone has a name, only they change it", nobody_is_replaced)
+
     // The rules can't see which accounts have changed, so this looks at every invitation.
     are_backed = inviters.all().values().all(id => is_enabled_director(tx.members.get(id)))
     tx.guard_rule("an invitation lasts only while its sender is an enabled director", are_backed)

@@ -56,6 +56,14 @@ test "only a director sets up the league" {
   expect is_only_for_directors(db => db.hotels.put("abbey", Hotel { name: "Ritz", town: "York" }))
 }
 
+test "once someone has a name, only they change it" {
+  var before = sample_state()
+  before.names.put("ann", "Ann")
+  expect is_allowed_from(before, "ann", db => db.names.put("ann", "Annie"))
+  expect not is_allowed_from(before, "dee", db => db.names.put("ann", "Other"))
+  expect is_allowed_from(before, "dee", db => db.names.remove("ann"))
+}
+
 // A test's Tx has no accounts, so to this rule even Dee has left.
 test "an invitation lasts only while its sender is an enabled director" {
   expect not is_allowed("dee", db => db.inviters.put("eve", "dee"))
