@@ -2,7 +2,6 @@
 
 ## Open questions
 - Was a director disabled or demoted in the week before senders were first kept? Their unused links still work until they expire or another director is removed, since nothing says whose they are. If so, withdraw any invitation on the People screen that you don't know.
-- Should inviting an address that's already invited be refused? Today the new name and job replace the old ones with no warning, which can leave a hotel with no manager.
 - Should a month need two hotels to close, as it does to open? Today, if all the others are retired, one hotel can win it alone.
 - Should a figure be accepted as the tables write it, as in 12,500 or -£3.00? Today those are refused, since a comma may be meant as a decimal point.
 
@@ -56,6 +55,7 @@ Trying it out:
 - Everyone in the league can open any hotel's advice, since it all follows from the table.
 - A hotel may have several managers, who share its report.
 - A director can move a manager, or demote another director, while a month is open, though that person remembers what they saw.
+- An address that's already invited can't be invited again, in any mix of capitals, even once its link has expired. Withdrawing the invitation frees it.
 - Disabling or demoting a director withdraws each of their invitations that hasn't been accepted, and restoring them revives none. An invitation belongs to whoever sent its latest link.
 - The People screen names those whose invitations went that way, to every director, until they're invited again or a director dismisses the notice.
 - An invitation that was saved before senders were kept is withdrawn when any director is disabled or demoted. Someone who is only invited as a director doesn't count as one.

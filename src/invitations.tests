@@ -197,6 +197,17 @@ test "an address that's already invited is refused, and its first link still wor
   })
 }
 
+test "of two directors who invite one address at once, only one does" {
+  play(() => {
+    (directors, names) = ([as_director(), invited("Dan", job: directing).0], ["Cat", "CAT"])
+    replies =
+      simulate(only: [], () => tasks.map_index(2, i => directors[i].post_call(inviting(names[i]))))
+    expect replies.map(it => it.status()).sorted() == [200, 400]
+    expect listed_names()
+      == ["Director", "Dan", names[if replies[0].status() == 200 { 0 } else { 1 }]]
+  })
+}
+
 const already_invited =
   "That address is already invited. Use “Send a new link” or “Change job” in their row of the list."
 

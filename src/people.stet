@@ -91,6 +91,13 @@ export mutation invite(_: Staff, invitation: Invitation) -> After<Invitation, ()
 
 Invitation is backend.Change {
   fn save(self, director: Staff, edit db: State, edit tx: Tx) {
+    if tx.members.by_name(@email)?.invited == true {
+      fail calls.invalid(
+        "That address is already invited. Use “Send a new link” or “Change job” in their row of the list.",
+        field: "email",
+      )
+    }
+
     member = send_link(director, edit db, edit tx, @email)
     db.names.put(member.id, @name)
     db.withdrawn.remove(unicode.lower(@email))
