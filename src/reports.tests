@@ -1,6 +1,6 @@
 import test_tabs { css }
 import server/scenarios
-import ../share/measure { Definition, occupancy }
+import ../share/measure { Definition, Figure, occupancy }
 import ./main { play }
 import ./measures
 import ./people { Job, invited }
@@ -36,6 +36,59 @@ test "a figure that can't be right is refused, and what was typed stays" with sc
       expect tab.texts(css(".figure-field .field-error"))
         == ["Guest rating takes 1 to 10, one decimal place."]
       expect tab.value("Guest rating") == typed and tab.is_visible("Not sent")
+    }
+  })
+}
+
+const profit = Definition {
+  name: "Profit",
+  unit: "£",
+  precision: :hundredths,
+  lowest: -20_000,
+  highest: 20_000,
+}
+
+test "a figure is accepted as the tables write it" with scenarios, test_tabs {
+  play(() => {
+    league = league_in(february)
+    id = league.director.send(Server.measures.add(profit))
+    tab = league.ann.client.open_tab("/figures")
+    cases: [(Str, Figure)] = [
+      ("£1,234.50", 1234.5),
+      ("-£3.00", -3),
+      ("1,234.5", 1234.5),
+      ("£-3", -3),
+      ("-£12,500.00", -12_500),
+      ("1,500", 1500),
+    ]
+    for (typed, figure) in cases {
+      tab.type("Profit", typed)
+      tab.click("Send for approval")
+      expect tab.texts(css(".field-error")) == []
+      expect league.submission(league.ann).value.figures.get(id) == figure
+    }
+  })
+}
+
+test "a comma that doesn't separate thousands is refused, with the reason"
+    with scenarios, test_tabs {
+  play(() => {
+    league = league_in(february)
+    _ = league.director.send(Server.measures.add(profit))
+    tab = league.ann.client.open_tab("/figures")
+    for (mistakes, reason) in [
+      (
+        ["8,5", "12,34", "0,085", "1234,567", ",500", "1.234,50"][..],
+        "Decimals take a point, as in 8.5. A comma only separates thousands, as in 1,500.",
+      ),
+      (["£20,000.01", "-£-3", "$1,234"][..], "Profit takes -20000 to 20000, two decimal places."),
+    ] {
+      for typed in mistakes {
+        tab.type("Profit", typed)
+        tab.click("Send for approval")
+        expect tab.texts(css(".figure-field .field-error")) == [reason]
+        expect tab.value("Profit") == typed and league.ann.report().status is none
+      }
     }
   })
 }
