@@ -18,6 +18,11 @@ Measures have different units, so improvements and threats on different measures
 
 That rule has a limit. A measure with small figures, such as complaints, is seldom named as the nearest point, since even its smallest step is a large share of the figure. The advice for each measure is still shown beside that measure's result.
 
+## Typing a figure
+A figure can be typed as the tables write it, with or without its unit, as in £1,234.50, 1234.5 or -£3.00.
+
+Decimals take a point. A comma only ever separates thousands, so 1,500 is always fifteen hundred, even if one and a half was meant. It has to follow one to three digits that don't begin with 0, with groups of exactly three after it, before any point. Any other comma is refused, as in 8,5 or 0,085.
+
 ## What's proved and what's tested
 The proofs are about calls that finish without a panic, and they end at the server's reply. They take Stet's store and sign-in on trust.
 

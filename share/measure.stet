@@ -53,14 +53,47 @@ pub fn Definition.accepts(self, figure: Figure) -> Bool {
 
 // Reads what someone typed, with or without the unit. It's none unless that's a figure which fits.
 pub fn Definition.read(self, typed: Str) -> Figure? {
-  text = typed.trim()
-
-  // A unit such as "-" or "5" mustn't be taken out of a bare number.
-  unit = if text.bytes.all(it => it is '0'..='9' | '+' | '-' | '.') { "" } else { @unit.trim() }
-  number = text.strip_suffix(unit) else text.strip_prefix(unit) else text
-  figure = try Figure.of(try Amount.read(number.trim()))
+  number = @without_unit(typed)
+  if has_stray_comma(number) { return none }
+  figure = try Figure.of(try Amount.read(number.replace(",", "")))
   if @accepts(figure) { figure } else { none }
 }
+
+// Says why `read` gave none.
+pub fn Definition.refusal(self, typed: Str) -> Text {
+  if has_stray_comma(@without_unit(typed)) {
+    "Decimals take a point, as in 8.5. A comma only separates thousands, as in 1,500."
+  } else {
+    "{@name} takes {@limits()}."
+  }
+}
+
+fn Definition.without_unit(self, typed: Str) -> Text {
+  // A table draws several spaces as one.
+  (text, unit) = (typed.words().list().join(" "), @unit.words().list().join(" "))
+
+  // A unit such as "-" or "5" mustn't be taken out of a bare number. A comma that can only be the
+  // unit's, as in 2.5,000, shows that the number isn't bare.
+  is_bare = text.bytes.all(it => it is '0'..='9' | '+' | '-' | '.' | ',')
+  if is_bare and not (unit.has(',') and has_stray_comma(text)) { return text }
+  if is_currency(unit) and text.strip_prefix("-{unit}") is some(rest) { return "-{rest.trim()}" }
+  (text.strip_suffix(unit) else text.strip_prefix(unit) else text).trim()
+}
+
+// Whether any comma does something other than separate thousands. A sign or a wrong unit beside
+// the number isn't the comma's fault.
+fn has_stray_comma(text: Str) -> Bool {
+  numbers = text.bytes.map(it => if it is '0'..='9' | '.' | ',' { it } else { ' ' })
+  numbers.words().list().any(number => {
+    (whole, fraction) = number.cut('.')
+    if fraction?.has(',') == true { return true }
+    (lead, some(rest)) = whole.cut(',') else return false
+    lead.size is not 1..=3 or lead[0] == '0' or rest.split(',').list().any(it => it.size != 3)
+  })
+}
+
+// These are written in front of a figure.
+fn is_currency(unit: Str) -> Bool { unit is "£" | "$" | "€" | "¥" | "₹" }
 
 // Says what `accepts` does, as in "0 to 100, one decimal place".
 pub fn Definition.limits(self) -> Text {
@@ -81,8 +114,8 @@ fn Definition.number(self, amount: Amount) -> Text {
 pub fn Definition.show(self, figure: Amount) -> Text {
   (number, unit) = (@number(figure), @unit.trim())
   match unit {
-    "£" | "$" | "€" | "¥" | "₹" if figure < 0 => "-{unit}{@number(figure.abs())}"
-    "£" | "$" | "€" | "¥" | "₹" => "{unit}{number}"
+    _ if is_currency(unit) and figure < 0 => "-{unit}{@number(figure.abs())}"
+    _ if is_currency(unit) => "{unit}{number}"
     "" | "%" => "{number}{unit}"
     else => "{number} {unit}"
   }

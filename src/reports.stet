@@ -108,10 +108,8 @@ fn checked_figures(measures: [Measure], sheet: Sheet) -> Figures {
   for i, entry in sheet.entries {
     if entry.typed.is_blank() { continue }
     definition = measures[i].definition
-    figures[entry.measure_id] = definition.read(entry.typed) else fail calls.invalid(
-      "{definition.name} takes {definition.limits()}.",
-      field: "entries[{i}].typed",
-    )
+    figures[entry.measure_id] = definition.read(entry.typed)
+      else fail calls.invalid(definition.refusal(entry.typed), field: "entries[{i}].typed")
   }
 
   if figures.is_empty() { fail calls.invalid("Enter at least one figure.") }

@@ -81,7 +81,7 @@ test "a comma that doesn't separate thousands is refused, with the reason"
         ["8,5", "12,34", "0,085", "1234,567", ",500", "1.234,50"][..],
         "Decimals take a point, as in 8.5. A comma only separates thousands, as in 1,500.",
       ),
-      (["£20,000.01", "-£-3", "$1,234"][..], "Profit takes -20000 to 20000, two decimal places."),
+      (["£20,000.01", "-£-3", "€1,234"][..], "Profit takes -20000 to 20000, two decimal places."),
     ] {
       for typed in mistakes {
         tab.type("Profit", typed)
