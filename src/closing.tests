@@ -3,10 +3,11 @@ import tasks
 import test_tabs { css }
 import server/scenarios
 import ../share/measure { Definition, guest_rating, occupancy }
+import ./account { as_director }
 import ./hotels { add_hotel }
 import ./main { play }
 import ./measures
-import ./scenes { february, league_in, march }
+import ./scenes { League, february, league_in, march, new_manager }
 import ./tables
 
 test "a month closes once something is approved and nothing is waiting" with scenarios, test_tabs {
@@ -33,6 +34,31 @@ test "a month closes once something is approved and nothing is waiting" with sce
     expect league.director.send(Server.review.current()) is none
     expect league.open(february) fails e
       and e.message == "February 2027 is closed, and its table is final."
+  })
+}
+
+test "a month closes only with two competing hotels, whether or not both reported"
+    with scenarios, test_tabs {
+  play(() => {
+    director = as_director()
+    _ = director.send(Server.measures.add(occupancy))
+    (ann, bo) = (new_manager(director, "ann", "Abbey"), new_manager(director, "bo", "Bridge"))
+    league = League { director, ann, bo, cy: bo }
+    league.open(february)
+    league.enter(ann, [80])
+    director.send(Server.hotels.set_retired(bo.hotel_id, true))
+    reason = "A month needs two competing hotels to close. Add a hotel, bring one back or cancel the month."
+    expect league.close() fails e and e.message == reason
+    expect ann.report().month == february and ann.report().status == :approved
+    desk = director.open_tab("/review")
+    expect desk.has_text(css("hgroup"), reason) and desk.is_disabled("Close February")
+
+    director.send(Server.hotels.set_retired(bo.hotel_id, false))
+    desk.reload()
+    desk.click("Close February")
+    desk.click("Close and publish")
+    expect desk.texts(css(".hotel-name")) == ["Abbey", "Bridge"]
+    expect desk.texts(css(".total")) == ["2", "1"]
   })
 }
 
