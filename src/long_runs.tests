@@ -142,6 +142,12 @@ test "whatever happens while a month is open, it closes with just the approved f
         == rows.filter(it => not it.is_retired).map(it => it.status)
     }
 
+    while rows.count(it => not it.is_retired) < 2 {
+      expect league.close() fails e and e.message.starts_with("A month needs two competing hotels")
+      retired = rows.find_where(it => it.is_retired) else panic("there are three hotels")
+      take_step(league, edit rows, :retire_or_bring_back(retired), "")
+    }
+
     var expected = Map<Text, List<Figure?>>()
     for i, manager in managers_of(league) {
       Row { marks, status, is_retired } = rows[i]

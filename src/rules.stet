@@ -105,6 +105,13 @@ pub State is saved_state.Stored {
     )
     proved require kept_review
 
+    is_contested = closed.all_changes(before.closed, (_, _, row) => {
+      row is some(month) and month.contest.entrants.size >= 2
+    })
+
+    kept_contest = tx.keeps_rule("a month closes with at least two hotels", is_contested)
+    proved require kept_contest
+
     // The advice relies on these two, and a closed month couldn't be mended.
     all_fit = closed.all_changes(before.closed, (_, _, row) => {
       row is some(month) and figures_fit(month.contest)

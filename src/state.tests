@@ -272,9 +272,18 @@ test "closing publishes each competing hotel once, and nothing else" {
   expect not may_close_with(before, it => { it.entrants[1].figures["full"] = 80 })
   expect not may_close_with(before, it => { it.measures[0].definition = measure.complaints })
 
+  castle = standings.Entrant { id: "castle", name: "castle", town: "Leeds", figures: Map() }
+  before.hotels.put("castle", Hotel { name: "castle", town: "Leeds" })
   before.hotels.put("bridge", Hotel { name: "bridge", town: "Leeds", is_retired: true })
-  expect not may_close_with(before, _ => {})
-  expect may_close_with(before, it => it.entrants.truncate(1))
+  expect not may_close_with(before, it => it.entrants.push(castle))
+  expect may_close_with(before, it => { it.entrants[1] = castle })
+}
+
+test "a month closes with at least two hotels" {
+  var before = sample_state()
+  put_report(edit before, 80, "ann", status: :approved)
+  before.hotels.put("bridge", Hotel { name: "bridge", town: "Leeds", is_retired: true })
+  expect not may_close_with(before, it => it.entrants.truncate(1))
 }
 
 test "a report is filed under its own hotel" {
