@@ -3,7 +3,6 @@
 ## Open questions
 - Was a director disabled or demoted in the week before senders were first kept? Their unused links still work until they expire or another director is removed, since nothing says whose they are. If so, withdraw any invitation on the People screen that you don't know.
 - If a measure's unit is written like a group of thousands, such as ",000", is "5,000" five thousand? Today it is, since that's how a table writes five thousand. It used to be read as 5 and the unit, and is the only kind of figure whose value has changed. "5 ,000" is still 5.
-- Should a month need two hotels to close, as it does to open? Today, if all the others are retired, one hotel can win it alone.
 
 ## Rules that always hold
 Who may see and do what:
@@ -22,6 +21,7 @@ Figures and months:
 - A director never approves figures, or closes a month, on the strength of a screen that's out of date.
 - Any figure that a table shows, typed back in for the same measure, is saved as that same figure.
 - Figures can only be entered or decided on while their month is open.
+- A month closes only with at least two competing hotels, whether or not both reported. One that closed earlier with a single hotel stays as it is.
 - A month closes with exactly the figures that were approved.
 - A closed month is final, even if a mistake was approved. It never changes, whatever happens later to the measures or the hotels.
 

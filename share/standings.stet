@@ -12,6 +12,10 @@ pub data Contest { measures: List<Measure>, entrants: List<Entrant> }
 pub Entrant is Json
 pub Contest is Json
 
+// The server refuses in these words, and the review screen shows them beforehand.
+pub const too_few_hotels =
+  "A month needs two competing hotels to close. Add a hotel, bring one back or cancel the month."
+
 // Hotels that tie share the highest of their places, as in 1, 2, 2, 4.
 pub data Place { number: Int, is_shared: Bool }
 

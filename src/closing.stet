@@ -2,7 +2,7 @@
 import calls { Seen }
 import time { YearMonth }
 import server/backend { Staff, Tx }
-import ../share/standings { Contest }
+import ../share/standings { Contest, too_few_hotels }
 import ./months
 import ./review { Review }
 import ./state { ClosedMonth, State }
@@ -21,6 +21,7 @@ export mutation close(director: Staff, edit db: State, edit tx: Tx, seen: Seen<P
   current = review_for(db, director, seen.value.month)
   Review { month, contest, .. } = current
   seen.check_unchanged(Publication { month, contest })
+  if contest.entrants.size < 2 { fail calls.invalid(too_few_hotels) }
   if current.hotels.first_where(it => it.submission?.status == :waiting) is some(hotel) {
     fail calls.invalid("{hotel.name}'s figures are waiting. Approve them or send them back first.")
   }

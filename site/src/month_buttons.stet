@@ -7,6 +7,7 @@ import time { Date }
 import widgets/dialog
 import widgets/menus
 import ../../share/month_names { month_name, month_title }
+import ../../share/standings { too_few_hotels }
 import ../../src/closing { Publication }
 import ../../src/review { HotelInReview, Review }
 import ./due_date { DueDateEditor, today }
@@ -62,6 +63,7 @@ pub view MonthButtons(current: Review) {
 }
 
 pub fn obstacle_to_closing(current: Review) -> Text? {
+  if current.hotels.size < 2 { return too_few_hotels }
   statuses = current.hotels.filter_map(it => it.submission?.status)
   if statuses.has(:waiting) {
     return "To close the month, approve or send back the figures that are waiting."
