@@ -56,6 +56,11 @@ pub fn Contest.standings(self) -> List<Standing> {
 
   claim every i in 1..result.size { result[i - 1].half_points >= result[i].half_points }
 
+  // Hotels that share a place are listed by name.
+  claim every i in 1..result.size {
+    if result[i - 1].place == result[i].place { result[i - 1].name <= result[i].name }
+  }
+
   var table = @rows()
   spec rows = table
   table.sort_by(it => (it.place.number, it.name[..]))

@@ -37,6 +37,12 @@ test "hotels with the same total share a place, and the next place is skipped" {
   expect summary(contest) == ["joint 1st Abbey 7½", "joint 1st Bridge 7½", "3rd Castle 3"]
 }
 
+test "hotels that share a place are listed by name, and not by id" {
+  hotels = [("1", "Castle"), ("2", "Abbey"), ("3", "Bridge")]
+  contest = contest_of(hotels.map(((id, name)) => Entrant { ..entrant(name, 80, none, none), id }))
+  expect summary(contest) == ["joint 1st Abbey 6", "joint 1st Bridge 6", "joint 1st Castle 6"]
+}
+
 // Figures from a range this small often tie.
 pub type Mark = Int where 1 <= it <= 4
 

@@ -139,12 +139,15 @@ fn add_month(edit finishes: Map<Text, List<Finish>>, month: YearMonth, table: [S
   }
 }
 
-// Each hotel is listed once, in the order of their points, and those that tie share a place.
+// Each hotel is listed once, in the order of their points, and those that tie share a place and are
+// in the order of their names.
 spec fn is_ranked(rows: [SeasonRow]) -> Bool {
   every i, row in rows {
     standings.is_place(row.place, row.half_points, rows.map(it => it.half_points))
       and every j in 0..i {
-        rows[j].id != row.id and rows[j].half_points >= row.half_points
+        rows[j].id != row.id
+          and rows[j].half_points >= row.half_points
+          and (rows[j].place != row.place or rows[j].name <= row.name)
       }
   }
 }

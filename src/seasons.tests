@@ -1,8 +1,11 @@
 import test_tabs { css }
 import server/scenarios
+import ../share/measure { occupancy }
+import ./account { as_director }
 import ./hotels
 import ./main { play }
-import ./scenes { february, january, league_with_history, march }
+import ./scenes { League, february, january, league_with_history, march, new_manager }
+import ./measures
 
 test "a season adds up its own year's months, and keeps a retired hotel's points"
     with scenarios, test_tabs {
@@ -28,6 +31,25 @@ test "a season adds up its own year's months, and keeps a retired hotel's points
     expect tab.texts(css(".total")) == ["6", "3"]
     tab.visit("/season?year=2020")
     expect tab.is_visible("No month of 2020 has been closed.")
+  })
+}
+
+test "hotels that share a place are listed by name, whichever was added first"
+    with scenarios, test_tabs {
+  play(() => {
+    director = as_director()
+    _ = director.send(Server.measures.add(occupancy))
+    cy = new_manager(director, "cy", "Castle")
+    (ann, bo) = (new_manager(director, "ann", "Abbey"), new_manager(director, "bo", "Bridge"))
+    league = League { director, ann, bo, cy }
+    league.open(february)
+    for manager in [cy, ann, bo] { league.enter(manager, [80]) }
+    league.close()
+
+    tab = ann.client.open_tab(each("/table", "/season"))
+    expect tab.texts(css(".hotel-name")) == ["Abbey", "Bridge", "Castle"]
+    expect tab.texts(css("tbody .place")) == ["=1", "=1", "=1"]
+    expect tab.texts(css(".total")) == ["2", "2", "2"]
   })
 }
 
