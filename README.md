@@ -5,7 +5,7 @@ A league for a region's budget hotels. The director chooses the measures, manage
     stet build
     SMTP=log ADMIN_EMAIL=you@example.com ADMIN_PASSWORD=a-long-password tmp/main
 
-Open http://127.0.0.1:8080 and sign in as that director. The first screen leads you through choosing measures, adding hotels and inviting their managers. Directors can demote or disable each other.
+Open http://127.0.0.1:8080 and sign in as that director. The first screen leads you through choosing measures, adding hotels and inviting their managers. Directors can demote or disable each other, which withdraws that person's unaccepted invitations.
 
 SMTP=log prints each mail in the terminal instead of sending it, so you need no mail relay. For an invitation or a password reset, open the link that's printed between quotes, on a line marked `mail:`. Use a private window for a manager, and you'll stay signed in as the director. If you haven't used a reset link, asking again within ten minutes doesn't print another.
 
@@ -28,8 +28,8 @@ The proofs are about calls that finish without a panic, and they end at the serv
 
 **Points and tables are proved,** for any figures:
 - Each measure hands out the same total, tied hotels split their places' points equally, a better figure earns more, and a missing one ranks last.
-- A month's table lists each hotel once, with its own figures, their points and the sum of those. More points place higher, and equal points share a place.
-- A season has just its year's closed months and the hotels that competed in them. A hotel's total is what it earned in those months, and places follow the totals.
+- A month's table lists each hotel once, with its own figures, their points and the sum of those. More points place higher, and equal points share a place. Hotels that share one are listed by name.
+- A season has just its year's closed months and the hotels that competed in them. A hotel's total is what it earned in those months, and places follow the totals, with ties listed by name.
 - A table or advice comes from what was saved when its month closed, and from no other month.
 
 **Advice is proved,** for a month whose figures fit their measures, and that lists nothing twice:
@@ -41,24 +41,28 @@ The proofs are about calls that finish without a panic, and they end at the serv
 **Proved for every change that the server can make:**
 - Only a director changes the measures, the hotels or who manages them, opens or closes a month, or approves figures or sends them back.
 - Only a hotel's own manager enters its figures or their note, and only while a month is open.
-- Figures and their note are approved as they were sent, by a director who wasn't the last to send them. If either changes, the approval ends. So it does if a figure's measure gets a new name, direction or unit.
-- A month is published only when a director closes it, with no competing hotel's figures still in review, and never changes afterward. It holds the measures, each competing hotel's name and town, and exactly their approved figures for those measures.
+- Figures and their note are approved as they were sent, by a director who isn't among the report's senders, and nobody is dropped from those while the month is open. If either changes, the approval ends. So it does if a figure's measure gets a new name, direction or unit.
+- A month is published only when a director closes it, with at least two competing hotels and no competing hotel's figures still in review, and never changes afterward. It holds the measures, each competing hotel's name and town, and exactly their approved figures for those measures.
 
 **Proved for today's calls,** so a new call needs a claim of its own:
+- Sending a report puts the sender among its senders, even if it only repeats figures that stand approved.
 - Approving or sending back is refused unless the month, the measures, the hotel's name, whether it's retired, and the figures, note and status are as the page says that it showed them. Closing publishes only what the page says that it showed.
 - No reply or refusal to a manager depends on a rival's open report: its figures, its notes, or whether it has been sent, approved or sent back. That covers the seven calls listed in src/privacy.stet, and not how long they take. Sending, approving and sending back change nothing in the league but that one report.
 - The one function which gives out a saved report does so only to a director or that hotel's manager.
 - A manager with no hotel in the league is refused tables, seasons, advice and reports.
 
-**Checked on every close, and not proved:** that the month's figures fit their measures, and that it lists no measure twice. That only a director sets someone else's name is checked on every change.
+**Checked on every close, and not proved:** that the month's figures fit their measures, and that it lists no measure twice.
+
+**Checked on every change, and not proved:** that only a director sets someone else's name, and never in place of one that they have. And that the recorded sender of each unaccepted invitation is an enabled director.
 
 **Only tested:**
 - That a valid request is accepted, and that visitors and managers are refused a director's calls.
 - That the remaining routes give a rival no hint of a report. Those tests compare every route's replies with and without a sending, an approval or a sending back, and after a close with other notes and unapproved figures.
-- Reading a typed figure, deciding whether it fits, and saving it under its own measure.
+- That each link is recorded under its sender and stops working when it's withdrawn, what happens to invitations whose sender isn't known, and refusing to invite an address twice.
+- Reading a typed figure, including any that a table shows, deciding whether it fits, and saving it under its own measure.
 - Refusing to cancel a month or save a form from a screen that's out of date.
 - That a month can still be closed after its measures and hotels have changed, and that no approval ends needlessly.
-- Which month or season is shown by default, which month's figures are shown as last time's, the places gained since then, a season's names and monthly columns, and the order of rows or advice that tie.
+- Which month or season is shown by default, which month's figures are shown as last time's, the places gained since then, a season's names and monthly columns, and the order of advice that ties.
 - Races, crashes and lost replies, accounts, and that a server which is online prints no link that sets a password.
 - Everything that the page shows, and that it tells the server truly what it showed.
 
@@ -72,5 +76,6 @@ For a hosting service, run `stet release --verify --target x86_64-linux-gnu` and
 - HOST=0.0.0.0 serves other machines, and PORT is 8080 by default. HOSTS lists the names that people call it by, separated by commas, such as notes.example.com or a router's nas.lan or nas.fritz.box. The server refuses any other, apart from an address or a local name such as localhost.
 - STET_BEHIND_PROXY=https says that a proxy in front of it handles TLS. With no proxy, as on a local network, set it to `none`. Passwords and cookies then travel unencrypted.
 - DATA is the folder that it saves in, which has to be on a disk that lasts. After the first start, set DATA_THERE=1, so that it won't start empty if that disk is missing. Back it up with `out/backup --from FOLDER --to NEW_FOLDER`, and never with cp.
+- Back up before an upgrade, since an earlier release refuses data that has a field which it doesn't know.
 - ADMIN_EMAIL and ADMIN_PASSWORD add a director. Use an address that's yours, since its mail can reset the password. If no director can sign in, a new address adds another.
 - SMTP is the mail relay's HOST:PORT, and SMTP_LOGIN is user:password@HOST if it needs a login. MAIL_FROM is the sender's address, and SITE_URL is where a mail's links lead. Invitations and password resets are refused until SMTP, MAIL_FROM and SITE_URL are all set. They're refused with SMTP=log too, once the server is online, since whoever reads the log could use the links.
