@@ -41,7 +41,8 @@ The proofs are about calls that finish without a panic, and they end at the serv
 **Proved for every change that the server can make:**
 - Only a director changes the measures, the hotels or who manages them, opens or closes a month, or approves figures or sends them back.
 - Only a hotel's own manager enters its figures or their note, and only while a month is open.
-- Figures and their note are approved as they were sent, by a director who isn't among the report's senders, and nobody is dropped from those while the month is open. If either changes, the approval ends. So it does if a figure's measure gets a new name, direction or unit.
+- Figures and their note are approved as they were sent, by a director who isn't among the report's senders. If the figures or the note change, the approval ends. So it does if a figure's measure gets a new name, direction or unit.
+- Nobody is dropped from a report's senders while its month is open.
 - A month is published only when a director closes it, with at least two competing hotels and no competing hotel's figures still in review, and never changes afterward. It holds the measures, each competing hotel's name and town, and exactly their approved figures for those measures.
 
 **Proved for today's calls,** so a new call needs a claim of its own:

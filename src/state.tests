@@ -21,6 +21,11 @@ fn sample_state() -> State {
 fn put_report(edit db: State, figure: measure.Figure, sent_by: Str, status: Status = :waiting) {
   var report = Report { figures: Map(), note: "", sent_by, sent_at: Moment.epoch(), status }
   report.figures["full"] = figure
+  if unsealed(db.reports.get("abbey")) is some(earlier) {
+    report.senders = earlier.senders
+    if earlier.sent_by != sent_by { report.senders.add(earlier.sent_by) }
+  }
+
   db.reports.put("abbey", Private("abbey", report))
 }
 
@@ -108,11 +113,16 @@ test "a report remembers everyone who has sent it, and none of them approves it"
     it.status = :sent_back
   }))
 
-  expect not is_allowed_from(before, each("ann", "dee"), db => put_report(edit db, 80, "ann"))
+  expect not is_allowed_from(
+    before,
+    each("ann", "dee"),
+    db => edit_report(edit db, it => it.senders.clear()),
+  )
 
   var shared = sample_state()
   shared.postings.put("bo", "abbey")
-  expect not is_allowed_from(shared, "bo", db => put_report(edit db, 81, "bo"))
+  expect is_allowed_from(shared, "bo", db => put_report(edit db, 81, "bo"))
+  expect not is_allowed_from(shared, "bo", db => edit_report(edit db, it => { it.sent_by = "bo" }))
 }
 
 test "only a hotel's own manager joins the senders of its approved figures, and changes no more" {
