@@ -1,8 +1,7 @@
 # Notes
 
 ## Open questions
-- Was a director disabled or demoted in the week before senders were first kept? Their unused links still work until they expire or another director is removed, since nothing says whose they are. If so, withdraw any invitation on the People screen that you don't know.
-- If a measure's unit is written like a group of thousands, such as ",000", is "5,000" five thousand? Today it is, since that's how a table writes five thousand. It used to be read as 5 and the unit, and is the only kind of figure whose value has changed. "5 ,000" is still 5.
+None.
 
 ## Rules that always hold
 Who may see and do what:
@@ -11,18 +10,19 @@ Who may see and do what:
 - Only a director chooses the measures, the hotels and their managers, and opens or closes a month.
 - Only a hotel's own manager enters its figures. A director can approve them or send them back, but can't change them.
 - Only a director approves figures, and nobody approves a report that they sent any version of in that month.
-- A manager sees a rival's figures only after the director closes the month, and then only approved ones. Notes between a manager and the director are never shown to a rival.
+- A manager sees a rival's figures and counts only after the director closes the month, and then only approved ones. Notes between a manager and the director are never shown to a rival.
 - A person manages one hotel at a time.
 - A manager who has no hotel in the league sees nothing of it.
 - A server that's put online as the README describes never prints a link that sets someone's password.
 
 Figures and months:
-- Figures that change have to be approved again. So do those whose note changes, or whose measure gets a new name, direction or unit. The director's new approval is enough, and the manager needn't send them again.
+- A worked-out figure is always exactly what its saved counts give: top times multiplier, divided by bottom, rounded to the measure's precision with halves upward. Hotels are ranked, and tie, on that rounded figure.
+- Figures that change have to be approved again. So do those whose counts or note change, or whose measure gets a new name, direction, unit or name for a count. The director's new approval is enough, and the manager needn't send them again.
 - A director never approves figures, or closes a month, on the strength of a screen that's out of date.
-- Any figure that a table shows, typed back in for the same measure, is saved as that same figure.
+- Any figure that a table shows, typed back in for the same typed measure, is saved as that same figure.
 - Figures can only be entered or decided on while their month is open.
 - A month closes only with at least two competing hotels, whether or not both reported. One that closed earlier with a single hotel stays as it is.
-- A month closes with exactly the figures that were approved.
+- A month closes with exactly the figures and counts that were approved.
 - A closed month is final, even if a mistake was approved. It never changes, whatever happens later to the measures or the hotels.
 
 Points:
@@ -31,6 +31,7 @@ Points:
 - A missing figure ranks below every real one.
 - Every measure hands out the same total.
 - The improvement that a manager is shown really would gain points, and no smaller one would pass a rival on that measure.
+- Had a hotel sent the advised count, it would have earned exactly the points and place promised, and no smaller change in that count would have passed a rival.
 - Improvements and threats on different measures are compared as a percentage of the hotel's own figure.
 - Advice comes from one month's table, and never from the season's.
 
@@ -43,14 +44,22 @@ Trying it out:
 - The due date is only a reminder. Late figures are accepted until the month is closed.
 - A decision on a hotel's figures is refused if, since the director's screen was drawn, the report or the measures have changed, or the hotel has been renamed or retired.
 - Sending a report bars you from approving it until the month is closed or canceled, even if you only repeated figures that stood approved. You can still send it back. Of those who sent a report before senders were kept, only the last is barred.
-- A manager's figures are refused once if, since they began typing, a measure has been added, removed or moved, or has a new name, direction or unit. What they typed stays.
+- A manager's figures are refused once if, since they began typing, a measure has been added, removed or moved, or has a new name, direction or unit. So they are if it has been switched between typed and worked out, or is worked out and has a new multiplier, precision or name for a count. What they typed stays.
 - A month can't be closed while figures are in review, or if none are approved. Figures that were sent back and not corrected count as missing. It can be closed before its last day, after a warning.
 - Closing a month deletes its notes and its unapproved figures. Canceling one deletes all that was sent, and it can be opened again.
-- Each measure has a range and up to two decimal places. A figure that doesn't fit is refused, and never rounded. A report needs at least one figure.
-- A change to the measures or the hotels applies to the open month at once. Approved figures stay approved through a new range or precision, and when a measure is added, moved or removed. They're missing for one that's added. A measure can't be narrowed past a figure that has been sent.
-- The month before's figure is shown beside a measure, unless that has since had a new name, direction or unit.
+- Each measure has a range and up to two decimal places. A typed figure that doesn't fit is refused, and never rounded. A worked-out one has to be in range before it's rounded. A report needs at least one figure.
+- With a unit such as ",000", "5,000" is five thousand, as a table writes it, and "5 ,000" is 5.
+- A measure is typed, or worked out from its own two counts with a multiplier of 1, 100 or 1,000. The suggested Occupancy and Complaints per 100 stays are worked out.
+- A count is a whole number of up to a billion, and is read as a figure is, so 2,400 and 2400.0 are the same. The top is at least 0, and the bottom at least 1. Two blanks are a missing figure, and one blank is refused.
+- A change to the measures or the hotels applies to the open month at once. Approved figures stay approved through a new range or precision, and when a measure is added, moved or removed. They're missing for one that's added. A measure can't be narrowed past a figure that has been sent, taken before any rounding.
+- Switching a measure between typed and worked out, or changing a worked-out one's multiplier or precision, is refused while any report in the open month has a figure for it. That includes one that was sent back, and a retired hotel's.
+- The month before's figure is shown beside a measure, unless that has since had a new name, direction, unit, multiplier or name for a count. A switch between typed and worked out doesn't hide it.
 - Hotels that are missing the same figure tie for last place. Hotels with the same total share a place, with no tie-break.
 - If a rival is at a measure's limit, the advice is to draw level. Such advice comes after any that passes a rival, and advice about a missing figure comes last.
+- A hotel that has counts is advised the smallest change in its top count that passes a rival, with the bottom unchanged, or else the smallest that draws level, or else nothing. Only counts that could be sent are considered. The figure that the count gives decides which point is nearest.
+- A threat adds the smallest change for the worse in the hotel's own top count that would have cost it any points, if that could be sent. Those may be lost to a rival that's level at the measure's limit, whom the threat doesn't name.
+- The what-if slider moves a hotel's top count, among those that could be sent. A hotel with a missing figure is advised in figures, and its slider moves the figure.
+- A gap between two percentages is called percentage points.
 - Percentages are compared exactly, and a figure of zero counts as the measure's smallest step. Of two that are equal, the one with more points at stake comes first.
 - A rival that's level is the nearest threat, unless both are at the measure's limit. One that reported nothing isn't counted as a threat.
 - Everyone in the league can open any hotel's advice, since it all follows from the table.
