@@ -121,9 +121,12 @@ pub fn Definition.show(self, figure: Amount) -> Text {
   }
 }
 
-// Writes the difference between two figures. "2% more" could be misread, so that unit is left out.
+// Writes the difference between two figures. "2% more" could be misread as a share of the figure,
+// and "2 more" as a count.
 pub fn Definition.show_gap(self, gap: Amount) -> Text {
-  if @unit.trim() == "%" { @number(gap) } else { @show(gap) }
+  if @unit.trim() != "%" { return @show(gap) }
+  number = @number(gap)
+  "{number} percentage {if number == "1" { "point" } else { "points" }}"
 }
 
 pub const occupancy = Definition { name: "Occupancy", unit: "%" }

@@ -20,13 +20,13 @@ pub const empty_rooms = Definition { ..occupancy, name: "Empty rooms", better: :
 
 pub data Manager { client: TestClient, id: Text, hotel_id: Text }
 
-// Ann manages Abbey, Bo manages Bridge, and Cy manages Castle. The measures are occupancy, guest
-// rating and complaints.
+// Ann manages Abbey, Bo manages Bridge, and Cy manages Castle. The usual measures are occupancy,
+// guest rating and complaints, all typed.
 pub data League { director: TestClient, ann: Manager, bo: Manager, cy: Manager }
 
-pub fn new_league() -> League {
+pub fn new_league(definitions: [Definition] = [occupancy, guest_rating, complaints]) -> League {
   director = as_director()
-  for definition in [occupancy, guest_rating, complaints] {
+  for definition in definitions {
     _ = director.send(Server.measures.add(definition))
   }
 
@@ -47,6 +47,13 @@ pub fn new_manager(director: TestClient, name: Str, hotel: Str) -> Manager {
 pub fn league_in(month: YearMonth) -> League {
   league = new_league()
   league.open(month)
+  league
+}
+
+// February is open, with just these measures.
+pub fn league_on(definitions: [Definition]) -> League {
+  league = new_league(definitions: definitions)
+  league.open(february)
   league
 }
 

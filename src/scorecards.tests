@@ -1,7 +1,8 @@
 import test_tabs { css }
 import server/scenarios
+import ../share/measure { Definition }
 import ./main { play }
-import ./scenes { february, league_in, league_with_history, march, new_manager }
+import ./scenes { february, league_in, league_on, league_with_history, march, new_manager }
 
 test "a manager starts at their nearest point, and their nearest threat" with scenarios, test_tabs {
   play(() => {
@@ -11,7 +12,7 @@ test "a manager starts at their nearest point, and their nearest threat" with sc
     expect tab.texts(css(".chance h3, .chance p")) == [
       "Occupancy",
       "80.0% → 80.5%",
-      "0.5 more passes Bridge.",
+      "0.5 percentage points more passes Bridge.",
       "Worth 1 point, and joint 1st place overall",
     ]
     expect tab.texts(css(".threat h3, .threat p"))
@@ -19,7 +20,7 @@ test "a manager starts at their nearest point, and their nearest threat" with sc
     expect tab.texts(css(".result p"))
       == ["80.0% 3rd · 1 point", "8.0 2nd · 2 points", "2.0 joint 1st · 2½ points"]
     expect tab.texts(css(".margins p")) == [
-      "+1 0.5 more passes Bridge",
+      "+1 0.5 percentage points more passes Bridge",
       "+1 0.6 more passes Bridge",
       "−1 Castle is 0.1 behind",
       "+½ 0.1 less passes Bridge",
@@ -27,7 +28,19 @@ test "a manager starts at their nearest point, and their nearest threat" with sc
     ]
 
     tab.type("Month", "January 2027")
-    expect tab.is_visible("Nothing left to gain") and tab.is_visible("Bridge is 5.0 behind.")
+    expect tab.is_visible("Nothing left to gain")
+      and tab.is_visible("Bridge is 5.0 percentage points behind.")
+  })
+}
+
+test "a gap between percentages is in percentage points" with scenarios, test_tabs {
+  play(() => {
+    league = league_on([Definition { name: "Direct bookings", unit: "%", precision: :whole }])
+    league.enter(league.ann, [38])
+    league.enter(league.bo, [42])
+    league.close()
+    expect league.ann.client.open_tab("/").is_visible("5 percentage points more passes Bridge.")
+    expect league.bo.client.open_tab("/").is_visible("Abbey is 4 percentage points behind.")
   })
 }
 
