@@ -21,6 +21,15 @@ pub table Precision | step: Int | places: Size | label: Str {
   hundredths        | 1         | 2            | "two decimal places"
 }
 
+pub table Multiplier | factor: Int {
+  one                | 1
+  hundred            | 100
+  thousand           | 1000
+}
+
+// How a figure is worked out from two counts, which have these names.
+pub data Ratio { top: Name, bottom: Name, multiplier: Multiplier = :hundred }
+
 pub data Definition {
   name: Name,
   unit: Unit = "",
@@ -28,6 +37,7 @@ pub data Definition {
   precision: Precision = :tenths,
   lowest: Figure = 0,
   highest: Figure = 100,
+  ratio: Ratio? = none,  // Without one, the figure is typed.
 }
   where lowest < highest, "The highest possible figure has to be above the lowest.",
     lowest.units % precision.step == 0 and highest.units % precision.step == 0,
@@ -38,14 +48,26 @@ pub data Measure { key id: Text, definition: Definition }
 // Everyone in the league may see all of a measure.
 pub Measure is Json
 pub Definition is Json
+pub Ratio is Json
 
 // A hotel's figures for a month, by the id of their measure. One that's missing has no entry.
 pub type Figures = Map<Text, Figure>
 
-// What a figure stands for. A measure's range and precision only say which figures can be entered.
-pub data Meaning { name: Text, unit: Text, better: Direction }
+// How a figure comes from its counts.
+pub data Formula { multiplier: Multiplier, precision: Precision }
 
-pub fn Definition.meaning(self) -> Meaning { Meaning { name: @name, unit: @unit, better: @better } }
+// Returns none if the figure is typed.
+pub fn Definition.formula(self) -> Formula? {
+  @ratio.map(it => Formula { multiplier: it.multiplier, precision: @precision })
+}
+
+// What a figure stands for. A measure's range only says which figures can be entered, and so does a
+// typed one's precision.
+pub data Meaning { name: Text, unit: Text, better: Direction, ratio: Ratio?, formula: Formula? }
+
+pub fn Definition.meaning(self) -> Meaning {
+  Meaning { name: @name, unit: @unit, better: @better, ratio: @ratio, formula: @formula() }
+}
 
 pub fn Definition.accepts(self, figure: Figure) -> Bool {
   @lowest <= figure <= @highest and figure.units % @precision.step == 0
@@ -96,9 +118,9 @@ fn has_stray_comma(text: Str) -> Bool {
 fn is_currency(unit: Str) -> Bool { unit is "£" | "$" | "€" | "¥" | "₹" }
 
 // Says what `accepts` does, as in "0 to 100, one decimal place".
-pub fn Definition.limits(self) -> Text {
-  "{shortest(@lowest)} to {shortest(@highest)}, {@precision.label}"
-}
+pub fn Definition.limits(self) -> Text { "{@range()}, {@precision.label}" }
+
+pub fn Definition.range(self) -> Text { "{shortest(@lowest)} to {shortest(@highest)}" }
 
 // Writes an amount as someone would type it.
 pub fn shortest(amount: Amount) -> Text { amount.text().without_trailing_zeros() }
@@ -132,6 +154,16 @@ pub fn Definition.show_gap(self, gap: Amount) -> Text {
 pub const occupancy = Definition { name: "Occupancy", unit: "%" }
 pub const guest_rating = Definition { name: "Guest rating", lowest: 1, highest: 10 }
 pub const complaints = Definition { name: "Complaints per 100 stays", better: :lower }
+
+pub const counted_occupancy = Definition {
+  ..occupancy,
+  ratio: Ratio { top: "room nights sold", bottom: "room nights available" },
+}
+
+pub const counted_complaints = Definition {
+  ..complaints,
+  ratio: Ratio { top: "complaints", bottom: "stays" },
+}
 
 // A director can add any of these with one press.
 pub const suggestions: List<Definition> = [

@@ -182,8 +182,8 @@ fn approvals_keep_their_meaning(before: State, after: State) -> Bool {
 // This doesn't call `Definition.meaning`, or what that left out would be left out of the rule too.
 fn means_the_same(then: Definition, now: Definition) -> Bool {
   // A new field won't compile until it's listed here.
-  Definition { name, unit, better, precision: _, lowest: _, highest: _ } = then
-  now.name == name and now.unit == unit and now.better == better
+  Definition { name, unit, better, precision: _, lowest: _, highest: _, ratio } = then
+  now.name == name and now.unit == unit and now.better == better and now.ratio == ratio
 }
 
 // A manager's only effect on a decision is to put their own hotel's report back in review.

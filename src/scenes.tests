@@ -26,9 +26,7 @@ pub data League { director: TestClient, ann: Manager, bo: Manager, cy: Manager }
 
 pub fn new_league(definitions: [Definition] = [occupancy, guest_rating, complaints]) -> League {
   director = as_director()
-  for definition in definitions {
-    _ = director.send(Server.measures.add(definition))
-  }
+  for definition in definitions { _ = director.send(Server.measures.add(definition)) }
 
   League {
     ann: new_manager(director, "ann", "Abbey"),
