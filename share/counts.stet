@@ -11,6 +11,9 @@ pub data Counts { top: Top, bottom: Bottom }
 
 pub Counts is Json
 
+// The counts behind a hotel's worked-out figures for a month, by the id of their measure.
+pub type CountsByMeasure = Map<Text, Counts>
+
 // Returns none if these counts couldn't be sent, since the measure is typed or they're out of
 // range.
 pub fn figure_of(definition: Definition, counts: Counts) -> Figure? {

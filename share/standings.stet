@@ -1,10 +1,17 @@
 // A month's table, which adds up the points from every measure.
 import fields
 import json { Json }
+import ./counts { CountsByMeasure }
 import ./measure { Figure, Figures, Measure }
 import ./points
 
-pub data Entrant { key id: Text, name: Text, town: Text, figures: Figures }
+pub data Entrant {
+  key id: Text,
+  name: Text,
+  town: Text,
+  figures: Figures,
+  counts: CountsByMeasure = Map(),
+}
 
 // All that a month's table is worked out from. Once the month is closed, the whole league sees it.
 pub data Contest { measures: List<Measure>, entrants: List<Entrant> }

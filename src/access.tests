@@ -2,13 +2,13 @@ import calls { Edit, ExportCall, Seen }
 import server/access_test { Customer }
 import server/scenarios { TestClient, anonymous }
 import server/two_worlds
-import ../share/measure { Figure }
+import ../share/measure { Figure, complaints, counted_occupancy, guest_rating }
 import ./account { as_director }
 import ./main { play }
 import ./measures
 import ./months
 import ./people { Invitation, Job, invited }
-import ./scenes { League, due, february, league_in, march, new_manager }
+import ./scenes { League, due, february, league_in, league_on, march, new_manager }
 import ./reports
 import ./review
 import ./closing
@@ -44,6 +44,30 @@ test "a rival can't tell that a hotel has sent figures, or what they are" with s
     )
     for outsider in outsiders { pry(league, outsider) }
   })
+}
+
+test "a rival learns nothing of a hotel's counts, even once they're approved" with scenarios {
+  set_time_limit(5m)
+  two_worlds.run(play, worlds => {
+    league = league_on([counted_occupancy, guest_rating, complaints])
+    league.enter_counts(league.ann, 7, 10)
+    league.close()
+    league.open(march)
+    outsiders = [copy league.bo.client, anonymous()]
+    _ = worlds.secretly_either(
+      owner: league.ann.client,
+      outsiders: outsiders,
+      () => count_and_approve(league, 2401, 3000),
+      () => count_and_approve(league, 19, 40),
+    )
+    league.bo.send_counts(1601, 2000)
+    for outsider in outsiders { pry(league, outsider) }
+  })
+}
+
+fn count_and_approve(league: League, top: Int, bottom: Int) -> scenarios.Reply {
+  league.ann.send_counts(top, bottom)
+  league.director.post_call(league.approving(league.ann))
 }
 
 test "a rival can't tell that a hotel's figures have been approved" with scenarios {

@@ -2,12 +2,13 @@ import calls { Edit }
 import tasks
 import test_tabs { css }
 import server/scenarios
-import ../share/measure { Definition, guest_rating, occupancy }
+import ../share/measure { Definition, counted_occupancy, guest_rating, occupancy }
 import ./account { as_director }
 import ./hotels { add_hotel }
 import ./main { play }
 import ./measures
-import ./scenes { League, february, league_in, march, new_manager }
+import ./scenes { League, february, league_in, league_on, march, new_manager }
+import ./scorecards
 import ./tables
 
 test "a month closes once something is approved and nothing is waiting" with scenarios, test_tabs {
@@ -183,5 +184,22 @@ test "figures that are sent back after they were approved aren't published" with
     table = league.ann.client.send(Server.tables.of_month(february)) else panic("it didn't close")
     expect table.standings[1].name == "Bridge"
       and table.standings[1].scores.all(it => it.figure is none)
+  })
+}
+
+test "a month closes with just the counts that were approved" with scenarios {
+  play(() => {
+    league = league_on([counted_occupancy])
+    league.enter_counts(league.ann, 2400, 3000)
+    league.enter_counts(league.bo, 1601, 2000)
+    league.director.send(Server.review.send_back(league.submission(league.bo), "No"))
+    early_close = league.closing()
+    league.enter_counts(league.ann, 2401, 3000)
+    expect league.director.send(early_close) fails e and e.code == "changed_elsewhere"
+
+    league.close()
+    card = league.cy.client.send(Server.scorecards.of_hotel(league.ann.hotel_id, none))
+    expect card?.contest.entrants.flat_map(it => it.counts.values().map(sent => sent.words()))
+      == ["2,401 of 3,000"]
   })
 }

@@ -3,6 +3,7 @@ import calls { Edit }
 import time { Date, YearMonth }
 import server/backend { Tx, User }
 import server/private_rows { Private }
+import ../share/counts { CountsByMeasure }
 import ../share/measure { Figure, Figures, Meaning, Measure }
 import ./access
 import ./months
@@ -14,7 +15,14 @@ pub type Status = state.Status
 
 // A figure is kept as text here, so that its field shows "38" and not "38.00". Blank means missing.
 // With its `meaning`, a form goes out of date if the measure turns into something else.
-pub data Entry { key measure_id: Text, meaning: Meaning, typed: Text }
+// A measure that's worked out uses `top` and `bottom` in place of `typed`.
+pub data Entry {
+  key measure_id: Text,
+  meaning: Meaning,
+  typed: Text,
+  top: Text = "",
+  bottom: Text = "",
+}
 
 // What a manager fills in, with an entry for each measure.
 pub data Sheet { entries: List<Entry>, note: Note }
@@ -52,13 +60,15 @@ export query mine(user: User, db: State) -> OwnReport? {
 }
 
 fn sheet_of(measures: [Measure], report: Report?) -> Sheet {
-  Sheet {
-    entries: measures.map(it => Entry {
-      measure_id: it.id,
-      meaning: it.definition.meaning(),
-      typed: as_typed(report?.figures.get(it.id)),
-    }),
-    note: report?.note else "",
+  Sheet { entries: measures.map(it => entry_of(it, report)), note: report?.note else "" }
+}
+
+fn entry_of(chosen: Measure, report: Report?) -> Entry {
+  blank = Entry { measure_id: chosen.id, meaning: chosen.definition.meaning(), typed: "" }
+  if report?.counts.get(chosen.id) is some(sent) {
+    Entry { ..blank, top: "{sent.top}", bottom: "{sent.bottom}" }
+  } else {
+    Entry { ..blank, typed: as_typed(report?.figures.get(chosen.id)) }
   }
 }
 
@@ -83,8 +93,15 @@ export mutation send(
   saved = access.report(db, user, hotel_id)
   saved_sheet = sheet_of(db.measures, saved)
   sheet = change.over(saved_sheet)
-  figures = checked_figures(db.measures, sheet)
-  var report = Report { figures, note: sheet.note, sent_by: tx.user_id, sent_at: tx.now }
+  (figures, sent_counts) = checked_figures(db.measures, sheet)
+  var report = Report {
+    figures,
+    counts: sent_counts,
+    note: sheet.note,
+    sent_by: tx.user_id,
+    sent_at: tx.now,
+  }
+
   tidied = sheet_of(db.measures, report)
   if saved is some(earlier) {
     // Sending the same figures again mustn't cost a hotel its approval.
@@ -98,20 +115,29 @@ export mutation send(
   tidied
 }
 
-fn checked_figures(measures: [Measure], sheet: Sheet) -> Figures {
+fn checked_figures(measures: [Measure], sheet: Sheet) -> (Figures, CountsByMeasure) {
   if sheet.entries.map(it => (it.measure_id, it.meaning))
       != measures.map(it => (it.id, it.definition.meaning())) {
     fail calls.invalid("The measures have changed. Check your figures, and send them again.")
   }
 
-  var figures: Figures = Map()
+  var figures: Figures = Map(), sent_counts: CountsByMeasure = Map()
   for i, entry in sheet.entries {
-    if entry.typed.is_blank() { continue }
     definition = measures[i].definition
-    figures[entry.measure_id] = definition.read(entry.typed)
-      else fail calls.invalid(definition.refusal(entry.typed), field: "entries[{i}].typed")
+    if definition.ratio is some(ratio) {
+      if entry.top.is_blank() and entry.bottom.is_blank() { continue }
+      (sent, figure) = counts.read(definition, ratio, entry.top, entry.bottom) catch refusal {
+        fail calls.invalid(refusal.message, field: "entries[{i}].{refusal.side.name}")
+      }
+
+      sent_counts[entry.measure_id] = sent
+      figures[entry.measure_id] = figure
+    } else if not entry.typed.is_blank() {
+      figures[entry.measure_id] = definition.read(entry.typed)
+        else fail calls.invalid(definition.refusal(entry.typed), field: "entries[{i}].typed")
+    }
   }
 
   if figures.is_empty() { fail calls.invalid("Enter at least one figure.") }
-  figures
+  (figures, sent_counts)
 }

@@ -3,6 +3,7 @@ import calls { Seen }
 import time { Date, YearMonth }
 import server/backend { Staff, Tx, User }
 import server/private_rows { Private }
+import ../share/counts { CountsByMeasure }
 import ../share/measure { Figures, Measure }
 import ../share/standings { Contest, Entrant }
 import ./access
@@ -25,6 +26,7 @@ pub data Submission {
   month: YearMonth,
   measures: List<Measure>,
   figures: Figures,
+  counts: CountsByMeasure,
   note: Text,
   sent_at: Moment,
   status: Status,
@@ -90,7 +92,7 @@ fn submission_of(
   month: YearMonth,
   measures: [Measure],
 ) -> Submission {
-  Report { figures, note, sent_at, status, reply, .. } = report
+  Report { figures, counts, note, sent_at, status, reply, .. } = report
   Submission {
     hotel_id,
     hotel_name: hotel.name,
@@ -98,6 +100,7 @@ fn submission_of(
     month,
     measures,
     figures,
+    counts,
     note,
     sent_at,
     status,
@@ -110,7 +113,13 @@ fn approved_contest(db: State, director: Staff) -> Contest {
 
   hotels = access.competing_hotels(db, director)
   entrants = hotels.map((id, hotel) => {
-    Entrant { id, name: hotel.name, town: hotel.town, figures: approved_figures(db, director, id) }
+    Entrant {
+      id,
+      name: hotel.name,
+      town: hotel.town,
+      figures: approved_figures(db, director, id),
+      counts: approved_counts(db, director, id),
+    }
   })
 
   // The entrants are just the competing hotels, and a Map has no key twice.
@@ -153,6 +162,26 @@ fn approved_figures(db: State, director: Staff, hotel_id: Str) -> Figures {
   }
 
   figures
+}
+
+fn approved_counts(db: State, director: Staff, hotel_id: Str) -> CountsByMeasure {
+  claim if is_director(director) {
+    every chosen in db.measures {
+      result.get(chosen.id) == db.approved_counts(hotel_id, chosen.id)
+    }
+  }
+
+  claim every id, _ in result { db.measures.any(it => it.id == id) }
+
+  var counts: CountsByMeasure = Map()
+  if access.report(db, User.of_staff(director), hotel_id) is some(report)
+      and report.status is :approved {
+    for chosen in db.measures {
+      counts[chosen.id] = report.counts.get(chosen.id) else continue
+    }
+  }
+
+  counts
 }
 
 // allow(mass-assignment): The measures in a Submission are only compared with the saved ones.
@@ -236,6 +265,7 @@ spec fn is_current(shown: Submission, db: State) -> Bool {
     and hotel.name == shown.hotel_name
     and hotel.is_retired == shown.is_retired
     and report.figures == shown.figures
+    and report.counts == shown.counts
     and report.note == shown.note
     and report.status == shown.status
 }

@@ -1,12 +1,14 @@
 import calls { Edit }
 import test_tabs { css }
 import server/scenarios { becomes_true, wait }
-import ../share/measure { Definition, occupancy }
+import ../share/measure { Definition, counted_occupancy, occupancy }
 import ./hotels { Details }
 import ./main { play }
 import ./measures
 import ./people { Job, invited }
-import ./scenes { League, Manager, empty_rooms, february, league_in, league_with_history, march }
+import ./scenes {
+  League, Manager, empty_rooms, february, league_in, league_on, league_with_history, march,
+}
 
 test "a director reads figures, sends them back, and approves the correction"
     with scenarios, test_tabs {
@@ -150,6 +152,27 @@ test "changing a figure takes away its approval, but sending the same ones doesn
     expect league.ann.report().status == :approved
     league.ann.send([80.1, 8, 2])
     expect league.ann.report().status == :waiting
+  })
+}
+
+test "a changed count needs approving again, even if the figure is the same" with scenarios {
+  play(() => {
+    league = league_on([counted_occupancy])
+    league.enter_counts(league.ann, 2400, 3000)
+    league.ann.send_counts(2400, 3000)
+    expect league.ann.report().status == :approved
+
+    shown = league.submission(league.ann).value
+    (top, bottom) = each((2401, 3000), (2400, 3001), (4800, 6000))
+    league.ann.send_counts(top, bottom)
+    now = league.submission(league.ann).value
+    expect now.status == :waiting and now.figures == shown.figures
+
+    // Only the counts are out of date here.
+    seen = Seen.of(Submission { ..now, counts: shown.counts })
+    for late_call in [Server.review.approve(seen), Server.review.send_back(seen, "No")] {
+      expect league.director.send(late_call) fails e and e.code == "changed_elsewhere"
+    }
   })
 }
 

@@ -64,6 +64,11 @@ pub State is saved_state.Stored {
     )
     proved require kept_meanings
 
+    tx.guard_rule(
+      "a worked-out figure is just what its counts give",
+      reports_follow_their_counts(before, after),
+    )
+
     kept_decisions =
       tx.keeps_rule("only a director decides on figures", only_directors_decide(before, after, tx))
     proved require kept_decisions
@@ -95,8 +100,10 @@ pub State is saved_state.Stored {
       row is some(month) and before.has_approved(month.contest)
     })
 
-    kept_results =
-      tx.keeps_rule("a month closes with exactly the figures that were approved", is_as_approved)
+    kept_results = tx.keeps_rule(
+      "a month closes with exactly the figures and counts that were approved",
+      is_as_approved,
+    )
     proved require kept_results
 
     kept_review = tx.keeps_rule(
@@ -186,6 +193,26 @@ fn means_the_same(then: Definition, now: Definition) -> Bool {
   now.name == name and now.unit == unit and now.better == better and now.ratio == ratio
 }
 
+// An edit to a measure could part a figure from its counts too, so that looks at every report.
+fn reports_follow_their_counts(before: State, after: State) -> Bool {
+  if after.measures == before.measures {
+    after.reports.all_changes(before.reports, (_, _, row) => follows_counts(row, after.measures))
+  } else {
+    after.reports.all().values().all(row => follows_counts(row, after.measures))
+  }
+}
+
+fn follows_counts(row: Private<Report>?, measures: [Measure]) -> Bool {
+  report = unsealed(row) else return true
+  measures.all(it => is_backed(it.definition, report.figures.get(it.id), report.counts.get(it.id)))
+}
+
+// A typed or missing figure has no counts, and any other has counts that give it.
+fn is_backed(definition: Definition, figure: Figure?, counts: Counts?) -> Bool {
+  if definition.ratio is none or figure is none { return counts is none }
+  counts is some(sent) and figure_of(definition, sent) == figure
+}
+
 // A manager's only effect on a decision is to put their own hotel's report back in review.
 fn only_directors_decide(before: State, after: State, tx: saved_state.Tx) -> Bool {
   is_director(tx) or after.reports.all_changes(before.reports, (hotel_id, old_row, new_row) => {
@@ -227,11 +254,11 @@ fn State.is_waiting(self, hotel_id: Str) -> Bool {
 }
 
 fn figures_fit(contest: Contest) -> Bool {
-  contest.measures.all(
-    chosen => contest.entrants
-      .filter_map(it => it.figure(chosen))
-      .all(it => chosen.definition.accepts(it))
-  )
+  contest.measures.all(chosen => contest.entrants.all(hotel => {
+    (definition, figure) = (chosen.definition, hotel.figure(chosen))
+    if figure is some(reported) and not definition.accepts(reported) { return false }
+    is_backed(definition, figure, hotel.counts.get(chosen.id))
+  }))
 }
 
 // Only the rules use this. Everything else reads a report through access.stet.
@@ -251,7 +278,7 @@ fn is_repeat(report: Report, earlier: Report?) -> Bool {
 }
 
 // Whether this has the league's measures, each competing hotel once, and just their approved
-// figures.
+// figures and counts.
 pub fn State.has_approved(self, contest: Contest) -> Bool {
   Contest { measures, entrants } = contest
   measures == @measures
@@ -266,18 +293,26 @@ pub fn State.has_approved(self, contest: Contest) -> Bool {
 
 pub fn State.is_approved_entrant(self, entrant: Entrant) -> Bool {
   // A new field won't compile until it's listed here, since closing would publish it.
-  Entrant { id, name, town, figures } = entrant
+  Entrant { id, name, town, figures, counts } = entrant
   hotel = @hotels.get(id) else return false
   not hotel.is_retired
     and name == hotel.name
     and town == hotel.town
     and @measures.all(it => figures.get(it.id) == @approved_figure(id, it.id))
     and figures.all((measure_id, _) => @measures.any(it => it.id == measure_id))
+    and @measures.all(it => counts.get(it.id) == @approved_counts(id, it.id))
+    and counts.all((measure_id, _) => @measures.any(it => it.id == measure_id))
 }
 
-// Other files' claims use this and the two above. Their code can't, by the claim in main.stet.
+// Other files' claims use these two and the two above. Their code can't, by the claim in main.stet.
 pub fn State.approved_figure(self, hotel_id: Str, measure_id: Str) -> Figure? {
   stored = try @reports.get(hotel_id)
   report = try stored.read(private_rows.read_as(hotel_id))
   if report.status is :approved { report.figures.get(measure_id) } else { none }
+}
+
+pub fn State.approved_counts(self, hotel_id: Str, measure_id: Str) -> Counts? {
+  stored = try @reports.get(hotel_id)
+  report = try stored.read(private_rows.read_as(hotel_id))
+  if report.status is :approved { report.counts.get(measure_id) } else { none }
 }

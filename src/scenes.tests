@@ -71,6 +71,24 @@ pub fn Manager.sending(self, figures: [Figure?], note: Str = "") -> ExportCall<S
 
 pub fn Manager.send(self, figures: [Figure?]) { _ = @client.send(@sending(figures)) }
 
+// The same for a league whose first measure is worked out. `figures` are for the measures after it.
+pub fn Manager.sending_counts(
+  self,
+  top: Int,
+  bottom: Int,
+  figures: [Figure] = [],
+) -> ExportCall<Sheet> {
+  report = @report()
+  var sheet = copy report.sheet
+  (sheet.entries[0].top, sheet.entries[0].bottom) = ("{top}", "{bottom}")
+  for i, figure in figures { sheet.entries[i + 1].typed = reports.as_typed(figure) }
+  Server.reports.send(report.hotel_id, report.month, Edit.of(report.sheet, sheet))
+}
+
+pub fn Manager.send_counts(self, top: Int, bottom: Int) {
+  _ = @client.send(@sending_counts(top, bottom))
+}
+
 pub fn League.desk(self) -> Review {
   @director.send(Server.review.current()) else panic("no month is open")
 }
@@ -89,6 +107,11 @@ pub fn League.approving(self, manager: Manager) -> ExportCall<()> {
 // Has a manager send figures, and the director approve them.
 pub fn League.enter(self, manager: Manager, figures: [Figure?]) {
   manager.send(figures)
+  @director.send(@approving(manager))
+}
+
+pub fn League.enter_counts(self, manager: Manager, top: Int, bottom: Int, figures: [Figure] = []) {
+  _ = manager.client.send(manager.sending_counts(top, bottom, figures: figures))
   @director.send(@approving(manager))
 }
 

@@ -8,6 +8,7 @@ import server/members
 import server/private_rows { Private }
 import server/saved_state
 import server/store
+import ../share/counts { Counts, CountsByMeasure, figure_of }
 import ../share/measure { Definition, Figure, Figures, Measure }
 import ../share/names { Name }
 import ../share/standings { Contest, Entrant }
@@ -25,6 +26,7 @@ pub type Status = waiting | approved | sent_back
 // A hotel's figures for the open month. `reply` is why the director sent them back.
 pub data Report {
   figures: Figures,
+  counts: CountsByMeasure = Map(),
   note: Note,
   sent_by: Text,
   sent_at: Moment,

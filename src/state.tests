@@ -2,7 +2,7 @@
 // would notice if a rule were weakened or removed.
 import calls
 import server/backend
-import ../share/measure { occupancy }
+import ../share/measure { counted_occupancy, occupancy }
 import ./access
 import ./reports
 import ./scenes { due, february, march }
@@ -311,4 +311,79 @@ test "a closed month lists no measure twice" {
   var before = ready_to_close()
   before.measures.push(Measure { id: "full", definition: measure.complaints })
   expect not is_allowed_from(before, "dee", db => close(edit db, february, none))
+}
+
+// Occupancy is worked out, and Abbey's 80 is 2,400 of 3,000.
+fn counted_state(status: Status = :waiting) -> State {
+  var sample = sample_state()
+  sample.measures[0].definition = counted_occupancy
+  edit_report(edit sample, it => {
+    it.counts["full"] = Counts { top: 2400, bottom: 3000 }
+    it.status = status
+  })
+
+  sample
+}
+
+fn recount(edit db: State, top: counts.Top) {
+  edit_report(edit db, it => { it.counts["full"] = Counts { top, bottom: 3000 } })
+}
+
+test "a worked-out figure is just what its counts give" {
+  before = counted_state()
+  expect is_allowed_from(before, "ann", db => recount(edit db, 2401))
+  expect not is_allowed_from(before, "ann", db => recount(edit db, 2402))
+  expect not is_allowed_from(before, "ann", db => edit_report(edit db, it => it.counts.clear()))
+  expect not is_allowed_from(before, "ann", db => edit_report(edit db, it => it.figures.clear()))
+  expect not is_allowed("ann", db => recount(edit db, 2400))
+}
+
+test "no edit to a measure parts a figure from its counts" {
+  var before = counted_state()
+  recount(edit before, 2401)
+  var scaled = copy counted_occupancy
+  scaled.ratio = scaled.ratio.map(it => measure.Ratio { ..it, multiplier: :one })
+  edited = each(
+    occupancy,
+    scaled,
+    Definition { ..counted_occupancy, precision: :hundredths },
+    Definition { ..counted_occupancy, highest: 80 },
+  )
+  expect not is_allowed_from(before, "dee", db => { db.measures[0].definition = edited })
+  expect not is_allowed("dee", db => { db.measures[0].definition = counted_occupancy })
+  expect is_allowed_from(before, "dee", db => { db.measures[0].definition.highest = 80.1 })
+}
+
+test "counts stay approved only while they and their names stay the same" {
+  approved = counted_state(status: :approved)
+  expect not is_allowed_from(approved, each("ann", "dee"), db => recount(edit db, 2401))
+  expect not is_allowed_from(approved, "dee", db => {
+    db.measures[0].definition.ratio = measure.Ratio {
+      top: "rooms",
+      bottom: "room nights available",
+    }
+  })
+}
+
+test "a month closes with exactly the counts that were approved" {
+  approved = counted_state(status: :approved)
+  top = each(2400, 2401)
+  expect may_close_with(approved, it => {
+    it.entrants[0].counts["full"] = Counts { top, bottom: 3000 }
+  }) == (top == 2400)
+
+  expect not may_close_with(approved, _ => {})
+  expect not may_close_with(approved, it => {
+    for id in ["full", "removed"] {
+      it.entrants[0].counts[id] = Counts { top: 2400, bottom: 3000 }
+    }
+  })
+}
+
+test "a closed month's figures are what their counts give" {
+  var before = counted_state(status: :approved)
+  recount(edit before, 5)
+  expect not may_close_with(before, it => {
+    it.entrants[0].counts["full"] = Counts { top: 5, bottom: 3000 }
+  })
 }
