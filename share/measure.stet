@@ -43,7 +43,8 @@ pub data Definition {
     lowest.units % precision.step == 0 and highest.units % precision.step == 0,
     "The lowest and highest figures have too many decimal places."
 
-pub data Measure { key id: Text, definition: Definition }
+// `ratio_edits` is how many times it has had a new multiplier or name for a count.
+pub data Measure { key id: Text, definition: Definition, ratio_edits: Int = 0 }
 
 // Everyone in the league may see all of a measure.
 pub Measure is Json
@@ -67,6 +68,16 @@ pub data Meaning { name: Text, unit: Text, better: Direction, ratio: Ratio?, for
 
 pub fn Definition.meaning(self) -> Meaning {
   Meaning { name: @name, unit: @unit, better: @better, ratio: @ratio, formula: @formula() }
+}
+
+// Whether a figure for this measure can be shown beside a later version of it, as last time's.
+pub fn Measure.carries_over_to(self, later: Measure) -> Bool {
+  (then, now) = (@definition, later.definition)
+  if (then.name, then.unit, then.better) != (now.name, now.unit, now.better) { return false }
+  if then.ratio is not none and now.ratio is not none { return then.ratio == now.ratio }
+
+  // A typed version has no ratio to compare, though one may have been edited in between.
+  @ratio_edits == later.ratio_edits
 }
 
 pub fn Definition.accepts(self, figure: Figure) -> Bool {

@@ -202,10 +202,7 @@ pub fn Contest.shown_figures(self, hotel_id: Str, beside: [Measure]) -> Map<Text
   // A figure is never shown beside a measure that has since come to mean something else.
   claim every id, _ in result {
     any then in @measures {
-      then.id == id
-        and beside.any(
-          now => now.id == id and now.definition.meaning() == then.definition.meaning()
-        )
+      then.id == id and beside.any(now => now.id == id and measures_the_same(then, now))
     }
   }
 
@@ -213,11 +210,20 @@ pub fn Contest.shown_figures(self, hotel_id: Str, beside: [Measure]) -> Map<Text
   hotel = @entrant(hotel_id) else return shown
   for chosen in @measures {
     now = beside.first_where(it => it.id == chosen.id) else continue
-    if now.definition.meaning() != chosen.definition.meaning() { continue }
+    if not chosen.carries_over_to(now) { continue }
     shown[chosen.id] = chosen.definition.show(hotel.figure(chosen) else continue)
   }
 
   shown
+}
+
+// Only a switch between typed and worked out may tell them apart, besides range and precision.
+spec fn measures_the_same(then: Measure, now: Measure) -> Bool {
+  (a, b) = (then.definition, now.definition)
+  a.name == b.name
+    and a.unit == b.unit
+    and a.better == b.better
+    and (a.ratio is none or b.ratio is none or a.ratio == b.ratio)
 }
 
 // Returns the contest as it would have been with one figure different.

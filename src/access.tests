@@ -2,7 +2,9 @@ import calls { Edit, ExportCall, Seen }
 import server/access_test { Customer }
 import server/scenarios { TestClient, anonymous }
 import server/two_worlds
-import ../share/measure { Figure, complaints, counted_occupancy, guest_rating }
+import ../share/measure {
+  Definition, Figure, complaints, counted_complaints, counted_occupancy, guest_rating,
+}
 import ./account { as_director }
 import ./main { play }
 import ./measures
@@ -166,6 +168,7 @@ fn set_up_users(name: Str) -> Customer {
     (new_manager(director, name, name), new_manager(director, "old-{name}", "Old {name}").client)
   chosen = director.send(Server.measures.list())
   director.send(Server.measures.move(chosen[0].id, chosen[1].id))
+  _ = director.send(Server.measures.update(chosen[3].id, Edit.of(lost_keys, lost_keys)))
   expect signed_out.post("/_calls/sign_out", "").status() == 204
   (leaver, leaver_id) = invited("left-{name}", job: Job { role: :director })
   _ = manager.client.send(Server.seasons.of_year(2027))
@@ -185,9 +188,11 @@ fn set_up_users(name: Str) -> Customer {
   }
 }
 
+const lost_keys = Definition { ..counted_complaints, name: "Lost keys" }
+
 fn play_in_march(scene: fn()) {
   play(() => {
-    _ = league_in_march()
+    _ = league_in_march().director.send(Server.measures.add(lost_keys))
     scene()
   })
 }

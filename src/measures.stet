@@ -2,6 +2,7 @@
 import calls { Edit, Seen }
 import unicode
 import server/backend { Staff, Tx, User }
+import ../share/counts
 import ../share/measure { Definition, Measure }
 import ./access
 import ./review
@@ -23,11 +24,13 @@ export mutation update(
   change: Edit<Definition>,
 ) -> Definition {
   at = position_of(db, id)
-  definition = change.over(db.measures[at].definition)
+  saved = db.measures[at].definition
+  definition = change.over(saved)
   check_name_is_free(db, id, definition.name)
   check_sent_figures_fit(db, director, id, definition)
-  if definition.meaning() != db.measures[at].definition.meaning() {
-    review.end_approvals_of(edit db, director, id)
+  if definition.meaning() != saved.meaning() { review.end_approvals_of(edit db, director, id) }
+  if saved.ratio is not none and definition.ratio is not none and definition.ratio != saved.ratio {
+    db.measures[at].ratio_edits += 1
   }
 
   db.measures[at].definition = definition
@@ -62,14 +65,28 @@ fn check_name_is_free(db: State, id: Str, name: Str) {
 
 // This looks at retired hotels too, since one that's brought back has its figures again.
 fn check_sent_figures_fit(db: State, director: Staff, id: Str, definition: Definition) {
+  saved = db.measures[position_of(db, id)].definition
   for hotel_id, hotel in access.hotels(db, director) {
     report = access.report(db, User.of_staff(director), hotel_id) else continue
     figure = report.figures.get(id) else continue
-    if not definition.accepts(figure) {
-      sent = db.measures[position_of(db, id)].definition.show(figure)
-      fail calls.invalid(
-        "{hotel.name} has already sent {sent}, which wouldn't fit. Make this change once the month is closed."
-      )
+    sent_counts = report.counts.get(id)
+    fits = if sent_counts is some(sent) {
+      counts.figure_of(definition, sent) is not none
+    } else {
+      definition.accepts(figure)
     }
+
+    problem = if definition.formula() != saved.formula() {
+      "so how it's worked out can't change"
+    } else if not fits {
+      "which wouldn't fit"
+    } else {
+      continue
+    }
+
+    shown = sent_counts?.words() else saved.show(figure)
+    fail calls.invalid(
+      "{hotel.name} has already sent {shown}, {problem}. Make this change once the month is closed."
+    )
   }
 }

@@ -1,8 +1,12 @@
 import test_tabs { css }
 import server/scenarios
-import ../share/measure { complaints, guest_rating, occupancy }
+import ../share/measure {
+  Multiplier, Ratio, complaints, counted_occupancy, guest_rating, occupancy,
+}
 import ./account { as_director }
+import ./hotels
 import ./main { play }
+import ./scenes { league_on, march }
 
 test "a director takes a suggestion, adds a measure, edits it and removes it"
     with scenarios, test_tabs {
@@ -69,5 +73,128 @@ test "a measure that's moved on the page stays there while it's being saved"
     expect tab.texts(css(".measure-row strong")) == ["Guest rating", "Occupancy"]
     scenarios.wait(10s)
     expect director.send(Server.measures.list())[0].definition == guest_rating
+  })
+}
+
+// ## Measures that are worked out
+
+fn occupancy_with(
+  top: Str = "room nights sold",
+  bottom: Str = "room nights available",
+  multiplier: Multiplier = :hundred,
+) -> Definition {
+  Definition { ..occupancy, ratio: Ratio { top, bottom, multiplier } }
+}
+
+// Each changes how a figure is worked out.
+fn new_formulas() -> List<Definition> {
+  [
+    occupancy,
+    occupancy_with(multiplier: :one),
+    Definition { ..counted_occupancy, precision: :hundredths },
+  ]
+}
+
+test "how a figure is worked out can't change while any report has one" with scenarios {
+  play(() => {
+    league = league_on([counted_occupancy])
+    league.ann.send_counts(2400, 3000)
+    match each(0..4) {
+      0 => {}
+      1 => league.director.send(league.approving(league.ann))
+      2 => league.director.send(Server.review.send_back(league.submission(league.ann), "No"))
+      else => league.director.send(Server.hotels.set_retired(league.ann.hotel_id, true))
+    }
+
+    for definition in new_formulas() {
+      expect league.redefine(definition) fails e
+        and e.message.starts_with("Abbey has already sent 2,400 of 3,000, so how it's worked out")
+    }
+  })
+}
+
+test "a typed figure stops a switch to counts, until it's taken back" with scenarios {
+  play(() => {
+    league = league_on([occupancy, guest_rating])
+    league.ann.send([80, 8])
+    expect league.redefine(counted_occupancy) fails e
+      and e.message.starts_with("Abbey has already sent 80.0%, so how it's worked out")
+    league.enter(league.ann, [none, 8])
+    league.redefine(counted_occupancy)
+    expect league.ann.report().status == :approved
+  })
+}
+
+test "a range can't be narrowed past a figure as it was before rounding" with scenarios {
+  play(() => {
+    league = league_on([counted_occupancy])
+    league.enter_counts(league.ann, 2401, 3000)
+    league.enter_counts(league.bo, 2399, 3000)
+    expect league.redefine(Definition { ..counted_occupancy, highest: 80 }) fails e
+      and e.message.starts_with("Abbey has already sent 2,401 of 3,000, which wouldn't fit.")
+    expect league.redefine(Definition { ..counted_occupancy, lowest: 80 }) fails e
+      and e.message.starts_with("Bridge has already sent 2,399 of 3,000, which wouldn't fit.")
+    league.redefine(Definition { ..counted_occupancy, lowest: 79.9, highest: 80.1 })
+    expect league.ann.report().status == :approved
+  })
+}
+
+test "renaming a count ends the approvals of its figures" with scenarios {
+  play(() => {
+    league = league_on([counted_occupancy])
+    league.enter_counts(league.ann, 2401, 3000)
+    league.redefine(each(occupancy_with(top: "rooms let"), occupancy_with(bottom: "rooms")))
+    expect league.ann.report().status == :waiting
+    league.director.send(league.approving(league.ann))
+    expect league.close() succeeds
+  })
+}
+
+test "a form is refused after a new formula or name for a count, but not a new range"
+    with scenarios {
+  play(() => {
+    league = league_on([counted_occupancy])
+    call = league.ann.sending_counts(2401, 3000)
+    for definition in new_formulas() + [occupancy_with(top: "let"), occupancy_with(bottom: "all")] {
+      league.redefine(definition)
+      expect league.ann.client.send(call) fails e and e.code == "changed_elsewhere"
+    }
+
+    league.redefine(Definition { ..counted_occupancy, highest: 90 })
+    expect league.ann.client.send(call) succeeds
+  })
+}
+
+test "last time's figure outlasts a switch, but not a new multiplier or name for a count"
+    with scenarios {
+  play(() => {
+    (typed, counted) = (occupancy, counted_occupancy)
+    (per_thousand, renamed) = (occupancy_with(multiplier: :thousand), occupancy_with(top: "let"))
+    histories: List<(List<Definition>, Bool)> = [
+      ([typed, counted], true),
+      ([counted, typed], true),
+      ([counted, Definition { ..counted, precision: :whole }], true),
+      ([counted, renamed, counted], true),
+      ([counted, renamed], false),
+      ([counted, per_thousand], false),
+      ([counted, typed, per_thousand], false),
+      ([counted, per_thousand, typed], false),
+      ([typed, counted, per_thousand], false),
+      ([typed, counted, renamed], false),
+    ]
+    (versions, is_shown) = histories[each(0..histories.size)]
+    league = league_on(versions[..1])
+    if versions[0] == typed {
+      league.enter(league.ann, [80])
+    } else {
+      league.enter_counts(league.ann, 8, 10)
+    }
+
+    league.close()
+    league.open(march)
+    for definition in versions[1..] { league.redefine(definition) }
+    for previous in [league.ann.report().previous, league.desk().hotels[0].previous] {
+      expect previous.values().join("") == if is_shown { "80.0%" } else { "" }
+    }
   })
 }

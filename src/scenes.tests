@@ -115,6 +115,12 @@ pub fn League.enter_counts(self, manager: Manager, top: Int, bottom: Int, figure
   @director.send(@approving(manager))
 }
 
+// Gives the first measure a new definition.
+pub fn League.redefine(self, definition: Definition) {
+  first = @director.send(Server.measures.list())[0]
+  _ = @director.send(Server.measures.update(first.id, Edit.of(first.definition, definition)))
+}
+
 pub fn League.closing(self) -> ExportCall<()> {
   Review { month, contest, .. } = @desk()
   Server.closing.close(Seen.of(closing.Publication { month, contest }))
