@@ -131,6 +131,12 @@ fn is_currency(unit: Str) -> Bool { unit is "£" | "$" | "€" | "¥" | "₹" }
 // Says what `accepts` does, as in "0 to 100, one decimal place".
 pub fn Definition.limits(self) -> Text { "{@range()}, {@precision.label}" }
 
+// As in "complaints × 100 ÷ stays".
+pub fn Ratio.words(self) -> Text {
+  times = if @multiplier is :one { "" } else { " × {@multiplier.factor.with_commas()}" }
+  "{@top}{times} ÷ {@bottom}"
+}
+
 pub fn Definition.range(self) -> Text { "{shortest(@lowest)} to {shortest(@highest)}" }
 
 // Writes an amount as someone would type it.

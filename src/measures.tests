@@ -198,3 +198,33 @@ test "last time's figure outlasts a switch, but not a new multiplier or name for
     }
   })
 }
+
+test "a director has a measure worked out from counts, and switches it back"
+    with scenarios, test_tabs {
+  play(() => {
+    director = as_director()
+    tab = director.open_tab("/measures")
+    tab.click("Add a measure")
+    tab.type("Name", "Lost keys")
+    tab.click("Work it out from two counts")
+    tab.type("Top count", "keys lost")
+    tab.type("Bottom count", " ")
+    tab.click("Save")
+    expect tab.count(css(".field-error")) == 1 and director.send(Server.measures.list()).is_empty()
+    tab.type("Bottom count", "stays")
+    tab.type("Multiplier", "1,000")
+    tab.click("Save")
+    expect tab.texts(css(".measure-row small"))
+      == ["0 to 100, one decimal place", "keys lost × 1,000 ÷ stays"]
+
+    tab.click("Edit Lost keys")
+    tab.type("Multiplier", "1")
+    tab.click("Save")
+    expect tab.is_visible("keys lost ÷ stays")
+
+    tab.click("Edit Lost keys")
+    tab.click("Work it out from two counts")
+    tab.click("Save")
+    expect director.send(Server.measures.list())[0].definition.ratio is none
+  })
+}

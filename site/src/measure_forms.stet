@@ -1,7 +1,7 @@
 // The dialogs in which a director adds a measure, or edits one.
 import editing { Draft }
 import widgets/dialog
-import ../../share/measure { Definition, Direction, Measure, Precision }
+import ../../share/measure { Definition, Direction, Measure, Multiplier, Precision, Ratio }
 import ../../src/measures
 import ./layout { Field }
 
@@ -38,7 +38,7 @@ pub view MeasureEditor(chosen: Measure, on.close) {
       <hgroup>
         <h2>"Edit measure"</h2>
         <p>
-          "With a new name, direction or unit, the open month's figures for it will need approving again."
+          "With a new name, direction, unit or name for a count, the open month's figures for it will need approving again."
         </p>
       </hgroup>
       <MeasureFields definition={edit @draft} on.cancel={on.close()}/>
@@ -70,6 +70,36 @@ view MeasureFields(edit definition: Draft<Definition>, on.cancel) {
     <Field label="Highest possible" value={edit @definition.highest} required/>
   </div>
   <p class="muted">"The range catches typing mistakes, and nobody is told to aim beyond it."</p>
+  <label>
+    <input type="checkbox" checked={edit @definition.ratio}/> "Work it out from two counts"
+  </label>
+  if @definition.ratio.is_on() {
+    <div class="field-pair">
+      <Field
+        label="Top count"
+        value={edit @definition.ratio.top}
+        placeholder="complaints"
+        required
+      />
+      <Field
+        label="Bottom count"
+        value={edit @definition.ratio.bottom}
+        placeholder="stays"
+        required
+      />
+    </div>
+    <label>
+      "Multiplier"
+      <select value={edit @definition.ratio.multiplier}>
+        for multiplier in Multiplier.all {
+          <option value={multiplier.name}>{multiplier.factor.with_commas()}</option>
+        }
+      </select>
+    </label>
+    <p class="muted">
+      "The figure is the top count times the multiplier, divided by the bottom count."
+    </p>
+  }
   <footer>
     <button type="button" on.click={on.cancel()}>"Cancel"</button>
     <button class="primary">"Save"</button>

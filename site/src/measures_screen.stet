@@ -97,6 +97,7 @@ view MeasureRow(chosen: Measure, on.open) {
   <div class="row measure-row">
     <div>
       <strong>{@definition.name}</strong><small class="muted">{@definition.limits()}</small>
+      if @definition.ratio is some(ratio) { <small class="muted">{ratio.words()}</small> }
     </div>
     <span
       class="badge end"
