@@ -51,7 +51,7 @@ pub fn read(definition: Definition, ratio: Ratio, top: Str, bottom: Str) -> (Cou
 
   figure = figure_of(definition, counts) else fail Refusal {
     side: :top,
-    message: "{definition.name} has to come to {definition.range()}, and {counts.words()} doesn't.",
+    message: "{counts.words()} gives a figure outside the range of {definition.range()}.",
   }
 
   (counts, figure)

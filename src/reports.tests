@@ -1,10 +1,10 @@
 import test_tabs { css }
 import server/scenarios
-import ../share/measure { Definition, Figure, occupancy }
+import ../share/measure { Definition, Figure, counted_occupancy, guest_rating, occupancy }
 import ./main { play }
 import ./measures
 import ./people { Job, invited }
-import ./scenes { empty_rooms, february, january, league_in, new_league }
+import ./scenes { empty_rooms, february, january, league_in, league_on, march, new_league }
 import ./hotels
 
 test "a manager sends figures, with one left blank, and corrects them" with scenarios, test_tabs {
@@ -217,5 +217,116 @@ test "a form is accepted just if each of its measures still means what it showed
     } else {
       expect league.ann.client.send(call) fails e and e.code == "changed_elsewhere"
     }
+  })
+}
+
+// ## Counts
+
+const sold = "Occupancy: room nights sold"
+const available = "Occupancy: room nights available"
+
+fn type_counts(tab: test_tabs.BrowserTab, top: Str, bottom: Str) {
+  tab.type(sold, top)
+  tab.type(available, bottom)
+}
+
+test "a manager enters two counts, and sees the figure while typing" with scenarios, test_tabs {
+  play(() => {
+    league = league_on([counted_occupancy])
+    tab = league.ann.client.open_tab("/figures")
+    tab.type(sold, "1,601")
+    expect tab.texts(css("output")) == ["—"]
+    for (top, bottom, shown) in [
+      ("1,601", "2,000", "80.1%"),
+      ("0", "3,000", "0.0%"),
+      ("1,000,000,000", "1,000,000,000", "100.0%"),
+    ] {
+      type_counts(tab, top, bottom)
+      expect tab.texts(css("output")) == [shown]
+      tab.click("Send for approval")
+      sent = league.submission(league.ann).value
+      expect sent.counts.values().map(it => it.words()) == ["{top} of {bottom}"]
+      expect sent.figures.values().map(it => counted_occupancy.show(it)) == [shown]
+    }
+
+    tab.reload()
+    expect tab.value(sold) == "1000000000" and tab.texts(css("output")) == ["100.0%"]
+  })
+}
+
+test "counts that can't be right are refused beside their measure, and the typing stays"
+    with scenarios, test_tabs {
+  play(() => {
+    ann = league_on([guest_rating, counted_occupancy]).ann
+    tab = ann.client.open_tab("/figures")
+    tab.type("Guest rating", "8")
+    bad_top = "Enter room nights sold as a whole number from 0 to 1,000,000,000."
+    bad_bottom = "Enter room nights available as a whole number from 1 to 1,000,000,000."
+    for (top, bottom, reason) in [
+      ("3,001", "3,000", "3,001 of 3,000 gives a figure outside the range of 0 to 100."),
+      ("0", "0", bad_bottom),
+      ("5", "", "Enter room nights available too, or leave both counts blank."),
+      ("", "5", "Enter room nights sold too, or leave both counts blank."),
+      ("2.5", "10", bad_top),
+      ("-1", "10", bad_top),
+      ("1", "1,000,000,001", bad_bottom),
+    ] {
+      type_counts(tab, top, bottom)
+      tab.click("Send for approval")
+      expect tab.texts(css("[aria-label=Occupancy] .field-error")) == [reason]
+      expect [tab.value(sold), tab.value(available)] == [top, bottom]
+      expect tab.texts(css("output")) == ["—"] and ann.report().status is none
+    }
+
+    type_counts(tab, "", "")
+    tab.type("Guest rating", "")
+    tab.click("Send for approval")
+    expect tab.is_visible("Enter at least one figure.")
+    tab.type("Guest rating", "8")
+    tab.click("Send for approval")
+    expect ann.report().sheet.entries.map(it => it.typed + it.top + it.bottom) == ["8", ""]
+  })
+}
+
+test "a form begun before a switch to counts is refused once, and last time's figure stays"
+    with scenarios, test_tabs {
+  play(() => {
+    league = league_on([occupancy, guest_rating])
+    league.enter(league.ann, [80])
+    league.close()
+    league.open(march)
+    tab = league.ann.client.open_tab("/figures")
+    tab.type("Occupancy", "81")
+    tab.type("Guest rating", "8")
+    league.redefine(counted_occupancy)
+    if each(false, true) {
+      expect scenarios.becomes_true(15s, () => tab.is_visible(sold))
+    }
+
+    tab.click("Send for approval")
+    expect league.ann.report().status is none and tab.has_text(css("form"), "changed")
+    expect tab.texts(css(".previous")) == ["Last time: 80.0%"]
+
+    type_counts(tab, "2,460", "3,000")
+    tab.click("Send for approval")
+    expect league.submission(league.ann).value.figures.values() == [82, 8]
+  })
+}
+
+test "a form begun before any other new formula is refused once too" with scenarios, test_tabs {
+  play(() => {
+    league = league_on([counted_occupancy, guest_rating])
+    tab = league.ann.client.open_tab("/figures")
+    type_counts(tab, "1,601", "2,000")
+    tab.type("Guest rating", "8")
+    edited = each(occupancy, Definition { ..counted_occupancy, precision: :hundredths })
+    league.redefine(edited)
+    tab.click("Send for approval")
+    expect league.ann.report().status is none and tab.has_text(css("form"), "changed")
+
+    if edited == occupancy { tab.type("Occupancy", "79") }
+    tab.click("Send for approval")
+    expect league.submission(league.ann).value.figures.values()
+      == [if edited == occupancy { 79 } else { 80.05 }, 8]
   })
 }

@@ -2,7 +2,8 @@
 import editing { Draft }
 import icons { Icon }
 import widgets/toasts
-import ../../share/measure { Definition, Figure }
+import ../../share/counts
+import ../../share/measure { Definition, Ratio }
 import ../../share/month_names { month_title }
 import ../../src/reports { OwnReport }
 import ./due_date { DueDate }
@@ -62,11 +63,22 @@ view FiguresForm(report: OwnReport) {
   >
     for i, entry in @draft.entries {
       chosen = report.measures.first_where(it => it.id == entry.measure_id.value()) else continue
-      <FigureField
-        definition={chosen.definition}
-        previous={report.previous.get(chosen.id)}
-        typed={edit @draft.entries[i].typed}
-      />
+      (definition, previous) = (chosen.definition, report.previous.get(chosen.id))
+      if definition.ratio is some(ratio) {
+        <CountFields
+          definition={definition}
+          ratio={ratio}
+          previous={previous}
+          top={edit @draft.entries[i].top}
+          bottom={edit @draft.entries[i].bottom}
+        />
+      } else {
+        <FigureField
+          definition={definition}
+          previous={previous}
+          typed={edit @draft.entries[i].typed}
+        />
+      }
     }
     <div>
       <label>
@@ -83,10 +95,7 @@ view FiguresForm(report: OwnReport) {
 view FigureField(definition: Definition, previous: Text?, edit typed: Draft<Text>) {
   <div class="figure-field">
     <label>
-      <span>
-        {definition.name}<small>"{definition.better.label} · {definition.limits()}"</small>
-        if previous is some(figure) { <small class="previous">"Last time: {figure}"</small> }
-      </span>
+      <Caption definition={definition} previous={previous}/>
       <span class="input">
         <input
           aria-label={definition.name}
@@ -98,4 +107,48 @@ view FigureField(definition: Definition, previous: Text?, edit typed: Draft<Text
       </span>
     </label>
   </div>
+}
+
+view CountFields(
+  definition: Definition,
+  ratio: Ratio,
+  previous: Text?,
+  edit top: Draft<Text>,
+  edit bottom: Draft<Text>,
+) {
+  <div class="figure-field stack" role="group" aria-label={definition.name}>
+    <div class="worked-out">
+      <Caption definition={definition} previous={previous}/>
+      <output>{figure_so_far(definition, ratio, @top.text(), @bottom.text())}</output>
+    </div>
+    <CountField measure={definition.name} name={ratio.top} typed={edit @top}/>
+    <CountField measure={definition.name} name={ratio.bottom} typed={edit @bottom}/>
+  </div>
+}
+
+// Counts that would be refused show no figure. The reason comes when they're sent.
+fn figure_so_far(definition: Definition, ratio: Ratio, top: Str, bottom: Str) -> Text {
+  (_, figure) = counts.read(definition, ratio, top, bottom) catch _ { return "—" }
+  definition.show(figure)
+}
+
+view CountField(measure: Str, name: Str, edit typed: Draft<Text>) {
+  <div class="count">
+    <label>
+      <span>{name}</span>
+      <input
+        aria-label="{measure}: {name}"
+        inputmode="numeric"
+        autocomplete="off"
+        value={edit @typed}
+      />
+    </label>
+  </div>
+}
+
+view Caption(definition: Definition, previous: Text?) {
+  <span>
+    {definition.name}<small>"{definition.better.label} · {definition.limits()}"</small>
+    if previous is some(figure) { <small class="previous">"Last time: {figure}"</small> }
+  </span>
 }
