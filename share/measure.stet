@@ -184,9 +184,9 @@ pub const counted_complaints = Definition {
 
 // A director can add any of these with one press.
 pub const suggestions: List<Definition> = [
-  occupancy,
+  counted_occupancy,
   guest_rating,
-  complaints,
+  counted_complaints,
   Definition { name: "Direct bookings", unit: "%", precision: :whole },
   Definition {
     name: "Room turnaround",

@@ -22,13 +22,25 @@ test "a director takes a suggestion, adds a measure, edits it and removes it"
     tab.click("Edit Energy")
     tab.type("Direction", "Lower is better")
     tab.click("Save")
-    expect tab.texts(css(".measure-row small"))
-      == ["0 to 100, one decimal place", "0 to 2000, whole numbers"]
+    expect tab.texts(css(".measure-row small")) == [
+      "0 to 100, one decimal place",
+      "room nights sold × 100 ÷ room nights available",
+      "0 to 2000, whole numbers",
+    ]
     expect tab.texts(css(".measure-row .badge")) == ["Higher is better", "Lower is better"]
 
     tab.click("Remove Energy")
     tab.click("Remove it")
     expect tab.texts(css(".measure-row strong")) == ["Occupancy"]
+  })
+}
+
+test "the suggested occupancy and complaints are worked out from counts" with scenarios, test_tabs {
+  play(() => {
+    tab = as_director().open_tab("/measures")
+    for name in ["Complaints per 100 stays", "Guest rating"] { tab.click("Add {name}") }
+    expect tab.texts(css(".measure-row small"))
+      == ["0 to 100, one decimal place", "complaints × 100 ÷ stays", "1 to 10, one decimal place"]
   })
 }
 

@@ -155,6 +155,17 @@ test "changing a figure takes away its approval, but sending the same ones doesn
   })
 }
 
+test "a director sees the counts beside each figure" with scenarios, test_tabs {
+  play(() => {
+    league = league_on([counted_occupancy])
+    league.ann.send_counts(2401, 3000)
+    league.bo.send_counts(1601, 2000)
+    league.cy.send_counts(2399, 3000)
+    expect league.director.open_tab("/review").texts(css(".figure, .counts"))
+      == ["80.0%", "2,401 of 3,000", "80.1%", "1,601 of 2,000", "80.0%", "2,399 of 3,000"]
+  })
+}
+
 test "a changed count needs approving again, even if the figure is the same" with scenarios {
   play(() => {
     league = league_on([counted_occupancy])

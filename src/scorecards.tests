@@ -1,6 +1,6 @@
 import test_tabs { css }
 import server/scenarios
-import ../share/measure { Definition }
+import ../share/measure { Definition, counted_occupancy }
 import ./main { play }
 import ./scenes { february, league_in, league_on, league_with_history, march, new_manager }
 
@@ -121,5 +121,28 @@ test "the sliders replay the month with several changes together" with scenarios
     expect tab.texts(outcome) == ["3rd", "4½ points", "1 fewer"]
     tab.type("Month", "January 2027")
     expect tab.texts(outcome) == ["1st", "9 points", "Just as it scored"]
+  })
+}
+
+// ## Counts
+
+test "a hotel's approved counts are on its scorecard, also after a restart"
+    with scenarios, test_tabs {
+  play(() => {
+    league = league_on([counted_occupancy])
+    league.enter_counts(league.ann, 2400, 3000)
+    league.enter_counts(league.ann, 2401, 3000)
+    league.enter_counts(league.bo, 0, 3000)
+    league.close()
+    scenarios.kill()
+    scenarios.start([])
+
+    tab = league.bo.client.open_tab("/")
+    result = css(".result p, .counts")
+    expect tab.texts(result) == ["0.0% 2nd · 2 points", "0 of 3,000"]
+    tab.visit("/hotel/{league.ann.hotel_id}")
+    expect tab.texts(result) == ["80.0% 1st · 3 points", "2,401 of 3,000"]
+    tab.visit("/hotel/{league.cy.hotel_id}")
+    expect tab.texts(result) == ["Missing 3rd · 1 point"]
   })
 }

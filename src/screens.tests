@@ -1,14 +1,16 @@
 // Every screen, with a league of a realistic size.
+import calls { Edit }
 import random
 import test_tabs { css }
 import time { YearMonth }
 import server/scenarios
-import ../share/measure { Amount, Definition, Figure, suggestions }
+import ../share/measure { Definition, suggestions }
 import ./account { as_director }
 import ./hotels { add_hotel }
 import ./main { play }
 import ./measures
 import ./people { Job, invited }
+import ./reports
 import ./review
 import ./scenes { League, Manager, february, january, league_in }
 
@@ -38,27 +40,38 @@ pub fn busy_league() -> League {
   var rng = random.new(7)
   for month in (YearMonth { year: 2026, month: 8 }).through(january) {
     league.open(month)
-    for manager in managers { league.enter(manager, likely_figures(edit rng)) }
+    for manager in managers {
+      send_likely_report(manager, edit rng)
+      league.director.send(league.approving(manager))
+    }
+
     league.close()
   }
 
   league.open(february)
-  for manager in managers[..3] { manager.send(likely_figures(edit rng)) }
-  for manager in managers[3..7] { league.enter(manager, likely_figures(edit rng)) }
+  for manager in managers[..7] { send_likely_report(manager, edit rng) }
+  for manager in managers[3..7] { league.director.send(league.approving(manager)) }
   reason = "Please count the complaints that came by phone too."
   league.director.send(Server.review.send_back(league.submission(league.ann), reason))
   league
 }
 
-fn likely_figures(edit rng: random.Rng) -> List<Figure?> {
-  hundredths = [
-    6800 + 10 * rng.below(200),
-    740 + 10 * rng.below(15),
-    80 + 10 * rng.below(30),
-    2000 + 100 * rng.below(25),
-    2000 + 100 * rng.below(14),
-  ]
-  hundredths.map(units => if rng.below(25) == 0 { none } else { Figure.of(Amount.units(units)) })
+fn send_likely_report(manager: Manager, edit rng: random.Rng) {
+  report = manager.report()
+  var sheet = copy report.sheet
+  (sheet.entries[0].top, sheet.entries[0].bottom) = ("{2100 + rng.below(600)}", "3100")
+  sheet.entries[1].typed = "8.{rng.below(10)}"
+  (sheet.entries[2].top, sheet.entries[2].bottom) =
+    ("{8 + rng.below(30)}", "{900 + rng.below(200)}")
+  sheet.entries[3].typed = "{20 + rng.below(25)}"
+  sheet.entries[4].typed = "{20 + rng.below(14)}"
+  for edit entry in sheet.entries {
+    if rng.below(25) == 0 { (entry.typed, entry.top, entry.bottom) = ("", "", "") }
+  }
+
+  _ = manager.client.send(
+    Server.reports.send(report.hotel_id, report.month, Edit.of(report.sheet, sheet))
+  )
 }
 
 test "no table cuts off a cell, and no screen is wider than a phone" with scenarios, test_tabs {

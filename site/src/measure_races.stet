@@ -20,6 +20,8 @@ pub view MeasureRaces(card: Scorecard) {
 }
 
 view Race(card: Scorecard, chosen: Measure, score: Score) {
+  live counts = card.contest.entrant(card.standing.id)?.counts.get(chosen.id)
+
   <li>
     <div class="result">
       <h3>{chosen.definition.name}</h3>
@@ -27,6 +29,7 @@ view Race(card: Scorecard, chosen: Measure, score: Score) {
         <strong>{score.figure.map(it => chosen.definition.show(it)) else "Missing"}</strong>
         <span class="muted">" {score.place.words()} · {points_in_words(score.half_points)}"</span>
       </p>
+      if @counts is some(counts) { <small class="counts muted">{counts.words()}</small> }
     </div>
     <Track contest={card.contest} chosen={chosen} hotel_id={card.standing.id}/>
     <div class="margins">

@@ -83,6 +83,9 @@ view FigureCell(hotel: HotelInReview, chosen: Measure) {
 
   <div class="stacked">
     <span class="figure">{@figure.map(it => chosen.definition.show(it)) else "—"}</span>
+    if hotel.submission?.counts.get(chosen.id) is some(sent) {
+      <small class="counts">{sent.words()}</small>
+    }
     if hotel.previous.get(chosen.id) is some(previous) {
       <small class="previous">"was {previous}"</small>
     }
