@@ -1,4 +1,5 @@
 // Where a hotel's nearest points are, to gain and to lose, across all the measures.
+import ./counts { Counts, Recount, Top, figure_of }
 import ./margins
 import ./measure { Amount, Definition, Direction, Figure, Measure }
 import ./points { beats, half_points }
@@ -9,6 +10,7 @@ pub data Chance {
   measure: Measure,
   own: Figure?,
   target: Figure,
+  recount: Recount? = none,  // how to reach the target, if the hotel has counts
   passed: List<Text>,
   drawn_level_with: List<Text>,
   half_points_gained: Int,
@@ -36,7 +38,7 @@ pub fn chances(contest: Contest, hotel: Entrant) -> List<Chance> {
     every chance in result { chance.pays_off(contest, hotel) }
   }
 
-  // No measure is left out on which any figure would gain points.
+  // No measure is left out on which any figure that the hotel could send would gain points.
   claim every chosen in contest.measures {
     if can_gain(contest, hotel, chosen) { result.any(it => it.measure == chosen) }
   }
@@ -128,7 +130,7 @@ fn chance_on(contest: Contest, hotel: Entrant, chosen: Measure) -> Chance? {
   (better, own) = (chosen.definition.better, hotel.figure(chosen))
   rivals = contest.entrants.filter(it => it.id != hotel.id)
   figures = rivals.map(it => it.figure(chosen))
-  target = try margins.target(chosen.definition, own, figures)
+  (target, recount) = try aim_on(hotel, chosen, figures)
   passed = rivals.filter(
     it => beats(better, target, it.figure(chosen)) and not beats(better, own, it.figure(chosen))
   )
@@ -150,11 +152,22 @@ fn chance_on(contest: Contest, hotel: Entrant, chosen: Measure) -> Chance? {
     measure: chosen,
     own,
     target,
+    recount,
     passed: sorted_names(passed),
     drawn_level_with: sorted_names(rivals.filter(it => it.figure(chosen) == target)),
     half_points_gained: half_points(better, target, figures) - half_points(better, own, figures),
     new_place: improved.standing_of(hotel.id).place,
   }
+}
+
+// Returns the figure to aim for, and for a hotel that has counts, the count that gives it.
+fn aim_on(hotel: Entrant, chosen: Measure, rivals: [Figure?]) -> (Figure, Recount?)? {
+  own = hotel.figure(chosen)
+  sent = hotel.counts.get(chosen.id)
+    else return (try margins.target(chosen.definition, own, rivals), none)
+  figure = own else panic("counts are only saved with their figure")
+  recount = try margins.count_target(chosen.definition, sent, figure, rivals)
+  (recount.figure, recount)
 }
 
 fn threat_on(contest: Contest, hotel: Entrant, chosen: Measure) -> Threat? {
@@ -206,6 +219,13 @@ spec fn gain(contest: Contest, hotel: Entrant, chosen: Measure, figure: Figure) 
 }
 
 spec fn can_gain(contest: Contest, hotel: Entrant, chosen: Measure) -> Bool {
+  if hotel.counts.get(chosen.id) is some(sent) {
+    return any top: Top {
+      figure_of(chosen.definition, sent.with_top(top)) is some(figure)
+        and gain(contest, hotel, chosen, figure) > 0
+    }
+  }
+
   any figure: Figure {
     chosen.definition.accepts(figure) and gain(contest, hotel, chosen, figure) > 0
   }
@@ -216,7 +236,7 @@ spec fn passes(hotel: Entrant, chosen: Measure, figure: Figure, rival: Entrant) 
   beats(better, figure, theirs) and not beats(better, hotel.figure(chosen), theirs)
 }
 
-spec fn Chance.is_true_of(self, contest: Contest, hotel: Entrant) -> Bool {
+spec fn Chance.is_least_figure(self, contest: Contest, hotel: Entrant) -> Bool {
   rivals = contest.entrants.filter(it => it.id != hotel.id)
   definition = @measure.definition
   is_smallest = every less: Figure {
@@ -232,10 +252,37 @@ spec fn Chance.is_true_of(self, contest: Contest, hotel: Entrant) -> Bool {
     }
   }
 
+  @recount is none and is_smallest and passes_if_possible
+}
+
+spec fn Chance.is_least_count(self, contest: Contest, hotel: Entrant, sent: Counts) -> Bool {
+  rivals = contest.entrants.filter(it => it.id != hotel.id)
+  recount = @recount else return false
+  does_pass = rivals.any(it => passes(hotel, @measure, @target, it))
+  recount.is_of(@measure.definition, sent) and recount.figure == @target and every top: Top {
+    if figure_of(@measure.definition, sent.with_top(top)) is some(other) {
+      if rivals.any(it => passes(hotel, @measure, other, it)) {
+        does_pass and recount.is_no_more_than(top)
+      } else if gain(contest, hotel, @measure, other) > 0 {
+        does_pass or recount.is_no_more_than(top)
+      } else {
+        true
+      }
+    }
+  }
+}
+
+spec fn Chance.is_true_of(self, contest: Contest, hotel: Entrant) -> Bool {
+  rivals = contest.entrants.filter(it => it.id != hotel.id)
+  is_least = if hotel.counts.get(@measure.id) is some(sent) {
+    @is_least_count(contest, hotel, sent)
+  } else {
+    @is_least_figure(contest, hotel)
+  }
+
   @own == hotel.figures.get(@measure.id)
-    and definition.accepts(@target)
-    and is_smallest
-    and passes_if_possible
+    and @measure.definition.accepts(@target)
+    and is_least
     and @half_points_gained == gain(contest, hotel, @measure, @target)
     and @half_points_gained > 0
     and is_permutation(

@@ -1,4 +1,4 @@
-import ./measure { Precision }
+import ./measure { Multiplier, Precision, Ratio }
 import ./standings { Mark, contest_of, entrant, generated_contest }
 
 fn chances_of_first(entrants: List<Entrant>) -> List<Text> {
@@ -231,4 +231,111 @@ test "the threats are those found by trying every rival, nearest first" (ladders
       expect order < 0 or (order == 0 and a.half_points_at_risk >= b.half_points_at_risk)
     }
   }
+}
+
+// ## A model that tries every count
+
+// With bottoms of up to 12, one count may skip many figures. With those near 400, it takes several
+// to move a whole percentage. The narrow ranges end between the figures that counts can give.
+type Few = Int where 0 <= it <= 12
+type Reach = all | up_to_half | middle
+data Drawn { top: Few, bottom: Few, is_large: Bool }
+
+data Tally {
+  better: Direction,
+  precision: Precision,
+  multiplier: Multiplier,
+  reach: Reach,
+  hotels: [Drawn?; 4],
+}
+
+fn Tally.definition(self) -> Definition {
+  (whole, step) = (100 * @multiplier.factor, @precision.step)
+  (low, high) = match @reach {
+    :all => (-whole, whole)
+    :up_to_half => (0, whole / 2 / step * step + step)
+    :middle => (whole / 50 / step * step, whole / 40 / step * step + step)
+  }
+
+  [lowest, highest] =
+    [low, high].filter_map(it => Figure.of(Amount.units(it))) else panic("both are small")
+  ratio = Ratio { top: "top", bottom: "bottom", multiplier: @multiplier }
+  Definition { name: "Drawn", better: @better, precision: @precision, lowest, highest, ratio }
+}
+
+// A hotel whose counts couldn't be sent has a missing figure.
+fn Tally.contest(self) -> Contest {
+  definition = @definition()
+  var contest = Contest { measures: [Measure { id: "m", definition }], entrants: [] }
+  for i, drawn in @hotels {
+    contest.entrants.push(Entrant { id: "{i}", name: "{i}", town: "Leeds", figures: Map() })
+    Drawn { top, bottom, is_large } = drawn else continue
+    sent = Counts { top, bottom: if is_large { 394 + bottom } else { max(bottom, 1) } }
+    contest.entrants[i].figures["m"] = figure_of(definition, sent) else continue
+    contest.entrants[i].counts["m"] = sent
+  }
+
+  contest
+}
+
+// Every other count that could be sent, from the smallest change to the largest.
+fn every_recount(definition: Definition, sent: Counts) -> List<Recount> {
+  var found = List<Recount>()
+  for to in 0..=410 {
+    figure = figure_of(definition, Counts { top: to, bottom: sent.bottom }) else continue
+    found.push(Recount { from: sent.top, to, figure })
+  }
+
+  found.sorted_by(it => (it.to - it.from).abs())
+}
+
+fn count_chance_by_trial(contest: Contest, hotel: Entrant, sent: Counts) -> Chance? {
+  (chosen, before) = (contest.measures[0], contest.standings())
+  earned = contest.standing_of(hotel.id).half_points
+  unbeaten = before.filter(it => it.id != hotel.id and it.half_points >= earned).map(it => it.id)
+  var level: Chance? = none
+  for recount in every_recount(chosen.definition, sent) {
+    after = contest.with_figure(hotel.id, "m", recount.figure)
+    own = after.standing_of(hotel.id)
+    if own.half_points <= earned { continue }
+    chance = Chance {
+      measure: chosen,
+      own: hotel.figure(chosen),
+      target: recount.figure,
+      recount,
+      passed: unbeaten.filter(id => after.standing_of(id).half_points < own.half_points).sorted(),
+      drawn_level_with: unbeaten
+        .filter(id => after.standing_of(id).half_points == own.half_points)
+        .sorted(),
+      half_points_gained: own.half_points - earned,
+      new_place: own.place,
+    }
+
+    if not chance.passed.is_empty() { return chance }
+    if level is none { level = chance }
+  }
+
+  level
+}
+
+test "the advised count is the one found by trying every count" (tally: Tally) {
+  set_time_limit(2m)
+  contest = tally.contest()
+  for hotel in contest.entrants {
+    expected = if hotel.counts.get("m") is some(sent) {
+      count_chance_by_trial(contest, hotel, sent)
+    } else {
+      chances(as_typed(contest), hotel)
+        .first()
+        .map(it => Chance { ..it, measure: contest.measures[0] })
+    }
+
+    expect chances(contest, hotel).first() == expected
+  }
+}
+
+fn as_typed(take contest: Contest) -> Contest {
+  for edit chosen in contest.measures { chosen.definition.ratio = none }
+  for edit hotel in contest.entrants { hotel.counts.clear() }
+  contest
 }

@@ -1,7 +1,8 @@
 // The two counts that a hotel sends for a measure which is worked out, and the figure that they
 // give.
 import json { Json }
-import ./measure { Amount, Definition, Figure, Ratio }
+import ./measure { Amount, Definition, Direction, Figure, Ratio }
+import ./points { beats }
 
 pub const largest = 1_000_000_000
 
@@ -32,6 +33,46 @@ pub fn figure_of(definition: Definition, counts: Counts) -> Figure? {
 
 // What equal counts come to, in the hundredths that a figure is kept in.
 fn hundredths(ratio: Ratio) -> Int { 100 * ratio.multiplier.factor }
+
+// ## Another top count
+
+// A change in a hotel's top count, with its bottom count unchanged, and the figure that it gives.
+pub data Recount { from: Top, to: Top, figure: Figure }
+
+pub fn Counts.with_top(self, top: Top) -> Counts { Counts { top, bottom: @bottom } }
+
+// Returns the smallest change that takes the figure to `goal` or beyond, going higher or lower.
+// It's none if no such count could be sent.
+pub fn reaching(definition: Definition, own: Counts, toward: Direction, goal: Figure) -> Recount? {
+  require definition.accepts(goal)
+  require figure_of(definition, own) is some(start) and beats(toward, goal, start)
+
+  claim if result is some(recount) {
+    recount.is_of(definition, own) and not beats(toward, goal, recount.figure)
+  }
+
+  claim every top: Top {
+    if figure_of(definition, own.with_top(top)) is some(figure)
+        and not beats(toward, goal, figure) {
+      result is some(recount) and recount.is_no_more_than(top)
+    }
+  }
+
+  ratio = try definition.ratio
+  step = definition.precision.step
+
+  // A figure rounds to the goal from half a step below it, until just short of half a step above.
+  twice_the_edge = 2 * goal.units + (if toward is :higher { -step } else { step })
+  at_edge = rounded_up(i128(twice_the_edge) * own.bottom, 2 * hundredths(ratio))
+  to = try Top.of(if toward is :higher { at_edge } else { at_edge - 1 })
+  Recount { from: own.top, to, figure: try figure_of(definition, own.with_top(to)) }
+}
+
+fn rounded_up(dividend: i128, divisor: Int) -> i128 {
+  require divisor > 0
+
+  (dividend + divisor - 1).floor_div(divisor)
+}
 
 // ## Typing them
 
@@ -84,6 +125,16 @@ fn Side.name_in(self, ratio: Ratio) -> Text {
 pub fn Counts.words(self) -> Text { "{@top.with_commas()} of {@bottom.with_commas()}" }
 
 // ## What the claims mean
+
+// Whether a hotel with these counts could have sent the new one, and would have had that figure.
+pub spec fn Recount.is_of(self, definition: Definition, own: Counts) -> Bool {
+  @from == own.top and figure_of(definition, Counts { top: @to, bottom: own.bottom }) == @figure
+}
+
+// Whether changing to `other` instead, in either direction, would be at least as large a change.
+pub spec fn Recount.is_no_more_than(self, other: Top) -> Bool {
+  max(@to - @from, @from - @to) <= max(other - @from, @from - other)
+}
 
 // The exact figure, in hundredths, is this divided by the bottom count.
 spec fn numerator(ratio: Ratio, counts: Counts) -> Int {

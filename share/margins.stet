@@ -1,4 +1,5 @@
 // How far a hotel is from gaining or losing points on one measure.
+import ./counts { Counts, Recount, Top, figure_of }
 import ./measure { Amount, Definition, Figure }
 import ./points { beats, half_points }
 
@@ -80,10 +81,61 @@ pub fn target(definition: Definition, own: Figure?, rivals: [Figure?]) -> Figure
     }
   }
 
-  unbeaten = rivals.filter(it => not beats(definition.better, own, it))
-  next = try unbeaten.min_by(it => strength(definition, it))
+  next = try next_to_pass(definition, own, rivals)
   figure = just_better(definition, next) else best_figure(definition)
   if figure == own { none } else { figure }
+}
+
+// Returns the worst of the figures that this one doesn't beat, which may be a missing one.
+fn next_to_pass(definition: Definition, own: Figure?, rivals: [Figure?]) -> Figure?? {
+  unbeaten = rivals.filter(it => not beats(definition.better, own, it))
+  unbeaten.min_by(it => strength(definition, it))
+}
+
+// Returns the smallest change in the top count that passes a rival, or else the smallest that draws
+// level with one. It's none if no count that could be sent would gain points.
+pub fn count_target(
+  definition: Definition,
+  sent: Counts,
+  own: Figure,
+  rivals: [Figure?],
+) -> Recount? {
+  require all_fit(definition, rivals), figure_of(definition, sent) == own
+  spec earned = half_points(definition.better, own, rivals)
+
+  // A manager is never sent after a count that can't be sent, or that would gain nothing.
+  claim if result is some(recount) {
+    recount.is_of(definition, sent)
+      and half_points(definition.better, recount.figure, rivals) > earned
+  }
+
+  // If any count would pass a rival then the advised one does, and it asks for no more.
+  claim every top: Top {
+    if figure_of(definition, sent.with_top(top)) is some(other)
+        and passes_a_rival(definition, other, own, rivals) {
+      result is some(recount)
+        and passes_a_rival(definition, recount.figure, own, rivals)
+        and recount.is_no_more_than(top)
+    }
+  }
+
+  // There's advice whenever any count would gain points. If it only draws level, no less would do.
+  claim every top: Top {
+    if figure_of(definition, sent.with_top(top)) is some(other)
+        and half_points(definition.better, other, rivals) > earned {
+      result is some(recount)
+        and (passes_a_rival(definition, recount.figure, own, rivals)
+          or recount.is_no_more_than(top))
+    }
+  }
+
+  next = try (try next_to_pass(definition, own, rivals))
+  if just_better(definition, next) is some(goal)
+      and counts.reaching(definition, sent, definition.better, goal) is some(recount) {
+    return recount
+  }
+
+  if next == own { none } else { counts.reaching(definition, sent, definition.better, next) }
 }
 
 // A rival that's level can still pull ahead, unless they're both at the measure's limit.

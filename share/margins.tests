@@ -1,4 +1,4 @@
-import ./measure { complaints, occupancy }
+import ./measure { complaints, counted_complaints, counted_occupancy, occupancy }
 
 expect target(occupancy, 70, [90, 70.4, 60, none]) == 70.5
 expect target(complaints, 3, [1, 2.5, 4]) == 2.4
@@ -15,3 +15,29 @@ expect nearest_chaser(occupancy, 70, [90, 69, 60]) == 69
 expect nearest_chaser(complaints, 2, [1, 2, 3]) == 2
 expect nearest_chaser(complaints, 0, [0, 3, 4]) == 3
 expect nearest_chaser(occupancy, 70, [90]) is none
+
+fn advised_top(definition: Definition, top: Top, bottom: counts.Bottom, rivals: [Figure?]) -> Top? {
+  sent = Counts { top, bottom }
+  count_target(
+    definition,
+    sent,
+    figure_of(definition, sent) else panic("it doesn't fit"),
+    rivals,
+  )?.to
+}
+
+test "a count that passes is preferred to a smaller change that only draws level" {
+  expect advised_top(counted_complaints, 31, 1000, [2.9]) == 28
+  expect advised_top(counted_occupancy, 8, 10, [90]) == 10
+  expect advised_top(Definition { ..counted_occupancy, highest: 95 }, 8, 10, [90]) == 9
+}
+
+test "no count is advised that's out of range before rounding, or over a billion" {
+  expect advised_top(Definition { ..counted_occupancy, highest: 95 }, 9, 10, [93]) is none
+  expect advised_top(Definition { ..counted_occupancy, highest: 66.7 }, 1, 3, [66.6]) == 2
+  expect advised_top(Definition { ..counted_occupancy, highest: 33.3 }, 0, 3, [33.2]) is none
+
+  wide = Definition { ..counted_occupancy, highest: 1_000_000_000 }
+  expect advised_top(wide, 0, 1_000_000_000, [100]) == 999_500_000
+  expect advised_top(wide, 0, 1_000_000_000, [999_999_999]) is none
+}

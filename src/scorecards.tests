@@ -1,8 +1,8 @@
 import test_tabs { css }
 import server/scenarios
-import ../share/measure { Definition, counted_occupancy }
+import ../share/measure { Definition, counted_complaints, counted_occupancy, guest_rating }
 import ./main { play }
-import ./scenes { february, league_in, league_on, league_with_history, march, new_manager }
+import ./scenes { League, february, league_in, league_on, league_with_history, march, new_manager }
 
 test "a manager starts at their nearest point, and their nearest threat" with scenarios, test_tabs {
   play(() => {
@@ -144,5 +144,94 @@ test "a hotel's approved counts are on its scorecard, also after a restart"
     expect tab.texts(result) == ["80.0% 1st · 3 points", "2,401 of 3,000"]
     tab.visit("/hotel/{league.cy.hotel_id}")
     expect tab.texts(result) == ["Missing 3rd · 1 point"]
+  })
+}
+
+fn closed_on_occupancy() -> League {
+  league = league_on([counted_occupancy])
+  league.enter_counts(league.ann, 2401, 3000)
+  league.enter_counts(league.bo, 1601, 2000)
+  league.enter_counts(league.cy, 2399, 3000)
+  league.close()
+  league
+}
+
+test "hotels tie on the rounded figure, and each is advised from its own counts"
+    with scenarios, test_tabs {
+  play(() => {
+    league = closed_on_occupancy()
+    tab = league.ann.client.open_tab("/table")
+    expect tab.texts(css(".hotel-name, .total")) == ["Bridge", "3", "Abbey", "1½", "Castle", "1½"]
+    for (manager, change, rival) in [
+      (league.ann, "1 more, 2,402 instead of 2,401", "Castle"),
+      (league.cy, "3 more, 2,402 instead of 2,399", "Abbey"),
+    ] {
+      tab.visit("/hotel/{manager.hotel_id}")
+      expect tab.texts(css(".chance p")) == [
+        "80.0% → 80.1%",
+        "room nights sold: {change}. That gives 80.1%, which passes {rival}, and draws level with Bridge.",
+        "Worth 1 point, and joint 1st place overall",
+      ]
+    }
+  })
+}
+
+// With ratings, Abbey's is 8.0 and the others' are 8.7.
+fn closed_on_complaints(has_ratings: Bool = false) -> League {
+  league = league_on([counted_complaints, guest_rating][..if has_ratings { 2 } else { 1 }])
+  di = new_manager(league.director, "di", "Dock")
+  league.enter_counts(league.ann, 8, 250, figures: if has_ratings { [8] } else { [] })
+  for (manager, top) in [(league.bo, 31), (league.cy, 29), (di, 28)] {
+    league.enter_counts(manager, top, 1000, figures: if has_ratings { [8.7] } else { [] })
+  }
+
+  league.close()
+  league
+}
+
+test "advice gives the figure, rivals and points that a whole count really gives"
+    with scenarios, test_tabs {
+  play(() => {
+    league = closed_on_complaints()
+    expect league.ann.client.open_tab("/").texts(css(".chance p")) == [
+      "3.2 → 2.8",
+      "complaints: 1 fewer, 7 instead of 8. That gives 2.8, which passes Bridge and Castle, and draws level with Dock.",
+      "Worth 2½ points, and joint 1st place overall",
+    ]
+    expect league.bo.client.open_tab("/").texts(css(".margins p")).first()
+      == "+1½ complaints: 3 fewer, 28 instead of 31. That gives 2.8, which passes Castle, and draws level with Dock"
+  })
+}
+
+test "the figure that a count gives decides which point is nearest" with scenarios, test_tabs {
+  play(() => {
+    tab = closed_on_complaints(has_ratings: true).ann.client.open_tab("/")
+    expect tab.texts(css(".chance h3, .chance .figures")) == ["Guest rating", "8.0 → 8.8"]
+  })
+}
+
+test "a count that can't pass draws level, and a hotel with no counts is told a figure"
+    with scenarios, test_tabs {
+  play(() => {
+    league = league_on([counted_complaints])
+    league.enter_counts(league.ann, 3, 4000)
+    league.enter_counts(league.bo, 0, 500)
+    league.close()
+    expect league.ann.client.open_tab("/").texts(css(".margins p"))
+      == ["+½ complaints: 2 fewer, 1 instead of 3. That gives 0.0, which draws level with Bridge"]
+    expect league.cy.client.open_tab("/").texts(css(".margins p"))
+      == ["+1½ Reporting 0.0 passes Abbey, and draws level with Bridge"]
+  })
+}
+
+test "there's no improvement if the count that it takes couldn't be sent"
+    with scenarios, test_tabs {
+  play(() => {
+    league = league_on([Definition { ..counted_occupancy, highest: 95 }])
+    league.enter_counts(league.ann, 9, 10)
+    league.enter_counts(league.bo, 93, 100)
+    league.close()
+    tab = league.ann.client.open_tab("/")
+    expect tab.is_visible("Nothing left to gain") and tab.count(css(".margins p")) == 0
   })
 }

@@ -1,7 +1,9 @@
 // A chance or a threat, in words.
 import locale
 import ../../share/advice { Chance, Threat, gap }
+import ../../share/counts { Recount }
 import ../../share/margins
+import ../../share/measure { Definition }
 
 // As in "0.5 more passes Bridge".
 pub fn describe_chance(chance: Chance) -> Text {
@@ -12,6 +14,14 @@ pub fn describe_chance(chance: Chance) -> Text {
   }
 
   "{effort(chance)} {outcomes.join(", and ")}"
+}
+
+// As in "complaints: 1 fewer, 7 instead of 8".
+fn describe_recount(definition: Definition, recount: Recount) -> Text {
+  name = definition.ratio?.top else panic("only a measure that's worked out has counts")
+  Recount { from, to, .. } = recount
+  change = "{(to - from).abs().with_commas()} {if to > from { "more" } else { "fewer" }}"
+  "{name}: {change}, {to.with_commas()} instead of {from.with_commas()}"
 }
 
 // Any figure passes a rival that has none, but only one figure draws level with a rival.
@@ -26,6 +36,10 @@ pub fn describe_target(chance: Chance) -> Text {
 
 fn effort(chance: Chance) -> Text {
   definition = chance.measure.definition
+  if chance.recount is some(recount) {
+    return "{describe_recount(definition, recount)}. That gives {definition.show(chance.target)}, which"
+  }
+
   own = chance.own else return "Reporting {describe_target(chance)}"
   "{definition.show_gap(gap(own, chance.target))} {if definition.better is :higher { "more" } else { "less" }}"
 }
