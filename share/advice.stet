@@ -24,6 +24,7 @@ pub data Threat {
   chasing: Figure,
   rivals: List<Text>,
   half_points_at_risk: Int,
+  slip: Recount? = none,  // the least change in the hotel's own count that would have cost points
 }
 
 // Returns a chance for each measure that has one, nearest first. Those that only draw level follow
@@ -197,7 +198,17 @@ fn threat_on(contest: Contest, hotel: Entrant, chosen: Measure) -> Threat? {
     each_rival_costs_the_same(chosen.definition.better, own, figures, chasing, reached)
   }
 
-  Threat { measure: chosen, own, chasing, rivals, half_points_at_risk }
+  slip = slip_on(contest, hotel, chosen, own)
+  Threat { measure: chosen, own, chasing, rivals, half_points_at_risk, slip }
+}
+
+fn slip_on(contest: Contest, hotel: Entrant, chosen: Measure, own: Figure) -> Recount? {
+  require hotel.figure(chosen) == own
+  claim is_least_slip(result, contest, hotel, chosen)
+
+  sent = try hotel.counts.get(chosen.id)
+  figures = contest.entrants.filter(it => it.id != hotel.id).map(it => it.figure(chosen))
+  margins.costly_slip(chosen.definition, sent, own, figures)
 }
 
 fn sorted_names(hotels: [Entrant]) -> List<Text> {
@@ -346,6 +357,23 @@ spec fn Threat.is_true_of(self, contest: Contest, hotel: Entrant) -> Bool {
     and is_nearest
     and is_stake_right
     and @half_points_at_risk > 0
+    and is_least_slip(@slip, contest, hotel, @measure)
+}
+
+spec fn is_least_slip(slip: Recount?, contest: Contest, hotel: Entrant, chosen: Measure) -> Bool {
+  sent = hotel.counts.get(chosen.id) else return slip is none
+  does_cost = if slip is some(recount) {
+    recount.is_of(chosen.definition, sent) and gain(contest, hotel, chosen, recount.figure) < 0
+  } else {
+    true
+  }
+
+  does_cost and every top: Top {
+    if figure_of(chosen.definition, sent.with_top(top)) is some(other)
+        and gain(contest, hotel, chosen, other) < 0 {
+      slip is some(recount) and recount.is_no_more_than(top)
+    }
+  }
 }
 
 // A gap as an exact fraction of the hotel's own figure.

@@ -334,6 +334,23 @@ test "the advised count is the one found by trying every count" (tally: Tally) {
   }
 }
 
+test "counts only add to a threat the slip that's found by trying every count" (tally: Tally) {
+  set_time_limit(2m)
+  (contest, typed) = (tally.contest(), as_typed(tally.contest()))
+  chosen = contest.measures[0]
+  for i, hotel in contest.entrants {
+    earned = contest.standing_of(hotel.id).half_points
+    slip = hotel.counts.get("m")
+      .map(sent => every_recount(chosen.definition, sent))
+      ?.first_where(
+        it => contest.with_figure(hotel.id, "m", it.figure).standing_of(hotel.id).half_points
+          < earned
+      )
+    expect threats(contest, hotel)
+      == threats(typed, typed.entrants[i]).map(it => Threat { ..it, measure: chosen, slip })
+  }
+}
+
 fn as_typed(take contest: Contest) -> Contest {
   for edit chosen in contest.measures { chosen.definition.ratio = none }
   for edit hotel in contest.entrants { hotel.counts.clear() }

@@ -1,6 +1,6 @@
 // How far a hotel is from gaining or losing points on one measure.
 import ./counts { Counts, Recount, Top, figure_of }
-import ./measure { Amount, Definition, Figure }
+import ./measure { Amount, Definition, Direction, Figure }
 import ./points { beats, half_points }
 
 pub fn best_figure(definition: Definition) -> Figure {
@@ -19,13 +19,12 @@ pub fn worst_figure(definition: Definition) -> Figure {
 // Returns the least that beats this figure, or none if nothing can.
 pub fn just_better(definition: Definition, figure: Figure?) -> Figure? {
   reported = figure else return worst_figure(definition)
-  step = if definition.better is :higher {
-    definition.precision.step
-  } else {
-    -definition.precision.step
-  }
+  one_step(definition, reported, definition.better)
+}
 
-  next = try Figure.of(Amount.units(reported.units + step))
+fn one_step(definition: Definition, figure: Figure, toward: Direction) -> Figure? {
+  step = if toward is :higher { definition.precision.step } else { -definition.precision.step }
+  next = try Figure.of(Amount.units(figure.units + step))
   if definition.accepts(next) { next } else { none }
 }
 
@@ -161,6 +160,38 @@ pub fn nearest_chaser(definition: Definition, own: Figure, rivals: [Figure]) -> 
   claim (result == own) == (rivals.has(own) and own != limit)
 
   rivals.filter(it => could_take_points(definition, own, it)).max_by(it => strength(definition, it))
+}
+
+// Returns the smallest change in the top count that would have cost any points, or none if no count
+// that could be sent would have.
+pub fn costly_slip(
+  definition: Definition,
+  sent: Counts,
+  own: Figure,
+  rivals: [Figure?],
+) -> Recount? {
+  require all_fit(definition, rivals), figure_of(definition, sent) == own
+  spec earned = half_points(definition.better, own, rivals)
+
+  claim if result is some(recount) {
+    recount.is_of(definition, sent)
+      and half_points(definition.better, recount.figure, rivals) < earned
+  }
+
+  claim every top: Top {
+    if figure_of(definition, sent.with_top(top)) is some(other)
+        and half_points(definition.better, other, rivals) < earned {
+      result is some(recount) and recount.is_no_more_than(top)
+    }
+  }
+
+  worse: Direction = if definition.better is :higher { :lower } else { :higher }
+  not_ahead = rivals.filter(it => not beats(definition.better, it, own))
+
+  // No figure falls as far as a missing one.
+  nearest = try (try not_ahead.max_by(it => strength(definition, it)))
+  goal = if nearest == own { try one_step(definition, own, worse) } else { nearest }
+  counts.reaching(definition, sent, worse, goal)
 }
 
 // Orders figures from worst to best.

@@ -41,3 +41,10 @@ test "no count is advised that's out of range before rounding, or over a billion
   expect advised_top(wide, 0, 1_000_000_000, [100]) == 999_500_000
   expect advised_top(wide, 0, 1_000_000_000, [999_999_999]) is none
 }
+
+test "at the limit, a slip costs points to a rival that's level, and none to one that's missing" {
+  sent = Counts { top: 0, bottom: 4000 }
+  expect costly_slip(counted_complaints, sent, 0, [0, 3])?.to == 2
+  expect costly_slip(counted_complaints, sent, 0, [3])?.to == 118
+  expect costly_slip(counted_complaints, sent, 0, [none]) is none
+}

@@ -176,6 +176,20 @@ test "hotels tie on the rounded figure, and each is advised from its own counts"
   })
 }
 
+test "a threat adds the change in a hotel's own count that would have cost points"
+    with scenarios, test_tabs {
+  play(() => {
+    league = closed_on_occupancy()
+    expect league.bo.client.open_tab("/").texts(css(".threat p")) == [
+      "80.1% vs 80.0%",
+      "Abbey and Castle are 0.1 percentage points behind. On room nights sold: 1 fewer, 1,600 instead of 1,601, would have cost points.",
+      "2 points at risk",
+    ]
+    expect league.ann.client.open_tab("/").texts(css(".margins p")).last()
+      == "−½ Castle is already level. On room nights sold: 3 fewer, 2,398 instead of 2,401, would have cost points"
+  })
+}
+
 // With ratings, Abbey's is 8.0 and the others' are 8.7.
 fn closed_on_complaints(has_ratings: Bool = false) -> League {
   league = league_on([counted_complaints, guest_rating][..if has_ratings { 2 } else { 1 }])

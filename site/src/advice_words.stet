@@ -48,5 +48,8 @@ fn effort(chance: Chance) -> Text {
 pub fn describe_threat(threat: Threat) -> Text {
   distance = threat.measure.definition.show_gap(gap(threat.own, threat.chasing))
   position = if threat.chasing == threat.own { "already level" } else { "{distance} behind" }
-  "{locale.list(threat.rivals)} {if threat.rivals.size == 1 { "is" } else { "are" }} {position}"
+  chase =
+    "{locale.list(threat.rivals)} {if threat.rivals.size == 1 { "is" } else { "are" }} {position}"
+  slip = threat.slip else return chase
+  "{chase}. On {describe_recount(threat.measure.definition, slip)}, would have cost points"
 }
