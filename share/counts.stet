@@ -68,6 +68,18 @@ pub fn reaching(definition: Definition, own: Counts, toward: Direction, goal: Fi
   Recount { from: own.top, to, figure: try figure_of(definition, own.with_top(to)) }
 }
 
+// Returns the first and last of the top counts that cover these figures, which are in hundredths,
+// as far as they could be sent. The figures have to be around one that this bottom count has given.
+pub fn tops_covering(definition: Definition, bottom: Bottom, low: Int, high: Int) -> (Int, Int) {
+  per_top = hundredths(definition.ratio else panic("only a measure that's worked out has counts"))
+  least = max(0, rounded_up(i128(definition.lowest.units) * bottom, per_top))
+  most = min(largest, (i128(definition.highest.units) * bottom).floor_div(per_top))
+  (
+    Int(max(least, (i128(low) * bottom).floor_div(per_top))),
+    Int(min(most, rounded_up(i128(high) * bottom, per_top))),
+  )
+}
+
 fn rounded_up(dividend: i128, divisor: Int) -> i128 {
   require divisor > 0
 

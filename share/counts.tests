@@ -64,3 +64,18 @@ test "counts are whole numbers, with commas as for figures" {
 
   expect outcome("0", "0") == "bottom" and outcome("3,001", "3,000") == "top"
 }
+
+test "a slider has just counts that could be sent, and reaches as far as they do" (
+  bottom: Bottom,
+  multiplier: Multiplier,
+  lowest: i16,
+  span: u16,
+) {
+  (low, high) = (Int(lowest), Int(lowest) + span + 1)
+  [a, b] = [low, high].filter_map(it => Figure.of(Amount.units(it))) else panic("both are small")
+  definition = Definition { ..widest(multiplier, :hundredths), lowest: a, highest: b }
+  (first, last) = tops_covering(definition, bottom, low, high)
+  for top in [0, first - 1, first, last, last + 1, largest].filter_map(it => Top.of(it)) {
+    expect (figure_for(top, bottom, definition: definition) is not none) == (first <= top <= last)
+  }
+}

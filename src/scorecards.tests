@@ -249,3 +249,50 @@ test "there's no improvement if the count that it takes couldn't be sent"
     expect tab.is_visible("Nothing left to gain") and tab.count(css(".margins p")) == 0
   })
 }
+
+test "a slider moves the top count, and shows it with its figure" with scenarios, test_tabs {
+  play(() => {
+    tab = closed_on_complaints().ann.client.open_tab("/")
+    (slider, shown) =
+      ("Complaints per 100 stays", css(".slider small, .slider strong, .outcome > *"))
+    expect ["min", "max", "step"].map(it => tab.attribute(slider, it) else "") == ["5", "10", "1"]
+    tab.type(slider, "6")
+    expect tab.texts(shown) == ["complaints: 6 of 250", "2.4", "1st", "4 points", "3 more"]
+    tab.type(slider, "7")
+    expect tab.texts(shown) == ["complaints: 7 of 250", "2.8", "joint 1st", "3½ points", "2½ more"]
+    tab.click("Reset")
+    expect tab.texts(shown)
+      == ["complaints: 8 of 250", "3.2", "4th", "1 point", "Just as it scored"]
+    expect tab.value(slider) == "8"
+  })
+}
+
+test "a slider stops at the last count that could be sent, and moves a missing figure itself"
+    with scenarios, test_tabs {
+  play(() => {
+    league = league_on([Definition { ..counted_occupancy, highest: 95 }])
+    league.enter_counts(league.ann, 9, 10)
+    league.enter_counts(league.bo, 95, 100)
+    league.close()
+    expect league.ann.client.open_tab("/").attribute("Occupancy", "max") == "9"
+
+    tab = league.cy.client.open_tab("/")
+    tab.type("Occupancy", "9010")
+    expect tab.texts(css(".slider small, .slider strong, .outcome > *"))
+      == ["90.1%", "2nd", "2 points", "1 more"]
+  })
+}
+
+test "a slider starts at the hotel's own count in each month" with scenarios, test_tabs {
+  play(() => {
+    league = closed_on_occupancy()
+    league.open(march)
+    league.enter_counts(league.ann, 150, 200)
+    league.close()
+    tab = league.ann.client.open_tab("/")
+    tab.type("Occupancy", "151")
+    tab.type("Month", "February 2027")
+    expect tab.value("Occupancy") == "2401"
+    expect tab.texts(css(".slider small")) == ["room nights sold: 2,401 of 3,000"]
+  })
+}

@@ -2,6 +2,7 @@
 .sliders { display: grid; align-content: center; gap: 1rem }
 .slider { display: grid; grid-template-columns: 1fr 5rem; align-items: center; gap: 0.25rem 1rem }
 .slider > span { grid-column: 1 / -1 }
+.slider small { display: block; font-variant-numeric: tabular-nums; overflow-wrap: anywhere }
 .slider input { width: 100%; min-width: 0 }
 .slider .reversed { direction: rtl }
 .slider strong { text-align: end; font-variant-numeric: tabular-nums }
