@@ -56,3 +56,4 @@ select.period { width: auto }
 .reminder { padding: 0.75rem 1rem; border-radius: var(--radius); background: var(--muted) }
 .account { align-items: start }
 .scoring-note { margin-top: 1rem }
+.more-measures { display: flex; align-items: center; justify-content: end; gap: 0.375rem; max-width: none; color: var(--primary-text); font-weight: 600 }

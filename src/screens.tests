@@ -12,7 +12,7 @@ import ./measures
 import ./people { Job, invited }
 import ./reports
 import ./review
-import ./scenes { League, Manager, february, january, league_in }
+import ./scenes { League, Manager, february, january, league_in, league_on }
 
 const region: [(Str, Str, Str)] = [
   ("Priya", "Quayside Lodge", "Newcastle"),
@@ -102,6 +102,44 @@ test "no table cuts off a cell, and no screen is wider than a phone" with scenar
       expect not tab.overflows_horizontally(css("html"))
     }
   })
+}
+
+test "the table says that there are more measures just when they don't fit"
+    with scenarios, test_tabs {
+  play(() => {
+    tab = closed_on_five_measures().ann.client.open_tab("/table")
+    hint = css(".more-measures")
+    tab.resize(390, 800)
+    expect scenarios.becomes_true(
+      5s,
+      () => tab.texts(hint) == ["Scroll sideways to see all 5 measures"],
+    )
+    tab.resize(1280, 800)
+    expect scenarios.becomes_true(5s, () => tab.count(hint) == 0)
+  })
+}
+
+test "on a phone, the what-if result is in sight while any slider is moved"
+    with scenarios, test_tabs {
+  play(() => {
+    tab = closed_on_five_measures().ann.client.open_tab("/")
+    (width, height) = each((390, 800), (390, 450), (844, 390))
+    tab.resize(width, height)
+    for definition in suggestions + suggestions.reversed() {
+      tab.press_in(definition.name, "arrowright")
+      (result, slider) = (tab.bounding_box(css(".outcome")), tab.bounding_box(definition.name))
+      bars = tab.bounding_boxes(css(".shell > header, .shell > header nav"))
+      expect result.y >= 0.0 and result.y + result.height <= slider.y
+      expect slider.y + slider.height <= F64(height) and not bars.any(it => it.overlaps(result))
+    }
+  })
+}
+
+fn closed_on_five_measures() -> League {
+  league = league_on(suggestions)
+  league.enter_counts(league.ann, 2401, 3000, figures: [8])
+  league.close()
+  league
 }
 
 test "a director can read all of a long figure, and of a note with a link in it"

@@ -1,4 +1,6 @@
 // A month's table, with a column for each measure.
+import browser
+import icons { Icon }
 import time { YearMonth }
 import extra/data_table { Column, Query, Sort }
 import ../../share/measure { Measure }
@@ -13,6 +15,7 @@ pub view StandingsTable(
   places_gained: Map<Text, Int> = Map(),
 ) {
   var query = Query {}
+  var is_cut_off = false
   live columns = columns_for(measures)
   live rows = in_order(standings, measures, @query.order("place"))
 
@@ -27,7 +30,26 @@ pub view StandingsTable(
     on.query: @query = value,
   )
 
-  <data_table.Table table={@table} label="League table" class="pin-first" cards={false}>
+  // The box changes with the window, and the table in it with the month's measures.
+  fn watch_width(box: HTMLElement) {
+    observer = ResizeObserver(_ => @is_cut_off = box.scroll_width > box.client_width)
+    observer.observe(box)
+    if box.query_selector("table") is some(inner) { observer.observe(inner) }
+  }
+
+  if @is_cut_off {
+    <p class="more-measures">
+      "Scroll sideways to see {if measures.size == 1 { "the measure" } else { "all {measures.size} measures" }}"
+      <Icon name={icons.arrow_right}/>
+    </p>
+  }
+  <data_table.Table
+    table={@table}
+    label="League table"
+    class="pin-first"
+    cards={false}
+    on.mount={watch_width(element)}
+  >
     view cell(row, field) {
       match field {
         "place" => <div class="entrant" class.own-hotel={row.id == own_hotel_id}>
