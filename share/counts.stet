@@ -58,14 +58,38 @@ pub fn reaching(definition: Definition, own: Counts, toward: Direction, goal: Fi
     }
   }
 
-  ratio = try definition.ratio
+  to = try Top.of(first_top_at(definition, own, toward, goal))
+  Recount { from: own.top, to, figure: try figure_of(definition, own.with_top(to)) }
+}
+
+// Returns the top count at which a figure that's going higher or lower gets to `goal`. It may be
+// far outside those that can be sent.
+fn first_top_at(definition: Definition, own: Counts, toward: Direction, goal: Figure) -> i128 {
+  require definition.accepts(goal)
+  claim every top: Top {
+    if figure_of(definition, own.with_top(top)) is some(figure) {
+      beats(toward, goal, figure) == (if toward is :higher { top < result } else { top > result })
+    }
+  }
+
+  ratio = definition.ratio else panic("only a measure that's worked out has counts")
   step = definition.precision.step
 
   // A figure rounds to the goal from half a step below it, until just short of half a step above.
   twice_the_edge = 2 * goal.units + (if toward is :higher { -step } else { step })
   at_edge = rounded_up(i128(twice_the_edge) * own.bottom, 2 * hundredths(ratio))
-  to = try Top.of(if toward is :higher { at_edge } else { at_edge - 1 })
-  Recount { from: own.top, to, figure: try figure_of(definition, own.with_top(to)) }
+  prove every top: Top {
+    if figure_of(definition, own.with_top(top)) is some(figure) {
+      (2 * figure.units > twice_the_edge) == (top >= at_edge)
+    }
+  } by {
+    if figure_of(definition, own.with_top(top)) is some(figure) {
+      scaling_keeps_order(twice_the_edge, 2 * figure.units - step, own.bottom)
+      scaling_keeps_order(2 * figure.units + step, twice_the_edge, own.bottom)
+    }
+  }
+
+  if toward is :higher { at_edge } else { at_edge - 1 }
 }
 
 // Returns the first and last of the top counts that cover these figures, which are in hundredths,

@@ -1,7 +1,7 @@
 // How far a hotel is from gaining or losing points on one measure.
 import ./counts { Counts, Recount, Top, figure_of }
 import ./measure { Amount, Definition, Direction, Figure }
-import ./points { beats, half_points }
+import ./points { beats, half_points, halves_against }
 
 pub fn best_figure(definition: Definition) -> Figure {
   // Claims and code both call this, so only this claim would notice a mistake in it.
@@ -182,6 +182,16 @@ pub fn costly_slip(
     if figure_of(definition, sent.with_top(top)) is some(other)
         and half_points(definition.better, other, rivals) < earned {
       result is some(recount) and recount.is_no_more_than(top)
+    }
+  }
+
+  // Points are only lost by falling behind a rival that was level, or to the level of one behind.
+  prove every other: Figure {
+    if half_points(definition.better, other, rivals) < earned {
+      any rival in rivals {
+        halves_against(definition.better, other, rival)
+          < halves_against(definition.better, own, rival)
+      }
     }
   }
 
