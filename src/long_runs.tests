@@ -1,7 +1,10 @@
 // Drawn runs of calls, in which the league changes under an open month, against a plain model.
 import calls { Edit, Seen }
 import server/scenarios
-import ../share/measure { Definition, Figure }
+import ../share/measure {
+  Definition, Figure, Ratio, complaints, counted_complaints, counted_occupancy, guest_rating,
+  occupancy,
+}
 import ./closing
 import ./hotels
 import ./main { play }
@@ -9,19 +12,23 @@ import ./measures
 import ./people { Job }
 import ./reports { Status }
 import ./review
-import ./scenes { League, Manager, february, league_in }
+import ./scenes { League, Manager, february, league_in, league_on }
+import ./scorecards
 import ./tables
 
 type Slot = Int where 0 <= it <= 2
 
-table Mark | figure: Figure? {
-  blank    | none
-  whole    | 2
-  fraction | 2.5
-  large    | 9
+// As counts, a mark is `top` over `per` times the multiplier. The last two are only sent that way.
+table Mark  | figure: Figure? | top: Int | per: Int {
+  blank     | none            | 0        | 0
+  whole     | 2               | 2        | 1
+  fraction  | 2.5             | 5        | 2
+  large     | 9               | 9        | 1
+  doubled   | 2               | 4        | 2
+  just_over | 5               | 251      | 50
 }
 
-type Alteration = rename | reverse | coarsen | lower_top | widen
+type Alteration = rename | reverse | coarsen | lower_top | widen | switch | rescale | rename_count
 
 type Step =
   | send(hotel: Slot, marks: [Mark; 3], is_approved: Bool)
@@ -40,10 +47,40 @@ data Row {
 
 fn fits(mark: Mark, definition: Definition) -> Bool {
   match mark {
-    :blank | :whole => true
-    :fraction => definition.precision is not :whole
-    :large => definition.highest >= 9
+    :blank | :whole | :doubled => true
+    :fraction => definition.precision is not :whole or definition.ratio is not none
+    :large | :just_over => definition.highest >= 9
   }
+}
+
+fn as_sent(mark: Mark, definition: Definition) -> Mark {
+  if definition.ratio is none and mark is :doubled | :just_over { :whole } else { mark }
+}
+
+fn counts_for(mark: Mark, definition: Definition) -> (Int, Int)? {
+  if mark is :blank { return none }
+  (mark.top, mark.per * (try definition.ratio).multiplier.factor)
+}
+
+fn published(mark: Mark, definition: Definition) -> (Figure?, (Int, Int)?) {
+  is_rounded_up = mark is :fraction and definition.precision is :whole
+  (if is_rounded_up { some(3) } else { mark.figure }, counts_for(mark, definition))
+}
+
+fn send_marks(manager: Manager, marks: [Mark]) {
+  report = manager.report()
+  var sheet = copy report.sheet
+  for i, mark in marks {
+    edit entry = sheet.entries[i]
+    (entry.typed, entry.top, entry.bottom) = match counts_for(mark, report.measures[i].definition) {
+      some((top, bottom)) => ("", "{top}", "{bottom}")
+      none => (reports.as_typed(mark.figure), "", "")
+    }
+  }
+
+  _ = manager.client.send(
+    Server.reports.send(report.hotel_id, report.month, Edit.of(report.sheet, sheet))
+  )
 }
 
 fn altered(saved: Definition, how: Alteration, new_name: Str) -> Definition {
@@ -56,6 +93,21 @@ fn altered(saved: Definition, how: Alteration, new_name: Str) -> Definition {
     :coarsen => Definition { ..saved, precision: :whole }
     :lower_top => Definition { ..saved, highest: 5 }
     :widen => Definition { ..saved, precision: :tenths, highest: 10 }
+    :switch => Definition {
+      ..saved,
+      ratio: if saved.ratio is none { counted_occupancy.ratio } else { none },
+    }
+    :rescale => Definition {
+      ..saved,
+      ratio: saved.ratio.map(it => Ratio {
+        ..it,
+        multiplier: if it.multiplier is :one { :thousand } else { :one },
+      }),
+    }
+    :rename_count => Definition {
+      ..saved,
+      ratio: saved.ratio.map(it => Ratio { ..it, top: new_name }),
+    }
   }
 }
 
@@ -64,19 +116,19 @@ fn managers_of(league: League) -> List<Manager> { [league.ann, league.bo, league
 fn take_step(league: League, edit rows: List<Row>, step: Step, new_name: Str) {
   (director, managers, columns) = (league.director, managers_of(league), league.desk().measures)
   match step {
-    :send(hotel, marks, is_approved) => {
+    :send(hotel, drawn, is_approved) => {
       if rows[hotel].is_retired { return }
+      marks = List.filled_by(3, i => as_sent(drawn[i], columns[i].definition))
       is_valid = marks.any(it => it is not :blank)
         and [0, 1, 2].all(i => fits(marks[i], columns[i].definition))
-      figures = marks.map(it => it.figure)
       if not is_valid {
-        expect managers[hotel].send(figures) fails e and e.kind is :invalid
+        expect send_marks(managers[hotel], marks) fails e and e.kind is :invalid
         return
       }
 
-      managers[hotel].send(figures)
+      send_marks(managers[hotel], marks)
       if rows[hotel].status != :approved or rows[hotel].marks != marks {
-        rows[hotel] = Row { marks: marks[..], status: :waiting }
+        rows[hotel] = Row { marks, status: :waiting }
       }
 
       if is_approved {
@@ -97,14 +149,18 @@ fn take_step(league: League, edit rows: List<Row>, step: Step, new_name: Str) {
       (id, saved) = (columns[column].id, columns[column].definition)
       definition = altered(saved, how, new_name)
       call = Server.measures.update(id, Edit.of(saved, definition))
-      if not rows.all(it => fits(it.marks[column], definition)) {
+      is_counted = saved.ratio is not none
+      is_reworked = how is :switch
+        or (is_counted and (how is :rescale or definition.precision != saved.precision))
+      if (is_reworked and rows.any(it => it.marks[column] is not :blank))
+          or not rows.all(it => fits(it.marks[column], definition)) {
         expect director.send(call) fails e and e.kind is :invalid
         return
       }
 
       _ = director.send(call)
       for edit row in rows {
-        if how is :rename | :reverse
+        if (how is :rename | :reverse or (how is :rename_count and is_counted))
             and row.status == :approved
             and row.marks[column] is not :blank {
           row.status = :waiting
@@ -129,12 +185,12 @@ fn take_step(league: League, edit rows: List<Row>, step: Step, new_name: Str) {
   }
 }
 
-test "whatever happens while a month is open, it closes with just the approved figures" (
+test "whatever happens while a month is open, it closes with just the approved figures and counts" (
   steps: [Step; 20],
 ) with scenarios {
   set_time_limit(5m)
   play(() => {
-    league = league_in(february)
+    league = league_on([occupancy, guest_rating, each(complaints, counted_complaints)])
     var rows = List.filled(3, Row {})
     for i, step in steps {
       take_step(league, edit rows, step, "Measure {i}")
@@ -148,16 +204,22 @@ test "whatever happens while a month is open, it closes with just the approved f
       take_step(league, edit rows, :retire_or_bring_back(retired), "")
     }
 
-    var expected = Map<Text, List<Figure?>>()
+    columns = league.desk().measures
+    var expected = Map<Text, List<(Figure?, (Int, Int)?)>>()
     for i, manager in managers_of(league) {
       Row { marks, status, is_retired } = rows[i]
       if is_retired { continue }
       if status == :waiting { league.director.send(league.approving(manager)) }
-      expected[manager.hotel_id] =
-        marks.map(it => if status == :sent_back { none } else { it.figure })
+      expected[manager.hotel_id] = List.filled_by(
+        3,
+        at => published(
+          if status == :sent_back { :blank } else { marks[at] },
+          columns[at].definition,
+        ),
+      )
     }
 
-    if expected.all((_, figures) => figures.all(it => it is none)) {
+    if expected.all((_, figures) => figures.all(it => it.0 is none)) {
       expect league.close() fails e and e.message.starts_with("No figures have been approved")
       return
     }
@@ -165,7 +227,13 @@ test "whatever happens while a month is open, it closes with just the approved f
     league.close()
     table = league.director.send(Server.tables.of_month(february)) else panic("it didn't close")
     expect Map.of(table.standings, row => (copy row.id, row.scores.map(it => it.figure)))
-      == expected
+      == Map.of(expected.keys(), id => (copy id, expected[id].map(it => it.0)))
+    for id, results in expected {
+      hotel = league.director.send(Server.scorecards.of_hotel(id, february))?.contest.entrant(id)
+      expect columns.map(
+        chosen => hotel?.counts.get(chosen.id).map(it => (Int(it.top), Int(it.bottom)))
+      ) == results.map(it => it.1)
+    }
   })
 }
 

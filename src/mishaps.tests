@@ -1,14 +1,14 @@
 // Several people at once, a poor network, and a server that stops.
-import calls { Seen }
+import calls { Edit, Seen }
 import tasks
 import test_tabs { css }
 import server/scenarios { becomes_true, kill, start, wait }
-import ../share/measure { Definition, guest_rating }
+import ../share/measure { Definition, counted_occupancy, guest_rating }
 import ./main { play }
 import ./measures
 import ./people { Job, invited }
 import ./review
-import ./scenes { february, league_in, league_with_history, march }
+import ./scenes { february, league_in, league_on, league_with_history, march }
 import ./tables
 
 with scenarios
@@ -53,6 +53,26 @@ test "of two directors who decide at once, only one decision stands" {
 
     expect replies.count(it => it.status() == 200) == 1
     expect (league.ann.report().status == :approved) == (replies[0].status() == 200)
+  })
+}
+
+test "of counts and a new formula at the same moment, exactly one succeeds" {
+  play(() => {
+    league = league_on([counted_occupancy])
+    finer = Edit.of(counted_occupancy, Definition { ..counted_occupancy, precision: :hundredths })
+    (sending, editing) = (
+      league.ann.sending_counts(1601, 2000),
+      Server.measures.update(league.desk().measures[0].id, finer),
+    )
+    replies = simulate(only: [], () => tasks.map_index(2, i => {
+      if i == 0 { league.ann.client.post_call(sending) } else { league.director.post_call(editing) }
+    }))
+
+    expect replies.map(it => it.status() == 200) == [
+      league.ann.report().status is not none,
+      league.desk().measures[0].definition != counted_occupancy,
+    ]
+    expect replies.count(it => it.status() == 200) == 1 and replies.all(it => it.status() < 500)
   })
 }
 

@@ -1,13 +1,13 @@
 import calls { Edit, Seen }
 import test_tabs { css }
 import server/scenarios { anonymous, becomes_true }
-import ../share/measure { Definition, complaints, occupancy }
+import ../share/measure { Definition, complaints, counted_occupancy, occupancy }
 import ./hotels { Details }
 import ./main { play }
 import ./measures
 import ./people { invited }
 import ./review
-import ./scenes { february, league_in, league_with_history }
+import ./scenes { february, league_in, league_with_history, march }
 import ./seasons
 import ./scorecards
 
@@ -71,6 +71,20 @@ test "a closed month outlasts changes to the measures and the hotels" with scena
 
     director.send(Server.hotels.set_retired(league.bo.hotel_id, true))
     expect director.send(Server.tables.of_month(february)) == before
+  })
+}
+
+test "a closed month's table and advice outlast a switch to counts" with scenarios {
+  play(() => {
+    league = league_with_history()
+    (table, card) =
+      (Server.tables.of_month(february), Server.scorecards.of_hotel(league.ann.hotel_id, february))
+    before = (league.director.send(table), league.director.send(card))
+    league.open(march)
+    league.redefine(counted_occupancy)
+    league.enter_counts(league.ann, 2401, 3000)
+    expect (league.director.send(table), league.director.send(card)) == before
+    expect before.1?.contest.entrants.all(it => it.counts.is_empty()) == true
   })
 }
 
