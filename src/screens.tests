@@ -4,7 +4,7 @@ import random
 import test_tabs { css }
 import time { YearMonth }
 import server/scenarios
-import ../share/measure { Definition, suggestions }
+import ../share/measure { Definition, Ratio, suggestions }
 import ./account { as_director }
 import ./hotels { add_hotel }
 import ./main { play }
@@ -132,6 +132,37 @@ test "on a phone, the what-if result is in sight while any slider is moved"
       expect result.y >= 0.0 and result.y + result.height <= slider.y
       expect slider.y + slider.height <= F64(height) and not bars.any(it => it.overlaps(result))
     }
+  })
+}
+
+test "the largest counts and their longest names fit on a phone, and work there"
+    with scenarios, test_tabs {
+  play(() => {
+    ratio = Ratio { top: "W".repeat(60), bottom: "M".repeat(60), multiplier: :thousand }
+    league = league_on([
+      Definition { name: "Rate", precision: :hundredths, highest: 1_000_000_000, ratio },
+    ])
+    league.enter_counts(league.ann, 999_999_990, 1000)
+    league.enter_counts(league.bo, 1_000_000_000, 1_000_000_000)
+    league.enter_counts(league.cy, 999_999_995, 1000)
+    (desk, tab) = (league.director.open_tab("/review"), league.ann.client.open_tab("/figures"))
+    for width in [1280, 390] {
+      desk.resize(width, 800)
+      expect not desk.overflows_horizontally(css("html, tbody td"))
+    }
+
+    desk.visit("/measures")
+    tab.resize(390, 800)
+    expect not desk.overflows_horizontally(css("html"))
+      and not tab.overflows_horizontally(css("html"))
+    expect tab.texts(css("output")) == ["999,999,990.00"]
+
+    league.close()
+    tab.visit("/")
+    expect tab.has_text(css(".chance"), "6 more, 999,999,996 instead of 999,999,990")
+    expect not tab.overflows_horizontally(css("html, .advice, .margins"))
+    tab.press_in("Rate", "end")
+    expect tab.texts(css(".slider strong, .outcome strong")) == ["1,000,000,000.00", "1st"]
   })
 }
 

@@ -1,4 +1,4 @@
-.advice { display: flex; flex-direction: column; align-self: stretch; gap: 0.375rem; padding: 1.5rem; border-radius: var(--radius) }
+.advice { display: flex; flex-direction: column; align-self: stretch; gap: 0.375rem; padding: 1.5rem; border-radius: var(--radius); overflow-wrap: anywhere }
 .chance { --highlight: var(--brass); background: var(--night); color: white }
 .threat { --highlight: light-dark(#a63d17, #f6a585); background: light-dark(#fdf1ea, #33211b) }
 h2, h3, p { margin: 0 }

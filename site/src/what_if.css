@@ -1,6 +1,6 @@
 .what-if { padding-top: 0.75rem; display: flex; flex-direction: column-reverse; gap: 1.5rem 2.5rem }
 .sliders { display: grid; align-content: center; gap: 1rem }
-.slider { display: grid; grid-template-columns: 1fr 5rem; align-items: center; gap: 0.25rem 1rem }
+.slider { display: grid; grid-template-columns: 1fr minmax(5rem, auto); align-items: center; gap: 0.25rem 1rem }
 .slider > span { grid-column: 1 / -1 }
 .slider small { display: block; font-variant-numeric: tabular-nums; overflow-wrap: anywhere }
 .slider input { width: 100%; min-width: 0; scroll-margin-top: 9rem }
@@ -16,6 +16,6 @@
   .outcome strong { grid-row: auto; font-size: 2rem; text-align: center }
 }
 @media (min-width: 52rem) {
-  .slider { grid-template-columns: 16.5rem 1fr 5rem }
+  .slider { grid-template-columns: 16.5rem 1fr minmax(5rem, auto) }
   .slider > span { grid-column: auto }
 }
