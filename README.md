@@ -1,6 +1,6 @@
 # Hotel Category League
 
-A league for a region's budget hotels. The director chooses the measures, managers send monthly figures, and the director approves them and closes the month. Hotels earn points for their rank on each measure. Each manager then sees the table, the smallest improvement that would pass a rival, and where they're closest to being caught. Sliders replay the month with other figures, and a season's table adds up the year.
+A league for a region's budget hotels. The director chooses the measures, managers send monthly figures or the counts behind them, and the director approves them and closes the month. Hotels earn points for their rank on each measure. Each manager then sees the table, the smallest improvement that would pass a rival, and where they're closest to being caught. Sliders replay the month with other figures, and a season's table adds up the year.
 
     stet build
     SMTP=log ADMIN_EMAIL=you@example.com ADMIN_PASSWORD=a-long-password tmp/main
@@ -18,10 +18,15 @@ Measures have different units, so improvements and threats on different measures
 
 That rule has a limit. A measure with small figures, such as complaints, is seldom named as the nearest point, since even its smallest step is a large share of the figure. The advice for each measure is still shown beside that measure's result.
 
+## Figures from counts
+A measure can be worked out from two counts that the director names, as the suggested Occupancy and Complaints per 100 stays are. Its figure is the top count times 1, 100 or 1,000, divided by the bottom count, and rounded with halves upward. To switch a typed measure, edit it before anyone has sent a figure for it in the open month.
+
+The director reviews the counts, and they're on each hotel's scorecard once the month closes. Advice and the slider then change the top count, as in "complaints: 1 fewer, 7 instead of 8", and show the figure that this really gives. That figure also decides which point is nearest.
+
 ## Typing a figure
 A figure can be typed as the tables write it, with or without its unit, as in £1,234.50, 1234.5 or -£3.00.
 
-Decimals take a point. A comma only ever separates thousands, so 1,500 is always fifteen hundred, even if one and a half was meant. It has to follow one to three digits that don't begin with 0, with groups of exactly three after it, before any point. Any other comma is refused, as in 8,5 or 0,085.
+Decimals take a point. A comma only ever separates thousands, so 1,500 is always fifteen hundred, even if one and a half was meant. It has to follow one to three digits that don't begin with 0, with groups of exactly three after it, before any point. Any other comma is refused, as in 8,5 or 0,085. Counts take commas in the same way.
 
 ## What's proved and what's tested
 The proofs are about calls that finish without a panic, and they end at the server's reply. They take Stet's store and sign-in on trust.
@@ -32,40 +37,45 @@ The proofs are about calls that finish without a panic, and they end at the serv
 - A season has just its year's closed months and the hotels that competed in them. A hotel's total is what it earned in those months, and places follow the totals, with ties listed by name.
 - A table or advice comes from what was saved when its month closed, and from no other month.
 
-**Advice is proved,** for a month whose figures fit their measures, and that lists nothing twice:
-- A target can be reported and gains points. If any figure would pass a rival then the target does, and no smaller improvement would. Each measure on which points can be gained has a target, even if that's only to draw level at its limit.
+**Working a figure out is proved.** Two counts give a figure just if its exact value is in the measure's range, and that figure is the exact value rounded to the measure's precision, halves upward.
+
+**Advice is proved,** for a month whose figures fit their measures and their counts, and that lists nothing twice:
+- Where a hotel has counts, the advised count could be sent with its bottom count unchanged, gives just the target figure, and gains points. If any count that could be sent would pass a rival then this one does, and no smaller change would. Otherwise no smaller change would gain points. There's such advice on each measure where a count could gain any.
+- Where it has none, a target is within the measure's range and precision, and gains points. If any figure would pass a rival then the target does, and no smaller improvement would. Each measure on which points can be gained has a target, even if that's only to draw level at its limit.
 - It names just the rivals that the target passes or draws level with. With that figure, the table would give just the points and the place that it promises.
 - Each measure on which a rival that reported could take points has a threat. That names the nearest such rivals, which may be level, and just the points that the measure would lose the hotel if they passed it, or caught it at the limit.
+- Where a hotel has counts, a threat gives the smallest change in its top count that could be sent and would have cost it points, whenever there is one.
 - Threats are listed by their exact percentage, nearest first. So are improvements, except that those which only draw level come later, and missing figures last.
 
 **Proved for every change that the server can make:**
 - Only a director changes the measures, the hotels or who manages them, opens or closes a month, or approves figures or sends them back.
-- Only a hotel's own manager enters its figures or their note, and only while a month is open.
-- Figures and their note are approved as they were sent, by a director who isn't among the report's senders. If the figures or the note change, the approval ends. So it does if a figure's measure gets a new name, direction or unit.
+- Only a hotel's own manager enters its figures, their counts or their note, and only while a month is open.
+- Figures, their counts and their note are approved as they were sent, by a director who isn't among the report's senders. If any of those change, the approval ends. So it does if a figure's measure gets a new name, direction, unit or name for a count.
 - Nobody is dropped from a report's senders while its month is open.
-- A month is published only when a director closes it, with at least two competing hotels and no competing hotel's figures still in review, and never changes afterward. It holds the measures, each competing hotel's name and town, and exactly their approved figures for those measures.
+- A month is published only when a director closes it, with at least two competing hotels and no competing hotel's figures still in review, and never changes afterward. It holds the measures, each competing hotel's name and town, and exactly their approved figures and counts for those measures.
 
 **Proved for today's calls,** so a new call needs a claim of its own:
 - Sending a report puts the sender among its senders, even if it only repeats figures that stand approved.
-- Approving or sending back is refused unless the month, the measures, the hotel's name, whether it's retired, and the figures, note and status are as the page says that it showed them. Closing publishes only what the page says that it showed.
-- No reply or refusal to a manager depends on a rival's open report: its figures, its notes, or whether it has been sent, approved or sent back. That covers the seven calls listed in src/privacy.stet, and not how long they take. Sending, approving and sending back change nothing in the league but that one report.
+- Approving or sending back is refused unless the month, the measures, the hotel's name, whether it's retired, and the figures, counts, note and status are as the page says that it showed them. Closing publishes only what the page says that it showed.
+- No reply or refusal to a manager depends on a rival's open report: its figures, its counts, its notes, or whether it has been sent, approved or sent back. That covers the seven calls listed in src/privacy.stet, and not how long they take. Sending, approving and sending back change nothing in the league but that one report.
 - The one function which gives out a saved report does so only to a director or that hotel's manager.
 - A manager with no hotel in the league is refused tables, seasons, advice and reports.
 
-**Checked on every close, and not proved:** that the month's figures fit their measures, and that it lists no measure twice.
+**Checked on every close, and not proved:** that the month's figures fit their measures and are what their counts give, and that it lists no measure twice.
 
-**Checked on every change, and not proved:** that only a director sets someone else's name, and never in place of one that they have. And that the recorded sender of each unaccepted invitation is an enabled director.
+**Checked on every change, and not proved:** that each worked-out figure in the open month is what its saved counts give, and that no other figure has counts. That only a director sets someone else's name, and never in place of one that they have. And that the recorded sender of each unaccepted invitation is an enabled director.
 
 **Only tested:**
 - That a valid request is accepted, and that visitors and managers are refused a director's calls.
 - That the remaining routes give a rival no hint of a report. Those tests compare every route's replies with and without a sending, an approval or a sending back, and after a close with other notes and unapproved figures.
 - That each link is recorded under its sender and stops working when it's withdrawn, what happens to invitations whose sender isn't known, and refusing to invite an address twice.
-- Reading a typed figure, including any that a table shows, deciding whether it fits, and saving it under its own measure.
+- Reading a typed figure or count, including any figure that a table shows, deciding whether a typed figure fits, and saving each under its own measure.
+- Refusing to switch a measure, or to change its multiplier, precision or range, when that clashes with what has been sent.
 - Refusing to cancel a month or save a form from a screen that's out of date.
 - That a month can still be closed after its measures and hotels have changed, and that no approval ends needlessly.
 - Which month or season is shown by default, which month's figures are shown as last time's, the places gained since then, a season's names and monthly columns, and the order of advice that ties.
 - Races, crashes and lost replies, accounts, and that a server which is online prints no link that sets a password.
-- Everything that the page shows, and that it tells the server truly what it showed.
+- Everything that the page shows, including the sliders, and that it tells the server truly what it showed.
 
 ## Stet's parts
 The page uses the starter's look, data_table, sortable, dialog, menus, tabs, toasts, tooltips, avatar and icons. It leaves out combobox, since a region's hotels and months fit a plain select, and data_table's grid, since a manager fills in just one row and a director mustn't edit any.
