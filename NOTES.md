@@ -1,7 +1,7 @@
 # Notes
 
 ## Open questions
-None.
+- **Should managers see the open month's average, though it gives away rivals' figures?** It was asked for on the figures form, but a manager may see a rival's figures only after the month closes, and that rule has been kept. With one hotel approved, the average is that hotel's figure. With two, either can work out the other's. A minimum number of hotels wouldn't mend it, since the change at each approval gives the new figure away. Even showing managers an average of just their own figure would tell them that no rival's is approved. So the form stays on the month that "Last time" comes from, and only the director's review moves on to the open month.
 
 ## Rules that always hold
 Who may see and do what:
@@ -35,6 +35,11 @@ Points:
 - Improvements and threats on different measures are compared as a percentage of the hotel's own figure.
 - Advice comes from one month's table, and never from the season's.
 
+Averages:
+- An average is exactly what the approved figures of the month that it names give.
+- An average earns nothing, and changes no hotel's points, place or advice.
+- A manager is never shown an average of the open month.
+
 Trying it out:
 - The README's opening steps work exactly as written. On one machine with no mail relay, they lead from nothing to a closed month.
 
@@ -54,10 +59,14 @@ Trying it out:
 - A change to the measures or the hotels applies to the open month at once. Approved figures stay approved through a new range or precision, and when a measure is added, moved or removed. They're missing for one that's added. A measure can't be narrowed past a figure that has been sent, taken before any rounding.
 - Switching a measure between typed and worked out, or changing a worked-out one's multiplier or precision, is refused while any report in the open month has a figure for it. That includes one that was sent back, and a retired hotel's.
 - The month before's figure is shown beside a measure, unless that has since had a new name, direction, unit, multiplier or name for a count. A switch between typed and worked out doesn't hide it.
+- A measure's average for a month is the mean of the competing hotels' approved figures, leaving out missing ones. Each hotel counts once, so a worked-out measure uses the rounded figures. It's rounded to the measure's precision, with halves going to the higher number, so -2.5 becomes -2.
+- A closed month's table ends with each measure's average and its number of hotels, or a dash, however it's sorted. The provisional table has no such row.
+- The figures form shows the average of the month that "Last time" comes from, as that month's table has it, even to a hotel that had no figure then. Whatever hides last time's figure hides that average too, and no older month takes its place.
+- The review shows the open month's average for each measure that has an approved figure, and the form's average for any other. A measure with no average shows nothing in either place.
 - Hotels that are missing the same figure tie for last place. Hotels with the same total share a place, with no tie-break.
 - If a rival is at a measure's limit, the advice is to draw level. Such advice comes after any that passes a rival, and advice about a missing figure comes last.
 - A hotel that has counts is advised the smallest change in its top count that passes a rival, with the bottom unchanged, or else the smallest that draws level, or else nothing. Only counts that could be sent are considered. The figure that the count gives decides which point is nearest.
-- A threat adds the smallest change for the worse in the hotel's own top count that would have cost it any points, if that could be sent. Those may be lost to a rival that's level at the measure's limit, whom the threat doesn't name.
+- A threat adds the smallest change for the worse in the hotel's own top count that would have cost it any points, if that could be sent. Those may be lost to a rival that's level at the measure's limit, whom the threat doesn't name. It reads "This would have cost points: complaints up 1, from 11 to 12", with "down" for a fall.
 - The what-if slider moves a hotel's top count, among those that could be sent. A hotel with a missing figure is advised in figures, and its slider moves the figure.
 - A gap between two percentages is called percentage points.
 - Percentages are compared exactly, and a figure of zero counts as the measure's smallest step. Of two that are equal, the one with more points at stake comes first.
