@@ -182,11 +182,31 @@ test "a threat adds the change in a hotel's own count that would have cost point
     league = closed_on_occupancy()
     expect league.bo.client.open_tab("/").texts(css(".threat p")) == [
       "80.1% vs 80.0%",
-      "Abbey and Castle are 0.1 percentage points behind. On room nights sold: 1 fewer, 1,600 instead of 1,601, would have cost points.",
+      "Abbey and Castle are 0.1 percentage points behind. This would have cost points: room nights sold down 1, from 1,601 to 1,600.",
       "2 points at risk",
     ]
     expect league.ann.client.open_tab("/").texts(css(".margins p")).last()
-      == "−½ Castle is already level. On room nights sold: 3 fewer, 2,398 instead of 2,401, would have cost points"
+      == "−½ Castle is already level. This would have cost points: room nights sold down 3, from 2,401 to 2,398"
+  })
+}
+
+test "a threat says whether the count would have gone up or down" with scenarios, test_tabs {
+  play(() => {
+    (definition, own, rivals, ending) = each(
+      (
+        counted_occupancy,
+        (2400, 3000),
+        (701, 1000),
+        "room nights sold down 296, from 2,400 to 2,104",
+      ),
+      (counted_complaints, (11, 1000), (12, 1000), "complaints up 1, from 11 to 12"),
+    )
+    league = league_on([definition])
+    league.enter_counts(league.ann, own.0, own.1)
+    league.enter_counts(league.bo, rivals.0, rivals.1)
+    league.close()
+    threat = league.ann.client.open_tab("/").texts(css(".margins p")).last() else ""
+    expect threat.ends_with(" behind. This would have cost points: {ending}")
   })
 }
 

@@ -18,10 +18,20 @@ pub fn describe_chance(chance: Chance) -> Text {
 
 // As in "complaints: 1 fewer, 7 instead of 8".
 fn describe_recount(definition: Definition, recount: Recount) -> Text {
-  name = definition.ratio?.top else panic("only a measure that's worked out has counts")
   Recount { from, to, .. } = recount
   change = "{(to - from).abs().with_commas()} {if to > from { "more" } else { "fewer" }}"
-  "{name}: {change}, {to.with_commas()} instead of {from.with_commas()}"
+  "{top_name(definition)}: {change}, {to.with_commas()} instead of {from.with_commas()}"
+}
+
+// As in "complaints up 1, from 11 to 12".
+fn describe_slip(definition: Definition, slip: Recount) -> Text {
+  Recount { from, to, .. } = slip
+  change = "{if to > from { "up" } else { "down" }} {(to - from).abs().with_commas()}"
+  "{top_name(definition)} {change}, from {from.with_commas()} to {to.with_commas()}"
+}
+
+fn top_name(definition: Definition) -> Text {
+  definition.ratio?.top else panic("only a measure that's worked out has counts")
 }
 
 // Any figure passes a rival that has none, but only one figure draws level with a rival.
@@ -51,5 +61,5 @@ pub fn describe_threat(threat: Threat) -> Text {
   chase =
     "{locale.list(threat.rivals)} {if threat.rivals.size == 1 { "is" } else { "are" }} {position}"
   slip = threat.slip else return chase
-  "{chase}. On {describe_recount(threat.measure.definition, slip)}, would have cost points"
+  "{chase}. This would have cost points: {describe_slip(threat.measure.definition, slip)}"
 }
