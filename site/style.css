@@ -52,6 +52,9 @@ tr:has(.own-hotel) { --row-background: color-mix(in srgb, var(--primary) 9%, var
 .score { display: inline-flex; align-items: center; gap: 0.625rem }
 .points { display: inline-block; min-width: 2.25rem; padding: 0.125rem 0.25rem; border-radius: 0.375rem; background: color-mix(in srgb, var(--primary) calc(var(--share, 20%) * 0.35), transparent); text-align: center; font-weight: 650 }
 .points.winner { background: #f0c65a; color: var(--night) }
+.average-row { --row-background: var(--muted); font-weight: 600 }
+/* This leaves room for the points, so that an average lines up with the figures above it. */
+.average-row .stacked { padding-inline-end: 2.875rem }
 select.period { width: auto }
 .reminder { padding: 0.75rem 1rem; border-radius: var(--radius); background: var(--muted) }
 .account { align-items: start }

@@ -2,6 +2,7 @@
 import calls
 import time { YearMonth }
 import server/backend { User }
+import ../share/averages { Averages }
 import ../share/measure { Measure }
 import ../share/standings { Standing }
 import ./access
@@ -13,6 +14,7 @@ pub data MonthTable {
   closed_months: List<YearMonth>,
   measures: List<Measure>,
   standings: List<Standing>,
+  averages: Averages,
   places_gained: Map<Text, Int>,  // since the closed month before, by the id of a hotel in both
 }
 
@@ -37,6 +39,7 @@ export query of_month(user: User, db: State, asked: YearMonth?) -> MonthTable? {
     measures: contest.measures,
     places_gained: places_gained(db, insider, month, standings),
     standings,
+    averages: averages.of_month(month, contest),
   }
 }
 

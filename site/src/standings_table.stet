@@ -3,16 +3,18 @@ import browser
 import icons { Icon }
 import time { YearMonth }
 import extra/data_table { Column, Query, Sort }
+import ../../share/averages { Averages }
 import ../../share/measure { Measure }
 import ../../share/standings { Place, Score, Standing, points_in_words, show_points }
 
-// With a `closed_month`, each hotel links to its own page.
+// With a `closed_month`, each hotel links to its own page. Any `averages` go at the foot.
 pub view StandingsTable(
   measures: [Measure],
   standings: [Standing],
   closed_month: YearMonth? = none,
   own_hotel_id: Text? = none,
   places_gained: Map<Text, Int> = Map(),
+  averages: Averages? = none,
 ) {
   var query = Query {}
   var is_cut_off = false
@@ -50,28 +52,37 @@ pub view StandingsTable(
     cards={false}
     on.mount={watch_width(element)}
   >
-    view cell(row, field) {
-      match field {
-        "place" => <div class="entrant" class.own-hotel={row.id == own_hotel_id}>
-          <PlaceMark place={row.place}/>
-          <div class="stacked">
-            if closed_month is some(month) {
-              <a class="hotel-name" href="/hotel/{row.id}?month={month}">{row.name}</a>
-            } else {
-              <span class="hotel-name">{row.name}</span>
+    view body() {
+      <data_table.Rows table={@table}>
+        view row(index, line) {
+          <data_table.TableRow table={@table} index={index} row={line}>
+            view cell(row, field) {
+              match field {
+                "place" => <div class="entrant" class.own-hotel={row.id == own_hotel_id}>
+                  <PlaceMark place={row.place}/>
+                  <div class="stacked">
+                    if closed_month is some(month) {
+                      <a class="hotel-name" href="/hotel/{row.id}?month={month}">{row.name}</a>
+                    } else {
+                      <span class="hotel-name">{row.name}</span>
+                    }
+                    <small>
+                      if row.id == own_hotel_id { "Your hotel" } else { {row.town} }
+                    </small>
+                  </div>
+                  <Movement gained={places_gained.get(row.id) else 0}/>
+                </div>
+                "total" => <strong class="total">{show_points(row.half_points)}</strong>
+                else => for i, chosen in measures if chosen.id == field {
+                  score = row.scores.get(i) else continue
+                  <ScoreCell chosen={chosen} score={score} hotel_count={standings.size}/>
+                }
+              }
             }
-            <small>
-              if row.id == own_hotel_id { "Your hotel" } else { {row.town} }
-            </small>
-          </div>
-          <Movement gained={places_gained.get(row.id) else 0}/>
-        </div>
-        "total" => <strong class="total">{show_points(row.half_points)}</strong>
-        else => for i, chosen in measures if chosen.id == field {
-          score = row.scores.get(i) else continue
-          <ScoreCell chosen={chosen} score={score} hotel_count={standings.size}/>
+          </data_table.TableRow>
         }
-      }
+      </data_table.Rows>
+      if averages is some(found) { <AverageRow measures={measures} averages={found}/> }
     }
   </data_table.Table>
   <ScoringNote hotel_count={standings.size}/>
@@ -135,6 +146,24 @@ view ScoreCell(chosen: Measure, score: Score, hotel_count: Int) {
       {show_points(score.half_points)}
     </span>
   </span>
+}
+
+view AverageRow(measures: [Measure], averages: Averages) {
+  <tr class="average-row">
+    <td role="rowheader">"League average"</td>
+    <td></td>
+    for chosen in measures {
+      <td class="numeric">
+        <div class="stacked">
+          if averages.get(chosen.id) is some(average) {
+            <strong>{average.shown()}</strong><small>{average.hotels()}</small>
+          } else {
+            <strong>"—"</strong>
+          }
+        </div>
+      </td>
+    }
+  </tr>
 }
 
 view ScoringNote(hotel_count: Int) {

@@ -34,6 +34,7 @@ view TableScreen(month: YearMonth? = none) at "/table" in Shell {
       closed_month={found.month}
       own_hotel_id={@me.hotel_id}
       places_gained={found.places_gained}
+      averages={found.averages}
     />
   } else {
     <NothingClosed/>
