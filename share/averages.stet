@@ -2,6 +2,7 @@
 import json { Json }
 import time { YearMonth }
 import ./measure { Amount, Definition, Figure, Measure, Precision }
+import ./month_names { month_title }
 import ./standings { Contest }
 
 // `definition` is the measure as that month had it, which says how to write the figure.
@@ -17,6 +18,18 @@ pub fn of_month(month: YearMonth, contest: Contest) -> Averages {
   var found: Averages = Map()
   for chosen in contest.measures {
     found[chosen.id] = of_measure(month, contest, chosen) else continue
+  }
+
+  found
+}
+
+// Those of a closed month's averages that can be shown beside a later month's measures.
+pub fn carried_over(month: YearMonth, contest: Contest, beside: [Measure]) -> Averages {
+  var found: Averages = Map()
+  for chosen in contest.measures {
+    if beside.any(now => now.id == chosen.id and chosen.carries_over_to(now)) {
+      found[chosen.id] = of_measure(month, contest, chosen) else continue
+    }
   }
 
   found
@@ -48,3 +61,8 @@ pub fn Average.shown(self) -> Text { @definition.show(@figure) }
 
 // As in "2 hotels".
 pub fn Average.hotels(self) -> Text { @hotel_count.with_noun("hotel", "hotels") }
+
+// As in "League average: 75.1% (November 2026, 2 hotels)".
+pub fn Average.words(self) -> Text {
+  "League average: {@shown()} ({month_title(@month)}, {@hotels()})"
+}

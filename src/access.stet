@@ -75,7 +75,11 @@ pub fn closed_contest(db: State, _insider: Insider, month: YearMonth) -> Contest
     else fail calls.not_found("{month_title(month)} hasn't been closed, so it has no results.")
 }
 
+pub data Earlier { month: YearMonth, contest: Contest }
+
 // The latest that closed before this month.
-pub fn contest_before(db: State, _insider: Insider, month: YearMonth) -> Contest? {
-  db.closed.all().before(month.first_day()).reversed().limit(1).values().first()?.contest
+pub fn closed_before(db: State, _insider: Insider, later: YearMonth) -> Earlier? {
+  day = try db.closed.all().before(later.first_day()).reversed().limit(1).keys().first()
+  month = day.year_month()
+  Earlier { month, contest: try db.closed.get(month.first_day())?.contest }
 }

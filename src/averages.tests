@@ -2,14 +2,15 @@
 import test_tabs { css }
 import time { YearMonth }
 import server/scenarios
-import ../share/measure { Definition, counted_occupancy, guest_rating, suggestions }
+import ../share/measure { Definition, Figure, counted_occupancy, guest_rating, suggestions }
 import ./main { play }
-import ./scenes { League, league_on, new_league }
+import ./scenes { League, february, january, league_on, new_league }
 
 const november = YearMonth { year: 2026, month: 11 }
 const december = YearMonth { year: 2026, month: 12 }
 const profit = Definition { name: "Profit", unit: "£", precision: :whole, lowest: -100 }
 const foot = ".average-row :is(strong, small)"
+const novembers = "League average: 75.1% (November 2026, 2 hotels)"
 
 // Abbey has 80.0% and Bridge 70.1%. Castle sent nothing, and nobody gave a rating.
 fn closed_november() -> League {
@@ -68,5 +69,74 @@ test "however a table is sorted, each average is at the foot of its own measure,
       expect cells.map(it => (it.x, it.width)) == headers.map(it => (it.x, it.width))
       expect tab.bounding_boxes(css(".entrant")).all(it => it.y + it.height <= cells[0].y)
     }
+  })
+}
+
+fn open_december() -> League {
+  league = closed_november()
+  league.open(december)
+  league
+}
+
+test "the form shows last time's average, even to a hotel that had no figure then"
+    with scenarios, test_tabs {
+  play(() => {
+    league = open_december()
+    notes = css(".previous, .average")
+    expect league.ann.client.open_tab("/figures").texts(notes) == ["Last time: 80.0%", novembers]
+    expect league.cy.client.open_tab("/figures").texts(notes) == [novembers]
+  })
+}
+
+test "the form never shows the open month's average, which would give away a rival's figure"
+    with scenarios, test_tabs {
+  play(() => {
+    league = open_december()
+    for manager in [league.ann, league.bo, league.cy] {
+      league.enter_counts(manager, 2700, 3000, figures: [8])
+      for reader in [league.ann, league.cy] {
+        expect reader.client.open_tab("/figures").texts(css(".average")) == [novembers]
+      }
+    }
+  })
+}
+
+test "a league's first month has no average to show" with scenarios, test_tabs {
+  play(() => {
+    league = league_on([counted_occupancy])
+    tab = league.ann.client.open_tab("/figures")
+    expect tab.is_visible("Send for approval") and not tab.screen().contains("average")
+  })
+}
+
+test "a measure that's renamed loses last time's average, which stays in its table"
+    with scenarios, test_tabs {
+  play(() => {
+    league = open_december()
+    league.redefine(Definition { ..counted_occupancy, name: "Rooms filled" })
+    tab = league.ann.client.open_tab("/figures")
+    expect tab.is_visible("Send for approval") and not tab.screen().contains("average")
+    tab.visit("/table")
+    expect tab.texts(css(foot)) == ["75.1%", "2 hotels", "—"]
+  })
+}
+
+test "last time's average comes from no older month, and from no later one" with scenarios {
+  play(() => {
+    league = new_league(definitions: [profit, guest_rating])
+    months: List<(YearMonth, List<Figure?>)> = [
+      (november, [1, 1]),
+      (february, [4, 4]),
+      (december, [2, none]),
+    ]
+    for (month, figures) in months {
+      league.open(month)
+      league.enter(league.ann, figures)
+      league.close()
+    }
+
+    league.open(january)
+    expect league.bo.report().averages.values().map(it => it.words())
+      == ["League average: £2 (December 2026, 1 hotel)"]
   })
 }

@@ -208,6 +208,10 @@ test "last time's figure outlasts a switch, but not a new multiplier or name for
     for previous in [league.ann.report().previous, league.desk().hotels[0].previous] {
       expect previous.values().join("") == if is_shown { "80.0%" } else { "" }
     }
+
+    // The average goes with it, and keeps the precision that its own month had.
+    expect league.cy.report().averages.values().map(it => it.shown()).join("")
+      == if is_shown { "80.0%" } else { "" }
   })
 }
 

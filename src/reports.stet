@@ -3,6 +3,7 @@ import calls { Edit }
 import time { Date, YearMonth }
 import server/backend { Tx, User }
 import server/private_rows { Private }
+import ../share/averages { Averages }
 import ../share/counts { CountsByMeasure }
 import ../share/measure { Figure, Figures, Meaning, Measure }
 import ./access
@@ -38,6 +39,9 @@ pub data OwnReport {
   status: Status?,
   reply: Text,
   previous: Map<Text, Text>,  // its figures from the month before
+
+  // These are that month's too, since the open month's would give away rivals' figures.
+  averages: Averages,
 }
 
 // Returns none if no month is open.
@@ -45,7 +49,7 @@ export query mine(user: User, db: State) -> OwnReport? {
   hotel_id = access.own_hotel(db, user)
   open = try db.open
   report = access.report(db, user, hotel_id)
-  earlier = access.contest_before(db, access.insider(db, user), open.month)
+  earlier = access.closed_before(db, access.insider(db, user), open.month)
   OwnReport {
     hotel_name: db.hotels.get(hotel_id)?.name else panic("own_hotel has just found it"),
     hotel_id,
@@ -55,7 +59,9 @@ export query mine(user: User, db: State) -> OwnReport? {
     sheet: sheet_of(db.measures, report),
     status: report?.status,
     reply: report?.reply else "",
-    previous: earlier?.shown_figures(hotel_id, db.measures) else Map(),
+    previous: earlier?.contest.shown_figures(hotel_id, db.measures) else Map(),
+    averages: earlier.map(it => averages.carried_over(it.month, it.contest, db.measures))
+      else Map(),
   }
 }
 

@@ -64,7 +64,7 @@ pub fn review_of(db: State, director: Staff, open: OpenMonth) -> Review {
     }
   }
 
-  earlier = access.contest_before(db, access.insider(db, User.of_staff(director)), open.month)
+  earlier = access.closed_before(db, access.insider(db, User.of_staff(director)), open.month)
   hotels = access.competing_hotels(db, director).map((id, hotel) => {
     report = access.report(db, User.of_staff(director), id)
     HotelInReview {
@@ -72,7 +72,7 @@ pub fn review_of(db: State, director: Staff, open: OpenMonth) -> Review {
       name: hotel.name,
       sender: report.map(it => account.name_of(db, it.sent_by)),
       submission: report.map(it => submission_of(it, id, hotel, open.month, db.measures)),
-      previous: earlier?.shown_figures(id, db.measures) else Map(),
+      previous: earlier?.contest.shown_figures(id, db.measures) else Map(),
     }
   })
 

@@ -50,7 +50,7 @@ pub fn places_gained(
   standings: [Standing],
 ) -> Map<Text, Int> {
   var gained = Map<Text, Int>()
-  previous = access.contest_before(db, insider, month) else return gained
+  previous = access.closed_before(db, insider, month)?.contest else return gained
   for then in previous.standings() {
     now = standings.first_where(it => it.id == then.id) else continue
     gained[now.id] = then.place.number - now.place.number

@@ -2,6 +2,7 @@
 import editing { Draft }
 import icons { Icon }
 import widgets/toasts
+import ../../share/averages { Average }
 import ../../share/counts
 import ../../share/measure { Definition, Ratio }
 import ../../share/month_names { month_title }
@@ -64,11 +65,13 @@ view FiguresForm(report: OwnReport) {
     for i, entry in @draft.entries {
       chosen = report.measures.first_where(it => it.id == entry.measure_id.value()) else continue
       (definition, previous) = (chosen.definition, report.previous.get(chosen.id))
+      average = report.averages.get(chosen.id)
       if definition.ratio is some(ratio) {
         <CountFields
           definition={definition}
           ratio={ratio}
           previous={previous}
+          average={average}
           top={edit @draft.entries[i].top}
           bottom={edit @draft.entries[i].bottom}
         />
@@ -76,6 +79,7 @@ view FiguresForm(report: OwnReport) {
         <FigureField
           definition={definition}
           previous={previous}
+          average={average}
           typed={edit @draft.entries[i].typed}
         />
       }
@@ -92,10 +96,10 @@ view FiguresForm(report: OwnReport) {
   </form>
 }
 
-view FigureField(definition: Definition, previous: Text?, edit typed: Draft<Text>) {
+view FigureField(definition: Definition, previous: Text?, average: Average?, edit typed: Draft<Text>) {
   <div class="figure-field">
     <label>
-      <Caption definition={definition} previous={previous}/>
+      <Caption definition={definition} previous={previous} average={average}/>
       <span class="input">
         <input
           aria-label={definition.name}
@@ -113,12 +117,13 @@ view CountFields(
   definition: Definition,
   ratio: Ratio,
   previous: Text?,
+  average: Average?,
   edit top: Draft<Text>,
   edit bottom: Draft<Text>,
 ) {
   <div class="figure-field stack" role="group" aria-label={definition.name}>
     <div class="worked-out">
-      <Caption definition={definition} previous={previous}/>
+      <Caption definition={definition} previous={previous} average={average}/>
       <output>{figure_so_far(definition, ratio, @top.text(), @bottom.text())}</output>
     </div>
     <CountField measure={definition.name} name={ratio.top} typed={edit @top}/>
@@ -146,9 +151,10 @@ view CountField(measure: Str, name: Str, edit typed: Draft<Text>) {
   </div>
 }
 
-view Caption(definition: Definition, previous: Text?) {
+view Caption(definition: Definition, previous: Text?, average: Average?) {
   <span>
     {definition.name}<small>"{definition.better.label} · {definition.limits()}"</small>
     if previous is some(figure) { <small class="previous">"Last time: {figure}"</small> }
+    if average is some(found) { <small class="average">{found.words()}</small> }
   </span>
 }
