@@ -1,9 +1,11 @@
 // The league's averages, in each place that shows them.
 import test_tabs { css }
 import time { YearMonth }
-import server/scenarios
+import server/scenarios { becomes_true }
 import ../share/measure { Definition, Figure, counted_occupancy, guest_rating, suggestions }
+import ./hotels
 import ./main { play }
+import ./review
 import ./scenes { League, february, january, league_on, new_league }
 
 const november = YearMonth { year: 2026, month: 11 }
@@ -104,6 +106,8 @@ test "the form never shows the open month's average, which would give away a riv
 test "a league's first month has no average to show" with scenarios, test_tabs {
   play(() => {
     league = league_on([counted_occupancy])
+    desk = league.director.open_tab("/review")
+    expect desk.is_visible("Abbey") and not desk.screen().contains("average")
     tab = league.ann.client.open_tab("/figures")
     expect tab.is_visible("Send for approval") and not tab.screen().contains("average")
   })
@@ -114,6 +118,8 @@ test "a measure that's renamed loses last time's average, which stays in its tab
   play(() => {
     league = open_december()
     league.redefine(Definition { ..counted_occupancy, name: "Rooms filled" })
+    desk = league.director.open_tab("/review")
+    expect desk.is_visible("Abbey") and not desk.screen().contains("average")
     tab = league.ann.client.open_tab("/figures")
     expect tab.is_visible("Send for approval") and not tab.screen().contains("average")
     tab.visit("/table")
@@ -136,7 +142,43 @@ test "last time's average comes from no older month, and from no later one" with
     }
 
     league.open(january)
-    expect league.bo.report().averages.values().map(it => it.words())
-      == ["League average: £2 (December 2026, 1 hotel)"]
+    for averages in [league.bo.report().averages, league.desk().averages] {
+      expect averages.values().map(it => it.words())
+        == ["League average: £2 (December 2026, 1 hotel)"]
+    }
+  })
+}
+
+test "the review uses the open month just while it has a competing hotel's approved figure"
+    with scenarios, test_tabs {
+  play(() => {
+    league = open_december()
+    desk = league.director.open_tab("/review")
+    expect desk.texts(css(".averages dt, .average")) == ["Occupancy", novembers]
+
+    league.ann.send_counts(2700, 3000)
+    league.bo.send_counts(600, 1000)
+    desk.reload()
+    expect desk.texts(css(".average")) == [novembers]
+
+    abbey_alone = "League average: 90.0% (December 2026, 1 hotel)"
+    desk.click("Approve Abbey")
+    expect desk.texts(css(".average")) == [abbey_alone]
+    desk.click("Approve Bridge")
+    expect desk.texts(css(".average")) == ["League average: 75.0% (December 2026, 2 hotels)"]
+
+    league.director.send(Server.hotels.set_retired(league.bo.hotel_id, true))
+    expect becomes_true(15s, () => desk.texts(css(".average")) == [abbey_alone])
+    league.director.send(Server.review.send_back(league.submission(league.ann), "Too good"))
+    expect becomes_true(15s, () => desk.texts(css(".average")) == [novembers])
+  })
+}
+
+test "each measure on the review has its own freshest month" with scenarios, test_tabs {
+  play(() => {
+    league = open_december()
+    league.enter(league.cy, [none, 8])
+    expect league.director.open_tab("/review").texts(css(".averages dt, .average"))
+      == ["Occupancy", novembers, "Guest rating", "League average: 8.0 (December 2026, 1 hotel)"]
   })
 }

@@ -1,9 +1,10 @@
 // Drawn runs of calls, in which the league changes under an open month, against a plain model.
 import calls { Edit, Seen }
 import server/scenarios
+import ../share/averages { Averages }
 import ../share/measure {
-  Definition, Figure, Ratio, complaints, counted_complaints, counted_occupancy, guest_rating,
-  occupancy,
+  Definition, Figure, Measure, Ratio, complaints, counted_complaints, counted_occupancy,
+  guest_rating, occupancy,
 }
 import ./closing
 import ./hotels
@@ -65,6 +66,20 @@ fn counts_for(mark: Mark, definition: Definition) -> (Int, Int)? {
 fn published(mark: Mark, definition: Definition) -> (Figure?, (Int, Int)?) {
   is_rounded_up = mark is :fraction and definition.precision is :whole
   (if is_rounded_up { some(3) } else { mark.figure }, counts_for(mark, definition))
+}
+
+// The right average is found by trying each figure, and taking the higher of two that are as near.
+fn expect_averages(averages: Averages, rows: [Row], columns: [Measure]) {
+  for at, chosen in columns {
+    figures = rows
+      .filter(it => it.status == :approved and not it.is_retired)
+      .filter_map(it => published(it.marks[at], chosen.definition).0?.units)
+    candidates = List.filled_by(100, i => i * chosen.definition.precision.step)
+    nearest = candidates.min_by(it => ((it * figures.size - figures.sum()).abs(), -it))
+    average = averages.get(chosen.id)
+    expect (average?.hotel_count else 0) == figures.size
+    expect average?.figure.units == if figures.is_empty() { none } else { nearest }
+  }
 }
 
 fn send_marks(manager: Manager, marks: [Mark]) {
@@ -194,8 +209,10 @@ test "whatever happens while a month is open, it closes with just the approved f
     var rows = List.filled(3, Row {})
     for i, step in steps {
       take_step(league, edit rows, step, "Measure {i}")
-      expect league.desk().hotels.map(it => it.submission?.status)
+      desk = league.desk()
+      expect desk.hotels.map(it => it.submission?.status)
         == rows.filter(it => not it.is_retired).map(it => it.status)
+      expect_averages(desk.averages, rows, desk.measures)
     }
 
     while rows.count(it => not it.is_retired) < 2 {

@@ -210,8 +210,9 @@ test "last time's figure outlasts a switch, but not a new multiplier or name for
     }
 
     // The average goes with it, and keeps the precision that its own month had.
-    expect league.cy.report().averages.values().map(it => it.shown()).join("")
-      == if is_shown { "80.0%" } else { "" }
+    for averages in [league.cy.report().averages, league.desk().averages] {
+      expect averages.values().map(it => it.shown()).join("") == if is_shown { "80.0%" } else { "" }
+    }
   })
 }
 

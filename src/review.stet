@@ -3,6 +3,7 @@ import calls { Seen }
 import time { Date, YearMonth }
 import server/backend { Staff, Tx, User }
 import server/private_rows { Private }
+import ../share/averages { Averages }
 import ../share/counts { CountsByMeasure }
 import ../share/measure { Figures, Measure }
 import ../share/standings { Contest, Entrant }
@@ -47,7 +48,8 @@ pub data Review {
   due: Date,
   measures: List<Measure>,
   hotels: List<HotelInReview>,
-  contest: Contest,  // as it would be published now
+  contest: Contest,    // as it would be published now
+  averages: Averages,  // the open month's where it has one, or else the month before's
 }
 
 // Returns none if no month is open.
@@ -76,12 +78,18 @@ pub fn review_of(db: State, director: Staff, open: OpenMonth) -> Review {
     }
   })
 
+  contest = approved_contest(db, director)
+  var freshest =
+    earlier.map(it => averages.carried_over(it.month, it.contest, db.measures)) else Map()
+  for id, average in averages.of_month(open.month, contest) { freshest[id] = average }
+
   Review {
     month: open.month,
     due: open.due,
     measures: db.measures,
     hotels,
-    contest: approved_contest(db, director),
+    contest,
+    averages: freshest,
   }
 }
 

@@ -45,10 +45,24 @@ view Desk(current: Review) {
   </tabs.Tabs>
   <tabs.Panel id="desk">
     match @part {
-      :figures => <Submissions current={current}/>
+      :figures => {
+        <LeagueAverages current={current}/>
+        <Submissions current={current}/>
+      }
       :provisional => <ProvisionalTable current={current}/>
     }
   </tabs.Panel>
+}
+
+view LeagueAverages(current: Review) {
+  if not current.averages.is_empty() {
+    <dl class="averages">
+      for chosen in current.measures {
+        average = current.averages.get(chosen.id) else continue
+        <div><dt>{chosen.definition.name}</dt><dd class="average">{average.words()}</dd></div>
+      }
+    </dl>
+  }
 }
 
 view ProvisionalTable(current: Review) {
