@@ -78,8 +78,11 @@ pub fn closed_contest(db: State, _insider: Insider, month: YearMonth) -> Contest
 pub data Earlier { month: YearMonth, contest: Contest }
 
 // The latest that closed before this month.
-pub fn closed_before(db: State, _insider: Insider, later: YearMonth) -> Earlier? {
-  day = try db.closed.all().before(later.first_day()).reversed().limit(1).keys().first()
-  month = day.year_month()
+pub fn closed_before(db: State, insider: Insider, later: YearMonth) -> Earlier? {
+  claim if result is some(found) {
+    found.month != later and db.closed.row(found.month.first_day())?.contest == found.contest
+  }
+
+  month = try closed_months(db, insider).last_where(it => it < later)
   Earlier { month, contest: try db.closed.get(month.first_day())?.contest }
 }

@@ -46,6 +46,11 @@ pub data OwnReport {
 
 // Returns none if no month is open.
 export query mine(user: User, db: State) -> OwnReport? {
+  // Each average is what the closed month that it names gives.
+  claim if succeeds and result is some(own) {
+    every id, average in own.averages { db.has_published(average, id) }
+  }
+
   hotel_id = access.own_hotel(db, user)
   open = try db.open
   report = access.report(db, user, hotel_id)

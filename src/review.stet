@@ -66,6 +66,26 @@ pub fn review_of(db: State, director: Staff, open: OpenMonth) -> Review {
     }
   }
 
+  // An average is what the approved figures of the month that it names give. That's the open month
+  // for each measure that has any.
+  claim if succeeds and is_director(director) { db.has_approved(result.contest) }
+  claim if succeeds {
+    every id, average in result.averages {
+      if average.month == open.month {
+        average.is_from(result.contest, id)
+      } else {
+        db.has_published(average, id)
+      }
+    }
+  }
+
+  claim if succeeds {
+    every chosen in db.measures {
+      averages.reporters(result.contest, chosen.id) == 0
+        or result.averages.get(chosen.id)?.month == open.month
+    }
+  }
+
   earlier = access.closed_before(db, access.insider(db, User.of_staff(director)), open.month)
   hotels = access.competing_hotels(db, director).map((id, hotel) => {
     report = access.report(db, User.of_staff(director), id)
@@ -79,17 +99,15 @@ pub fn review_of(db: State, director: Staff, open: OpenMonth) -> Review {
   })
 
   contest = approved_contest(db, director)
-  var freshest =
+  last_times =
     earlier.map(it => averages.carried_over(it.month, it.contest, db.measures)) else Map()
-  for id, average in averages.of_month(open.month, contest) { freshest[id] = average }
-
   Review {
     month: open.month,
     due: open.due,
     measures: db.measures,
     hotels,
     contest,
-    averages: freshest,
+    averages: averages.freshest(averages.of_month(open.month, contest), last_times),
   }
 }
 

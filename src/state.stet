@@ -8,6 +8,7 @@ import server/members
 import server/private_rows { Private }
 import server/saved_state
 import server/store
+import ../share/averages { Average }
 import ../share/counts { Counts, CountsByMeasure, figure_of }
 import ../share/measure { Definition, Figure, Figures, Measure }
 import ../share/names { Name }
@@ -80,6 +81,12 @@ pub fn State.hotel_of(self, user_id: Str) -> Text? {
 pub spec fn State.differs_only_in_report(self, before: State, hotel_id: Str) -> Bool {
   identical(self, State { ..before, reports: @reports })
     and @reports.differs_only_at(before.reports, hotel_id)
+}
+
+// Whether the month that this average names is closed, and its figures for that measure give it.
+pub spec fn State.has_published(self, average: Average, measure_id: Str) -> Bool {
+  @closed.row(average.month.first_day()) is some(closed)
+    and average.is_from(closed.contest, measure_id)
 }
 
 pub const database = saved_state.Database<State>.new()

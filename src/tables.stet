@@ -26,6 +26,7 @@ export query of_month(user: User, db: State, asked: YearMonth?) -> MonthTable? {
       and db.closed.row(table.month.first_day()) is some(closed)
       and table.measures == closed.contest.measures
       and table.standings == closed.contest.standings()
+      and averages.are_all_of(table.averages, table.month, closed.contest)
   }
 
   insider = access.insider(db, user)

@@ -96,7 +96,12 @@ view FiguresForm(report: OwnReport) {
   </form>
 }
 
-view FigureField(definition: Definition, previous: Text?, average: Average?, edit typed: Draft<Text>) {
+view FigureField(
+  definition: Definition,
+  previous: Text?,
+  average: Average?,
+  edit typed: Draft<Text>,
+) {
   <div class="figure-field">
     <label>
       <Caption definition={definition} previous={previous} average={average}/>
