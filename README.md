@@ -23,6 +23,11 @@ A measure can be worked out from two counts that the director names, as the sugg
 
 The director reviews the counts, and they're on each hotel's scorecard once the month closes. Advice and the slider then change the top count, as in "complaints: 1 fewer, 7 instead of 8", and show the figure that this really gives. That figure also decides which point is nearest.
 
+## League averages
+A measure's average is the mean of the competing hotels' approved figures, each counted once, and it earns no points. It's at the foot of each closed month's table, on the director's review and on the figures form.
+
+The review uses the open month as soon as that has an approved figure for the measure. The form always uses the month that "Last time" comes from, because the open month's average would give away rivals' figures before it closes.
+
 ## Typing a figure
 A figure can be typed as the tables write it, with or without its unit, as in £1,234.50, 1234.5 or -£3.00.
 
@@ -38,6 +43,11 @@ The proofs are about calls that finish without a panic, and they end at the serv
 - A table or advice comes from what was saved when its month closed, and from no other month.
 
 **Working a figure out is proved.** Two counts give a figure just if its exact value is in the measure's range, and that figure is the exact value rounded to the measure's precision, halves upward.
+
+**Averages are proved,** for any figures:
+- An average is the mean of the figures that the month it names has for that measure, leaving out missing ones, and it says how many there are. It's rounded to the precision that the measure had then, with halves going to the higher number. If the figures fit that precision, it's never above them all or below them all.
+- A closed month's table has one for just the measures that have a figure.
+- Any average on the form comes from a closed month. The review has the open month's for each measure on which a competing hotel has an approved figure, and any other comes from a closed month. Which closed month that is, and whether its average is shown, are only tested.
 
 **Advice is proved,** for a month whose figures fit their measures and their counts, and that lists nothing twice:
 - Where a hotel has counts, the advised count could be sent with its bottom count unchanged, gives just the target figure, and gains points. If any count that could be sent would pass a rival then this one does, and no smaller change would. Otherwise no smaller change would gain points. There's such advice on each measure where a count could gain any.
@@ -73,7 +83,7 @@ The proofs are about calls that finish without a panic, and they end at the serv
 - Refusing to switch a measure, or to change its multiplier, precision or range, when that clashes with what has been sent.
 - Refusing to cancel a month or save a form from a screen that's out of date.
 - That a month can still be closed after its measures and hotels have changed, and that no approval ends needlessly.
-- Which month or season is shown by default, which month's figures are shown as last time's, the places gained since then, a season's names and monthly columns, and the order of advice that ties.
+- Which month or season is shown by default, which month's figures and averages are shown as last time's, when a change to a measure hides such an average, the places gained since then, a season's names and monthly columns, and the order of advice that ties.
 - Races, crashes and lost replies, accounts, and that a server which is online prints no link that sets a password.
 - Everything that the page shows, including the sliders, and that it tells the server truly what it showed.
 
