@@ -34,46 +34,53 @@ A figure can be typed as the tables write it, with or without its unit, as in £
 Decimals take a point. A comma only ever separates thousands, so 1,500 is always fifteen hundred, even if one and a half was meant. It has to follow one to three digits that don't begin with 0, with groups of exactly three after it, before any point. Any other comma is refused, as in 8,5 or 0,085. Counts take commas in the same way.
 
 ## What's proved and what's tested
-The proofs are about calls that finish without a panic, and they end at the server's reply. They take Stet's store and sign-in on trust.
+The proofs cover what the server saves and replies, in calls that finish without a panic. They don't cover the page, and they take Stet's store and sign-in on trust. They also take each person's role as given: that only a director can make someone a director is only tested. REVIEWS.md lists the known bugs.
 
 **Points and tables are proved,** for any figures:
 - Each measure hands out the same total, tied hotels split their places' points equally, a better figure earns more, and a missing one ranks last.
-- A month's table lists each hotel once, with its own figures, their points and the sum of those. More points place higher, and equal points share a place. Hotels that share one are listed by name.
-- A season has just its year's closed months and the hotels that competed in them. A hotel's total is what it earned in those months, and places follow the totals, with ties listed by name.
+- A month's table lists each hotel once, with its own figures, their points and the sum of those. More points place higher, and equal points share a place.
+- A season has just its year's closed months and the hotels that competed in them. A hotel's total is what it earned in those months, and places follow the totals.
+- In both tables, hotels that share a place are listed by name. That order isn't fully alphabetical: A to Z come before any small or accented letter, so Travel Inn is above easyHotel.
 - A table or advice comes from what was saved when its month closed, and from no other month.
 
-**Working a figure out is proved.** Two counts give a figure just if its exact value is in the measure's range, and that figure is the exact value rounded to the measure's precision, halves upward.
+**Working a figure out is proved.** If two counts' exact result is in the measure's range, the figure is that result rounded to the measure's precision, halves upward. Otherwise they give no figure.
 
 **Averages are proved,** for any figures:
-- An average is the mean of the figures that the month it names has for that measure, leaving out missing ones, and it says how many there are. It's rounded to the precision that the measure had then, with halves going to the higher number. If the figures fit that precision, it's never above them all or below them all.
-- A closed month's table has one for just the measures that have a figure.
-- Any average on the form comes from a closed month. The review has the open month's for each measure on which a competing hotel has an approved figure, and any other comes from a closed month. Which closed month that is, and whether its average is shown, are only tested.
+- An average is the mean of a measure's figures in the month that it names, leaving out missing ones, and it says how many there are. It's rounded to the precision that the measure had then, with halves going to the higher number. If the figures fit that precision, it's never above them all or below them all.
+- A closed month's table has an average for each measure that has a figure, and for no other.
+- Any average on the form comes from a closed month. So does any on the review, until a competing hotel has an approved figure for that measure. The review then has the open month's.
+- Which closed month the form and the review use, and whether they show its average, are only tested.
 
-**Advice is proved,** for a month whose figures fit their measures and their counts, and that lists nothing twice:
-- Where a hotel has counts, the advised count could be sent with its bottom count unchanged, gives just the target figure, and gains points. If any count that could be sent would pass a rival then this one does, and no smaller change would. Otherwise no smaller change would gain points. There's such advice on each measure where a count could gain any.
-- Where it has none, a target is within the measure's range and precision, and gains points. If any figure would pass a rival then the target does, and no smaller improvement would. Each measure on which points can be gained has a target, even if that's only to draw level at its limit.
-- It names just the rivals that the target passes or draws level with. With that figure, the table would give just the points and the place that it promises.
-- Each measure on which a rival that reported could take points has a threat. That names the nearest such rivals, which may be level, and just the points that the measure would lose the hotel if they passed it, or caught it at the limit.
-- Where a hotel has counts, a threat gives the smallest change in its top count that could be sent and would have cost it points, whenever there is one.
-- Threats are listed by their exact percentage, nearest first. So are improvements, except that those which only draw level come later, and missing figures last.
+**Advice is proved,** for any month that passes the checks made on every close, which are listed below:
+- A hotel is advised on each measure where it could gain points. The advice does gain points, and is something that it could have sent.
+- A hotel that has counts is advised a new top count, with the same bottom count, and is told the figure that this really gives. Any other is advised a figure.
+- The advice is the smallest change that passes a rival. If nothing could pass one, it's the smallest that draws level.
+- It names just the rivals that it passes or draws level with. With that figure, the table would give just the points and the place that it promises.
+- There's a threat on each measure where a rival that reported could take points by improving. It names the nearest such rivals, which may be level, and just the points that the hotel would lose if they passed it, or caught it at the measure's limit.
+- If the hotel has counts, that threat also gives the smallest change in its top count that would have cost it points, if such a count could be sent. A measure with no threat gives no such warning, even where a slip would cost points, as when all who reported had no complaints.
+- Threats are listed nearest first, by the gap as an exact percentage of the hotel's own figure. So are improvements, except that those which only draw level come later, and missing figures last.
 
 **Proved for every change that the server can make:**
 - Only a director changes the measures, the hotels or who manages them, opens or closes a month, or approves figures or sends them back.
 - Only a hotel's own manager enters its figures, their counts or their note, and only while a month is open.
-- Figures, their counts and their note are approved as they were sent, by a director who isn't among the report's senders. If any of those change, the approval ends. So it does if a figure's measure gets a new name, direction, unit or name for a count.
+- Figures, their counts and their note are approved as they were sent, by a director who isn't recorded as one of the report's senders. If any of those change, the approval ends. So it does if a figure's measure gets a new name, direction, unit or name for a count.
 - Nobody is dropped from a report's senders while its month is open.
-- A month is published only when a director closes it, with at least two competing hotels and no competing hotel's figures still in review, and never changes afterward. It holds the measures, each competing hotel's name and town, and exactly their approved figures and counts for those measures.
+- A month is published only when a director closes it. That takes at least two competing hotels, with none of their figures still in review.
+- A closed month never changes. It holds the measures, each competing hotel's name and town, and exactly their approved figures and counts for those measures.
 
-**Proved for today's calls,** so a new call needs a claim of its own:
+**Proved for the calls that the server has today,** so a new call needs a claim of its own:
 - Sending a report puts the sender among its senders, even if it only repeats figures that stand approved.
-- Approving or sending back is refused unless the month, the measures, the hotel's name, whether it's retired, and the figures, counts, note and status are as the page says that it showed them. Closing publishes only what the page says that it showed.
+- A director's page sends what it showed along with each decision. Approving or sending back is refused if any of that is out of date: the month, the measures, the hotel's name, whether it's retired, or the report's figures, counts, note or status. Closing is refused unless what it would publish is what the page showed.
 - No reply or refusal to a manager depends on a rival's open report: its figures, its counts, its notes, or whether it has been sent, approved or sent back. That covers the seven calls listed in src/privacy.stet, and not how long they take. Sending, approving and sending back change nothing in the league but that one report.
 - The one function which gives out a saved report does so only to a director or that hotel's manager.
 - A manager with no hotel in the league is refused tables, seasons, advice and reports.
 
 **Checked on every close, and not proved:** that the month's figures fit their measures and are what their counts give, and that it lists no measure twice.
 
-**Checked on every change, and not proved:** that each worked-out figure in the open month is what its saved counts give, and that no other figure has counts. That only a director sets someone else's name, and never in place of one that they have. And that the recorded sender of each unaccepted invitation is an enabled director.
+**Checked on every change, and not proved:**
+- Each worked-out figure in the open month is what its saved counts give, and no other figure has counts.
+- Only a director sets someone else's name, and never in place of one that they have.
+- The recorded sender of each unaccepted invitation is an enabled director.
 
 **Only tested:**
 - That a valid request is accepted, and that visitors and managers are refused a director's calls.
