@@ -38,3 +38,33 @@ README.md or NOTES.md allows each of these. I tried them, and each could hurt so
 - **Should moving a manager during an open month come with a warning?** Ann, moved from Abbey to Bridge, could read Bridge's unapproved figures at once. Picking the wrong hotel in "Change job" is enough.
 - **Do any managers write decimals with a comma?** On a measure in pounds and pence, "8,500" is saved as £8,500 and "5.200" as £5.20. Only the range or the director would catch that.
 - **Should the form show the open month's average?** The ticket asks for it, and the form stays on the closed month. That's the open question in NOTES.md, and I agree that showing it would give away rivals' figures.
+
+## 2027-01-08, at dd24b9b
+I looked where the review above didn't, and found two small bugs. Neither gives wrong points or shows a rival's open report. The code hasn't changed since that review, so I didn't try its four bugs again.
+
+I tried these on the built server and in Chromium, with the network faults in scenes:
+- 24 months of drawn figures and counts, full of ties and gaps, closed out of order. The totals, places, improvements, seasons and provisional tables matched a separate brute-force model, and 92 slider moves paid what the advice promised.
+- Upgrading the data of two earlier releases (226b120 and 9d70c7a) with a month open and pages still showing. A data file cut short, a missing folder with DATA_THERE, two servers on one folder, and restarts with a disabled director's, a manager's or an invited address as ADMIN_EMAIL.
+- A mail relay that refuses, delays or hangs on some addresses among good ones, a kill with mail unsent, and SMTP=log behind a proxy.
+- Two managers changing one count each, a correction under an open "Send back" dialog, and a new report under "Close and publish". A demotion, a retirement, a new password or a sign-out with a screen open. A late, lost or repeated send, followed by a reload and a correction.
+- A manager reusing a rival's request key, or listening for a rival's sending. Bad addresses, far time zones, a month left with no measures or hotels, and a review of 300 hotels scrolled from end to end.
+
+I couldn't try out/backup or the Dockerfile, since `stet deploy docker` needs a tool that this copy of Stet doesn't have.
+
+### Bugs, worst first
+**1. A hotel with a missing figure can be advised a figure that no counts could give.**
+- Input: Refund rate is worked out as refunds × 100 ÷ stays, in %, lower is better, from -100 to 100. Abbey sends 0 of 500, Bridge 0 of 400, and Castle nothing. Approve both, close the month, and open Castle's page. It takes a range that goes below zero, which a typed measure keeps when it's switched to counts.
+- Right answer: 0.0% draws level with Abbey and Bridge, for 1 point and joint 1st. A top count can't be below 0, so nothing could pass them. README.md says, under "Advice is proved", that the advice "is something that it could have sent".
+- What happened: Castle is told "Reporting -0.1% passes Abbey and Bridge. Worth 2 points, and 1st place overall". Sending -1 of 1,000 is refused. Abbey, which is on 0.0%, is told that no improvement would earn another point.
+
+**2. A doubled space lets two hotels, or two measures, have the same name.**
+- Input: add the hotel `Travel Inn`, and then `Travel  Inn`, with two spaces, both in Leeds. `Guest rating` and `Guest  rating` do the same as measures.
+- Right answer: "Another hotel already has that name", as it says for other capitals, or a space at either end. The page draws two spaces as one, so nobody can tell the names apart.
+- What happened: both were saved. The list of hotels, the provisional table and an invitation's choice of hotel each show "Travel Inn" twice. Both hotels are ranked, and both measures hand out points.
+
+### For the owner to decide
+None of these breaks a rule in README.md or NOTES.md. I tried them, and each could hurt someone.
+- **Should a manager be told of a measure that's added after their approval?** I approved Abbey, and then added Rating. Ann's first screen still said just "Approved", with no prompt to enter figures. Her form said "These figures will count", above an empty Rating on which she'd rank last. Only the director is warned, on closing.
+- **Should a hotel that's retired in January still count in an open December?** With every report approved, Abbey led Bridge by 10 points to 9. I retired Castle, which was third, and December closed with Abbey and Bridge joint first, for good. Retiring warns that the hotel won't be ranked, but closing doesn't say that an approved report is being dropped.
+- **Should Approve always say whose figures it's for?** With seven measures at 1280 or 1920 pixels, five at 1024, or four at 820, scrolling to the button takes the hotel's name and note out of sight. And when the review is sorted by Status, a new report can take another's row. A press aimed at Bridge approved Abbey's 0.8% occupancy, 1.2 seconds after that had appeared. One within 0.6 seconds was stopped.
+- **Should the director see that an invitation couldn't be delivered?** The relay answered "no such user", and the People screen's list had that person as "Invited", like anyone else.
