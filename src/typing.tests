@@ -65,3 +65,101 @@ test "after a reload, counts are refused once for a new formula or direction, an
     expect not is_refused(tab) and figures_in_review(league) == [figure]
   })
 }
+
+// ## Drawn visits to the form
+
+const per_room = Ratio { top: "takings", bottom: "rooms", multiplier: :one }
+
+// Two versions of Revenue mean the same just if they have the same `sense`.
+table Version | sense: Int | definition: Definition {
+  pounds      | 1          | pounds
+  wider       | 1          | Definition { ..pounds, highest: 200_000, precision: :tenths }
+  euros       | 2          | euros
+  reversed    | 3          | Definition { ..pounds, better: :lower }
+  renamed     | 4          | Definition { ..pounds, name: "Profit" }
+  counted     | 5          | Definition { ..pounds, ratio: per_room }
+  finer       | 6          | Definition { ..pounds, ratio: per_room, precision: :tenths }
+}
+
+type Way = stay | back | link | reload | new_tab
+
+// The manager may type, then leaves or stays while the director saves a version, and may press.
+data Visit { types: Bool, way: Way, version: Version, presses: Bool }
+
+// `unchecked` has each figure that was typed since the last press, with the sense that it had.
+data Model {
+  version: Version = :pounds,
+  unchecked: Map<Int, Int> = Map(),
+  has_begun: Bool = false,
+  may_refuse: Bool = false,
+}
+
+fn fields_of(version: Version) -> List<Text> {
+  Definition { name, ratio, .. } = version.definition
+  if ratio is none { [name] } else { ["{name}: takings", "{name}: rooms"] }
+}
+
+fn press(league: League, tab: BrowserTab, edit model: Model) {
+  typed = tab.value(fields_of(model.version)[0]).to_int()
+  is_stale =
+    typed is some(figure) and model.unchecked.get(figure) is some(it) and it != model.version.sense
+  before = figures_in_review(league)
+  was_refused = is_refused(tab)
+  if is_stale { expect was_refused }
+  if was_refused { expect figures_in_review(league) == before }
+  may_refuse = model.may_refuse
+  model.may_refuse = false
+  model.unchecked.clear()
+
+  // A blank form is always refused.
+  figure = typed else return
+  if was_refused {
+    expect may_refuse
+  } else {
+    expect figures_in_review(league)
+      == [model.version.definition.show(measure.Amount.units(100 * figure))]
+    model.has_begun = false
+  }
+}
+
+test "a figure whose measure has changed is refused once, and then it's sent" (visits: [Visit; 5]) {
+  set_time_limit(5m)
+  play(() => {
+    league = league_on([pounds])
+    var tab = league.ann.client.open_tab("/figures"), model = Model {}
+    for i, visit in visits {
+      if visit.types {
+        for at, field in fields_of(model.version) {
+          tab.type(field, "{if at == 0 { 50 + i } else { 1 }}")
+        }
+
+        model.unchecked[50 + i] = model.version.sense
+        model.has_begun = true
+      }
+
+      if visit.way is :back | :link { tab.click("Table") }
+      if visit.way is :new_tab { tab.close() }
+
+      // A measure's formula is fixed once a figure has been sent for it.
+      (from, to) = (model.version, visit.version)
+      if figures_in_review(league) == [] or from.definition.formula() == to.definition.formula() {
+        league.redefine(to.definition)
+        model.version = to
+        if model.has_begun and from.sense != to.sense { model.may_refuse = true }
+      }
+
+      match visit.way {
+        :stay => {}
+        :back => tab.back()
+        :link => tab.click("Figures")
+        :reload => tab.reload()
+        :new_tab => tab = league.ann.client.open_tab("/figures")
+      }
+
+      wait(2s)
+      if visit.presses { press(league, tab, edit model) }
+    }
+
+    for _ in 0..2 { press(league, tab, edit model) }
+  })
+}
