@@ -18,6 +18,7 @@ Who may see and do what:
 Figures and months:
 - A worked-out figure is always exactly what its saved counts give: top times multiplier, divided by bottom, rounded to the measure's precision with halves upward. Hotels are ranked, and tie, on that rounded figure.
 - Figures that change have to be approved again. So do those whose counts or note change, or whose measure gets a new name, direction, unit or name for a count. The director's new approval is enough, and the manager needn't send them again.
+- A figure is never sent for a measure whose meaning has changed since it was typed without one refusal, however the manager came back to the form. Unless something changes again, the next press sends any figures that fit.
 - A director never approves figures, or closes a month, on the strength of a screen that's out of date.
 - Any figure that a table shows, typed back in for the same typed measure, is saved as that same figure.
 - Figures can only be entered or decided on while their month is open.
@@ -50,6 +51,7 @@ Trying it out:
 - A decision on a hotel's figures is refused if, since the director's screen was drawn, the report or the measures have changed, or the hotel has been renamed or retired.
 - Sending a report bars you from approving it until the month is closed or canceled, even if you only repeated figures that stood approved. You can still send it back. Of those who sent a report before senders were kept, only the last is barred.
 - A manager's figures are refused once if, since they began typing, a measure has been added, removed or moved, or has a new name, direction or unit. So they are if it has been switched between typed and worked out, or is worked out and has a new multiplier, precision or name for a count. What they typed stays.
+- That refusal also comes after Back, a link or a reload, and each tab answers for its own typing. Text that can't go back in its field is quoted in a notice, as all of a closed tab's is if the measures have changed in one of those ways. Figures that were sent before the change are the director's to approve again, and aren't refused.
 - A month can't be closed while figures are in review, or if none are approved. Figures that were sent back and not corrected count as missing. It can be closed before its last day, after a warning.
 - Closing a month deletes its notes and its unapproved figures. Canceling one deletes all that was sent, and it can be opened again.
 - Each measure has a range and up to two decimal places. A typed figure that doesn't fit is refused, and never rounded. A worked-out one has to be in range before it's rounded. A report needs at least one figure.

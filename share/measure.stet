@@ -66,6 +66,9 @@ pub fn Definition.formula(self) -> Formula? {
 // typed one's precision.
 pub data Meaning { name: Text, unit: Text, better: Direction, ratio: Ratio?, formula: Formula? }
 
+pub Formula is Json
+pub Meaning is Json
+
 pub fn Definition.meaning(self) -> Meaning {
   Meaning { name: @name, unit: @unit, better: @better, ratio: @ratio, formula: @formula() }
 }

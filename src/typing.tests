@@ -1,7 +1,7 @@
 // Figures that are typed, and not yet sent when the measures change.
 import test_tabs { BrowserTab, css }
 import server/scenarios { wait }
-import ../share/measure { Definition, Ratio, counted_occupancy }
+import ../share/measure { Definition, Ratio, counted_occupancy, guest_rating }
 import ./main { play }
 import ./scenes { League, league_on }
 
@@ -63,6 +63,84 @@ test "after a reload, counts are refused once for a new formula or direction, an
     tab.reload()
     if not means_the_same { expect is_refused(tab) and figures_in_review(league) == [] }
     expect not is_refused(tab) and figures_in_review(league) == [figure]
+  })
+}
+
+test "a change that arrives on the open form is refused once, with a reload before or after" {
+  play(() => {
+    league = league_on([pounds])
+    tab = league.ann.client.open_tab("/figures")
+    tab.type("Revenue", "5200")
+    league.redefine(euros)
+    wait(each(0s, 2s))
+    if each(false, true) { tab.reload() }
+    expect is_refused(tab) and figures_in_review(league) == []
+    if each(false, true) { tab.reload() }
+    expect not is_refused(tab) and figures_in_review(league) == ["€5,200"]
+  })
+}
+
+test "a note that's too long doesn't use up the warning about the measures" {
+  play(() => {
+    league = league_on([pounds])
+    (tab, note) = (league.ann.client.open_tab("/figures"), "Note to your director (optional)")
+    tab.type("Revenue", "5200")
+    league.redefine(euros)
+    tab.reload()
+    tab.paste(note, "x".repeat(501))
+    expect is_refused(tab) and tab.is_visible("Keep the note to 500 characters.")
+    tab.type(note, "Short")
+    expect is_refused(tab) and tab.has_text(css(".form-error"), "The measures have changed")
+    expect not is_refused(tab) and figures_in_review(league) == ["€5,200"]
+  })
+}
+
+test "a device that has filled up is refused only once too" {
+  play(() => {
+    league = league_on([pounds])
+    tab = league.ann.client.open_tab("/figures")
+    tab.type("Revenue", "5200")
+    league.redefine(euros)
+    tab.reload()
+    tab.set_storage_full(true)
+    expect is_refused(tab) and figures_in_review(league) == []
+    expect not is_refused(tab) and figures_in_review(league) == ["€5,200"]
+  })
+}
+
+test "each tab answers for its own typing" {
+  play(() => {
+    league = league_on([pounds, guest_rating])
+    first = league.ann.client.open_tab("/figures")
+    first.type("Revenue", "5200")
+    league.redefine(euros)
+    second = league.ann.client.open_tab("/figures")
+    second.type("Guest rating", "8")
+    expect not is_refused(second) and figures_in_review(league) == ["8.0"]
+    first.reload()
+    expect is_refused(first) and figures_in_review(league) == ["8.0"]
+    expect not is_refused(first) and figures_in_review(league) == ["€5,200", "8.0"]
+  })
+}
+
+test "a closed tab's typing is only quoted if its measure has changed, even back to what it was" {
+  play(() => {
+    league = league_on([pounds])
+    tab = league.ann.client.open_tab("/figures")
+    (typed_in, reopened_in) = each((pounds, pounds), (pounds, euros), (euros, pounds))
+    league.redefine(typed_in)
+    wait(2s)
+    tab.type("Revenue", "5200")
+    wait(5s)
+    tab.close()
+    league.redefine(reopened_in)
+    reopened = league.ann.client.open_tab("/figures")
+    wait(2s)
+    if typed_in == reopened_in {
+      expect not is_refused(reopened) and figures_in_review(league) == ["£5,200"]
+    } else {
+      expect reopened.value("Revenue") == "" and reopened.has_text(css("#notices"), "“5200”")
+    }
   })
 }
 

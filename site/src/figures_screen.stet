@@ -1,4 +1,5 @@
 // Where a manager enters their hotel's figures for the open month.
+import calls { Edit }
 import editing { Draft }
 import icons { Icon }
 import widgets/toasts
@@ -6,10 +7,11 @@ import ../../share/averages { Average }
 import ../../share/counts
 import ../../share/measure { Definition, Ratio }
 import ../../share/month_names { month_title }
-import ../../src/reports { OwnReport }
+import ../../src/reports { OwnReport, Sheet }
 import ./due_date { DueDate }
 import ./layout { Shell }
 import ./report_status { StatusBadge }
+import ./unsent_typing { unsent_typing }
 
 view FiguresScreen() at "/figures" in Shell {
   live report = await Server.reports.mine()
@@ -24,7 +26,7 @@ view FiguresScreen() at "/figures" in Shell {
         </hgroup>
       </header>
       <Progress report={report}/>
-      <FiguresForm report={report}/>
+      <FiguresForm key="{report.hotel_id} {report.month}" report={report}/>
     </div>
   } else {
     <div class="empty">
@@ -52,14 +54,44 @@ view Progress(report: OwnReport) {
 
 view FiguresForm(report: OwnReport) {
   var draft = Draft.of(report.sheet)
+  live typing = unsent_typing("figures {report.hotel_id} {report.month}", report.measures)
+  var has_server_objected = false
+
+  // The server may know of a change first, and one refusal is enough. The handler that's refused
+  // still has the old measures, while a task gets the new ones.
+  task count_objection {
+    run while @has_server_objected
+
+    _ = @typing.take_change()
+    @has_server_objected = false
+  }
+
+  fn send(have_measures_changed: Bool, change: Edit<Sheet>) {
+    if have_measures_changed {
+      fail calls.invalid(
+        "The measures have changed since you began typing. Check your figures, and send them again."
+      )
+    }
+
+    await Server.reports.send(report.hotel_id, report.month, change) catch refusal {
+      if refusal.code == "changed_elsewhere" { @has_server_objected = true }
+      fail refusal
+    }
+
+    @typing.forget()
+    toasts.show("Your figures have been sent.", kind: :success)
+  }
 
   <form
     class="card"
     edits={edit @draft}
-    key="{report.hotel_id} {report.month}"
+    key={@typing.form_key}
+    on.input={@typing.note_keystroke()}
     on.submit={
-      await Server.reports.send(report.hotel_id, report.month, form)
-      toasts.show("Your figures have been sent.", kind: :success)
+      // Reading `form` stops the press if this form saw the change, and that's the one refusal. It
+      // also stops at a note that's too long, which says nothing about the measures.
+      have_measures_changed = @draft.value() is not none and @typing.take_change()
+      await send(have_measures_changed, form)
     }
   >
     for i, entry in @draft.entries {
