@@ -1,8 +1,12 @@
 // Figures that are typed, and not yet sent when the measures change.
+import calls { Seen }
 import test_tabs { BrowserTab, css }
 import server/scenarios { wait }
-import ../share/measure { Definition, Ratio, counted_occupancy, guest_rating }
+import ../share/measure {
+  Definition, Ratio, complaints, counted_occupancy, guest_rating, occupancy,
+}
 import ./main { play }
+import ./measures
 import ./scenes { League, league_on }
 
 with scenarios, test_tabs
@@ -141,6 +145,39 @@ test "a closed tab's typing is only quoted if its measure has changed, even back
     } else {
       expect reopened.value("Revenue") == "" and reopened.has_text(css("#notices"), "“5200”")
     }
+  })
+}
+
+// ## A measure that's removed
+
+type Choice = keep_mine | use_theirs | neither
+
+// The form needn't offer a choice.
+fn choose(tab: BrowserTab, choice: Choice) {
+  if choice is :neither { return }
+  label = if choice is :keep_mine { "Keep mine" } else { "Use theirs" }
+  if tab.is_visible(label) { tab.click(label) }
+}
+
+test "after a measure is removed, the second press sends the rest, whichever choice was made" {
+  play(() => {
+    removed = each(guest_rating, Definition { ..guest_rating, ratio: per_room })
+    league = league_on([occupancy, removed, complaints])
+    tab = league.ann.client.open_tab("/figures")
+    tab.type("Occupancy", "81")
+    if removed.ratio is none {
+      tab.type("Guest rating", "7")
+    } else {
+      tab.type("Guest rating: takings", "70")
+      tab.type("Guest rating: rooms", "10")
+    }
+
+    tab.type("Complaints per 100 stays", "3")
+    league.director.send(Server.measures.remove(league.desk().measures[1].id, Seen.of(removed)))
+    wait(each(0s, 2s))
+    expect is_refused(tab) and figures_in_review(league) == []
+    choose(tab, each(Choice.all))
+    expect not is_refused(tab) and figures_in_review(league) == ["81.0%", "3.0"]
   })
 }
 
