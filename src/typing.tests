@@ -1,9 +1,9 @@
 // Figures that are typed, and not yet sent when the measures change.
-import calls { Seen }
+import calls { Edit, Seen }
 import test_tabs { BrowserTab, css }
 import server/scenarios { wait }
 import ../share/measure {
-  Definition, Ratio, complaints, counted_occupancy, guest_rating, occupancy,
+  Amount, Definition, Measure, Ratio, complaints, counted_occupancy, guest_rating, occupancy,
 }
 import ./main { play }
 import ./measures
@@ -231,8 +231,7 @@ fn press(league: League, tab: BrowserTab, edit model: Model) {
   if was_refused {
     expect may_refuse
   } else {
-    expect figures_in_review(league)
-      == [model.version.definition.show(measure.Amount.units(100 * figure))]
+    expect figures_in_review(league) == [model.version.definition.show(Amount.units(100 * figure))]
     model.has_begun = false
   }
 }
@@ -276,5 +275,79 @@ test "a figure whose measure has changed is refused once, and then it's sent" (v
     }
 
     for _ in 0..2 { press(league, tab, edit model) }
+  })
+}
+
+// ## Drawn changes to the list of measures
+
+type Slot = Int where 0 <= it <= 3
+
+type Upset =
+  | type_in(Slot)
+  | remove(Slot)
+  | move_last(Slot)
+  | new_unit(Slot)
+  | add(is_counted: Bool)
+  | catch_up
+  | press_and_choose(Choice)
+
+// What's typed for a measure, as a figure or as a top count over 1.
+fn entry_field(definition: Definition) -> Text {
+  if definition.ratio is none { definition.name } else { "{definition.name}: takings" }
+}
+
+test "whatever happened to the measures, one of two presses sends what the form shows" (
+  upsets: [Upset; 8],
+  choice: Choice,
+) {
+  set_time_limit(5m)
+  play(() => {
+    counted = Definition { ..pounds, name: "Yield", ratio: per_room }
+    league = league_on([pounds, counted, Definition { ..pounds, name: "Costs" }])
+    (director, tab) = (league.director, league.ann.client.open_tab("/figures"))
+    for field in ["Revenue", "Yield: takings", "Yield: rooms", "Costs"] { tab.type(field, "1") }
+    for i, upset in upsets {
+      listed = league.desk().measures
+      match upset {
+        :type_in(slot) => {
+          wait(2s)
+          definition = listed[slot % listed.size].definition
+          tab.type(entry_field(definition), "{50 + i}")
+          if definition.ratio is not none { tab.type("{definition.name}: rooms", "1") }
+        }
+        :remove(slot) => if listed.size > 1 {
+          chosen = listed[slot % listed.size]
+          director.send(Server.measures.remove(chosen.id, Seen.of(chosen.definition)))
+        }
+        :move_last(slot) => director.send(Server.measures.move(listed[slot % listed.size].id, none))
+        :new_unit(slot) => {
+          Measure { id, definition, .. } = listed[slot % listed.size]
+          edited = Definition { ..definition, unit: "unit {i}" }
+          _ = director.send(Server.measures.update(id, Edit.of(definition, edited)))
+        }
+        :add(is_counted) => {
+          added = Definition { ..(if is_counted { counted } else { pounds }), name: "New {i}" }
+          _ = director.send(Server.measures.add(added))
+        }
+        :catch_up => wait(2s)
+        :press_and_choose(made) => if is_refused(tab) { choose(tab, made) }
+      }
+    }
+
+    // A change that reaches the page after a refusal earns another.
+    wait(2s)
+    if is_refused(tab) {
+      choose(tab, choice)
+      _ = is_refused(tab)
+    }
+
+    shown = league.desk().measures.filter_map(it => {
+      typed = try tab.value(entry_field(it.definition)).to_int()
+      it.definition.show(Amount.units(100 * typed))
+    })
+
+    expect tab.texts(css(".form-error, .field-error"))
+      == if shown.is_empty() { ["Enter at least one figure."] } else { [] }
+    expect figures_in_review(league) == shown
   })
 }
