@@ -2,6 +2,7 @@
 
 ## Open questions
 - **Should managers see the open month's average, though it gives away rivals' figures?** It was asked for on the figures form, but a manager may see a rival's figures only after the month closes, and that rule has been kept. With one hotel approved, the average is that hotel's figure. With two, either can work out the other's. A minimum number of hotels wouldn't mend it, since the change at each approval gives the new figure away. Even showing managers an average of just their own figure would tell them that no rival's is approved. So the form stays on the month that "Last time" comes from, and only the director's review moves on to the open month.
+- **Is one question acceptable for a figure that's typed for a newly added measure?** If a measure is added while a manager is typing, and they fill it in before their first press, the refusal comes with "Keep mine" and "Use theirs". The form isn't sent until they choose, and "Use theirs" clears that figure. The question is Stet's own, and no way was found to skip it that kept their typing safe through a reload.
 
 ## Rules that always hold
 Who may see and do what:
@@ -52,6 +53,7 @@ Trying it out:
 - Sending a report bars you from approving it until the month is closed or canceled, even if you only repeated figures that stood approved. You can still send it back. Of those who sent a report before senders were kept, only the last is barred.
 - A manager's figures are refused once if, since they began typing, a measure has been added, removed or moved, or has a new name, direction or unit. So they are if it has been switched between typed and worked out, or is worked out and has a new multiplier, precision or name for a count. What they typed stays.
 - That refusal also comes after Back, a link or a reload, and each tab answers for its own typing. Text that can't go back in its field is quoted in a notice, as all of a closed tab's is if the measures have changed in one of those ways. Figures that were sent before the change are the director's to approve again, and aren't refused.
+- A figure that was typed for a measure which is then removed is dropped, with no choice offered.
 - A month can't be closed while figures are in review, or if none are approved. Figures that were sent back and not corrected count as missing. It can be closed before its last day, after a warning.
 - Closing a month deletes its notes and its unapproved figures. Canceling one deletes all that was sent, and it can be opened again.
 - Each measure has a range and up to two decimal places. A typed figure that doesn't fit is refused, and never rounded. A worked-out one has to be in range before it's rounded. A report needs at least one figure.

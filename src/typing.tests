@@ -181,6 +181,54 @@ test "after a measure is removed, the second press sends the rest, whichever cho
   })
 }
 
+test "a measure that's removed before any typing costs no press" {
+  play(() => {
+    league = league_on([occupancy, guest_rating])
+    if each(false, true) { league.ann.send([70, 7]) }
+    tab = league.ann.client.open_tab("/figures")
+    league.director.send(
+      Server.measures.remove(league.desk().measures[1].id, Seen.of(guest_rating))
+    )
+    wait(2s)
+    tab.type("Occupancy", "81")
+    expect not is_refused(tab) and figures_in_review(league) == ["81.0%"]
+  })
+}
+
+test "a measure that's removed while its manager is away is refused once too" {
+  play(() => {
+    league = league_on([occupancy, guest_rating])
+    tab = league.ann.client.open_tab("/figures")
+    tab.type("Occupancy", "81")
+    tab.type("Guest rating", "7")
+    is_away = each(false, true)
+    if is_away { tab.click("Table") }
+    league.director.send(
+      Server.measures.remove(league.desk().measures[1].id, Seen.of(guest_rating))
+    )
+    wait(2s)
+    if is_away { tab.back() } else { tab.reload() }
+    wait(1s)
+    expect is_refused(tab) and figures_in_review(league) == []
+    expect not is_refused(tab) and figures_in_review(league) == ["81.0%"]
+  })
+}
+
+test "a figure for a measure that was added after typing began is sent or cleared, as chosen" {
+  play(() => {
+    league = league_on([occupancy])
+    tab = league.ann.client.open_tab("/figures")
+    tab.type("Occupancy", "81")
+    _ = league.director.send(Server.measures.add(guest_rating))
+    wait(2s)
+    tab.type("Guest rating", "7")
+    expect is_refused(tab) and figures_in_review(league) == []
+    (label, sent) = each(("Keep mine", "81.0% 7.0"), ("Use theirs", "81.0%"))
+    tab.click(label)
+    expect not is_refused(tab) and figures_in_review(league).join(" ") == sent
+  })
+}
+
 // ## Drawn visits to the form
 
 const per_room = Ratio { top: "takings", bottom: "rooms", multiplier: :one }
@@ -306,12 +354,14 @@ test "whatever happened to the measures, one of two presses sends what the form 
     league = league_on([pounds, counted, Definition { ..pounds, name: "Costs" }])
     (director, tab) = (league.director, league.ann.client.open_tab("/figures"))
     for field in ["Revenue", "Yield: takings", "Yield: rooms", "Costs"] { tab.type(field, "1") }
+    var has_typed_for_new = false
     for i, upset in upsets {
       listed = league.desk().measures
       match upset {
         :type_in(slot) => {
           wait(2s)
           definition = listed[slot % listed.size].definition
+          if definition.name.starts_with("New") { has_typed_for_new = true }
           tab.type(entry_field(definition), "{50 + i}")
           if definition.ratio is not none { tab.type("{definition.name}: rooms", "1") }
         }
@@ -337,7 +387,8 @@ test "whatever happened to the measures, one of two presses sends what the form 
     // A change that reaches the page after a refusal earns another.
     wait(2s)
     if is_refused(tab) {
-      choose(tab, choice)
+      // The question about a figure for a new measure needs an answer (NOTES.md, Open questions).
+      choose(tab, if has_typed_for_new and choice is :neither { :keep_mine } else { choice })
       _ = is_refused(tab)
     }
 

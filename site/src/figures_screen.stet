@@ -1,6 +1,7 @@
 // Where a manager enters their hotel's figures for the open month.
 import calls { Edit }
 import editing { Draft }
+import form_state
 import icons { Icon }
 import widgets/toasts
 import ../../share/averages { Average }
@@ -66,6 +67,16 @@ view FiguresForm(report: OwnReport) {
     @has_server_objected = false
   }
 
+  // A draft keeps a row that was typed in, even once its measure is removed, and asks whether to
+  // keep it. But that row can't be sent. Until typing begins, a draft drops such rows by itself.
+  task drop_removed_rows {
+    restart on report.measures
+
+    if form_state.is_dirty("figures") {
+      @draft.entries.retain(entry => report.measures.any(it => it.id == entry.measure_id.value()))
+    }
+  }
+
   fn send(have_measures_changed: Bool, change: Edit<Sheet>) {
     if have_measures_changed {
       fail calls.invalid(
@@ -83,6 +94,7 @@ view FiguresForm(report: OwnReport) {
   }
 
   <form
+    id="figures"
     class="card"
     edits={edit @draft}
     key={@typing.form_key}
