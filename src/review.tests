@@ -294,3 +294,31 @@ test "last month's occupancy isn't shown as last month's empty rooms" with scena
     }
   })
 }
+
+// ## The order of the rows
+
+fn hotel_names(desk: test_tabs.BrowserTab) -> List<Text> { desk.texts(css("td strong")) }
+
+test "sorted by Status, the rows stay put through a sending and an approval"
+    with scenarios, test_tabs {
+  play(() => {
+    league = league_in(february)
+    league.bo.send([70, 7, 3])
+    desk = league.director.open_tab("/review")
+    desk.click(css("th button", text: "Status"))
+    expect hotel_names(desk) == ["Bridge", "Abbey", "Castle"]
+
+    league.ann.send([80, 8, 2])
+    wait(2s)
+    expect desk.texts(css("td .badge")) == ["In review", "In review", "Not sent"]
+    expect hotel_names(desk) == ["Bridge", "Abbey", "Castle"]
+
+    desk.click("Approve Bridge")
+    expect desk.texts(css("td .badge")) == ["Approved", "In review", "Not sent"]
+    expect hotel_names(desk) == ["Bridge", "Abbey", "Castle"]
+
+    if each(false, true) { desk.reload() } else { desk.click(css("th button", text: "Hotel")) }
+    desk.click(css("th button", text: "Status"))
+    expect hotel_names(desk) == ["Abbey", "Castle", "Bridge"]
+  })
+}

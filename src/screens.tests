@@ -1,9 +1,9 @@
 // Every screen, with a league of a realistic size.
 import calls { Edit }
 import random
-import test_tabs { css }
+import test_tabs { BoundingBox, BrowserTab, css }
 import time { YearMonth }
-import server/scenarios
+import server/scenarios { wait }
 import ../share/measure { Definition, Ratio, suggestions }
 import ./account { as_director }
 import ./hotels { add_hotel }
@@ -237,5 +237,37 @@ test "no table cuts off the longest that it can be given" with scenarios, test_t
     }
 
     expect cut_off == []
+  })
+}
+
+// ## A hotel's name beside its buttons
+
+fn league_on_measures(count: Int) -> League {
+  league_on(List.filled_by(count, i => Definition { name: "Measure {i + 1}" }))
+}
+
+fn is_within(inner: BoundingBox, outer: BoundingBox) -> Bool {
+  // Layout is in fractions of a pixel.
+  inner.x > outer.x - 1.0
+    and inner.y > outer.y - 1.0
+    and inner.x + inner.width < outer.x + outer.width + 1.0
+    and inner.y + inner.height < outer.y + outer.height + 1.0
+}
+
+// The box that a table scrolls sideways in.
+fn frame_of(tab: BrowserTab) -> BoundingBox { tab.bounding_box(css("div:has(> table)")) }
+
+test "a director who scrolls to Bridge's Approve can still read its name"
+    with scenarios, test_tabs {
+  play(() => {
+    (count, width) = each((7, 1280), (5, 820))
+    league = league_on_measures(count)
+    league.bo.send([80])
+    desk = league.director.open_tab("/review")
+    desk.resize(width, 800)
+    desk.scroll_by(css("td strong", text: "Bridge"), 2000.0, 0.0)
+    wait(1s)
+    expect is_within(desk.bounding_box("Approve Bridge"), frame_of(desk))
+    expect is_within(desk.bounding_box(css("td strong", text: "Bridge")), frame_of(desk))
   })
 }
