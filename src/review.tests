@@ -322,3 +322,62 @@ test "sorted by Status, the rows stay put through a sending and an approval"
     expect hotel_names(desk) == ["Abbey", "Castle", "Bridge"]
   })
 }
+
+type Slot = Int where 0 <= it <= 2
+type Happening = sends(Slot) | is_approved(Slot) | is_sent_back(Slot) | is_sorted
+
+// Returns each row's status by its hotel's name, from the top down.
+fn statuses(desk: test_tabs.BrowserTab) -> Map<Text, Text> {
+  var shown = Map<Text, Text>()
+  for i, name in hotel_names(desk) { shown[name] = desk.texts(css("td .badge"))[i] }
+  shown
+}
+
+test "only sorting moves a row, and it goes by the statuses of that moment" (
+  happenings: [Happening; 10],
+) with scenarios, test_tabs {
+  set_time_limit(5m)
+  play(() => {
+    league = league_in(february)
+    (desk, managers) = (league.director.open_tab("/review"), [league.ann, league.bo, league.cy])
+    desk.click(css("th button", text: "Status"))
+    var order = hotel_names(desk), is_descending = false
+    var expected: Map<Text, Text> = Map.of(order, it => (it, "Not sent"))
+    for i, happening in happenings {
+      match happening {
+        :sends(at) => {
+          managers[at].send([measure.Amount.units(100 * i)])
+          expected[expected.keys()[at]] = "In review"
+        }
+        :is_approved(at) | :is_sent_back(at) => if managers[at].report().status is not none {
+          is_approved = happening is :is_approved(_)
+          seen = league.submission(managers[at])
+          league.director.send(
+            if is_approved {
+              Server.review.approve(seen)
+            } else {
+              Server.review.send_back(seen, "No")
+            }
+          )
+          expected[expected.keys()[at]] = if is_approved { "Approved" } else { "Sent back" }
+        }
+        :is_sorted => {
+          // Descending is followed by the order of the names, and then by ascending.
+          for _ in 0..(if is_descending { 2 } else { 1 }) {
+            desk.click(css("th button", text: "Status"))
+          }
+
+          is_descending = not is_descending
+          ranks = statuses(desk)
+            .values()
+            .filter_map(it => ["In review", "Sent back", "Not sent", "Approved"].find(it))
+          expect ranks == if is_descending { ranks.sorted().reversed() } else { ranks.sorted() }
+          order = hotel_names(desk)
+        }
+      }
+
+      wait(2s)
+      expect hotel_names(desk) == order and statuses(desk) == expected
+    }
+  })
+}

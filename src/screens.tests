@@ -271,3 +271,31 @@ test "a director who scrolls to Bridge's Approve can still read its name"
     expect is_within(desk.bounding_box(css("td strong", text: "Bridge")), frame_of(desk))
   })
 }
+
+test "wherever the review's table is scrolled to, a hotel's name is level with its buttons"
+    with scenarios, test_tabs {
+  set_time_limit(3m)
+  play(() => {
+    league = league_on_measures(each(1, 4, 12))
+    _ = league.bo.client.send(league.bo.sending([80], note: "A long story. ".repeat(35)))
+    desk = league.director.open_tab("/review")
+    name = css("td strong", text: "Bridge")
+
+    // Below these widths, each hotel has a card.
+    for width in [769, 1024, 1920] {
+      desk.resize(width, 800)
+      for distance in [-3000.0, 150.0, 3000.0] {
+        desk.scroll_by(name, distance, 0.0)
+        wait(1s)
+        shown = desk.bounding_box(name)
+        expect is_within(shown, frame_of(desk))
+        for button in ["Approve Bridge", "Send back Bridge"].map(it => desk.bounding_box(it)) {
+          expect shown.y < button.y + button.height and button.y < shown.y + shown.height
+          if distance == 3000.0 {
+            expect is_within(button, frame_of(desk)) and not button.overlaps(shown)
+          }
+        }
+      }
+    }
+  })
+}
