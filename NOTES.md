@@ -50,6 +50,8 @@ Trying it out:
 - A director can open any month that has begun (in UTC) and hasn't been closed, once there's a measure and two hotels. The page offers the last two years.
 - The due date is only a reminder. Late figures are accepted until the month is closed.
 - A decision on a hotel's figures is refused if, since the director's screen was drawn, the report or the measures have changed, or the hotel has been renamed or retired.
+- The review keeps each hotel's name in sight, level with its buttons, however far it's scrolled sideways. At 768 pixels or less, each hotel has a card instead.
+- A new status shows in the review at once, but moves no row until the director sorts again or reopens it. Until then, a hotel that has joined the list is ordered as "Not sent".
 - Sending a report bars you from approving it until the month is closed or canceled, even if you only repeated figures that stood approved. You can still send it back. Of those who sent a report before senders were kept, only the last is barred.
 - A manager's figures are refused once if, since they began typing, a measure has been added, removed or moved, or has a new name, direction or unit. So they are if it has been switched between typed and worked out, or is worked out and has a new multiplier, precision or name for a count. What they typed stays.
 - That refusal also comes after Back, a link or a reload, and each tab answers for its own typing. Text that can't go back in its field is quoted in a notice, as all of a closed tab's is if the measures have changed in one of those ways. Figures that were sent before the change are the director's to approve again, and aren't refused.

@@ -19,6 +19,8 @@ td.wrap { overflow-wrap: anywhere }
 .field-pair { display: grid; grid-template-columns: 1fr 1fr; gap: 1rem }
 .stacked { display: grid; gap: 0.125rem; padding-block: 0.25rem }
 .stacked small { color: var(--muted-foreground); font-weight: normal }
+/* A hotel's name stays level with its buttons, however long its note is. */
+.submissions td { vertical-align: baseline }
 dialog.from-cell { text-align: start; white-space: normal }
 
 /* Signing in */

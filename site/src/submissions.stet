@@ -20,17 +20,32 @@ table urgency_of(status: Status?) -> Int {
   some(:approved)  => 3
 }
 
+fn statuses_in(current: Review) -> Map<Text, Status> {
+  var statuses = Map<Text, Status>()
+  for hotel in current.hotels { statuses[hotel.id] = hotel.submission?.status else continue }
+  statuses
+}
+
 pub view Submissions(current: Review) {
+  // The order goes by the statuses when it was chosen, so that another hotel's Approve never moves
+  // under the pointer.
+  var sorted_statuses = statuses_in(current)
   live lines = List.filled_by(current.hotels.size, position => {
-    hotel = current.hotels[position]
-    Line { id: hotel.id, name: hotel.name, urgency: urgency_of(hotel.submission?.status), position }
+    HotelInReview { id, name, .. } = current.hotels[position]
+    Line { id, name, urgency: urgency_of(@sorted_statuses.get(id)), position }
   })
 
   live columns = columns_for(current.measures)
-  live table =
-    data_table.table(@lines, line => line.id, @columns, default_sort: "name", is_paged: false)
+  live table = data_table.table(
+    @lines,
+    line => line.id,
+    @columns,
+    default_sort: "name",
+    is_paged: false,
+    on.query: @sorted_statuses = statuses_in(current),
+  )
 
-  <data_table.Table table={@table} label="Figures from each hotel">
+  <data_table.Table table={@table} label="Figures from each hotel" class="submissions pin-first">
     view cell(line, field) {
       hotel = current.hotels.get(line.position) else return
       match field {
