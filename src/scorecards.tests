@@ -1,6 +1,6 @@
 import test_tabs { css }
 import server/scenarios
-import ../share/measure { Definition, counted_complaints, counted_occupancy, guest_rating }
+import ../share/measure { Definition, Ratio, counted_complaints, counted_occupancy, guest_rating }
 import ./main { play }
 import ./scenes { League, february, league_in, league_on, league_with_history, march, new_manager }
 
@@ -314,5 +314,53 @@ test "a slider starts at the hotel's own count in each month" with scenarios, te
     tab.type("Month", "February 2027")
     expect tab.value("Occupancy") == "2401"
     expect tab.texts(css(".slider small")) == ["room nights sold: 2,401 of 3,000"]
+  })
+}
+
+// ## A range that goes below zero
+
+const refund_rate = Definition {
+  name: "Refund rate",
+  unit: "%",
+  better: :lower,
+  lowest: -100,
+  ratio: Ratio { top: "refunds", bottom: "stays" },
+}
+
+test "a hotel that sent nothing is advised no less than zero on a worked-out measure"
+    with scenarios, test_tabs {
+  play(() => {
+    league = league_on([refund_rate])
+    league.enter_counts(league.ann, 0, 500)
+    league.enter_counts(league.bo, 0, 400)
+    league.close()
+    tab = league.cy.client.open_tab("/")
+    expect tab.texts(css(".chance p")) == [
+      "Missing → 0.0%",
+      "Reporting 0.0% draws level with Abbey and Bridge.",
+      "Worth 1 point, and joint 1st place overall",
+    ]
+    tab.type("Refund rate", tab.attribute("Refund rate", "min") else "")
+    expect tab.texts(css(".slider strong, .outcome > *"))
+      == ["0.0%", "joint 1st", "2 points", "1 more"]
+
+    expect league.ann.client.open_tab("/").texts(css(".margins p"))
+      == ["−½ Bridge is already level. This would have cost points: refunds up 1, from 0 to 1"]
+  })
+}
+
+test "on a typed measure, advice and its slider do go below zero" with scenarios, test_tabs {
+  play(() => {
+    league = league_on([Definition { ..refund_rate, ratio: none }])
+    league.enter(league.ann, [0])
+    league.enter(league.bo, [0])
+    league.close()
+    tab = league.cy.client.open_tab("/")
+    expect tab.texts(css(".chance p")) == [
+      "Missing → -0.1%",
+      "Reporting -0.1% passes Abbey and Bridge.",
+      "Worth 2 points, and 1st place overall",
+    ]
+    expect tab.attribute("Refund rate", "min") == "-50"
   })
 }
