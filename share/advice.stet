@@ -34,6 +34,14 @@ pub fn chances(contest: Contest, hotel: Entrant) -> List<Chance> {
     contest.measures.has(chance.measure) and chance.is_true_of(contest, hotel)
   }
 
+  // Nobody is sent after a worked-out figure that no counts give. A count is at most a billion, so
+  // there may be none for a figure over ten million.
+  claim every chance in result {
+    if chance.measure.definition.ratio is not none and chance.target <= 10_000_000 {
+      any sent: Counts { figure_of(chance.measure.definition, sent) == chance.target }
+    }
+  }
+
   // With that figure, the table would have given the hotel just the points and the place promised.
   claim if competes_in(contest, hotel) {
     every chance in result { chance.pays_off(contest, hotel) }

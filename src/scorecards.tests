@@ -364,3 +364,30 @@ test "on a typed measure, advice and its slider do go below zero" with scenarios
     expect tab.attribute("Refund rate", "min") == "-50"
   })
 }
+
+test "whatever its range, a worked-out measure's advice and sliders have no minus sign"
+    with scenarios, test_tabs {
+  set_time_limit(3m)
+  play(() => {
+    highest: measure.Figure = each(-1, 0, 100)
+    definition = Definition { ..refund_rate, better: each(measure.Direction.all), highest }
+    league = league_on([definition, guest_rating])
+    if highest >= 0 and each(false, true) {
+      league.enter_counts(league.ann, 0, 500)
+    } else {
+      league.enter(league.ann, [none, 8])
+    }
+
+    league.close()
+    for manager in [league.ann, league.cy] {
+      tab = manager.client.open_tab("/")
+      expect not tab.has_text(css(".advice, .margins"), "-")
+      expect tab.count(css(".slider input")) == if highest < 0 { 1 } else { 2 }
+      if highest < 0 { continue }
+      for end in ["min", "max"] {
+        tab.type("Refund rate", tab.attribute("Refund rate", end) else "")
+        expect not tab.has_text(css(".slider strong"), "-")
+      }
+    }
+  })
+}
