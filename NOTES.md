@@ -34,6 +34,7 @@ Points:
 - Every measure hands out the same total.
 - The improvement that a manager is shown really would gain points, and no smaller one would pass a rival on that measure.
 - Had a hotel sent the advised count, it would have earned exactly the points and place promised, and no smaller change in that count would have passed a rival.
+- On a worked-out measure, no advice or slider gives a figure below zero.
 - Improvements and threats on different measures are compared as a percentage of the hotel's own figure.
 - Advice comes from one month's table, and never from the season's.
 
@@ -74,6 +75,7 @@ Trying it out:
 - A hotel that has counts is advised the smallest change in its top count that passes a rival, with the bottom unchanged, or else the smallest that draws level, or else nothing. Only counts that could be sent are considered. The figure that the count gives decides which point is nearest.
 - A threat adds the smallest change for the worse in the hotel's own top count that would have cost it any points, if that could be sent. Those may be lost to a rival that's level at the measure's limit, whom the threat doesn't name. It reads "This would have cost points: complaints up 1, from 11 to 12", with "down" for a fall.
 - The what-if slider moves a hotel's top count, among those that could be sent. A hotel with a missing figure is advised in figures, and its slider moves the figure.
+- A worked-out measure whose whole range is below zero has no advice and no slider. On one whose range goes below zero, a rival that's level at zero is still named as a threat.
 - A gap between two percentages is called percentage points.
 - Percentages are compared exactly, and a figure of zero counts as the measure's smallest step. Of two that are equal, the one with more points at stake comes first.
 - A rival that's level is the nearest threat, unless both are at the measure's limit. One that reported nothing isn't counted as a threat.

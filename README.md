@@ -23,6 +23,8 @@ A measure can be worked out from two counts that the director names, as the sugg
 
 The director reviews the counts, and they're on each hotel's scorecard once the month closes. Advice and the slider then change the top count, as in "complaints: 1 fewer, 7 instead of 8", and show the figure that this really gives. That figure also decides which point is nearest.
 
+A hotel that sent no counts is advised a figure, and its slider moves the figure. Neither goes below zero, whatever the range says. That advice has a limit. The league doesn't know the hotel's bottom count, with which the figure may be impossible to hit exactly. And since a count is at most a billion, a figure over ten million may be one that no counts give, as 999,999,999.99 is with a multiplier of 1.
+
 ## League averages
 A measure's average is the mean of the competing hotels' approved figures, each counted once, and it earns no points. It's at the foot of each closed month's table, on the director's review and on the figures form.
 
@@ -52,7 +54,8 @@ The proofs cover what the server saves and replies, in calls that finish without
 - Which closed month the form and the review use, and whether they show its average, are only tested.
 
 **Advice is proved,** for any month that passes the checks made on every close, which are listed below:
-- A hotel is advised on each measure where it could gain points. The advice does gain points, and is something that it could have sent.
+- A hotel is advised on each measure where it could gain points. The advice does gain points, and fits the measure's range and precision.
+- On a worked-out measure, the advised figure is never below zero, and if it's no more than ten million, there are counts that give it.
 - A hotel that has counts is advised a new top count, with the same bottom count, and is told the figure that this really gives. Any other is advised a figure.
 - The advice is the smallest change that passes a rival. If nothing could pass one, it's the smallest that draws level.
 - It names just the rivals that it passes or draws level with. With that figure, the table would give just the points and the place that it promises.

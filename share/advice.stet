@@ -61,6 +61,14 @@ pub fn chances(contest: Contest, hotel: Entrant) -> List<Chance> {
     (it.own is none, it.passed.is_empty(), distance, -it.half_points_gained)
   })
 
+  prove every chance in found {
+    if chance.measure.definition.ratio is not none and chance.target <= 10_000_000 {
+      any sent: Counts { figure_of(chance.measure.definition, sent) == chance.target }
+    }
+  } by {
+    counts.some_counts_give(chance.measure.definition, chance.target)
+  }
+
   prove every i in 0..found.size {
     every j in 0..i { found[j].may_precede(found[i]) }
   } by {
@@ -246,7 +254,7 @@ spec fn can_gain(contest: Contest, hotel: Entrant, chosen: Measure) -> Bool {
   }
 
   any figure: Figure {
-    chosen.definition.accepts(figure) and gain(contest, hotel, chosen, figure) > 0
+    chosen.definition.is_possible(figure) and gain(contest, hotel, chosen, figure) > 0
   }
 }
 
@@ -259,14 +267,14 @@ spec fn Chance.is_least_figure(self, contest: Contest, hotel: Entrant) -> Bool {
   rivals = contest.entrants.filter(it => it.id != hotel.id)
   definition = @measure.definition
   is_smallest = every less: Figure {
-    if definition.accepts(less) and beats(definition.better, @target, less) {
+    if definition.is_possible(less) and beats(definition.better, @target, less) {
       every rival in rivals { not passes(hotel, @measure, less, rival) }
     }
   }
 
   // It settles for drawing level only if no figure would pass anyone.
   passes_if_possible = every other: Figure {
-    if definition.accepts(other) and rivals.any(it => passes(hotel, @measure, other, it)) {
+    if definition.is_possible(other) and rivals.any(it => passes(hotel, @measure, other, it)) {
       rivals.any(it => passes(hotel, @measure, @target, it))
     }
   }
@@ -300,7 +308,7 @@ spec fn Chance.is_true_of(self, contest: Contest, hotel: Entrant) -> Bool {
   }
 
   @own == hotel.figures.get(@measure.id)
-    and @measure.definition.accepts(@target)
+    and @measure.definition.is_possible(@target)
     and is_least
     and @half_points_gained == gain(contest, hotel, @measure, @target)
     and @half_points_gained > 0

@@ -325,9 +325,11 @@ test "the advised count is the one found by trying every count" (tally: Tally) {
     expected = if hotel.counts.get("m") is some(sent) {
       count_chance_by_trial(contest, hotel, sent)
     } else {
-      chances(as_typed(contest), hotel)
-        .first()
-        .map(it => Chance { ..it, measure: contest.measures[0] })
+      // It's advised as on a typed measure whose range has nothing below zero.
+      var typed = as_typed(contest)
+      edit definition = typed.measures[0].definition
+      if definition.lowest < 0 { definition = Definition { ..definition, lowest: 0 } }
+      chances(typed, hotel).first().map(it => Chance { ..it, measure: contest.measures[0] })
     }
 
     expect chances(contest, hotel).first() == expected

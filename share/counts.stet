@@ -20,7 +20,7 @@ pub type CountsByMeasure = Map<Text, Counts>
 pub fn figure_of(definition: Definition, counts: Counts) -> Figure? {
   claim (result is not none) == is_in_range(definition, counts)
   claim if result is some(figure) {
-    definition.accepts(figure) and rounds_to(definition, counts, figure)
+    definition.is_possible(figure) and rounds_to(definition, counts, figure)
   }
 
   ratio = try definition.ratio
@@ -193,4 +193,17 @@ spec fn rounds_to(definition: Definition, counts: Counts, figure: Figure) -> Boo
   definition.ratio is some(ratio)
     and (2 * figure.units - step) * counts.bottom <= 2 * numerator(ratio, counts)
     and 2 * numerator(ratio, counts) < (2 * figure.units + step) * counts.bottom
+}
+
+// ## Lemmas
+
+pub proof fn some_counts_give(definition: Definition, figure: Figure) {
+  require definition.is_possible(figure)
+  claim if definition.ratio is not none and figure <= 10_000_000 {
+    any sent: Counts { figure_of(definition, sent) == figure }
+  }
+
+  if definition.ratio is some(ratio) and figure <= 10_000_000 {
+    prove figure_of(definition, Counts { top: figure.units, bottom: hundredths(ratio) }) == figure
+  }
 }

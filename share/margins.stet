@@ -13,7 +13,7 @@ pub fn best_figure(definition: Definition) -> Figure {
 }
 
 pub fn worst_figure(definition: Definition) -> Figure {
-  if definition.better is :higher { definition.lowest } else { definition.highest }
+  if definition.better is :higher { definition.lowest_possible() } else { definition.highest }
 }
 
 // Returns the least that beats this figure, or none if nothing can.
@@ -51,12 +51,12 @@ pub fn target(definition: Definition, own: Figure?, rivals: [Figure?]) -> Figure
 
   // A manager is never sent after a figure that can't be reported, or that would gain nothing.
   claim if result is some(figure) {
-    definition.accepts(figure) and half_points(definition.better, figure, rivals) > earned
+    definition.is_possible(figure) and half_points(definition.better, figure, rivals) > earned
   }
 
   // If any figure would pass a rival then the target does, and it asks for no more.
   claim every other: Figure {
-    if definition.accepts(other) and passes_a_rival(definition, other, own, rivals) {
+    if definition.is_possible(other) and passes_a_rival(definition, other, own, rivals) {
       result is some(figure)
         and passes_a_rival(definition, figure, own, rivals)
         and not beats(definition.better, figure, other)
@@ -65,7 +65,7 @@ pub fn target(definition: Definition, own: Figure?, rivals: [Figure?]) -> Figure
 
   // There's a target whenever any figure would gain points, even if only by drawing level.
   claim every other: Figure {
-    if definition.accepts(other) and half_points(definition.better, other, rivals) > earned {
+    if definition.is_possible(other) and half_points(definition.better, other, rivals) > earned {
       result is not none
     }
   }
@@ -73,7 +73,7 @@ pub fn target(definition: Definition, own: Figure?, rivals: [Figure?]) -> Figure
   // A target that passes nobody draws level with a rival at the limit, and nothing less would gain.
   claim if result is some(figure) and not passes_a_rival(definition, figure, own, rivals) {
     rivals.has(figure) and every other: Figure {
-      if definition.accepts(other) and other != figure {
+      if definition.is_possible(other) and other != figure {
         beats(definition.better, figure, other)
           and half_points(definition.better, other, rivals) <= earned
       }
@@ -81,8 +81,10 @@ pub fn target(definition: Definition, own: Figure?, rivals: [Figure?]) -> Figure
   }
 
   next = try next_to_pass(definition, own, rivals)
-  figure = just_better(definition, next) else best_figure(definition)
-  if figure == own { none } else { figure }
+  in_range = just_better(definition, next) else best_figure(definition)
+  figure = max(in_range, definition.lowest_possible())
+  does_gain = figure != own and not beats(definition.better, next, figure)
+  if does_gain and definition.is_possible(figure) { figure } else { none }
 }
 
 // Returns the worst of the figures that this one doesn't beat, which may be a missing one.

@@ -87,6 +87,19 @@ pub fn Definition.accepts(self, figure: Figure) -> Bool {
   @lowest <= figure <= @highest and figure.units % @precision.step == 0
 }
 
+// No count is negative, so a worked-out figure never is, whatever the range says. This may be above
+// the range's highest figure, and then there's none that a hotel could have.
+pub fn Definition.lowest_possible(self) -> Figure {
+  if @ratio is not none and @lowest < 0 { 0 } else { @lowest }
+}
+
+pub fn Definition.is_possible(self, figure: Figure) -> Bool {
+  // Claims and code both call this, so only this claim would notice a mistake in it.
+  claim result == (@accepts(figure) and (@ratio is none or figure >= 0))
+
+  @accepts(figure) and figure >= @lowest_possible()
+}
+
 // Reads what someone typed, with or without the unit. It's none unless that's a figure which fits.
 pub fn Definition.read(self, typed: Str) -> Figure? {
   number = @without_unit(typed)

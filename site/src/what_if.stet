@@ -41,7 +41,7 @@ pub view WhatIf(contest: Contest, actual: Standing) {
               figure={figure}
               on.slide={try_counts(chosen, value)}
             />
-          } else {
+          } else if chosen.definition.is_possible(chosen.definition.highest) {
             <Slider
               contest={contest}
               chosen={chosen}
@@ -113,7 +113,7 @@ view CountSlider(contest: Contest, chosen: Measure, now: Counts, figure: Figure,
 fn slider_ends(contest: Contest, chosen: Measure) -> (Int, Int) {
   definition = chosen.definition
   (lowest, highest, step) =
-    (definition.lowest.units, definition.highest.units, definition.precision.step)
+    (definition.lowest_possible().units, definition.highest.units, definition.precision.step)
   reported = contest.entrants.filter_map(it => it.figure(chosen)?.units)
   (low, high) = (reported.min() else lowest, reported.max() else highest)
   margin = step * (5 + (high - low) / step / 10)
