@@ -1,10 +1,12 @@
 import test_tabs { css }
 import server/scenarios
-import ../share/measure { occupancy }
+import ../share/measure { guest_rating, occupancy }
 import ./account { as_director }
 import ./hotels
 import ./main { play }
-import ./scenes { League, february, january, league_with_history, march, new_manager }
+import ./scenes {
+  League, Manager, february, january, league_on, league_with_history, march, new_manager,
+}
 import ./measures
 
 test "a season adds up its own year's months, and keeps a retired hotel's points"
@@ -50,6 +52,64 @@ test "hotels that share a place are listed by name, whichever was added first"
     expect tab.texts(css(".hotel-name")) == ["Abbey", "Bridge", "Castle"]
     expect tab.texts(css("tbody .place")) == ["=1", "=1", "=1"]
     expect tab.texts(css(".total")) == ["2", "2", "2"]
+  })
+}
+
+test "tied hotels are in alphabetical order, whatever their capitals and accents"
+    with scenarios, test_tabs {
+  play(() => {
+    director = as_director()
+    _ = director.send(Server.measures.add(guest_rating))
+    var managers = List<Manager>()
+    for i, name in ["Travel Inn", "easyHotel Leeds", "Écluse", "ibis York", "Elm", "Zetland"] {
+      managers.push(new_manager(director, "manager{i}", name))
+    }
+
+    league = League { director, ann: managers[0], bo: managers[1], cy: managers[2] }
+    league.open(february)
+    for manager in managers { league.enter(manager, [8]) }
+    in_order: List<Text> = [
+      "easyHotel Leeds", "Écluse", "Elm", "ibis York", "Travel Inn", "Zetland",
+    ]
+    tab = director.open_tab("/review")
+    tab.click("Provisional table")
+    expect tab.texts(css(".hotel-name")) == in_order
+
+    league.close()
+    for address in ["/season", "/table"] {
+      tab.visit(address)
+      expect tab.texts(css(".hotel-name")) == in_order
+      expect tab.texts(css("tbody .place")) == ["=1"; 6] and tab.texts(css(".total")) == ["3½"; 6]
+    }
+
+    expect tab.texts(css(".podium strong"))
+      == ["easyHotel Leeds, Écluse, Elm, ibis York, Travel Inn, and Zetland"]
+  })
+}
+
+test "advice, the warning on closing and the choice of a hotel are alphabetical too"
+    with scenarios, test_tabs {
+  play(() => {
+    league = league_on([guest_rating])
+    (travel, easy) = (
+      new_manager(league.director, "di", "Travel Inn"),
+      new_manager(league.director, "ed", "easyHotel"),
+    )
+    for manager in [league.ann, league.bo, league.cy] { league.enter(manager, [9]) }
+    desk = league.director.open_tab("/review")
+    desk.click("Close February")
+    expect desk.has_text(css("dialog"), "easyHotel and Travel Inn will rank last")
+
+    league.enter(league.ann, [7])
+    for manager in [travel, easy] { league.enter(manager, [8]) }
+    league.close()
+    expect league.ann.client.open_tab("/").has_text(css(".chance"), "easyHotel and Travel Inn")
+
+    people = league.director.open_tab("/people")
+    people.click("Invite someone")
+    hotel_choices = css("dialog label:has(option[value='']) option")
+    expect people.texts(hotel_choices)
+      == ["No hotel", "Abbey", "Bridge", "Castle", "easyHotel", "Travel Inn"]
   })
 }
 
