@@ -30,6 +30,11 @@ A measure's average is the mean of the competing hotels' approved figures, each 
 
 The review uses the open month as soon as that has an approved figure for the measure. The form always uses the month that "Last time" comes from, because the open month's average would give away rivals' figures before it closes.
 
+## The order of tied hotels
+Hotels that share a place are listed alphabetically, ignoring capitals and accents, and Inn 2 comes before Inn 10. That goes for every closed month too.
+
+Some letters can't be put in their own language's order. Å, Ä, Ö, Ø and Ñ go with A, O and N, and Æ, Œ and ß count as AE, OE and SS. Þ and a few rare Latin letters, such as Ƿ and Ȝ, come after Z. So do other scripts, such as Greek, Cyrillic and Chinese, which keep roughly to Unicode's order.
+
 ## Typing a figure
 A figure can be typed as the tables write it, with or without its unit, as in £1,234.50, 1234.5 or -£3.00.
 
@@ -42,7 +47,7 @@ The proofs cover what the server saves and replies, in calls that finish without
 - Each measure hands out the same total, tied hotels split their places' points equally, a better figure earns more, and a missing one ranks last.
 - A month's table lists each hotel once, with its own figures, their points and the sum of those. More points place higher, and equal points share a place.
 - A season has just its year's closed months and the hotels that competed in them. A hotel's total is what it earned in those months, and places follow the totals.
-- In both tables, hotels that share a place are listed by name. That order isn't fully alphabetical: A to Z come before any small or accented letter, so Travel Inn is above easyHotel.
+- In both tables, hotels that share a place are listed in the order of their names' sorting keys. That those keys ignore capitals and accents is only tested.
 - A table or advice comes from what was saved when its month closed, and from no other month.
 
 **Working a figure out is proved.** If two counts' exact result is in the measure's range, the figure is that result rounded to the measure's precision, halves upward. Otherwise they give no figure.

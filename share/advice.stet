@@ -2,6 +2,7 @@
 import ./counts { Counts, Recount, Top, figure_of }
 import ./margins
 import ./measure { Amount, Definition, Direction, Figure, Measure }
+import ./names { alphabetical }
 import ./points { beats, half_points }
 import ./standings { Contest, Entrant, Place }
 
@@ -230,7 +231,7 @@ fn slip_on(contest: Contest, hotel: Entrant, chosen: Measure, own: Figure) -> Re
 fn sorted_names(hotels: [Entrant]) -> List<Text> {
   claim is_permutation(result, hotels.map(it => it.name))
 
-  hotels.map(it => it.name).sorted()
+  hotels.map(it => it.name).sorted_by(it => alphabetical(it))
 }
 
 // ## What the claims mean

@@ -3,6 +3,7 @@ import fields
 import json { Json }
 import ./counts { CountsByMeasure }
 import ./measure { Figure, Figures, Measure }
+import ./names { alphabetical }
 import ./points
 
 pub data Entrant {
@@ -42,7 +43,7 @@ pub Place is fields.Fields
 pub Score is fields.Fields
 pub Standing is fields.Fields
 
-// Returns the table, from the top down. Hotels that tie are in the order of their names.
+// Returns the table, from the top down. Hotels that tie are in alphabetical order.
 pub fn Contest.standings(self) -> List<Standing> {
   // Each hotel has one row, with its own figures, their points, and the sum of those.
   claim is_permutation(result.map(it => it.id), @entrants.map(it => it.id))
@@ -63,14 +64,16 @@ pub fn Contest.standings(self) -> List<Standing> {
 
   claim every i in 1..result.size { result[i - 1].half_points >= result[i].half_points }
 
-  // Hotels that share a place are listed by name.
+  // Hotels that share a place are listed alphabetically.
   claim every i in 1..result.size {
-    if result[i - 1].place == result[i].place { result[i - 1].name <= result[i].name }
+    if result[i - 1].place == result[i].place {
+      alphabetical(result[i - 1].name) <= alphabetical(result[i].name)
+    }
   }
 
   var table = @rows()
   spec rows = table
-  table.sort_by(it => (it.place.number, it.name[..]))
+  table.sort_by(it => (it.place.number, alphabetical(it.name)))
   spec totals = @entrants.map(it => @total_of(it))
   prove rows.map(it => it.id) == @entrants.map(it => it.id)
   prove rows.map(it => it.half_points) == totals

@@ -3,6 +3,7 @@ import calls
 import fields
 import time { YearMonth }
 import server/backend { User }
+import ../share/names { alphabetical }
 import ../share/standings { Place, Standing, earned_in, place_among }
 import ./access
 import ./state { State }
@@ -140,14 +141,14 @@ fn add_month(edit finishes: Map<Text, List<Finish>>, month: YearMonth, table: [S
 }
 
 // Each hotel is listed once, in the order of their points, and those that tie share a place and are
-// in the order of their names.
+// in alphabetical order.
 spec fn is_ranked(rows: [SeasonRow]) -> Bool {
   every i, row in rows {
     standings.is_place(row.place, row.half_points, rows.map(it => it.half_points))
       and every j in 0..i {
         rows[j].id != row.id
           and rows[j].half_points >= row.half_points
-          and (rows[j].place != row.place or rows[j].name <= row.name)
+          and (rows[j].place != row.place or alphabetical(rows[j].name) <= alphabetical(row.name))
       }
   }
 }
@@ -172,7 +173,7 @@ fn rank(finishes: Map<Text, List<Finish>>, names: Map<Text, Text>) -> List<Seaso
     every j in 0..i { unsorted[i].id != unsorted[j].id }
   }
 
-  rows.sort_by(it => (it.place.number, it.name[..]))
+  rows.sort_by(it => (it.place.number, alphabetical(it.name)))
   proof permutation_map(rows, unsorted, it => it.half_points)
   prove every i in 0..rows.size {
     every j in 0..i { rows[i].id != rows[j].id }

@@ -1,6 +1,7 @@
 // The dialogs in which a director invites someone, or changes their job.
 import editing { Draft }
 import widgets/dialog
+import ../../share/names { alphabetical }
 import ../../src/hotels { ListedHotel }
 import ../../src/people { Invitation, Job, Person }
 import ../../src/roles { Role }
@@ -74,7 +75,7 @@ view JobFields(edit job: Draft<Job>, all_hotels: [ListedHotel]) {
       "Their hotel"
       <select value={edit @job.hotel_id}>
         <option value="">"No hotel"</option>
-        for hotel in all_hotels.sorted_by(it => it.details.name) {
+        for hotel in all_hotels.sorted_by(it => alphabetical(it.details.name)) {
           <option value={hotel.id}>{hotel.details.name}</option>
         }
       </select>

@@ -7,6 +7,7 @@ import time { Date }
 import widgets/dialog
 import widgets/menus
 import ../../share/month_names { month_name, month_title }
+import ../../share/names { alphabetical }
 import ../../share/standings { too_few_hotels }
 import ../../src/closing { Publication }
 import ../../src/review { HotelInReview, Review }
@@ -79,7 +80,7 @@ pub fn obstacle_to_closing(current: Review) -> Text? {
 fn closing_warning(current: Review, day: Date) -> Text {
   var warning = "Every manager will see the approved figures and the table. This can't be undone."
   if day <= current.month.last_day() { warning += " {month_name(current.month)} isn't over yet." }
-  short = current.hotels.filter(it => not is_complete(current, it)).map(it => it.name).sorted()
+  short = current.hotels.filter(it => not is_complete(current, it)).map(it => it.name).sorted_by(it => alphabetical(it))
   if not short.is_empty() {
     warning += " {locale.list(short)} will rank last where a figure is missing."
   }
