@@ -299,3 +299,26 @@ test "wherever the review's table is scrolled to, a hotel's name is level with i
     }
   })
 }
+
+// ## Headings, and the pinned column
+
+fn is_pinned_at_the_edge(tab: BrowserTab) -> Bool {
+  tab.bounding_boxes(css("tr > :first-child")).all(it => it.x < frame_of(tab).x + 0.5)
+}
+
+test "on a phone, a sorted heading is whole, and nothing shows to the left of the places"
+    with scenarios, test_tabs {
+  play(() => {
+    tab = closed_on_five_measures().ann.client.open_tab("/table")
+    tab.resize(390, 800)
+    for definition in suggestions {
+      tab.click(css("th button", text: definition.name))
+      wait(1s)
+      heading = tab.bounding_box(css("th span", text: definition.name))
+      pinned = tab.bounding_box(css("th:first-child"))
+      expect is_within(heading, frame_of(tab)) and not heading.overlaps(pinned)
+      expect heading.y + heading.height <= pinned.y + pinned.height
+      expect is_pinned_at_the_edge(tab)
+    }
+  })
+}
