@@ -322,3 +322,33 @@ test "on a phone, a sorted heading is whole, and nothing shows to the left of th
     }
   })
 }
+
+test "every table holds its headings, and its pinned column covers what scrolls under it"
+    with scenarios, test_tabs {
+  set_time_limit(3m)
+  play(() => {
+    longest = Definition { name: "Complaints by phone or in writing for each hundred new stays" }
+    league = league_on(suggestions + [longest])
+    league.enter_counts(league.ann, 2401, 3000)
+    league.close()
+    league.open(january)
+    tab = league.director.open_tab("/")
+    for width in [320, 390, 820, 1280] {
+      tab.resize(width, 800)
+      for path in ["table", "season", "review", "hotels", "people"] {
+        tab.visit("/{path}")
+
+        // A table that has turned into cards has no headings.
+        if tab.is_visible("Sort by") { continue }
+        row = tab.bounding_box(css("thead tr"))
+        headings = tab.bounding_boxes(css("th button span"))
+        expect not headings.is_empty() and headings.all(it => is_within(it, row))
+        if tab.count(css(".pin-first")) > 0 {
+          tab.scroll_by(css("th:first-child"), 3000.0, 0.0)
+          wait(1s)
+          expect is_pinned_at_the_edge(tab)
+        }
+      }
+    }
+  })
+}
