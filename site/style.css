@@ -14,6 +14,10 @@
 p.alert { max-width: none }
 .withdrawn { overflow-wrap: anywhere }
 th, th button { white-space: normal }
+.pin-first th button { height: auto; padding-block: 0.3125rem; line-height: 1.125rem }
+/* A table's box has padding in the page's margin, where columns would scroll out beside a pinned one. */
+.pin-first { margin-inline-start: 0; padding-inline-start: 0 }
+.pin-first th:first-child button { margin-inline-start: 0; padding-inline-start: 0; outline-offset: -2px }
 td.wrap { overflow-wrap: anywhere }
 .row-buttons { display: flex; justify-content: end; gap: 0.25rem }
 .field-pair { display: grid; grid-template-columns: 1fr 1fr; gap: 1rem }
@@ -45,7 +49,7 @@ dialog.from-cell { text-align: start; white-space: normal }
 .medal-3 { --medal: #e2ad82 }
 .place { display: inline-grid; flex: none; place-items: center; min-width: 2rem; height: 2rem; border-radius: 1rem; background: var(--medal, var(--muted)); font-weight: 650; font-variant-numeric: tabular-nums }
 .place:is(.medal-1, .medal-2, .medal-3) { color: var(--night) }
-.entrant { display: flex; align-items: center; gap: 0.75rem }
+.entrant { display: flex; align-items: center; gap: 0.75rem; line-height: 1.25rem }
 .hotel-name { width: max-content; max-width: min(18rem, 30vw); white-space: normal; overflow-wrap: anywhere; font-weight: 600; text-decoration: none }
 a.hotel-name:hover { text-decoration: underline }
 tr:has(.own-hotel) { --row-background: color-mix(in srgb, var(--primary) 9%, var(--background)) }
