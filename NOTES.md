@@ -68,6 +68,7 @@ Trying it out:
 - The month before's figure is shown beside a measure, unless that has since had a new name, direction, unit, multiplier or name for a count. A switch between typed and worked out doesn't hide it.
 - A measure's average for a month is the mean of the competing hotels' approved figures, leaving out missing ones. Each hotel counts once, so a worked-out measure uses the rounded figures. It's rounded to the measure's precision, with halves going to the higher number, so -2.5 becomes -2.
 - A closed month's table ends with each measure's average and its number of hotels, or a dash, however it's sorted. The provisional table has no such row.
+- Sorting a month's table by a measure scrolls that heading wholly into view.
 - The figures form shows the average of the month that "Last time" comes from, as that month's table has it, even to a hotel that had no figure then. Whatever hides last time's figure hides that average too, and no older month takes its place.
 - The review shows the open month's average for each measure that has an approved figure, and the form's average for any other. A measure with no average shows nothing in either place.
 - Hotels that are missing the same figure tie for last place. Hotels with the same total share a place, with no tie-break.

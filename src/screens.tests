@@ -311,7 +311,7 @@ test "on a phone, a sorted heading is whole, and nothing shows to the left of th
   play(() => {
     tab = closed_on_five_measures().ann.client.open_tab("/table")
     tab.resize(390, 800)
-    for definition in suggestions {
+    for definition in suggestions + suggestions.reversed() {
       tab.click(css("th button", text: definition.name))
       wait(1s)
       heading = tab.bounding_box(css("th span", text: definition.name))

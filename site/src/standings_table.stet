@@ -50,7 +50,7 @@ pub view StandingsTable(
     label="League table"
     class="pin-first"
     cards={false}
-    on.mount={watch_width(element)}
+    on.mount={watch_width(element); reveal_sorted_heading(element)}
   >
     view body() {
       <data_table.Rows table={@table}>
@@ -86,6 +86,16 @@ pub view StandingsTable(
     }
   </data_table.Table>
   <ScoringNote hotel_count={standings.size}/>
+}
+
+// A heading may be pressed while it's partly under the pinned column, or off the edge.
+fn reveal_sorted_heading(box: HTMLElement) {
+  box.on_click(click => {
+    heading = click.target?.as<Element>()?.closest("th:not(:first-child)") else return
+    pinned = box.query_selector("th") else return
+    box.style.set_property("scroll-padding-inline-start", "{pinned.client_width}px")
+    heading.scroll_into_view(block: :nearest, inline: :nearest)
+  })
 }
 
 fn columns_for(measures: [Measure]) -> List<Column> {
