@@ -1,7 +1,6 @@
 # Notes
 
 ## Open questions
-- **Should managers see the open month's average, though it gives away rivals' figures?** It was asked for on the figures form, but a manager may see a rival's figures only after the month closes, and that rule has been kept. With one hotel approved, the average is that hotel's figure. With two, either can work out the other's. A minimum number of hotels wouldn't mend it, since the change at each approval gives the new figure away. Even showing managers an average of just their own figure would tell them that no rival's is approved. So the form stays on the month that "Last time" comes from, and only the director's review moves on to the open month.
 - **Is one question acceptable for a figure that's typed for a newly added measure?** If a measure is added while a manager is typing, and they fill it in before their first press, the refusal comes with "Keep mine" and "Use theirs". The form isn't sent until they choose, and "Use theirs" clears that figure. The question is Stet's own, and no way was found to skip it that kept their typing safe through a reload.
 
 ## Rules that always hold

@@ -41,7 +41,7 @@ A figure can be typed as the tables write it, with or without its unit, as in £
 Decimals take a point. A comma only ever separates thousands, so 1,500 is always fifteen hundred, even if one and a half was meant. It has to follow one to three digits that don't begin with 0, with groups of exactly three after it, before any point. Any other comma is refused, as in 8,5 or 0,085. Counts take commas in the same way.
 
 ## What's proved and what's tested
-The proofs cover what the server saves and replies, in calls that finish without a panic. They don't cover the page, and they take Stet's store and sign-in on trust. They also take each person's role as given: that only a director can make someone a director is only tested. REVIEWS.md lists the known bugs.
+The proofs cover what the server saves and replies, in calls that finish without a panic. They don't cover the page, and they take Stet's store and sign-in on trust. They also take each person's role as given: that only a director can make someone a director is only tested. Two of the bugs in REVIEWS.md are still open: a very large league can't cancel a month, and a doubled space gets past the check for a duplicate name.
 
 **Points and tables are proved,** for any figures:
 - Each measure hands out the same total, tied hotels split their places' points equally, a better figure earns more, and a missing one ranks last.
@@ -97,10 +97,11 @@ The proofs cover what the server saves and replies, in calls that finish without
 - Reading a typed figure or count, including any figure that a table shows, deciding whether a typed figure fits, and saving each under its own measure.
 - Refusing to switch a measure, or to change its multiplier, precision or range, when that clashes with what has been sent.
 - Refusing to cancel a month or save a form from a screen that's out of date.
+- Refusing figures once if the measures changed after they were typed, and sending them at the next press. After Back, a link or a reload it's the page that refuses, since the server can't know when they were typed.
 - That a month can still be closed after its measures and hotels have changed, and that no approval ends needlessly.
 - Which month or season is shown by default, which month's figures and averages are shown as last time's, when a change to a measure hides such an average, the places gained since then, a season's names and monthly columns, and the order of advice that ties.
 - Races, crashes and lost replies, accounts, and that a server which is online prints no link that sets a password.
-- Everything that the page shows, including the sliders, and that it tells the server truly what it showed.
+- Everything that the page shows, including the sliders and where they stop, the order of the review's rows, and that it tells the server truly what it showed.
 
 ## Stet's parts
 The page uses the starter's look, data_table, sortable, dialog, menus, tabs, toasts, tooltips, avatar and icons. It leaves out combobox, since a region's hotels and months fit a plain select, and data_table's grid, since a manager fills in just one row and a director mustn't edit any.
