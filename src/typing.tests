@@ -84,6 +84,21 @@ test "a change that arrives on the open form is refused once, with a reload befo
   })
 }
 
+test "a double press doesn't skip the refusal" {
+  play(() => {
+    league = league_on([pounds])
+    tab = league.ann.client.open_tab("/figures")
+    tab.type("Revenue", "5200")
+    league.redefine(euros)
+    if each(false, true) { tab.reload() }
+    wait(2s)
+    tab.double_click("Send for approval")
+    wait(2s)
+    expect figures_in_review(league) == [] and tab.has_text(css(".form-error"), "changed")
+    expect not is_refused(tab) and figures_in_review(league) == ["€5,200"]
+  })
+}
+
 test "a note that's too long doesn't use up the warning about the measures" {
   play(() => {
     league = league_on([pounds])

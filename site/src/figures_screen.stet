@@ -79,6 +79,10 @@ view FiguresForm(report: OwnReport) {
 
   fn send(have_measures_changed: Bool, change: Edit<Sheet>) {
     if have_measures_changed {
+      // The page drops the rest of a double press only if it led to a mutation, so this makes one
+      // that can't be saved.
+      blank = Sheet { entries: [], note: "" }
+      await Server.reports.send(report.hotel_id, report.month, Edit.of(blank, blank)) catch _ {}
       fail calls.invalid(
         "The measures have changed since you began typing. Check your figures, and send them again."
       )
