@@ -80,7 +80,10 @@ pub fn obstacle_to_closing(current: Review) -> Text? {
 fn closing_warning(current: Review, day: Date) -> Text {
   var warning = "Every manager will see the approved figures and the table. This can't be undone."
   if day <= current.month.last_day() { warning += " {month_name(current.month)} isn't over yet." }
-  short = current.hotels.filter(it => not is_complete(current, it)).map(it => it.name).sorted_by(it => alphabetical(it))
+  short = current.hotels
+    .filter(it => not is_complete(current, it))
+    .map(it => it.name)
+    .sorted_by(it => alphabetical(it))
   if not short.is_empty() {
     warning += " {locale.list(short)} will rank last where a figure is missing."
   }

@@ -50,7 +50,10 @@ pub view StandingsTable(
     label="League table"
     class="pin-first"
     cards={false}
-    on.mount={watch_width(element); reveal_sorted_heading(element)}
+    on.mount={
+      watch_width(element)
+      reveal_sorted_heading(element)
+    }
   >
     view body() {
       <data_table.Rows table={@table}>
