@@ -329,7 +329,7 @@ type Happening = sends(Slot) | is_approved(Slot) | is_sent_back(Slot) | is_sorte
 // Returns each row's status by its hotel's name, from the top down.
 fn statuses(desk: test_tabs.BrowserTab) -> Map<Text, Text> {
   var shown = Map<Text, Text>()
-  for i, name in hotel_names(desk) { shown[name] = desk.texts(css("td .badge"))[i] }
+  for row in desk.texts(css("td strong, td .badge")).chunks(2) { shown[row[0]] = row[1] }
   shown
 }
 
@@ -377,7 +377,8 @@ test "only sorting moves a row, and it goes by the statuses of that moment" (
       }
 
       wait(2s)
-      expect hotel_names(desk) == order and statuses(desk) == expected
+      shown = statuses(desk)
+      expect shown.keys() == order and shown == expected
     }
   })
 }
