@@ -402,7 +402,7 @@ test "whatever happened to the measures, one of two presses sends what the form 
     // A change that reaches the page after a refusal earns another.
     wait(2s)
     if is_refused(tab) {
-      // The question about a figure for a new measure needs an answer (NOTES.md, Open questions).
+      // The question about a figure for a new measure needs an answer (NOTES.md).
       choose(tab, if has_typed_for_new and choice is :neither { :keep_mine } else { choice })
       _ = is_refused(tab)
     }
