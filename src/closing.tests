@@ -169,6 +169,44 @@ test "approved figures outlast changes to the league, and close under its latest
   })
 }
 
+test "a measure that's added after an approval is missing, and only the director is warned"
+    with scenarios, test_tabs {
+  play(() => {
+    league = league_on([occupancy])
+    league.enter(league.ann, [80])
+    league.enter(league.bo, [70])
+    league.enter(league.cy, [60])
+    _ = league.director.send(Server.measures.add(guest_rating))
+    league.enter(league.cy, [60, 5])
+    expect league.ann.client.open_tab("/figures").is_visible("Approved")
+
+    desk = league.director.open_tab("/review")
+    desk.click("Close February")
+    expect desk.has_text(css("dialog"), "Abbey and Bridge will rank last where a figure is missing")
+    desk.click("Close and publish")
+    expect desk.texts(css(".hotel-name, .total")) == ["Abbey", "4½", "Castle", "4", "Bridge", "3½"]
+  })
+}
+
+test "a hotel that's retired when a month closes isn't in it, even with approved figures"
+    with scenarios, test_tabs {
+  play(() => {
+    league = league_on([occupancy])
+    league.enter(league.ann, [80])
+    league.enter(league.bo, [70])
+    league.enter(league.cy, [90])
+    league.director.send(Server.hotels.set_retired(league.cy.hotel_id, true))
+    league.close()
+    league.director.send(Server.hotels.set_retired(league.cy.hotel_id, false))
+
+    tab = league.cy.client.open_tab("/table")
+    expect tab.texts(css(".hotel-name, .total")) == ["Abbey", "2", "Bridge", "1"]
+    expect tab.texts(css(".average-row :is(strong, small)")) == ["75.0%", "2 hotels"]
+    tab.click("My hotel")
+    expect tab.is_visible("No results yet")
+  })
+}
+
 test "figures that are sent back after they were approved aren't published" with scenarios {
   play(() => {
     league = league_in(february)

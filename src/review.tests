@@ -38,6 +38,21 @@ test "a director reads figures, sends them back, and approves the correction"
   })
 }
 
+test "figures that were sent back can be sent again as they are, which clears the reason"
+    with scenarios, test_tabs {
+  play(() => {
+    league = league_on([occupancy])
+    league.ann.send([80])
+    league.director.send(Server.review.send_back(league.submission(league.ann), "Check this"))
+    tabs = [league.ann.client.open_tab("/figures"), league.director.open_tab("/review")]
+    expect tabs.all(it => it.screen().contains("Check this"))
+
+    tabs[0].click("Send for approval")
+    wait(2s)
+    expect tabs.all(it => it.is_visible("In review") and not it.screen().contains("Check this"))
+  })
+}
+
 test "figures that change while an approval is on its way aren't approved"
     with scenarios, test_tabs {
   play(() => {

@@ -258,6 +258,19 @@ test "a count that can't pass draws level, and a hotel with no counts is told a 
   })
 }
 
+test "hotels that are level on no complaints have nothing to gain, and no lead to defend"
+    with scenarios, test_tabs {
+  play(() => {
+    league = league_on([counted_complaints])
+    league.enter_counts(league.ann, 0, 500)
+    league.enter_counts(league.bo, 0, 400)
+    league.close()
+    tab = league.ann.client.open_tab("/")
+    expect tab.texts(css(".position dd"))[..2] == ["joint 1st", "2½"]
+    expect tab.texts(css(".advice h3")) == ["Nothing left to gain", "No lead to defend"]
+  })
+}
+
 test "there's no improvement if the count that it takes couldn't be sent"
     with scenarios, test_tabs {
   play(() => {

@@ -1,13 +1,13 @@
 import calls { Edit, Seen }
 import test_tabs { css }
 import server/scenarios { anonymous, becomes_true }
-import ../share/measure { Definition, complaints, counted_occupancy, occupancy }
+import ../share/measure { Definition, complaints, counted_occupancy, occupancy, suggestions }
 import ./hotels { Details }
 import ./main { play }
 import ./measures
 import ./people { invited }
 import ./review
-import ./scenes { february, league_in, league_with_history, march }
+import ./scenes { february, league_in, league_on, league_with_history, march }
 import ./seasons
 import ./scorecards
 
@@ -30,6 +30,22 @@ test "the table shows each figure, its points, and the totals" with scenarios, t
     expect tab.texts(css(".place")) == ["1", "=2", "=2"] and tab.count(css(".movement")) == 0
     expect tab.texts(css(".podium strong")) == ["Abbey", "Bridge and Castle"]
     expect tab.texts(css(".podium small")) == ["1st · 9 points", "joint 2nd · 4½ points"]
+  })
+}
+
+test "a heading sorts the best first even if lower is better, and the average stays last"
+    with scenarios, test_tabs {
+  play(() => {
+    league = league_on(suggestions.filter(it => it.name == "Room turnaround"))
+    league.enter(league.ann, [30])
+    league.enter(league.cy, [25])
+    league.close()
+    tab = league.ann.client.open_tab("/table")
+    for order in ["Castle Abbey Bridge", "Bridge Abbey Castle"] {
+      tab.click("Room turnaround")
+      expect tab.texts(css(".hotel-name")).join(" ") == order
+      expect tab.texts(css("tbody tr")).last() == "League average 28 min 2 hotels"
+    }
   })
 }
 

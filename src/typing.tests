@@ -84,6 +84,20 @@ test "a change that arrives on the open form is refused once, with a reload befo
   })
 }
 
+test "after a measure is moved and the page reloaded, each figure stays with its own measure" {
+  play(() => {
+    league = league_on([occupancy, guest_rating])
+    tab = league.ann.client.open_tab("/figures")
+    tab.type("Occupancy", "9")
+    tab.type("Guest rating", "8")
+    league.director.send(Server.measures.move(league.desk().measures[0].id, none))
+    tab.reload()
+    expect tab.value("Occupancy") == "9" and tab.value("Guest rating") == "8"
+    expect is_refused(tab) and figures_in_review(league) == []
+    expect not is_refused(tab) and figures_in_review(league) == ["8.0", "9.0%"]
+  })
+}
+
 test "a double press doesn't skip the refusal" {
   play(() => {
     league = league_on([pounds])
