@@ -103,8 +103,13 @@ export mutation send(
   _ = months.open_month(db, month)
   saved = access.report(db, user, hotel_id)
   saved_sheet = sheet_of(db.measures, saved)
+
+  // Either of these refuses a form whose measures have changed. site/src/figures_form.stet has the
+  // whole of that rule.
   sheet = change.over(saved_sheet)
-  (figures, sent_counts) = checked_figures(db.measures, sheet)
+  check_entries_match(db.measures, sheet)
+
+  (figures, sent_counts) = read_figures(db.measures, sheet)
   var report = Report {
     figures,
     counts: sent_counts,
@@ -126,11 +131,17 @@ export mutation send(
   tidied
 }
 
-fn checked_figures(measures: [Measure], sheet: Sheet) -> (Figures, CountsByMeasure) {
+// `over` only compares the sheet that the form began with, so what was typed could still be for
+// other measures, or in another order.
+fn check_entries_match(measures: [Measure], sheet: Sheet) {
   if sheet.entries.map(it => (it.measure_id, it.meaning))
       != measures.map(it => (it.id, it.definition.meaning())) {
     fail calls.invalid("The measures have changed. Check your figures, and send them again.")
   }
+}
+
+fn read_figures(measures: [Measure], sheet: Sheet) -> (Figures, CountsByMeasure) {
+  require sheet.entries.size == measures.size
 
   var figures: Figures = Map(), sent_counts: CountsByMeasure = Map()
   for i, entry in sheet.entries {
