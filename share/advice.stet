@@ -1,5 +1,5 @@
 // Where a hotel's nearest points are, to gain and to lose, across all the measures.
-import ./counts { Counts, Recount, Top, figure_of }
+import ./counts { Counts, Recount, Top, figure_of, reachable_limit }
 import ./margins
 import ./measure { Amount, Definition, Direction, Figure, Measure }
 import ./names { alphabetical }
@@ -35,10 +35,9 @@ pub fn chances(contest: Contest, hotel: Entrant) -> List<Chance> {
     contest.measures.has(chance.measure) and chance.is_true_of(contest, hotel)
   }
 
-  // Nobody is sent after a worked-out figure that no counts give. A count is at most a billion, so
-  // there may be none for a figure over ten million.
+  // Nobody is sent after a worked-out figure that no counts give, unless it's over the limit.
   claim every chance in result {
-    if chance.measure.definition.ratio is not none and chance.target <= 10_000_000 {
+    if chance.measure.definition.ratio is not none and chance.target <= reachable_limit {
       any sent: Counts { figure_of(chance.measure.definition, sent) == chance.target }
     }
   }
@@ -63,7 +62,7 @@ pub fn chances(contest: Contest, hotel: Entrant) -> List<Chance> {
   })
 
   prove every chance in found {
-    if chance.measure.definition.ratio is not none and chance.target <= 10_000_000 {
+    if chance.measure.definition.ratio is not none and chance.target <= reachable_limit {
       any sent: Counts { figure_of(chance.measure.definition, sent) == chance.target }
     }
   } by {
@@ -203,7 +202,7 @@ fn threat_on(contest: Contest, hotel: Entrant, chosen: Measure) -> Threat? {
 
   // A rival that's level has already taken half its point, and one can't pass a figure at the
   // limit.
-  is_only_half = chasing == own or own == margins.best_figure(chosen.definition)
+  is_only_half = chasing == own or own == margins.best_stated(chosen.definition)
   half_points_at_risk = rivals.size * (if is_only_half { 1 } else { 2 })
   spec figures = contest.rival_figures(chosen, hotel.id)
   prove rivals.size == figures.count(it => it == chasing)
@@ -255,7 +254,7 @@ spec fn can_gain(contest: Contest, hotel: Entrant, chosen: Measure) -> Bool {
   }
 
   any figure: Figure {
-    chosen.definition.is_possible(figure) and gain(contest, hotel, chosen, figure) > 0
+    chosen.definition.is_reportable(figure) and gain(contest, hotel, chosen, figure) > 0
   }
 }
 
@@ -268,14 +267,14 @@ spec fn Chance.is_least_figure(self, contest: Contest, hotel: Entrant) -> Bool {
   rivals = contest.entrants.filter(it => it.id != hotel.id)
   definition = @measure.definition
   is_smallest = every less: Figure {
-    if definition.is_possible(less) and beats(definition.better, @target, less) {
+    if definition.is_reportable(less) and beats(definition.better, @target, less) {
       every rival in rivals { not passes(hotel, @measure, less, rival) }
     }
   }
 
   // It settles for drawing level only if no figure would pass anyone.
   passes_if_possible = every other: Figure {
-    if definition.is_possible(other) and rivals.any(it => passes(hotel, @measure, other, it)) {
+    if definition.is_reportable(other) and rivals.any(it => passes(hotel, @measure, other, it)) {
       rivals.any(it => passes(hotel, @measure, @target, it))
     }
   }
@@ -309,7 +308,7 @@ spec fn Chance.is_true_of(self, contest: Contest, hotel: Entrant) -> Bool {
   }
 
   @own == hotel.figures.get(@measure.id)
-    and @measure.definition.is_possible(@target)
+    and @measure.definition.is_reportable(@target)
     and is_least
     and @half_points_gained == gain(contest, hotel, @measure, @target)
     and @half_points_gained > 0
@@ -340,8 +339,8 @@ spec fn loss_to_one(better: Direction, own: Figure, from: Figure, to: Figure) ->
 }
 
 spec fn could_cost(definition: Definition, own: Figure, rival: Figure?) -> Bool {
-  rival is some(from) and definition.accepts(own) and any to: Figure {
-    definition.accepts(to) and loss_to_one(definition.better, own, from, to) > 0
+  rival is some(from) and definition.fits_stated_range(own) and any to: Figure {
+    definition.fits_stated_range(to) and loss_to_one(definition.better, own, from, to) > 0
   }
 }
 
@@ -361,10 +360,10 @@ spec fn Threat.is_true_of(self, contest: Contest, hotel: Entrant) -> Bool {
 
   // That's what is lost if they pass by any amount, or get as far as the measure allows.
   is_stake_right = every reached: Figure {
-    if definition.accepts(@own)
-        and definition.accepts(reached)
+    if definition.fits_stated_range(@own)
+        and definition.fits_stated_range(reached)
         and (beats(definition.better, reached, @own)
-          or reached == margins.best_figure(definition)) {
+          or reached == margins.best_stated(definition)) {
       @half_points_at_risk == loss(definition.better, @own, figures, @chasing, reached)
     }
   }

@@ -20,7 +20,7 @@ pub type CountsByMeasure = Map<Text, Counts>
 pub fn figure_of(definition: Definition, counts: Counts) -> Figure? {
   claim (result is not none) == is_in_range(definition, counts)
   claim if result is some(figure) {
-    definition.is_possible(figure) and rounds_to(definition, counts, figure)
+    definition.is_reportable(figure) and rounds_to(definition, counts, figure)
   }
 
   ratio = try definition.ratio
@@ -44,7 +44,7 @@ pub fn Counts.with_top(self, top: Top) -> Counts { Counts { top, bottom: @bottom
 // Returns the smallest change that takes the figure to `goal` or beyond, going higher or lower.
 // It's none if no such count could be sent.
 pub fn reaching(definition: Definition, own: Counts, toward: Direction, goal: Figure) -> Recount? {
-  require definition.accepts(goal)
+  require definition.fits_stated_range(goal)
   require figure_of(definition, own) is some(start) and beats(toward, goal, start)
 
   claim if result is some(recount) {
@@ -65,7 +65,7 @@ pub fn reaching(definition: Definition, own: Counts, toward: Direction, goal: Fi
 // Returns the top count at which a figure that's going higher or lower gets to `goal`. It may be
 // far outside those that can be sent.
 fn first_top_at(definition: Definition, own: Counts, toward: Direction, goal: Figure) -> i128 {
-  require definition.accepts(goal)
+  require definition.fits_stated_range(goal)
   claim every top: Top {
     if figure_of(definition, own.with_top(top)) is some(figure) {
       beats(toward, goal, figure) == (if toward is :higher { top < result } else { top > result })
@@ -162,6 +162,10 @@ pub fn Counts.words(self) -> Text { "{@top.with_commas()} of {@bottom.with_comma
 
 // ## What the claims mean
 
+// Counts can give any reportable figure up to this, since its hundredths fit in a top count. Above
+// it they may not, as for 999,999,999.99 with a multiplier of 1.
+pub const reachable_limit: Figure = 10_000_000
+
 // Whether a hotel with these counts could have sent the new one, and would have had that figure.
 pub spec fn Recount.is_of(self, definition: Definition, own: Counts) -> Bool {
   @from == own.top and figure_of(definition, Counts { top: @to, bottom: own.bottom }) == @figure
@@ -198,12 +202,12 @@ spec fn rounds_to(definition: Definition, counts: Counts, figure: Figure) -> Boo
 // ## Lemmas
 
 pub proof fn some_counts_give(definition: Definition, figure: Figure) {
-  require definition.is_possible(figure)
-  claim if definition.ratio is not none and figure <= 10_000_000 {
+  require definition.is_reportable(figure)
+  claim if definition.ratio is not none and figure <= reachable_limit {
     any sent: Counts { figure_of(definition, sent) == figure }
   }
 
-  if definition.ratio is some(ratio) and figure <= 10_000_000 {
+  if definition.ratio is some(ratio) and figure <= reachable_limit {
     prove figure_of(definition, Counts { top: figure.units, bottom: hundredths(ratio) }) == figure
   }
 }

@@ -3,33 +3,41 @@ import ./counts { Counts, Recount, Top, figure_of }
 import ./measure { Amount, Definition, Direction, Figure }
 import ./points { beats, half_points, halves_against }
 
-pub fn best_figure(definition: Definition) -> Figure {
+// Threats go by the stated range, so this doesn't stop at zero. The league's rule is that a rival
+// which is level at zero is a threat whenever the director's range goes on below it.
+pub fn best_stated(definition: Definition) -> Figure {
   // Claims and code both call this, so only this claim would notice a mistake in it.
-  claim definition.accepts(result) and every other: Figure {
-    if definition.accepts(other) { not beats(definition.better, other, result) }
+  claim definition.fits_stated_range(result) and every other: Figure {
+    if definition.fits_stated_range(other) { not beats(definition.better, other, result) }
   }
 
   if definition.better is :higher { definition.highest } else { definition.lowest }
 }
 
-pub fn worst_figure(definition: Definition) -> Figure {
-  if definition.better is :higher { definition.lowest_possible() } else { definition.highest }
+// Advice goes by the reportable range, which these two are the ends of, if it has any figure.
+fn best_reportable(definition: Definition) -> Figure {
+  if definition.better is :higher { definition.highest } else { definition.lowest_reportable() }
 }
 
-// Returns the least that beats this figure, or none if nothing can.
+pub fn worst_reportable(definition: Definition) -> Figure {
+  if definition.better is :higher { definition.lowest_reportable() } else { definition.highest }
+}
+
+// Returns the worst reportable figure that beats this one, or none if nothing can.
 pub fn just_better(definition: Definition, figure: Figure?) -> Figure? {
-  reported = figure else return worst_figure(definition)
-  one_step(definition, reported, definition.better)
+  worst = worst_reportable(definition)
+  if beats(definition.better, worst, figure) { return worst }
+  one_step(definition, try figure, definition.better)
 }
 
 fn one_step(definition: Definition, figure: Figure, toward: Direction) -> Figure? {
   step = if toward is :higher { definition.precision.step } else { -definition.precision.step }
   next = try Figure.of(Amount.units(figure.units + step))
-  if definition.accepts(next) { next } else { none }
+  if definition.is_reportable(next) { next } else { none }
 }
 
 fn all_fit(definition: Definition, figures: [Figure?]) -> Bool {
-  figures.all(it => if it is some(figure) { definition.accepts(figure) } else { true })
+  figures.all(it => if it is some(figure) { definition.fits_stated_range(figure) } else { true })
 }
 
 spec fn passes_a_rival(
@@ -51,12 +59,12 @@ pub fn target(definition: Definition, own: Figure?, rivals: [Figure?]) -> Figure
 
   // A manager is never sent after a figure that can't be reported, or that would gain nothing.
   claim if result is some(figure) {
-    definition.is_possible(figure) and half_points(definition.better, figure, rivals) > earned
+    definition.is_reportable(figure) and half_points(definition.better, figure, rivals) > earned
   }
 
   // If any figure would pass a rival then the target does, and it asks for no more.
   claim every other: Figure {
-    if definition.is_possible(other) and passes_a_rival(definition, other, own, rivals) {
+    if definition.is_reportable(other) and passes_a_rival(definition, other, own, rivals) {
       result is some(figure)
         and passes_a_rival(definition, figure, own, rivals)
         and not beats(definition.better, figure, other)
@@ -65,7 +73,7 @@ pub fn target(definition: Definition, own: Figure?, rivals: [Figure?]) -> Figure
 
   // There's a target whenever any figure would gain points, even if only by drawing level.
   claim every other: Figure {
-    if definition.is_possible(other) and half_points(definition.better, other, rivals) > earned {
+    if definition.is_reportable(other) and half_points(definition.better, other, rivals) > earned {
       result is not none
     }
   }
@@ -73,18 +81,18 @@ pub fn target(definition: Definition, own: Figure?, rivals: [Figure?]) -> Figure
   // A target that passes nobody draws level with a rival at the limit, and nothing less would gain.
   claim if result is some(figure) and not passes_a_rival(definition, figure, own, rivals) {
     rivals.has(figure) and every other: Figure {
-      if definition.is_possible(other) and other != figure {
+      if definition.is_reportable(other) and other != figure {
         beats(definition.better, figure, other)
           and half_points(definition.better, other, rivals) <= earned
       }
     }
   }
 
+  if not definition.has_reportable_figure() { return none }
   next = try next_to_pass(definition, own, rivals)
-  in_range = just_better(definition, next) else best_figure(definition)
-  figure = max(in_range, definition.lowest_possible())
+  figure = just_better(definition, next) else best_reportable(definition)
   does_gain = figure != own and not beats(definition.better, next, figure)
-  if does_gain and definition.is_possible(figure) { figure } else { none }
+  if does_gain { figure } else { none }
 }
 
 // Returns the worst of the figures that this one doesn't beat, which may be a missing one.
@@ -141,7 +149,7 @@ pub fn count_target(
 
 // A rival that's level can still pull ahead, unless they're both at the measure's limit.
 fn could_take_points(definition: Definition, own: Figure, rival: Figure) -> Bool {
-  beats(definition.better, own, rival) or (rival == own and own != best_figure(definition))
+  beats(definition.better, own, rival) or (rival == own and own != best_stated(definition))
 }
 
 // Returns the figure of the rival that's closest to taking points. One that reported nothing is at

@@ -11,6 +11,13 @@ expect target(complaints, 0.3, [0]) == 0 and target(complaints, 0, [0]) is none
 expect target(occupancy, none, [60, 70]) == 60.1
 expect target(complaints, none, [2, none]) == 100
 
+test "advice on a worked-out measure stops at zero, and threats go on to the stated limit" {
+  refunds = Definition { ..counted_complaints, lowest: -100 }
+  expect target(refunds, none, [0]) == 0 and target(refunds, 0, [0]) is none
+  expect target(Definition { ..refunds, highest: -1 }, none, [none]) is none
+  expect nearest_chaser(refunds, 0, [0, 3]) == 0
+}
+
 expect nearest_chaser(occupancy, 70, [90, 69, 60]) == 69
 expect nearest_chaser(complaints, 2, [1, 2, 3]) == 2
 expect nearest_chaser(complaints, 0, [0, 3, 4]) == 3

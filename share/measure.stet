@@ -83,21 +83,33 @@ pub fn Measure.carries_over_to(self, later: Measure) -> Bool {
   @ratio_edits == later.ratio_edits
 }
 
-pub fn Definition.accepts(self, figure: Figure) -> Bool {
+// A measure has two ranges, which differ only if it's worked out and its range goes below zero.
+// - The stated range is the director's. Use it to check a figure that has been typed or saved.
+// - The reportable one stops at zero, as counts do. Use it for any figure that's offered to a
+//   hotel.
+
+// Whether it's within the director's limits, and has no more decimal places than they allow.
+pub fn Definition.fits_stated_range(self, figure: Figure) -> Bool {
   @lowest <= figure <= @highest and figure.units % @precision.step == 0
 }
 
-// No count is negative, so a worked-out figure never is, whatever the range says. This may be above
-// the range's highest figure, and then there's none that a hotel could have.
-pub fn Definition.lowest_possible(self) -> Figure {
-  if @ratio is not none and @lowest < 0 { 0 } else { @lowest }
+pub fn Definition.is_reportable(self, figure: Figure) -> Bool {
+  // Claims and code both call this, so only this claim would notice a mistake in it.
+  claim result == (@fits_stated_range(figure) and (@ratio is none or figure >= 0))
+
+  @fits_stated_range(figure) and figure >= @lowest_reportable()
 }
 
-pub fn Definition.is_possible(self, figure: Figure) -> Bool {
-  // Claims and code both call this, so only this claim would notice a mistake in it.
-  claim result == (@accepts(figure) and (@ratio is none or figure >= 0))
+// It's false for a worked-out measure whose whole range is below zero.
+pub fn Definition.has_reportable_figure(self) -> Bool {
+  claim result == any figure: Figure { @is_reportable(figure) }
 
-  @accepts(figure) and figure >= @lowest_possible()
+  @is_reportable(@highest)
+}
+
+// This is above `highest` if there's no reportable figure.
+pub fn Definition.lowest_reportable(self) -> Figure {
+  if @ratio is not none and @lowest < 0 { 0 } else { @lowest }
 }
 
 // Reads what someone typed, with or without the unit. It's none unless that's a figure which fits.
@@ -105,7 +117,7 @@ pub fn Definition.read(self, typed: Str) -> Figure? {
   number = @without_unit(typed)
   if has_stray_comma(number) { return none }
   figure = try Figure.of(try Amount.read(number.replace(",", "")))
-  if @accepts(figure) { figure } else { none }
+  if @fits_stated_range(figure) { figure } else { none }
 }
 
 // Says why `read` gave none.
@@ -144,7 +156,7 @@ fn has_stray_comma(text: Str) -> Bool {
 // These are written in front of a figure.
 fn is_currency(unit: Str) -> Bool { unit is "£" | "$" | "€" | "¥" | "₹" }
 
-// Says what `accepts` does, as in "0 to 100, one decimal place".
+// The stated range and the precision, as in "0 to 100, one decimal place".
 pub fn Definition.limits(self) -> Text { "{@range()}, {@precision.label}" }
 
 // As in "complaints × 100 ÷ stays".

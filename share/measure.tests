@@ -1,5 +1,11 @@
-expect occupancy.accepts(0) and occupancy.accepts(78.5) and occupancy.accepts(100)
-expect not occupancy.accepts(-0.1) and not occupancy.accepts(100.1) and not occupancy.accepts(78.55)
+expect occupancy.fits_stated_range(0)
+  and occupancy.fits_stated_range(78.5)
+  and occupancy.fits_stated_range(100)
+
+expect not occupancy.fits_stated_range(-0.1)
+  and not occupancy.fits_stated_range(100.1)
+  and not occupancy.fits_stated_range(78.55)
+
 expect occupancy.read(" 78.5 % ") == 78.5 and complaints.read("2") == 2
 expect ["%", "full", "78,5", "101", "1e99"].all(typed => occupancy.read(typed) is none)
 

@@ -73,7 +73,7 @@ fn check_sent_figures_fit(db: State, director: Staff, id: Str, definition: Defin
     fits = if sent_counts is some(sent) {
       counts.figure_of(definition, sent) is not none
     } else {
-      definition.accepts(figure)
+      definition.fits_stated_range(figure)
     }
 
     problem = if definition.formula() != saved.formula() {

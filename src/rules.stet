@@ -256,7 +256,7 @@ fn State.is_waiting(self, hotel_id: Str) -> Bool {
 fn figures_fit(contest: Contest) -> Bool {
   contest.measures.all(chosen => contest.entrants.all(hotel => {
     (definition, figure) = (chosen.definition, hotel.figure(chosen))
-    if figure is some(reported) and not definition.accepts(reported) { return false }
+    if figure is some(reported) and not definition.fits_stated_range(reported) { return false }
     is_backed(definition, figure, hotel.counts.get(chosen.id))
   }))
 }

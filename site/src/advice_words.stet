@@ -37,7 +37,7 @@ fn top_name(definition: Definition) -> Text {
 // Any figure passes a rival that has none, but only one figure draws level with a rival.
 pub fn describe_target(chance: Chance) -> Text {
   definition = chance.measure.definition
-  if chance.target == margins.worst_figure(definition) and chance.drawn_level_with.is_empty() {
+  if chance.target == margins.worst_reportable(definition) and chance.drawn_level_with.is_empty() {
     "any figure"
   } else {
     definition.show(chance.target)

@@ -41,7 +41,7 @@ pub view WhatIf(contest: Contest, actual: Standing) {
               figure={figure}
               on.slide={try_counts(chosen, value)}
             />
-          } else if chosen.definition.is_possible(chosen.definition.highest) {
+          } else if chosen.definition.has_reportable_figure() {
             <Slider
               contest={contest}
               chosen={chosen}
@@ -65,7 +65,8 @@ view Slider(contest: Contest, chosen: Measure, figure: Figure?, on.slide: Figure
   live definition = chosen.definition
   live ends = slider_ends(contest, chosen)
   live shown = figure.map(it => @definition.show(it)) else "Missing"
-  live hundredths = (figure else margins.worst_figure(@definition)).units.clamp(@ends.0, @ends.1)
+  live hundredths =
+    (figure else margins.worst_reportable(@definition)).units.clamp(@ends.0, @ends.1)
 
   <div class="slider">
     <span>{@definition.name}</span>
@@ -113,7 +114,7 @@ view CountSlider(contest: Contest, chosen: Measure, now: Counts, figure: Figure,
 fn slider_ends(contest: Contest, chosen: Measure) -> (Int, Int) {
   definition = chosen.definition
   (lowest, highest, step) =
-    (definition.lowest_possible().units, definition.highest.units, definition.precision.step)
+    (definition.lowest_reportable().units, definition.highest.units, definition.precision.step)
   reported = contest.entrants.filter_map(it => it.figure(chosen)?.units)
   (low, high) = (reported.min() else lowest, reported.max() else highest)
   margin = step * (5 + (high - low) / step / 10)
