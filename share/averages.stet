@@ -25,20 +25,6 @@ pub fn of_month(month: YearMonth, contest: Contest) -> Averages {
   found
 }
 
-// Those of a closed month's averages that can be shown beside a later month's measures.
-pub fn carried_over(month: YearMonth, contest: Contest, beside: [Measure]) -> Averages {
-  claim every id, average in result { average.month == month and average.is_from(contest, id) }
-
-  var found: Averages = Map()
-  for chosen in contest.measures {
-    if beside.any(now => now.id == chosen.id and chosen.carries_over_to(now)) {
-      found[chosen.id] = of_measure(month, contest, chosen) else continue
-    }
-  }
-
-  found
-}
-
 // Takes each measure's average from `newer` if it's there, and otherwise from `older`.
 pub fn freshest(newer: Averages, older: Averages) -> Averages {
   claim every id: Text { result.get(id) == (newer.get(id) else older.get(id)) }

@@ -73,8 +73,10 @@ pub fn Definition.meaning(self) -> Meaning {
   Meaning { name: @name, unit: @unit, better: @better, ratio: @ratio, formula: @formula() }
 }
 
-// Whether a figure for this measure can be shown beside a later version of it, as last time's.
+// Whether `later` is a version of this measure that its figures can be shown beside, as last
+// time's.
 pub fn Measure.carries_over_to(self, later: Measure) -> Bool {
+  if @id != later.id { return false }
   (then, now) = (@definition, later.definition)
   if (then.name, then.unit, then.better) != (now.name, now.unit, now.better) { return false }
   if then.ratio is not none and now.ratio is not none { return then.ratio == now.ratio }

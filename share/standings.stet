@@ -199,36 +199,6 @@ pub fn Contest.standing_of(self, hotel_id: Str) -> Standing {
   @standings().first_where(it => it.id == hotel_id) else panic("that hotel isn't in this month")
 }
 
-// A hotel's figures as this month's table writes them, by the id of their measure, to show beside
-// a later month's measures.
-pub fn Contest.shown_figures(self, hotel_id: Str, beside: [Measure]) -> Map<Text, Text> {
-  // A figure is never shown beside a measure that has since come to mean something else.
-  claim every id, _ in result {
-    any then in @measures {
-      then.id == id and beside.any(now => now.id == id and measures_the_same(then, now))
-    }
-  }
-
-  var shown = Map<Text, Text>()
-  hotel = @entrant(hotel_id) else return shown
-  for chosen in @measures {
-    now = beside.first_where(it => it.id == chosen.id) else continue
-    if not chosen.carries_over_to(now) { continue }
-    shown[chosen.id] = chosen.definition.show(hotel.figure(chosen) else continue)
-  }
-
-  shown
-}
-
-// Only a switch between typed and worked out may tell them apart, besides range and precision.
-spec fn measures_the_same(then: Measure, now: Measure) -> Bool {
-  (a, b) = (then.definition, now.definition)
-  a.name == b.name
-    and a.unit == b.unit
-    and a.better == b.better
-    and (a.ratio is none or b.ratio is none or a.ratio == b.ratio)
-}
-
 // Returns the contest as it would have been with one figure different.
 pub fn Contest.with_figure(take self, hotel_id: Str, measure_id: Str, figure: Figure) -> Contest {
   claim result.differs_only_on(old self, measure_id)

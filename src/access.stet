@@ -75,14 +75,14 @@ pub fn closed_contest(db: State, _insider: Insider, month: YearMonth) -> Contest
     else fail calls.not_found("{month_title(month)} hasn't been closed, so it has no results.")
 }
 
-pub data Earlier { month: YearMonth, contest: Contest }
+pub data DatedContest { month: YearMonth, contest: Contest }
 
 // The latest that closed before this month.
-pub fn closed_before(db: State, insider: Insider, later: YearMonth) -> Earlier? {
+pub fn closed_before(db: State, insider: Insider, later: YearMonth) -> DatedContest? {
   claim if result is some(found) {
     found.month != later and db.closed.row(found.month.first_day())?.contest == found.contest
   }
 
   month = try closed_months(db, insider).last_where(it => it < later)
-  Earlier { month, contest: try db.closed.get(month.first_day())?.contest }
+  DatedContest { month, contest: try db.closed.get(month.first_day())?.contest }
 }

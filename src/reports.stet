@@ -8,6 +8,7 @@ import ../share/counts { CountsByMeasure }
 import ../share/measure { Figure, Figures, Meaning, Measure }
 import ./access
 import ./months
+import ./previous_month
 import ./review
 import ./state { Report, State }
 
@@ -38,7 +39,7 @@ pub data OwnReport {
   sheet: Sheet,
   status: Status?,
   reply: Text,
-  previous: Map<Text, Text>,  // its figures from the month before
+  previous: Map<Text, Text>,  // its figures from the previous month
 
   // These are that month's too, since the open month's would give away rivals' figures.
   averages: Averages,
@@ -54,7 +55,7 @@ export query mine(user: User, db: State) -> OwnReport? {
   hotel_id = access.own_hotel(db, user)
   open = try db.open
   report = access.report(db, user, hotel_id)
-  earlier = access.closed_before(db, access.insider(db, user), open.month)
+  previous = previous_month.before(db, user, open)
   OwnReport {
     hotel_name: db.hotels.get(hotel_id)?.name else panic("own_hotel has just found it"),
     hotel_id,
@@ -64,9 +65,8 @@ export query mine(user: User, db: State) -> OwnReport? {
     sheet: sheet_of(db.measures, report),
     status: report?.status,
     reply: report?.reply else "",
-    previous: earlier?.contest.shown_figures(hotel_id, db.measures) else Map(),
-    averages: earlier.map(it => averages.carried_over(it.month, it.contest, db.measures))
-      else Map(),
+    previous: previous?.figures_of(hotel_id) else Map(),
+    averages: previous?.averages() else Map(),
   }
 }
 
@@ -119,11 +119,11 @@ export mutation send(
   }
 
   tidied = sheet_of(db.measures, report)
-  if saved is some(earlier) {
+  if saved is some(replaced) {
     // Sending the same figures again mustn't cost a hotel its approval.
-    if tidied == saved_sheet and earlier.status is :approved { report = earlier }
-    report.senders = earlier.senders
-    report.senders.add(earlier.sent_by)
+    if tidied == saved_sheet and replaced.status is :approved { report = replaced }
+    report.senders = replaced.senders
+    report.senders.add(replaced.sent_by)
   }
 
   report.senders.add(tx.user_id)

@@ -10,6 +10,7 @@ import ../share/standings { Contest, Entrant }
 import ./access
 import ./account
 import ./months
+import ./previous_month
 import ./reports { Status }
 import ./roles { Role }
 import ./state { Hotel, OpenMonth, Report, State }
@@ -34,7 +35,7 @@ pub data Submission {
   reply: Text,
 }
 
-// `previous` has its figures from the month before, which make a slip easier to spot.
+// `previous` has its figures from the previous month, which make a slip easier to spot.
 pub data HotelInReview {
   key id: Text,
   name: Text,
@@ -49,7 +50,7 @@ pub data Review {
   measures: List<Measure>,
   hotels: List<HotelInReview>,
   contest: Contest,    // as it would be published now
-  averages: Averages,  // the open month's where it has one, or else the month before's
+  averages: Averages,  // the open month's where it has one, or else the previous month's
 }
 
 // Returns none if no month is open.
@@ -86,7 +87,7 @@ pub fn review_of(db: State, director: Staff, open: OpenMonth) -> Review {
     }
   }
 
-  earlier = access.closed_before(db, access.insider(db, User.of_staff(director)), open.month)
+  previous = previous_month.before(db, User.of_staff(director), open)
   hotels = access.competing_hotels(db, director).map((id, hotel) => {
     report = access.report(db, User.of_staff(director), id)
     HotelInReview {
@@ -94,20 +95,23 @@ pub fn review_of(db: State, director: Staff, open: OpenMonth) -> Review {
       name: hotel.name,
       sender: report.map(it => account.name_of(db, it.sent_by)),
       submission: report.map(it => submission_of(it, id, hotel, open.month, db.measures)),
-      previous: earlier?.contest.shown_figures(id, db.measures) else Map(),
+      previous: previous?.figures_of(id) else Map(),
     }
   })
 
   contest = approved_contest(db, director)
-  last_times =
-    earlier.map(it => averages.carried_over(it.month, it.contest, db.measures)) else Map()
+  previous_averages = previous?.averages() else Map()
+  prove every id, average in previous_averages {
+    average.month != open.month and db.has_published(average, id)
+  }
+
   Review {
     month: open.month,
     due: open.due,
     measures: db.measures,
     hotels,
     contest,
-    averages: averages.freshest(averages.of_month(open.month, contest), last_times),
+    averages: averages.freshest(averages.of_month(open.month, contest), previous_averages),
   }
 }
 
