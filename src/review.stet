@@ -142,15 +142,7 @@ fn approved_contest(db: State, director: Staff) -> Contest {
   claim if is_director(director) { db.has_approved(result) }
 
   hotels = access.competing_hotels(db, director)
-  entrants = hotels.map((id, hotel) => {
-    Entrant {
-      id,
-      name: hotel.name,
-      town: hotel.town,
-      figures: approved_figures(db, director, id),
-      counts: approved_counts(db, director, id),
-    }
-  })
+  entrants = hotels.map((id, hotel) => approved_entrant(db, director, id, hotel))
 
   // The entrants are just the competing hotels, and a Map has no key twice.
   prove every id, hotel in hotels { db.hotels.row(id) == hotel and not hotel.is_retired }
@@ -173,45 +165,34 @@ fn approved_contest(db: State, director: Staff) -> Contest {
 
 spec fn is_director(director: Staff) -> Bool { User.of_staff(director).role >= Role.director.rank }
 
-// A figure for a measure that has been removed is left out.
-fn approved_figures(db: State, director: Staff, hotel_id: Str) -> Figures {
+fn approved_entrant(db: State, director: Staff, id: Str, hotel: Hotel) -> Entrant {
   claim if is_director(director) {
     every chosen in db.measures {
-      result.get(chosen.id) == db.approved_figure(hotel_id, chosen.id)
+      result.figures.get(chosen.id) == db.approved_figure(id, chosen.id)
+        and result.counts.get(chosen.id) == db.approved_counts(id, chosen.id)
     }
   }
 
-  claim every id, _ in result { db.measures.any(it => it.id == id) }
+  claim every measure_id, _ in result.figures { db.measures.any(it => it.id == measure_id) }
+  claim every measure_id, _ in result.counts { db.measures.any(it => it.id == measure_id) }
 
-  var figures: Figures = Map()
-  if access.report(db, User.of_staff(director), hotel_id) is some(report)
-      and report.status is :approved {
-    for chosen in db.measures {
-      figures[chosen.id] = report.figures.get(chosen.id) else continue
-    }
+  var entrant = Entrant { id, name: hotel.name, town: hotel.town, figures: Map() }
+  if access.report(db, User.of_staff(director), id) is some(report) and report.status is :approved {
+    entrant.figures = only_for(db.measures, report.figures)
+    entrant.counts = only_for(db.measures, report.counts)
   }
 
-  figures
+  entrant
 }
 
-fn approved_counts(db: State, director: Staff, hotel_id: Str) -> CountsByMeasure {
-  claim if is_director(director) {
-    every chosen in db.measures {
-      result.get(chosen.id) == db.approved_counts(hotel_id, chosen.id)
-    }
-  }
+// Leaves out what was sent for a measure that has since been removed.
+fn only_for<T: Copy + Equal>(measures: [Measure], sent: Map<Text, T>) -> Map<Text, T> {
+  claim every chosen in measures { result.get(chosen.id) == sent.get(chosen.id) }
+  claim every id, _ in result { measures.any(it => it.id == id) }
 
-  claim every id, _ in result { db.measures.any(it => it.id == id) }
-
-  var counts: CountsByMeasure = Map()
-  if access.report(db, User.of_staff(director), hotel_id) is some(report)
-      and report.status is :approved {
-    for chosen in db.measures {
-      counts[chosen.id] = report.counts.get(chosen.id) else continue
-    }
-  }
-
-  counts
+  var kept = Map<Text, T>()
+  for chosen in measures { kept[chosen.id] = sent.get(chosen.id) else continue }
+  kept
 }
 
 // allow(mass-assignment): The measures in a Submission are only compared with the saved ones.
