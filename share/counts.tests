@@ -1,15 +1,16 @@
-import ./measure { Multiplier, Precision, counted_occupancy, occupancy }
+import ./measure { Multiplier, Precision }
+import ./suggestions { occupancy, typed_occupancy }
 
-fn figure_for(top: Top, bottom: Bottom, definition: Definition = counted_occupancy) -> Figure? {
+fn figure_for(top: Top, bottom: Bottom, definition: Definition = occupancy) -> Figure? {
   figure_of(definition, Counts { top, bottom })
 }
 
 expect [figure_for(2401, 3000), figure_for(1601, 2000), figure_for(2399, 3000)] == [80, 80.1, 80]
 expect figure_for(0, 3000) == 0 and figure_for(largest, largest) == 100
-expect figure_for(1, 2, definition: occupancy) is none
+expect figure_for(1, 2, definition: typed_occupancy) is none
 
 test "a figure has to be in range before it's rounded" {
-  narrow = Definition { ..counted_occupancy, lowest: 10, highest: 80 }
+  narrow = Definition { ..occupancy, lowest: 10, highest: 80 }
   expect [299, 300, 2400, 2401].map(top => figure_for(top, 3000, definition: narrow))
     == [none, 10, 80, none]
 }
@@ -49,8 +50,8 @@ test "a figure is what long division gives, going up if the next digit is 5 or m
 }
 
 fn outcome(top: Str, bottom: Str) -> Text {
-  ratio = counted_occupancy.ratio else panic("it's worked out")
-  (counts, figure) = read(counted_occupancy, ratio, top, bottom) catch e { return e.side.name }
+  ratio = occupancy.ratio else panic("it's worked out")
+  (counts, figure) = read(occupancy, ratio, top, bottom) catch e { return e.side.name }
   "{counts.words()} is {figure}"
 }
 

@@ -83,33 +83,3 @@ pub fn Definition.has_reportable_figure(self) -> Bool {
 pub fn Definition.lowest_reportable(self) -> Figure {
   if @ratio is not none and @lowest < 0 { 0 } else { @lowest }
 }
-
-pub const occupancy = Definition { name: "Occupancy", unit: "%" }
-pub const guest_rating = Definition { name: "Guest rating", lowest: 1, highest: 10 }
-pub const complaints = Definition { name: "Complaints per 100 stays", better: :lower }
-
-pub const counted_occupancy = Definition {
-  ..occupancy,
-  ratio: Ratio { top: "room nights sold", bottom: "room nights available" },
-}
-
-pub const counted_complaints = Definition {
-  ..complaints,
-  ratio: Ratio { top: "complaints", bottom: "stays" },
-}
-
-// A director can add any of these with one press.
-pub const suggestions: List<Definition> = [
-  counted_occupancy,
-  guest_rating,
-  counted_complaints,
-  Definition { name: "Direct bookings", unit: "%", precision: :whole },
-  Definition {
-    name: "Room turnaround",
-    unit: "min",
-    better: :lower,
-    precision: :whole,
-    lowest: 1,
-    highest: 240,
-  },
-]

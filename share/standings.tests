@@ -1,4 +1,4 @@
-import ./measure { complaints, guest_rating, occupancy }
+import ./suggestions { guest_rating, typed_complaints, typed_occupancy }
 
 pub fn entrant(name: Str, full: Figure?, rating: Figure?, moans: Figure?) -> Entrant {
   var figures: Figures = Map()
@@ -11,9 +11,9 @@ pub fn entrant(name: Str, full: Figure?, rating: Figure?, moans: Figure?) -> Ent
 pub fn contest_of(entrants: List<Entrant>) -> Contest {
   Contest {
     measures: [
-      Measure { id: "full", definition: occupancy },
+      Measure { id: "full", definition: typed_occupancy },
       Measure { id: "rating", definition: guest_rating },
-      Measure { id: "moans", definition: complaints },
+      Measure { id: "moans", definition: typed_complaints },
     ],
     entrants,
   }

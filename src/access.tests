@@ -2,9 +2,8 @@ import calls { Edit, ExportCall, Seen }
 import server/access_test { Customer }
 import server/scenarios { TestClient, anonymous }
 import server/two_worlds
-import ../share/measure {
-  Definition, Figure, complaints, counted_complaints, counted_occupancy, guest_rating,
-}
+import ../share/measure { Definition, Figure }
+import ../share/suggestions { complaints, guest_rating, occupancy, typed_complaints }
 import ./account { as_director }
 import ./main { play }
 import ./measures
@@ -51,7 +50,7 @@ test "a rival can't tell that a hotel has sent figures, or what they are" with s
 test "a rival learns nothing of a hotel's counts, even once they're approved" with scenarios {
   set_time_limit(5m)
   two_worlds.run(play, worlds => {
-    league = league_on([counted_occupancy, guest_rating, complaints])
+    league = league_on([occupancy, guest_rating, typed_complaints])
     league.enter_counts(league.ann, 7, 10)
     league.close()
     league.open(march)
@@ -188,7 +187,7 @@ fn set_up_users(name: Str) -> Customer {
   }
 }
 
-const lost_keys = Definition { ..counted_complaints, name: "Lost keys" }
+const lost_keys = Definition { ..complaints, name: "Lost keys" }
 
 fn play_in_march(scene: fn()) {
   play(() => {

@@ -3,9 +3,8 @@ import calls { Seen }
 import test_tabs { css }
 import time { YearMonth }
 import server/scenarios { becomes_true }
-import ../share/measure {
-  Definition, Figure, counted_occupancy, guest_rating, occupancy, suggestions,
-}
+import ../share/measure { Definition, Figure }
+import ../share/suggestions { guest_rating, occupancy, typed_occupancy }
 import ./hotels
 import ./main { play }
 import ./measures
@@ -20,7 +19,7 @@ const novembers = "League average: 75.1% (November 2026, 2 hotels)"
 
 // Abbey has 80.0% and Bridge 70.1%. Castle sent nothing, and nobody gave a rating.
 fn closed_november() -> League {
-  league = new_league(definitions: [counted_occupancy, guest_rating])
+  league = new_league(definitions: [occupancy, guest_rating])
   league.open(november)
   league.enter_counts(league.ann, 2400, 3000)
   league.enter_counts(league.bo, 701, 1000)
@@ -60,7 +59,7 @@ test "each month's table has its own averages, with halves going up" with scenar
 test "however a table is sorted, each average is at the foot of its own measure, on a phone too"
     with scenarios, test_tabs {
   play(() => {
-    league = league_on(suggestions)
+    league = league_on(suggestions.all)
     league.enter_counts(league.ann, 2400, 3000, figures: [7])
     league.enter_counts(league.bo, 701, 1000, figures: [9])
     league.enter_counts(league.cy, 9, 10)
@@ -109,7 +108,7 @@ test "the form never shows the open month's average, which would give away a riv
 
 test "a league's first month has no average to show" with scenarios, test_tabs {
   play(() => {
-    league = league_on([counted_occupancy])
+    league = league_on([occupancy])
     desk = league.director.open_tab("/review")
     expect desk.is_visible("Abbey") and not desk.screen().contains("average")
     tab = league.ann.client.open_tab("/figures")
@@ -121,7 +120,7 @@ test "a measure that's renamed loses last time's average, which stays in its tab
     with scenarios, test_tabs {
   play(() => {
     league = open_december()
-    league.redefine(Definition { ..counted_occupancy, name: "Rooms filled" })
+    league.redefine(Definition { ..occupancy, name: "Rooms filled" })
     desk = league.director.open_tab("/review")
     expect desk.is_visible("Abbey") and not desk.screen().contains("average")
     tab = league.ann.client.open_tab("/figures")
@@ -134,7 +133,7 @@ test "a measure that's renamed loses last time's average, which stays in its tab
 test "a measure that's removed and added again has no last time, though its table keeps it"
     with scenarios, test_tabs {
   play(() => {
-    league = league_on([occupancy])
+    league = league_on([typed_occupancy])
     league.enter(league.ann, [80])
     league.enter(league.bo, [70])
     league.close()
@@ -143,8 +142,10 @@ test "a measure that's removed and added again has no last time, though its tabl
     expect tab.texts(notes)
       == ["Last time: 80.0%", "League average: 75.0% (February 2027, 2 hotels)"]
 
-    league.director.send(Server.measures.remove(league.desk().measures[0].id, Seen.of(occupancy)))
-    _ = league.director.send(Server.measures.add(occupancy))
+    league.director.send(
+      Server.measures.remove(league.desk().measures[0].id, Seen.of(typed_occupancy))
+    )
+    _ = league.director.send(Server.measures.add(typed_occupancy))
     tab.reload()
     desk = league.director.open_tab("/review")
     expect tab.is_visible("Occupancy") and tab.texts(notes) == []

@@ -2,7 +2,8 @@ import calls { Edit }
 import tasks
 import test_tabs { css }
 import server/scenarios
-import ../share/measure { Definition, counted_occupancy, guest_rating, occupancy }
+import ../share/measure { Definition }
+import ../share/suggestions { guest_rating, occupancy, typed_occupancy }
 import ./account { as_director }
 import ./hotels { add_hotel }
 import ./main { play }
@@ -42,7 +43,7 @@ test "a month closes only with two competing hotels, whether or not both reporte
     with scenarios, test_tabs {
   play(() => {
     director = as_director()
-    _ = director.send(Server.measures.add(occupancy))
+    _ = director.send(Server.measures.add(typed_occupancy))
     (ann, bo) = (new_manager(director, "ann", "Abbey"), new_manager(director, "bo", "Bridge"))
     league = League { director, ann, bo, cy: bo }
     league.open(february)
@@ -88,7 +89,7 @@ test "a month isn't closed from a screen that was drawn before the league change
     league = league_in(february)
     league.enter(league.ann, [80, 8, 2])
     (director, late_call) = (league.director, league.closing())
-    reversal = Edit.of(occupancy, Definition { ..occupancy, better: :lower })
+    reversal = Edit.of(typed_occupancy, Definition { ..typed_occupancy, better: :lower })
     change = each(0..3)
     match change {
       0 => _ = director.send(Server.measures.update(league.desk().measures[0].id, reversal))
@@ -172,7 +173,7 @@ test "approved figures outlast changes to the league, and close under its latest
 test "a measure that's added after an approval is missing, and only the director is warned"
     with scenarios, test_tabs {
   play(() => {
-    league = league_on([occupancy])
+    league = league_on([typed_occupancy])
     league.enter(league.ann, [80])
     league.enter(league.bo, [70])
     league.enter(league.cy, [60])
@@ -191,7 +192,7 @@ test "a measure that's added after an approval is missing, and only the director
 test "a hotel that's retired when a month closes isn't in it, even with approved figures"
     with scenarios, test_tabs {
   play(() => {
-    league = league_on([occupancy])
+    league = league_on([typed_occupancy])
     league.enter(league.ann, [80])
     league.enter(league.bo, [70])
     league.enter(league.cy, [90])
@@ -227,7 +228,7 @@ test "figures that are sent back after they were approved aren't published" with
 
 test "a month closes with just the counts that were approved" with scenarios {
   play(() => {
-    league = league_on([counted_occupancy])
+    league = league_on([occupancy])
     league.enter_counts(league.ann, 2400, 3000)
     league.enter_counts(league.bo, 1601, 2000)
     league.director.send(Server.review.send_back(league.submission(league.bo), "No"))

@@ -2,9 +2,9 @@
 import calls { Edit, Seen }
 import server/scenarios
 import ../share/averages { Averages }
-import ../share/measure {
-  Definition, Figure, Measure, Ratio, complaints, counted_complaints, counted_occupancy,
-  guest_rating, occupancy,
+import ../share/measure { Definition, Figure, Measure, Ratio }
+import ../share/suggestions {
+  complaints, guest_rating, occupancy, typed_complaints, typed_occupancy,
 }
 import ./closing
 import ./hotels
@@ -110,7 +110,7 @@ fn altered(saved: Definition, how: Alteration, new_name: Str) -> Definition {
     :widen => Definition { ..saved, precision: :tenths, highest: 10 }
     :switch => Definition {
       ..saved,
-      ratio: if saved.ratio is none { counted_occupancy.ratio } else { none },
+      ratio: if saved.ratio is none { occupancy.ratio } else { none },
     }
     :rescale => Definition {
       ..saved,
@@ -205,7 +205,7 @@ test "whatever happens while a month is open, it closes with just the approved f
 ) with scenarios {
   set_time_limit(5m)
   play(() => {
-    league = league_on([occupancy, guest_rating, each(complaints, counted_complaints)])
+    league = league_on([typed_occupancy, guest_rating, each(typed_complaints, complaints)])
     var rows = List.filled(3, Row {})
     for i, step in steps {
       take_step(league, edit rows, step, "Measure {i}")

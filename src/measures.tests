@@ -1,8 +1,7 @@
 import test_tabs { css }
 import server/scenarios
-import ../share/measure {
-  Multiplier, Ratio, complaints, counted_occupancy, guest_rating, occupancy,
-}
+import ../share/measure { Multiplier, Ratio }
+import ../share/suggestions { guest_rating, occupancy, typed_complaints, typed_occupancy }
 import ./account { as_director }
 import ./hotels
 import ./main { play }
@@ -65,7 +64,9 @@ test "a measure that makes no sense is refused, with the reason" with scenarios,
 test "a director puts the measures in order" with scenarios {
   play(() => {
     director = as_director()
-    ids = [occupancy, guest_rating, complaints].map(it => director.send(Server.measures.add(it)))
+    ids = [typed_occupancy, guest_rating, typed_complaints].map(
+      it => director.send(Server.measures.add(it))
+    )
     director.send(Server.measures.move(ids[0], ids[2]))
     expect director.send(Server.measures.list()).map(it => it.id) == [ids[1], ids[0], ids[2]]
     director.send(Server.measures.move(ids[1], none))
@@ -77,7 +78,7 @@ test "a measure that's moved on the page stays there while it's being saved"
     with scenarios, test_tabs {
   play(() => {
     director = as_director()
-    for it in [occupancy, guest_rating] { _ = director.send(Server.measures.add(it)) }
+    for it in [typed_occupancy, guest_rating] { _ = director.send(Server.measures.add(it)) }
     tab = director.open_tab("/measures")
     tab.set_network(:late_request(5s))
     tab.focus(css("li:first-of-type > button"))
@@ -101,15 +102,15 @@ fn occupancy_with(
 // Each changes how a figure is worked out.
 fn new_formulas() -> List<Definition> {
   [
-    occupancy,
+    typed_occupancy,
     occupancy_with(multiplier: :one),
-    Definition { ..counted_occupancy, precision: :hundredths },
+    Definition { ..occupancy, precision: :hundredths },
   ]
 }
 
 test "how a figure is worked out can't change while any report has one" with scenarios {
   play(() => {
-    league = league_on([counted_occupancy])
+    league = league_on([occupancy])
     league.ann.send_counts(2400, 3000)
     match each(0..4) {
       0 => {}
@@ -127,33 +128,33 @@ test "how a figure is worked out can't change while any report has one" with sce
 
 test "a typed figure stops a switch to counts, until it's taken back" with scenarios {
   play(() => {
-    league = league_on([occupancy, guest_rating])
+    league = league_on([typed_occupancy, guest_rating])
     league.ann.send([80, 8])
-    expect league.redefine(counted_occupancy) fails e
+    expect league.redefine(occupancy) fails e
       and e.message.starts_with("Abbey has already sent 80.0%, so how it's worked out")
     league.enter(league.ann, [none, 8])
-    league.redefine(counted_occupancy)
+    league.redefine(occupancy)
     expect league.ann.report().status == :approved
   })
 }
 
 test "a range can't be narrowed past a figure as it was before rounding" with scenarios {
   play(() => {
-    league = league_on([counted_occupancy])
+    league = league_on([occupancy])
     league.enter_counts(league.ann, 2401, 3000)
     league.enter_counts(league.bo, 2399, 3000)
-    expect league.redefine(Definition { ..counted_occupancy, highest: 80 }) fails e
+    expect league.redefine(Definition { ..occupancy, highest: 80 }) fails e
       and e.message.starts_with("Abbey has already sent 2,401 of 3,000, which wouldn't fit.")
-    expect league.redefine(Definition { ..counted_occupancy, lowest: 80 }) fails e
+    expect league.redefine(Definition { ..occupancy, lowest: 80 }) fails e
       and e.message.starts_with("Bridge has already sent 2,399 of 3,000, which wouldn't fit.")
-    league.redefine(Definition { ..counted_occupancy, lowest: 79.9, highest: 80.1 })
+    league.redefine(Definition { ..occupancy, lowest: 79.9, highest: 80.1 })
     expect league.ann.report().status == :approved
   })
 }
 
 test "renaming a count ends the approvals of its figures" with scenarios {
   play(() => {
-    league = league_on([counted_occupancy])
+    league = league_on([occupancy])
     league.enter_counts(league.ann, 2401, 3000)
     league.redefine(each(occupancy_with(top: "rooms let"), occupancy_with(bottom: "rooms")))
     expect league.ann.report().status == :waiting
@@ -165,14 +166,14 @@ test "renaming a count ends the approvals of its figures" with scenarios {
 test "a form is refused after a new formula or name for a count, but not a new range"
     with scenarios {
   play(() => {
-    league = league_on([counted_occupancy])
+    league = league_on([occupancy])
     call = league.ann.sending_counts(2401, 3000)
     for definition in new_formulas() + [occupancy_with(top: "let"), occupancy_with(bottom: "all")] {
       league.redefine(definition)
       expect league.ann.client.send(call) fails e and e.code == "changed_elsewhere"
     }
 
-    league.redefine(Definition { ..counted_occupancy, highest: 90 })
+    league.redefine(Definition { ..occupancy, highest: 90 })
     expect league.ann.client.send(call) succeeds
   })
 }
@@ -180,7 +181,7 @@ test "a form is refused after a new formula or name for a count, but not a new r
 test "last time's figure outlasts a switch, but not a new multiplier or name for a count"
     with scenarios {
   play(() => {
-    (typed, counted) = (occupancy, counted_occupancy)
+    (typed, counted) = (typed_occupancy, occupancy)
     (per_thousand, renamed) = (occupancy_with(multiplier: :thousand), occupancy_with(top: "let"))
     histories: List<(List<Definition>, Bool)> = [
       ([typed, counted], true),

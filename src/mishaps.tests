@@ -3,7 +3,8 @@ import calls { Edit, Seen }
 import tasks
 import test_tabs { css }
 import server/scenarios { becomes_true, kill, start, wait }
-import ../share/measure { Definition, counted_occupancy, guest_rating }
+import ../share/measure { Definition }
+import ../share/suggestions { guest_rating, occupancy }
 import ./main { play }
 import ./measures
 import ./people { Job, invited }
@@ -58,8 +59,8 @@ test "of two directors who decide at once, only one decision stands" {
 
 test "of counts and a new formula at the same moment, exactly one succeeds" {
   play(() => {
-    league = league_on([counted_occupancy])
-    finer = Edit.of(counted_occupancy, Definition { ..counted_occupancy, precision: :hundredths })
+    league = league_on([occupancy])
+    finer = Edit.of(occupancy, Definition { ..occupancy, precision: :hundredths })
     (sending, editing) = (
       league.ann.sending_counts(1601, 2000),
       Server.measures.update(league.desk().measures[0].id, finer),
@@ -68,10 +69,8 @@ test "of counts and a new formula at the same moment, exactly one succeeds" {
       if i == 0 { league.ann.client.post_call(sending) } else { league.director.post_call(editing) }
     }))
 
-    expect replies.map(it => it.status() == 200) == [
-      league.ann.report().status is not none,
-      league.desk().measures[0].definition != counted_occupancy,
-    ]
+    expect replies.map(it => it.status() == 200)
+      == [league.ann.report().status is not none, league.desk().measures[0].definition != occupancy]
     expect replies.count(it => it.status() == 200) == 1 and replies.all(it => it.status() < 500)
   })
 }

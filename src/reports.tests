@@ -1,6 +1,7 @@
 import test_tabs { css }
 import server/scenarios
-import ../share/measure { Definition, Figure, counted_occupancy, guest_rating, occupancy }
+import ../share/measure { Definition, Figure }
+import ../share/suggestions { guest_rating, occupancy, typed_occupancy }
 import ./main { play }
 import ./measures
 import ./people { Job, invited }
@@ -130,10 +131,13 @@ test "a measure can't be narrowed past a figure that has been sent" with scenari
     league = league_in(february)
     league.ann.send([80.5, 8, 2])
     id = league.ann.report().measures[0].id
-    narrower =
-      each(Definition { ..occupancy, highest: 80 }, Definition { ..occupancy, precision: :whole })
-    expect league.director.send(Server.measures.update(id, Edit.of(occupancy, narrower))) fails e
-      and e.message.starts_with("Abbey has already sent 80.5%")
+    narrower = each(
+      Definition { ..typed_occupancy, highest: 80 },
+      Definition { ..typed_occupancy, precision: :whole },
+    )
+    expect league.director.send(
+      Server.measures.update(id, Edit.of(typed_occupancy, narrower))
+    ) fails e and e.message.starts_with("Abbey has already sent 80.5%")
   })
 }
 
@@ -144,10 +148,10 @@ test "a retired hotel's figure stops a measure being narrowed too, but only past
     league.enter(league.ann, [80.5, 8, 2])
     (director, id) = (league.director, league.desk().measures[0].id)
     director.send(Server.hotels.set_retired(league.ann.hotel_id, true))
-    too_far = Edit.of(occupancy, Definition { ..occupancy, highest: 80.4 })
+    too_far = Edit.of(typed_occupancy, Definition { ..typed_occupancy, highest: 80.4 })
     expect director.send(Server.measures.update(id, too_far)) fails e
       and e.message.starts_with("Abbey has already sent 80.5%")
-    just_enough = Edit.of(occupancy, Definition { ..occupancy, highest: 80.5 })
+    just_enough = Edit.of(typed_occupancy, Definition { ..typed_occupancy, highest: 80.5 })
     expect director.send(Server.measures.update(id, just_enough)).highest == 80.5
   })
 }
@@ -181,7 +185,7 @@ test "an 80 that was typed for Occupancy isn't sent as Empty rooms until its man
     league = league_in(february)
     (tab, id) = (league.ann.client.open_tab("/figures"), league.desk().measures[0].id)
     tab.type("Occupancy", "80")
-    _ = league.director.send(Server.measures.update(id, Edit.of(occupancy, empty_rooms)))
+    _ = league.director.send(Server.measures.update(id, Edit.of(typed_occupancy, empty_rooms)))
     if each(false, true) {
       expect scenarios.becomes_true(15s, () => tab.has_text(css("form"), "Empty rooms"))
     }
@@ -232,7 +236,7 @@ fn type_counts(tab: test_tabs.BrowserTab, top: Str, bottom: Str) {
 
 test "a manager enters two counts, and sees the figure while typing" with scenarios, test_tabs {
   play(() => {
-    league = league_on([counted_occupancy])
+    league = league_on([occupancy])
     tab = league.ann.client.open_tab("/figures")
     tab.type(sold, "1,601")
     expect tab.texts(css("output")) == ["—"]
@@ -246,7 +250,7 @@ test "a manager enters two counts, and sees the figure while typing" with scenar
       tab.click("Send for approval")
       sent = league.submission(league.ann).value
       expect sent.counts.values().map(it => it.words()) == ["{top} of {bottom}"]
-      expect sent.figures.values().map(it => counted_occupancy.show(it)) == [shown]
+      expect sent.figures.values().map(it => occupancy.show(it)) == [shown]
     }
 
     tab.reload()
@@ -257,7 +261,7 @@ test "a manager enters two counts, and sees the figure while typing" with scenar
 test "counts that can't be right are refused beside their measure, and the typing stays"
     with scenarios, test_tabs {
   play(() => {
-    ann = league_on([guest_rating, counted_occupancy]).ann
+    ann = league_on([guest_rating, occupancy]).ann
     tab = ann.client.open_tab("/figures")
     tab.type("Guest rating", "8")
     bad_top = "Enter room nights sold as a whole number from 0 to 1,000,000,000."
@@ -291,14 +295,14 @@ test "counts that can't be right are refused beside their measure, and the typin
 test "a form begun before a switch to counts is refused once, and last time's figure stays"
     with scenarios, test_tabs {
   play(() => {
-    league = league_on([occupancy, guest_rating])
+    league = league_on([typed_occupancy, guest_rating])
     league.enter(league.ann, [80])
     league.close()
     league.open(march)
     tab = league.ann.client.open_tab("/figures")
     tab.type("Occupancy", "81")
     tab.type("Guest rating", "8")
-    league.redefine(counted_occupancy)
+    league.redefine(occupancy)
     if each(false, true) {
       expect scenarios.becomes_true(15s, () => tab.is_visible(sold))
     }
@@ -315,18 +319,18 @@ test "a form begun before a switch to counts is refused once, and last time's fi
 
 test "a form begun before any other new formula is refused once too" with scenarios, test_tabs {
   play(() => {
-    league = league_on([counted_occupancy, guest_rating])
+    league = league_on([occupancy, guest_rating])
     tab = league.ann.client.open_tab("/figures")
     type_counts(tab, "1,601", "2,000")
     tab.type("Guest rating", "8")
-    edited = each(occupancy, Definition { ..counted_occupancy, precision: :hundredths })
+    edited = each(typed_occupancy, Definition { ..occupancy, precision: :hundredths })
     league.redefine(edited)
     tab.click("Send for approval")
     expect league.ann.report().status is none and tab.has_text(css("form"), "changed")
 
-    if edited == occupancy { tab.type("Occupancy", "79") }
+    if edited == typed_occupancy { tab.type("Occupancy", "79") }
     tab.click("Send for approval")
     expect league.submission(league.ann).value.figures.values()
-      == [if edited == occupancy { 79 } else { 80.05 }, 8]
+      == [if edited == typed_occupancy { 79 } else { 80.05 }, 8]
   })
 }

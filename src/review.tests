@@ -1,7 +1,8 @@
 import calls { Edit }
 import test_tabs { css }
 import server/scenarios { becomes_true, wait }
-import ../share/measure { Definition, counted_occupancy, occupancy }
+import ../share/measure { Definition }
+import ../share/suggestions { occupancy, typed_occupancy }
 import ./hotels { Details }
 import ./main { play }
 import ./measures
@@ -41,7 +42,7 @@ test "a director reads figures, sends them back, and approves the correction"
 test "figures that were sent back can be sent again as they are, which clears the reason"
     with scenarios, test_tabs {
   play(() => {
-    league = league_on([occupancy])
+    league = league_on([typed_occupancy])
     league.ann.send([80])
     league.director.send(Server.review.send_back(league.submission(league.ann), "Check this"))
     tabs = [league.ann.client.open_tab("/figures"), league.director.open_tab("/review")]
@@ -78,14 +79,14 @@ test "figures aren't decided on from a screen that was drawn before the league c
       0 => {
         changed = each(
           empty_rooms,
-          Definition { ..occupancy, name: "Empty rooms" },
-          Definition { ..occupancy, better: :lower },
-          Definition { ..occupancy, unit: "rooms" },
+          Definition { ..typed_occupancy, name: "Empty rooms" },
+          Definition { ..typed_occupancy, better: :lower },
+          Definition { ..typed_occupancy, unit: "rooms" },
         )
-        _ = director.send(Server.measures.update(id, Edit.of(occupancy, changed)))
+        _ = director.send(Server.measures.update(id, Edit.of(typed_occupancy, changed)))
       }
       1 => _ = director.send(Server.measures.add(empty_rooms))
-      2 => director.send(Server.measures.remove(id, Seen.of(occupancy)))
+      2 => director.send(Server.measures.remove(id, Seen.of(typed_occupancy)))
       3 => {
         abbey = Details { name: "Abbey", town: "Leeds" }
         renaming = Edit.of(abbey, Details { ..abbey, name: "Priory" })
@@ -113,7 +114,7 @@ test "if a measure changes while an approval is on its way, the director looks a
     (desk, id) = (league.director.open_tab("/review"), league.desk().measures[0].id)
     desk.set_network(:late_request(2s))
     desk.click("Approve Abbey")
-    _ = league.director.send(Server.measures.update(id, Edit.of(occupancy, empty_rooms)))
+    _ = league.director.send(Server.measures.update(id, Edit.of(typed_occupancy, empty_rooms)))
     desk.set_network(:ok)
     wait(10s)
     expect desk.has_text(css("body"), "changed since") and league.ann.report().status == :waiting
@@ -129,7 +130,7 @@ test "an 80 that was approved as Occupancy isn't published as Empty rooms" with 
     league = league_in(february)
     league.enter(league.ann, [80, 8, 2])
     (director, id) = (league.director, league.desk().measures[0].id)
-    _ = director.send(Server.measures.update(id, Edit.of(occupancy, empty_rooms)))
+    _ = director.send(Server.measures.update(id, Edit.of(typed_occupancy, empty_rooms)))
     expect league.close() fails e and e.message.starts_with("Abbey's figures are waiting")
 
     director.send(league.approving(league.ann))
@@ -146,8 +147,8 @@ test "a new meaning ends just the approvals that have a figure for it, and a new
     league.cy.send([90, 9, 0])
     (director, id) = (league.director, league.desk().measures[0].id)
     director.send(Server.review.send_back(league.submission(league.cy), "Too good"))
-    wider = Definition { ..occupancy, precision: :hundredths, highest: 110 }
-    _ = director.send(Server.measures.update(id, Edit.of(occupancy, wider)))
+    wider = Definition { ..typed_occupancy, precision: :hundredths, highest: 110 }
+    _ = director.send(Server.measures.update(id, Edit.of(typed_occupancy, wider)))
     expect league.desk().hotels.map(it => it.submission?.status)
       == [:approved, :approved, :sent_back]
 
@@ -172,7 +173,7 @@ test "changing a figure takes away its approval, but sending the same ones doesn
 
 test "a director sees the counts beside each figure" with scenarios, test_tabs {
   play(() => {
-    league = league_on([counted_occupancy])
+    league = league_on([occupancy])
     league.ann.send_counts(2401, 3000)
     league.bo.send_counts(1601, 2000)
     league.cy.send_counts(2399, 3000)
@@ -183,7 +184,7 @@ test "a director sees the counts beside each figure" with scenarios, test_tabs {
 
 test "a changed count needs approving again, even if the figure is the same" with scenarios {
   play(() => {
-    league = league_on([counted_occupancy])
+    league = league_on([occupancy])
     league.enter_counts(league.ann, 2400, 3000)
     league.ann.send_counts(2400, 3000)
     expect league.ann.report().status == :approved
@@ -303,7 +304,7 @@ test "last month's occupancy isn't shown as last month's empty rooms" with scena
     league = league_with_history()
     league.open(march)
     id = league.desk().measures[0].id
-    _ = league.director.send(Server.measures.update(id, Edit.of(occupancy, empty_rooms)))
+    _ = league.director.send(Server.measures.update(id, Edit.of(typed_occupancy, empty_rooms)))
     for previous in [league.ann.report().previous, league.desk().hotels[0].previous] {
       expect previous.values() == ["8.0", "2.0"]
     }

@@ -2,7 +2,8 @@
 import calls { Edit, ExportCall, Seen }
 import time { Date, YearMonth }
 import server/scenarios { TestClient }
-import ../share/measure { Definition, Figure, complaints, guest_rating, occupancy }
+import ../share/measure { Definition, Figure }
+import ../share/suggestions { guest_rating, typed_complaints, typed_occupancy }
 import ./account { as_director }
 import ./closing
 import ./hotels { add_hotel }
@@ -16,7 +17,7 @@ pub const january = YearMonth { year: 2027, month: 1 }
 pub const february = YearMonth { year: 2027, month: 2 }
 pub const march = YearMonth { year: 2027, month: 3 }
 pub const due = Date { year: 2027, month: 3, day: 8 }
-pub const empty_rooms = Definition { ..occupancy, name: "Empty rooms", better: :lower }
+pub const empty_rooms = Definition { ..typed_occupancy, name: "Empty rooms", better: :lower }
 
 pub data Manager { client: TestClient, id: Text, hotel_id: Text }
 
@@ -24,7 +25,9 @@ pub data Manager { client: TestClient, id: Text, hotel_id: Text }
 // guest rating and complaints, all typed.
 pub data League { director: TestClient, ann: Manager, bo: Manager, cy: Manager }
 
-pub fn new_league(definitions: [Definition] = [occupancy, guest_rating, complaints]) -> League {
+pub fn new_league(
+  definitions: [Definition] = [typed_occupancy, guest_rating, typed_complaints],
+) -> League {
   director = as_director()
   for definition in definitions { _ = director.send(Server.measures.add(definition)) }
 

@@ -1,6 +1,7 @@
 import test_tabs { css }
 import server/scenarios
-import ../share/measure { Definition, Ratio, counted_complaints, counted_occupancy, guest_rating }
+import ../share/measure { Definition, Ratio }
+import ../share/suggestions { complaints, direct_bookings, guest_rating, occupancy }
 import ./main { play }
 import ./scenes { League, february, league_in, league_on, league_with_history, march, new_manager }
 
@@ -35,7 +36,7 @@ test "a manager starts at their nearest point, and their nearest threat" with sc
 
 test "a gap between percentages is in percentage points" with scenarios, test_tabs {
   play(() => {
-    league = league_on([Definition { name: "Direct bookings", unit: "%", precision: :whole }])
+    league = league_on([direct_bookings])
     league.enter(league.ann, [38])
     league.enter(league.bo, [42])
     league.close()
@@ -129,7 +130,7 @@ test "the sliders replay the month with several changes together" with scenarios
 test "a hotel's approved counts are on its scorecard, also after a restart"
     with scenarios, test_tabs {
   play(() => {
-    league = league_on([counted_occupancy])
+    league = league_on([occupancy])
     league.enter_counts(league.ann, 2400, 3000)
     league.enter_counts(league.ann, 2401, 3000)
     league.enter_counts(league.bo, 0, 3000)
@@ -148,7 +149,7 @@ test "a hotel's approved counts are on its scorecard, also after a restart"
 }
 
 fn closed_on_occupancy() -> League {
-  league = league_on([counted_occupancy])
+  league = league_on([occupancy])
   league.enter_counts(league.ann, 2401, 3000)
   league.enter_counts(league.bo, 1601, 2000)
   league.enter_counts(league.cy, 2399, 3000)
@@ -193,13 +194,8 @@ test "a threat adds the change in a hotel's own count that would have cost point
 test "a threat says whether the count would have gone up or down" with scenarios, test_tabs {
   play(() => {
     (definition, own, rivals, ending) = each(
-      (
-        counted_occupancy,
-        (2400, 3000),
-        (701, 1000),
-        "room nights sold down 296, from 2,400 to 2,104",
-      ),
-      (counted_complaints, (11, 1000), (12, 1000), "complaints up 1, from 11 to 12"),
+      (occupancy, (2400, 3000), (701, 1000), "room nights sold down 296, from 2,400 to 2,104"),
+      (complaints, (11, 1000), (12, 1000), "complaints up 1, from 11 to 12"),
     )
     league = league_on([definition])
     league.enter_counts(league.ann, own.0, own.1)
@@ -212,7 +208,7 @@ test "a threat says whether the count would have gone up or down" with scenarios
 
 // With ratings, Abbey's is 8.0 and the others' are 8.7.
 fn closed_on_complaints(has_ratings: Bool = false) -> League {
-  league = league_on([counted_complaints, guest_rating][..if has_ratings { 2 } else { 1 }])
+  league = league_on([complaints, guest_rating][..if has_ratings { 2 } else { 1 }])
   di = new_manager(league.director, "di", "Dock")
   league.enter_counts(league.ann, 8, 250, figures: if has_ratings { [8] } else { [] })
   for (manager, top) in [(league.bo, 31), (league.cy, 29), (di, 28)] {
@@ -247,7 +243,7 @@ test "the figure that a count gives decides which point is nearest" with scenari
 test "a count that can't pass draws level, and a hotel with no counts is told a figure"
     with scenarios, test_tabs {
   play(() => {
-    league = league_on([counted_complaints])
+    league = league_on([complaints])
     league.enter_counts(league.ann, 3, 4000)
     league.enter_counts(league.bo, 0, 500)
     league.close()
@@ -261,7 +257,7 @@ test "a count that can't pass draws level, and a hotel with no counts is told a 
 test "hotels that are level on no complaints have nothing to gain, and no lead to defend"
     with scenarios, test_tabs {
   play(() => {
-    league = league_on([counted_complaints])
+    league = league_on([complaints])
     league.enter_counts(league.ann, 0, 500)
     league.enter_counts(league.bo, 0, 400)
     league.close()
@@ -274,7 +270,7 @@ test "hotels that are level on no complaints have nothing to gain, and no lead t
 test "there's no improvement if the count that it takes couldn't be sent"
     with scenarios, test_tabs {
   play(() => {
-    league = league_on([Definition { ..counted_occupancy, highest: 95 }])
+    league = league_on([Definition { ..occupancy, highest: 95 }])
     league.enter_counts(league.ann, 9, 10)
     league.enter_counts(league.bo, 93, 100)
     league.close()
@@ -303,7 +299,7 @@ test "a slider moves the top count, and shows it with its figure" with scenarios
 test "a slider stops at the last count that could be sent, and moves a missing figure itself"
     with scenarios, test_tabs {
   play(() => {
-    league = league_on([Definition { ..counted_occupancy, highest: 95 }])
+    league = league_on([Definition { ..occupancy, highest: 95 }])
     league.enter_counts(league.ann, 9, 10)
     league.enter_counts(league.bo, 95, 100)
     league.close()

@@ -4,7 +4,8 @@ import random
 import test_tabs { BoundingBox, BrowserTab, css }
 import time { YearMonth }
 import server/scenarios { wait }
-import ../share/measure { Definition, Ratio, suggestions }
+import ../share/measure { Definition, Ratio }
+import ../share/suggestions
 import ./account { as_director }
 import ./hotels { add_hotel }
 import ./main { play }
@@ -28,7 +29,7 @@ const region: [(Str, Str, Str)] = [
 // Eight hotels and five measures. Six months have closed, and February has reports in every state.
 pub fn busy_league() -> League {
   director = as_director()
-  for definition in suggestions { _ = director.send(Server.measures.add(definition)) }
+  for definition in suggestions.all { _ = director.send(Server.measures.add(definition)) }
   managers = region.map(((name, hotel, town)) => {
     hotel_id = add_hotel(director, hotel, town: town)
     (client, id) = invited(name, job: Job { hotel_id })
@@ -125,7 +126,7 @@ test "on a phone, the what-if result is in sight while any slider is moved"
     tab = closed_on_five_measures().ann.client.open_tab("/")
     (width, height) = each((390, 800), (390, 450), (844, 390))
     tab.resize(width, height)
-    for definition in suggestions + suggestions.reversed() {
+    for definition in suggestions.all + suggestions.all.reversed() {
       tab.press_in(definition.name, "arrowright")
       (result, slider) = (tab.bounding_box(css(".outcome")), tab.bounding_box(definition.name))
       bars = tab.bounding_boxes(css(".shell > header, .shell > header nav"))
@@ -167,7 +168,7 @@ test "the largest counts and their longest names fit on a phone, and work there"
 }
 
 fn closed_on_five_measures() -> League {
-  league = league_on(suggestions)
+  league = league_on(suggestions.all)
   league.enter_counts(league.ann, 2401, 3000, figures: [8])
   league.close()
   league
@@ -311,7 +312,7 @@ test "on a phone, a sorted heading is whole, and nothing shows to the left of th
   play(() => {
     tab = closed_on_five_measures().ann.client.open_tab("/table")
     tab.resize(390, 800)
-    for definition in suggestions + suggestions.reversed() {
+    for definition in suggestions.all + suggestions.all.reversed() {
       tab.click(css("th button", text: definition.name))
       wait(1s)
       heading = tab.bounding_box(css("th span", text: definition.name))
@@ -328,7 +329,7 @@ test "every table holds its headings, and its pinned column covers what scrolls 
   set_time_limit(3m)
   play(() => {
     longest = Definition { name: "Complaints by phone or in writing for each hundred new stays" }
-    league = league_on(suggestions + [longest])
+    league = league_on(suggestions.all + [longest])
     league.enter_counts(league.ann, 2401, 3000)
     league.close()
     league.open(january)

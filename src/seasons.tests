@@ -1,6 +1,6 @@
 import test_tabs { css }
 import server/scenarios
-import ../share/measure { guest_rating, occupancy }
+import ../share/suggestions { guest_rating, typed_occupancy }
 import ./account { as_director }
 import ./hotels
 import ./main { play }
@@ -40,7 +40,7 @@ test "hotels that share a place are listed by name, whichever was added first"
     with scenarios, test_tabs {
   play(() => {
     director = as_director()
-    _ = director.send(Server.measures.add(occupancy))
+    _ = director.send(Server.measures.add(typed_occupancy))
     cy = new_manager(director, "cy", "Castle")
     (ann, bo) = (new_manager(director, "ann", "Abbey"), new_manager(director, "bo", "Bridge"))
     league = League { director, ann, bo, cy }

@@ -2,14 +2,14 @@
 // would notice if a rule were weakened or removed.
 import calls
 import server/backend
-import ../share/measure { counted_occupancy, occupancy }
+import ../share/suggestions { occupancy, typed_complaints, typed_occupancy }
 import ./access
 import ./reports
 import ./scenes { due, february, march }
 
 // February is open. Ann manages Abbey and has sent its figures, and Bo manages Bridge.
 fn sample_state() -> State {
-  var sample = State { measures: [Measure { id: "full", definition: occupancy }] }
+  var sample = State { measures: [Measure { id: "full", definition: typed_occupancy }] }
   for id in ["abbey", "bridge"] { sample.hotels.insert(id, Hotel { name: id, town: "Leeds" }) }
   sample.open = OpenMonth { month: february, due }
   sample.postings.insert("ann", "abbey")
@@ -171,9 +171,9 @@ test "a figure stays approved only while its measure means the same" {
   var approved = sample_state()
   put_report(edit approved, 80, "ann", status: :approved)
   redefined = each(
-    Definition { ..occupancy, name: "Empty rooms" },
-    Definition { ..occupancy, unit: "rooms" },
-    Definition { ..occupancy, better: :lower },
+    Definition { ..typed_occupancy, name: "Empty rooms" },
+    Definition { ..typed_occupancy, unit: "rooms" },
+    Definition { ..typed_occupancy, better: :lower },
   )
   expect not is_allowed_from(approved, "dee", db => { db.measures[0].definition = redefined })
   expect is_allowed_from(approved, "dee", db => {
@@ -181,7 +181,7 @@ test "a figure stays approved only while its measure means the same" {
     put_report(edit db, 80, "ann")
   })
 
-  wider = Definition { ..occupancy, precision: :hundredths, lowest: -1, highest: 200 }
+  wider = Definition { ..typed_occupancy, precision: :hundredths, lowest: -1, highest: 200 }
   expect is_allowed_from(approved, "dee", db => { db.measures[0].definition = wider })
 }
 
@@ -280,7 +280,7 @@ test "closing publishes each competing hotel once, and nothing else" {
   expect not may_close_with(before, it => { it.entrants[0].town = "The lift broke" })
   expect not may_close_with(before, it => { it.entrants[0].figures["removed"] = 80 })
   expect not may_close_with(before, it => { it.entrants[1].figures["full"] = 80 })
-  expect not may_close_with(before, it => { it.measures[0].definition = measure.complaints })
+  expect not may_close_with(before, it => { it.measures[0].definition = typed_complaints })
 
   castle = standings.Entrant { id: "castle", name: "castle", town: "Leeds", figures: Map() }
   before.hotels.put("castle", Hotel { name: "castle", town: "Leeds" })
@@ -309,14 +309,14 @@ test "a closed month's figures fit their measures" {
 
 test "a closed month lists no measure twice" {
   var before = ready_to_close()
-  before.measures.push(Measure { id: "full", definition: measure.complaints })
+  before.measures.push(Measure { id: "full", definition: typed_complaints })
   expect not is_allowed_from(before, "dee", db => close(edit db, february, none))
 }
 
 // Occupancy is worked out, and Abbey's 80 is 2,400 of 3,000.
 fn counted_state(status: Status = :waiting) -> State {
   var sample = sample_state()
-  sample.measures[0].definition = counted_occupancy
+  sample.measures[0].definition = occupancy
   edit_report(edit sample, it => {
     it.counts["full"] = Counts { top: 2400, bottom: 3000 }
     it.status = status
@@ -341,16 +341,16 @@ test "a worked-out figure is just what its counts give" {
 test "no edit to a measure parts a figure from its counts" {
   var before = counted_state()
   recount(edit before, 2401)
-  var scaled = copy counted_occupancy
+  var scaled = copy occupancy
   scaled.ratio = scaled.ratio.map(it => measure.Ratio { ..it, multiplier: :one })
   edited = each(
-    occupancy,
+    typed_occupancy,
     scaled,
-    Definition { ..counted_occupancy, precision: :hundredths },
-    Definition { ..counted_occupancy, highest: 80 },
+    Definition { ..occupancy, precision: :hundredths },
+    Definition { ..occupancy, highest: 80 },
   )
   expect not is_allowed_from(before, "dee", db => { db.measures[0].definition = edited })
-  expect not is_allowed("dee", db => { db.measures[0].definition = counted_occupancy })
+  expect not is_allowed("dee", db => { db.measures[0].definition = occupancy })
   expect is_allowed_from(before, "dee", db => { db.measures[0].definition.highest = 80.1 })
 }
 

@@ -1,7 +1,8 @@
 import calls { Edit, Seen }
 import test_tabs { css }
 import server/scenarios { anonymous, becomes_true }
-import ../share/measure { Definition, complaints, counted_occupancy, occupancy, suggestions }
+import ../share/measure { Definition }
+import ../share/suggestions { occupancy, room_turnaround, typed_complaints, typed_occupancy }
 import ./hotels { Details }
 import ./main { play }
 import ./measures
@@ -36,7 +37,7 @@ test "the table shows each figure, its points, and the totals" with scenarios, t
 test "a heading sorts the best first even if lower is better, and the average stays last"
     with scenarios, test_tabs {
   play(() => {
-    league = league_on(suggestions.filter(it => it.name == "Room turnaround"))
+    league = league_on([room_turnaround])
     league.enter(league.ann, [30])
     league.enter(league.cy, [25])
     league.close()
@@ -73,12 +74,12 @@ test "a closed month outlasts changes to the measures and the hotels" with scena
     director = league.director
     before = director.send(Server.tables.of_month(february))
     ids = director.send(Server.measures.list()).map(it => it.id)
-    _ = director.send(Server.measures.update(ids[0], Edit.of(occupancy, Definition {
-      ..occupancy,
+    _ = director.send(Server.measures.update(ids[0], Edit.of(typed_occupancy, Definition {
+      ..typed_occupancy,
       better: :lower,
     })))
 
-    director.send(Server.measures.remove(ids[2], Seen.of(complaints)))
+    director.send(Server.measures.remove(ids[2], Seen.of(typed_complaints)))
     abbey = Details { name: "Abbey", town: "Leeds" }
     _ = director.send(Server.hotels.update(league.ann.hotel_id, Edit.of(abbey, Details {
       ..abbey,
@@ -97,7 +98,7 @@ test "a closed month's table and advice outlast a switch to counts" with scenari
       (Server.tables.of_month(february), Server.scorecards.of_hotel(league.ann.hotel_id, february))
     before = (league.director.send(table), league.director.send(card))
     league.open(march)
-    league.redefine(counted_occupancy)
+    league.redefine(occupancy)
     league.enter_counts(league.ann, 2401, 3000)
     expect (league.director.send(table), league.director.send(card)) == before
     expect before.1?.contest.entrants.all(it => it.counts.is_empty()) == true

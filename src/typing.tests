@@ -2,9 +2,8 @@
 import calls { Edit, Seen }
 import test_tabs { BrowserTab, css }
 import server/scenarios { wait }
-import ../share/measure {
-  Amount, Definition, Measure, Ratio, complaints, counted_occupancy, guest_rating, occupancy,
-}
+import ../share/measure { Amount, Definition, Measure, Ratio }
+import ../share/suggestions { guest_rating, occupancy, typed_complaints, typed_occupancy }
 import ./main { play }
 import ./measures
 import ./scenes { League, league_on }
@@ -50,7 +49,7 @@ test "pounds aren't sent as euros at the first press, however their manager come
 
 test "after a reload, counts are refused once for a new formula or direction, and not for a range" {
   play(() => {
-    shown = Definition { ..counted_occupancy, highest: 1000 }
+    shown = Definition { ..occupancy, highest: 1000 }
     per_thousand = shown.ratio.map(it => Ratio { ..it, multiplier: :thousand })
     league = league_on([shown])
     tab = league.ann.client.open_tab("/figures")
@@ -86,7 +85,7 @@ test "a change that arrives on the open form is refused once, with a reload befo
 
 test "after a measure is moved and the page reloaded, each figure stays with its own measure" {
   play(() => {
-    league = league_on([occupancy, guest_rating])
+    league = league_on([typed_occupancy, guest_rating])
     tab = league.ann.client.open_tab("/figures")
     tab.type("Occupancy", "9")
     tab.type("Guest rating", "8")
@@ -191,7 +190,7 @@ fn choose(tab: BrowserTab, choice: Choice) {
 test "after a measure is removed, the second press sends the rest, whichever choice was made" {
   play(() => {
     removed = each(guest_rating, Definition { ..guest_rating, ratio: per_room })
-    league = league_on([occupancy, removed, complaints])
+    league = league_on([typed_occupancy, removed, typed_complaints])
     tab = league.ann.client.open_tab("/figures")
     tab.type("Occupancy", "81")
     if removed.ratio is none {
@@ -212,7 +211,7 @@ test "after a measure is removed, the second press sends the rest, whichever cho
 
 test "a measure that's removed before any typing costs no press" {
   play(() => {
-    league = league_on([occupancy, guest_rating])
+    league = league_on([typed_occupancy, guest_rating])
     if each(false, true) { league.ann.send([70, 7]) }
     tab = league.ann.client.open_tab("/figures")
     league.director.send(
@@ -226,7 +225,7 @@ test "a measure that's removed before any typing costs no press" {
 
 test "a measure that's removed while its manager is away is refused once too" {
   play(() => {
-    league = league_on([occupancy, guest_rating])
+    league = league_on([typed_occupancy, guest_rating])
     tab = league.ann.client.open_tab("/figures")
     tab.type("Occupancy", "81")
     tab.type("Guest rating", "7")
@@ -245,7 +244,7 @@ test "a measure that's removed while its manager is away is refused once too" {
 
 test "a figure for a measure that was added after typing began is sent or cleared, as chosen" {
   play(() => {
-    league = league_on([occupancy])
+    league = league_on([typed_occupancy])
     tab = league.ann.client.open_tab("/figures")
     tab.type("Occupancy", "81")
     _ = league.director.send(Server.measures.add(guest_rating))

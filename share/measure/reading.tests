@@ -1,5 +1,7 @@
-expect occupancy.read(" 78.5 % ") == 78.5 and complaints.read("2") == 2
-expect ["%", "full", "78,5", "101", "1e99"].all(typed => occupancy.read(typed) is none)
+import ../suggestions { typed_complaints, typed_occupancy }
+
+expect typed_occupancy.read(" 78.5 % ") == 78.5 and typed_complaints.read("2") == 2
+expect ["%", "full", "78,5", "101", "1e99"].all(typed => typed_occupancy.read(typed) is none)
 
 test "a unit that looks like part of a number isn't taken out of one" {
   growth = Definition { name: "Growth", unit: "-", lowest: -100 }

@@ -3,7 +3,8 @@ import calls
 import icons { Icon }
 import extra/sortable { Sortable }
 import widgets/dialog
-import ../../share/measure { Measure, suggestions }
+import ../../share/measure { Measure }
+import ../../share/suggestions
 import ../../src/measures
 import ./layout { Shell }
 import ./measure_forms { MeasureEditor, NewMeasure }
@@ -13,7 +14,7 @@ view MeasuresScreen() at "/measures" in Shell {
   live shown =
     with_moves(@saved, Server.measures.move.pending.map(it => (it.args.id, it.args.before_id)))
   live unused =
-    suggestions.filter(it => not @saved.any(chosen => chosen.definition.name == it.name))
+    suggestions.all.filter(it => not @saved.any(chosen => chosen.definition.name == it.name))
   var is_adding = false
   var editing_id: Text? = none
 
