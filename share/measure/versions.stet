@@ -10,14 +10,12 @@ pub fn Definition.formula(self) -> Formula? {
 }
 
 // What a figure stands for. A measure's range only says which figures can be entered, and so does a
-// typed one's precision.
-pub data Meaning { name: Text, unit: Text, better: Direction, ratio: Ratio?, formula: Formula? }
-
-pub Formula is Json
-pub Meaning is Json
+// typed one's precision, which is none here.
+pub data Meaning { name: Text, unit: Text, better: Direction, ratio: Ratio?, precision: Precision? }
 
 pub fn Definition.meaning(self) -> Meaning {
-  Meaning { name: @name, unit: @unit, better: @better, ratio: @ratio, formula: @formula() }
+  precision = @ratio.map(_ => @precision)
+  Meaning { name: @name, unit: @unit, better: @better, ratio: @ratio, precision }
 }
 
 // Whether `later` is a version of this measure that its figures can be shown beside, as last
@@ -30,4 +28,36 @@ pub fn Measure.carries_over_to(self, later: Measure) -> Bool {
 
   // A typed version has no ratio to compare, though one may have been edited in between.
   @ratio_edits == later.ratio_edits
+}
+
+// ## How a Meaning is written
+
+// Replies have this shape, and so does what a tab stores about its unsent typing. With any other,
+// that typing would be taken for another measure's after an upgrade.
+pub data WrittenMeaning {
+  name: Text,
+  unit: Text,
+  better: Direction,
+  ratio: Ratio?,
+  formula: Formula?,
+}
+
+pub Formula is Json
+pub WrittenMeaning is Json
+
+pub Meaning is StandIn {
+  fn stand_in(self) -> WrittenMeaning {
+    formula = match (@ratio, @precision) {
+      (some(ratio), some(precision)) => some(Formula { multiplier: ratio.multiplier, precision })
+      else => none
+    }
+
+    WrittenMeaning { name: @name, unit: @unit, better: @better, ratio: @ratio, formula }
+  }
+
+  fn from_stand_in(take written: WrittenMeaning) -> Meaning? {
+    WrittenMeaning { name, unit, better, ratio, formula } = take written
+    if ratio?.multiplier != formula?.multiplier { return none }
+    Meaning { name, unit, better, ratio, precision: formula?.precision }
+  }
 }
