@@ -9,7 +9,7 @@ import ./main { play }
 import ./measures
 import ./months
 import ./people { Invitation, Job, invited }
-import ./scenes { League, due, february, league_in, league_on, march, new_manager }
+import ./scenes { League, due, february, march, new_manager, open_league }
 import ./reports
 import ./review
 import ./closing
@@ -50,7 +50,7 @@ test "a rival can't tell that a hotel has sent figures, or what they are" with s
 test "a rival learns nothing of a hotel's counts, even once they're approved" with scenarios {
   set_time_limit(5m)
   two_worlds.run(play, worlds => {
-    league = league_on([occupancy, guest_rating, typed_complaints])
+    league = open_league(measures: [occupancy, guest_rating, typed_complaints])
     league.enter_counts(league.ann, 7, 10)
     league.close()
     league.open(march)
@@ -100,7 +100,7 @@ test "closing a month tells a rival nothing of its notes, or of figures that wer
     with scenarios {
   set_time_limit(5m)
   two_worlds.run(play, worlds => {
-    league = league_in(february)
+    league = open_league()
     outsiders = [copy league.bo.client, anonymous()]
     _ = worlds.secretly_either(
       owner: league.ann.client,
@@ -198,7 +198,7 @@ fn play_in_march(scene: fn()) {
 
 // These tests try each id and word of a scene in each route, so its history is kept short.
 fn league_in_march() -> League {
-  league = league_in(february)
+  league = open_league()
   league.enter(league.ann, [80])
   league.close()
   league.open(march)

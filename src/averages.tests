@@ -9,7 +9,7 @@ import ./hotels
 import ./main { play }
 import ./measures
 import ./review
-import ./scenes { League, february, january, league_on, march, new_league }
+import ./scenes { League, february, january, march, new_league, open_league }
 
 const november = YearMonth { year: 2026, month: 11 }
 const december = YearMonth { year: 2026, month: 12 }
@@ -19,7 +19,7 @@ const novembers = "League average: 75.1% (November 2026, 2 hotels)"
 
 // Abbey has 80.0% and Bridge 70.1%. Castle sent nothing, and nobody gave a rating.
 fn closed_november() -> League {
-  league = new_league(definitions: [occupancy, guest_rating])
+  league = new_league(measures: [occupancy, guest_rating])
   league.open(november)
   league.enter_counts(league.ann, 2400, 3000)
   league.enter_counts(league.bo, 701, 1000)
@@ -39,7 +39,7 @@ test "a table's average counts each hotel that has a figure once, and earns noth
 
 test "each month's table has its own averages, with halves going up" with scenarios, test_tabs {
   play(() => {
-    league = new_league(definitions: [profit, guest_rating])
+    league = new_league(measures: [profit, guest_rating])
     league.open(november)
     league.enter(league.ann, [-2])
     league.enter(league.bo, [-3])
@@ -59,7 +59,7 @@ test "each month's table has its own averages, with halves going up" with scenar
 test "however a table is sorted, each average is at the foot of its own measure, on a phone too"
     with scenarios, test_tabs {
   play(() => {
-    league = league_on(suggestions.all)
+    league = open_league(measures: suggestions.all)
     league.enter_counts(league.ann, 2400, 3000, figures: [7])
     league.enter_counts(league.bo, 701, 1000, figures: [9])
     league.enter_counts(league.cy, 9, 10)
@@ -97,7 +97,7 @@ test "the form never shows the open month's average, which would give away a riv
     with scenarios, test_tabs {
   play(() => {
     league = open_december()
-    for manager in [league.ann, league.bo, league.cy] {
+    for manager in league.managers {
       league.enter_counts(manager, 2700, 3000, figures: [8])
       for reader in [league.ann, league.cy] {
         expect reader.client.open_tab("/figures").texts(css(".average")) == [novembers]
@@ -108,7 +108,7 @@ test "the form never shows the open month's average, which would give away a riv
 
 test "a league's first month has no average to show" with scenarios, test_tabs {
   play(() => {
-    league = league_on([occupancy])
+    league = open_league(measures: [occupancy])
     desk = league.director.open_tab("/review")
     expect desk.is_visible("Abbey") and not desk.screen().contains("average")
     tab = league.ann.client.open_tab("/figures")
@@ -133,7 +133,7 @@ test "a measure that's renamed loses last time's average, which stays in its tab
 test "a measure that's removed and added again has no last time, though its table keeps it"
     with scenarios, test_tabs {
   play(() => {
-    league = league_on([typed_occupancy])
+    league = open_league(measures: [typed_occupancy])
     league.enter(league.ann, [80])
     league.enter(league.bo, [70])
     league.close()
@@ -159,7 +159,7 @@ test "a measure that's removed and added again has no last time, though its tabl
 
 test "last time's average comes from no older month, and from no later one" with scenarios {
   play(() => {
-    league = new_league(definitions: [profit, guest_rating])
+    league = new_league(measures: [profit, guest_rating])
     months: List<(YearMonth, List<Figure?>)> = [
       (november, [1, 1]),
       (february, [4, 4]),

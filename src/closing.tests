@@ -4,17 +4,16 @@ import test_tabs { css }
 import server/scenarios
 import ../share/measure { Definition }
 import ../share/suggestions { guest_rating, occupancy, typed_occupancy }
-import ./account { as_director }
 import ./hotels { add_hotel }
 import ./main { play }
 import ./measures
-import ./scenes { League, february, league_in, league_on, march, new_manager }
+import ./scenes { League, february, march, new_league, open_league }
 import ./scorecards
 import ./tables
 
 test "a month closes once something is approved and nothing is waiting" with scenarios, test_tabs {
   play(() => {
-    league = league_in(february)
+    league = open_league()
     expect league.close() fails e and e.message.starts_with("No figures have been approved")
     league.enter(league.ann, [80, none, 2])
     league.bo.send([70, 7, 1])
@@ -42,10 +41,9 @@ test "a month closes once something is approved and nothing is waiting" with sce
 test "a month closes only with two competing hotels, whether or not both reported"
     with scenarios, test_tabs {
   play(() => {
-    director = as_director()
-    _ = director.send(Server.measures.add(typed_occupancy))
-    (ann, bo) = (new_manager(director, "ann", "Abbey"), new_manager(director, "bo", "Bridge"))
-    league = League { director, ann, bo, cy: bo }
+    league = new_league(measures: [typed_occupancy])
+    League { director, ann, bo, cy, .. } = league
+    director.send(Server.hotels.set_retired(cy.hotel_id, true))
     league.open(february)
     league.enter(ann, [80])
     director.send(Server.hotels.set_retired(bo.hotel_id, true))
@@ -66,7 +64,7 @@ test "a month closes only with two competing hotels, whether or not both reporte
 
 test "a director is warned before closing a month that isn't over" with scenarios, test_tabs {
   play(() => {
-    league = league_in(march)
+    league = open_league(month: march)
     league.enter(league.ann, [80, 8, 2])
     desk = league.director.open_tab("/review")
     desk.click("Close March")
@@ -76,7 +74,7 @@ test "a director is warned before closing a month that isn't over" with scenario
 
 test "a month isn't closed from a screen that's out of date" with scenarios {
   play(() => {
-    league = league_in(february)
+    league = open_league()
     league.enter(league.ann, [80, 8, 2])
     late_call = each(league.closing(), Server.closing.cancel(Seen.of(league.desk())))
     league.enter(league.ann, [90, 8, 2])
@@ -86,7 +84,7 @@ test "a month isn't closed from a screen that's out of date" with scenarios {
 
 test "a month isn't closed from a screen that was drawn before the league changed" with scenarios {
   play(() => {
-    league = league_in(february)
+    league = open_league()
     league.enter(league.ann, [80, 8, 2])
     (director, late_call) = (league.director, league.closing())
     reversal = Edit.of(typed_occupancy, Definition { ..typed_occupancy, better: :lower })
@@ -107,7 +105,7 @@ test "a month isn't closed from a screen that was drawn before the league change
 
 test "late calls for a closed month don't land in the next" with scenarios {
   play(() => {
-    league = league_in(february)
+    league = open_league()
     league.enter(league.ann, [80, 8, 2])
     (sending, approving) = (league.bo.sending([70, 7, 1]), league.approving(league.ann))
     league.close()
@@ -121,7 +119,7 @@ test "late calls for a closed month don't land in the next" with scenarios {
 
 test "a canceled month loses its figures, and can be opened again" with scenarios, test_tabs {
   play(() => {
-    league = league_in(february)
+    league = open_league()
     league.ann.send([80, 8, 2])
     desk = league.director.open_tab("/review")
     desk.click("Month options")
@@ -135,7 +133,7 @@ test "a canceled month loses its figures, and can be opened again" with scenario
 test "figures that arrive as the director watches can be approved and closed with no detour"
     with scenarios, test_tabs {
   play(() => {
-    league = league_in(february)
+    league = open_league()
     desk = league.director.open_tab("/review")
     league.ann.send([80, 8, 2])
     expect scenarios.becomes_true(15s, () => desk.is_visible("80.0%"))
@@ -149,7 +147,7 @@ test "figures that arrive as the director watches can be approved and closed wit
 test "approved figures outlast changes to the league, and close under its latest measures"
     with scenarios {
   play(() => {
-    league = league_in(february)
+    league = open_league()
     league.enter(league.ann, [80, 8, 2])
     league.enter(league.bo, [70, 9, 1])
     league.cy.send([99, 10, 0])
@@ -173,7 +171,7 @@ test "approved figures outlast changes to the league, and close under its latest
 test "a measure that's added after an approval is missing, and only the director is warned"
     with scenarios, test_tabs {
   play(() => {
-    league = league_on([typed_occupancy])
+    league = open_league(measures: [typed_occupancy])
     league.enter(league.ann, [80])
     league.enter(league.bo, [70])
     league.enter(league.cy, [60])
@@ -192,7 +190,7 @@ test "a measure that's added after an approval is missing, and only the director
 test "a hotel that's retired when a month closes isn't in it, even with approved figures"
     with scenarios, test_tabs {
   play(() => {
-    league = league_on([typed_occupancy])
+    league = open_league(measures: [typed_occupancy])
     league.enter(league.ann, [80])
     league.enter(league.bo, [70])
     league.enter(league.cy, [90])
@@ -210,7 +208,7 @@ test "a hotel that's retired when a month closes isn't in it, even with approved
 
 test "figures that are sent back after they were approved aren't published" with scenarios {
   play(() => {
-    league = league_in(february)
+    league = open_league()
     league.enter(league.ann, [80, 8, 2])
     league.enter(league.bo, [90, 9, 1])
     early_close = league.closing()
@@ -228,7 +226,7 @@ test "figures that are sent back after they were approved aren't published" with
 
 test "a month closes with just the counts that were approved" with scenarios {
   play(() => {
-    league = league_on([occupancy])
+    league = open_league(measures: [occupancy])
     league.enter_counts(league.ann, 2400, 3000)
     league.enter_counts(league.bo, 1601, 2000)
     league.director.send(Server.review.send_back(league.submission(league.bo), "No"))

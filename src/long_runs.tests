@@ -13,7 +13,7 @@ import ./measures
 import ./people { Job }
 import ./reports { Status }
 import ./review
-import ./scenes { League, Manager, february, league_in, league_on }
+import ./scenes { League, Manager, february, open_league }
 import ./scorecards
 import ./tables
 
@@ -126,10 +126,8 @@ fn altered(saved: Definition, how: Alteration, new_name: Str) -> Definition {
   }
 }
 
-fn managers_of(league: League) -> List<Manager> { [league.ann, league.bo, league.cy] }
-
 fn take_step(league: League, edit rows: List<Row>, step: Step, new_name: Str) {
-  (director, managers, columns) = (league.director, managers_of(league), league.desk().measures)
+  (director, managers, columns) = (league.director, league.managers, league.desk().measures)
   match step {
     :send(hotel, drawn, is_approved) => {
       if rows[hotel].is_retired { return }
@@ -205,7 +203,8 @@ test "whatever happens while a month is open, it closes with just the approved f
 ) with scenarios {
   set_time_limit(5m)
   play(() => {
-    league = league_on([typed_occupancy, guest_rating, each(typed_complaints, complaints)])
+    league =
+      open_league(measures: [typed_occupancy, guest_rating, each(typed_complaints, complaints)])
     var rows = List.filled(3, Row {})
     for i, step in steps {
       take_step(league, edit rows, step, "Measure {i}")
@@ -223,7 +222,7 @@ test "whatever happens while a month is open, it closes with just the approved f
 
     columns = league.desk().measures
     var expected = Map<Text, List<(Figure?, (Int, Int)?)>>()
-    for i, manager in managers_of(league) {
+    for i, manager in league.managers {
       Row { marks, status, is_retired } = rows[i]
       if is_retired { continue }
       if status == :waiting { league.director.send(league.approving(manager)) }
@@ -262,7 +261,7 @@ data Turn { person: Slot, is_abbey: Bool, act: Act }
 
 // Each person is given whichever job their turn needs.
 fn appointed(league: League, person: Slot, job: Job) -> Manager {
-  chosen = managers_of(league)[person]
+  chosen = league.managers[person]
   listed = league.director.send(Server.people.list()).first_where(it => it.id == chosen.id)
   was = listed?.job else panic("nobody leaves")
   _ = league.director.send(Server.people.set_job(chosen.id, Edit.of(was, job)))
@@ -296,7 +295,7 @@ test "an approval is refused just if that director has sent the hotel's report t
 ) with scenarios {
   set_time_limit(5m)
   play(() => {
-    league = league_in(february)
+    league = open_league()
     for turns in months {
       var sent = Set<(Slot, Bool)>()
       for turn in turns { take_turn(league, edit sent, turn) }

@@ -5,7 +5,7 @@ import ../share/suggestions { guest_rating, occupancy, typed_complaints, typed_o
 import ./account { as_director }
 import ./hotels
 import ./main { play }
-import ./scenes { league_on, march }
+import ./scenes { march, open_league }
 
 test "a director takes a suggestion, adds a measure, edits it and removes it"
     with scenarios, test_tabs {
@@ -110,7 +110,7 @@ fn new_formulas() -> List<Definition> {
 
 test "how a figure is worked out can't change while any report has one" with scenarios {
   play(() => {
-    league = league_on([occupancy])
+    league = open_league(measures: [occupancy])
     league.ann.send_counts(2400, 3000)
     match each(0..4) {
       0 => {}
@@ -128,7 +128,7 @@ test "how a figure is worked out can't change while any report has one" with sce
 
 test "a typed figure stops a switch to counts, until it's taken back" with scenarios {
   play(() => {
-    league = league_on([typed_occupancy, guest_rating])
+    league = open_league(measures: [typed_occupancy, guest_rating])
     league.ann.send([80, 8])
     expect league.redefine(occupancy) fails e
       and e.message.starts_with("Abbey has already sent 80.0%, so how it's worked out")
@@ -140,7 +140,7 @@ test "a typed figure stops a switch to counts, until it's taken back" with scena
 
 test "a range can't be narrowed past a figure as it was before rounding" with scenarios {
   play(() => {
-    league = league_on([occupancy])
+    league = open_league(measures: [occupancy])
     league.enter_counts(league.ann, 2401, 3000)
     league.enter_counts(league.bo, 2399, 3000)
     expect league.redefine(Definition { ..occupancy, highest: 80 }) fails e
@@ -154,7 +154,7 @@ test "a range can't be narrowed past a figure as it was before rounding" with sc
 
 test "renaming a count ends the approvals of its figures" with scenarios {
   play(() => {
-    league = league_on([occupancy])
+    league = open_league(measures: [occupancy])
     league.enter_counts(league.ann, 2401, 3000)
     league.redefine(each(occupancy_with(top: "rooms let"), occupancy_with(bottom: "rooms")))
     expect league.ann.report().status == :waiting
@@ -166,7 +166,7 @@ test "renaming a count ends the approvals of its figures" with scenarios {
 test "a form is refused after a new formula or name for a count, but not a new range"
     with scenarios {
   play(() => {
-    league = league_on([occupancy])
+    league = open_league(measures: [occupancy])
     call = league.ann.sending_counts(2401, 3000)
     for definition in new_formulas() + [occupancy_with(top: "let"), occupancy_with(bottom: "all")] {
       league.redefine(definition)
@@ -196,7 +196,7 @@ test "last time's figure outlasts a switch, but not a new multiplier or name for
       ([typed, counted, renamed], false),
     ]
     (versions, is_shown) = histories[each(0..histories.size)]
-    league = league_on(versions[..1])
+    league = open_league(measures: versions[..1])
     if versions[0] == typed {
       league.enter(league.ann, [80])
     } else {

@@ -9,14 +9,14 @@ import ./main { play }
 import ./measures
 import ./people { Job, invited }
 import ./review
-import ./scenes { february, league_in, league_on, league_with_history, march }
+import ./scenes { february, league_with_history, march, open_league }
 import ./tables
 
 with scenarios
 
 test "of a correction and a close at the same moment, exactly one succeeds" {
   play(() => {
-    league = league_in(february)
+    league = open_league()
     league.enter(league.ann, [80, 8, 2])
     (correction, close) = (league.ann.sending([99, 8, 2]), league.closing())
     replies = simulate(only: [], () => tasks.map_index(2, i => {
@@ -40,7 +40,7 @@ test "of a correction and a close at the same moment, exactly one succeeds" {
 
 test "of two directors who decide at once, only one decision stands" {
   play(() => {
-    league = league_in(february)
+    league = open_league()
     league.ann.send([80, 8, 2])
     (deputy, _) = invited("di", job: Job { role: :director })
     seen = league.submission(league.ann)
@@ -59,7 +59,7 @@ test "of two directors who decide at once, only one decision stands" {
 
 test "of counts and a new formula at the same moment, exactly one succeeds" {
   play(() => {
-    league = league_on([occupancy])
+    league = open_league(measures: [occupancy])
     finer = Edit.of(occupancy, Definition { ..occupancy, precision: :hundredths })
     (sending, editing) = (
       league.ann.sending_counts(1601, 2000),
@@ -78,7 +78,7 @@ test "of counts and a new formula at the same moment, exactly one succeeds" {
 test "a month closes once, even if the server crashes or its disk fails" {
   set_time_limit(3m)
   play(() => {
-    league = league_in(february)
+    league = open_league()
     league.enter(league.ann, [80, 8, 2])
     close = league.closing()
     same_call = league.director.with_header("idempotency-key", "close-february")
@@ -103,7 +103,7 @@ test "a restart keeps the tables and the open month" {
 
 test "figures arrive, with no error, whatever the network does" with test_tabs {
   play(() => {
-    ann = league_in(february).ann
+    ann = open_league().ann
     tab = ann.client.open_tab("/figures")
     tab.type("Occupancy", "80")
     tab.set_network(each(:lost_request(1), :lost_reply(1), :repeat(5s)))
@@ -116,7 +116,7 @@ test "figures arrive, with no error, whatever the network does" with test_tabs {
 
 test "two managers of one hotel don't overwrite each other unawares" with test_tabs {
   play(() => {
-    ann = league_in(february).ann
+    ann = open_league().ann
     (deputy, _) = invited("di", job: Job { hotel_id: ann.hotel_id })
     tab = deputy.open_tab("/figures")
     tab.type("Occupancy", "70")
@@ -132,7 +132,7 @@ test "two managers of one hotel don't overwrite each other unawares" with test_t
 test "what a manager has typed stays with its measure when the director changes the list"
     with test_tabs {
   play(() => {
-    league = league_in(february)
+    league = open_league()
     tab = league.ann.client.open_tab("/figures")
     tab.type("Occupancy", "70")
     tab.type("Complaints per 100 stays", "3")
@@ -151,7 +151,7 @@ test "what a manager has typed stays with its measure when the director changes 
 
 test "a manager who opens a director's screen is told so" with test_tabs {
   play(() => {
-    tab = league_in(february).ann.client.open_tab("/")
+    tab = open_league().ann.client.open_tab("/")
     for path in ["review", "measures", "hotels", "people"] {
       tab.visit("/{path}")
       expect tab.texts(css("h1")) == ["You don't have permission to do that."]

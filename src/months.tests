@@ -2,7 +2,7 @@ import test_tabs { css }
 import server/scenarios { wait }
 import ./account { as_director }
 import ./main { play }
-import ./scenes { february, january, league_in, march, new_league }
+import ./scenes { february, march, new_league }
 import ./people
 
 test "a director opens last month, sees its due date pass, and moves it" with scenarios, test_tabs {

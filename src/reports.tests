@@ -5,12 +5,12 @@ import ../share/suggestions { guest_rating, occupancy, typed_occupancy }
 import ./main { play }
 import ./measures
 import ./people { Job, invited }
-import ./scenes { empty_rooms, february, january, league_in, league_on, march, new_league }
+import ./scenes { empty_rooms, february, january, march, new_league, open_league }
 import ./hotels
 
 test "a manager sends figures, with one left blank, and corrects them" with scenarios, test_tabs {
   play(() => {
-    ann = league_in(february).ann
+    ann = open_league().ann
     tab = ann.client.open_tab("/figures")
     expect tab.is_visible("Abbey, February 2027") and tab.is_visible("Not sent")
     tab.type("Occupancy", "78.50%")
@@ -28,7 +28,7 @@ test "a manager sends figures, with one left blank, and corrects them" with scen
 
 test "a figure that can't be right is refused, and what was typed stays" with scenarios, test_tabs {
   play(() => {
-    tab = league_in(february).ann.client.open_tab("/figures")
+    tab = open_league().ann.client.open_tab("/figures")
     tab.click("Send for approval")
     expect tab.is_visible("Enter at least one figure.")
     for typed in ["85", "0.9", "8.25", "good"] {
@@ -51,7 +51,7 @@ const profit = Definition {
 
 test "a figure is accepted as the tables write it" with scenarios, test_tabs {
   play(() => {
-    league = league_in(february)
+    league = open_league()
     id = league.director.send(Server.measures.add(profit))
     tab = league.ann.client.open_tab("/figures")
     cases: [(Str, Figure)] = [
@@ -74,7 +74,7 @@ test "a figure is accepted as the tables write it" with scenarios, test_tabs {
 test "a comma that doesn't separate thousands is refused, with the reason"
     with scenarios, test_tabs {
   play(() => {
-    league = league_in(february)
+    league = open_league()
     _ = league.director.send(Server.measures.add(profit))
     tab = league.ann.client.open_tab("/figures")
     for (mistakes, reason) in [
@@ -102,7 +102,7 @@ test "there's nothing to fill in until a month is open" with scenarios, test_tab
 
 test "nobody but its own manager can send a hotel's figures" with scenarios {
   play(() => {
-    league = league_in(february)
+    league = open_league()
     call = league.ann.sending([80, 8, 2])
     for other in [copy league.bo.client, copy league.director, invited("di").0] {
       expect other.send(call) fails e
@@ -117,7 +117,7 @@ test "nobody but its own manager can send a hotel's figures" with scenarios {
 test "a manager who has been moved can't send the old hotel's figures for the new one"
     with scenarios {
   play(() => {
-    league = league_in(february)
+    league = open_league()
     call = league.ann.sending([80, 8, 2])
     move = Edit.of(Job { hotel_id: league.ann.hotel_id }, Job { hotel_id: league.bo.hotel_id })
     _ = league.director.send(Server.people.set_job(league.ann.id, move))
@@ -128,7 +128,7 @@ test "a manager who has been moved can't send the old hotel's figures for the ne
 
 test "a measure can't be narrowed past a figure that has been sent" with scenarios {
   play(() => {
-    league = league_in(february)
+    league = open_league()
     league.ann.send([80.5, 8, 2])
     id = league.ann.report().measures[0].id
     narrower = each(
@@ -144,7 +144,7 @@ test "a measure can't be narrowed past a figure that has been sent" with scenari
 test "a retired hotel's figure stops a measure being narrowed too, but only past that figure"
     with scenarios {
   play(() => {
-    league = league_in(february)
+    league = open_league()
     league.enter(league.ann, [80.5, 8, 2])
     (director, id) = (league.director, league.desk().measures[0].id)
     director.send(Server.hotels.set_retired(league.ann.hotel_id, true))
@@ -168,7 +168,7 @@ test "figures are accepted after their due date" with scenarios {
 test "a form from before the measures were reordered can't put a figure under the wrong one"
     with scenarios {
   play(() => {
-    league = league_in(february)
+    league = open_league()
     var typed = league.ann.report().sheet
     typed.entries[0].typed = "9"
     league.director.send(Server.measures.move(typed.entries[0].measure_id, none))
@@ -182,7 +182,7 @@ test "a form from before the measures were reordered can't put a figure under th
 test "an 80 that was typed for Occupancy isn't sent as Empty rooms until its manager has looked"
     with scenarios, test_tabs {
   play(() => {
-    league = league_in(february)
+    league = open_league()
     (tab, id) = (league.ann.client.open_tab("/figures"), league.desk().measures[0].id)
     tab.type("Occupancy", "80")
     _ = league.director.send(Server.measures.update(id, Edit.of(typed_occupancy, empty_rooms)))
@@ -202,7 +202,7 @@ test "an 80 that was typed for Occupancy isn't sent as Empty rooms until its man
 
 test "a form is accepted just if each of its measures still means what it showed" with scenarios {
   play(() => {
-    league = league_in(february)
+    league = open_league()
     if each(false, true) { league.ann.send([70, 7, 3]) }
     (call, chosen) = (league.ann.sending([80, 8, 2]), league.desk().measures[each(0..3)])
     shown = chosen.definition
@@ -236,7 +236,7 @@ fn type_counts(tab: test_tabs.BrowserTab, top: Str, bottom: Str) {
 
 test "a manager enters two counts, and sees the figure while typing" with scenarios, test_tabs {
   play(() => {
-    league = league_on([occupancy])
+    league = open_league(measures: [occupancy])
     tab = league.ann.client.open_tab("/figures")
     tab.type(sold, "1,601")
     expect tab.texts(css("output")) == ["—"]
@@ -261,7 +261,7 @@ test "a manager enters two counts, and sees the figure while typing" with scenar
 test "counts that can't be right are refused beside their measure, and the typing stays"
     with scenarios, test_tabs {
   play(() => {
-    ann = league_on([guest_rating, occupancy]).ann
+    ann = open_league(measures: [guest_rating, occupancy]).ann
     tab = ann.client.open_tab("/figures")
     tab.type("Guest rating", "8")
     bad_top = "Enter room nights sold as a whole number from 0 to 1,000,000,000."
@@ -295,7 +295,7 @@ test "counts that can't be right are refused beside their measure, and the typin
 test "a form begun before a switch to counts is refused once, and last time's figure stays"
     with scenarios, test_tabs {
   play(() => {
-    league = league_on([typed_occupancy, guest_rating])
+    league = open_league(measures: [typed_occupancy, guest_rating])
     league.enter(league.ann, [80])
     league.close()
     league.open(march)
@@ -319,7 +319,7 @@ test "a form begun before a switch to counts is refused once, and last time's fi
 
 test "a form begun before any other new formula is refused once too" with scenarios, test_tabs {
   play(() => {
-    league = league_on([occupancy, guest_rating])
+    league = open_league(measures: [occupancy, guest_rating])
     tab = league.ann.client.open_tab("/figures")
     type_counts(tab, "1,601", "2,000")
     tab.type("Guest rating", "8")

@@ -7,14 +7,12 @@ import ./hotels { Details }
 import ./main { play }
 import ./measures
 import ./people { Job, invited }
-import ./scenes {
-  League, Manager, empty_rooms, february, league_in, league_on, league_with_history, march,
-}
+import ./scenes { League, Manager, empty_rooms, league_with_history, march, open_league }
 
 test "a director reads figures, sends them back, and approves the correction"
     with scenarios, test_tabs {
   play(() => {
-    league = league_in(february)
+    league = open_league()
     _ = league.ann.client.send(league.ann.sending([8.1, none, 2], note: "The lift broke"))
     league.cy.send([70, 9, 0])
     (desk, ann) = (league.director.open_tab("/"), league.ann.client.open_tab("/figures"))
@@ -42,7 +40,7 @@ test "a director reads figures, sends them back, and approves the correction"
 test "figures that were sent back can be sent again as they are, which clears the reason"
     with scenarios, test_tabs {
   play(() => {
-    league = league_on([typed_occupancy])
+    league = open_league(measures: [typed_occupancy])
     league.ann.send([80])
     league.director.send(Server.review.send_back(league.submission(league.ann), "Check this"))
     tabs = [league.ann.client.open_tab("/figures"), league.director.open_tab("/review")]
@@ -57,7 +55,7 @@ test "figures that were sent back can be sent again as they are, which clears th
 test "figures that change while an approval is on its way aren't approved"
     with scenarios, test_tabs {
   play(() => {
-    league = league_in(february)
+    league = open_league()
     league.ann.send([80, 8, 2])
     desk = league.director.open_tab("/review")
     desk.set_network(:late_request(2s))
@@ -71,7 +69,7 @@ test "figures that change while an approval is on its way aren't approved"
 test "figures aren't decided on from a screen that was drawn before the league changed"
     with scenarios {
   play(() => {
-    league = league_in(february)
+    league = open_league()
     league.ann.send([80, 8, 2])
     (director, hotel_id, id) = (league.director, league.ann.hotel_id, league.desk().measures[0].id)
     seen = league.submission(league.ann)
@@ -109,7 +107,7 @@ test "figures aren't decided on from a screen that was drawn before the league c
 test "if a measure changes while an approval is on its way, the director looks again"
     with scenarios, test_tabs {
   play(() => {
-    league = league_in(february)
+    league = open_league()
     league.ann.send([80, 8, 2])
     (desk, id) = (league.director.open_tab("/review"), league.desk().measures[0].id)
     desk.set_network(:late_request(2s))
@@ -127,7 +125,7 @@ test "if a measure changes while an approval is on its way, the director looks a
 
 test "an 80 that was approved as Occupancy isn't published as Empty rooms" with scenarios {
   play(() => {
-    league = league_in(february)
+    league = open_league()
     league.enter(league.ann, [80, 8, 2])
     (director, id) = (league.director, league.desk().measures[0].id)
     _ = director.send(Server.measures.update(id, Edit.of(typed_occupancy, empty_rooms)))
@@ -141,7 +139,7 @@ test "an 80 that was approved as Occupancy isn't published as Empty rooms" with 
 test "a new meaning ends just the approvals that have a figure for it, and a new range ends none"
     with scenarios {
   play(() => {
-    league = league_in(february)
+    league = open_league()
     league.enter(league.ann, [80, 8, 2])
     league.enter(league.bo, [none, 7, 1])
     league.cy.send([90, 9, 0])
@@ -162,7 +160,7 @@ test "a new meaning ends just the approvals that have a figure for it, and a new
 
 test "changing a figure takes away its approval, but sending the same ones doesn't" with scenarios {
   play(() => {
-    league = league_in(february)
+    league = open_league()
     league.enter(league.ann, [80, 8, 2])
     league.ann.send([80, 8, 2])
     expect league.ann.report().status == :approved
@@ -173,7 +171,7 @@ test "changing a figure takes away its approval, but sending the same ones doesn
 
 test "a director sees the counts beside each figure" with scenarios, test_tabs {
   play(() => {
-    league = league_on([occupancy])
+    league = open_league(measures: [occupancy])
     league.ann.send_counts(2401, 3000)
     league.bo.send_counts(1601, 2000)
     league.cy.send_counts(2399, 3000)
@@ -184,7 +182,7 @@ test "a director sees the counts beside each figure" with scenarios, test_tabs {
 
 test "a changed count needs approving again, even if the figure is the same" with scenarios {
   play(() => {
-    league = league_on([occupancy])
+    league = open_league(measures: [occupancy])
     league.enter_counts(league.ann, 2400, 3000)
     league.ann.send_counts(2400, 3000)
     expect league.ann.report().status == :approved
@@ -206,7 +204,7 @@ test "a changed count needs approving again, even if the figure is the same" wit
 test "changing only the note takes away an approval, and stops one that's on its way"
     with scenarios {
   play(() => {
-    league = league_in(february)
+    league = open_league()
     league.enter(league.ann, [80, 8, 2])
     _ = league.ann.client.send(league.ann.sending([80, 8, 2], note: "The lift broke"))
     expect league.ann.report().status == :waiting
@@ -219,7 +217,7 @@ test "changing only the note takes away an approval, and stops one that's on its
 
 test "nobody approves their own figures, even after a promotion" with scenarios {
   play(() => {
-    league = league_in(february)
+    league = open_league()
     league.ann.send([80, 8, 2])
     approval = league.approving(league.ann)
     expect league.ann.client.send(approval) fails e and e.kind is :forbidden
@@ -241,7 +239,7 @@ fn promote(league: League, manager: Manager) {
 
 test "whoever sent any version of a report can't approve it, until the next month" with scenarios {
   play(() => {
-    league = league_in(february)
+    league = open_league()
     (ann, bob) = (league.ann, second_manager(league.ann, "bob"))
     ann.send([80])
     if each(false, true) {
@@ -270,7 +268,7 @@ test "whoever sent any version of a report can't approve it, until the next mont
 test "sending approved figures again bars that sender too, who can still send them back"
     with scenarios {
   play(() => {
-    league = league_in(february)
+    league = open_league()
     bob = second_manager(league.ann, "bob")
     league.enter(league.ann, [80])
     bob.send([80])
@@ -318,7 +316,7 @@ fn hotel_names(desk: test_tabs.BrowserTab) -> List<Text> { desk.texts(css("td st
 test "sorted by Status, the rows stay put through a sending and an approval"
     with scenarios, test_tabs {
   play(() => {
-    league = league_in(february)
+    league = open_league()
     league.bo.send([70, 7, 3])
     desk = league.director.open_tab("/review")
     desk.click(css("th button", text: "Status"))
@@ -354,8 +352,8 @@ test "only sorting moves a row, and it goes by the statuses of that moment" (
 ) with scenarios, test_tabs {
   set_time_limit(5m)
   play(() => {
-    league = league_in(february)
-    (desk, managers) = (league.director.open_tab("/review"), [league.ann, league.bo, league.cy])
+    league = open_league()
+    (desk, managers) = (league.director.open_tab("/review"), league.managers)
     desk.click(css("th button", text: "Status"))
     var order = hotel_names(desk), is_descending = false
     var expected: Map<Text, Text> = Map.of(order, it => (it, "Not sent"))

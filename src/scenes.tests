@@ -21,41 +21,48 @@ pub const empty_rooms = Definition { ..typed_occupancy, name: "Empty rooms", bet
 
 pub data Manager { client: TestClient, id: Text, hotel_id: Text }
 
-// Ann manages Abbey, Bo manages Bridge, and Cy manages Castle. The usual measures are occupancy,
-// guest rating and complaints, all typed.
-pub data League { director: TestClient, ann: Manager, bo: Manager, cy: Manager }
+// A hotel to add, and the name of the manager to invite for it.
+pub data Posting { manager: Text, hotel: Text, town: Text = "Leeds" }
 
+// `managers` are in the order that their hotels were added. `ann`, `bo` and `cy` are the first
+// three.
+pub data League {
+  director: TestClient,
+  managers: List<Manager>,
+  ann: Manager,
+  bo: Manager,
+  cy: Manager,
+}
+
+const usual_measures: List<Definition> = [typed_occupancy, guest_rating, typed_complaints]
+
+const usual_postings: List<Posting> = [
+  Posting { manager: "ann", hotel: "Abbey" },
+  Posting { manager: "bo", hotel: "Bridge" },
+  Posting { manager: "cy", hotel: "Castle" },
+]
+
+// No month is open yet.
 pub fn new_league(
-  definitions: [Definition] = [typed_occupancy, guest_rating, typed_complaints],
+  measures: [Definition] = usual_measures,
+  postings: [Posting] = usual_postings,
 ) -> League {
   director = as_director()
-  for definition in definitions { _ = director.send(Server.measures.add(definition)) }
-
-  League {
-    ann: new_manager(director, "ann", "Abbey"),
-    bo: new_manager(director, "bo", "Bridge"),
-    cy: new_manager(director, "cy", "Castle"),
-    director,
-  }
+  for definition in measures { _ = director.send(Server.measures.add(definition)) }
+  managers = postings.map(it => new_manager(director, it.manager, it.hotel, town: it.town))
+  League { director, ann: managers[0], bo: managers[1], cy: managers[2], managers }
 }
 
-pub fn new_manager(director: TestClient, name: Str, hotel: Str) -> Manager {
-  hotel_id = add_hotel(director, hotel)
-  (client, id) = invited(name, job: Job { hotel_id })
-  Manager { client, id, hotel_id }
-}
-
-pub fn league_in(month: YearMonth) -> League {
-  league = new_league()
+pub fn open_league(measures: [Definition] = usual_measures, month: YearMonth = february) -> League {
+  league = new_league(measures: measures)
   league.open(month)
   league
 }
 
-// February is open, with just these measures.
-pub fn league_on(definitions: [Definition]) -> League {
-  league = new_league(definitions: definitions)
-  league.open(february)
-  league
+pub fn new_manager(director: TestClient, name: Str, hotel: Str, town: Str = "Leeds") -> Manager {
+  hotel_id = add_hotel(director, hotel, town: town)
+  (client, id) = invited(name, job: Job { hotel_id })
+  Manager { client, id, hotel_id }
 }
 
 pub fn League.open(self, month: YearMonth) { @director.send(Server.months.open(month, due)) }
@@ -133,7 +140,7 @@ pub fn League.close(self) { @director.send(@closing()) }
 
 // January ends Abbey 9, Bridge 4½ and Castle 4½. February ends Bridge 7½, Abbey 5½ and Castle 5.
 pub fn league_with_history() -> League {
-  league = league_in(january)
+  league = open_league(month: january)
   league.enter(league.ann, [75, 9, 1])
   league.enter(league.bo, [70, 7, 3])
   league.enter(league.cy, [60, 8, 3])

@@ -3,7 +3,7 @@ import server/scenarios
 import ../share/measure { Definition, Ratio }
 import ../share/suggestions { complaints, direct_bookings, guest_rating, occupancy }
 import ./main { play }
-import ./scenes { League, february, league_in, league_on, league_with_history, march, new_manager }
+import ./scenes { League, february, league_with_history, march, new_manager, open_league }
 
 test "a manager starts at their nearest point, and their nearest threat" with scenarios, test_tabs {
   play(() => {
@@ -36,7 +36,7 @@ test "a manager starts at their nearest point, and their nearest threat" with sc
 
 test "a gap between percentages is in percentage points" with scenarios, test_tabs {
   play(() => {
-    league = league_on([direct_bookings])
+    league = open_league(measures: [direct_bookings])
     league.enter(league.ann, [38])
     league.enter(league.bo, [42])
     league.close()
@@ -69,7 +69,7 @@ test "a hotel with a missing figure is told what to report" with scenarios, test
 
 test "any figure passes a rival that sent none either" with scenarios, test_tabs {
   play(() => {
-    league = league_in(february)
+    league = open_league()
     league.enter(league.bo, [70, 7, 3])
     league.close()
     tab = league.ann.client.open_tab("/")
@@ -84,7 +84,7 @@ test "any figure passes a rival that sent none either" with scenarios, test_tabs
 
 test "only the worst figure draws level with a rival that has it" with scenarios, test_tabs {
   play(() => {
-    league = league_in(february)
+    league = open_league()
     league.enter(league.bo, [0, 7, 3])
     league.close()
     expect league.ann.client.open_tab("/").texts(css(".chance p"))[..2]
@@ -130,7 +130,7 @@ test "the sliders replay the month with several changes together" with scenarios
 test "a hotel's approved counts are on its scorecard, also after a restart"
     with scenarios, test_tabs {
   play(() => {
-    league = league_on([occupancy])
+    league = open_league(measures: [occupancy])
     league.enter_counts(league.ann, 2400, 3000)
     league.enter_counts(league.ann, 2401, 3000)
     league.enter_counts(league.bo, 0, 3000)
@@ -149,7 +149,7 @@ test "a hotel's approved counts are on its scorecard, also after a restart"
 }
 
 fn closed_on_occupancy() -> League {
-  league = league_on([occupancy])
+  league = open_league(measures: [occupancy])
   league.enter_counts(league.ann, 2401, 3000)
   league.enter_counts(league.bo, 1601, 2000)
   league.enter_counts(league.cy, 2399, 3000)
@@ -197,7 +197,7 @@ test "a threat says whether the count would have gone up or down" with scenarios
       (occupancy, (2400, 3000), (701, 1000), "room nights sold down 296, from 2,400 to 2,104"),
       (complaints, (11, 1000), (12, 1000), "complaints up 1, from 11 to 12"),
     )
-    league = league_on([definition])
+    league = open_league(measures: [definition])
     league.enter_counts(league.ann, own.0, own.1)
     league.enter_counts(league.bo, rivals.0, rivals.1)
     league.close()
@@ -208,7 +208,7 @@ test "a threat says whether the count would have gone up or down" with scenarios
 
 // With ratings, Abbey's is 8.0 and the others' are 8.7.
 fn closed_on_complaints(has_ratings: Bool = false) -> League {
-  league = league_on([complaints, guest_rating][..if has_ratings { 2 } else { 1 }])
+  league = open_league(measures: [complaints, guest_rating][..if has_ratings { 2 } else { 1 }])
   di = new_manager(league.director, "di", "Dock")
   league.enter_counts(league.ann, 8, 250, figures: if has_ratings { [8] } else { [] })
   for (manager, top) in [(league.bo, 31), (league.cy, 29), (di, 28)] {
@@ -243,7 +243,7 @@ test "the figure that a count gives decides which point is nearest" with scenari
 test "a count that can't pass draws level, and a hotel with no counts is told a figure"
     with scenarios, test_tabs {
   play(() => {
-    league = league_on([complaints])
+    league = open_league(measures: [complaints])
     league.enter_counts(league.ann, 3, 4000)
     league.enter_counts(league.bo, 0, 500)
     league.close()
@@ -257,7 +257,7 @@ test "a count that can't pass draws level, and a hotel with no counts is told a 
 test "hotels that are level on no complaints have nothing to gain, and no lead to defend"
     with scenarios, test_tabs {
   play(() => {
-    league = league_on([complaints])
+    league = open_league(measures: [complaints])
     league.enter_counts(league.ann, 0, 500)
     league.enter_counts(league.bo, 0, 400)
     league.close()
@@ -270,7 +270,7 @@ test "hotels that are level on no complaints have nothing to gain, and no lead t
 test "there's no improvement if the count that it takes couldn't be sent"
     with scenarios, test_tabs {
   play(() => {
-    league = league_on([Definition { ..occupancy, highest: 95 }])
+    league = open_league(measures: [Definition { ..occupancy, highest: 95 }])
     league.enter_counts(league.ann, 9, 10)
     league.enter_counts(league.bo, 93, 100)
     league.close()
@@ -299,7 +299,7 @@ test "a slider moves the top count, and shows it with its figure" with scenarios
 test "a slider stops at the last count that could be sent, and moves a missing figure itself"
     with scenarios, test_tabs {
   play(() => {
-    league = league_on([Definition { ..occupancy, highest: 95 }])
+    league = open_league(measures: [Definition { ..occupancy, highest: 95 }])
     league.enter_counts(league.ann, 9, 10)
     league.enter_counts(league.bo, 95, 100)
     league.close()
@@ -339,7 +339,7 @@ const refund_rate = Definition {
 test "a hotel that sent nothing is advised no less than zero on a worked-out measure"
     with scenarios, test_tabs {
   play(() => {
-    league = league_on([refund_rate])
+    league = open_league(measures: [refund_rate])
     league.enter_counts(league.ann, 0, 500)
     league.enter_counts(league.bo, 0, 400)
     league.close()
@@ -360,7 +360,7 @@ test "a hotel that sent nothing is advised no less than zero on a worked-out mea
 
 test "on a typed measure, advice and its slider do go below zero" with scenarios, test_tabs {
   play(() => {
-    league = league_on([Definition { ..refund_rate, ratio: none }])
+    league = open_league(measures: [Definition { ..refund_rate, ratio: none }])
     league.enter(league.ann, [0])
     league.enter(league.bo, [0])
     league.close()
@@ -380,7 +380,7 @@ test "whatever its range, a worked-out measure's advice and sliders have no minu
   play(() => {
     highest: measure.Figure = each(-1, 0, 100)
     definition = Definition { ..refund_rate, better: each(measure.Direction.all), highest }
-    league = league_on([definition, guest_rating])
+    league = open_league(measures: [definition, guest_rating])
     if highest >= 0 and each(false, true) {
       league.enter_counts(league.ann, 0, 500)
     } else {

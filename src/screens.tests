@@ -6,38 +6,27 @@ import time { YearMonth }
 import server/scenarios { wait }
 import ../share/measure { Definition, Ratio }
 import ../share/suggestions
-import ./account { as_director }
-import ./hotels { add_hotel }
 import ./main { play }
 import ./measures
-import ./people { Job, invited }
 import ./reports
 import ./review
-import ./scenes { League, Manager, february, january, league_in, league_on }
+import ./scenes { League, Manager, Posting, february, january, new_league, open_league }
 
-const region: [(Str, Str, Str)] = [
-  ("Priya", "Quayside Lodge", "Newcastle"),
-  ("Tom", "Airport Express", "Manchester"),
-  ("Marta", "Minster Gate", "York"),
-  ("Olu", "Station Inn", "Leeds"),
-  ("Grace", "Harbour View", "Hull"),
-  ("Dan", "Ring Road Rooms", "Sheffield"),
-  ("Aisha", "Albert Dock Budget", "Liverpool"),
-  ("Ewan", "Castle Street", "Carlisle"),
+const region: List<Posting> = [
+  Posting { manager: "Priya", hotel: "Quayside Lodge", town: "Newcastle" },
+  Posting { manager: "Tom", hotel: "Airport Express", town: "Manchester" },
+  Posting { manager: "Marta", hotel: "Minster Gate", town: "York" },
+  Posting { manager: "Olu", hotel: "Station Inn", town: "Leeds" },
+  Posting { manager: "Grace", hotel: "Harbour View", town: "Hull" },
+  Posting { manager: "Dan", hotel: "Ring Road Rooms", town: "Sheffield" },
+  Posting { manager: "Aisha", hotel: "Albert Dock Budget", town: "Liverpool" },
+  Posting { manager: "Ewan", hotel: "Castle Street", town: "Carlisle" },
 ]
 
 // Eight hotels and five measures. Six months have closed, and February has reports in every state.
 pub fn busy_league() -> League {
-  director = as_director()
-  for definition in suggestions.all { _ = director.send(Server.measures.add(definition)) }
-  managers = region.map(((name, hotel, town)) => {
-    hotel_id = add_hotel(director, hotel, town: town)
-    (client, id) = invited(name, job: Job { hotel_id })
-    Manager { client, id, hotel_id }
-  })
-
-  league = League { director, ann: managers[0], bo: managers[1], cy: managers[2] }
-
+  league = new_league(measures: suggestions.all, postings: region)
+  managers = league.managers
   var rng = random.new(7)
   for month in (YearMonth { year: 2026, month: 8 }).through(january) {
     league.open(month)
@@ -140,7 +129,7 @@ test "the largest counts and their longest names fit on a phone, and work there"
     with scenarios, test_tabs {
   play(() => {
     ratio = Ratio { top: "W".repeat(60), bottom: "M".repeat(60), multiplier: :thousand }
-    league = league_on([
+    league = open_league(measures: [
       Definition { name: "Rate", precision: :hundredths, highest: 1_000_000_000, ratio },
     ])
     league.enter_counts(league.ann, 999_999_990, 1000)
@@ -168,7 +157,7 @@ test "the largest counts and their longest names fit on a phone, and work there"
 }
 
 fn closed_on_five_measures() -> League {
-  league = league_on(suggestions.all)
+  league = open_league(measures: suggestions.all)
   league.enter_counts(league.ann, 2401, 3000, figures: [8])
   league.close()
   league
@@ -177,7 +166,7 @@ fn closed_on_five_measures() -> League {
 test "a director can read all of a long figure, and of a note with a link in it"
     with scenarios, test_tabs {
   play(() => {
-    league = league_in(february)
+    league = open_league()
     for name in ["Gas", "Electricity"] {
       _ = league.director.send(Server.measures.add(Definition {
         name,
@@ -199,24 +188,16 @@ test "a director can read all of a long figure, and of a note with a link in it"
 test "no table cuts off the longest that it can be given" with scenarios, test_tabs {
   set_time_limit(3m)
   play(() => {
-    (director, words) = (as_director(), "W".repeat(500))
-    names = ["A", "B", "C"].map(it => it + "W".repeat(59))
-    for name in names {
-      _ = director.send(Server.measures.add(Definition {
+    (names, words) = (["A", "B", "C"].map(it => it + "W".repeat(59)), "W".repeat(500))
+    league = new_league(
+      measures: names.map(name => Definition {
         name,
         unit: "W".repeat(12),
         precision: :hundredths,
         lowest: -1_000_000_000,
-      }))
-    }
-
-    managers = names.map(name => {
-      hotel_id = add_hotel(director, name, town: name)
-      (client, id) = invited(name, job: Job { hotel_id })
-      Manager { client, id, hotel_id }
-    })
-
-    league = League { director, ann: managers[0], bo: managers[1], cy: managers[2] }
+      }),
+      postings: names.map(name => Posting { manager: name, hotel: name, town: name }),
+    )
     league.open(january)
     league.enter(league.ann, [-1_000_000_000])
     league.close()
@@ -243,8 +224,8 @@ test "no table cuts off the longest that it can be given" with scenarios, test_t
 
 // ## A hotel's name beside its buttons
 
-fn league_on_measures(count: Int) -> League {
-  league_on(List.filled_by(count, i => Definition { name: "Measure {i + 1}" }))
+fn numbered_measures(count: Int) -> List<Definition> {
+  List.filled_by(count, i => Definition { name: "Measure {i + 1}" })
 }
 
 fn is_within(inner: BoundingBox, outer: BoundingBox) -> Bool {
@@ -262,7 +243,7 @@ test "a director who scrolls to Bridge's Approve can still read its name"
     with scenarios, test_tabs {
   play(() => {
     (count, width) = each((7, 1280), (5, 820))
-    league = league_on_measures(count)
+    league = open_league(measures: numbered_measures(count))
     league.bo.send([80])
     desk = league.director.open_tab("/review")
     desk.resize(width, 800)
@@ -277,7 +258,7 @@ test "wherever the review's table is scrolled to, a hotel's name is level with i
     with scenarios, test_tabs {
   set_time_limit(3m)
   play(() => {
-    league = league_on_measures(each(1, 4, 12))
+    league = open_league(measures: numbered_measures(each(1, 4, 12)))
     _ = league.bo.client.send(league.bo.sending([80], note: "A long story. ".repeat(35)))
     desk = league.director.open_tab("/review")
     name = css("td strong", text: "Bridge")
@@ -329,7 +310,7 @@ test "every table holds its headings, and its pinned column covers what scrolls 
   set_time_limit(3m)
   play(() => {
     longest = Definition { name: "Complaints by phone or in writing for each hundred new stays" }
-    league = league_on(suggestions.all + [longest])
+    league = open_league(measures: suggestions.all + [longest])
     league.enter_counts(league.ann, 2401, 3000)
     league.close()
     league.open(january)

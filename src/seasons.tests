@@ -1,13 +1,11 @@
 import test_tabs { css }
 import server/scenarios
 import ../share/suggestions { guest_rating, typed_occupancy }
-import ./account { as_director }
 import ./hotels
 import ./main { play }
 import ./scenes {
-  League, Manager, february, january, league_on, league_with_history, march, new_manager,
+  Posting, february, january, league_with_history, march, new_league, new_manager, open_league,
 }
-import ./measures
 
 test "a season adds up its own year's months, and keeps a retired hotel's points"
     with scenarios, test_tabs {
@@ -39,16 +37,13 @@ test "a season adds up its own year's months, and keeps a retired hotel's points
 test "hotels that share a place are listed by name, whichever was added first"
     with scenarios, test_tabs {
   play(() => {
-    director = as_director()
-    _ = director.send(Server.measures.add(typed_occupancy))
-    cy = new_manager(director, "cy", "Castle")
-    (ann, bo) = (new_manager(director, "ann", "Abbey"), new_manager(director, "bo", "Bridge"))
-    league = League { director, ann, bo, cy }
+    postings = ["Castle", "Abbey", "Bridge"].map(hotel => Posting { manager: hotel, hotel })
+    league = new_league(measures: [typed_occupancy], postings: postings)
     league.open(february)
-    for manager in [cy, ann, bo] { league.enter(manager, [80]) }
+    for manager in league.managers { league.enter(manager, [80]) }
     league.close()
 
-    tab = ann.client.open_tab(each("/table", "/season"))
+    tab = league.managers[1].client.open_tab(each("/table", "/season"))
     expect tab.texts(css(".hotel-name")) == ["Abbey", "Bridge", "Castle"]
     expect tab.texts(css("tbody .place")) == ["=1", "=1", "=1"]
     expect tab.texts(css(".total")) == ["2", "2", "2"]
@@ -58,20 +53,15 @@ test "hotels that share a place are listed by name, whichever was added first"
 test "tied hotels are in alphabetical order, whatever their capitals and accents"
     with scenarios, test_tabs {
   play(() => {
-    director = as_director()
-    _ = director.send(Server.measures.add(guest_rating))
-    var managers = List<Manager>()
-    for i, name in ["Travel Inn", "easyHotel Leeds", "Écluse", "ibis York", "Elm", "Zetland"] {
-      managers.push(new_manager(director, "manager{i}", name))
-    }
-
-    league = League { director, ann: managers[0], bo: managers[1], cy: managers[2] }
+    names = ["Travel Inn", "easyHotel Leeds", "Écluse", "ibis York", "Elm", "Zetland"]
+    postings = List.filled_by(names.size, i => Posting { manager: "manager{i}", hotel: names[i] })
+    league = new_league(measures: [guest_rating], postings: postings)
     league.open(february)
-    for manager in managers { league.enter(manager, [8]) }
+    for manager in league.managers { league.enter(manager, [8]) }
     in_order: List<Text> = [
       "easyHotel Leeds", "Écluse", "Elm", "ibis York", "Travel Inn", "Zetland",
     ]
-    tab = director.open_tab("/review")
+    tab = league.director.open_tab("/review")
     tab.click("Provisional table")
     expect tab.texts(css(".hotel-name")) == in_order
 
@@ -90,12 +80,12 @@ test "tied hotels are in alphabetical order, whatever their capitals and accents
 test "advice, the warning on closing and the choice of a hotel are alphabetical too"
     with scenarios, test_tabs {
   play(() => {
-    league = league_on([guest_rating])
+    league = open_league(measures: [guest_rating])
     (travel, easy) = (
       new_manager(league.director, "di", "Travel Inn"),
       new_manager(league.director, "ed", "easyHotel"),
     )
-    for manager in [league.ann, league.bo, league.cy] { league.enter(manager, [9]) }
+    for manager in league.managers { league.enter(manager, [9]) }
     desk = league.director.open_tab("/review")
     desk.click("Close February")
     expect desk.has_text(css("dialog"), "easyHotel and Travel Inn will rank last")

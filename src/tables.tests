@@ -8,7 +8,7 @@ import ./main { play }
 import ./measures
 import ./people { invited }
 import ./review
-import ./scenes { february, league_in, league_on, league_with_history, march }
+import ./scenes { february, league_with_history, march, open_league }
 import ./seasons
 import ./scorecards
 
@@ -37,7 +37,7 @@ test "the table shows each figure, its points, and the totals" with scenarios, t
 test "a heading sorts the best first even if lower is better, and the average stays last"
     with scenarios, test_tabs {
   play(() => {
-    league = league_on([room_turnaround])
+    league = open_league(measures: [room_turnaround])
     league.enter(league.ann, [30])
     league.enter(league.cy, [25])
     league.close()
@@ -53,7 +53,7 @@ test "a heading sorts the best first even if lower is better, and the average st
 test "the table appears when the month closes, without figures that were sent back"
     with scenarios, test_tabs {
   play(() => {
-    league = league_in(february)
+    league = open_league()
     league.enter(league.bo, [71.3, 7, 1])
     league.cy.send([93.7, 9, 0])
     league.director.send(Server.review.send_back(league.submission(league.cy), "Too good"))

@@ -6,7 +6,7 @@ import ../share/measure { Amount, Definition, Measure, Ratio }
 import ../share/suggestions { guest_rating, occupancy, typed_complaints, typed_occupancy }
 import ./main { play }
 import ./measures
-import ./scenes { League, league_on }
+import ./scenes { League, open_league }
 
 with scenarios, test_tabs
 
@@ -27,7 +27,7 @@ type Return = back | link | reload | two_reloads
 
 test "pounds aren't sent as euros at the first press, however their manager comes back" {
   play(() => {
-    league = league_on([pounds])
+    league = open_league(measures: [pounds])
     (tab, way) = (league.ann.client.open_tab("/figures"), each(Return.all))
     tab.type("Revenue", "5200")
     if way is :back | :link { tab.click("Table") }
@@ -51,7 +51,7 @@ test "after a reload, counts are refused once for a new formula or direction, an
   play(() => {
     shown = Definition { ..occupancy, highest: 1000 }
     per_thousand = shown.ratio.map(it => Ratio { ..it, multiplier: :thousand })
-    league = league_on([shown])
+    league = open_league(measures: [shown])
     tab = league.ann.client.open_tab("/figures")
     tab.type("Occupancy: room nights sold", "2,400")
     tab.type("Occupancy: room nights available", "3,000")
@@ -71,7 +71,7 @@ test "after a reload, counts are refused once for a new formula or direction, an
 
 test "a change that arrives on the open form is refused once, with a reload before or after" {
   play(() => {
-    league = league_on([pounds])
+    league = open_league(measures: [pounds])
     tab = league.ann.client.open_tab("/figures")
     tab.type("Revenue", "5200")
     league.redefine(euros)
@@ -85,7 +85,7 @@ test "a change that arrives on the open form is refused once, with a reload befo
 
 test "after a measure is moved and the page reloaded, each figure stays with its own measure" {
   play(() => {
-    league = league_on([typed_occupancy, guest_rating])
+    league = open_league(measures: [typed_occupancy, guest_rating])
     tab = league.ann.client.open_tab("/figures")
     tab.type("Occupancy", "9")
     tab.type("Guest rating", "8")
@@ -99,7 +99,7 @@ test "after a measure is moved and the page reloaded, each figure stays with its
 
 test "a double press doesn't skip the refusal" {
   play(() => {
-    league = league_on([pounds])
+    league = open_league(measures: [pounds])
     tab = league.ann.client.open_tab("/figures")
     tab.type("Revenue", "5200")
     league.redefine(euros)
@@ -114,7 +114,7 @@ test "a double press doesn't skip the refusal" {
 
 test "a note that's too long doesn't use up the warning about the measures" {
   play(() => {
-    league = league_on([pounds])
+    league = open_league(measures: [pounds])
     (tab, note) = (league.ann.client.open_tab("/figures"), "Note to your director (optional)")
     tab.type("Revenue", "5200")
     league.redefine(euros)
@@ -129,7 +129,7 @@ test "a note that's too long doesn't use up the warning about the measures" {
 
 test "a device that has filled up is refused only once too" {
   play(() => {
-    league = league_on([pounds])
+    league = open_league(measures: [pounds])
     tab = league.ann.client.open_tab("/figures")
     tab.type("Revenue", "5200")
     league.redefine(euros)
@@ -142,7 +142,7 @@ test "a device that has filled up is refused only once too" {
 
 test "each tab answers for its own typing" {
   play(() => {
-    league = league_on([pounds, guest_rating])
+    league = open_league(measures: [pounds, guest_rating])
     first = league.ann.client.open_tab("/figures")
     first.type("Revenue", "5200")
     league.redefine(euros)
@@ -157,7 +157,7 @@ test "each tab answers for its own typing" {
 
 test "a closed tab's typing is only quoted if its measure has changed, even back to what it was" {
   play(() => {
-    league = league_on([pounds])
+    league = open_league(measures: [pounds])
     tab = league.ann.client.open_tab("/figures")
     (typed_in, reopened_in) = each((pounds, pounds), (pounds, euros), (euros, pounds))
     league.redefine(typed_in)
@@ -190,7 +190,7 @@ fn choose(tab: BrowserTab, choice: Choice) {
 test "after a measure is removed, the second press sends the rest, whichever choice was made" {
   play(() => {
     removed = each(guest_rating, Definition { ..guest_rating, ratio: per_room })
-    league = league_on([typed_occupancy, removed, typed_complaints])
+    league = open_league(measures: [typed_occupancy, removed, typed_complaints])
     tab = league.ann.client.open_tab("/figures")
     tab.type("Occupancy", "81")
     if removed.ratio is none {
@@ -211,7 +211,7 @@ test "after a measure is removed, the second press sends the rest, whichever cho
 
 test "a measure that's removed before any typing costs no press" {
   play(() => {
-    league = league_on([typed_occupancy, guest_rating])
+    league = open_league(measures: [typed_occupancy, guest_rating])
     if each(false, true) { league.ann.send([70, 7]) }
     tab = league.ann.client.open_tab("/figures")
     league.director.send(
@@ -225,7 +225,7 @@ test "a measure that's removed before any typing costs no press" {
 
 test "a measure that's removed while its manager is away is refused once too" {
   play(() => {
-    league = league_on([typed_occupancy, guest_rating])
+    league = open_league(measures: [typed_occupancy, guest_rating])
     tab = league.ann.client.open_tab("/figures")
     tab.type("Occupancy", "81")
     tab.type("Guest rating", "7")
@@ -244,7 +244,7 @@ test "a measure that's removed while its manager is away is refused once too" {
 
 test "a figure for a measure that was added after typing began is sent or cleared, as chosen" {
   play(() => {
-    league = league_on([typed_occupancy])
+    league = open_league(measures: [typed_occupancy])
     tab = league.ann.client.open_tab("/figures")
     tab.type("Occupancy", "81")
     _ = league.director.send(Server.measures.add(guest_rating))
@@ -315,7 +315,7 @@ fn press(league: League, tab: BrowserTab, edit model: Model) {
 test "a figure whose measure has changed is refused once, and then it's sent" (visits: [Visit; 5]) {
   set_time_limit(5m)
   play(() => {
-    league = league_on([pounds])
+    league = open_league(measures: [pounds])
     var tab = league.ann.client.open_tab("/figures"), model = Model {}
     for i, visit in visits {
       if visit.types {
@@ -379,7 +379,7 @@ test "whatever happened to the measures, one of two presses sends what the form 
   set_time_limit(5m)
   play(() => {
     counted = Definition { ..pounds, name: "Yield", ratio: per_room }
-    league = league_on([pounds, counted, Definition { ..pounds, name: "Costs" }])
+    league = open_league(measures: [pounds, counted, Definition { ..pounds, name: "Costs" }])
     (director, tab) = (league.director, league.ann.client.open_tab("/figures"))
     for field in ["Revenue", "Yield: takings", "Yield: rooms", "Costs"] { tab.type(field, "1") }
     var has_typed_for_new = false
