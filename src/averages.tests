@@ -1,5 +1,4 @@
 // The league's averages, in each place that shows them.
-import calls { Seen }
 import test_tabs { css }
 import time { YearMonth }
 import server/scenarios { becomes_true }
@@ -142,9 +141,7 @@ test "a measure that's removed and added again has no last time, though its tabl
     expect tab.texts(notes)
       == ["Last time: 80.0%", "League average: 75.0% (February 2027, 2 hotels)"]
 
-    league.director.send(
-      Server.measures.remove(league.desk().measures[0].id, Seen.of(typed_occupancy))
-    )
+    league.remove_measure(0)
     _ = league.director.send(Server.measures.add(typed_occupancy))
     tab.reload()
     desk = league.director.open_tab("/review")

@@ -1,4 +1,3 @@
-import calls { Edit }
 import tasks
 import test_tabs { css }
 import server/scenarios
@@ -87,10 +86,9 @@ test "a month isn't closed from a screen that was drawn before the league change
     league = open_league()
     league.enter(league.ann, [80, 8, 2])
     (director, late_call) = (league.director, league.closing())
-    reversal = Edit.of(typed_occupancy, Definition { ..typed_occupancy, better: :lower })
     change = each(0..3)
     match change {
-      0 => _ = director.send(Server.measures.update(league.desk().measures[0].id, reversal))
+      0 => league.redefine(Definition { ..typed_occupancy, better: :lower })
       1 => _ = add_hotel(director, "Dale")
       else => director.send(Server.hotels.set_retired(league.bo.hotel_id, true))
     }
@@ -151,8 +149,8 @@ test "approved figures outlast changes to the league, and close under its latest
     league.enter(league.ann, [80, 8, 2])
     league.enter(league.bo, [70, 9, 1])
     league.cy.send([99, 10, 0])
-    (director, ids) = (league.director, league.desk().measures.map(it => it.id))
-    director.send(Server.measures.remove(ids[1], Seen.of(guest_rating)))
+    director = league.director
+    league.remove_measure(1)
     _ = director.send(Server.measures.add(guest_rating))
     director.send(Server.hotels.set_retired(league.cy.hotel_id, true))
     for is_retired in [true, false] {

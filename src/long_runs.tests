@@ -13,7 +13,7 @@ import ./measures
 import ./people { Job }
 import ./reports { Status }
 import ./review
-import ./scenes { League, Manager, february, open_league }
+import ./scenes { Answer, League, Manager, february, open_league }
 import ./scorecards
 import ./tables
 
@@ -63,6 +63,11 @@ fn counts_for(mark: Mark, definition: Definition) -> (Int, Int)? {
   (mark.top, mark.per * (try definition.ratio).multiplier.factor)
 }
 
+fn answer_for(mark: Mark, definition: Definition) -> Answer {
+  (top, bottom) = counts_for(mark, definition) else return :typed(mark.figure)
+  :counted(top, bottom)
+}
+
 fn published(mark: Mark, definition: Definition) -> (Figure?, (Int, Int)?) {
   is_rounded_up = mark is :fraction and definition.precision is :whole
   (if is_rounded_up { some(3) } else { mark.figure }, counts_for(mark, definition))
@@ -80,22 +85,6 @@ fn expect_averages(averages: Averages, rows: [Row], columns: [Measure]) {
     expect (average?.hotel_count else 0) == figures.size
     expect average?.figure.units == if figures.is_empty() { none } else { nearest }
   }
-}
-
-fn send_marks(manager: Manager, marks: [Mark]) {
-  report = manager.report()
-  var sheet = copy report.sheet
-  for i, mark in marks {
-    edit entry = sheet.entries[i]
-    (entry.typed, entry.top, entry.bottom) = match counts_for(mark, report.measures[i].definition) {
-      some((top, bottom)) => ("", "{top}", "{bottom}")
-      none => (reports.as_typed(mark.figure), "", "")
-    }
-  }
-
-  _ = manager.client.send(
-    Server.reports.send(report.hotel_id, report.month, Edit.of(report.sheet, sheet))
-  )
 }
 
 fn altered(saved: Definition, how: Alteration, new_name: Str) -> Definition {
@@ -132,14 +121,15 @@ fn take_step(league: League, edit rows: List<Row>, step: Step, new_name: Str) {
     :send(hotel, drawn, is_approved) => {
       if rows[hotel].is_retired { return }
       marks = List.filled_by(3, i => as_sent(drawn[i], columns[i].definition))
+      answers = List.filled_by(3, i => answer_for(marks[i], columns[i].definition))
       is_valid = marks.any(it => it is not :blank)
         and [0, 1, 2].all(i => fits(marks[i], columns[i].definition))
       if not is_valid {
-        expect send_marks(managers[hotel], marks) fails e and e.kind is :invalid
+        expect managers[hotel].answer(answers) fails e and e.kind is :invalid
         return
       }
 
-      send_marks(managers[hotel], marks)
+      managers[hotel].answer(answers)
       if rows[hotel].status != :approved or rows[hotel].marks != marks {
         rows[hotel] = Row { marks, status: :waiting }
       }
@@ -159,19 +149,18 @@ fn take_step(league: League, edit rows: List<Row>, step: Step, new_name: Str) {
       director.send(Server.hotels.set_retired(managers[hotel].hotel_id, rows[hotel].is_retired))
     }
     :alter(column, how) => {
-      (id, saved) = (columns[column].id, columns[column].definition)
+      saved = columns[column].definition
       definition = altered(saved, how, new_name)
-      call = Server.measures.update(id, Edit.of(saved, definition))
       is_counted = saved.ratio is not none
       is_reworked = how is :switch
         or (is_counted and (how is :rescale or definition.precision != saved.precision))
       if (is_reworked and rows.any(it => it.marks[column] is not :blank))
           or not rows.all(it => fits(it.marks[column], definition)) {
-        expect director.send(call) fails e and e.kind is :invalid
+        expect league.redefine(definition, at: column) fails e and e.kind is :invalid
         return
       }
 
-      _ = director.send(call)
+      league.redefine(definition, at: column)
       for edit row in rows {
         if (how is :rename | :reverse or (how is :rename_count and is_counted))
             and row.status == :approved
@@ -188,7 +177,7 @@ fn take_step(league: League, edit rows: List<Row>, step: Step, new_name: Str) {
       }
     }
     :replace(column) => {
-      director.send(Server.measures.remove(columns[column].id, Seen.of(columns[column].definition)))
+      league.remove_measure(column)
       _ = director.send(Server.measures.add(columns[column].definition))
       for edit row in rows {
         _ = row.marks.remove(column)

@@ -167,7 +167,7 @@ test "a form is refused after a new formula or name for a count, but not a new r
     with scenarios {
   play(() => {
     league = open_league(measures: [occupancy])
-    call = league.ann.sending_counts(2401, 3000)
+    call = league.ann.answering([:counted(2401, 3000)])
     for definition in new_formulas() + [occupancy_with(top: "let"), occupancy_with(bottom: "all")] {
       league.redefine(definition)
       expect league.ann.client.send(call) fails e and e.code == "changed_elsewhere"

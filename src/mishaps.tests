@@ -1,10 +1,9 @@
 // Several people at once, a poor network, and a server that stops.
-import calls { Edit, Seen }
 import tasks
 import test_tabs { css }
 import server/scenarios { becomes_true, kill, start, wait }
 import ../share/measure { Definition }
-import ../share/suggestions { guest_rating, occupancy }
+import ../share/suggestions { occupancy }
 import ./main { play }
 import ./measures
 import ./people { Job, invited }
@@ -60,11 +59,8 @@ test "of two directors who decide at once, only one decision stands" {
 test "of counts and a new formula at the same moment, exactly one succeeds" {
   play(() => {
     league = open_league(measures: [occupancy])
-    finer = Edit.of(occupancy, Definition { ..occupancy, precision: :hundredths })
-    (sending, editing) = (
-      league.ann.sending_counts(1601, 2000),
-      Server.measures.update(league.desk().measures[0].id, finer),
-    )
+    sending = league.ann.answering([:counted(1601, 2000)])
+    editing = league.redefining(Definition { ..occupancy, precision: :hundredths })
     replies = simulate(only: [], () => tasks.map_index(2, i => {
       if i == 0 { league.ann.client.post_call(sending) } else { league.director.post_call(editing) }
     }))
@@ -137,7 +133,7 @@ test "what a manager has typed stays with its measure when the director changes 
     tab.type("Occupancy", "70")
     tab.type("Complaints per 100 stays", "3")
     ids = league.desk().measures.map(it => it.id)
-    league.director.send(Server.measures.remove(ids[1], Seen.of(guest_rating)))
+    league.remove_measure(1)
     league.director.send(Server.measures.move(ids[0], none))
     _ = league.director.send(Server.measures.add(Definition { name: "Energy" }))
     expect becomes_true(15s, () => tab.has_text(css("form"), "Energy"))

@@ -130,14 +130,12 @@ test "a measure can't be narrowed past a figure that has been sent" with scenari
   play(() => {
     league = open_league()
     league.ann.send([80.5, 8, 2])
-    id = league.ann.report().measures[0].id
     narrower = each(
       Definition { ..typed_occupancy, highest: 80 },
       Definition { ..typed_occupancy, precision: :whole },
     )
-    expect league.director.send(
-      Server.measures.update(id, Edit.of(typed_occupancy, narrower))
-    ) fails e and e.message.starts_with("Abbey has already sent 80.5%")
+    expect league.redefine(narrower) fails e
+      and e.message.starts_with("Abbey has already sent 80.5%")
   })
 }
 
@@ -146,13 +144,11 @@ test "a retired hotel's figure stops a measure being narrowed too, but only past
   play(() => {
     league = open_league()
     league.enter(league.ann, [80.5, 8, 2])
-    (director, id) = (league.director, league.desk().measures[0].id)
-    director.send(Server.hotels.set_retired(league.ann.hotel_id, true))
-    too_far = Edit.of(typed_occupancy, Definition { ..typed_occupancy, highest: 80.4 })
-    expect director.send(Server.measures.update(id, too_far)) fails e
+    league.director.send(Server.hotels.set_retired(league.ann.hotel_id, true))
+    expect league.redefine(Definition { ..typed_occupancy, highest: 80.4 }) fails e
       and e.message.starts_with("Abbey has already sent 80.5%")
-    just_enough = Edit.of(typed_occupancy, Definition { ..typed_occupancy, highest: 80.5 })
-    expect director.send(Server.measures.update(id, just_enough)).highest == 80.5
+    just_enough = league.redefining(Definition { ..typed_occupancy, highest: 80.5 })
+    expect league.director.send(just_enough).highest == 80.5
   })
 }
 
@@ -183,9 +179,9 @@ test "an 80 that was typed for Occupancy isn't sent as Empty rooms until its man
     with scenarios, test_tabs {
   play(() => {
     league = open_league()
-    (tab, id) = (league.ann.client.open_tab("/figures"), league.desk().measures[0].id)
+    tab = league.ann.client.open_tab("/figures")
     tab.type("Occupancy", "80")
-    _ = league.director.send(Server.measures.update(id, Edit.of(typed_occupancy, empty_rooms)))
+    league.redefine(empty_rooms)
     if each(false, true) {
       expect scenarios.becomes_true(15s, () => tab.has_text(css("form"), "Empty rooms"))
     }
@@ -204,8 +200,8 @@ test "a form is accepted just if each of its measures still means what it showed
   play(() => {
     league = open_league()
     if each(false, true) { league.ann.send([70, 7, 3]) }
-    (call, chosen) = (league.ann.sending([80, 8, 2]), league.desk().measures[each(0..3)])
-    shown = chosen.definition
+    (call, at) = (league.ann.sending([80, 8, 2]), each(0..3))
+    shown = league.desk().measures[at].definition
     (edited, means_the_same) = each(
       (Definition { ..shown, name: "Energy" }, false),
       (Definition { ..shown, unit: "kWh" }, false),
@@ -215,7 +211,7 @@ test "a form is accepted just if each of its measures still means what it showed
       ),
       (Definition { ..shown, precision: :hundredths, lowest: -1, highest: 200 }, true),
     )
-    _ = league.director.send(Server.measures.update(chosen.id, Edit.of(shown, edited)))
+    league.redefine(edited, at: at)
     if means_the_same {
       expect league.ann.client.send(call).entries.map(it => it.typed) == ["80", "8", "2"]
     } else {

@@ -71,7 +71,7 @@ test "figures aren't decided on from a screen that was drawn before the league c
   play(() => {
     league = open_league()
     league.ann.send([80, 8, 2])
-    (director, hotel_id, id) = (league.director, league.ann.hotel_id, league.desk().measures[0].id)
+    (director, hotel_id) = (league.director, league.ann.hotel_id)
     seen = league.submission(league.ann)
     match each(0..5) {
       0 => {
@@ -81,10 +81,10 @@ test "figures aren't decided on from a screen that was drawn before the league c
           Definition { ..typed_occupancy, better: :lower },
           Definition { ..typed_occupancy, unit: "rooms" },
         )
-        _ = director.send(Server.measures.update(id, Edit.of(typed_occupancy, changed)))
+        league.redefine(changed)
       }
       1 => _ = director.send(Server.measures.add(empty_rooms))
-      2 => director.send(Server.measures.remove(id, Seen.of(typed_occupancy)))
+      2 => league.remove_measure(0)
       3 => {
         abbey = Details { name: "Abbey", town: "Leeds" }
         renaming = Edit.of(abbey, Details { ..abbey, name: "Priory" })
@@ -109,10 +109,10 @@ test "if a measure changes while an approval is on its way, the director looks a
   play(() => {
     league = open_league()
     league.ann.send([80, 8, 2])
-    (desk, id) = (league.director.open_tab("/review"), league.desk().measures[0].id)
+    desk = league.director.open_tab("/review")
     desk.set_network(:late_request(2s))
     desk.click("Approve Abbey")
-    _ = league.director.send(Server.measures.update(id, Edit.of(typed_occupancy, empty_rooms)))
+    league.redefine(empty_rooms)
     desk.set_network(:ok)
     wait(10s)
     expect desk.has_text(css("body"), "changed since") and league.ann.report().status == :waiting
@@ -127,8 +127,8 @@ test "an 80 that was approved as Occupancy isn't published as Empty rooms" with 
   play(() => {
     league = open_league()
     league.enter(league.ann, [80, 8, 2])
-    (director, id) = (league.director, league.desk().measures[0].id)
-    _ = director.send(Server.measures.update(id, Edit.of(typed_occupancy, empty_rooms)))
+    director = league.director
+    league.redefine(empty_rooms)
     expect league.close() fails e and e.message.starts_with("Abbey's figures are waiting")
 
     director.send(league.approving(league.ann))
@@ -143,15 +143,15 @@ test "a new meaning ends just the approvals that have a figure for it, and a new
     league.enter(league.ann, [80, 8, 2])
     league.enter(league.bo, [none, 7, 1])
     league.cy.send([90, 9, 0])
-    (director, id) = (league.director, league.desk().measures[0].id)
+    director = league.director
     director.send(Server.review.send_back(league.submission(league.cy), "Too good"))
     wider = Definition { ..typed_occupancy, precision: :hundredths, highest: 110 }
-    _ = director.send(Server.measures.update(id, Edit.of(typed_occupancy, wider)))
+    league.redefine(wider)
     expect league.desk().hotels.map(it => it.submission?.status)
       == [:approved, :approved, :sent_back]
 
     director.send(Server.hotels.set_retired(league.ann.hotel_id, true))
-    _ = director.send(Server.measures.update(id, Edit.of(wider, empty_rooms)))
+    league.redefine(empty_rooms)
     director.send(Server.hotels.set_retired(league.ann.hotel_id, false))
     expect league.desk().hotels.map(it => it.submission?.status)
       == [:waiting, :approved, :sent_back]
@@ -301,8 +301,7 @@ test "last month's occupancy isn't shown as last month's empty rooms" with scena
   play(() => {
     league = league_with_history()
     league.open(march)
-    id = league.desk().measures[0].id
-    _ = league.director.send(Server.measures.update(id, Edit.of(typed_occupancy, empty_rooms)))
+    league.redefine(empty_rooms)
     for previous in [league.ann.report().previous, league.desk().hotels[0].previous] {
       expect previous.values() == ["8.0", "2.0"]
     }

@@ -71,33 +71,36 @@ pub fn Manager.report(self) -> OwnReport {
   @client.send(Server.reports.mine()) else panic("no month is open")
 }
 
-// Returns the call that their form would make now, to be sent later.
-pub fn Manager.sending(self, figures: [Figure?], note: Str = "") -> ExportCall<Sheet> {
+// What a manager types for one measure. A figure that's none is left blank.
+pub type Answer = typed(Figure?) | counted(top: Int, bottom: Int)
+
+// Returns the call that their form would make now, to be sent later. The answers are for the first
+// measures, and any other keeps what it had.
+pub fn Manager.answering(self, answers: [Answer], note: Str = "") -> ExportCall<Sheet> {
   report = @report()
   var sheet = Sheet { entries: report.sheet.entries, note }
-  for i, figure in figures { sheet.entries[i].typed = reports.as_typed(figure) }
+  for i, answer in answers {
+    edit entry = sheet.entries[i]
+    (entry.typed, entry.top, entry.bottom) = match answer {
+      :typed(figure) => (reports.as_typed(figure), "", "")
+      :counted(top, bottom) => ("", "{top}", "{bottom}")
+    }
+  }
+
   Server.reports.send(report.hotel_id, report.month, Edit.of(report.sheet, sheet))
+}
+
+pub fn Manager.answer(self, answers: [Answer]) { _ = @client.send(@answering(answers)) }
+
+// The same for typed measures alone.
+pub fn Manager.sending(self, figures: [Figure?], note: Str = "") -> ExportCall<Sheet> {
+  @answering(figures.map(it => Answer.typed(it)), note: note)
 }
 
 pub fn Manager.send(self, figures: [Figure?]) { _ = @client.send(@sending(figures)) }
 
-// The same for a league whose first measure is worked out. `figures` are for the measures after it.
-pub fn Manager.sending_counts(
-  self,
-  top: Int,
-  bottom: Int,
-  figures: [Figure] = [],
-) -> ExportCall<Sheet> {
-  report = @report()
-  var sheet = copy report.sheet
-  (sheet.entries[0].top, sheet.entries[0].bottom) = ("{top}", "{bottom}")
-  for i, figure in figures { sheet.entries[i + 1].typed = reports.as_typed(figure) }
-  Server.reports.send(report.hotel_id, report.month, Edit.of(report.sheet, sheet))
-}
-
-pub fn Manager.send_counts(self, top: Int, bottom: Int) {
-  _ = @client.send(@sending_counts(top, bottom))
-}
+// The same for a first measure that's worked out.
+pub fn Manager.send_counts(self, top: Int, bottom: Int) { @answer([:counted(top, bottom)]) }
 
 pub fn League.desk(self) -> Review {
   @director.send(Server.review.current()) else panic("no month is open")
@@ -120,15 +123,25 @@ pub fn League.enter(self, manager: Manager, figures: [Figure?]) {
   @director.send(@approving(manager))
 }
 
+// The same for a first measure that's worked out. `figures` are for the measures after it.
 pub fn League.enter_counts(self, manager: Manager, top: Int, bottom: Int, figures: [Figure] = []) {
-  _ = manager.client.send(manager.sending_counts(top, bottom, figures: figures))
+  manager.answer([Answer.counted(top, bottom)] + figures.map(it => Answer.typed(it)))
   @director.send(@approving(manager))
 }
 
-// Gives the first measure a new definition.
-pub fn League.redefine(self, definition: Definition) {
-  first = @director.send(Server.measures.list())[0]
-  _ = @director.send(Server.measures.update(first.id, Edit.of(first.definition, definition)))
+// Returns the call that gives a measure a new definition. `at` is its position in the list.
+pub fn League.redefining(self, definition: Definition, at: Size = 0) -> ExportCall<Definition> {
+  chosen = @director.send(Server.measures.list())[at]
+  Server.measures.update(chosen.id, Edit.of(chosen.definition, definition))
+}
+
+pub fn League.redefine(self, definition: Definition, at: Size = 0) {
+  _ = @director.send(@redefining(definition, at: at))
+}
+
+pub fn League.remove_measure(self, at: Size) {
+  chosen = @director.send(Server.measures.list())[at]
+  @director.send(Server.measures.remove(chosen.id, Seen.of(chosen.definition)))
 }
 
 pub fn League.closing(self) -> ExportCall<()> {

@@ -1,16 +1,14 @@
 // Every screen, with a league of a realistic size.
-import calls { Edit }
 import random
 import test_tabs { BoundingBox, BrowserTab, css }
 import time { YearMonth }
 import server/scenarios { wait }
-import ../share/measure { Definition, Ratio }
+import ../share/measure { Amount, Definition, Figure, Ratio }
 import ../share/suggestions
 import ./main { play }
 import ./measures
-import ./reports
 import ./review
-import ./scenes { League, Manager, Posting, february, january, new_league, open_league }
+import ./scenes { Answer, League, Posting, february, january, new_league, open_league }
 
 const region: List<Posting> = [
   Posting { manager: "Priya", hotel: "Quayside Lodge", town: "Newcastle" },
@@ -31,7 +29,7 @@ pub fn busy_league() -> League {
   for month in (YearMonth { year: 2026, month: 8 }).through(january) {
     league.open(month)
     for manager in managers {
-      send_likely_report(manager, edit rng)
+      manager.answer(likely_answers(edit rng))
       league.director.send(league.approving(manager))
     }
 
@@ -39,29 +37,27 @@ pub fn busy_league() -> League {
   }
 
   league.open(february)
-  for manager in managers[..7] { send_likely_report(manager, edit rng) }
+  for manager in managers[..7] { manager.answer(likely_answers(edit rng)) }
   for manager in managers[3..7] { league.director.send(league.approving(manager)) }
   reason = "Please count the complaints that came by phone too."
   league.director.send(Server.review.send_back(league.submission(league.ann), reason))
   league
 }
 
-fn send_likely_report(manager: Manager, edit rng: random.Rng) {
-  report = manager.report()
-  var sheet = copy report.sheet
-  (sheet.entries[0].top, sheet.entries[0].bottom) = ("{2100 + rng.below(600)}", "3100")
-  sheet.entries[1].typed = "8.{rng.below(10)}"
-  (sheet.entries[2].top, sheet.entries[2].bottom) =
-    ("{8 + rng.below(30)}", "{900 + rng.below(200)}")
-  sheet.entries[3].typed = "{20 + rng.below(25)}"
-  sheet.entries[4].typed = "{20 + rng.below(14)}"
-  for edit entry in sheet.entries {
-    if rng.below(25) == 0 { (entry.typed, entry.top, entry.bottom) = ("", "", "") }
+// For the suggested measures. One in 25 is left blank.
+fn likely_answers(edit rng: random.Rng) -> List<Answer> {
+  var answers: List<Answer> = [
+    :counted(2100 + rng.below(600), 3100),
+    :typed(Figure.of(Amount.units(800 + 10 * rng.below(10)))),
+    :counted(8 + rng.below(30), 900 + rng.below(200)),
+    :typed(Figure.of(Amount.units(100 * (20 + rng.below(25))))),
+    :typed(Figure.of(Amount.units(100 * (20 + rng.below(14))))),
+  ]
+  for edit answer in answers {
+    if rng.below(25) == 0 { answer = :typed(none) }
   }
 
-  _ = manager.client.send(
-    Server.reports.send(report.hotel_id, report.month, Edit.of(report.sheet, sheet))
-  )
+  answers
 }
 
 test "no table cuts off a cell, and no screen is wider than a phone" with scenarios, test_tabs {

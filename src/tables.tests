@@ -1,11 +1,10 @@
-import calls { Edit, Seen }
+import calls { Edit }
 import test_tabs { css }
 import server/scenarios { anonymous, becomes_true }
 import ../share/measure { Definition }
-import ../share/suggestions { occupancy, room_turnaround, typed_complaints, typed_occupancy }
+import ../share/suggestions { occupancy, room_turnaround, typed_occupancy }
 import ./hotels { Details }
 import ./main { play }
-import ./measures
 import ./people { invited }
 import ./review
 import ./scenes { february, league_with_history, march, open_league }
@@ -73,13 +72,8 @@ test "a closed month outlasts changes to the measures and the hotels" with scena
     league = league_with_history()
     director = league.director
     before = director.send(Server.tables.of_month(february))
-    ids = director.send(Server.measures.list()).map(it => it.id)
-    _ = director.send(Server.measures.update(ids[0], Edit.of(typed_occupancy, Definition {
-      ..typed_occupancy,
-      better: :lower,
-    })))
-
-    director.send(Server.measures.remove(ids[2], Seen.of(typed_complaints)))
+    league.redefine(Definition { ..typed_occupancy, better: :lower })
+    league.remove_measure(2)
     abbey = Details { name: "Abbey", town: "Leeds" }
     _ = director.send(Server.hotels.update(league.ann.hotel_id, Edit.of(abbey, Details {
       ..abbey,

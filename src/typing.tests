@@ -1,8 +1,7 @@
 // Figures that are typed, and not yet sent when the measures change.
-import calls { Edit, Seen }
 import test_tabs { BrowserTab, css }
 import server/scenarios { wait }
-import ../share/measure { Amount, Definition, Measure, Ratio }
+import ../share/measure { Amount, Definition, Ratio }
 import ../share/suggestions { guest_rating, occupancy, typed_complaints, typed_occupancy }
 import ./main { play }
 import ./measures
@@ -201,7 +200,7 @@ test "after a measure is removed, the second press sends the rest, whichever cho
     }
 
     tab.type("Complaints per 100 stays", "3")
-    league.director.send(Server.measures.remove(league.desk().measures[1].id, Seen.of(removed)))
+    league.remove_measure(1)
     wait(each(0s, 2s))
     expect is_refused(tab) and figures_in_review(league) == []
     choose(tab, each(Choice.all))
@@ -214,9 +213,7 @@ test "a measure that's removed before any typing costs no press" {
     league = open_league(measures: [typed_occupancy, guest_rating])
     if each(false, true) { league.ann.send([70, 7]) }
     tab = league.ann.client.open_tab("/figures")
-    league.director.send(
-      Server.measures.remove(league.desk().measures[1].id, Seen.of(guest_rating))
-    )
+    league.remove_measure(1)
     wait(2s)
     tab.type("Occupancy", "81")
     expect not is_refused(tab) and figures_in_review(league) == ["81.0%"]
@@ -231,9 +228,7 @@ test "a measure that's removed while its manager is away is refused once too" {
     tab.type("Guest rating", "7")
     is_away = each(false, true)
     if is_away { tab.click("Table") }
-    league.director.send(
-      Server.measures.remove(league.desk().measures[1].id, Seen.of(guest_rating))
-    )
+    league.remove_measure(1)
     wait(2s)
     if is_away { tab.back() } else { tab.reload() }
     wait(1s)
@@ -393,15 +388,11 @@ test "whatever happened to the measures, one of two presses sends what the form 
           tab.type(entry_field(definition), "{50 + i}")
           if definition.ratio is not none { tab.type("{definition.name}: rooms", "1") }
         }
-        :remove(slot) => if listed.size > 1 {
-          chosen = listed[slot % listed.size]
-          director.send(Server.measures.remove(chosen.id, Seen.of(chosen.definition)))
-        }
+        :remove(slot) => if listed.size > 1 { league.remove_measure(slot % listed.size) }
         :move_last(slot) => director.send(Server.measures.move(listed[slot % listed.size].id, none))
         :new_unit(slot) => {
-          Measure { id, definition, .. } = listed[slot % listed.size]
-          edited = Definition { ..definition, unit: "unit {i}" }
-          _ = director.send(Server.measures.update(id, Edit.of(definition, edited)))
+          at = slot % listed.size
+          league.redefine(Definition { ..listed[at].definition, unit: "unit {i}" }, at: at)
         }
         :add(is_counted) => {
           added = Definition { ..(if is_counted { counted } else { pounds }), name: "New {i}" }
