@@ -91,7 +91,7 @@ test "a measure that's moved on the page stays there while it's being saved"
 
 // ## Measures that are worked out
 
-fn occupancy_with(
+pub fn occupancy_with(
   top: Str = "room nights sold",
   bottom: Str = "room nights available",
   multiplier: Multiplier = :hundred,
@@ -100,7 +100,7 @@ fn occupancy_with(
 }
 
 // Each changes how a figure is worked out.
-fn new_formulas() -> List<Definition> {
+pub fn new_formulas() -> List<Definition> {
   [
     typed_occupancy,
     occupancy_with(multiplier: :one),
@@ -160,21 +160,6 @@ test "renaming a count ends the approvals of its figures" with scenarios {
     expect league.ann.report().status == :waiting
     league.director.send(league.approving(league.ann))
     expect league.close() succeeds
-  })
-}
-
-test "a form is refused after a new formula or name for a count, but not a new range"
-    with scenarios {
-  play(() => {
-    league = open_league(measures: [occupancy])
-    call = league.ann.answering([:counted(2401, 3000)])
-    for definition in new_formulas() + [occupancy_with(top: "let"), occupancy_with(bottom: "all")] {
-      league.redefine(definition)
-      expect league.ann.client.send(call) fails e and e.code == "changed_elsewhere"
-    }
-
-    league.redefine(Definition { ..occupancy, highest: 90 })
-    expect league.ann.client.send(call) succeeds
   })
 }
 

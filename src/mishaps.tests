@@ -1,7 +1,7 @@
 // Several people at once, a poor network, and a server that stops.
 import tasks
 import test_tabs { css }
-import server/scenarios { becomes_true, kill, start, wait }
+import server/scenarios { kill, start, wait }
 import ../share/measure { Definition }
 import ../share/suggestions { occupancy }
 import ./main { play }
@@ -122,26 +122,6 @@ test "two managers of one hotel don't overwrite each other unawares" with test_t
     tab.click("Keep mine")
     tab.click("Send for approval")
     expect ann.report().sheet.entries.map(it => it.typed) == ["70", "8", "2"]
-  })
-}
-
-test "what a manager has typed stays with its measure when the director changes the list"
-    with test_tabs {
-  play(() => {
-    league = open_league()
-    tab = league.ann.client.open_tab("/figures")
-    tab.type("Occupancy", "70")
-    tab.type("Complaints per 100 stays", "3")
-    ids = league.desk().measures.map(it => it.id)
-    league.remove_measure(1)
-    league.director.send(Server.measures.move(ids[0], none))
-    _ = league.director.send(Server.measures.add(Definition { name: "Energy" }))
-    expect becomes_true(15s, () => tab.has_text(css("form"), "Energy"))
-
-    // The first press only points out what has changed.
-    tab.click("Send for approval")
-    tab.click("Send for approval")
-    expect league.ann.report().sheet.entries.map(it => it.typed) == ["3", "70", ""]
   })
 }
 

@@ -5,7 +5,7 @@ import ../share/suggestions { guest_rating, occupancy, typed_occupancy }
 import ./main { play }
 import ./measures
 import ./people { Job, invited }
-import ./scenes { empty_rooms, february, january, march, new_league, open_league }
+import ./scenes { january, new_league, open_league }
 import ./hotels
 
 test "a manager sends figures, with one left blank, and corrects them" with scenarios, test_tabs {
@@ -161,71 +161,12 @@ test "figures are accepted after their due date" with scenarios {
   })
 }
 
-test "a form from before the measures were reordered can't put a figure under the wrong one"
-    with scenarios {
-  play(() => {
-    league = open_league()
-    var typed = league.ann.report().sheet
-    typed.entries[0].typed = "9"
-    league.director.send(Server.measures.move(typed.entries[0].measure_id, none))
-    change = Edit.of(league.ann.report().sheet, typed)
-    expect league.ann.client.send(
-      Server.reports.send(league.ann.hotel_id, february, change)
-    ) fails e and e.message.starts_with("The measures have changed.")
-  })
-}
-
-test "an 80 that was typed for Occupancy isn't sent as Empty rooms until its manager has looked"
-    with scenarios, test_tabs {
-  play(() => {
-    league = open_league()
-    tab = league.ann.client.open_tab("/figures")
-    tab.type("Occupancy", "80")
-    league.redefine(empty_rooms)
-    if each(false, true) {
-      expect scenarios.becomes_true(15s, () => tab.has_text(css("form"), "Empty rooms"))
-    }
-
-    tab.click("Send for approval")
-    expect league.ann.report().status is none
-    expect tab.has_text(css("form"), "changed") and tab.value("Empty rooms") == "80"
-
-    tab.type("Empty rooms", "20")
-    tab.click("Send for approval")
-    expect league.ann.report().sheet.entries[0].typed == "20"
-  })
-}
-
-test "a form is accepted just if each of its measures still means what it showed" with scenarios {
-  play(() => {
-    league = open_league()
-    if each(false, true) { league.ann.send([70, 7, 3]) }
-    (call, at) = (league.ann.sending([80, 8, 2]), each(0..3))
-    shown = league.desk().measures[at].definition
-    (edited, means_the_same) = each(
-      (Definition { ..shown, name: "Energy" }, false),
-      (Definition { ..shown, unit: "kWh" }, false),
-      (
-        Definition { ..shown, better: if shown.better is :lower { :higher } else { :lower } },
-        false,
-      ),
-      (Definition { ..shown, precision: :hundredths, lowest: -1, highest: 200 }, true),
-    )
-    league.redefine(edited, at: at)
-    if means_the_same {
-      expect league.ann.client.send(call).entries.map(it => it.typed) == ["80", "8", "2"]
-    } else {
-      expect league.ann.client.send(call) fails e and e.code == "changed_elsewhere"
-    }
-  })
-}
-
 // ## Counts
 
-const sold = "Occupancy: room nights sold"
+pub const sold = "Occupancy: room nights sold"
 const available = "Occupancy: room nights available"
 
-fn type_counts(tab: test_tabs.BrowserTab, top: Str, bottom: Str) {
+pub fn type_counts(tab: test_tabs.BrowserTab, top: Str, bottom: Str) {
   tab.type(sold, top)
   tab.type(available, bottom)
 }
@@ -285,48 +226,5 @@ test "counts that can't be right are refused beside their measure, and the typin
     tab.type("Guest rating", "8")
     tab.click("Send for approval")
     expect ann.report().sheet.entries.map(it => it.typed + it.top + it.bottom) == ["8", ""]
-  })
-}
-
-test "a form begun before a switch to counts is refused once, and last time's figure stays"
-    with scenarios, test_tabs {
-  play(() => {
-    league = open_league(measures: [typed_occupancy, guest_rating])
-    league.enter(league.ann, [80])
-    league.close()
-    league.open(march)
-    tab = league.ann.client.open_tab("/figures")
-    tab.type("Occupancy", "81")
-    tab.type("Guest rating", "8")
-    league.redefine(occupancy)
-    if each(false, true) {
-      expect scenarios.becomes_true(15s, () => tab.is_visible(sold))
-    }
-
-    tab.click("Send for approval")
-    expect league.ann.report().status is none and tab.has_text(css("form"), "changed")
-    expect tab.texts(css(".previous")) == ["Last time: 80.0%"]
-
-    type_counts(tab, "2,460", "3,000")
-    tab.click("Send for approval")
-    expect league.submission(league.ann).value.figures.values() == [82, 8]
-  })
-}
-
-test "a form begun before any other new formula is refused once too" with scenarios, test_tabs {
-  play(() => {
-    league = open_league(measures: [occupancy, guest_rating])
-    tab = league.ann.client.open_tab("/figures")
-    type_counts(tab, "1,601", "2,000")
-    tab.type("Guest rating", "8")
-    edited = each(typed_occupancy, Definition { ..occupancy, precision: :hundredths })
-    league.redefine(edited)
-    tab.click("Send for approval")
-    expect league.ann.report().status is none and tab.has_text(css("form"), "changed")
-
-    if edited == typed_occupancy { tab.type("Occupancy", "79") }
-    tab.click("Send for approval")
-    expect league.submission(league.ann).value.figures.values()
-      == [if edited == typed_occupancy { 79 } else { 80.05 }, 8]
   })
 }

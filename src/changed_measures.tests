@@ -1,11 +1,14 @@
-// Figures that are typed, and not yet sent when the measures change.
+// A form whose measures have changed since its manager began typing. site/src/figures_form.stet has
+// the rule.
+import calls { Edit }
 import test_tabs { BrowserTab, css }
-import server/scenarios { wait }
+import server/scenarios { becomes_true, wait }
 import ../share/measure { Amount, Definition, Ratio }
 import ../share/suggestions { guest_rating, occupancy, typed_complaints, typed_occupancy }
 import ./main { play }
-import ./measures
-import ./scenes { League, open_league }
+import ./measures { new_formulas, occupancy_with }
+import ./reports { sold, type_counts }
+import ./scenes { League, empty_rooms, february, march, open_league }
 
 with scenarios, test_tabs
 
@@ -22,23 +25,171 @@ fn figures_in_review(league: League) -> List<Text> {
   sent.measures.filter_map(it => it.definition.show(try sent.figures.get(it.id)))
 }
 
-type Return = back | link | reload | two_reloads
+// ## What the server refuses
+
+test "a form is accepted just if each of its measures still means what it showed" {
+  play(() => {
+    league = open_league()
+    if each(false, true) { league.ann.send([70, 7, 3]) }
+    (call, at) = (league.ann.sending([80, 8, 2]), each(0..3))
+    shown = league.desk().measures[at].definition
+    (edited, means_the_same) = each(
+      (Definition { ..shown, name: "Energy" }, false),
+      (Definition { ..shown, unit: "kWh" }, false),
+      (
+        Definition { ..shown, better: if shown.better is :lower { :higher } else { :lower } },
+        false,
+      ),
+      (Definition { ..shown, precision: :hundredths, lowest: -1, highest: 200 }, true),
+    )
+    league.redefine(edited, at: at)
+    if means_the_same {
+      expect league.ann.client.send(call).entries.map(it => it.typed) == ["80", "8", "2"]
+    } else {
+      expect league.ann.client.send(call) fails e and e.code == "changed_elsewhere"
+    }
+  })
+}
+
+test "a form is refused after a new formula or name for a count, but not a new range" {
+  play(() => {
+    league = open_league(measures: [occupancy])
+    call = league.ann.answering([:counted(2401, 3000)])
+    for definition in new_formulas() + [occupancy_with(top: "let"), occupancy_with(bottom: "all")] {
+      league.redefine(definition)
+      expect league.ann.client.send(call) fails e and e.code == "changed_elsewhere"
+    }
+
+    league.redefine(Definition { ..occupancy, highest: 90 })
+    expect league.ann.client.send(call) succeeds
+  })
+}
+
+test "a form from before the measures were reordered can't put a figure under the wrong one" {
+  play(() => {
+    league = open_league()
+    var typed = league.ann.report().sheet
+    typed.entries[0].typed = "9"
+    league.director.send(Server.measures.move(typed.entries[0].measure_id, none))
+    change = Edit.of(league.ann.report().sheet, typed)
+    expect league.ann.client.send(
+      Server.reports.send(league.ann.hotel_id, february, change)
+    ) fails e and e.message.starts_with("The measures have changed.")
+  })
+}
+
+// ## While the form is open
+
+test "an 80 that was typed for Occupancy isn't sent as Empty rooms until its manager has looked" {
+  play(() => {
+    league = open_league()
+    tab = league.ann.client.open_tab("/figures")
+    tab.type("Occupancy", "80")
+    league.redefine(empty_rooms)
+    if each(false, true) {
+      expect becomes_true(15s, () => tab.has_text(css("form"), "Empty rooms"))
+    }
+
+    tab.click("Send for approval")
+    expect league.ann.report().status is none
+    expect tab.has_text(css("form"), "changed") and tab.value("Empty rooms") == "80"
+
+    tab.type("Empty rooms", "20")
+    tab.click("Send for approval")
+    expect league.ann.report().sheet.entries[0].typed == "20"
+  })
+}
+
+test "a form begun before a switch to counts is refused once, and last time's figure stays" {
+  play(() => {
+    league = open_league(measures: [typed_occupancy, guest_rating])
+    league.enter(league.ann, [80])
+    league.close()
+    league.open(march)
+    tab = league.ann.client.open_tab("/figures")
+    tab.type("Occupancy", "81")
+    tab.type("Guest rating", "8")
+    league.redefine(occupancy)
+    if each(false, true) { expect becomes_true(15s, () => tab.is_visible(sold)) }
+
+    tab.click("Send for approval")
+    expect league.ann.report().status is none and tab.has_text(css("form"), "changed")
+    expect tab.texts(css(".previous")) == ["Last time: 80.0%"]
+
+    type_counts(tab, "2,460", "3,000")
+    tab.click("Send for approval")
+    expect league.submission(league.ann).value.figures.values() == [82, 8]
+  })
+}
+
+test "a form begun before any other new formula is refused once too" {
+  play(() => {
+    league = open_league(measures: [occupancy, guest_rating])
+    tab = league.ann.client.open_tab("/figures")
+    type_counts(tab, "1,601", "2,000")
+    tab.type("Guest rating", "8")
+    edited = each(typed_occupancy, Definition { ..occupancy, precision: :hundredths })
+    league.redefine(edited)
+    tab.click("Send for approval")
+    expect league.ann.report().status is none and tab.has_text(css("form"), "changed")
+
+    if edited == typed_occupancy { tab.type("Occupancy", "79") }
+    tab.click("Send for approval")
+    expect league.submission(league.ann).value.figures.values()
+      == [if edited == typed_occupancy { 79 } else { 80.05 }, 8]
+  })
+}
+
+test "what a manager has typed stays with its measure when the director changes the list" {
+  play(() => {
+    league = open_league()
+    tab = league.ann.client.open_tab("/figures")
+    tab.type("Occupancy", "70")
+    tab.type("Complaints per 100 stays", "3")
+    ids = league.desk().measures.map(it => it.id)
+    league.remove_measure(1)
+    league.director.send(Server.measures.move(ids[0], none))
+    _ = league.director.send(Server.measures.add(Definition { name: "Energy" }))
+    expect becomes_true(15s, () => tab.has_text(css("form"), "Energy"))
+
+    // The first press only points out what has changed.
+    tab.click("Send for approval")
+    tab.click("Send for approval")
+    expect league.ann.report().sheet.entries.map(it => it.typed) == ["3", "70", ""]
+  })
+}
+
+// ## After Back, a link or a reload
+
+// How a manager comes to be at the form once the measures have changed.
+type Way = stay | back | link | reload | two_reloads | new_tab
+
+fn Way.leave(self, tab: BrowserTab) {
+  if self is :back | :link { tab.click("Table") }
+  if self is :new_tab { tab.close() }
+}
+
+fn Way.come_back(self, league: League, edit tab: BrowserTab) {
+  match self {
+    :stay => {}
+    :back => tab.back()
+    :link => tab.click("Figures")
+    :reload => tab.reload()
+    :two_reloads => for _ in 0..2 { tab.reload() }
+    :new_tab => tab = league.ann.client.open_tab("/figures")
+  }
+}
 
 test "pounds aren't sent as euros at the first press, however their manager comes back" {
   play(() => {
     league = open_league(measures: [pounds])
-    (tab, way) = (league.ann.client.open_tab("/figures"), each(Return.all))
+    var tab = league.ann.client.open_tab("/figures")
+    way = each(Way.back, :link, :reload, :two_reloads)
     tab.type("Revenue", "5200")
-    if way is :back | :link { tab.click("Table") }
+    way.leave(tab)
     league.redefine(euros)
     wait(each(0s, 2s))
-    match way {
-      :back => tab.back()
-      :link => tab.click("Figures")
-      :reload => tab.reload()
-      :two_reloads => for _ in 0..2 { tab.reload() }
-    }
-
+    way.come_back(league, edit tab)
     wait(1s)
     expect is_refused(tab) and figures_in_review(league) == []
     expect tab.has_text(css(".form-error"), "changed") and tab.value("Revenue") == "5200"
@@ -175,7 +326,7 @@ test "a closed tab's typing is only quoted if its measure has changed, even back
   })
 }
 
-// ## A measure that's removed
+// ## A measure that's removed or added
 
 type Choice = keep_mine | use_theirs | neither
 
@@ -223,14 +374,14 @@ test "a measure that's removed before any typing costs no press" {
 test "a measure that's removed while its manager is away is refused once too" {
   play(() => {
     league = open_league(measures: [typed_occupancy, guest_rating])
-    tab = league.ann.client.open_tab("/figures")
+    var tab = league.ann.client.open_tab("/figures")
     tab.type("Occupancy", "81")
     tab.type("Guest rating", "7")
-    is_away = each(false, true)
-    if is_away { tab.click("Table") }
+    way = each(Way.reload, :back)
+    way.leave(tab)
     league.remove_measure(1)
     wait(2s)
-    if is_away { tab.back() } else { tab.reload() }
+    way.come_back(league, edit tab)
     wait(1s)
     expect is_refused(tab) and figures_in_review(league) == []
     expect not is_refused(tab) and figures_in_review(league) == ["81.0%"]
@@ -266,8 +417,6 @@ table Version | sense: Int | definition: Definition {
   counted     | 5          | Definition { ..pounds, ratio: per_room }
   finer       | 6          | Definition { ..pounds, ratio: per_room, precision: :tenths }
 }
-
-type Way = stay | back | link | reload | new_tab
 
 // The manager may type, then leaves or stays while the director saves a version, and may press.
 data Visit { types: Bool, way: Way, version: Version, presses: Bool }
@@ -322,8 +471,7 @@ test "a figure whose measure has changed is refused once, and then it's sent" (v
         model.has_begun = true
       }
 
-      if visit.way is :back | :link { tab.click("Table") }
-      if visit.way is :new_tab { tab.close() }
+      visit.way.leave(tab)
 
       // A measure's formula is fixed once a figure has been sent for it.
       (from, to) = (model.version, visit.version)
@@ -333,14 +481,7 @@ test "a figure whose measure has changed is refused once, and then it's sent" (v
         if model.has_begun and from.sense != to.sense { model.may_refuse = true }
       }
 
-      match visit.way {
-        :stay => {}
-        :back => tab.back()
-        :link => tab.click("Figures")
-        :reload => tab.reload()
-        :new_tab => tab = league.ann.client.open_tab("/figures")
-      }
-
+      visit.way.come_back(league, edit tab)
       wait(2s)
       if visit.presses { press(league, tab, edit model) }
     }
