@@ -1,4 +1,5 @@
 import calls { Edit, ExportCall, Seen }
+import test_tabs { css }
 import server/access_test { Customer }
 import server/scenarios { TestClient, anonymous }
 import server/two_worlds
@@ -28,6 +29,16 @@ test "each route keeps users apart" with scenarios {
     // The whole league sees a month once it's closed.
     :shared("/_calls/tables/* /_calls/scorecards/* /_calls/seasons/*"),
   ])
+}
+
+test "a manager who opens a director's screen is told so" with scenarios, test_tabs {
+  play(() => {
+    tab = open_league().ann.client.open_tab("/")
+    for path in ["review", "measures", "hotels", "people"] {
+      tab.visit("/{path}")
+      expect tab.texts(css("h1")) == ["You don't have permission to do that."]
+    }
+  })
 }
 
 // Each of the next tests plays a scene twice, changing only a secret, and fails if any route then

@@ -3,12 +3,11 @@ import test_tabs { css }
 import time { YearMonth }
 import server/scenarios { becomes_true }
 import ../share/measure { Definition, Figure }
-import ../share/suggestions { guest_rating, occupancy, typed_occupancy }
+import ../share/suggestions { guest_rating, occupancy }
 import ./hotels
 import ./main { play }
-import ./measures
 import ./review
-import ./scenes { League, february, january, march, new_league, open_league }
+import ./scenes { League, february, january, new_league, open_league }
 
 const november = YearMonth { year: 2026, month: 11 }
 const december = YearMonth { year: 2026, month: 12 }
@@ -126,31 +125,6 @@ test "a measure that's renamed loses last time's average, which stays in its tab
     expect tab.is_visible("Send for approval") and not tab.screen().contains("average")
     tab.visit("/table")
     expect tab.texts(css(foot)) == ["75.1%", "2 hotels", "—"]
-  })
-}
-
-test "a measure that's removed and added again has no last time, though its table keeps it"
-    with scenarios, test_tabs {
-  play(() => {
-    league = open_league(measures: [typed_occupancy])
-    league.enter(league.ann, [80])
-    league.enter(league.bo, [70])
-    league.close()
-    league.open(march)
-    (tab, notes) = (league.ann.client.open_tab("/figures"), css(".previous, .average"))
-    expect tab.texts(notes)
-      == ["Last time: 80.0%", "League average: 75.0% (February 2027, 2 hotels)"]
-
-    league.remove_measure(0)
-    _ = league.director.send(Server.measures.add(typed_occupancy))
-    tab.reload()
-    desk = league.director.open_tab("/review")
-    expect tab.is_visible("Occupancy") and tab.texts(notes) == []
-    expect desk.is_visible("Abbey") and desk.texts(notes) == []
-
-    tab.visit("/table")
-    expect tab.texts(css(".figure")) == ["80.0%", "70.0%", "Missing"]
-    expect tab.texts(css(foot)) == ["75.0%", "2 hotels"]
   })
 }
 

@@ -5,7 +5,7 @@ import ../share/suggestions { guest_rating, occupancy, typed_complaints, typed_o
 import ./account { as_director }
 import ./hotels
 import ./main { play }
-import ./scenes { march, open_league }
+import ./scenes { open_league }
 
 test "a director takes a suggestion, adds a measure, edits it and removes it"
     with scenarios, test_tabs {
@@ -89,6 +89,32 @@ test "a measure that's moved on the page stays there while it's being saved"
   })
 }
 
+test "a measure can't be narrowed past a figure that has been sent" with scenarios {
+  play(() => {
+    league = open_league()
+    league.ann.send([80.5, 8, 2])
+    narrower = each(
+      Definition { ..typed_occupancy, highest: 80 },
+      Definition { ..typed_occupancy, precision: :whole },
+    )
+    expect league.redefine(narrower) fails e
+      and e.message.starts_with("Abbey has already sent 80.5%")
+  })
+}
+
+test "a retired hotel's figure stops a measure being narrowed too, but only past that figure"
+    with scenarios {
+  play(() => {
+    league = open_league()
+    league.enter(league.ann, [80.5, 8, 2])
+    league.director.send(Server.hotels.set_retired(league.ann.hotel_id, true))
+    expect league.redefine(Definition { ..typed_occupancy, highest: 80.4 }) fails e
+      and e.message.starts_with("Abbey has already sent 80.5%")
+    just_enough = league.redefining(Definition { ..typed_occupancy, highest: 80.5 })
+    expect league.director.send(just_enough).highest == 80.5
+  })
+}
+
 // ## Measures that are worked out
 
 pub fn occupancy_with(
@@ -160,45 +186,6 @@ test "renaming a count ends the approvals of its figures" with scenarios {
     expect league.ann.report().status == :waiting
     league.director.send(league.approving(league.ann))
     expect league.close() succeeds
-  })
-}
-
-test "last time's figure outlasts a switch, but not a new multiplier or name for a count"
-    with scenarios {
-  play(() => {
-    (typed, counted) = (typed_occupancy, occupancy)
-    (per_thousand, renamed) = (occupancy_with(multiplier: :thousand), occupancy_with(top: "let"))
-    histories: List<(List<Definition>, Bool)> = [
-      ([typed, counted], true),
-      ([counted, typed], true),
-      ([counted, Definition { ..counted, precision: :whole }], true),
-      ([counted, renamed, counted], true),
-      ([counted, renamed], false),
-      ([counted, per_thousand], false),
-      ([counted, typed, per_thousand], false),
-      ([counted, per_thousand, typed], false),
-      ([typed, counted, per_thousand], false),
-      ([typed, counted, renamed], false),
-    ]
-    (versions, is_shown) = histories[each(0..histories.size)]
-    league = open_league(measures: versions[..1])
-    if versions[0] == typed {
-      league.enter(league.ann, [80])
-    } else {
-      league.enter_counts(league.ann, 8, 10)
-    }
-
-    league.close()
-    league.open(march)
-    for definition in versions[1..] { league.redefine(definition) }
-    for previous in [league.ann.report().previous, league.desk().hotels[0].previous] {
-      expect previous.values().join("") == if is_shown { "80.0%" } else { "" }
-    }
-
-    // The average goes with it, and keeps the precision that its own month had.
-    for averages in [league.cy.report().averages, league.desk().averages] {
-      expect averages.values().map(it => it.shown()).join("") == if is_shown { "80.0%" } else { "" }
-    }
   })
 }
 

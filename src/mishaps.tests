@@ -5,7 +5,6 @@ import server/scenarios { kill, start, wait }
 import ../share/measure { Definition }
 import ../share/suggestions { occupancy }
 import ./main { play }
-import ./measures
 import ./people { Job, invited }
 import ./review
 import ./scenes { february, league_with_history, march, open_league }
@@ -122,15 +121,5 @@ test "two managers of one hotel don't overwrite each other unawares" with test_t
     tab.click("Keep mine")
     tab.click("Send for approval")
     expect ann.report().sheet.entries.map(it => it.typed) == ["70", "8", "2"]
-  })
-}
-
-test "a manager who opens a director's screen is told so" with test_tabs {
-  play(() => {
-    tab = open_league().ann.client.open_tab("/")
-    for path in ["review", "measures", "hotels", "people"] {
-      tab.visit("/{path}")
-      expect tab.texts(css("h1")) == ["You don't have permission to do that."]
-    }
   })
 }

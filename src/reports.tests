@@ -1,7 +1,7 @@
 import test_tabs { css }
 import server/scenarios
 import ../share/measure { Definition, Figure }
-import ../share/suggestions { guest_rating, occupancy, typed_occupancy }
+import ../share/suggestions { guest_rating, occupancy }
 import ./main { play }
 import ./measures
 import ./people { Job, invited }
@@ -123,32 +123,6 @@ test "a manager who has been moved can't send the old hotel's figures for the ne
     _ = league.director.send(Server.people.set_job(league.ann.id, move))
     expect league.ann.client.send(call) fails e and e.kind is :forbidden
     expect league.bo.report().status is none
-  })
-}
-
-test "a measure can't be narrowed past a figure that has been sent" with scenarios {
-  play(() => {
-    league = open_league()
-    league.ann.send([80.5, 8, 2])
-    narrower = each(
-      Definition { ..typed_occupancy, highest: 80 },
-      Definition { ..typed_occupancy, precision: :whole },
-    )
-    expect league.redefine(narrower) fails e
-      and e.message.starts_with("Abbey has already sent 80.5%")
-  })
-}
-
-test "a retired hotel's figure stops a measure being narrowed too, but only past that figure"
-    with scenarios {
-  play(() => {
-    league = open_league()
-    league.enter(league.ann, [80.5, 8, 2])
-    league.director.send(Server.hotels.set_retired(league.ann.hotel_id, true))
-    expect league.redefine(Definition { ..typed_occupancy, highest: 80.4 }) fails e
-      and e.message.starts_with("Abbey has already sent 80.5%")
-    just_enough = league.redefining(Definition { ..typed_occupancy, highest: 80.5 })
-    expect league.director.send(just_enough).highest == 80.5
   })
 }
 

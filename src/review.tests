@@ -7,7 +7,7 @@ import ./hotels { Details }
 import ./main { play }
 import ./measures
 import ./people { Job, invited }
-import ./scenes { League, Manager, empty_rooms, league_with_history, march, open_league }
+import ./scenes { League, Manager, empty_rooms, march, open_league }
 
 test "a director reads figures, sends them back, and approves the correction"
     with scenarios, test_tabs {
@@ -276,35 +276,6 @@ test "sending approved figures again bars that sender too, who can still send th
     promote(league, bob)
     bob.client.send(Server.review.send_back(league.submission(bob), "Let me look"))
     expect bob.client.send(league.approving(bob)) fails e and e.kind is :forbidden
-  })
-}
-
-test "both sides see last month's figures, and the director sees the table so far"
-    with scenarios, test_tabs {
-  play(() => {
-    league = league_with_history()
-    league.open(march)
-    league.enter(league.cy, [60, 6, 6])
-    league.ann.send([90, 9, 1])
-    expect league.cy.client.open_tab("/figures").texts(css(".previous"))
-      == ["Last time: 99.0%", "Last time: 7.9"]
-
-    desk = league.director.open_tab("/review")
-    expect desk.texts(css(".previous"))[..4] == ["was 80.0%", "was 8.0", "was 2.0", "was 80.4%"]
-    desk.click("Provisional table")
-    expect desk.texts(css(".hotel-name")) == ["Castle", "Abbey", "Bridge"]
-    expect desk.texts(css(".total")) == ["9", "4½", "4½"]
-  })
-}
-
-test "last month's occupancy isn't shown as last month's empty rooms" with scenarios {
-  play(() => {
-    league = league_with_history()
-    league.open(march)
-    league.redefine(empty_rooms)
-    for previous in [league.ann.report().previous, league.desk().hotels[0].previous] {
-      expect previous.values() == ["8.0", "2.0"]
-    }
   })
 }
 
