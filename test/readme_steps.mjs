@@ -1,5 +1,5 @@
 #!/usr/bin/env node
-// Follows README.md's opening steps on the built server, as a newcomer would. Run it with
+// Follows README.md's example on the built server, as a newcomer would. Run it with
 // `stet test --thorough --scripts`. Without --thorough it gets a development build, which prints
 // mail in some cases where the one from `stet build` refuses to.
 import assert from "node:assert/strict";
@@ -118,12 +118,12 @@ const reminder = await linkPrintedBy(() => director.call("people/invite_again", 
 await choosePassword(reminder, "his-first-password");
 const bo = await signedIn("bo@example.com", "his-first-password");
 
-// The league goes on to close last month.
-for (const [name, unit, better] of [
-  ["Occupancy", "%", "higher"],
-  ["Complaints per 100 stays", "", "lower"],
+// The league goes on to close last month, on the two suggestions that the README picks.
+const ratio = { top: "room nights sold", bottom: "room nights available", multiplier: "hundred" };
+for (const definition of [
+  { name: "Occupancy", unit: "%", better: "higher", precision: "tenths", lowest: 0, highest: 100, ratio },
+  { name: "Room turnaround", unit: "min", better: "lower", precision: "whole", lowest: 1, highest: 240 },
 ]) {
-  const definition = { name, unit, better, precision: "tenths", lowest: 0, highest: 100 };
   await director.call("measures/add", { definition });
 }
 
@@ -131,9 +131,10 @@ const due = new Date().toISOString().slice(0, 10);
 const month = new Date(new Date().setUTCDate(0)).toISOString().slice(0, 7);
 await director.call("months/open", { month, due });
 
-for (const [manager, figures] of [[ann, ["80", "2"]], [bo, ["80.7", "2"]]]) {
+for (const [manager, hotel] of [[ann, "Abbey"], [bo, "Bridge"]]) {
+  const [top, bottom, typed] = readme.match(`\n +\\| ${hotel} \\| (.*) \\|`)[1].split(" | ");
   const { hotel_id, sheet } = await manager.call("reports/mine");
-  const entries = sheet.entries.map((entry, i) => ({ ...entry, typed: figures[i] }));
+  const entries = [{ ...sheet.entries[0], top, bottom }, { ...sheet.entries[1], typed }];
   const change = { was: sheet, now: { ...sheet, entries } };
   await manager.call("reports/send", { hotel_id, month, change });
 }
@@ -154,6 +155,7 @@ assert.deepEqual(
   [nearest.measure.definition.name, nearest.own, nearest.target, nearest.half_points_gained / 2],
   ["Occupancy", 80, 80.8, 1],
 );
+assert.deepEqual([nearest.recount.from, nearest.recount.to], [800, 808]);
 
 assert.equal(printedLinks().length, 4, "each of the four mails is printed once");
 process.exit(0);
