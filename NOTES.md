@@ -33,18 +33,18 @@ Points, advice and averages:
 - An average is exactly what the approved figures of the month that it names give. It changes no hotel's points, place or advice.
 
 Trying it out:
-- README.md's opening steps work exactly as written. On one machine with no mail relay, they lead from nothing to a closed month.
+- README.md's example works exactly as written. On one machine with no mail relay, it leads from nothing to a closed month.
 
 ## Other rules
 Months:
 - One server holds one league, and one month is open at a time.
 - A director can open any month that has begun (in UTC) and hasn't been closed, once there's a measure and two hotels. The page offers the last two years.
 - The due date is only a reminder. Late figures are accepted until the month is closed.
-- A month can't be closed while figures are in review, or if none are approved. Figures that were sent back and not corrected count as missing. It can be closed before its last day, after a warning.
+- A month can't be closed if no figures are approved. It can be closed before its last day, after a warning. Figures that were sent back and not corrected count as missing.
 - Closing a month deletes its notes and its unapproved figures. Canceling one deletes all that was sent, and it can be opened again.
 
 Figures and measures:
-- Each measure has a range and up to two decimal places. A typed figure that doesn't fit is refused, and never rounded. A worked-out one has to be in range before it's rounded. A report needs at least one figure.
+- Each measure has a range and up to two decimal places. A typed figure that doesn't fit is refused, and never rounded. A report needs at least one figure.
 - With a unit such as ",000", "5,000" is five thousand, as a table writes it, and "5 ,000" is 5.
 - A count is a whole number of up to a billion, and is read as a figure is, so 2,400 and 2400.0 are the same. The top is at least 0, and the bottom at least 1. Two blanks are a missing figure, and one blank is refused.
 - A change to the measures or the hotels applies to the open month at once. Approved figures stay approved through a new range or precision, and when a measure is added, moved or removed.
@@ -53,20 +53,20 @@ Figures and measures:
 Last time, and averages:
 - A hotel's figure from the month before is shown beside a measure, unless that has since had a new name, direction, unit, multiplier or name for a count. A switch between typed and worked out doesn't hide it.
 - That month's average is shown as its table has it, even to a hotel that had no figure then. Whatever hides last time's figure hides the average too, and no older month takes its place. The form and the review show nothing for a measure that has no average.
-- An average leaves out missing figures, and uses a worked-out measure's rounded ones. It's rounded to the measure's precision, with halves going to the higher number, so -2.5 becomes -2.
+- A worked-out measure's average is the mean of the hotels' rounded figures.
 
 The review and the tables:
 - The review keeps each hotel's name in sight, level with its buttons, however far it's scrolled sideways. At 768 pixels or less, each hotel has a card instead.
 - A new status shows in the review at once, but moves no row until the director sorts again or reopens it. Until then, a hotel that has joined the list is ordered as "Not sent".
 - A closed month's table ends with each measure's average and its number of hotels, or a dash, however it's sorted. The provisional table has no such row.
 - Sorting a month's table by a measure scrolls that heading wholly into view.
-- Hotels that are missing the same figure tie for last place. Hotels with the same total share a place, with no tie-break.
+- Hotels that are missing the same figure tie for last place.
 - In a season, a hotel earns nothing for a month that it didn't compete in.
 
 Advice:
 - Everyone in the league can open any hotel's advice, since it all follows from the table.
 - Advice and sliders consider only counts that could be sent. A worked-out measure whose whole range is below zero has no advice and no slider.
-- Percentages are compared exactly, and a figure of zero counts as the measure's smallest step. Of two that are equal, the one with more points at stake comes first.
+- When gaps are compared as percentages, a figure of zero counts as the measure's smallest step. Of two that are equal, the one with more points at stake comes first.
 - A rival that's level is the nearest threat, unless both are at the limit of the measure's range. For that, a worked-out measure's range doesn't stop at zero.
 - A threat's warning about the hotel's own count reads "This would have cost points: complaints up 1, from 11 to 12", with "down" for a fall. Those points may be lost to a rival that's level at the measure's limit, whom the threat doesn't name.
 - A gap between two percentages is called percentage points.
