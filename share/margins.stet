@@ -25,6 +25,7 @@ pub fn worst_reportable(definition: Definition) -> Figure {
 
 // Returns the worst reportable figure that beats this one, or none if nothing can.
 pub fn just_better(definition: Definition, figure: Figure?) -> Figure? {
+  // Every figure beats a missing one, and may beat one that's outside the reportable range.
   worst = worst_reportable(definition)
   if beats(definition.better, worst, figure) { return worst }
   one_step(definition, try figure, definition.better)

@@ -8,8 +8,8 @@
 //    with "changed_elsewhere".
 // 3. This page, after Back, a link or a reload. Stet puts the text back, but into a new draft, so
 //    neither that nor the server can tell what it was typed for. `unsent_typing` remembers.
-// The page's refusal is owed in the first two cases as well. Each of those settles it, or the
-// manager would be refused twice.
+// The page notices the change in the first two cases as well, and so thinks that it owes a refusal.
+// Each of those settles that, or the manager would be refused twice.
 //
 // Behind all three, `reports.check_entries_match` refuses any sheet whose entries aren't today's
 // measures. It does so every time, so this form has to see that the next press gets past it.
